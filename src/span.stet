@@ -1,0 +1,59 @@
+// Ranges of time, and what's left of one when others are taken out of it.
+
+// Seconds since 1970 in UTC, from the start of the year 0 to the end of 9999.
+pub type Second = Int where -62_167_219_200 <= it <= 253_402_300_800
+
+// The seconds from `start` up to, but not including, `end`.
+pub data Span { start: Second, end: Second } where start < end
+
+pub fn Span.has(self, second: Int) -> Bool { @start <= second < @end }
+
+pub fn Span.contains(self, other: Span) -> Bool { @start <= other.start and other.end <= @end }
+
+pub fn Span.length(self) -> Int { @end - @start }
+
+pub spec fn covers(spans: [Span], second: Second) -> Bool {
+  any span in spans { span.start <= second < span.end }
+}
+
+// Returns the parts of this span that none of `covered` reaches, earliest first.
+pub fn Span.without(self, covered: [Span]) -> List<Span> {
+  claim every second: Second {
+    covers(result, second) == (@has(second) and not covers(covered, second))
+  }
+
+  in_order = covered.sorted_by(span => span.start)
+  var gaps = List<Span>(), reached: Second = @start
+  for at, span in in_order {
+    invariant @start <= reached
+    invariant every done in in_order[..at] { done.end <= reached }
+    invariant every second: Second {
+      covers(gaps, second) == (@has(second) and second < reached and not covers(in_order, second))
+    }
+
+    gap_end = min(span.start, @end)
+    if reached < gap_end { gaps.push(Span { start: reached, end: gap_end }) }
+    reached = max(reached, span.end)
+  }
+
+  if reached < @end { gaps.push(Span { start: reached, end: @end }) }
+  gaps
+}
+
+// Cuts this span at each of the points that fall inside it, and returns the pieces in order.
+pub fn Span.cut_at(self, points: [Int]) -> List<Span> {
+  claim every second: Second { covers(result, second) == @has(second) }
+
+  var pieces = List<Span>(), start: Second = @start
+  for point in points.filter(point => @has(point)).sorted() {
+    invariant @start <= start < @end
+    invariant every second: Second { covers(pieces, second) == (@start <= second < start) }
+
+    if point <= start { continue }
+    pieces.push(Span { start, end: point })
+    start = point
+  }
+
+  pieces.push(Span { start, end: @end })
+  pieces
+}
