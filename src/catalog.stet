@@ -1,0 +1,104 @@
+// One campus's theses. It keeps the newest copy of each record, and remembers withdrawals for good.
+import ./span { Second }
+
+pub data Thesis {
+  title: Text = "",
+  authors: Text = "",
+  contributors: Text = "",
+  date: Text = "",
+  subjects: Text = "",
+  language: Text = "",
+  links: Text = "",
+}
+
+Thesis is Ordered
+
+// A record as one reply showed it.
+pub data Version {
+  stamp: Second,    // When the campus says that the record last changed.
+  sent: Second,     // When the campus says that it sent the reply.
+  thesis: Thesis?,  // This is none if the thesis is withdrawn.
+}
+
+pub data Record { identifier: Text, version: Version }
+
+// Of any two different versions, exactly one supersedes the other, so it never matters which came
+// first. Ties in the datestamp are common, since many catalogs only stamp the day.
+fn Version.supersedes(self, other: Version) -> Bool {
+  if @stamp != other.stamp { return @stamp > other.stamp }
+  match (@thesis, other.thesis) {
+    (none, some(_)) => true
+    (some(_), none) => false
+    (none, none) => @sent > other.sent
+    (some(ours), some(theirs)) => @sent > other.sent or (@sent == other.sent and ours > theirs)
+  }
+}
+
+pub type Catalog { pub readonly versions: Map<Text, Version> = Map() }
+
+pub fn Catalog.new() -> Catalog { Catalog {} }
+
+pub fn Catalog.apply(edit self, record: Record) {
+  // Other records are left alone, and this one is never lost or mixed from two copies.
+  claim every other: Text {
+    other == record.identifier or @versions.get(other) == (old @versions).get(other)
+  }
+
+  claim match (old @versions).get(record.identifier) {
+    none => @versions.get(record.identifier) == record.version
+    some(held) => @versions.get(record.identifier) is some(kept)
+      and (kept == held or kept == record.version)
+      and kept.stamp == max(held.stamp, record.version.stamp)
+      and respects_withdrawal(kept, held)
+      and respects_withdrawal(kept, record.version)
+  }
+
+  if @versions.get(record.identifier) is some(held) and not record.version.supersedes(held) {
+    return
+  }
+
+  @versions[record.identifier] = record.version
+}
+
+// A thesis that was seen withdrawn is only listed by a copy with a later datestamp.
+spec fn respects_withdrawal(kept: Version, seen: Version) -> Bool {
+  seen.thesis is not none or kept.thesis is none or kept.stamp > seen.stamp
+}
+
+pub fn Catalog.with_records(take self, records: [Record]) -> Catalog {
+  claim is_merge(result, old self, records)
+
+  var merged = self
+  for at, record in records {
+    invariant is_merge(merged, old self, records[..at])
+
+    merged.apply(record)
+  }
+
+  merged
+}
+
+// Each version in `merged` came from `before` or a record, and none of those supersedes it.
+spec fn is_merge(merged: Catalog, before: Catalog, records: [Record]) -> Bool {
+  (every identifier, kept in merged.versions {
+    before.versions.get(identifier) == kept
+      or any record in records { record.identifier == identifier and record.version == kept }
+  })
+    and (every identifier, held in before.versions { is_settled(merged, identifier, held) })
+    and (every record in records { is_settled(merged, record.identifier, record.version) })
+}
+
+spec fn is_settled(catalog: Catalog, identifier: Text, seen: Version) -> Bool {
+  catalog.versions.get(identifier) is some(kept) and not seen.supersedes(kept)
+}
+
+// The same records give the same catalog in any order, however often each of them comes.
+pub proof fn order_is_ignored(start: Catalog, first: [Record], second: [Record]) {
+  require every record in first { second.has(record) }
+  require every record in second { first.has(record) }
+
+  claim every identifier: Text {
+    start.with_records(first).versions.get(identifier)
+      == start.with_records(second).versions.get(identifier)
+  }
+}
