@@ -1,0 +1,165 @@
+// Reads as much of an XML file as is intact. An ordinary parser rejects a file that's cut short,
+// but the records before the cut were slow to fetch and are worth keeping.
+import scan { Scanner }
+
+// Names have no namespace prefix, since catalogs differ in the prefixes that they choose.
+pub data Element {
+  name: Text,
+  attributes: Map<Text, Text> = Map(),
+  text: Text = "",  // The text directly inside it, without that of its children.
+  children: List<Element> = [],
+  is_closed: Bool = false,  // Whether all of it was read, up to its end tag.
+}
+
+pub fn Element.child(self, name: Str) -> read Element? {
+  from self
+
+  @children.first_where(child => child.name == name)
+}
+
+// `broken_at` is the line where reading stopped, unless the whole file was read.
+pub data Document { root: Element?, broken_at: Int? }
+
+type Broken {}
+
+const spaces = ascii_set(" \t\r\n")
+const name_ends = ascii_set(" \t\r\n<>/=\"'!?&")
+
+pub fn parse(bytes: [u8]) -> Document {
+  text = intact_text(bytes)
+  var input = scan.new(text), top = Element { name: "" }
+  is_well_formed = {
+    _ = input.eat("\u{feff}")
+    skip_between_elements(edit input)
+    read_element(edit input, edit top)
+    skip_between_elements(edit input)
+    input.is_at_end()
+  } catch _ {
+    false
+  }
+
+  is_whole = is_well_formed and text.size == bytes.size
+  Document {
+    root: top.children.pop(),
+    broken_at: if is_whole { none } else { scan.position(text, input.offset()).line },
+  }
+}
+
+// Stops at the first byte that isn't UTF-8, or is a zero, as a hole in a download is.
+fn intact_text(bytes: [u8]) -> Str {
+  before_hole = bytes[..bytes.find_or_end(0)]
+  if before_hole.utf8() is some(text) { return text }
+
+  var size = 0
+  while before_hole.decode_char(size) is some((_, width)) { size += width }
+  before_hole[..size].utf8() else panic("each of these characters was decoded")
+}
+
+// The element joins its parent before it's filled in, so that a failure leaves what was read.
+fn read_element(edit input: Scanner, edit parent: Element) {
+  max_depth 128  // A reply is about six elements deep. This only keeps the stack from overflowing.
+
+  consume(edit input, "<")
+  name = read_name(edit input)
+  parent.children.push(Element { name: name.cut(':').1 else name })
+  edit element = parent.children[parent.children.size - 1]
+  read_attributes(edit input, edit element.attributes)
+  if not input.eat("/>") {
+    consume(edit input, ">")
+    loop {
+      element.text.add(unescape(input.eat_until('<')))
+      if input.eat("</") { break }
+      if read_enclosed(edit input, "<![CDATA[", "]]>") is some(text) {
+        element.text.add(text)
+      } else if not skip_remark(edit input) {
+        read_element(edit input, edit element)
+      }
+    }
+
+    consume(edit input, name)
+    input.skip_while(spaces)
+    consume(edit input, ">")
+  }
+
+  element.is_closed = true
+}
+
+fn read_attributes(edit input: Scanner, edit attributes: Map<Text, Text>) {
+  loop {
+    input.skip_while(spaces)
+    if input.peek_byte() is some('>' | '/') { return }
+
+    name = read_name(edit input)
+    input.skip_while(spaces)
+    consume(edit input, "=")
+    input.skip_while(spaces)
+    quote = if input.peek_byte() == '"' { "\"" } else { "'" }
+    value = read_enclosed(edit input, quote, quote) else fail Broken {}
+    if attributes.has(name) { fail Broken {} }
+    attributes[name] = unescape(value)
+  }
+}
+
+fn read_name(edit input: Scanner) -> Text {
+  name = input.eat_until_one_of(name_ends)
+  if name.is_empty() { fail Broken {} }
+  name
+}
+
+// Returns what's between the two marks, or none if the input isn't at `open`.
+fn read_enclosed(edit input: Scanner, open: Str, close: Str) -> Text? {
+  if not input.eat(open) { return none }
+  inside: Text = input.eat_until_text(close)
+  consume(edit input, close)
+  inside
+}
+
+// Skips one comment or processing instruction, and returns whether there was one.
+fn skip_remark(edit input: Scanner) -> Bool {
+  read_enclosed(edit input, "<!--", "-->") is not none
+    or read_enclosed(edit input, "<?", "?>") is not none
+}
+
+fn skip_between_elements(edit input: Scanner) {
+  input.skip_while(spaces)
+  while skip_remark(edit input) { input.skip_while(spaces) }
+}
+
+fn consume(edit input: Scanner, expected: Str) {
+  if not input.eat(expected) { fail Broken {} }
+}
+
+// An ampersand that starts no known reference stays as it is. That's a slip of the catalog's and
+// not of the connection's, so asking again would never mend it.
+fn unescape(escaped: Str) -> Text {
+  (plain, some(rest)) = escaped.cut('&') else return escaped
+  var text: Text = plain
+  for part in rest.split('&') {
+    if part.cut(';') is (name, some(after)) and referenced_char(name) is some(character) {
+      text.add("{character}{after}")
+    } else {
+      text.add("&{part}")
+    }
+  }
+
+  text
+}
+
+fn referenced_char(name: Str) -> Char? {
+  match name {
+    "amp" => '&'
+    "lt" => '<'
+    "gt" => '>'
+    "quot" => '"'
+    "apos" => '\''
+    else => {
+      digits = try name.strip_prefix("#")
+      code = match digits.strip_prefix("x") {
+        some(hex) => hex.parse_digits(16)
+        none => digits.parse_digits(10)
+      }
+
+      Char.of(try u32.of(try code))
+    }
+  }
+}
