@@ -1,0 +1,92 @@
+import ./samples { envelope_xml, list_xml, range_attributes, thesis_xml, withdrawal_xml }
+
+const teff = thesis_xml("oai:1", "2026-01-05", "የጤፍ ምርት")
+const withdrawal = withdrawal_xml("oai:2", "2026-01-06")
+
+fn january(records: Str) -> Text { list_xml("2026-01-01", "2026-01-31", records) }
+
+test "a reply gives its range, its theses and its withdrawals" {
+  reply = parse(january(teff + withdrawal))
+  expect reply.ending == :whole
+  expect reply.url == samples.url
+  expect reply.asked.map(asked => datestamp.bounds(asked, :second))
+    == ("2026-01-01T00:00:00Z", "2026-01-31T23:59:59Z")
+  expect reply.records.map(record => record.identifier) == ["oai:1", "oai:2"]
+  expect reply.records[0].version
+    == Version { stamp: 1_767_571_200, sent: 1_769_947_200, thesis: Thesis { title: "የጤፍ ምርት" } }
+  expect reply.records[1].version.thesis is none
+}
+
+test "repeated and wrapped fields are joined" {
+  authors = "<dc:creator>Hanna\n  Tesfaye</dc:creator><dc:creator/><dc:creator>Abel</dc:creator>"
+  reply = parse(january(teff.replace("</dc:title>", "</dc:title>{authors}")))
+  expect reply.records[0].version.thesis?.authors == "Hanna Tesfaye; Abel"
+}
+
+test "noRecordsMatch is a whole reply, but no body at all is a broken one" {
+  expect parse(january("")).ending == :whole
+  attributes = range_attributes("2026-01-01", "2026-01-31")
+  expect parse(envelope_xml(attributes, each("", "<error/>"))).ending == :broken
+}
+
+test "a reply that's cut at any byte is never whole, and gives just its finished records" {
+  text = january(teff + withdrawal)
+  all_records = parse(text).records
+  for size in 0..text.size {
+    arrived = text.bytes[..size]
+    if not arrived.contains("</request>") {
+      expect parse(arrived) fails :not_a_reply | :no_heading
+      continue
+    }
+
+    reply = parse(arrived)
+    expect reply.ending == :broken
+    expect reply.records == all_records[..arrived.utf8_lossy().count("</record>")]
+  }
+}
+
+test "a resumption token makes a reply partial, unless it shows that this is the whole list" {
+  token = each(
+    "<resumptionToken>next</resumptionToken>",
+    "<resumptionToken completeListSize='2'/>",
+    "<resumptionToken completeListSize='many'/>",
+    "<resumptionToken cursor='100'/>",
+  )
+
+  expect parse(january(teff + token)).ending == :partial
+  expect parse(january(teff + "<resumptionToken cursor='0' completeListSize='1'/>")).ending
+    == :whole
+}
+
+test "an unreadable record breaks the reply, and the others are kept" {
+  damaged = each(
+    thesis_xml("", "2026-01-05", "No identifier"),
+    thesis_xml("oai:3", "yesterday", "No datestamp"),
+    withdrawal.replace(" status='deleted'", ""),
+    "<b>Fatal error</b>",
+  )
+
+  reply = parse(january(damaged + teff))
+  expect reply.ending == :broken
+  expect reply.records.map(record => record.identifier) == ["oai:1"]
+}
+
+test "a later page, or a reply without both ends in order, answers no range" {
+  attributes = each(
+    range_attributes("2026-01-01", "2026-01-31") + " resumptionToken='2'",
+    range_attributes("2026-01-31", "2026-01-01"),
+    "from='2026-01-01'",
+    "",
+  )
+
+  reply = parse(envelope_xml(attributes, "<ListRecords>{teff}</ListRecords>"))
+  expect reply.asked is none
+  expect reply.records.size == 1
+}
+
+test "other files are unusable" {
+  expect parse(each("", "<html>Sign in</html>", "<!DOCTYPE html>")) fails :not_a_reply
+  expect parse(envelope_xml("", "<error code='badArgument'/>")) fails :catalog_error("badArgument")
+  expect parse(january("").replace("oai_dc", "marc")) fails :other_request
+  expect parse(january("").replace("ListRecords", "ListSets")) fails :other_request
+}

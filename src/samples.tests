@@ -1,0 +1,32 @@
+// Writes replies for the other tests.
+
+pub const url = "https://etd.example.edu.et/oai"
+
+pub fn thesis_xml(identifier: Str, stamp: Str, title: Str) -> Text {
+  "<record><header><identifier>{identifier}</identifier><datestamp>{stamp}</datestamp></header>"
+    + "<metadata><oai_dc:dc><dc:title>{title}</dc:title></oai_dc:dc></metadata></record>\n"
+}
+
+pub fn withdrawal_xml(identifier: Str, stamp: Str) -> Text {
+  "<record><header status='deleted'><identifier>{identifier}</identifier>"
+    + "<datestamp>{stamp}</datestamp></header></record>\n"
+}
+
+pub fn range_attributes(first: Str, last: Str) -> Text {
+  "verb='ListRecords' metadataPrefix='oai_dc' from='{first}' until='{last}'"
+}
+
+pub fn envelope_xml(attributes: Str, body: Str, sent: Str = "2026-02-01T12:00:00Z") -> Text {
+  "<OAI-PMH xmlns='http://www.openarchives.org/OAI/2.0/'><responseDate>{sent}</responseDate>\n"
+    + "<request {attributes}>{url}</request>\n{body}</OAI-PMH>"
+}
+
+pub fn list_xml(first: Str, last: Str, records: Str, sent: Str = "2026-02-01T12:00:00Z") -> Text {
+  body: Text = if records.is_empty() {
+    "<error code='noRecordsMatch'/>"
+  } else {
+    "<ListRecords>{records}</ListRecords>"
+  }
+
+  envelope_xml(range_attributes(first, last), body, sent)
+}
