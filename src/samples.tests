@@ -1,6 +1,27 @@
-// Writes replies for the other tests.
+// Campuses, dates and replies for the other tests.
+import time
+import ./campus { Campus }
+import ./datestamp
+import ./span { Second, Span }
 
 pub const url = "https://etd.example.edu.et/oai"
+
+pub const jimma = Campus {
+  name: "jimma",
+  url,
+  since: time.Date { year: 2026, month: 1, day: 1 },
+  cap: 3,
+}
+
+pub fn at(stamp: Str) -> Second { range(stamp, stamp).start }
+
+// Both ends are included.
+pub fn range(first: Str, last: Str) -> Span {
+  Span {
+    start: datestamp.parse(first)?.start else panic("that's a datestamp"),
+    end: datestamp.parse(last)?.end else panic("that's a datestamp"),
+  }
+}
 
 pub fn thesis_xml(identifier: Str, stamp: Str, title: Str) -> Text {
   "<record><header><identifier>{identifier}</identifier><datestamp>{stamp}</datestamp></header>"

@@ -1,0 +1,51 @@
+import ./reply
+import ./samples { at, envelope_xml, jimma, range }
+
+const entry = `{"name":"jimma","url":"https://etd.example.edu.et/oai","since":"2026-01-01","cap":3}`
+
+test "four settings are enough" { expect parse_all("[{entry}]") == [jimma] }
+
+test "a wrong or misspelled setting is refused" {
+  (right, wrong) = each(
+    ("jimma", "../jimma"),
+    ("https", "file"),
+    ("/oai", "/oai?verb=Identify"),
+    ("2026", "0000"),
+    (`"cap":3`, `"cap":1`),
+    (`"cap":3`, `"cap":3,"clock_error_hours":-1`),
+    (`"cap":3`, `"cap":3,"clock_eror_hours":48`),
+  )
+
+  expect parse_all("[{entry.replace(right, wrong)}]") fails json.Error { .. }
+}
+
+test "two campuses can't share a name" {
+  expect parse_all("[{entry},{entry}]") fails RepeatedName { name: "jimma" }
+}
+
+test "a day is due once the clock error has passed since its end" {
+  expect jimma.due(at("2026-01-02T23:59:59Z")) is none
+  expect jimma.due(at("2026-01-03T00:00:00Z")) == range("2026-01-01", "2026-01-01")
+}
+
+test "a request names its range and the campus's set" {
+  campus = Campus { ..jimma, granularity: :second, set: "theses:msc" }
+  expect campus.request_url(range("2026-01-01", "2026-01-31"))
+    == "{samples.url}?verb=ListRecords&metadataPrefix=oai_dc"
+      + "&from=2026-01-01T00:00:00Z&until=2026-01-31T23:59:59Z&set=theses%3Amsc"
+}
+
+test "a reply belongs to the campus with its address and its set" {
+  plain = reply.parse(envelope_xml("", ""))
+  expect jimma.is_source_of(plain)
+  expect jimma.is_source_of(Reply { ..plain, url: "http://ETD.example.edu.et/oai/" })
+  expect not jimma.is_source_of(Reply { ..plain, set: "maps" })
+
+  local = Reply { ..plain, url: "http://localhost:8080/oai" }
+  expect not jimma.is_source_of(local)
+  expect Campus { ..jimma, reported_url: local.url }.is_source_of(local)
+
+  theses_only = Campus { ..jimma, set: "theses" }
+  expect not theses_only.is_source_of(plain)
+  expect theses_only.is_source_of(Reply { ..plain, is_resumed: true })
+}
