@@ -1,0 +1,56 @@
+import ./reply
+import ./samples { at, jimma, list_xml, range, thesis_xml }
+
+const january = range("2026-01-01", "2026-01-31")
+const in_february = Arrival { read_at: at("2026-02-10"), cap: 3 }
+
+fn january_reply(records: Int, sent: Str = "2026-02-09") -> Reply {
+  body = thesis_xml("oai:1", "2026-01-05", "Teff").repeat(records)
+  reply.parse(list_xml("2026-01-01", "2026-01-31", body, sent))
+}
+
+fn ledger_of(reply: Reply, arrival: Arrival = in_february) -> Ledger {
+  var ledger = Ledger.new()
+  _ = ledger.enter(reply, arrival)
+  ledger
+}
+
+test "a reply under the cap completes its range, and a full one doesn't" {
+  expect ledger_of(january_reply(each(0, 2))).findings(jimma) == Findings { complete: [january] }
+  expect ledger_of(january_reply(each(3, 4))).findings(jimma) == Findings { capped: [january] }
+}
+
+test "a partial or broken reply completes nothing" {
+  expect ledger_of(Reply { ..january_reply(1), ending: :partial }).findings(jimma)
+    == Findings { capped: [january] }
+  expect ledger_of(Reply { ..january_reply(1), ending: :broken }).findings(jimma)
+    == Findings { interrupted: [january] }
+}
+
+test "the days just before a reply was sent stay open" {
+  ledger = ledger_of(january_reply(1, sent: "2026-01-31T15:00:00Z"))
+  expect ledger.findings(jimma).complete == [range("2026-01-01", "2026-01-29")]
+}
+
+test "a clock that's years ahead can't complete the future, even when the file is read again" {
+  from_the_future = january_reply(1, sent: "2099-01-01")
+  var ledger = ledger_of(from_the_future, Arrival { read_at: at("2026-01-12"), cap: 3 })
+  expect not ledger.enter(from_the_future, in_february)
+  expect ledger.findings(jimma).complete == [range("2026-01-01", "2026-01-10")]
+}
+
+test "lowering the cap reopens a range, and raising it closes none" {
+  capped = Findings { capped: [january] }
+  expect ledger_of(january_reply(2)).findings(Campus { ..jimma, cap: 2 }) == capped
+  expect ledger_of(january_reply(4)).findings(Campus { ..jimma, cap: 9 }) == capped
+}
+
+test "a reply that filled the old cap is capped, though it arrives under the new one" {
+  var ledger = ledger_of(january_reply(3), Arrival { ..in_february, cap: 9 })
+  ledger.note_cap(3)
+  expect ledger.findings(Campus { ..jimma, cap: 9 }) == Findings { capped: [january] }
+}
+
+test "replies about one set say nothing about another" {
+  expect ledger_of(january_reply(1)).findings(Campus { ..jimma, set: "theses" }) == Findings {}
+}
