@@ -10,7 +10,7 @@ pub fn Span.has(self, second: Int) -> Bool { @start <= second < @end }
 
 pub fn Span.contains(self, other: Span) -> Bool { @start <= other.start and other.end <= @end }
 
-pub fn Span.length(self) -> Int { @end - @start }
+pub fn Span.length(self) -> Size { @end - @start }
 
 pub spec fn covers(spans: [Span], second: Second) -> Bool {
   any span in spans { span.start <= second < span.end }

@@ -1,0 +1,92 @@
+// Plans a campus's next requests: one for each piece of what's due and isn't complete.
+import ./campus { Campus }
+import ./ledger { Findings, Ledger }
+import ./span { Second, Span, covers }
+
+// Why a gap is still open.
+pub type Reason =
+  | unanswered
+  | capped
+  | interrupted
+  | stuck  // It's capped, and too short to split.
+
+// `range` is what to ask for: the gap, and an overlap at each edge.
+pub data Request { gap: Span, range: Span, reason: Reason }
+
+pub fn next_requests(ledger: Ledger, campus: Campus, now: Second) -> List<Request> {
+  claim every second: Second {
+    is_open(result, second)
+      == (campus.due(now) is some(due)
+        and due.has(second)
+        and not ledger.vouches_for(campus, second))
+  }
+
+  claim every request in result { request.range.contains(request.gap) }
+
+  due = campus.due(now) else return []
+  findings = ledger.findings(campus)
+  oversized = findings.capped + interrupted_again(findings.interrupted)
+
+  // The cuts come from the failed replies and not from the gaps, so they stay where they are as
+  // more days fall due, and no run undoes an earlier one's splitting.
+  cuts = oversized.map(range => middle(range, campus.step()))
+  cut_each(due.without(findings.complete), cuts).map(gap => Request {
+    gap,
+    range: with_overlap(gap, shortest_around(gap, oversized), campus),
+    reason: reason_for(gap, findings, campus),
+  })
+}
+
+pub spec fn is_open(requests: [Request], second: Second) -> Bool {
+  any request in requests { request.gap.start <= second < request.gap.end }
+}
+
+fn cut_each(gaps: [Span], cuts: [Int]) -> List<Span> {
+  claim every second: Second { covers(result, second) == covers(gaps, second) }
+
+  gaps.flat_map(gap => gap.cut_at(cuts))
+}
+
+// One interruption is bad luck. A second suggests that the reply is too long for the connection.
+// The second request may be longer than the first, since more days may have fallen due.
+fn interrupted_again(interrupted: [Span]) -> List<Span> {
+  interrupted.filter(range => interrupted.count(other => range.contains(other)) >= 2)
+}
+
+fn middle(range: Span, step: Int) -> Int { (range.start + range.end).floor_div(2 * step) * step }
+
+// The length of the shortest of the ranges that contain the gap.
+fn shortest_around(gap: Span, ranges: [Span]) -> Size? {
+  ranges.filter(range => range.contains(gap)).map(range => range.length()).min()
+}
+
+// The overlap is the campus's clock error. Inside a range that failed, it shrinks along with that
+// range, or the overlap alone could keep every smaller request over the cap.
+fn with_overlap(gap: Span, failed_length: Size?, campus: Campus) -> Span {
+  claim result.contains(gap)
+  claim match failed_length {
+    none => result.start <= gap.start - campus.clock_error_hours * 3600
+      and result.end >= gap.end + campus.clock_error_hours * 3600
+    some(length) => result == gap or result.length() < length
+  }
+
+  step = campus.step()
+  var steps = campus.clock_error().ceil_div(step)
+  if failed_length is some(length) {
+    room = max(length - gap.length() - 1, 0)
+    steps = min(steps, min(length.ceil_div(8 * step), room / (2 * step)))
+  }
+
+  Span { start: gap.start - steps * step, end: gap.end + steps * step }
+}
+
+// The shortest failed reply is the latest word on the gap.
+fn reason_for(gap: Span, findings: Findings, campus: Campus) -> Reason {
+  match (shortest_around(gap, findings.capped), shortest_around(gap, findings.interrupted)) {
+    (some(capped), _) if capped == campus.step() => :stuck
+    (some(capped), some(interrupted)) if interrupted < capped => :interrupted
+    (some(_), _) => :capped
+    (none, some(_)) => :interrupted
+    (none, none) => :unanswered
+  }
+}
