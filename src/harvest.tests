@@ -1,0 +1,152 @@
+// Harvests a simulated campus, whose records change while replies are capped, cut, lost and late.
+import ./datestamp { Granularity, day, hour }
+import ./plan { Request }
+import ./reply
+import ./samples { at, jimma, list_xml, thesis_xml, withdrawal_xml }
+import ./span { Span }
+
+data Row { stamp: Second, title: Text? }
+
+data World {
+  campus: Campus,
+  sends_tokens: Bool,
+  rows: Map<Text, Row> = Map(),
+  edits: Int = 0,
+  now: Second = at("2026-01-03"),
+  clock_offset: Int = 0,
+  late_replies: List<Text> = [],
+  harvest: Harvest = Harvest.new(),
+}
+
+fn World.change(edit self, number: Int, is_withdrawal: Bool) {
+  var stamp: Second = (@now + @clock_offset) / @campus.step() * @campus.step()
+  if @rows.get("oai:{number}") is some(row) {
+    // These two cases are open questions in NOTES.md, and catalog.tests has their answers.
+    stamp = max(stamp, row.stamp)
+    if row.title is none and stamp == row.stamp { return }
+  }
+
+  @edits += 1
+  @rows["oai:{number}"] = Row { stamp, title: if is_withdrawal { none } else { "ጤፍ {-@edits}" } }
+}
+
+fn World.answer(self, range: Span) -> Text {
+  matches = @rows.entry_list().filter(entry => range.start <= entry.value.stamp < range.end)
+  var body = ""
+  for entry in matches.first_items(@campus.cap) {
+    stamp = datestamp.format(entry.value.stamp, @campus.granularity)
+    body.add(match entry.value.title {
+      some(title) => thesis_xml(entry.key, stamp, title)
+      none => withdrawal_xml(entry.key, stamp)
+    })
+  }
+
+  if @sends_tokens and matches.size > @campus.cap {
+    body.add("<resumptionToken>2</resumptionToken>")
+  }
+
+  (first, last) = datestamp.bounds(range, @campus.granularity)
+  list_xml(first, last, body, sent: datestamp.format(@now + @clock_offset, :second))
+}
+
+fn World.requests(self) -> List<Request> { plan.next_requests(@harvest.ledger, @campus, @now) }
+
+fn World.deliver(edit self, bytes: [u8]) {
+  arrived = reply.parse(bytes) catch :not_a_reply | :no_heading { return }
+  _ = @harvest.absorb(@campus, arrived, @now)
+}
+
+// Answers every request until only stuck ones are left, and returns how many rounds that took.
+fn World.finish(edit self) -> Int {
+  for round in 0..50 {
+    @now += hour  // A day isn't settled until the campus's clock, which may be slow, says so too.
+    requests = @requests()
+    for request in requests { @deliver(@answer(request.range)) }
+    if @requests().all(request => request.reason is :stuck) { return round + 1 }
+  }
+
+  panic("the harvest doesn't end")
+}
+
+// Whether we hold the campus's own copy of each record that's due and won't be asked for again.
+fn World.has_no_gaps(self) -> Bool {
+  requests = @requests()
+  @rows.all((identifier, row) => {
+    is_due = row.stamp < (@now - day) / day * day
+    if not is_due or requests.any(request => request.gap.has(row.stamp)) { return true }
+    @harvest.catalog.versions.get(identifier) is some(held)
+      and held.stamp == row.stamp
+      and held.thesis?.title == row.title
+  })
+}
+
+type Number = Int where 0 <= it < 12
+type Fate = arrives | lost | late | cut(u16)
+
+type Event =
+  | edit_theses(Number, Number)
+  | withdraw(Number)
+  | wait_hours(u8)
+  | set_clock(hours: ClockOffset)
+  | fetch(Fate, Fate, Fate)
+
+type ClockOffset = Int where -12 <= it <= 12
+
+fn World.play(edit self, event: Event) {
+  match event {
+    :edit_theses(first, second) => for number in [first, second] { @change(number, false) }
+    :withdraw(number) => @change(number, true)
+    :wait_hours(hours) => @now += Int(hours) * hour
+    :set_clock(hours) => @clock_offset = hours * hour
+    :fetch(first, second, third) => for index, request in @requests() {
+      text = @answer(request.range)
+      match [first, second, third][index % 3] {
+        :arrives => @deliver(text)
+        :lost => {}
+        :late => @late_replies.push(text)
+        :cut(lost_bytes) => @deliver(text.bytes[..text.size - 1 - Int(lost_bytes) % text.size])
+      }
+    }
+  }
+}
+
+test "no record is ever missed, and the harvest ends" (
+  events: [Event; 30],
+  granularity: Granularity,
+  sends_tokens: Bool,
+) {
+  var world = World { campus: Campus { ..jimma, granularity }, sends_tokens }
+  for event in events {
+    world.play(event)
+    expect world.has_no_gaps()
+  }
+
+  world.now += 4 * day
+  _ = world.finish()
+  for text in world.late_replies.reversed() { world.deliver(text) }
+  expect world.has_no_gaps()
+  for request in world.requests() {
+    expect request.gap.length() == granularity.seconds
+    expect world.rows.count((_, row) => request.gap.has(row.stamp)) >= jimma.cap
+  }
+}
+
+test "a bulk upload is collected, down to single seconds" {
+  var world = World { campus: Campus { ..jimma, granularity: :second }, sends_tokens: false }
+  for number in 0..40 {
+    world.change(number, false)
+    world.now += number % 2
+  }
+
+  world.now += 3650 * day
+  expect world.finish() <= 32
+  expect world.requests().is_empty()
+  expect world.harvest.catalog.versions.size == 40
+}
+
+test "another catalog's reply is refused" {
+  var harvest = Harvest.new()
+  stray = reply.parse(list_xml("2026-01-01", "2026-01-31", ""))
+  mekelle = Campus { ..jimma, url: "https://mekelle.example.edu.et/oai" }
+  expect harvest.absorb(mekelle, stray, at("2026-02-10")) fails WrongSource { .. }
+}
