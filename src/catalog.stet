@@ -1,4 +1,5 @@
 // One campus's theses. It keeps the newest copy of each record, and remembers withdrawals for good.
+import json { Json }
 import ./span { Second }
 
 pub data Thesis {
@@ -35,6 +36,8 @@ fn Version.supersedes(self, other: Version) -> Bool {
 }
 
 pub type Catalog { pub readonly versions: Map<Text, Version> = Map() }
+
+pub Catalog is Json
 
 pub fn Catalog.new() -> Catalog { Catalog {} }
 

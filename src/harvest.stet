@@ -1,4 +1,5 @@
 // All that has been collected from one campus.
+import json { Json }
 import ./campus { Campus }
 import ./catalog { Catalog }
 import ./ledger { Arrival, Ledger }
@@ -7,6 +8,8 @@ import ./span { Second }
 
 // A receipt only enters the ledger along with its reply's records.
 pub type Harvest { pub readonly catalog: Catalog, pub readonly ledger: Ledger }
+
+pub Harvest is Json
 
 pub fn Harvest.new() -> Harvest { Harvest { catalog: Catalog.new(), ledger: Ledger.new() } }
 

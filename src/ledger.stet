@@ -1,6 +1,7 @@
 // Keeps a receipt for each of a campus's replies, and decides from them which ranges are complete.
 // It keeps the evidence and not the verdict, so correcting a campus's settings reopens any range
 // that was trusted by mistake.
+import json { Json }
 import ./campus { Campus, Cap }
 import ./reply { Ending, Reply }
 import ./span { Second, Span, covers }
@@ -14,6 +15,8 @@ pub type Ledger {
   pub readonly receipts: Map<Receipt, Arrival> = Map(),
   pub readonly caps: List<Cap> = [],  // Every cap that the campus has been given.
 }
+
+pub Ledger is Json
 
 pub fn Ledger.new() -> Ledger { Ledger {} }
 

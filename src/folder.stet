@@ -1,0 +1,87 @@
+// One run over a harvest's folder. This is the only module that reads or writes files.
+import io { Folder }
+import json { Json }
+import ./campus { Campus }
+import ./harvest { Harvest }
+import ./reply
+import ./reports { Standing }
+import ./span { Second }
+
+// A campus that leaves campuses.json stays here, so its withdrawals still hold if it comes back.
+data Memory { campuses: Map<Text, Harvest> }
+
+Memory is Json { is_saved = true }
+
+pub data InvalidFile { path: Text, reason: Text }
+
+InvalidFile is Shown {
+  fn text(self) -> Text { "{@path}: {@reason}" }
+}
+
+pub data Outcome { summary: Text, warnings: List<Text> }
+
+pub fn run(path: Path, now: Second) -> Outcome {
+  folder = Folder.open_to_edit(path)
+  _lock = folder.lock()
+  campuses = load_campuses(folder)
+  var memory = load_memory(folder), warnings = List<Text>()
+  for campus in campuses {
+    edit harvest = memory.campuses.get_or_insert(campus.name, Harvest.new())
+    harvest.note_cap(campus)
+    warnings += read_replies(folder, campus, now, edit harvest)
+  }
+
+  // The reports follow from the memory, so once it's saved, any later run can write them.
+  folder.save("memory.json", json.encode(memory))
+
+  var standings = List<Standing>()
+  for campus in campuses {
+    standings.push(Standing(campus, memory.campuses[campus.name], now))
+  }
+
+  folder.save("catalog.csv", reports.catalog_csv(standings))
+  folder.save("requests.tsv", reports.requests_tsv(standings))
+  Outcome { summary: reports.summary(standings), warnings }
+}
+
+fn load_campuses(folder: Folder) -> List<Campus> {
+  text = folder.read("campuses.json")
+  campus.parse_all(text) catch e {
+    fail InvalidFile { path: folder.name_of("campuses.json"), reason: "{e}" }
+  }
+}
+
+fn load_memory(folder: Folder) -> Memory {
+  text = folder.read("memory.json") catch io.Error { reason: :missing, .. } {
+    return Memory { campuses: Map() }
+  }
+
+  json.decode_strict<Memory>(text) catch e {
+    fail InvalidFile { path: folder.name_of("memory.json"), reason: "{e}" }
+  }
+}
+
+// Returns a warning for each file that was skipped.
+fn read_replies(folder: Folder, campus: Campus, now: Second, edit harvest: Harvest) -> List<Text> {
+  inbox = "replies/{campus.name}"
+  folder.make_folders(inbox)
+  var warnings = List<Text>()
+  for name in folder.list_names(inbox) {
+    if name.starts_with(".") { continue }
+
+    file = "{inbox}/{name}"
+
+    // A failing disk stops the run, but one stray file mustn't hold up every campus.
+    bytes = folder.read(file) catch e {
+      if e.reason is not :missing | :denied | :is_folder | :not_file | :link | :changed { fail e }
+      warnings.push("skipped {e.unquoted()}")
+      continue
+    }
+
+    _ = harvest.absorb(campus, reply.parse(bytes), now) catch e {
+      warnings.push("skipped {folder.name_of(file)}: {e}")
+    }
+  }
+
+  warnings
+}

@@ -1,0 +1,92 @@
+// The union catalog, the list of requests, and the summary for the terminal.
+import csv
+import unicode
+import ./campus { Campus }
+import ./datestamp
+import ./harvest { Harvest }
+import ./plan { Request }
+import ./span { Second, Span }
+
+// Where one campus's harvest stands after a run.
+pub data Standing {
+  campus: read Campus,
+  harvest: read Harvest,
+  due: Span?,
+  requests: List<Request>,
+}
+
+pub fn Standing.new(campus: read Campus, harvest: read Harvest, now: Second) -> Standing {
+  requests = plan.next_requests(harvest.ledger, campus, now)
+  Standing { campus, harvest, due: campus.due(now), requests }
+}
+
+// This rounds down, so that 100% means no gap at all.
+pub fn Standing.share_complete(self) -> Text {
+  due = @due else return "not due"
+  permille = (due.length() - @requests.sum(request => request.gap.length())) * 1000 / due.length()
+  "{permille / 10}.{permille % 10}%"
+}
+
+pub fn Standing.thesis_count(self) -> Int {
+  @harvest.catalog.versions.count((_, version) => version.thesis is not none)
+}
+
+const catalog_columns =
+  "campus,identifier,updated,title,authors,contributors,date,subjects,language,links"
+
+pub fn catalog_csv(standings: [Standing]) -> Text {
+  var sheet = csv.Writer.for_people(',', line_ending: :lf)
+  for standing in standings {
+    versions = standing.harvest.catalog.versions
+    for identifier in versions.keys().sorted() {
+      version = versions[identifier]
+      thesis = version.thesis else continue
+      sheet.write_row([
+        standing.campus.name,
+        identifier,
+        datestamp.format(version.stamp, standing.campus.granularity),
+        thesis.title,
+        thesis.authors,
+        thesis.contributors,
+        thesis.date,
+        thesis.subjects,
+        thesis.language,
+        thesis.links,
+      ])
+    }
+  }
+
+  // Without the byte-order mark, Excel garbles Ethiopic text.
+  "\u{feff}{catalog_columns}\n{sheet.take_text()}"
+}
+
+// No cell can hold a space or a tab, so a shell's `read` can take the lines apart.
+pub fn requests_tsv(standings: [Standing]) -> Text {
+  var text = ""
+  for standing in standings {
+    campus = standing.campus
+    for request in standing.requests {
+      (first, last) = datestamp.bounds(request.range, campus.granularity)
+      file = "replies/{campus.name}/{first}_{last}.xml".replace(":", "")  // FAT has no colons.
+      text.add("{file}\t{campus.request_url(request.range)}\t{request.reason.name}\n")
+    }
+  }
+
+  text
+}
+
+pub fn summary(standings: [Standing]) -> Text {
+  var rows: List<List<Text>> = [["campus", "theses", "withdrawn", "complete", "requests"]]
+  for standing in standings {
+    theses = standing.thesis_count()
+    rows.push([
+      standing.campus.name,
+      "{theses}",
+      "{standing.harvest.catalog.versions.size - theses}",
+      standing.share_complete(),
+      "{standing.requests.size}",
+    ])
+  }
+
+  unicode.format_table(rows, [:left, :right, :right, :right, :right])
+}
