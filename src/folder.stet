@@ -21,6 +21,11 @@ InvalidFile is Shown {
 pub data Outcome { summary: Text, warnings: List<Text> }
 
 pub fn run(path: Path, now: Second) -> Outcome {
+  // A report never gets ahead of the memory, so a range that's no longer asked for is on disk.
+  claim before Folder.save(_, name, _) {
+    name == "memory.json" or Folder.save(_, "memory.json", _) returned _
+  }
+
   folder = Folder.open_to_edit(path)
   _lock = folder.lock()
   campuses = load_campuses(folder)

@@ -100,3 +100,24 @@ test "a wrong command line exits with 2" with scenarios {
   arguments = each("", "missing", "etd --now yesterday")
   with_tool(() => { expect run_command(arguments).exit_code == 2 })
 }
+
+// The first half is only in the memory, and the second is waiting to be read.
+fn leave_half_read() {
+  write_file("etd/replies/jimma/a.xml", first_half)
+  expect run_command(command).exit_code == 0
+  write_file("etd/replies/jimma/a.xml", second_half)
+}
+
+test "after a kill, a power cut or a disk fault, the next run has lost nothing" with scenarios {
+  with_tool(() => {
+    leave_half_read()
+    scenarios.check_all_or_nothing(command, reads: [command])
+  })
+}
+
+test "two runs at once act as if one ran after the other" with scenarios {
+  with_tool(() => {
+    leave_half_read()
+    scenarios.check_concurrent(command, "etd --now 2026-03-01T12:00:00Z")
+  })
+}
