@@ -26,6 +26,10 @@ pub fn Ledger.note_cap(edit self, cap: Cap) {
 
 // Returns whether the reply gave a new receipt. Reading a file again mustn't make it look fresher.
 pub fn Ledger.enter(edit self, reply: Reply, arrival: Arrival) -> Bool {
+  claim if reply.asked is not none {
+    any receipt, _ in @receipts { describes(receipt, reply) }
+  }
+
   claim every receipt, first in old @receipts { @receipts.get(receipt) == first }
   claim every receipt, entered in @receipts {
     (old @receipts).has(receipt) or (describes(receipt, reply) and entered == arrival)
@@ -65,17 +69,31 @@ pub fn Ledger.findings(self, campus: Campus) -> Findings {
     covers(result.complete, second) == @vouches_for(campus, second)
   }
 
+  setbacks = @setbacks(campus)
   var findings = Findings {}
   for receipt, arrival in @receipts {
+    invariant every second: Second {
+      covers(findings.complete, second) == any done, its_arrival in @receipts {
+        not _rest.has(done) and @is_evidence(done, its_arrival, campus, second)
+      }
+    }
+
     if receipt.set != campus.set { continue }
 
     if @is_capped(receipt, min(campus.cap, arrival.cap)) {
       findings.capped.push(receipt.asked)
     } else if receipt.ending is :broken {
       findings.interrupted.push(receipt.asked)
-    } else if settled_part(receipt.asked, min(receipt.sent, arrival.read_at), campus)
-        is some(part) {
-      findings.complete.push(part)
+    } else {
+      answered = earliest_clock(receipt, arrival, setbacks)
+      prove every second: Second {
+        @is_evidence(receipt, arrival, campus, second)
+          == (settled_part(receipt.asked, answered, campus) is some(part) and part.has(second))
+      }
+
+      if settled_part(receipt.asked, answered, campus) is some(part) {
+        findings.complete.push(part)
+      }
     }
   }
 
@@ -88,8 +106,62 @@ fn Ledger.is_capped(self, receipt: Receipt, cap: Int) -> Bool {
   receipt.ending is :partial or receipt.records >= cap or @caps.any(each => each == receipt.records)
 }
 
+// We never ask about the future, so a reply that's dated well before the end of its range shows a
+// clock that has fallen back further than the overlap allows, as one may after a power cut.
+pub fn is_clock_behind(asked: Span, sent: Second, campus: Campus) -> Bool {
+  sent + campus.clock_error() < asked.end
+}
+
+// At `read_at` we learned that the campus's clock had been back at `clock`. It may have stamped
+// records into ranges that were complete by then.
+data Setback { read_at: Second, clock: Second }
+
+fn Ledger.setbacks(self, campus: Campus) -> List<Setback> {
+  claim every receipt, arrival in @receipts {
+    if is_clock_behind(receipt.asked, receipt.sent, campus) {
+      any setback in result {
+        setback.read_at == arrival.read_at and setback.clock == receipt.sent
+      }
+    }
+  }
+
+  claim every setback in result {
+    @fell_back(campus, since: setback.read_at, before: setback.clock + 1)
+  }
+
+  var setbacks = List<Setback>()
+  for receipt, arrival in @receipts {
+    if is_clock_behind(receipt.asked, receipt.sent, campus) {
+      setbacks.push(Setback { read_at: arrival.read_at, clock: receipt.sent })
+    }
+  }
+
+  setbacks
+}
+
+// The earliest that either side's clock is known to have shown, from this reply onward.
+fn earliest_clock(receipt: Receipt, arrival: Arrival, setbacks: [Setback]) -> Second {
+  claim result <= receipt.sent and result <= arrival.read_at
+  claim every setback in setbacks { setback.read_at < arrival.read_at or result <= setback.clock }
+  claim result == min(receipt.sent, arrival.read_at) or any setback in setbacks {
+    setback.read_at >= arrival.read_at and result == setback.clock
+  }
+
+  var earliest: Second = min(receipt.sent, arrival.read_at)
+  for setback in setbacks {
+    if setback.read_at >= arrival.read_at { earliest = min(earliest, setback.clock) }
+  }
+
+  earliest
+}
+
 // The whole days or seconds of `asked` that no new record could be stamped with after `answered`.
 fn settled_part(asked: Span, answered: Second, campus: Campus) -> Span? {
+  claim every second: Second {
+    (result is some(part) and part.has(second))
+      == (holds_step(asked, second, campus) and settled_at(second, campus) <= answered)
+  }
+
   step = campus.step()
   start = asked.start.ceil_div(step) * step
   end = min(asked.end, answered - campus.clock_error()).floor_div(step) * step
@@ -98,21 +170,48 @@ fn settled_part(asked: Span, answered: Second, campus: Campus) -> Span? {
 
 // What it means for a second to be complete.
 pub spec fn Ledger.vouches_for(self, campus: Campus, second: Second) -> Bool {
-  (start, end) = match campus.granularity {
-    :day => (second - second.floor_mod(86_400), second - second.floor_mod(86_400) + 86_400)
-    :second => (second, second + 1)
-  }
+  any receipt, arrival in @receipts { @is_evidence(receipt, arrival, campus, second) }
+}
 
-  settled_at = end + campus.clock_error_hours * 3600
+spec fn Ledger.is_evidence(
+  self,
+  receipt: Receipt,
+  arrival: Arrival,
+  campus: Campus,
+  second: Second,
+) -> Bool {
+  receipt.ending is :whole
+    and receipt.records < campus.cap
+    and receipt.records < arrival.cap
+    and (every cap in @caps { receipt.records != cap })
+    and receipt.set == campus.set
+    and holds_step(receipt.asked, second, campus)
+    and settled_at(second, campus) <= receipt.sent
+    and settled_at(second, campus) <= arrival.read_at
+    and not @fell_back(campus, since: arrival.read_at, before: settled_at(second, campus))
+}
+
+// A step is a day, or a second if the catalog takes seconds.
+spec fn step_start(second: Second, campus: Campus) -> Int {
+  if campus.granularity is :day { second - second.floor_mod(86_400) } else { second }
+}
+
+spec fn step_end(second: Second, campus: Campus) -> Int {
+  step_start(second, campus) + if campus.granularity is :day { 86_400 } else { 1 }
+}
+
+spec fn holds_step(asked: Span, second: Second, campus: Campus) -> Bool {
+  asked.start <= step_start(second, campus) and step_end(second, campus) <= asked.end
+}
+
+spec fn settled_at(second: Second, campus: Campus) -> Int {
+  step_end(second, campus) + campus.clock_error_hours * 3600
+}
+
+spec fn Ledger.fell_back(self, campus: Campus, since: Int, before: Int) -> Bool {
   any receipt, arrival in @receipts {
-    receipt.ending is :whole
-      and receipt.records < campus.cap
-      and receipt.records < arrival.cap
-      and (every cap in @caps { receipt.records != cap })
-      and receipt.set == campus.set
-      and receipt.asked.start <= start
-      and end <= receipt.asked.end
-      and settled_at <= receipt.sent
-      and settled_at <= arrival.read_at
+    receipt.sent + campus.clock_error_hours * 3600 < receipt.asked.end
+      and arrival.read_at >= since
+      and receipt.sent < before
   }
 }

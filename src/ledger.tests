@@ -54,3 +54,28 @@ test "a reply that filled the old cap is capped, though it arrives under the new
 test "replies about one set say nothing about another" {
   expect ledger_of(january_reply(1)).findings(Campus { ..jimma, set: "theses" }) == Findings {}
 }
+
+test "a clock that falls far back reopens the dates after it, until they're fetched again" {
+  var ledger = ledger_of(january_reply(1))
+  fell_back = Reply {
+    ..january_reply(0, sent: "2026-01-12"),
+    asked: range("2026-02-01", "2026-02-19"),
+  }
+
+  _ = ledger.enter(fell_back, Arrival { read_at: at("2026-02-20"), cap: 3 })
+  expect ledger.findings(jimma).complete == [range("2026-01-01", "2026-01-10")]
+
+  _ = ledger.enter(january_reply(2, sent: "2026-02-21"), Arrival {
+    read_at: at("2026-02-21"),
+    cap: 3,
+  })
+
+  expect ledger.findings(jimma).complete.has(january)
+}
+
+test "an old reply that's merely late reopens nothing" {
+  var ledger = ledger_of(january_reply(1))
+  late = Reply { ..january_reply(0, sent: "2026-01-12"), asked: range("2026-01-01", "2026-01-11") }
+  _ = ledger.enter(late, Arrival { read_at: at("2026-02-20"), cap: 3 })
+  expect ledger.findings(jimma).complete.has(january)
+}
