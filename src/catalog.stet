@@ -41,6 +41,13 @@ pub Catalog is Json
 
 pub fn Catalog.new() -> Catalog { Catalog {} }
 
+// Whether this copy and the one that's held were sent in the opposite order to their datestamps.
+pub fn Catalog.contradicts(self, record: Record) -> Bool {
+  held = @versions.get(record.identifier) else return false
+  (held.stamp > record.version.stamp and held.sent < record.version.sent)
+    or (held.stamp < record.version.stamp and held.sent > record.version.sent)
+}
+
 pub fn Catalog.apply(edit self, record: Record) {
   // Other records are left alone, and this one is never lost or mixed from two copies.
   claim every other: Text {

@@ -2,6 +2,7 @@
 import io { Folder }
 import json { Json }
 import ./campus { Campus }
+import ./chart
 import ./harvest { Harvest }
 import ./reply
 import ./reports { Standing }
@@ -45,7 +46,9 @@ pub fn run(path: Path, now: Second) -> Outcome {
   }
 
   folder.save("catalog.csv", reports.catalog_csv(standings))
+  folder.save("coverage.svg", chart.svg(standings, now))
   folder.save("requests.tsv", reports.requests_tsv(standings))
+  for standing in standings { warnings += standing.warnings() }
   Outcome { summary: reports.summary(standings), warnings }
 }
 
@@ -66,7 +69,7 @@ fn load_memory(folder: Folder) -> Memory {
   }
 }
 
-// Returns a warning for each file that was skipped.
+// Returns warnings about the files that were skipped, or that need a look.
 fn read_replies(folder: Folder, campus: Campus, now: Second, edit harvest: Harvest) -> List<Text> {
   inbox = "replies/{campus.name}"
   folder.make_folders(inbox)
@@ -83,9 +86,12 @@ fn read_replies(folder: Folder, campus: Campus, now: Second, edit harvest: Harve
       continue
     }
 
-    _ = harvest.absorb(campus, reply.parse(bytes), now) catch e {
+    concerns = harvest.absorb(campus, reply.parse(bytes), now) catch e {
       warnings.push("skipped {folder.name_of(file)}: {e}")
+      continue
     }
+
+    for concern in concerns { warnings.push("{folder.name_of(file)}: {concern}") }
   }
 
   warnings

@@ -22,10 +22,25 @@ WrongSource is Shown {
   }
 }
 
+// Something about a usable reply that a person should look into.
+pub type Concern = no_range | clock_behind | clock_ahead | stamp_went_back(identifier: Text)
+
+Concern is Shown {
+  fn text(self) -> Text {
+    match self {
+      :no_range => "it doesn't say which dates it answers, so it completes none"
+      :clock_behind => "the campus's clock is far behind, so the dates after it are open again"
+      :clock_ahead => "the campus's clock is far ahead of ours"
+      :stamp_went_back(identifier) =>
+        "the datestamp of {identifier} went back, so the campus should save it again"
+    }
+  }
+}
+
 pub fn Harvest.note_cap(edit self, campus: Campus) { @ledger.note_cap(campus.cap) }
 
-// Takes every finished record, even from a truncated reply. Returns whether the receipt is new.
-pub fn Harvest.absorb(edit self, campus: Campus, reply: Reply, now: Second) -> Bool {
+// Takes every finished record, even from a truncated reply.
+pub fn Harvest.absorb(edit self, campus: Campus, reply: Reply, now: Second) -> List<Concern> {
   claim succeeds == campus.is_source_of(reply)
   claim if fails { identical(self, old self) }
   claim if succeeds {
@@ -33,6 +48,20 @@ pub fn Harvest.absorb(edit self, campus: Campus, reply: Reply, now: Second) -> B
   }
 
   if not campus.is_source_of(reply) { fail WrongSource { url: reply.url, set: reply.set } }
+  var concerns = List<Concern>()
+  if reply.sent > now + campus.clock_error() { concerns.push(:clock_ahead) }
+  if reply.asked is some(asked) and ledger.is_clock_behind(asked, reply.sent, campus) {
+    concerns.push(:clock_behind)
+  }
+
+  for record in reply.records {
+    if @catalog.contradicts(record) { concerns.push(:stamp_went_back(record.identifier)) }
+  }
+
   @catalog = replace(edit @catalog, Catalog.new()).with_records(reply.records)
-  @ledger.enter(reply, Arrival { read_at: now, cap: campus.cap })
+  is_new = @ledger.enter(reply, Arrival { read_at: now, cap: campus.cap })
+  if reply.asked is none and not reply.is_resumed { return [:no_range] }
+
+  // Files stay in the folder, so a fault that's long mended would otherwise be reported for ever.
+  if is_new { concerns } else { [] }
 }

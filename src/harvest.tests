@@ -150,3 +150,21 @@ test "another catalog's reply is refused" {
   mekelle = Campus { ..jimma, url: "https://mekelle.example.edu.et/oai" }
   expect harvest.absorb(mekelle, stray, at("2026-02-10")) fails WrongSource { .. }
 }
+
+test "a wrong clock is reported once" {
+  (sent, concern) = each(("2000-01-01", Concern.clock_behind), ("2030-01-01", Concern.clock_ahead))
+  var harvest = Harvest.new()
+  arrived = reply.parse(list_xml("2026-01-01", "2026-01-31", "", sent))
+  expect harvest.absorb(jimma, arrived, at("2026-02-10")) == [concern]
+  expect harvest.absorb(jimma, arrived, at("2026-02-11")).is_empty()
+}
+
+test "a withdrawal that's stamped before the copy that it follows is reported, in either order" {
+  listed =
+    list_xml("2026-01-01", "2026-01-06", thesis_xml("oai:1", "2026-01-06", "Teff"), "2026-01-07")
+  withdrawn = list_xml("2026-01-01", "2026-01-31", withdrawal_xml("oai:1", "2026-01-05"))
+  (first, second) = each((listed, withdrawn), (withdrawn, listed))
+  var harvest = Harvest.new()
+  expect harvest.absorb(jimma, reply.parse(first), at("2026-02-10")).is_empty()
+  expect harvest.absorb(jimma, reply.parse(second), at("2026-02-10")) == [:stamp_went_back("oai:1")]
+}

@@ -4,11 +4,13 @@ import system
 import time
 import ./folder
 
+type Now = time.Timestamp where it.moment() >= Moment.epoch(), "must be in 1970 or later"
+
 // Reads the replies in FOLDER/replies for the campuses in FOLDER/campuses.json, and writes the
-// union catalog and the next list of requests.
+// union catalog, the coverage chart and the next list of requests.
 data Options {
   folder: cli.File,
-  now: time.Timestamp?,  // use this time, such as 2027-01-08T09:00:00Z, in place of the clock's
+  now: Now?,  // use this time, such as 2027-01-08T09:00:00Z, in place of the clock's
 }
 
 Options is cli.Cli { folder as "FOLDER", now as "--now TIME" }

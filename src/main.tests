@@ -54,6 +54,7 @@ test "edits and withdrawals hold in either order, after their files are gone" wi
     expect run_command(command).stdout.ends_with("jimma        1          1    100.0%         0\n")
     expect read_file("etd/catalog.csv") == final_catalog
     expect read_file("etd/requests.tsv") == ""
+    expect scenarios.holds(read_file("etd/coverage.svg"), "1 thesis, 100.0% complete")
   })
 }
 
@@ -97,7 +98,7 @@ test "damaged settings or memory stop the run, and nothing is written" with scen
 }
 
 test "a wrong command line exits with 2" with scenarios {
-  arguments = each("", "missing", "etd --now yesterday")
+  arguments = each("", "missing", "etd --now yesterday", "etd --now 0000-01-01T00:00:00Z")
   with_tool(() => { expect run_command(arguments).exit_code == 2 })
 }
 
@@ -119,5 +120,24 @@ test "two runs at once act as if one ran after the other" with scenarios {
   with_tool(() => {
     leave_half_read()
     scenarios.check_concurrent(command, "etd --now 2026-03-01T12:00:00Z")
+  })
+}
+
+test "what needs a person is reported" with scenarios {
+  teff = thesis_xml("oai:1", "2026-01-05", "Teff")
+  with_tool(() => {
+    write_file("etd/replies/jimma/a.xml", list_xml("2026-01-05", "2026-01-05", teff.repeat(3)))
+    write_file("etd/replies/jimma/b.xml", list_xml("", "", teff))
+    for sent in ["2026-01-20", "2026-01-21"] {
+      write_file("etd/replies/jimma/{sent}", list_xml("2026-01-09", "2026-01-09", "<a>", sent))
+    }
+
+    outcome = run_command(command)
+    expect outcome.exit_code == 1
+    expect outcome.stderr.lines() == [
+      "harvest: etd/replies/jimma/b.xml: it doesn't say which dates it answers, so it completes none",
+      "harvest: jimma: 2026-01-05 alone fills a reply, so it stays open until the campus raises its cap",
+      "harvest: jimma: 2026-01-09 can't be split further, and its replies are cut short or damaged",
+    ]
   })
 }

@@ -29,7 +29,7 @@ pub fn next_requests(ledger: Ledger, campus: Campus, now: Second) -> List<Reques
 
   // The cuts come from the failed replies and not from the gaps, so they stay where they are as
   // more days fall due, and no run undoes an earlier one's splitting.
-  cuts = oversized.map(range => middle(range, campus.step()))
+  cuts = oversized.flat_map(range => cuts_for(range, campus.step()))
   cut_each(due.without(findings.complete), cuts).map(gap => Request {
     gap,
     range: with_overlap(gap, shortest_around(gap, oversized), campus),
@@ -53,7 +53,11 @@ fn interrupted_again(interrupted: [Span]) -> List<Span> {
   interrupted.filter(range => interrupted.count(other => range.contains(other)) >= 2)
 }
 
-fn middle(range: Span, step: Int) -> Int { (range.start + range.end).floor_div(2 * step) * step }
+// A range is cut in the middle. If it's too short for that, it's cut off from its neighbors.
+fn cuts_for(range: Span, step: Int) -> List<Int> {
+  if range.length() == step { return [range.start, range.end] }
+  [(range.start + range.end).floor_div(2 * step) * step]
+}
 
 // The length of the shortest of the ranges that contain the gap.
 fn shortest_around(gap: Span, ranges: [Span]) -> Size? {

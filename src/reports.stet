@@ -31,6 +31,21 @@ pub fn Standing.thesis_count(self) -> Int {
   @harvest.catalog.versions.count((_, version) => version.thesis is not none)
 }
 
+// The gaps that splitting can't close.
+pub fn Standing.warnings(self) -> List<Text> {
+  var warnings = List<Text>()
+  for request in @requests {
+    place = "{@campus.name}: {datestamp.format(request.gap.start, @campus.granularity)}"
+    if request.reason is :stuck {
+      warnings.push("{place} alone fills a reply, so it stays open until the campus raises its cap")
+    } else if request.reason is :interrupted and request.range.length() == @campus.step() {
+      warnings.push("{place} can't be split further, and its replies are cut short or damaged")
+    }
+  }
+
+  warnings
+}
+
 const catalog_columns =
   "campus,identifier,updated,title,authors,contributors,date,subjects,language,links"
 
