@@ -8,8 +8,9 @@ test "one missing day in twenty years can be seen" {
   campus = Campus { ..jimma, since: datestamp.date_of(at("2006-01-01")) }
   now = at("2026-02-01T12:00:00Z")
   var harvest = Harvest.new()
+  arrival = harvest.begin_run(campus, now)
   for (first, last) in [("2006-01-01", "2016-03-04"), ("2016-03-06", "2026-01-31")] {
-    _ = harvest.absorb(campus, reply.parse(list_xml(first, last, "")), now)
+    _ = harvest.absorb(campus, reply.parse(list_xml(first, last, "")), arrival)
   }
 
   document = partial_xml.parse(svg([Standing(campus, harvest, now)], now))

@@ -33,7 +33,6 @@ pub fn run(path: Path, now: Second) -> Outcome {
   var memory = load_memory(folder), warnings = List<Text>()
   for campus in campuses {
     edit harvest = memory.campuses.get_or_insert(campus.name, Harvest.new())
-    harvest.note_cap(campus)
     warnings += read_replies(folder, campus, now, edit harvest)
   }
 
@@ -73,6 +72,7 @@ fn load_memory(folder: Folder) -> Memory {
 fn read_replies(folder: Folder, campus: Campus, now: Second, edit harvest: Harvest) -> List<Text> {
   inbox = "replies/{campus.name}"
   folder.make_folders(inbox)
+  arrival = harvest.begin_run(campus, now)
   var warnings = List<Text>()
   for name in folder.list_names(inbox) {
     if name.starts_with(".") { continue }
@@ -86,7 +86,7 @@ fn read_replies(folder: Folder, campus: Campus, now: Second, edit harvest: Harve
       continue
     }
 
-    concerns = harvest.absorb(campus, reply.parse(bytes), now) catch e {
+    concerns = harvest.absorb(campus, reply.parse(bytes), arrival) catch e {
       warnings.push("skipped {folder.name_of(file)}: {e}")
       continue
     }

@@ -37,10 +37,12 @@ Concern is Shown {
   }
 }
 
-pub fn Harvest.note_cap(edit self, campus: Campus) { @ledger.note_cap(campus.cap) }
+pub fn Harvest.begin_run(edit self, campus: Campus, now: Second) -> Arrival {
+  @ledger.begin_run(campus.cap, now)
+}
 
 // Takes every finished record, even from a truncated reply.
-pub fn Harvest.absorb(edit self, campus: Campus, reply: Reply, now: Second) -> List<Concern> {
+pub fn Harvest.absorb(edit self, campus: Campus, reply: Reply, arrival: Arrival) -> List<Concern> {
   claim succeeds == campus.is_source_of(reply)
   claim if fails { identical(self, old self) }
   claim if succeeds {
@@ -49,7 +51,7 @@ pub fn Harvest.absorb(edit self, campus: Campus, reply: Reply, now: Second) -> L
 
   if not campus.is_source_of(reply) { fail WrongSource { url: reply.url, set: reply.set } }
   var concerns = List<Concern>()
-  if reply.sent > now + campus.clock_error() { concerns.push(:clock_ahead) }
+  if reply.sent > arrival.read_at + campus.clock_error() { concerns.push(:clock_ahead) }
   if reply.asked is some(asked) and ledger.is_clock_behind(asked, reply.sent, campus) {
     concerns.push(:clock_behind)
   }
@@ -59,7 +61,7 @@ pub fn Harvest.absorb(edit self, campus: Campus, reply: Reply, now: Second) -> L
   }
 
   @catalog = replace(edit @catalog, Catalog.new()).with_records(reply.records)
-  is_new = @ledger.enter(reply, Arrival { read_at: now, cap: campus.cap })
+  is_new = @ledger.enter(reply, arrival)
   if reply.asked is none and not reply.is_resumed { return [:no_range] }
 
   // Files stay in the folder, so a fault that's long mended would otherwise be reported for ever.

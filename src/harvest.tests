@@ -5,6 +5,11 @@ import ./reply
 import ./samples { at, jimma, list_xml, thesis_xml, withdrawal_xml }
 import ./span { Span }
 
+fn Harvest.run_with(edit self, campus: Campus, arrived: Reply, now: Second) -> List<Concern> {
+  arrival = @begin_run(campus, now)
+  @absorb(campus, arrived, arrival)
+}
+
 data Row { stamp: Second, title: Text? }
 
 data World {
@@ -53,7 +58,7 @@ fn World.requests(self) -> List<Request> { plan.next_requests(@harvest.ledger, @
 
 fn World.deliver(edit self, bytes: [u8]) {
   arrived = reply.parse(bytes) catch :not_a_reply | :no_heading { return }
-  _ = @harvest.absorb(@campus, arrived, @now)
+  _ = @harvest.run_with(@campus, arrived, @now)
 }
 
 // Answers every request until only stuck ones are left, and returns how many rounds that took.
@@ -148,15 +153,15 @@ test "another catalog's reply is refused" {
   var harvest = Harvest.new()
   stray = reply.parse(list_xml("2026-01-01", "2026-01-31", ""))
   mekelle = Campus { ..jimma, url: "https://mekelle.example.edu.et/oai" }
-  expect harvest.absorb(mekelle, stray, at("2026-02-10")) fails WrongSource { .. }
+  expect harvest.run_with(mekelle, stray, at("2026-02-10")) fails WrongSource { .. }
 }
 
 test "a wrong clock is reported once" {
   (sent, concern) = each(("2000-01-01", Concern.clock_behind), ("2030-01-01", Concern.clock_ahead))
   var harvest = Harvest.new()
   arrived = reply.parse(list_xml("2026-01-01", "2026-01-31", "", sent))
-  expect harvest.absorb(jimma, arrived, at("2026-02-10")) == [concern]
-  expect harvest.absorb(jimma, arrived, at("2026-02-11")).is_empty()
+  expect harvest.run_with(jimma, arrived, at("2026-02-10")) == [concern]
+  expect harvest.run_with(jimma, arrived, at("2026-02-11")).is_empty()
 }
 
 test "a withdrawal that's stamped before the copy that it follows is reported, in either order" {
@@ -165,6 +170,15 @@ test "a withdrawal that's stamped before the copy that it follows is reported, i
   withdrawn = list_xml("2026-01-01", "2026-01-31", withdrawal_xml("oai:1", "2026-01-05"))
   (first, second) = each((listed, withdrawn), (withdrawn, listed))
   var harvest = Harvest.new()
-  expect harvest.absorb(jimma, reply.parse(first), at("2026-02-10")).is_empty()
-  expect harvest.absorb(jimma, reply.parse(second), at("2026-02-10")) == [:stamp_went_back("oai:1")]
+  expect harvest.run_with(jimma, reply.parse(first), at("2026-02-10")).is_empty()
+  expect harvest.run_with(jimma, reply.parse(second), at("2026-02-10"))
+    == [:stamp_went_back("oai:1")]
+}
+
+test "one run with our own clock years ahead doesn't hold up later runs" {
+  var world = World { campus: jimma, sends_tokens: false }
+  too_far = reply.parse(world.answer(samples.range("2025-12-31", "2035-12-31")))
+  _ = world.harvest.run_with(jimma, too_far, at("2036-01-01"))
+  world.now += 30 * day
+  expect world.finish() == 1
 }

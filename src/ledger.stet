@@ -8,8 +8,9 @@ import ./span { Second, Span, covers }
 
 pub data Receipt { asked: Span, set: Text?, sent: Second, records: Size, ending: Ending }
 
-// Our own time, and the campus's cap, when a reply was first read.
-pub data Arrival { read_at: Second, cap: Cap }
+// Our own time, and the campus's cap, when a reply was first read. Replies from a later run have a
+// higher `batch`. Our clock may be wrong too, so `read_at` can't be trusted to put runs in order.
+pub data Arrival { read_at: Second, cap: Cap, batch: Size }
 
 pub type Ledger {
   pub readonly receipts: Map<Receipt, Arrival> = Map(),
@@ -20,8 +21,10 @@ pub Ledger is Json
 
 pub fn Ledger.new() -> Ledger { Ledger {} }
 
-pub fn Ledger.note_cap(edit self, cap: Cap) {
+// Returns the arrival that all of this run's replies share.
+pub fn Ledger.begin_run(edit self, cap: Cap, now: Second) -> Arrival {
   if not @caps.has(cap) { @caps.push(cap) }
+  Arrival { read_at: now, cap, batch: @receipts.size }
 }
 
 // Returns whether the reply gave a new receipt. Reading a file again mustn't make it look fresher.
@@ -112,27 +115,27 @@ pub fn is_clock_behind(asked: Span, sent: Second, campus: Campus) -> Bool {
   sent + campus.clock_error() < asked.end
 }
 
-// At `read_at` we learned that the campus's clock had been back at `clock`. It may have stamped
+// In this `batch` we learned that the campus's clock had been back at `clock`. It may have stamped
 // records into ranges that were complete by then.
-data Setback { read_at: Second, clock: Second }
+data Setback { batch: Size, clock: Second }
 
 fn Ledger.setbacks(self, campus: Campus) -> List<Setback> {
   claim every receipt, arrival in @receipts {
     if is_clock_behind(receipt.asked, receipt.sent, campus) {
       any setback in result {
-        setback.read_at == arrival.read_at and setback.clock == receipt.sent
+        setback.batch == arrival.batch and setback.clock == receipt.sent
       }
     }
   }
 
   claim every setback in result {
-    @fell_back(campus, since: setback.read_at, before: setback.clock + 1)
+    @fell_back(campus, since: setback.batch, before: setback.clock + 1)
   }
 
   var setbacks = List<Setback>()
   for receipt, arrival in @receipts {
     if is_clock_behind(receipt.asked, receipt.sent, campus) {
-      setbacks.push(Setback { read_at: arrival.read_at, clock: receipt.sent })
+      setbacks.push(Setback { batch: arrival.batch, clock: receipt.sent })
     }
   }
 
@@ -142,14 +145,13 @@ fn Ledger.setbacks(self, campus: Campus) -> List<Setback> {
 // The earliest that either side's clock is known to have shown, from this reply onward.
 fn earliest_clock(receipt: Receipt, arrival: Arrival, setbacks: [Setback]) -> Second {
   claim result <= receipt.sent and result <= arrival.read_at
-  claim every setback in setbacks { setback.read_at < arrival.read_at or result <= setback.clock }
-  claim result == min(receipt.sent, arrival.read_at) or any setback in setbacks {
-    setback.read_at >= arrival.read_at and result == setback.clock
-  }
+  claim every setback in setbacks { setback.batch < arrival.batch or result <= setback.clock }
+  claim result == min(receipt.sent, arrival.read_at)
+    or any setback in setbacks { setback.batch >= arrival.batch and result == setback.clock }
 
   var earliest: Second = min(receipt.sent, arrival.read_at)
   for setback in setbacks {
-    if setback.read_at >= arrival.read_at { earliest = min(earliest, setback.clock) }
+    if setback.batch >= arrival.batch { earliest = min(earliest, setback.clock) }
   }
 
   earliest
@@ -188,7 +190,7 @@ spec fn Ledger.is_evidence(
     and holds_step(receipt.asked, second, campus)
     and settled_at(second, campus) <= receipt.sent
     and settled_at(second, campus) <= arrival.read_at
-    and not @fell_back(campus, since: arrival.read_at, before: settled_at(second, campus))
+    and not @fell_back(campus, since: arrival.batch, before: settled_at(second, campus))
 }
 
 // A step is a day, or a second if the catalog takes seconds.
@@ -211,7 +213,7 @@ spec fn settled_at(second: Second, campus: Campus) -> Int {
 spec fn Ledger.fell_back(self, campus: Campus, since: Int, before: Int) -> Bool {
   any receipt, arrival in @receipts {
     receipt.sent + campus.clock_error_hours * 3600 < receipt.asked.end
-      and arrival.read_at >= since
+      and arrival.batch >= since
       and receipt.sent < before
   }
 }

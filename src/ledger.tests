@@ -2,7 +2,7 @@ import ./reply
 import ./samples { at, jimma, list_xml, range, thesis_xml }
 
 const january = range("2026-01-01", "2026-01-31")
-const in_february = Arrival { read_at: at("2026-02-10"), cap: 3 }
+const in_february = Arrival { read_at: at("2026-02-10"), cap: 3, batch: 0 }
 
 fn january_reply(records: Int, sent: Str = "2026-02-09") -> Reply {
   body = thesis_xml("oai:1", "2026-01-05", "Teff").repeat(records)
@@ -34,7 +34,7 @@ test "the days just before a reply was sent stay open" {
 
 test "a clock that's years ahead can't complete the future, even when the file is read again" {
   from_the_future = january_reply(1, sent: "2099-01-01")
-  var ledger = ledger_of(from_the_future, Arrival { read_at: at("2026-01-12"), cap: 3 })
+  var ledger = ledger_of(from_the_future, Arrival { read_at: at("2026-01-12"), cap: 3, batch: 0 })
   expect not ledger.enter(from_the_future, in_february)
   expect ledger.findings(jimma).complete == [range("2026-01-01", "2026-01-10")]
 }
@@ -46,8 +46,10 @@ test "lowering the cap reopens a range, and raising it closes none" {
 }
 
 test "a reply that filled the old cap is capped, though it arrives under the new one" {
-  var ledger = ledger_of(january_reply(3), Arrival { ..in_february, cap: 9 })
-  ledger.note_cap(3)
+  var ledger = Ledger.new()
+  _ = ledger.begin_run(cap: 3, now: at("2026-02-09"))
+  arrival = ledger.begin_run(cap: 9, now: at("2026-02-10"))
+  _ = ledger.enter(january_reply(3), arrival)
   expect ledger.findings(Campus { ..jimma, cap: 9 }) == Findings { capped: [january] }
 }
 
@@ -62,12 +64,13 @@ test "a clock that falls far back reopens the dates after it, until they're fetc
     asked: range("2026-02-01", "2026-02-19"),
   }
 
-  _ = ledger.enter(fell_back, Arrival { read_at: at("2026-02-20"), cap: 3 })
+  _ = ledger.enter(fell_back, Arrival { read_at: at("2026-02-20"), cap: 3, batch: 1 })
   expect ledger.findings(jimma).complete == [range("2026-01-01", "2026-01-10")]
 
   _ = ledger.enter(january_reply(2, sent: "2026-02-21"), Arrival {
     read_at: at("2026-02-21"),
     cap: 3,
+    batch: 2,
   })
 
   expect ledger.findings(jimma).complete.has(january)
@@ -76,6 +79,6 @@ test "a clock that falls far back reopens the dates after it, until they're fetc
 test "an old reply that's merely late reopens nothing" {
   var ledger = ledger_of(january_reply(1))
   late = Reply { ..january_reply(0, sent: "2026-01-12"), asked: range("2026-01-01", "2026-01-11") }
-  _ = ledger.enter(late, Arrival { read_at: at("2026-02-20"), cap: 3 })
+  _ = ledger.enter(late, Arrival { read_at: at("2026-02-20"), cap: 3, batch: 1 })
   expect ledger.findings(jimma).complete.has(january)
 }

@@ -27,7 +27,7 @@ fn plan_after(
       ending,
     }
 
-    _ = ledger.enter(reply, Arrival { read_at: now, cap: campus.cap })
+    _ = ledger.enter(reply, Arrival { read_at: now, cap: campus.cap, batch: 0 })
   }
 
   next_requests(ledger, campus, when)
