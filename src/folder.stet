@@ -36,6 +36,8 @@ pub fn run(path: Path, now: Second) -> Outcome {
     warnings += read_replies(folder, campus, now, edit harvest)
   }
 
+  warnings += strays(folder, memory)
+
   // The reports follow from the memory, so once it's saved, any later run can write them.
   folder.save("memory.json", json.encode(memory))
 
@@ -95,4 +97,12 @@ fn read_replies(folder: Folder, campus: Campus, now: Second, edit harvest: Harve
   }
 
   warnings
+}
+
+// A reply in the wrong place would otherwise go unread, with nothing to say why.
+fn strays(folder: Folder, memory: Memory) -> List<Text> {
+  names = folder.list_names("replies") catch io.Error { reason: :missing, .. } { return [] }
+  names
+    .filter(name => not name.starts_with(".") and not memory.campuses.has(name))
+    .map(name => "skipped {folder.name_of("replies/{name}")}: no campus has that name")
 }

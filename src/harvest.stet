@@ -23,12 +23,20 @@ WrongSource is Shown {
 }
 
 // Something about a usable reply that a person should look into.
-pub type Concern = no_range | clock_behind | clock_ahead | stamp_went_back(identifier: Text)
+pub type Concern =
+  | no_range
+  | range_ignored
+  | malformed(line: Int)
+  | clock_behind
+  | clock_ahead
+  | stamp_went_back(identifier: Text)
 
 Concern is Shown {
   fn text(self) -> Text {
     match self {
       :no_range => "it doesn't say which dates it answers, so it completes none"
+      :range_ignored => "it has records from far outside its range, so splitting may not help"
+      :malformed(line) => "its XML is damaged at line {line}, so it completes nothing"
       :clock_behind => "the campus's clock is far behind, so the dates after it are open again"
       :clock_ahead => "the campus's clock is far ahead of ours"
       :stamp_went_back(identifier) =>
@@ -50,8 +58,20 @@ pub fn Harvest.absorb(edit self, campus: Campus, reply: Reply, arrival: Arrival)
   }
 
   if not campus.is_source_of(reply) { fail WrongSource { url: reply.url, set: reply.set } }
+  concerns = @concerns_about(reply, campus, arrival.read_at)
+  @catalog = replace(edit @catalog, Catalog.new()).with_records(reply.records)
+  is_new = @ledger.enter(reply, arrival)
+  if reply.asked is none and not reply.is_resumed { return [:no_range] }
+
+  // Files stay in the folder, so a fault that's long mended would otherwise be reported for ever.
+  if is_new { concerns } else { [] }
+}
+
+fn Harvest.concerns_about(self, reply: Reply, campus: Campus, now: Second) -> List<Concern> {
   var concerns = List<Concern>()
-  if reply.sent > arrival.read_at + campus.clock_error() { concerns.push(:clock_ahead) }
+  if ignores_range(reply, campus) { concerns.push(:range_ignored) }
+  if reply.malformed_at is some(line) { concerns.push(:malformed(line)) }
+  if reply.sent > now + campus.clock_error() { concerns.push(:clock_ahead) }
   if reply.asked is some(asked) and ledger.is_clock_behind(asked, reply.sent, campus) {
     concerns.push(:clock_behind)
   }
@@ -60,10 +80,11 @@ pub fn Harvest.absorb(edit self, campus: Campus, reply: Reply, arrival: Arrival)
     if @catalog.contradicts(record) { concerns.push(:stamp_went_back(record.identifier)) }
   }
 
-  @catalog = replace(edit @catalog, Catalog.new()).with_records(reply.records)
-  is_new = @ledger.enter(reply, arrival)
-  if reply.asked is none and not reply.is_resumed { return [:no_range] }
+  concerns
+}
 
-  // Files stay in the folder, so a fault that's long mended would otherwise be reported for ever.
-  if is_new { concerns } else { [] }
+fn ignores_range(reply: Reply, campus: Campus) -> Bool {
+  asked = reply.asked else return false
+  error = campus.clock_error()
+  not reply.records.all(record => asked.start - error <= record.version.stamp < asked.end + error)
 }

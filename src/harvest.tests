@@ -182,3 +182,15 @@ test "one run with our own clock years ahead doesn't hold up later runs" {
   world.now += 30 * day
   expect world.finish() == 1
 }
+
+test "a catalog that sends bad XML or ignores dates is reported, and a mere cut isn't" {
+  text = list_xml("2026-01-01", "2026-01-31", thesis_xml("oai:1", "2026-01-05", "Teff"))
+  (arrived, expected) = each<(Text, List<Concern>)>(
+    (text.replace("Teff", "pH < 7"), [:malformed(3)]),
+    (text.replace("2026-01-05", "2020-01-05"), [:range_ignored]),
+    (text.replace("</OAI-PMH>", ""), []),
+  )
+
+  var harvest = Harvest.new()
+  expect harvest.run_with(jimma, reply.parse(arrived), at("2026-02-10")) == expected
+}

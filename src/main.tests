@@ -65,6 +65,7 @@ test "unusable files are named, and the rest are still read" with scenarios {
     write_file("etd/replies/jimma/b.xml", first_half.replace("etd.example", "other.example"))
     write_file("etd/replies/jimma/c/d.xml", first_half)
     write_file("etd/replies/jimma/e.xml", second_half)
+    write_file("etd/replies/jima/f.xml", first_half)
     outcome = run_command(command)
     expect outcome.exit_code == 1
     expect outcome.stderr.lines() == [
@@ -72,6 +73,7 @@ test "unusable files are named, and the rest are still read" with scenarios {
       "harvest: skipped etd/replies/jimma/b.xml: it's from https://other.example.edu.et/oai"
         + " with no set, which isn't what campuses.json gives",
       "harvest: skipped etd/replies/jimma/c: it's a folder",
+      "harvest: skipped etd/replies/jima: no campus has that name",
     ]
     expect outcome.stdout.ends_with("jimma        1          1     53.3%         1\n")
   })
@@ -135,6 +137,8 @@ test "what needs a person is reported" with scenarios {
     outcome = run_command(command)
     expect outcome.exit_code == 1
     expect outcome.stderr.lines() == [
+      "harvest: etd/replies/jimma/2026-01-20: its XML is damaged at line 3, so it completes nothing",
+      "harvest: etd/replies/jimma/2026-01-21: its XML is damaged at line 3, so it completes nothing",
       "harvest: etd/replies/jimma/b.xml: it doesn't say which dates it answers, so it completes none",
       "harvest: jimma: 2026-01-05 alone fills a reply, so it stays open until the campus raises its cap",
       "harvest: jimma: 2026-01-09 can't be split further, and its replies are cut short or damaged",

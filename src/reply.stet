@@ -18,6 +18,7 @@ pub data Reply {
   sent: Second,
   records: List<Record>,
   ending: Ending,
+  malformed_at: Int? = none,  // The line of a fault in the XML, unless it's just cut short.
 }
 
 // The reasons why nothing can be learned from a file.
@@ -55,6 +56,7 @@ pub fn parse(bytes: [u8]) -> Reply {
     sent,
     records,
     ending: if document.broken_at is none { ending } else { :broken },
+    malformed_at: if bytes.contains("</OAI-PMH>") { document.broken_at } else { none },
   }
 }
 
