@@ -6,7 +6,10 @@
 - **Can a withdrawn thesis come back?** Here it can, but only by a copy with a later datestamp than
   the withdrawal. One that's withdrawn and restored under one datestamp stays withdrawn.
 - **Which copy is newer, if the campus's clock went back between two edits?** Here the datestamp
-  decides, since trusting the later reply would let a restored backup revive withdrawn theses.
+  decides, since trusting the later reply would let a restored backup revive withdrawn theses. The
+  run warns when it sees the two orders disagree.
+- **What if a catalog drops a thesis without reporting the deletion, or backdates a new record?**
+  Neither is noticed, since a complete range isn't asked for again.
 
 ## Rules that must always hold
 1. A range is never marked complete on the strength of a capped, interrupted or damaged reply.
@@ -15,3 +18,24 @@
 4. An older copy of a record never overwrites a newer one or revives a withdrawn thesis.
 5. The same replies give the same catalog in any order, however often each is read.
 6. A crash, a power cut or a second run at the same time never loses what was collected.
+
+## Other rules
+- A day falls due, in UTC, once the campus's clock error has passed since its end.
+- Among copies with one datestamp, a withdrawal wins, then the reply sent later, then the greater text.
+- A record is known by its campus and its identifier, so a thesis held at two campuses has two rows.
+- The catalog is in the order of campuses.json, and then by identifier. It leaves out abstracts, joins
+  repeated fields with "; ", and puts a ' before a cell that a spreadsheet would run as a formula.
+- Every finished record of a capped or interrupted reply is used. Malformed XML is read up to the fault.
+- A reply with exactly as many records as the cap, or as any earlier cap, counts as capped. Raising
+  the cap never completes a range by a reply that was already read.
+- A reply answers only the range that its own `<request>` gives. Resumption tokens aren't followed. A
+  later page that someone fetches by hand adds its records, but completes nothing.
+- Inside a range that's being split, the overlap shrinks to about an eighth of that range, and at
+  last to nothing.
+- A reply dated more than the clock error before the end of its range shows that the campus's clock
+  fell back. The dates after it are opened again, and are completed only by a later run's replies.
+- An unusable or misplaced file, or one that gives no range, is reported on every run until it's
+  removed. Other faults in a reply are reported once. Names that start with a dot are ignored.
+- Changing a campus's `set` opens all of its dates, and keeps its records. A campus that's taken out
+  of campuses.json leaves the reports, but stays in the memory.
+- A damaged memory.json stops the run, and is never overwritten.

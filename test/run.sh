@@ -10,3 +10,15 @@ grep -q 'from=2014-12-31' requests.tsv
 test -d replies/jimma
 
 "$PROGRAM" --help | grep -q usage
+
+# The example in README.md.
+cp -r "$(dirname "$0")/../example" demo
+"$PROGRAM" demo --now 2027-01-08T09:00:00Z > summary
+diff - summary <<'END'
+campus   theses  withdrawn  complete  requests
+jimma         2          1     50.1%         1
+gondar        1          0      0.0%         1
+hawassa       0          0      0.0%         1
+END
+grep -q 'Shade trees and coffee yield' demo/catalog.csv
+grep -q 'Interrupted: 2026-01-01 to 2027-01-06' demo/coverage.svg
