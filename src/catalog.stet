@@ -35,11 +35,11 @@ fn Version.supersedes(self, other: Version) -> Bool {
   }
 }
 
-pub type Catalog { pub readonly versions: Map<Text, Version> = Map() }
+pub type Catalog { pub readonly versions: Map<Text, Version> }
 
 pub Catalog is Json
 
-pub fn Catalog.new() -> Catalog { Catalog {} }
+pub fn Catalog.new() -> Catalog { Catalog { versions: Map() } }
 
 // Whether this copy and the one that's held were sent in the opposite order to their datestamps.
 pub fn Catalog.contradicts(self, record: Record) -> Bool {

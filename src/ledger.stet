@@ -13,13 +13,13 @@ pub data Receipt { asked: Span, set: Text?, sent: Second, records: Size, ending:
 pub data Arrival { read_at: Second, cap: Cap, batch: Size }
 
 pub type Ledger {
-  pub readonly receipts: Map<Receipt, Arrival> = Map(),
-  pub readonly caps: List<Cap> = [],  // Every cap that the campus has been given.
+  pub readonly receipts: Map<Receipt, Arrival>,
+  pub readonly caps: List<Cap>,  // Every cap that the campus has been given.
 }
 
 pub Ledger is Json
 
-pub fn Ledger.new() -> Ledger { Ledger {} }
+pub fn Ledger.new() -> Ledger { Ledger { receipts: Map(), caps: [] } }
 
 // Returns the arrival that all of this run's replies share.
 pub fn Ledger.begin_run(edit self, cap: Cap, now: Second) -> Arrival {

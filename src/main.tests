@@ -145,3 +145,11 @@ test "what needs a person is reported" with scenarios {
     ]
   })
 }
+
+test "a memory that has lost its records isn't taken for an empty catalog" with scenarios {
+  ledger = `{"receipts":[],"caps":[3]}`
+  with_tool(() => {
+    write_file("etd/memory.json", `{"campuses":{"jimma":{"catalog":{},"ledger":` + ledger + `}}}`)
+    expect run_command(command).exit_code == 2
+  })
+}
