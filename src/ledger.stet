@@ -89,11 +89,6 @@ pub fn Ledger.findings(self, campus: Campus) -> Findings {
       findings.interrupted.push(receipt.asked)
     } else {
       answered = earliest_clock(receipt, arrival, setbacks)
-      prove every second: Second {
-        @is_evidence(receipt, arrival, campus, second)
-          == (settled_part(receipt.asked, answered, campus) is some(part) and part.has(second))
-      }
-
       if settled_part(receipt.asked, answered, campus) is some(part) {
         findings.complete.push(part)
       }

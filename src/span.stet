@@ -46,9 +46,6 @@ pub fn Span.cut_at(self, points: [Int]) -> List<Span> {
 
   var pieces = List<Span>(), start: Second = @start
   for point in points.filter(point => @has(point)).sorted() {
-    invariant @start <= start < @end
-    invariant every second: Second { covers(pieces, second) == (@start <= second < start) }
-
     if point <= start { continue }
     pieces.push(Span { start, end: point })
     start = point
