@@ -86,7 +86,8 @@ fn read_body(root: Element, sent: Second) -> (List<Record>, Ending) {
   list = root.child("ListRecords") else {
     is_empty =
       root.child("error") is some(error) and error.attributes.get("code") == "noRecordsMatch"
-    return ([], if is_empty { :whole } else { :broken })
+    if not is_empty { return ([], :broken) }
+    return ([], if has_open_token(root, 0) { :partial } else { :whole })
   }
 
   var records = List<Record>(), is_damaged = false
@@ -96,8 +97,14 @@ fn read_body(root: Element, sent: Second) -> (List<Record>, Ending) {
   }
 
   if is_damaged { return (records, :broken) }
-  is_partial = list.child("resumptionToken") is some(token) and promises_more(token, records.size)
+
+  // A token belongs at the end of the list, but it's believed beside the list too.
+  is_partial = has_open_token(list, records.size) or has_open_token(root, records.size)
   (records, if is_partial { :partial } else { :whole })
+}
+
+fn has_open_token(parent: Element, received: Int) -> Bool {
+  parent.children.any(child => child.name == "resumptionToken" and promises_more(child, received))
 }
 
 // An empty token ends a list, but its attributes may show that this reply isn't all of that list.

@@ -58,6 +58,18 @@ test "a resumption token makes a reply partial, unless it shows that this is the
     == :whole
 }
 
+test "a token that promises more counts, though it's outside the list or beside an empty one" {
+  text = january(teff + each("", "<resumptionToken/>"))
+  tag = each("<ListRecords>", "<record>", "</ListRecords>", "</OAI-PMH>")
+  expect parse(text.replace(tag, "<resumptionToken>x</resumptionToken>{tag}")).ending == :partial
+  expect parse(text.replace(tag, "<resumptionToken/>{tag}")).ending == :whole
+}
+
+test "noRecordsMatch isn't whole if it comes with a token" {
+  text = january("").replace("</OAI-PMH>", "<resumptionToken>x</resumptionToken></OAI-PMH>")
+  expect parse(text).ending == :partial
+}
+
 test "an unreadable record breaks the reply, and the others are kept" {
   damaged = each(
     thesis_xml("", "2026-01-05", "No identifier"),
