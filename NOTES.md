@@ -26,6 +26,11 @@
 - The catalog is in the order of campuses.json, and then by identifier. It leaves out abstracts, joins
   repeated fields with "; ", and puts a ' before a cell that a spreadsheet would run as a formula.
 - Every finished record of a capped or interrupted reply is used. Malformed XML is read up to the fault.
+- A reply is capped if any resumption token, in its list or beside it, promises more.
+- Sound XML still counts as damaged if it has an error, an unreadable record, a second list, stray text
+  or an unknown element outside its records, or a record, token or error inside a record. Only the first
+  list's own records are used, and not one with two headers, identifiers, datestamps or sets of metadata.
+  An error with a code other than `noRecordsMatch` makes the whole file unusable.
 - A reply with exactly as many records as the cap, or as any earlier cap, counts as capped. Raising
   the cap never completes a range by a reply that was already read.
 - A reply answers only the range that its own `<request>` gives. Resumption tokens aren't followed. A

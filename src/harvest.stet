@@ -3,7 +3,7 @@ import json { Json }
 import ./campus { Campus }
 import ./catalog { Catalog }
 import ./ledger { Arrival, Ledger }
-import ./reply { Reply }
+import ./reply { Flaw, Reply }
 import ./span { Second }
 
 // A receipt only enters the ledger along with its reply's records.
@@ -27,6 +27,7 @@ pub type Concern =
   | no_range
   | range_ignored
   | malformed(line: Int)
+  | flawed(Flaw)
   | clock_behind
   | clock_ahead
   | stamp_went_back(identifier: Text)
@@ -37,6 +38,7 @@ Concern is Shown {
       :no_range => "it doesn't say which dates it answers, so it completes none"
       :range_ignored => "it has records from far outside its range, so splitting may not help"
       :malformed(line) => "its XML is damaged at line {line}, so it completes nothing"
+      :flawed(flaw) => "{flaw}, so it completes nothing"
       :clock_behind => "the campus's clock is far behind, so the dates after it are open again"
       :clock_ahead => "the campus's clock is far ahead of ours"
       :stamp_went_back(identifier) =>
@@ -71,6 +73,7 @@ fn Harvest.concerns_about(self, reply: Reply, campus: Campus, now: Second) -> Li
   var concerns = List<Concern>()
   if ignores_range(reply, campus) { concerns.push(:range_ignored) }
   if reply.malformed_at is some(line) { concerns.push(:malformed(line)) }
+  if reply.flaw is some(flaw) { concerns.push(:flawed(flaw)) }
   if reply.sent > now + campus.clock_error() { concerns.push(:clock_ahead) }
   if reply.asked is some(asked) and ledger.is_clock_behind(asked, reply.sent, campus) {
     concerns.push(:clock_behind)

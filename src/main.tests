@@ -22,6 +22,8 @@ const second_half = list_xml(
   thesis_xml("oai:1", "2026-01-20", "ጤፍ, revised") + withdrawal_xml("oai:2", "2026-01-21"),
 )
 
+const everything = list_xml("2025-12-31", "2026-01-31", thesis_xml("oai:1", "2026-01-05", "Teff"))
+
 const final_catalog = heading + "jimma,oai:1,2026-01-20,\"ጤፍ, revised\",,,,,,\n"
 
 fn with_tool(scene: fn()) {
@@ -76,6 +78,28 @@ test "unusable files are named, and the rest are still read" with scenarios {
       "harvest: skipped etd/replies/jima: no campus has that name",
     ]
     expect outcome.stdout.ends_with("jimma        1          1     53.3%         1\n")
+  })
+}
+
+test "a reply that says it's unfinished completes nothing, and its records are kept"
+    with scenarios {
+  (ending, reason, stderr) = each(
+    ("</ListRecords><resumptionToken>x</resumptionToken>", "capped", ""),
+    ("<resumptionToken/><resumptionToken>x</resumptionToken></ListRecords>", "capped", ""),
+    (
+      "</ListRecords><error>timeout</error>",
+      "interrupted",
+      "harvest: etd/replies/jimma/a.xml: it reports an error, so it completes nothing\n",
+    ),
+  )
+
+  with_tool(() => {
+    write_file("etd/replies/jimma/a.xml", everything.replace("</ListRecords>", ending))
+    outcome = run_command(command)
+    expect outcome.stdout.contains("jimma        1          0      0.0%")
+    expect outcome.stderr == stderr
+    expect scenarios.holds(read_file("etd/requests.tsv"), "\t{reason}\n")
+    expect run_command(command) == CommandResult { stdout: outcome.stdout }
   })
 }
 

@@ -17,6 +17,10 @@ pub fn Element.child(self, name: Str) -> read Element? {
   @children.first_where(child => child.name == name)
 }
 
+pub fn Element.has_several(self, name: Str) -> Bool {
+  @children.count(child => child.name == name) > 1
+}
+
 // `broken_at` is the line where reading stopped, unless the whole file was read.
 pub data Document { root: Element?, broken_at: Int? }
 

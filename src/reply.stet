@@ -19,6 +19,22 @@ pub data Reply {
   records: List<Record>,
   ending: Ending,
   malformed_at: Int? = none,  // The line of a fault in the XML, unless it's just cut short.
+  flaw: Flaw? = none,
+}
+
+// A sign that records may be missing from a reply whose XML is sound.
+pub type Flaw = error | no_list | unreadable_record | stray_text | misplaced(name: Text)
+
+Flaw is Shown {
+  fn text(self) -> Text {
+    match self {
+      :error => "it reports an error"
+      :no_list => "it has no list of records"
+      :unreadable_record => "one of its records can't be read"
+      :stray_text => "it has stray text outside its records"
+      :misplaced(name) => "it has a <{name}> out of place"
+    }
+  }
 }
 
 // The reasons why nothing can be learned from a file.
@@ -46,7 +62,16 @@ pub fn parse(bytes: [u8]) -> Reply {
   if not request.is_closed { fail Unusable.no_heading }
   check_answers_our_request(root, request)
 
-  (records, ending) = read_body(root, sent)
+  records = read_records(root, sent)
+  flaw = if document.broken_at is none { flaw_in_reply(root, records.size) } else { none }
+  ending: Ending = if document.broken_at is not none or flaw is not none {
+    :broken
+  } else if has_open_token(root, records.size) {
+    :partial
+  } else {
+    :whole
+  }
+
   is_resumed = request.attributes.has("resumptionToken")
   Reply {
     url: request.text.trim(),
@@ -55,8 +80,9 @@ pub fn parse(bytes: [u8]) -> Reply {
     asked: if is_resumed { none } else { asked_range(request) },
     sent,
     records,
-    ending: if document.broken_at is none { ending } else { :broken },
+    ending,
     malformed_at: if bytes.contains("</OAI-PMH>") { document.broken_at } else { none },
+    flaw,
   }
 }
 
@@ -82,33 +108,73 @@ fn asked_range(request: Element) -> Span? {
   if first.start < last.end { Span { start: first.start, end: last.end } } else { none }
 }
 
-fn read_body(root: Element, sent: Second) -> (List<Record>, Ending) {
-  list = root.child("ListRecords") else {
-    is_empty =
-      root.child("error") is some(error) and error.attributes.get("code") == "noRecordsMatch"
-    if not is_empty { return ([], :broken) }
-    return ([], if has_open_token(root, 0) { :partial } else { :whole })
-  }
-
-  var records = List<Record>(), is_damaged = false
-  for child in list.children {
-    if child.name == "resumptionToken" { continue }
-    if read_record(child, sent) is some(record) { records.push(record) } else { is_damaged = true }
-  }
-
-  if is_damaged { return (records, :broken) }
-
-  // A token belongs at the end of the list, but it's believed beside the list too.
-  is_partial = has_open_token(list, records.size) or has_open_token(root, records.size)
-  (records, if is_partial { :partial } else { :whole })
+fn read_records(root: Element, sent: Second) -> List<Record> {
+  list = root.child("ListRecords") else return []
+  list.children.filter_map(child => read_record(child, sent))
 }
 
-fn has_open_token(parent: Element, received: Int) -> Bool {
-  parent.children.any(child => child.name == "resumptionToken" and promises_more(child, received))
+// A catalog that fails halfway may still close its tags, so anything unexpected counts as a flaw.
+fn flaw_in_reply(root: Element, received: Int) -> Flaw? {
+  for child in root.children {
+    if flaw_in_section(child, received) is some(flaw) { return flaw }
+  }
+
+  for name in ["responseDate", "request", "ListRecords"] {
+    if root.has_several(name) { return :misplaced(name) }
+  }
+
+  if root.child("ListRecords") is none and root.child("error") is none { return :no_list }
+  if root.text.is_blank() { none } else { :stray_text }
+}
+
+fn flaw_in_section(section: Element, received: Int) -> Flaw? {
+  match section.name {
+    "ListRecords" => return flaw_in_list(section, received)
+    "error" => if received > 0 or section.attributes.get("code") != "noRecordsMatch" {
+      return :error
+    }
+    "responseDate" | "request" | "resumptionToken" => {}
+    else => return :misplaced(section.name)
+  }
+
+  :misplaced((try section.children.first()).name)
+}
+
+fn flaw_in_list(list: Element, received: Int) -> Flaw? {
+  for item in list.children {
+    match item.name {
+      "record" => if buried_in(item) is some(name) { return :misplaced(name) }
+      "resumptionToken" => if item.children.first() is some(inner) { return :misplaced(inner.name) }
+      "error" => return :error
+      else => return :misplaced(item.name)
+    }
+  }
+
+  if list.children.count(item => item.name == "record") != received { return :unreadable_record }
+  if list.text.is_blank() { none } else { :stray_text }
+}
+
+// Names a record, a token or an error that's inside this element, at any depth.
+fn buried_in(element: Element) -> Text? {
+  for child in element.children {
+    if child.name is "record" | "resumptionToken" | "error" { return child.name }
+    if buried_in(child) is some(name) { return name }
+  }
+
+  none
+}
+
+// A token belongs at the end of the list, but it's believed beside the list too.
+fn has_open_token(root: Element, received: Int) -> Bool {
+  root.children.any(
+    section => promises_more(section, received)
+      or section.children.any(item => promises_more(item, received))
+  )
 }
 
 // An empty token ends a list, but its attributes may show that this reply isn't all of that list.
 fn promises_more(token: Element, received: Int) -> Bool {
+  if token.name != "resumptionToken" { return false }
   not token.text.is_blank()
     or (token.attributes.get("cursor") is some(cursor) and cursor.to_int() != 0)
     or (token.attributes.get("completeListSize") is some(size) and size.to_int() != received)
@@ -116,7 +182,12 @@ fn promises_more(token: Element, received: Int) -> Bool {
 
 fn read_record(record: Element, sent: Second) -> Record? {
   if record.name != "record" or not record.is_closed { return none }
+
+  // Two records that have run together would be read as one, or as a mix of both.
+  if record.has_several("header") or record.has_several("metadata") { return none }
   header = try record.child("header")
+  if header.has_several("identifier") or header.has_several("datestamp") { return none }
+
   identifier = (try header.child("identifier")).text.trim()
   if identifier.is_empty() { return none }
 

@@ -83,6 +83,63 @@ test "an unreadable record breaks the reply, and the others are kept" {
   expect reply.records.map(record => record.identifier) == ["oai:1"]
 }
 
+test "sound XML that may be missing records is broken, and says why" {
+  (tag, inserted, flaw) = each<(Text, Text, Flaw)>(
+    ("</OAI-PMH>", "<error>timeout</error>", :error),
+    ("</OAI-PMH>", "<error code='noRecordsMatch'/>", :error),
+    ("</OAI-PMH>", "<ListRecords>{withdrawal}</ListRecords>", :misplaced("ListRecords")),
+    ("</OAI-PMH>", withdrawal, :misplaced("record")),
+    ("</OAI-PMH>", "<request resumptionToken='2'/>", :misplaced("request")),
+    ("</OAI-PMH>", "<responseDate>2000-01-01</responseDate>", :misplaced("responseDate")),
+    ("</OAI-PMH>", "<b>Fatal error</b>", :misplaced("b")),
+    ("</OAI-PMH>", "Fatal error", :stray_text),
+    ("</request>", "<error>timeout</error>", :misplaced("error")),
+    ("</ListRecords>", "Fatal error", :stray_text),
+    ("</ListRecords>", "<error>timeout</error>", :error),
+    ("</ListRecords>", "<record/>", :unreadable_record),
+    ("</ListRecords>", "<resumptionToken><id>x</id></resumptionToken>", :misplaced("id")),
+    ("</record>", withdrawal, :misplaced("record")),
+    ("</record>", "<resumptionToken>x</resumptionToken>", :misplaced("resumptionToken")),
+    ("</dc:title>", "<error>timeout</error>", :misplaced("error")),
+  )
+
+  reply = parse(january(teff).replace(tag, inserted + tag))
+  expect reply.ending == :broken
+  expect reply.flaw == flaw
+  expect reply.records.map(record => record.identifier) == ["oai:1"]
+}
+
+test "an error beside noRecordsMatch breaks the reply" {
+  expect parse(january("").replace("</OAI-PMH>", "<error>timeout</error></OAI-PMH>")).flaw == :error
+}
+
+test "two records that have run together aren't read as one" {
+  coffee = thesis_xml("oai:3", "2026-01-07", "Coffee")
+  (lost_from, resumed_at) = each(
+    ("</record>", "<header>"),
+    ("</record>", "<metadata>"),
+    ("<metadata>", "<header>"),
+    ("<datestamp>", "<identifier>"),
+    ("</header>", "<datestamp>"),
+  )
+
+  rest = coffee.cut_text(resumed_at).1 else panic("it has that tag")
+  reply = parse(january("{teff.cut_text(lost_from).0}{resumed_at}{rest}"))
+  expect reply.ending == :broken
+  expect reply.records.is_empty()
+}
+
+test "the optional parts of OAI-PMH leave a reply whole" {
+  (tag, inserted) = each(
+    ("</header>", "<setSpec>theses</setSpec><setSpec>crops</setSpec>"),
+    ("</record>", "<about><provenance><identifier>a</identifier></provenance></about><about/>"),
+    ("</ListRecords>", "\r\n\t<!-- <error>This is a comment.</error> -->"),
+    ("</dc:title>", "&lt;error&gt;"),
+  )
+
+  expect parse(january(teff).replace(tag, "{inserted}{tag}")).ending == :whole
+}
+
 test "a later page, or a reply without both ends in order, answers no range" {
   attributes = each(
     range_attributes("2026-01-01", "2026-01-31") + " resumptionToken='2'",
