@@ -54,6 +54,19 @@ Unusable is Shown {
 pub fn parse(bytes: [u8]) -> Reply {
   claim if succeeds and result.ending is :whole { partial_xml.parse(bytes).broken_at is none }
 
+  // Nothing in a whole reply, however deep, says that it's unfinished, and no record was lost.
+  claim if succeeds and result.ending is :whole {
+    partial_xml.parse(bytes).root is some(root)
+      and (any child in root.children { child.name is "ListRecords" | "error" })
+      and is_finished(root, result.records.size)
+      and record_count(root) == result.records.size
+  }
+
+  // Its records are those of its list, in order.
+  claim if succeeds and result.ending is :whole and partial_xml.parse(bytes).root is some(root) {
+    if root.child("ListRecords") is some(list) { are_read_from(result.records, list, result.sent) }
+  }
+
   document = partial_xml.parse(bytes)
   root = document.root else fail Unusable.not_a_reply
   if root.name != "OAI-PMH" { fail Unusable.not_a_reply }
@@ -109,12 +122,31 @@ fn asked_range(request: Element) -> Span? {
 }
 
 fn read_records(root: Element, sent: Second) -> List<Record> {
+  claim if root.child("ListRecords") is some(list) {
+    if result.size == list.children.count(item => item.name == "record") {
+      are_read_from(result, list, sent)
+    }
+  }
+
   list = root.child("ListRecords") else return []
   list.children.filter_map(child => read_record(child, sent))
 }
 
 // A catalog that fails halfway may still close its tags, so anything unexpected counts as a flaw.
-fn flaw_in_reply(root: Element, received: Int) -> Flaw? {
+fn flaw_in_reply(root: Element, received: Size) -> Flaw? {
+  claim if result is none {
+    any child in root.children { child.name is "ListRecords" | "error" }
+  }
+
+  claim if result is none and root.child("ListRecords") is some(list) {
+    list.children.count(item => item.name == "record") == received
+  }
+
+  claim if result is none and root.name == "OAI-PMH" {
+    record_count(root) == (if root.child("ListRecords") is none { 0 } else { received })
+      and (has_open_token(root, received) or is_finished(root, received))
+  }
+
   for child in root.children {
     if flaw_in_section(child, received) is some(flaw) { return flaw }
   }
@@ -123,11 +155,19 @@ fn flaw_in_reply(root: Element, received: Int) -> Flaw? {
     if root.has_several(name) { return :misplaced(name) }
   }
 
+  proof count_by_lists(root.children, received)
   if root.child("ListRecords") is none and root.child("error") is none { return :no_list }
   if root.text.is_blank() { none } else { :stray_text }
 }
 
-fn flaw_in_section(section: Element, received: Int) -> Flaw? {
+fn flaw_in_section(section: Element, received: Size) -> Flaw? {
+  claim if result is none {
+    record_count(section) == (if section.name == "ListRecords" { received } else { 0 })
+      and (promises_more(section, received)
+        or section.children.any(item => promises_more(item, received))
+        or is_finished(section, received))
+  }
+
   match section.name {
     "ListRecords" => return flaw_in_list(section, received)
     "error" => if received > 0 or section.attributes.get("code") != "noRecordsMatch" {
@@ -140,7 +180,9 @@ fn flaw_in_section(section: Element, received: Int) -> Flaw? {
   :misplaced((try section.children.first()).name)
 }
 
-fn flaw_in_list(list: Element, received: Int) -> Flaw? {
+fn flaw_in_list(list: Element, received: Size) -> Flaw? {
+  claim if result is none { list.children.sum(item => record_count(item)) == received }
+
   for item in list.children {
     match item.name {
       "record" => if buried_in(item) is some(name) { return :misplaced(name) }
@@ -156,6 +198,8 @@ fn flaw_in_list(list: Element, received: Int) -> Flaw? {
 
 // Names a record, a token or an error that's inside this element, at any depth.
 fn buried_in(element: Element) -> Text? {
+  claim (result is none) == every child in element.children { is_plain(child) }
+
   for child in element.children {
     if child.name is "record" | "resumptionToken" | "error" { return child.name }
     if buried_in(child) is some(name) { return name }
@@ -181,6 +225,10 @@ fn promises_more(token: Element, received: Int) -> Bool {
 }
 
 fn read_record(record: Element, sent: Second) -> Record? {
+  claim if result is some(copied) {
+    record.name == "record" and is_read_from(copied, record, sent)
+  }
+
   if record.name != "record" or not record.is_closed { return none }
 
   // Two records that have run together would be read as one, or as a mix of both.
@@ -226,4 +274,64 @@ fn joined(dublin_core: Element, name: Str) -> Text {
 
 fn stamp_in(parent: Element, name: Str) -> Second? {
   (try datestamp.parse((try parent.child(name)).text.trim())).start
+}
+
+// Every token here ends a list of just these records, and every error says that there are none.
+spec fn is_finished(element: Element, received: Int) -> Bool {
+  (element.name != "error"
+      or (received == 0 and element.attributes.get("code") == "noRecordsMatch"))
+    and (element.name != "resumptionToken" or ends_list(element, received))
+    and every child in element.children { is_finished(child, received) }
+}
+
+spec fn ends_list(token: Element, received: Int) -> Bool {
+  token.text.is_blank() and token.children.is_empty() and every name, value in token.attributes {
+    (name != "cursor" or value.to_int() == 0)
+      and (name != "completeListSize" or value.to_int() is some(size) and size == received)
+  }
+}
+
+spec fn record_count(element: Element) -> Int {
+  (if element.name == "record" { 1 } else { 0 })
+    + element.children.sum(child => record_count(child))
+}
+
+spec fn are_read_from(records: [Record], list: Element, sent: Second) -> Bool {
+  elements = list.children.filter(item => item.name == "record")
+  records.size == elements.size
+    and every at, record in records { is_read_from(record, elements[at], sent) }
+}
+
+// This leaves out what the thesis's fields hold.
+spec fn is_read_from(record: Record, element: Element, sent: Second) -> Bool {
+  element.child("header") is some(header)
+    and header.child("identifier") is some(identifier)
+    and record.identifier == identifier.text.trim()
+    and record.version.stamp == stamp_in(header, "datestamp")
+    and record.version.sent == sent
+    and (record.version.thesis is none) == (header.attributes.get("status") == "deleted")
+}
+
+// It isn't a record, a token or an error, and has none inside it.
+spec fn is_plain(element: Element) -> Bool {
+  claim if result { record_count(element) == 0 }
+  claim if result {
+    every received: Int { is_finished(element, received) }
+  }
+
+  element.name is not "record" | "resumptionToken" | "error"
+    and every child in element.children { is_plain(child) }
+}
+
+proof fn count_by_lists(sections: [Element], received: Int) {
+  require every section in sections {
+    record_count(section) == if section.name == "ListRecords" { received } else { 0 }
+  }
+
+  require sections.count(section => section.name == "ListRecords") <= 1
+
+  claim sections.sum(section => record_count(section))
+    == if sections.any(section => section.name == "ListRecords") { received } else { 0 }
+
+  if not sections.is_empty() { count_by_lists(sections[..sections.size - 1], received) }
 }
