@@ -30,6 +30,13 @@ const spaces = ascii_set(" \t\r\n")
 const name_ends = ascii_set(" \t\r\n<>/=\"'!?&")
 
 pub fn parse(bytes: [u8]) -> Document {
+  claim if result.broken_at is none {
+    is_utf8(bytes)
+      and not bytes.has(0)
+      and result.root is some(root)
+      and (root.children.is_empty() or has_end_tag(bytes, root.name))
+  }
+
   text = intact_text(bytes)
   var input = scan.new(text), top = Element { name: "" }
   is_well_formed = {
@@ -51,6 +58,8 @@ pub fn parse(bytes: [u8]) -> Document {
 
 // Stops at the first byte that isn't UTF-8, or is a zero, as a hole in a download is.
 fn intact_text(bytes: [u8]) -> Str {
+  claim result.bytes.is_prefix_of(bytes) and not result.bytes.has(0)
+
   before_hole = bytes[..bytes.find_or_end(0)]
   if before_hole.utf8() is some(text) { return text }
 
@@ -62,15 +71,24 @@ fn intact_text(bytes: [u8]) -> Str {
 // The element joins its parent before it's filled in, so that a failure leaves what was read.
 fn read_element(edit input: Scanner, edit parent: Element) {
   max_depth 128  // A reply is about six elements deep. This only keeps the stack from overflowing.
+  claim parent.name == old parent.name
+  claim if succeeds and is_reading(old input, old input.text) {
+    is_reading(input, old input.text)
+      and parent.children.last() is some(last)
+      and (last.children.is_empty() or has_end_tag(input.text, last.name))
+  }
 
   consume(edit input, "<")
   name = read_name(edit input)
-  parent.children.push(Element { name: name.cut(':').1 else name })
+  parent.children.push(Element { name: without_prefix(name) })
   edit element = parent.children[parent.children.size - 1]
   read_attributes(edit input, edit element.attributes)
   if not input.eat("/>") {
     consume(edit input, ">")
     loop {
+      invariant if is_reading(old input, old input.text) { is_reading(input, old input.text) }
+      invariant element.name == without_prefix(name)
+
       element.text.add(unescape(input.eat_until('<')))
       if input.eat("</") { break }
       if read_enclosed(edit input, "<![CDATA[", "]]>") is some(text) {
@@ -80,15 +98,32 @@ fn read_element(edit input: Scanner, edit parent: Element) {
       }
     }
 
-    consume(edit input, name)
-    input.skip_while(spaces)
-    consume(edit input, ">")
+    spec start = input.offset() - 2
+    finish_end_tag(edit input, name)
+    prove if is_reading(old input, old input.text) {
+      is_end_tag(input.text, start, input.offset() - 1, name)
+    }
   }
 
   element.is_closed = true
 }
 
+// Reads what follows an end tag's "</".
+fn finish_end_tag(edit input: Scanner, name: Str) {
+  claim if succeeds and is_reading(old input, old input.text) {
+    is_reading(input, old input.text)
+      and appears_at(input.text, name, old input.offset())
+      and closes_tag(input.text, old input.offset() + name.size, input.offset() - 1)
+  }
+
+  consume(edit input, name)
+  input.skip_while(spaces)
+  consume(edit input, ">")
+}
+
 fn read_attributes(edit input: Scanner, edit attributes: Map<Text, Text>) {
+  claim if succeeds and is_reading(old input, old input.text) { is_reading(input, old input.text) }
+
   loop {
     input.skip_while(spaces)
     if input.peek_byte() is some('>' | '/') { return }
@@ -104,6 +139,8 @@ fn read_attributes(edit input: Scanner, edit attributes: Map<Text, Text>) {
   }
 }
 
+fn without_prefix(name: Str) -> Str { name.cut(':').1 else name }
+
 fn read_name(edit input: Scanner) -> Text {
   name = input.eat_until_one_of(name_ends)
   if name.is_empty() { fail Broken {} }
@@ -112,6 +149,8 @@ fn read_name(edit input: Scanner) -> Text {
 
 // Returns what's between the two marks, or none if the input isn't at `open`.
 fn read_enclosed(edit input: Scanner, open: Str, close: Str) -> Text? {
+  claim if succeeds and is_reading(old input, old input.text) { is_reading(input, old input.text) }
+
   if not input.eat(open) { return none }
   inside: Text = input.eat_until_text(close)
   consume(edit input, close)
@@ -125,6 +164,8 @@ fn skip_remark(edit input: Scanner) -> Bool {
 }
 
 fn skip_between_elements(edit input: Scanner) {
+  claim if succeeds and is_reading(old input, old input.text) { is_reading(input, old input.text) }
+
   input.skip_while(spaces)
   while skip_remark(edit input) { input.skip_while(spaces) }
 }
@@ -166,4 +207,29 @@ fn referenced_char(name: Str) -> Char? {
       Char.of(try u32.of(try code))
     }
   }
+}
+
+// The bytes hold an end tag for this name, with or without a prefix.
+pub spec fn has_end_tag(bytes: [u8], name: Str) -> Bool {
+  any written: Text {
+    without_prefix(written) == name and any first: Int {
+      any last: Int { is_end_tag(bytes, first, last, written) }
+    }
+  }
+}
+
+spec fn is_end_tag(bytes: [u8], first: Int, last: Int, written: Str) -> Bool {
+  appears_at(bytes, "</", first)
+    and appears_at(bytes, written, first + 2)
+    and closes_tag(bytes, first + 2 + written.size, last)
+}
+
+spec fn closes_tag(bytes: [u8], first: Int, last: Int) -> Bool {
+  0 <= first <= last < bytes.size
+    and bytes[last] == '>'
+    and every at in first..last { bytes[at] is ' ' | '\t' | '\r' | '\n' }
+}
+
+spec fn is_reading(input: Scanner, text: Str) -> Bool {
+  input.text == text and input.rest.bytes == text.bytes[input.offset()..]
 }

@@ -52,7 +52,9 @@ Unusable is Shown {
 }
 
 pub fn parse(bytes: [u8]) -> Reply {
-  claim if succeeds and result.ending is :whole { partial_xml.parse(bytes).broken_at is none }
+  claim if succeeds and result.ending is :whole {
+    partial_xml.parse(bytes).broken_at is none and partial_xml.has_end_tag(bytes, "OAI-PMH")
+  }
 
   // Nothing in a whole reply, however deep, says that it's unfinished, and no record was lost.
   claim if succeeds and result.ending is :whole {
