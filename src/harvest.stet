@@ -48,15 +48,36 @@ Concern is Shown {
 }
 
 pub fn Harvest.begin_run(edit self, campus: Campus, now: Second) -> Arrival {
+  claim @ledger.has_begun(old @ledger, result)
+    and result.read_at == now
+    and result.cap == campus.cap
+  claim identical(@catalog, old @catalog)
+
+  // Nothing becomes complete just because a run begins.
+  claim every second: Second {
+    if @ledger.vouches_for(campus, second) { (old @ledger).vouches_for(campus, second) }
+  }
+
   @ledger.begin_run(campus.cap, now)
 }
 
 // Takes every finished record, even from a truncated reply.
 pub fn Harvest.absorb(edit self, campus: Campus, reply: Reply, arrival: Arrival) -> List<Concern> {
+  proved require arrival.batch <= @ledger.receipts.size
   claim succeeds == campus.is_source_of(reply)
   claim if fails { identical(self, old self) }
   claim if succeeds {
     identical(@catalog, (old @catalog).with_records(reply.records))
+  }
+
+  claim if succeeds { @ledger.has_entered(old @ledger, reply, arrival) }
+
+  // A truncated reply completes nothing, and nor does one that a wrong clock could still add to.
+  claim every second: Second {
+    if @ledger.vouches_for(campus, second) {
+      (old @ledger).vouches_for(campus, second)
+        or can_complete(reply, campus, arrival.read_at, second)
+    }
   }
 
   if not campus.is_source_of(reply) { fail WrongSource { url: reply.url, set: reply.set } }
@@ -67,6 +88,15 @@ pub fn Harvest.absorb(edit self, campus: Campus, reply: Reply, arrival: Arrival)
 
   // Files stay in the folder, so a fault that's long mended would otherwise be reported for ever.
   if is_new { concerns } else { [] }
+}
+
+pub spec fn can_complete(reply: Reply, campus: Campus, now: Second, second: Second) -> Bool {
+  campus.is_source_of(reply)
+    and reply.ending is :whole
+    and reply.records.size < campus.cap
+    and reply.asked is some(asked)
+    and asked.start <= second < asked.end
+    and second + campus.clock_error_hours * 3600 < min(reply.sent, now)
 }
 
 fn Harvest.concerns_about(self, reply: Reply, campus: Campus, now: Second) -> List<Concern> {

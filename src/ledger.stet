@@ -16,6 +16,9 @@ pub type Ledger {
   pub readonly receipts: Map<Receipt, Arrival>,
   pub readonly caps: List<Cap>,  // Every cap that the campus has been given.
 }
+  // So the number of receipts is a batch that no run has used.
+  claim every _, arrival in @receipts { arrival.batch < @receipts.size }
+  claim every method { @keeps(old self) }
 
 pub Ledger is Json
 
@@ -23,20 +26,17 @@ pub fn Ledger.new() -> Ledger { Ledger { receipts: Map(), caps: [] } }
 
 // Returns the arrival that all of this run's replies share.
 pub fn Ledger.begin_run(edit self, cap: Cap, now: Second) -> Arrival {
+  claim @has_begun(old self, result) and result.read_at == now and result.cap == cap
+
   if not @caps.has(cap) { @caps.push(cap) }
   Arrival { read_at: now, cap, batch: @receipts.size }
 }
 
 // Returns whether the reply gave a new receipt. Reading a file again mustn't make it look fresher.
 pub fn Ledger.enter(edit self, reply: Reply, arrival: Arrival) -> Bool {
-  claim if reply.asked is not none {
-    any receipt, _ in @receipts { describes(receipt, reply) }
-  }
-
-  claim every receipt, first in old @receipts { @receipts.get(receipt) == first }
-  claim every receipt, entered in @receipts {
-    (old @receipts).has(receipt) or (describes(receipt, reply) and entered == arrival)
-  }
+  proved require arrival.batch <= @receipts.size
+  claim @has_entered(old self, reply, arrival)
+  claim result == (@receipts.size > old @receipts.size)
 
   asked = reply.asked else return false
   receipt = Receipt {
@@ -50,6 +50,31 @@ pub fn Ledger.enter(edit self, reply: Reply, arrival: Arrival) -> Bool {
   if @receipts.has(receipt) { return false }
   @receipts[receipt] = arrival
   true
+}
+
+// No receipt or cap is forgotten, and no arrival is changed.
+pub spec fn Ledger.keeps(self, earlier: Ledger) -> Bool {
+  (every receipt, first in earlier.receipts { @receipts.get(receipt) == first })
+    and every cap in earlier.caps { @caps.has(cap) }
+}
+
+// The run's batch is later than all the others, and its cap is all that was added.
+pub spec fn Ledger.has_begun(self, earlier: Ledger, run: Arrival) -> Bool {
+  identical(@receipts, earlier.receipts)
+    and (every cap: Cap { @caps.has(cap) == (earlier.caps.has(cap) or cap == run.cap) })
+    and (every _, arrival in @receipts { arrival.batch < run.batch })
+    and run.batch <= @receipts.size
+}
+
+// The reply has a receipt if it gives a range, and that's all that was added.
+pub spec fn Ledger.has_entered(self, earlier: Ledger, reply: Reply, arrival: Arrival) -> Bool {
+  @keeps(earlier)
+    and @caps == earlier.caps
+    and @receipts.size >= earlier.receipts.size
+    and (reply.asked is none or any receipt, _ in @receipts { describes(receipt, reply) })
+    and every receipt, entered in @receipts {
+      earlier.receipts.has(receipt) or (describes(receipt, reply) and entered == arrival)
+    }
 }
 
 spec fn describes(receipt: Receipt, reply: Reply) -> Bool {

@@ -177,3 +177,16 @@ test "a memory that has lost its records isn't taken for an empty catalog" with 
     expect run_command(command).exit_code == 2
   })
 }
+
+test "a memory that has lost its earlier receipts is refused" with scenarios {
+  with_tool(() => {
+    leave_half_read()
+    saved = read_file("etd/memory.json") else panic("a run has saved it")
+    damaged = saved.replace(`"batch":0`, `"batch":1`)
+    write_file("etd/memory.json", damaged)
+    outcome = run_command(command)
+    expect outcome.exit_code == 2
+    expect outcome.stderr.starts_with("harvest: etd/memory.json: ")
+    expect read_file("etd/memory.json") == damaged
+  })
+}
