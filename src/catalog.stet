@@ -75,8 +75,18 @@ spec fn respects_withdrawal(kept: Version, seen: Version) -> Bool {
   seen.thesis is not none or kept.thesis is none or kept.stamp > seen.stamp
 }
 
+// No record is forgotten, replaced by an older copy, or revived without a later datestamp.
+pub spec fn Catalog.keeps(self, earlier: Catalog) -> Bool {
+  every identifier, held in earlier.versions {
+    @versions.get(identifier) is some(kept)
+      and kept.stamp >= held.stamp
+      and respects_withdrawal(kept, held)
+  }
+}
+
 pub fn Catalog.with_records(take self, records: [Record]) -> Catalog {
   claim is_merge(result, old self, records)
+  claim result.keeps(old self)
 
   var merged = self
   for at, record in records {

@@ -27,19 +27,30 @@ pub fn run(path: Path, now: Second) -> Outcome {
     name == "memory.json" or Folder.save(_, "memory.json", _) returned _
   }
 
+  // The memory is only replaced by one that keeps all that it held, and never if it can't be read.
+  claim before load_memory(_) { Folder.lock(shared: false) returned _ }
+  claim before save_memory(_, saved) { last load_memory returned loaded and saved.keeps(loaded) }
+  claim before Folder.save(_, _, _, _, durable) { durable }
+  claim if succeeds { save_memory returned _ }
+
+  // So no file is removed, renamed or written in place.
+  claim never uses files except [
+    files.read,
+    Folder.open_to_edit,
+    Folder.lock,
+    Folder.make_folders,
+    Folder.save,
+  ]
+
   folder = Folder.open_to_edit(path)
   _lock = folder.lock()
   campuses = load_campuses(folder)
-  var memory = load_memory(folder), warnings = List<Text>()
-  for campus in campuses {
-    edit harvest = memory.campuses.get_or_insert(campus.name, Harvest.new())
-    warnings += read_replies(folder, campus, now, edit harvest)
-  }
-
+  var memory = load_memory(folder)
+  var warnings = read_campuses(folder, campuses, now, edit memory)
   warnings += strays(folder, memory)
 
   // The reports follow from the memory, so once it's saved, any later run can write them.
-  folder.save("memory.json", json.encode(memory))
+  save_memory(folder, memory)
 
   var standings = List<Standing>()
   for campus in campuses {
@@ -60,7 +71,29 @@ fn load_campuses(folder: Folder) -> List<Campus> {
   }
 }
 
+fn save_memory(folder: Folder, memory: Memory) {
+  claim before Folder.save(_, name, text) { name == "memory.json" and json.spells(text, memory) }
+  claim if succeeds { Folder.save returned _ }
+
+  folder.save("memory.json", json.encode(memory))
+}
+
 fn load_memory(folder: Folder) -> Memory {
+  // Whatever was saved reads back as it was.
+  claim before Folder.read(_, name) { name == "memory.json" }
+  claim every saved: Memory {
+    every Folder.read(_, _) returned text {
+      if json.spells(text, saved) { succeeds and identical(result, saved) }
+    }
+  }
+
+  // Only a missing file is taken for an empty memory.
+  claim if succeeds {
+    Folder.read returned _
+      or (Folder.read failed io.Error { reason: :missing, .. } and result.campuses.is_empty())
+  }
+
+  proof maps_go_by_entries()
   text = folder.read("memory.json") catch io.Error { reason: :missing, .. } {
     return Memory { campuses: Map() }
   }
@@ -70,13 +103,52 @@ fn load_memory(folder: Folder) -> Memory {
   }
 }
 
+fn read_campuses(
+  folder: Folder,
+  campuses: [Campus],
+  now: Second,
+  edit memory: Memory,
+) -> List<Text> {
+  claim if succeeds { memory.keeps(old memory) }
+
+  var warnings = List<Text>()
+  for campus in campuses {
+    invariant memory.keeps(old memory)
+
+    edit harvest = memory.campuses.get_or_insert(campus.name, Harvest.new())
+    warnings += read_replies(folder, campus, now, edit harvest)
+  }
+
+  warnings
+}
+
+spec fn Memory.keeps(self, earlier: Memory) -> Bool {
+  every name, was in earlier.campuses {
+    @campuses.get(name) is some(harvest) and harvest.keeps(was)
+  }
+}
+
 // Returns warnings about the files that were skipped, or that need a look.
 fn read_replies(folder: Folder, campus: Campus, now: Second, edit harvest: Harvest) -> List<Text> {
+  claim if succeeds { harvest.keeps(old harvest) }
+
+  // Each reply is entered as it was parsed, with this run's time and cap, after all earlier runs.
+  claim before Harvest.absorb(_, source, arrived, stamp) {
+    source == campus
+      and (last reply.parse returned parsed and parsed == arrived)
+      and stamp.read_at == now
+      and stamp.cap == campus.cap
+      and every _, earlier in (old harvest).ledger.receipts { earlier.batch < stamp.batch }
+  }
+
   inbox = "replies/{campus.name}"
   folder.make_folders(inbox)
   arrival = harvest.begin_run(campus, now)
   var warnings = List<Text>()
   for name in folder.list_names(inbox) {
+    invariant harvest.keeps(old harvest)
+    invariant arrival.batch <= harvest.ledger.receipts.size
+
     if name.starts_with(".") { continue }
 
     file = "{inbox}/{name}"

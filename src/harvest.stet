@@ -8,10 +8,15 @@ import ./span { Second }
 
 // A receipt only enters the ledger along with its reply's records.
 pub type Harvest { pub readonly catalog: Catalog, pub readonly ledger: Ledger }
+  claim every method { @keeps(old self) }
 
 pub Harvest is Json
 
 pub fn Harvest.new() -> Harvest { Harvest { catalog: Catalog.new(), ledger: Ledger.new() } }
+
+pub spec fn Harvest.keeps(self, earlier: Harvest) -> Bool {
+  @catalog.keeps(earlier.catalog) and @ledger.keeps(earlier.ledger)
+}
 
 pub data WrongSource { url: Text, set: Text? }
 
