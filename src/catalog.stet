@@ -108,7 +108,7 @@ spec fn is_merge(merged: Catalog, before: Catalog, records: [Record]) -> Bool {
     and (every record in records { is_settled(merged, record.identifier, record.version) })
 }
 
-spec fn is_settled(catalog: Catalog, identifier: Text, seen: Version) -> Bool {
+pub spec fn is_settled(catalog: Catalog, identifier: Text, seen: Version) -> Bool {
   catalog.versions.get(identifier) is some(kept) and not seen.supersedes(kept)
 }
 

@@ -2,9 +2,11 @@
 import io { Folder }
 import json { Json }
 import ./campus { Campus }
+import ./catalog { Catalog, is_settled }
 import ./chart
 import ./harvest { Harvest }
-import ./reply
+import ./history
+import ./reply { Reply }
 import ./reports { Standing }
 import ./span { Second }
 
@@ -32,6 +34,17 @@ pub fn run(path: Path, now: Second) -> Outcome {
   claim before save_memory(_, saved) { last load_memory returned loaded and saved.keeps(loaded) }
   claim before Folder.save(_, _, _, _, durable) { durable }
   claim if succeeds { save_memory returned _ }
+
+  // Each campus's catalog is updated by the replies that were taken from it, and by nothing else.
+  claim before save_memory(_, saved) {
+    last load_memory returned loaded and every name: Text {
+      every replies: List<Reply> {
+        if were_taken(replies, name) {
+          history.is_update(saved.catalog(name), loaded.catalog(name), replies)
+        }
+      }
+    }
+  }
 
   // So no file is removed, renamed or written in place.
   claim never uses files except [
@@ -110,10 +123,18 @@ fn read_campuses(
   edit memory: Memory,
 ) -> List<Text> {
   claim if succeeds { memory.keeps(old memory) }
+  claim if succeeds {
+    every name: Text {
+      has_taken(memory.catalog(name), (old memory).catalog(name), name)
+    }
+  }
 
   var warnings = List<Text>()
   for campus in campuses {
     invariant memory.keeps(old memory)
+    invariant every name: Text {
+      has_taken(memory.catalog(name), (old memory).catalog(name), name)
+    }
 
     edit harvest = memory.campuses.get_or_insert(campus.name, Harvest.new())
     warnings += read_replies(folder, campus, now, edit harvest)
@@ -131,6 +152,12 @@ spec fn Memory.keeps(self, earlier: Memory) -> Bool {
 // Returns warnings about the files that were skipped, or that need a look.
 fn read_replies(folder: Folder, campus: Campus, now: Second, edit harvest: Harvest) -> List<Text> {
   claim if succeeds { harvest.keeps(old harvest) }
+  claim if succeeds { has_taken(harvest.catalog, old harvest.catalog, campus.name) }
+  claim every Harvest.absorb(_, source, _, _) returned _ { source.name == campus.name }
+
+  // Every file that's read is parsed, and every reply is offered, whatever is held already.
+  claim after Folder.read(_, _) returned contents { reply.parse(contents) called }
+  claim after reply.parse(_) returned parsed { Harvest.absorb(_, _, parsed, _) called }
 
   // Each reply is entered as it was parsed, with this run's time and cap, after all earlier runs.
   claim before Harvest.absorb(_, source, arrived, stamp) {
@@ -147,6 +174,8 @@ fn read_replies(folder: Folder, campus: Campus, now: Second, edit harvest: Harve
   var warnings = List<Text>()
   for name in folder.list_names(inbox) {
     invariant harvest.keeps(old harvest)
+    invariant has_taken(harvest.catalog, old harvest.catalog, campus.name)
+    invariant every Harvest.absorb(_, source, _, _) returned _ { source.name == campus.name }
     invariant arrival.batch <= harvest.ledger.receipts.size
 
     if name.starts_with(".") { continue }
@@ -177,4 +206,35 @@ fn strays(folder: Folder, memory: Memory) -> List<Text> {
   names
     .filter(name => not name.starts_with(".") and not memory.campuses.has(name))
     .map(name => "skipped {folder.name_of("replies/{name}")}: no campus has that name")
+}
+
+spec fn Memory.catalog(self, name: Text) -> Catalog {
+  @campuses.get(name)?.catalog else Catalog.new()
+}
+
+// These are the replies that have been taken from this campus, in any order.
+spec fn were_taken(replies: [Reply], name: Text) -> Bool {
+  (every Harvest.absorb(_, source, taken, _) returned _ {
+    source.name != name or replies.has(taken)
+  })
+    and every listed in replies {
+      any Harvest.absorb(_, source, taken, _) returned _ { source.name == name and taken == listed }
+    }
+}
+
+// This is `history.is_update`, for the replies that have been taken from this campus.
+spec fn has_taken(merged: Catalog, before: Catalog, name: Text) -> Bool {
+  (every identifier, kept in merged.versions {
+    before.versions.get(identifier) == kept
+      or any Harvest.absorb(_, source, taken, _) returned _ {
+        source.name == name and any record in taken.records {
+          record.identifier == identifier and record.version == kept
+        }
+      }
+  })
+    and (every identifier, held in before.versions { is_settled(merged, identifier, held) })
+    and every Harvest.absorb(_, source, taken, _) returned _ {
+      source.name != name
+        or every record in taken.records { is_settled(merged, record.identifier, record.version) }
+    }
 }

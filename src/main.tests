@@ -190,3 +190,53 @@ test "a memory that has lost its earlier receipts is refused" with scenarios {
     expect read_file("etd/memory.json") == damaged
   })
 }
+
+// With so few values, copies often tie. A title of none is a withdrawal.
+type Few = Int where 1 <= it <= 3
+data Mention { number: Few, day: Few, title: Few? }
+data Delivery { mentions: [Mention; 2], sent_day: Few, is_cut: Bool, runs: [Few; 2] }
+
+fn Delivery.xml(self) -> Text {
+  records = @mentions.map(mention => match mention.title {
+    some(title) => thesis_xml("oai:{mention.number}", "2026-01-0{mention.day}", "ጤፍ {title}")
+    none => withdrawal_xml("oai:{mention.number}", "2026-01-0{mention.day}")
+  })
+
+  text = list_xml("2026-01-01", "2026-01-09", records.join(""), sent: "2026-01-2{@sent_day}")
+  if @is_cut { text.replace("</OAI-PMH>", "") } else { text }
+}
+
+// The rules of NOTES.md, applied to all of the replies at once.
+fn plain_catalog(deliveries: [Delivery]) -> Text {
+  var text: Text = heading
+  for number in 1..=3 {
+    ranks = deliveries.flat_map(
+      delivery => delivery.mentions
+        .filter(mention => mention.number == number)
+        .map(
+          mention => (mention.day, mention.title is none, delivery.sent_day, mention.title else 1)
+        )
+    )
+
+    if ranks.max() is some((day, false, _, title)) {
+      text.add("jimma,oai:{number},2026-01-0{day},ጤፍ {title},,,,,,\n")
+    }
+  }
+
+  text
+}
+
+test "replies that are spread over runs give the plain model's catalog" (deliveries: [Delivery; 4])
+    with scenarios {
+  with_tool(() => {
+    var seen = List<Delivery>()
+    for run in 1..=3 {
+      arrived = deliveries.filter(delivery => delivery.runs.any(its_run => its_run == run))
+      for at, delivery in arrived { write_file("etd/replies/jimma/{at}.xml", delivery.xml()) }
+      _ = run_command(command)
+      for at in 0..arrived.size { remove_file("etd/replies/jimma/{at}.xml") }
+      seen += arrived
+      expect read_file("etd/catalog.csv") == plain_catalog(seen)
+    }
+  })
+}
