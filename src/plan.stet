@@ -23,6 +23,9 @@ pub fn next_requests(ledger: Ledger, campus: Campus, now: Second) -> List<Reques
 
   claim every request in result { request.range.contains(request.gap) }
 
+  // No date is in two gaps, so none is counted or drawn twice.
+  claim span.are_apart(result.map(request => request.gap))
+
   due = campus.due(now) else return []
   findings = ledger.findings(campus)
   oversized = findings.capped + interrupted_again(findings.interrupted)
@@ -43,6 +46,7 @@ pub spec fn is_open(requests: [Request], second: Second) -> Bool {
 
 fn cut_each(gaps: [Span], cuts: [Int]) -> List<Span> {
   claim every second: Second { covers(result, second) == covers(gaps, second) }
+  claim if span.are_apart(gaps) { span.are_apart(result) }
 
   gaps.flat_map(gap => gap.cut_at(cuts))
 }

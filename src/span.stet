@@ -16,16 +16,26 @@ pub spec fn covers(spans: [Span], second: Second) -> Bool {
   any span in spans { span.start <= second < span.end }
 }
 
+// Each span ends before the next one starts, or just as it does.
+pub spec fn are_apart(spans: [Span]) -> Bool {
+  every later in 0..spans.size {
+    every earlier in 0..later { spans[earlier].end <= spans[later].start }
+  }
+}
+
 // Returns the parts of this span that none of `covered` reaches, earliest first.
 pub fn Span.without(self, covered: [Span]) -> List<Span> {
   claim every second: Second {
     covers(result, second) == (@has(second) and not covers(covered, second))
   }
 
+  claim are_apart(result)
+
   in_order = covered.sorted_by(span => span.start)
   var gaps = List<Span>(), reached: Second = @start
   for at, span in in_order {
     invariant @start <= reached
+    invariant are_apart(gaps) and every gap in gaps { gap.end <= reached }
     invariant every done in in_order[..at] { done.end <= reached }
     invariant every second: Second {
       covers(gaps, second) == (@has(second) and second < reached and not covers(in_order, second))
@@ -43,9 +53,13 @@ pub fn Span.without(self, covered: [Span]) -> List<Span> {
 // Cuts this span at each of the points that fall inside it, and returns the pieces in order.
 pub fn Span.cut_at(self, points: [Int]) -> List<Span> {
   claim every second: Second { covers(result, second) == @has(second) }
+  claim are_apart(result) and every piece in result { @contains(piece) }
 
   var pieces = List<Span>(), start: Second = @start
   for point in points.filter(point => @has(point)).sorted() {
+    invariant are_apart(pieces)
+      and every piece in pieces { @start <= piece.start and piece.end <= start }
+
     if point <= start { continue }
     pieces.push(Span { start, end: point })
     start = point
