@@ -8,22 +8,48 @@ import ./plan { Request }
 import ./span { Second, Span }
 
 // Where one campus's harvest stands after a run.
-pub data Standing {
-  campus: read Campus,
-  harvest: read Harvest,
-  due: Span?,
-  requests: List<Request>,
+pub type Standing {
+  pub readonly campus: read Campus,
+  pub readonly harvest: read Harvest,
+  pub readonly due: Span?,
+  pub readonly requests: List<Request>,
+}
+  // Every report starts from gaps that hold each date that's due and isn't complete, just once.
+  claim span.are_apart(@requests.map(request => request.gap))
+  claim every second: Second { plan.is_open(@requests, second) == @is_missing(second) }
+
+spec fn Standing.is_missing(self, second: Second) -> Bool {
+  @due is some(due) and due.has(second) and not @harvest.ledger.vouches_for(@campus, second)
 }
 
 pub fn Standing.new(campus: read Campus, harvest: read Harvest, now: Second) -> Standing {
+  claim result.campus == campus
+    and identical(result.harvest, harvest)
+    and result.due == campus.due(now)
+
   requests = plan.next_requests(harvest.ledger, campus, now)
   Standing { campus, harvest, due: campus.due(now), requests }
 }
 
 // This rounds down, so that 100% means no gap at all.
 pub fn Standing.share_complete(self) -> Text {
+  claim (result == "100.0%")
+    == (@due is not none and not any second: Second { @is_missing(second) })
+
   due = @due else return "not due"
-  permille = (due.length() - @requests.sum(request => request.gap.length())) * 1000 / due.length()
+  prove every request in @requests {
+    @is_missing(request.gap.start) and @is_missing(request.gap.end - 1)
+  }
+
+  proof span.lengths_fit(@requests.map(request => request.gap), due.start, due.end)
+  percentage(due.length() - @requests.sum(request => request.gap.length()), due.length())
+}
+
+fn percentage(part: Int, whole: Int) -> Text {
+  proved require 0 <= part <= whole and whole > 0
+  claim (result == "100.0%") == (part == whole)
+
+  permille = part * 1000 / whole
   "{permille / 10}.{permille % 10}%"
 }
 

@@ -23,6 +23,15 @@ pub spec fn are_apart(spans: [Span]) -> Bool {
   }
 }
 
+pub proof fn lengths_fit(spans: [Span], start: Int, end: Int) {
+  require are_apart(spans) and start <= end
+  require every span in spans { start <= span.start and span.end <= end }
+
+  claim spans.sum(span => span.length()) <= end - start
+
+  if spans.last() is some(last) { lengths_fit(spans[..spans.size - 1], start, last.start) }
+}
+
 // Returns the parts of this span that none of `covered` reaches, earliest first.
 pub fn Span.without(self, covered: [Span]) -> List<Span> {
   claim every second: Second {
