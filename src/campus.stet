@@ -47,6 +47,8 @@ RepeatedName is Shown {
 }
 
 pub fn parse_all(text: [u8]) -> List<Campus> {
+  claim if succeeds { have_own_names(result) }
+
   campuses = json.decode_strict<List<Campus>>(text)
   var names = Set<Text>()
   for campus in campuses {
@@ -57,6 +59,12 @@ pub fn parse_all(text: [u8]) -> List<Campus> {
   campuses
 }
 
+pub spec fn have_own_names(campuses: [Campus]) -> Bool {
+  every one in campuses {
+    every other in campuses { one.name != other.name or one == other }
+  }
+}
+
 // The shortest range that the catalog can be asked for, in seconds.
 pub fn Campus.step(self) -> Int { @granularity.seconds }
 
@@ -64,6 +72,13 @@ pub fn Campus.clock_error(self) -> Int { @clock_error_hours * hour }
 
 // The whole days that should be complete by now. Later ones may still gain records.
 pub fn Campus.due(self, now: Second) -> Span? {
+  claim every second: Second {
+    midnight = second - second.floor_mod(86_400)
+    (result is some(due) and due.has(second))
+      == (midnight >= @since.day_number() * 86_400
+        and midnight + 86_400 + @clock_error_hours * 3600 <= now)
+  }
+
   start = datestamp.start_of(@since)
   end = (now - @clock_error()).floor_div(day) * day
   if start < end { Span { start, end } } else { none }

@@ -1,7 +1,7 @@
 // One run over a harvest's folder. This is the only module that reads or writes files.
 import io { Folder }
 import json { Json }
-import ./campus { Campus }
+import ./campus { Campus, have_own_names }
 import ./catalog { Catalog, is_settled }
 import ./chart
 import ./harvest { Harvest }
@@ -45,6 +45,19 @@ pub fn run(path: Path, now: Second) -> Outcome {
       }
     }
   }
+
+  // A run completes no date except by a reply that it read as whole, and that's under the cap.
+  claim before save_memory(_, saved) {
+    last load_memory returned loaded
+      and last load_campuses returned settings
+      and every each in settings { saved.completes_fairly(loaded, each, now) }
+  }
+
+  // The reports are about every campus, as it was saved, at this run's time.
+  claim before reports.catalog_csv(shown) { shows_memory(shown, now) }
+  claim before chart.svg(shown, _) { shows_memory(shown, now) }
+  claim before reports.requests_tsv(shown) { shows_memory(shown, now) }
+  claim before reports.summary(shown) { shows_memory(shown, now) }
 
   // So no file is removed, renamed or written in place.
   claim never uses files except [
@@ -123,6 +136,10 @@ fn read_campuses(
   edit memory: Memory,
 ) -> List<Text> {
   claim if succeeds { memory.keeps(old memory) }
+  claim if succeeds and have_own_names(campuses) {
+    every each in campuses { memory.completes_fairly(old memory, each, now) }
+  }
+
   claim if succeeds {
     every name: Text {
       has_taken(memory.catalog(name), (old memory).catalog(name), name)
@@ -132,6 +149,10 @@ fn read_campuses(
   var warnings = List<Text>()
   for campus in campuses {
     invariant memory.keeps(old memory)
+    invariant if have_own_names(campuses) {
+      every each in campuses { memory.completes_fairly(old memory, each, now) }
+    }
+
     invariant every name: Text {
       has_taken(memory.catalog(name), (old memory).catalog(name), name)
     }
@@ -155,6 +176,14 @@ fn read_replies(folder: Folder, campus: Campus, now: Second, edit harvest: Harve
   claim if succeeds { has_taken(harvest.catalog, old harvest.catalog, campus.name) }
   claim every Harvest.absorb(_, source, _, _) returned _ { source.name == campus.name }
 
+  claim if succeeds {
+    every second: Second {
+      if harvest.ledger.vouches_for(campus, second) {
+        (old harvest).ledger.vouches_for(campus, second) or was_answered(campus, now, second)
+      }
+    }
+  }
+
   // Every file that's read is parsed, and every reply is offered, whatever is held already.
   claim after Folder.read(_, _) returned contents { reply.parse(contents) called }
   claim after reply.parse(_) returned parsed { Harvest.absorb(_, _, parsed, _) called }
@@ -177,6 +206,11 @@ fn read_replies(folder: Folder, campus: Campus, now: Second, edit harvest: Harve
     invariant has_taken(harvest.catalog, old harvest.catalog, campus.name)
     invariant every Harvest.absorb(_, source, _, _) returned _ { source.name == campus.name }
     invariant arrival.batch <= harvest.ledger.receipts.size
+    invariant every second: Second {
+      if harvest.ledger.vouches_for(campus, second) {
+        (old harvest).ledger.vouches_for(campus, second) or was_answered(campus, now, second)
+      }
+    }
 
     if name.starts_with(".") { continue }
 
@@ -236,5 +270,33 @@ spec fn has_taken(merged: Catalog, before: Catalog, name: Text) -> Bool {
     and every Harvest.absorb(_, source, taken, _) returned _ {
       source.name != name
         or every record in taken.records { is_settled(merged, record.identifier, record.version) }
+    }
+}
+
+spec fn Memory.is_complete(self, campus: Campus, second: Second) -> Bool {
+  @campuses.get(campus.name) is some(harvest) and harvest.ledger.vouches_for(campus, second)
+}
+
+spec fn Memory.completes_fairly(self, earlier: Memory, campus: Campus, now: Second) -> Bool {
+  every second: Second {
+    if @is_complete(campus, second) {
+      earlier.is_complete(campus, second) or was_answered(campus, now, second)
+    }
+  }
+}
+
+spec fn was_answered(campus: Campus, now: Second, second: Second) -> Bool {
+  any reply.parse(_) returned parsed { harvest.can_complete(parsed, campus, now, second) }
+}
+
+spec fn shows_memory(standings: [Standing], now: Second) -> Bool {
+  last save_memory(_, saved) returned _
+    and last load_campuses returned settings
+    and standings.size == settings.size
+    and every at, standing in standings {
+      standing.campus == settings[at]
+        and standing.due == settings[at].due(now)
+        and saved.campuses.get(settings[at].name) is some(harvest)
+        and identical(standing.harvest, harvest)
     }
 }
