@@ -41,6 +41,16 @@ pub Catalog is Json
 
 pub fn Catalog.new() -> Catalog { Catalog { versions: Map() } }
 
+// The identifiers of the theses that aren't withdrawn, in order.
+pub fn Catalog.listed(self) -> List<Text> {
+  claim result.strictly_sorted((first, second) => first < second)
+  claim every identifier: Text {
+    result.has(identifier) == (@versions.get(identifier) is some(held) and held.thesis is not none)
+  }
+
+  @versions.keys().filter(identifier => @versions[identifier].thesis is not none).sorted()
+}
+
 // Whether this copy and the one that's held were sent in the opposite order to their datestamps.
 pub fn Catalog.contradicts(self, record: Record) -> Bool {
   held = @versions.get(record.identifier) else return false
@@ -121,4 +131,15 @@ pub proof fn order_is_ignored(start: Catalog, first: [Record], second: [Record])
     start.with_records(first).versions.get(identifier)
       == start.with_records(second).versions.get(identifier)
   }
+}
+
+// The order in which a catalog gained its entries doesn't show in its listing.
+pub proof fn same_entries_are_listed_alike(first: Catalog, second: Catalog) {
+  require every identifier: Text {
+    first.versions.get(identifier) == second.versions.get(identifier)
+  }
+
+  claim first.listed() == second.listed()
+
+  same_members_sorted(first.listed(), second.listed(), (one, other) => one < other)
 }

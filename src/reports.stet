@@ -78,10 +78,10 @@ const catalog_columns =
 pub fn catalog_csv(standings: [Standing]) -> Text {
   var sheet = csv.Writer.for_people(',', line_ending: :lf)
   for standing in standings {
-    versions = standing.harvest.catalog.versions
-    for identifier in versions.keys().sorted() {
-      version = versions[identifier]
-      thesis = version.thesis else continue
+    catalog = standing.harvest.catalog
+    for identifier in catalog.listed() {
+      version = catalog.versions[identifier]
+      thesis = version.thesis else panic("a withdrawn thesis isn't listed")
       sheet.write_row([
         standing.campus.name,
         identifier,
