@@ -32,7 +32,10 @@ pub fn run(path: Path, now: Second) -> Outcome {
   // The memory is only replaced by one that keeps all that it held, and never if it can't be read.
   claim before load_memory(_) { Folder.lock(shared: false) returned _ }
   claim before save_memory(_, saved) { last load_memory returned loaded and saved.keeps(loaded) }
-  claim before Folder.save(_, _, _, _, durable) { durable }
+  claim before Folder.save(_, name, _, _, durable) {
+    durable and (name != "memory.json" or not Folder.save called)
+  }
+
   claim if succeeds { save_memory returned _ }
 
   // Each campus's catalog is updated by the replies that were taken from it, and by nothing else.
@@ -59,7 +62,7 @@ pub fn run(path: Path, now: Second) -> Outcome {
   claim before reports.requests_tsv(shown) { shows_memory(shown, now) }
   claim before reports.summary(shown) { shows_memory(shown, now) }
 
-  // So no file is removed, renamed or written in place.
+  // No file is removed, renamed or written in place.
   claim never uses files except [
     files.read,
     Folder.open_to_edit,
@@ -98,7 +101,10 @@ fn load_campuses(folder: Folder) -> List<Campus> {
 }
 
 fn save_memory(folder: Folder, memory: Memory) {
-  claim before Folder.save(_, name, text) { name == "memory.json" and json.spells(text, memory) }
+  claim before Folder.save(_, name, text) {
+    name == "memory.json" and json.spells(text, memory) and not Folder.save called
+  }
+
   claim if succeeds { Folder.save returned _ }
 
   folder.save("memory.json", json.encode(memory))
@@ -162,12 +168,6 @@ fn read_campuses(
   }
 
   warnings
-}
-
-spec fn Memory.keeps(self, earlier: Memory) -> Bool {
-  every name, was in earlier.campuses {
-    @campuses.get(name) is some(harvest) and harvest.keeps(was)
-  }
 }
 
 // Returns warnings about the files that were skipped, or that need a look.
@@ -240,6 +240,14 @@ fn strays(folder: Folder, memory: Memory) -> List<Text> {
   names
     .filter(name => not name.starts_with(".") and not memory.campuses.has(name))
     .map(name => "skipped {folder.name_of("replies/{name}")}: no campus has that name")
+}
+
+// The rest defines the terms of the claims above.
+
+spec fn Memory.keeps(self, earlier: Memory) -> Bool {
+  every name, was in earlier.campuses {
+    @campuses.get(name) is some(harvest) and harvest.keeps(was)
+  }
 }
 
 spec fn Memory.catalog(self, name: Text) -> Catalog {
