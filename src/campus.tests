@@ -49,3 +49,11 @@ test "a reply belongs to the campus with its address and its set" {
   expect not theses_only.is_source_of(plain)
   expect theses_only.is_source_of(Reply { ..plain, is_resumed: true })
 }
+
+test "another catalog on the same host, or a later page of another set, isn't the campus's" {
+  theses_only = Campus { ..jimma, set: "theses" }
+  text = envelope_xml("set='theses'" + each("", " resumptionToken='2'"), "")
+  expect theses_only.is_source_of(reply.parse(text.replace(samples.url, "\n  {samples.url}\n")))
+  expect not theses_only.is_source_of(reply.parse(text.replace("/oai<", "/journals/oai<")))
+  expect not theses_only.is_source_of(reply.parse(text.replace("theses", "maps")))
+}

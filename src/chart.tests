@@ -24,6 +24,43 @@ test "one missing day in twenty years can be seen" {
   expect bars.children[2].attributes["width"] == "3.0"
 }
 
+test "every campus has a bar, and each gap is drawn in its place with its reason" {
+  now = at("2026-01-11")  // The axis has ten days, so each is 94 wide.
+  token = "<resumptionToken>2</resumptionToken>"
+  var harvest = Harvest.new()
+  arrival = harvest.begin_run(jimma, now)
+  for text in [
+    list_xml("2026-01-01", "2026-01-02", ""),
+    list_xml("2026-01-03", "2026-01-03", token),
+    list_xml("2026-01-04", "2026-01-05", token),
+    list_xml("2026-01-06", "2026-01-06", ""),
+    list_xml("2026-01-07", "2026-01-09", "<record>"),
+  ] {
+    _ = harvest.absorb(jimma, reply.parse(text), arrival)
+  }
+
+  silent = Harvest.new()
+  gondar = Campus { ..jimma, name: "gondar" }
+  document =
+    partial_xml.parse(svg([Standing(jimma, harvest, now), Standing(gondar, silent, now)], now))
+  root = document.root else panic("it has a root")
+  bars = root.children.filter(child => child.name == "g").flat_map(group => group.children)
+  drawn = bars.map(bar => {
+    look = ["x", "width", "fill"].map(name => bar.attributes[name]).join(" ")
+    "{look} {bar.children[0].text}"
+  })
+
+  expect drawn == [
+    "30.0 188.0 #0072b2 Complete: 2026-01-01 to 2026-01-02",
+    "500.0 94.0 #0072b2 Complete: 2026-01-06 to 2026-01-06",
+    "594.0 282.0 #cc79a7 Interrupted: 2026-01-07 to 2026-01-09",
+    "312.0 94.0 #f0b429 Capped, being split: 2026-01-04 to 2026-01-04",
+    "406.0 94.0 #f0b429 Capped, being split: 2026-01-05 to 2026-01-05",
+    "218.0 94.0 #a31515 Capped, too short to split: 2026-01-03 to 2026-01-03",
+    "30.0 846.0 #d4d4d4 No reply yet: 2026-01-01 to 2026-01-09",
+  ]
+}
+
 test "there's a chart even with no campus, or nothing due" {
   now = at("2020-01-01")
   harvest = Harvest.new()
