@@ -1,4 +1,5 @@
 // These tests run the real main on a simulated machine.
+import sim
 import server/scenarios { CommandResult, read_file, remove_file, run_command, write_file }
 import ./samples { list_xml, thesis_xml, withdrawal_xml }
 
@@ -146,6 +147,62 @@ test "two runs at once act as if one ran after the other" with scenarios {
   with_tool(() => {
     leave_half_read()
     scenarios.check_concurrent(command, "etd --now 2026-03-01T12:00:00Z")
+  })
+}
+
+test "a paused run never overwrites what a second one collects meanwhile" with scenarios {
+  operation = each(1..=80)
+  with_tool(() => {
+    write_file("etd/replies/jimma/a.xml", first_half)
+    (first, second) = sim.pause_at_file_operation(
+      operation,
+      4s,  // A minute's pause would time the operation out, as a failing disk does.
+      () => run_command(command),
+      _ => {
+        write_file("etd/replies/jimma/b.xml", second_half)
+        run_command(command)
+      },
+    )
+
+    expect first.exit_code == 0
+    if operation == 80 { expect second is none }  // So no operation was left out.
+    if second is some(outcome) {
+      expect outcome.exit_code == 0
+      for name in ["a", "b"] { remove_file("etd/replies/jimma/{name}.xml") }
+      expect run_command(command).exit_code == 0
+      expect read_file("etd/catalog.csv") == final_catalog
+    }
+  })
+}
+
+test "once a run exits with 0, its replies can be deleted, whatever had failed" with scenarios {
+  with_tool(() => {
+    leave_half_read()
+    outcome = simulate(() => run_command(command))
+    remove_file("etd/replies/jimma/a.xml")
+    expect run_command(command).exit_code == 0
+    if read_file("etd/catalog.csv") != final_catalog {
+      expect outcome.exit_code != 0
+      expect read_file("etd/catalog.csv")
+        == heading + "jimma,oai:1,2026-01-05,Tef,,,,,,\njimma,oai:2,2026-01-06,Coffee,,,,,,\n"
+      expect scenarios.holds(read_file("etd/requests.tsv"), "from=2026-01-15&until=2026-01-31")
+    }
+  })
+}
+
+test "a campus's withdrawals are its own, and still hold after it has been away" with scenarios {
+  with_tool(() => {
+    write_file("etd/replies/jimma/a.xml", second_half)
+    expect run_command(command).exit_code == 0
+
+    write_file("etd/campuses.json", settings.replace("jimma", "gondar"))
+    write_file("etd/replies/gondar/a.xml", first_half)
+    expect run_command(command).stdout.ends_with("gondar       2          0     50.0%         1\n")
+
+    write_file("etd/campuses.json", settings)
+    write_file("etd/replies/jimma/a.xml", first_half)
+    expect run_command(command).exit_code == 0
+    expect read_file("etd/catalog.csv") == final_catalog
   })
 }
 
