@@ -40,7 +40,8 @@
 - A reply dated more than the clock error before the end of its range shows that the campus's clock
   fell back. The dates after it are opened again, and are completed only by a later run's replies.
 - An unusable or misplaced file, or one that gives no range, is reported on every run until it's
-  removed. Other faults in a reply are reported once. Names that start with a dot are ignored.
+  removed, and so is a fault in a later page. Other faults in a reply are reported once, and a cap or
+  a mere cut only shows in the reports. Names that start with a dot are ignored.
 - Changing a campus's `set` opens all of its dates, and keeps its records. A campus that's taken out
   of campuses.json leaves the reports, but stays in the memory.
 - A damaged memory.json stops the run, and is never overwritten.

@@ -92,7 +92,8 @@ pub fn Harvest.absorb(edit self, campus: Campus, reply: Reply, arrival: Arrival)
   if reply.asked is none and not reply.is_resumed { return [:no_range] }
 
   // Files stay in the folder, so a fault that's long mended would otherwise be reported for ever.
-  if is_new { concerns } else { [] }
+  // A later page leaves no receipt, so there's no telling whether it has been reported.
+  if is_new or reply.is_resumed { concerns } else { [] }
 }
 
 pub spec fn can_complete(reply: Reply, campus: Campus, now: Second, second: Second) -> Bool {

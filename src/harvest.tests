@@ -194,3 +194,17 @@ test "a catalog that sends bad XML or ignores dates is reported, and a mere cut 
   var harvest = Harvest.new()
   expect harvest.run_with(jimma, reply.parse(arrived), at("2026-02-10")) == expected
 }
+
+test "a later page is only reported if it has a fault, and then on every run" {
+  var harvest = Harvest.new()
+  listed =
+    list_xml("2026-01-01", "2026-01-06", thesis_xml("oai:1", "2026-01-06", "Teff"), "2026-01-07")
+  _ = harvest.run_with(jimma, reply.parse(listed), at("2026-02-10"))
+  (stamp, expected) =
+    each<(Text, List<Concern>)>(("2026-01-08", []), ("2026-01-05", [:stamp_went_back("oai:1")]))
+  list = "<ListRecords>{withdrawal_xml("oai:1", stamp)}</ListRecords>"
+  page = reply.parse(samples.envelope_xml("resumptionToken='2'", list))
+  for _ in 0..2 {
+    expect harvest.run_with(jimma, page, at("2026-02-10")) == expected
+  }
+}
