@@ -10,6 +10,9 @@
   run warns when it sees the two orders disagree.
 - **What if a catalog drops a thesis without reporting the deletion, or backdates a new record?**
   Neither is noticed, since a complete range isn't asked for again.
+- **Is any memory.json from the first version in use?** That version took a reply with a misplaced
+  token or error as whole, and such a range stays complete. Setting a campus's `"receipts"` to `[]`
+  has all of its dates asked for again, and keeps its records.
 
 ## Rules that must always hold
 1. A range is never marked complete on the strength of a capped, interrupted or damaged reply.

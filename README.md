@@ -56,22 +56,49 @@ error, and 2 if the run couldn't finish.
 
 ## What's proved
 
-- A date that's due is complete only if a reply for it was read as whole, was under the cap, and was
-  both sent and first read at least the clock error after it, with no sign since then that the
-  campus's clock fell back. Such a reply is also enough, unless it's for another set or is just as
-  long as an earlier cap. Every other date that's due is inside a planned request.
-- A file that the XML reader finds broken is never read as whole.
-- A copy of a record never replaces one with a later datestamp, and a withdrawn thesis is only
-  revived by a copy with a later datestamp than the withdrawal.
-- The same records give the same catalog entries in any order, however often each comes.
-- The reports are only written after the memory has been saved.
+**Whole replies.** A file is only read as whole if the XML reader found no fault, its bytes hold the
+closing `OAI-PMH` tag, no resumption token in it promises more, and it has no error but an empty
+range's `noRecordsMatch`. Then every `<record>` in it was read, with its identifier and whether it's
+withdrawn. Apart from the closing tag, this starts from the elements that the XML reader found. That
+reader, the reading of dates, ranges and theses' fields, and that a good reply *is* read as whole,
+are only tested.
 
-## What's only tested
+**Complete dates.** A date is complete only if a reply for it was read as whole, was under the cap,
+and was both sent and first read at least the clock error after it, with no sign since then that the
+campus's clock fell back. Such a reply is also enough, unless it's for another set or is just as
+long as an earlier cap. Each reply that's taken and gives a range is noted with the time and the cap
+of the run that first read it, and runs stay in order whatever our clock says. Telling whose a reply
+is, and finding its file, are only tested.
 
-- Reading the replies, including noticing a cut at any byte or a resumption token, and whose they are.
-- Which dates are due, where ranges are split, and that a harvest ends with nothing missed. These
-  run against simulated campuses with edits, wrong clocks, and capped, cut, lost and late replies.
-- What's written in the memory, the catalog, the chart and the list of requests.
+**No gaps.** Each day from `since` falls due once the clock error has passed after it. Every date
+that's due and isn't complete is in just one gap, and each gap is inside its request. A campus's
+share is 100.0% exactly when something is due and there's no gap. Other percentages are only tested.
+
+**Edits and withdrawals.** A copy of a record never replaces one with a later datestamp, and a
+withdrawn thesis is only revived by a copy with a later datestamp than the withdrawal, in that run
+or any later one.
+
+**Any order.** The same replies, once taken as a campus's, give it the same catalog entries, listed
+in order without the withdrawn ones, however the replies are ordered, repeated or spread over runs.
+This joins three proofs: what one run does to the memory, that a saved memory reads back as it was,
+and what any series of such runs gives (src/history.stet). It assumes that nothing else changes
+`memory.json`.
+
+**The memory.** A run takes the folder's lock before it loads the memory, and only replaces it with
+one that forgets no record and no reply. It never replaces one that it can't read, and removes no
+file. The reports are made from the memory that was saved, and only written after it.
+
+## What's checked on every run
+
+The settings and the memory have to be well formed, with every value in its range. An edit of the
+memory that leaves it so isn't noticed.
+
+## What else is only tested
+
+- Where ranges are split, and that a harvest ends with nothing missed. These run against simulated
+  campuses with edits, wrong clocks, and capped, cut, lost and late replies.
+- Noticing a cut at any byte, and keeping the records before it.
+- Writing out the catalog, the chart, the requests' URLs, the summary and the warnings.
 - That a kill, a power cut, a failing disk or two runs at once lose nothing.
 
 It hasn't been tried against a live catalog.
