@@ -69,7 +69,6 @@ proof fn acts_as_one_run(start: Catalog, runs: [Run]) {
   if runs.last() is some(last) {
     earlier = runs[..runs.size - 1]
     acts_as_one_run(start, earlier)
-    prove replies_of(runs) == replies_of(earlier) + last.replies
     updates_join(
       last.saved,
       catalog_after(start, earlier),

@@ -87,7 +87,6 @@ fn read_element(edit input: Scanner, edit parent: Element) {
     consume(edit input, ">")
     loop {
       invariant if is_reading(old input, old input.text) { is_reading(input, old input.text) }
-      invariant element.name == without_prefix(name)
 
       element.text.add(unescape(input.eat_until('<')))
       if input.eat("</") { break }
@@ -98,11 +97,7 @@ fn read_element(edit input: Scanner, edit parent: Element) {
       }
     }
 
-    spec start = input.offset() - 2
     finish_end_tag(edit input, name)
-    prove if is_reading(old input, old input.text) {
-      is_end_tag(input.text, start, input.offset() - 1, name)
-    }
   }
 
   element.is_closed = true

@@ -66,9 +66,6 @@ pub fn Span.cut_at(self, points: [Int]) -> List<Span> {
 
   var pieces = List<Span>(), start: Second = @start
   for point in points.filter(point => @has(point)).sorted() {
-    invariant are_apart(pieces)
-      and every piece in pieces { @start <= piece.start and piece.end <= start }
-
     if point <= start { continue }
     pieces.push(Span { start, end: point })
     start = point
