@@ -119,10 +119,11 @@ fn load_memory(folder: Folder) -> Memory {
     }
   }
 
-  // Only a missing file is taken for an empty memory.
+  // A damaged file is refused, and only a missing one is taken for an empty memory.
   claim if succeeds {
-    Folder.read returned _
-      or (Folder.read failed io.Error { reason: :missing, .. } and result.campuses.is_empty())
+    (any Folder.read(_, _) returned text {
+      json.decode_strict<Memory>(text) returns held and identical(held, result)
+    }) or (Folder.read failed io.Error { reason: :missing, .. } and result.campuses.is_empty())
   }
 
   proof maps_go_by_entries()

@@ -66,7 +66,10 @@ pub fn parse(bytes: [u8]) -> Reply {
 
   // Its records are those of its list, in order.
   claim if succeeds and result.ending is :whole and partial_xml.parse(bytes).root is some(root) {
-    if root.child("ListRecords") is some(list) { are_read_from(result.records, list, result.sent) }
+    match root.child("ListRecords") {
+      some(list) => are_read_from(result.records, list, result.sent)
+      none => result.records.is_empty()
+    }
   }
 
   document = partial_xml.parse(bytes)
