@@ -104,6 +104,21 @@ test "a reply that says it's unfinished completes nothing, and its records are k
   })
 }
 
+fn set_cap(cap: Int) {
+  write_file("etd/campuses.json", settings.replace(":3", ":{cap}"))
+}
+
+test "a range that a lower cap reopened stays open when the cap is raised" with scenarios {
+  records = [1, 2, 3, 4].map(number => thesis_xml("oai:{number}", "2026-01-05", "Teff"))
+  with_tool(() => {
+    write_file("etd/replies/jimma/a.xml", list_xml("2025-12-31", "2026-01-31", records.join("")))
+    for (cap, share) in [(5, " 100.0%"), (3, " 0.0%"), (9, " 0.0%")] {
+      set_cap(cap)
+      expect run_command(command).stdout.contains(share)
+    }
+  })
+}
+
 test "a title can't run as a spreadsheet formula" with scenarios {
   with_tool(() => {
     write_file("etd/replies/jimma/a.xml", first_half.replace("Coffee", "=1+1"))
