@@ -1,6 +1,6 @@
 // All that has been collected from one campus.
 import json { Json }
-import ./campus { Campus }
+import ./campus { Campus, Cap }
 import ./catalog { Catalog }
 import ./ledger { Arrival, Ledger }
 import ./reply { Flaw, Reply }
@@ -61,6 +61,15 @@ pub fn Harvest.begin_run(edit self, campus: Campus, now: Second) -> Arrival {
   // Nothing becomes complete just because a run begins.
   claim every second: Second {
     if @ledger.vouches_for(campus, second) { (old @ledger).vouches_for(campus, second) }
+  }
+
+  // What this cap leaves open takes a new reply, whatever the cap is changed to later.
+  claim every cap: Cap {
+    every second: Second {
+      if @ledger.vouches_for(Campus { ..campus, cap }, second) {
+        @ledger.vouches_for(campus, second)
+      }
+    }
   }
 
   @ledger.begin_run(campus.cap, now)
