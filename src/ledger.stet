@@ -8,9 +8,12 @@ import ./span { Second, Span, covers }
 
 pub data Receipt { asked: Span, set: Text?, sent: Second, records: Size, ending: Ending }
 
-// Our own time, and the campus's cap, when a reply was first read. Replies from a later run have a
-// higher `batch`. Our clock may be wrong too, so `read_at` can't be trusted to put runs in order.
-pub data Arrival { read_at: Second, cap: Cap, batch: Size }
+// The run that first read a reply.
+pub data Arrival {
+  read_at: Second,  // Our own clock may be wrong too, so this can't put runs in order.
+  cap: Cap,         // The lowest cap that the campus has been given, from that run on.
+  batch: Size,      // This is higher for a later run.
+}
 
 pub type Ledger {
   pub readonly receipts: Map<Receipt, Arrival>,
@@ -29,6 +32,7 @@ pub fn Ledger.begin_run(edit self, cap: Cap, now: Second) -> Arrival {
   claim @has_begun(old self, result) and result.read_at == now and result.cap == cap
 
   if not @caps.has(cap) { @caps.push(cap) }
+  for _, edit arrival in @receipts { arrival.cap = min(arrival.cap, cap) }
   Arrival { read_at: now, cap, batch: @receipts.size }
 }
 
@@ -52,15 +56,21 @@ pub fn Ledger.enter(edit self, reply: Reply, arrival: Arrival) -> Bool {
   true
 }
 
-// No receipt or cap is forgotten, and no arrival is changed.
+// No receipt or cap is forgotten, and an arrival only changes by a fall in its cap.
 pub spec fn Ledger.keeps(self, earlier: Ledger) -> Bool {
-  (every receipt, first in earlier.receipts { @receipts.get(receipt) == first })
-    and every cap in earlier.caps { @caps.has(cap) }
+  (every receipt, first in earlier.receipts {
+    @receipts.get(receipt) is some(kept) and kept == first.under(kept.cap)
+  }) and every cap in earlier.caps { @caps.has(cap) }
 }
 
-// The run's batch is later than all the others, and its cap is all that was added.
+spec fn Arrival.under(self, cap: Cap) -> Arrival { Arrival { ..self, cap: min(@cap, cap) } }
+
+// The run's batch is later than all the others, and its cap is the only news.
 pub spec fn Ledger.has_begun(self, earlier: Ledger, run: Arrival) -> Bool {
-  identical(@receipts, earlier.receipts)
+  (every receipt, _ in @receipts { earlier.receipts.has(receipt) })
+    and (every receipt, first in earlier.receipts {
+      @receipts.get(receipt) == first.under(run.cap)
+    })
     and (every cap: Cap { @caps.has(cap) == (earlier.caps.has(cap) or cap == run.cap) })
     and (every _, arrival in @receipts { arrival.batch < run.batch })
     and run.batch <= @receipts.size
