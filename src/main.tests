@@ -119,6 +119,18 @@ test "a range that a lower cap reopened stays open when the cap is raised" with 
   })
 }
 
+test "correcting a campus's url opens its dates, and keeps its records" with scenarios {
+  with_tool(() => {
+    write_file("etd/campuses.json", settings.replace("/oai", "/journals/oai"))
+    write_file("etd/replies/jimma/a.xml", everything.replace("/oai<", "/journals/oai<"))
+    expect run_command(command).stdout.ends_with("jimma        1          0    100.0%         0\n")
+
+    write_file("etd/campuses.json", settings)
+    remove_file("etd/replies/jimma/a.xml")
+    expect run_command(command).stdout.ends_with("jimma        1          0      0.0%         1\n")
+  })
+}
+
 test "a title can't run as a spreadsheet formula" with scenarios {
   with_tool(() => {
     write_file("etd/replies/jimma/a.xml", first_half.replace("Coffee", "=1+1"))
