@@ -93,8 +93,11 @@ pub fn Campus.request_url(self, range: Span) -> Text {
 
 // A reply that's filed under the wrong campus would otherwise complete that campus's ranges.
 pub fn Campus.is_source_of(self, reply: Reply) -> Bool {
-  (is_same_address(reply.url, @url) or is_same_address(reply.url, @reported_url else @url))
-    and (reply.set == @set or (reply.is_resumed and reply.set is none))
+  @has_address(reply.url) and (reply.set == @set or (reply.is_resumed and reply.set is none))
+}
+
+pub fn Campus.has_address(self, url: Str) -> Bool {
+  is_same_address(url, @url) or is_same_address(url, @reported_url else @url)
 }
 
 // A catalog behind a proxy often says http when it was reached by https.

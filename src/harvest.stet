@@ -94,6 +94,15 @@ pub fn Harvest.absorb(edit self, campus: Campus, reply: Reply, arrival: Arrival)
     }
   }
 
+  // Nor does it complete anything for another catalog, if the campus is later pointed at one.
+  claim every other: Campus {
+    every second: Second {
+      if @ledger.vouches_for(other, second) and not (old @ledger).vouches_for(other, second) {
+        other.has_address(campus.url) and other.set == reply.set
+      }
+    }
+  }
+
   if not campus.is_source_of(reply) { fail WrongSource { url: reply.url, set: reply.set } }
   concerns = @concerns_about(reply, campus, arrival.read_at)
   @catalog = replace(edit @catalog, Catalog.new()).with_records(reply.records)
