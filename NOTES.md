@@ -45,6 +45,8 @@
 - An unusable or misplaced file, or one that gives no range, is reported on every run until it's
   removed, and so is a fault in a later page. Other faults in a reply are reported once, and a cap or
   a mere cut only shows in the reports. Names that start with a dot are ignored.
-- Changing a campus's `set` opens all of its dates, and keeps its records. A campus that's taken out
-  of campuses.json leaves the reports, but stays in the memory.
+- Changing a campus's `set` or `url` opens all of its dates, and keeps its records. If the catalog has
+  only moved, giving its old address as `reported_url` keeps them complete.
+- A campus that's taken out of campuses.json leaves the reports, but stays in the memory. Its replies
+  aren't read or reported meanwhile.
 - A damaged memory.json stops the run, and is never overwritten.

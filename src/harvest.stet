@@ -56,6 +56,7 @@ pub fn Harvest.begin_run(edit self, campus: Campus, now: Second) -> Arrival {
   claim @ledger.has_begun(old @ledger, result)
     and result.read_at == now
     and result.cap == campus.cap
+    and result.url == campus.url
   claim identical(@catalog, old @catalog)
 
   // Nothing becomes complete just because a run begins.
@@ -72,12 +73,12 @@ pub fn Harvest.begin_run(edit self, campus: Campus, now: Second) -> Arrival {
     }
   }
 
-  @ledger.begin_run(campus.cap, now)
+  @ledger.begin_run(campus, now)
 }
 
 // Takes every finished record, even from a truncated reply.
 pub fn Harvest.absorb(edit self, campus: Campus, reply: Reply, arrival: Arrival) -> List<Concern> {
-  proved require arrival.batch <= @ledger.receipts.size
+  proved require arrival.batch <= @ledger.receipts.size and arrival.url == campus.url
   claim succeeds == campus.is_source_of(reply)
   claim if fails { identical(self, old self) }
   claim if succeeds {

@@ -10,10 +10,13 @@ pub data Receipt { asked: Span, set: Text?, sent: Second, records: Size, ending:
 
 // The run that first read a reply.
 pub data Arrival {
-  read_at: Second,  // Our own clock may be wrong too, so this can't put runs in order.
-  cap: Cap,         // The lowest cap that the campus has been given, from that run on.
-  batch: Size,      // This is higher for a later run.
+  read_at: Second,    // Our own clock may be wrong too, so this can't put runs in order.
+  cap: Cap,           // The lowest cap that the campus has been given, from that run on.
+  batch: Size,        // This is higher for a later run.
+  url: Text? = none,  // The campus's. An older memory has none, and takes that of its next run.
 }
+
+fn Arrival.is_from(self, campus: Campus) -> Bool { campus.has_address(@url else campus.url) }
 
 pub type Ledger {
   pub readonly receipts: Map<Receipt, Arrival>,
@@ -28,12 +31,17 @@ pub Ledger is Json
 pub fn Ledger.new() -> Ledger { Ledger { receipts: Map(), caps: [] } }
 
 // Returns the arrival that all of this run's replies share.
-pub fn Ledger.begin_run(edit self, cap: Cap, now: Second) -> Arrival {
-  claim @has_begun(old self, result) and result.read_at == now and result.cap == cap
+pub fn Ledger.begin_run(edit self, campus: Campus, now: Second) -> Arrival {
+  claim @has_begun(old self, result)
+  claim result.read_at == now and result.cap == campus.cap and result.url == campus.url
 
-  if not @caps.has(cap) { @caps.push(cap) }
-  for _, edit arrival in @receipts { arrival.cap = min(arrival.cap, cap) }
-  Arrival { read_at: now, cap, batch: @receipts.size }
+  if not @caps.has(campus.cap) { @caps.push(campus.cap) }
+  for _, edit arrival in @receipts {
+    arrival.cap = min(arrival.cap, campus.cap)
+    if arrival.url is none { arrival.url = campus.url }
+  }
+
+  Arrival { read_at: now, cap: campus.cap, batch: @receipts.size, url: campus.url }
 }
 
 // Returns whether the reply gave a new receipt. Reading a file again mustn't make it look fresher.
@@ -56,21 +64,21 @@ pub fn Ledger.enter(edit self, reply: Reply, arrival: Arrival) -> Bool {
   true
 }
 
-// No receipt or cap is forgotten, and an arrival only changes by a fall in its cap.
+// No receipt or cap is forgotten, and an arrival only changes as `under` says.
 pub spec fn Ledger.keeps(self, earlier: Ledger) -> Bool {
   (every receipt, first in earlier.receipts {
-    @receipts.get(receipt) is some(kept) and kept == first.under(kept.cap)
+    @receipts.get(receipt) is some(kept) and kept == first.under(kept)
   }) and every cap in earlier.caps { @caps.has(cap) }
 }
 
-spec fn Arrival.under(self, cap: Cap) -> Arrival { Arrival { ..self, cap: min(@cap, cap) } }
+spec fn Arrival.under(self, run: Arrival) -> Arrival {
+  Arrival { ..self, cap: min(@cap, run.cap), url: @url else run.url }
+}
 
-// The run's batch is later than all the others, and its cap is the only news.
+// The run's batch is later than all the others, and its settings are the only news.
 pub spec fn Ledger.has_begun(self, earlier: Ledger, run: Arrival) -> Bool {
   (every receipt, _ in @receipts { earlier.receipts.has(receipt) })
-    and (every receipt, first in earlier.receipts {
-      @receipts.get(receipt) == first.under(run.cap)
-    })
+    and (every receipt, first in earlier.receipts { @receipts.get(receipt) == first.under(run) })
     and (every cap: Cap { @caps.has(cap) == (earlier.caps.has(cap) or cap == run.cap) })
     and (every _, arrival in @receipts { arrival.batch < run.batch })
     and run.batch <= @receipts.size
@@ -116,7 +124,7 @@ pub fn Ledger.findings(self, campus: Campus) -> Findings {
       }
     }
 
-    if receipt.set != campus.set { continue }
+    if receipt.set != campus.set or not arrival.is_from(campus) { continue }
 
     if @is_capped(receipt, min(campus.cap, arrival.cap)) {
       findings.capped.push(receipt.asked)
@@ -217,6 +225,7 @@ spec fn Ledger.is_evidence(
     and receipt.records < arrival.cap
     and (every cap in @caps { receipt.records != cap })
     and receipt.set == campus.set
+    and arrival.is_from(campus)
     and holds_step(receipt.asked, second, campus)
     and settled_at(second, campus) <= receipt.sent
     and settled_at(second, campus) <= arrival.read_at

@@ -47,8 +47,8 @@ test "lowering the cap reopens a range, and raising it closes none" {
 
 test "a reply that filled the old cap is capped, though it arrives under the new one" {
   var ledger = Ledger.new()
-  _ = ledger.begin_run(cap: 3, now: at("2026-02-09"))
-  arrival = ledger.begin_run(cap: 9, now: at("2026-02-10"))
+  _ = ledger.begin_run(jimma, at("2026-02-09"))
+  arrival = ledger.begin_run(Campus { ..jimma, cap: 9 }, at("2026-02-10"))
   _ = ledger.enter(january_reply(3), arrival)
   expect ledger.findings(Campus { ..jimma, cap: 9 }) == Findings { capped: [january] }
 }

@@ -275,6 +275,27 @@ test "a memory that has lost its earlier receipts is refused" with scenarios {
   })
 }
 
+test "a memory that has no addresses stays complete, until the campus's changes" with scenarios {
+  with_tool(() => {
+    write_file("etd/replies/jimma/a.xml", everything)
+    expect run_command(command).exit_code == 0
+    saved = read_file("etd/memory.json") else panic("a run has saved it")
+    older = saved.replace(",\"url\":\"{samples.url}\"", "")
+    expect older != saved
+    write_file("etd/memory.json", older)
+
+    moved = settings.replace("etd.example", "new.example")
+    for (changed, share) in [
+      (settings.replace("https", "http"), " 100.0%"),
+      (moved, " 0.0%"),
+      (moved.replace(`"cap"`, "\"reported_url\":\"{samples.url}\",\"cap\""), " 100.0%"),
+    ] {
+      write_file("etd/campuses.json", changed)
+      expect run_command(command).stdout.contains(share)
+    }
+  })
+}
+
 // With so few values, copies often tie. A title of none is a withdrawal.
 type Few = Int where 1 <= it <= 3
 data Mention { number: Few, day: Few, title: Few? }
