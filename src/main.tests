@@ -131,6 +131,22 @@ test "correcting a campus's url opens its dates, and keeps its records" with sce
   })
 }
 
+test "a day that's just as long as a low guess completes once the cap is raised" with scenarios {
+  teff = thesis_xml("oai:1", "2026-01-05", "Teff").repeat(3)
+  coffee = thesis_xml("oai:2", "2026-01-06", "Coffee")
+  with_tool(() => {
+    write_file("etd/replies/jimma/a.xml", list_xml("2026-01-05", "2026-01-06", teff + coffee))
+    for (cap, day, is_stuck) in [(3, 1, true), (9, 2, true), (9, 3, false)] {
+      now = "2026-02-0{day}T12:00:00Z"
+      set_cap(cap)
+      write_file("etd/replies/jimma/b.xml", list_xml("2026-01-05", "2026-01-05", teff, sent: now))
+      expect run_command("etd --now {now}").stderr.contains("alone fills a reply") == is_stuck
+    }
+
+    expect scenarios.holds(read_file("etd/coverage.svg"), "Complete: 2026-01-05 to 2026-01-05")
+  })
+}
+
 test "a title can't run as a spreadsheet formula" with scenarios {
   with_tool(() => {
     write_file("etd/replies/jimma/a.xml", first_half.replace("Coffee", "=1+1"))
