@@ -15,6 +15,7 @@ data Row { stamp: Second, title: Text? }
 data World {
   campus: Campus,
   sends_tokens: Bool,
+  true_cap: Cap = jimma.cap,
   rows: Map<Text, Row> = Map(),
   edits: Int = 0,
   now: Second = at("2026-01-03"),
@@ -38,7 +39,7 @@ fn World.change(edit self, number: Int, is_withdrawal: Bool) {
 fn World.answer(self, range: Span) -> Text {
   matches = @rows.entry_list().filter(entry => range.start <= entry.value.stamp < range.end)
   var body = ""
-  for entry in matches.first_items(@campus.cap) {
+  for entry in matches.first_items(@true_cap) {
     stamp = datestamp.format(entry.value.stamp, @campus.granularity)
     body.add(match entry.value.title {
       some(title) => thesis_xml(entry.key, stamp, title)
@@ -46,9 +47,7 @@ fn World.answer(self, range: Span) -> Text {
     })
   }
 
-  if @sends_tokens and matches.size > @campus.cap {
-    body.add("<resumptionToken>2</resumptionToken>")
-  }
+  if @sends_tokens and matches.size > @true_cap { body.add("<resumptionToken>2</resumptionToken>") }
 
   (first, last) = datestamp.bounds(range, @campus.granularity)
   list_xml(first, last, body, sent: datestamp.format(@now + @clock_offset, :second))
@@ -134,6 +133,32 @@ test "no record is ever missed, and the harvest ends" (
     expect request.gap.length() == granularity.seconds
     expect world.rows.count((_, row) => request.gap.has(row.stamp)) >= jimma.cap
   }
+}
+
+type SmallCap = Int where 2 <= it <= 7
+type DaysTheses = Int where 0 <= it <= 7
+
+test "whatever caps were tried before, the true one leaves just the days that fill it" (
+  days: [DaysTheses; 6],
+  guesses: [SmallCap; 3],
+  true_cap: SmallCap,
+) {
+  var world = World { campus: jimma, sends_tokens: false, true_cap }
+
+  // The last day is full, so the catalog shows how much it can send.
+  for count in days.map(count => Int(count)) + [true_cap] {
+    for _ in 0..count { world.change(world.edits, false) }
+    world.now += day
+  }
+
+  for cap in guesses.map(guess => Cap(guess)) + [true_cap, true_cap] {
+    world.campus.cap = cap
+    world.now += day
+    _ = world.finish()
+  }
+
+  expect world.has_no_gaps()
+  expect world.requests().size == days.count(count => count >= true_cap) + 1
 }
 
 test "a bulk upload is collected, down to single seconds" {
