@@ -34,8 +34,10 @@
   or an unknown element outside its records, or a record, token or error inside a record. Only the first
   list's own records are used, and not one with two headers, identifiers, datestamps or sets of metadata.
   An error with a code other than `noRecordsMatch` makes the whole file unusable.
-- A reply with exactly as many records as the cap, or as any earlier cap, counts as capped. Raising
-  the cap never completes a range by a reply that was already read.
+- A reply with exactly as many records as the cap counts as capped. So does one that's just as long as
+  an earlier cap, unless it was sent at least the clock error after a run read a reply under a higher
+  cap, and an earlier run read a longer reply. Raising the cap never completes a range by a reply that
+  was already read.
 - A reply answers only the range that its own `<request>` gives. Resumption tokens aren't followed. A
   later page that someone fetches by hand adds its records, but completes nothing.
 - Inside a range that's being split, the overlap shrinks to about an eighth of that range, and at

@@ -65,10 +65,12 @@ are only tested.
 
 **Complete dates.** A date is complete only if a reply for it was read as whole, was under the cap,
 and was both sent and first read at least the clock error after it, with no sign since then that the
-campus's clock fell back. Such a reply is also enough, unless it's for another set or is just as
-long as an earlier cap. Each reply that's taken and gives a range is noted with the time and the cap
-of the run that first read it, and runs stay in order whatever our clock says. Telling whose a reply
-is, and finding its file, are only tested.
+campus's clock fell back. Such a reply is also enough, unless it's for another set or address, or
+may have stopped at an earlier cap. What a run leaves open stays open until a new reply comes,
+whatever `cap` is changed to. Each reply that's taken and gives a range is noted with the time, the
+cap and the `url` of the run that first read it, and runs stay in order whatever our clock says.
+Telling whose a reply is, finding its file, and telling that a catalog has outgrown an earlier cap,
+are only tested.
 
 **No gaps.** Each day from `since` falls due once the clock error has passed after it. Every date
 that's due and isn't complete is in just one gap, and each gap is inside its request. A campus's

@@ -206,7 +206,7 @@ fn read_replies(folder: Folder, campus: Campus, now: Second, edit harvest: Harve
     invariant harvest.keeps(old harvest)
     invariant has_taken(harvest.catalog, old harvest.catalog, campus.name)
     invariant every Harvest.absorb(_, source, _, _) returned _ { source.name == campus.name }
-    invariant arrival.batch <= harvest.ledger.receipts.size
+    invariant harvest.ledger.is_latest(arrival)
     invariant every second: Second {
       if harvest.ledger.vouches_for(campus, second) {
         (old harvest).ledger.vouches_for(campus, second) or was_answered(campus, now, second)

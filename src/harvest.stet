@@ -78,7 +78,7 @@ pub fn Harvest.begin_run(edit self, campus: Campus, now: Second) -> Arrival {
 
 // Takes every finished record, even from a truncated reply.
 pub fn Harvest.absorb(edit self, campus: Campus, reply: Reply, arrival: Arrival) -> List<Concern> {
-  proved require arrival.batch <= @ledger.receipts.size and arrival.url == campus.url
+  proved require @ledger.is_latest(arrival) and arrival.url == campus.url
   claim succeeds == campus.is_source_of(reply)
   claim if fails { identical(self, old self) }
   claim if succeeds {

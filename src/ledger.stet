@@ -46,7 +46,7 @@ pub fn Ledger.begin_run(edit self, campus: Campus, now: Second) -> Arrival {
 
 // Returns whether the reply gave a new receipt. Reading a file again mustn't make it look fresher.
 pub fn Ledger.enter(edit self, reply: Reply, arrival: Arrival) -> Bool {
-  proved require arrival.batch <= @receipts.size
+  proved require @is_latest(arrival)
   claim @has_entered(old self, reply, arrival)
   claim result == (@receipts.size > old @receipts.size)
 
@@ -73,6 +73,10 @@ pub spec fn Ledger.keeps(self, earlier: Ledger) -> Bool {
 
 spec fn Arrival.under(self, run: Arrival) -> Arrival {
   Arrival { ..self, cap: min(@cap, run.cap), url: @url else run.url }
+}
+
+pub spec fn Ledger.is_latest(self, run: Arrival) -> Bool {
+  run.batch <= @receipts.size and every _, arrival in @receipts { arrival.batch <= run.batch }
 }
 
 // The run's batch is later than all the others, and its settings are the only news.
@@ -126,7 +130,7 @@ pub fn Ledger.findings(self, campus: Campus) -> Findings {
 
     if receipt.set != campus.set or not arrival.is_from(campus) { continue }
 
-    if @is_capped(receipt, min(campus.cap, arrival.cap)) {
+    if @is_capped(receipt, arrival, campus) {
       findings.capped.push(receipt.asked)
     } else if receipt.ending is :broken {
       findings.interrupted.push(receipt.asked)
@@ -142,9 +146,28 @@ pub fn Ledger.findings(self, campus: Campus) -> Findings {
 }
 
 // Many catalogs stop at their cap without saying so, so a full reply always counts as capped. One
-// that's exactly as long as an earlier cap may have been on its way since before that was raised.
-fn Ledger.is_capped(self, receipt: Receipt, cap: Int) -> Bool {
-  receipt.ending is :partial or receipt.records >= cap or @caps.any(each => each == receipt.records)
+// that's exactly as long as an earlier cap may have stopped at that.
+fn Ledger.is_capped(self, receipt: Receipt, arrival: Arrival, campus: Campus) -> Bool {
+  receipt.ending is :partial
+    or receipt.records >= min(campus.cap, arrival.cap)
+    or (@caps.any(cap => cap == receipt.records) and not @had_room(receipt, arrival, campus))
+}
+
+// Whether earlier runs show that the catalog could have sent more. The setting alone doesn't: the
+// reply may have been on its way when that was raised, or the campus may have changed nothing.
+fn Ledger.had_room(self, receipt: Receipt, arrival: Arrival, campus: Campus) -> Bool {
+  was_raised = @receipts.any(
+    (_, run) => run.batch < arrival.batch
+      and run.cap > receipt.records
+      and run.read_at + campus.clock_error() <= receipt.sent
+  )
+
+  was_raised
+    and @receipts.any(
+      (other, run) => run.batch < arrival.batch
+        and other.records > receipt.records
+        and run.is_from(campus)
+    )
 }
 
 // We never ask about the future, so a reply that's dated well before the end of its range shows a
@@ -223,7 +246,7 @@ spec fn Ledger.is_evidence(
   receipt.ending is :whole
     and receipt.records < campus.cap
     and receipt.records < arrival.cap
-    and (every cap in @caps { receipt.records != cap })
+    and ((every cap in @caps { receipt.records != cap }) or @had_room(receipt, arrival, campus))
     and receipt.set == campus.set
     and arrival.is_from(campus)
     and holds_step(receipt.asked, second, campus)

@@ -53,6 +53,25 @@ test "a reply that filled the old cap is capped, though it arrives under the new
   expect ledger.findings(Campus { ..jimma, cap: 9 }) == Findings { capped: [january] }
 }
 
+test "an old cap holds until it has been raised and this catalog has sent more" {
+  (url, longest, sent, is_complete) = each(
+    (samples.url, 4, "2026-02-11", true),
+    (samples.url, 4, "2026-02-10T23:59:59Z", false),
+    (samples.url, 3, "2026-02-11", false),
+    ("https://other.example/oai", 4, "2026-02-11", false),
+  )
+
+  raised = Campus { ..jimma, cap: 9 }
+  var ledger = Ledger.new()
+  first = ledger.begin_run(Campus { ..jimma, url }, at("2026-02-09"))
+  _ = ledger.enter(january_reply(longest), first)
+  second = ledger.begin_run(raised, at("2026-02-10"))
+  _ = ledger.enter(january_reply(3, sent: "2026-02-10"), second)
+  third = ledger.begin_run(raised, at("2026-03-01"))
+  _ = ledger.enter(january_reply(3, sent), third)
+  expect ledger.findings(raised).complete.has(january) == is_complete
+}
+
 test "replies about one set say nothing about another" {
   expect ledger_of(january_reply(1)).findings(Campus { ..jimma, set: "theses" }) == Findings {}
 }
