@@ -147,6 +147,17 @@ test "a day that's just as long as a low guess completes once the cap is raised"
   })
 }
 
+test "a right clock isn't reported, though the clock error is under a day" with scenarios {
+  with_tool(() => {
+    write_file("etd/campuses.json", settings.replace(`"cap"`, `"clock_error_hours":6,"cap"`))
+    expect run_command(command).exit_code == 0
+    expect scenarios.holds(read_file("etd/requests.tsv"), "from=2025-12-31&until=2026-02-01")
+
+    write_file("etd/replies/jimma/a.xml", list_xml("2025-12-31", "2026-02-01", ""))
+    expect run_command(command).stderr == ""
+  })
+}
+
 test "a title can't run as a spreadsheet formula" with scenarios {
   with_tool(() => {
     write_file("etd/replies/jimma/a.xml", first_half.replace("Coffee", "=1+1"))
