@@ -1,6 +1,6 @@
 // Plans a campus's next requests: one for each piece of what's due and isn't complete.
 import ./campus { Campus }
-import ./ledger { Findings, Ledger }
+import ./ledger { Findings, Ledger, is_clock_behind }
 import ./span { Second, Span, covers }
 
 // Why a gap is still open.
@@ -25,6 +25,15 @@ pub fn next_requests(ledger: Ledger, campus: Campus, now: Second) -> List<Reques
 
   // No date is in two gaps, so none is counted or drawn twice.
   claim span.are_apart(result.map(request => request.gap))
+
+  // No request makes a clock look as if it fell back, while it's within its error.
+  claim every request in result {
+    every sent: Second {
+      if sent >= now - campus.clock_error_hours * 3600 {
+        not is_clock_behind(request.range, sent, campus)
+      }
+    }
+  }
 
   due = campus.due(now) else return []
   findings = ledger.findings(campus)
