@@ -42,7 +42,8 @@
   later page that someone fetches by hand adds its records, but completes nothing.
 - Inside a range that's being split, the overlap shrinks to about an eighth of that range, and at
   last to nothing.
-- A reply dated more than the clock error before the end of its range shows that the campus's clock
+- The overlap is the clock error, rounded up to whole days unless the catalog takes seconds.
+- A reply dated more than the overlap before the end of its range shows that the campus's clock
   fell back. The dates after it are opened again, and are completed only by a later run's replies.
 - An unusable or misplaced file, or one that gives no range, is reported on every run until it's
   removed, and so is a fault in a later page. Other faults in a reply are reported once, and a cap or

@@ -70,6 +70,13 @@ pub fn Campus.step(self) -> Int { @granularity.seconds }
 
 pub fn Campus.clock_error(self) -> Int { @clock_error_hours * hour }
 
+// The furthest that a request reaches past its gap: the clock error, rounded up to whole steps.
+pub fn Campus.overlap(self) -> Int {
+  claim @clock_error() <= result < @clock_error() + @step()
+
+  @clock_error().ceil_div(@step()) * @step()
+}
+
 // The whole days that should be complete by now. Later ones may still gain records.
 pub fn Campus.due(self, now: Second) -> Span? {
   claim every second: Second {

@@ -170,10 +170,10 @@ fn Ledger.had_room(self, receipt: Receipt, arrival: Arrival, campus: Campus) -> 
     )
 }
 
-// We never ask about the future, so a reply that's dated well before the end of its range shows a
-// clock that has fallen back further than the overlap allows, as one may after a power cut.
+// A request only reaches past what's due by its overlap. So a reply that's dated earlier still
+// shows a clock that has fallen back by more than its error, as one may after a power cut.
 pub fn is_clock_behind(asked: Span, sent: Second, campus: Campus) -> Bool {
-  sent + campus.clock_error() < asked.end
+  sent + campus.overlap() < asked.end
 }
 
 // In this `batch` we learned that the campus's clock had been back at `clock`. It may have stamped
@@ -274,7 +274,7 @@ spec fn settled_at(second: Second, campus: Campus) -> Int {
 
 spec fn Ledger.fell_back(self, campus: Campus, since: Int, before: Int) -> Bool {
   any receipt, arrival in @receipts {
-    receipt.sent + campus.clock_error_hours * 3600 < receipt.asked.end
+    receipt.sent + campus.overlap() < receipt.asked.end
       and arrival.batch >= since
       and receipt.sent < before
   }

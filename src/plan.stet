@@ -42,7 +42,10 @@ pub fn next_requests(ledger: Ledger, campus: Campus, now: Second) -> List<Reques
   // The cuts come from the failed replies and not from the gaps, so they stay where they are as
   // more days fall due, and no run undoes an earlier one's splitting.
   cuts = oversized.flat_map(range => cuts_for(range, campus.step()))
-  cut_each(due.without(findings.complete), cuts).map(gap => Request {
+  gaps = cut_each(due.without(findings.complete), cuts)
+  prove every gap in gaps { covers(gaps, gap.end - 1) }
+  prove every gap in gaps { gap.end <= due.end }
+  gaps.map(gap => Request {
     gap,
     range: with_overlap(gap, shortest_around(gap, oversized), campus),
     reason: reason_for(gap, findings, campus),
@@ -80,7 +83,7 @@ fn shortest_around(gap: Span, ranges: [Span]) -> Size? {
 // The overlap is the campus's clock error. Inside a range that failed, it shrinks along with that
 // range, or the overlap alone could keep every smaller request over the cap.
 fn with_overlap(gap: Span, failed_length: Size?, campus: Campus) -> Span {
-  claim result.contains(gap)
+  claim result.contains(gap) and result.end <= gap.end + campus.overlap()
   claim match failed_length {
     none => result.start <= gap.start - campus.clock_error_hours * 3600
       and result.end >= gap.end + campus.clock_error_hours * 3600
@@ -88,7 +91,7 @@ fn with_overlap(gap: Span, failed_length: Size?, campus: Campus) -> Span {
   }
 
   step = campus.step()
-  var steps = campus.clock_error().ceil_div(step)
+  var steps = campus.overlap() / step
   if failed_length is some(length) {
     room = max(length - gap.length() - 1, 0)
     steps = min(steps, min(length.ceil_div(8 * step), room / (2 * step)))
