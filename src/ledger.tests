@@ -101,3 +101,14 @@ test "an old reply that's merely late reopens nothing" {
   _ = ledger.enter(late, Arrival { read_at: at("2026-02-20"), cap: 3, batch: 1 })
   expect ledger.findings(jimma).complete.has(january)
 }
+
+test "a late reply from before the clock fell doesn't close the dates that were reopened" {
+  fell_back = Reply {
+    ..january_reply(0, sent: "2026-01-01"),
+    asked: range("2026-02-01", "2026-02-19"),
+  }
+
+  var ledger = ledger_of(fell_back, Arrival { read_at: at("2026-02-20"), cap: 3, batch: 0 })
+  _ = ledger.enter(january_reply(1), Arrival { read_at: at("2026-02-21"), cap: 3, batch: 1 })
+  expect ledger.findings(jimma).complete.is_empty()
+}
