@@ -135,6 +135,39 @@ test "no record is ever missed, and the harvest ends" (
   }
 }
 
+type DaysBack = Int where 3 <= it <= 50
+
+test "no record is missed once a reply has shown that the clock fell back" (
+  before: [Fate; 3],
+  days_back: DaysBack,
+  is_sign_late: Bool,
+  after: [Fate; 3],
+  is_reversed: Bool,
+) {
+  var world = World { campus: jimma, sends_tokens: false, now: at("2026-03-01") }
+  for fate in before {
+    world.play(:fetch(fate, fate, fate))
+    world.now += day
+  }
+
+  world.clock_offset = -days_back * day
+  world.change(0, false)
+  sign: Fate = if is_sign_late { :late } else { :arrives }
+  world.play(:fetch(sign, sign, sign))
+
+  world.clock_offset = 0
+  for fate in after {
+    world.now += day
+    world.play(:fetch(fate, fate, fate))
+  }
+
+  if is_reversed { world.late_replies.reverse() }
+  for text in copy world.late_replies { world.deliver(text) }
+  _ = world.finish()
+  expect world.requests().is_empty()
+  expect world.has_no_gaps()
+}
+
 type SmallCap = Int where 2 <= it <= 7
 type DaysTheses = Int where 0 <= it <= 7
 
