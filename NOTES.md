@@ -44,7 +44,8 @@
   last to nothing.
 - The overlap is the clock error, rounded up to whole days unless the catalog takes seconds.
 - A reply dated more than the overlap before the end of its range shows that the campus's clock
-  fell back. The dates after it are opened again, and are completed only by a later run's replies.
+  fell back. The dates after it are opened again, and are completed only by replies that are sent at
+  least the clock error after that run.
 - An unusable or misplaced file, or one that gives no range, is reported on every run until it's
   removed, and so is a fault in a later page. Other faults in a reply are reported once, and a cap or
   a mere cut only shows in the reports. Names that start with a dot are ignored.

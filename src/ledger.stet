@@ -135,7 +135,7 @@ pub fn Ledger.findings(self, campus: Campus) -> Findings {
     } else if receipt.ending is :broken {
       findings.interrupted.push(receipt.asked)
     } else {
-      answered = earliest_clock(receipt, arrival, setbacks)
+      answered = earliest_clock(receipt, arrival, setbacks, campus)
       if settled_part(receipt.asked, answered, campus) is some(part) {
         findings.complete.push(part)
       }
@@ -176,43 +176,55 @@ pub fn is_clock_behind(asked: Span, sent: Second, campus: Campus) -> Bool {
   sent + campus.overlap() < asked.end
 }
 
-// In this `batch` we learned that the campus's clock had been back at `clock`. It may have stamped
+// In this `batch`, at `read_at`, we learned that the campus's clock had been back at `clock`. It may have stamped
 // records into ranges that were complete by then.
-data Setback { batch: Size, clock: Second }
+data Setback { batch: Size, read_at: Second, clock: Second }
+
+// A reply that's read later may still have been sent first. Its date tells, unless our own clock has
+// gone back since.
+fn Setback.may_follow(self, receipt: Receipt, arrival: Arrival, campus: Campus) -> Bool {
+  arrival.batch <= @batch or receipt.sent - campus.clock_error() < @read_at <= arrival.read_at
+}
 
 fn Ledger.setbacks(self, campus: Campus) -> List<Setback> {
   claim every receipt, arrival in @receipts {
     if is_clock_behind(receipt.asked, receipt.sent, campus) {
       any setback in result {
-        setback.batch == arrival.batch and setback.clock == receipt.sent
+        is_shown_by(setback, receipt, arrival)
       }
     }
   }
 
   claim every setback in result {
-    @fell_back(campus, since: setback.batch, before: setback.clock + 1)
+    any receipt, arrival in @receipts {
+      is_clock_behind(receipt.asked, receipt.sent, campus) and is_shown_by(setback, receipt, arrival)
+    }
   }
 
   var setbacks = List<Setback>()
   for receipt, arrival in @receipts {
     if is_clock_behind(receipt.asked, receipt.sent, campus) {
-      setbacks.push(Setback { batch: arrival.batch, clock: receipt.sent })
+      setbacks.push(Setback { batch: arrival.batch, read_at: arrival.read_at, clock: receipt.sent })
     }
   }
 
   setbacks
 }
 
+spec fn is_shown_by(setback: Setback, sign: Receipt, noticed: Arrival) -> Bool {
+  setback.batch == noticed.batch and setback.read_at == noticed.read_at and setback.clock == sign.sent
+}
+
 // The earliest that either side's clock is known to have shown, from this reply onward.
-fn earliest_clock(receipt: Receipt, arrival: Arrival, setbacks: [Setback]) -> Second {
+fn earliest_clock(receipt: Receipt, arrival: Arrival, setbacks: [Setback], campus: Campus) -> Second {
   claim result <= receipt.sent and result <= arrival.read_at
-  claim every setback in setbacks { setback.batch < arrival.batch or result <= setback.clock }
+  claim every setback in setbacks { not setback.may_follow(receipt, arrival, campus) or result <= setback.clock }
   claim result == min(receipt.sent, arrival.read_at)
-    or any setback in setbacks { setback.batch >= arrival.batch and result == setback.clock }
+    or any setback in setbacks { setback.may_follow(receipt, arrival, campus) and result == setback.clock }
 
   var earliest: Second = min(receipt.sent, arrival.read_at)
   for setback in setbacks {
-    if setback.batch >= arrival.batch { earliest = min(earliest, setback.clock) }
+    if setback.may_follow(receipt, arrival, campus) { earliest = min(earliest, setback.clock) }
   }
 
   earliest
@@ -252,7 +264,7 @@ spec fn Ledger.is_evidence(
     and holds_step(receipt.asked, second, campus)
     and settled_at(second, campus) <= receipt.sent
     and settled_at(second, campus) <= arrival.read_at
-    and not @fell_back(campus, since: arrival.batch, before: settled_at(second, campus))
+    and not @fell_back(receipt, arrival, campus, before: settled_at(second, campus))
 }
 
 // A step is a day, or a second if the catalog takes seconds.
@@ -272,10 +284,13 @@ spec fn settled_at(second: Second, campus: Campus) -> Int {
   step_end(second, campus) + campus.clock_error_hours * 3600
 }
 
-spec fn Ledger.fell_back(self, campus: Campus, since: Int, before: Int) -> Bool {
-  any receipt, arrival in @receipts {
-    receipt.sent + campus.overlap() < receipt.asked.end
-      and arrival.batch >= since
-      and receipt.sent < before
+// There's a sign that the campus's clock may have been earlier than `before`, after this reply.
+spec fn Ledger.fell_back(self, receipt: Receipt, arrival: Arrival, campus: Campus, before: Int) -> Bool {
+  any sign, noticed in @receipts {
+    sign.sent + campus.overlap() < sign.asked.end
+      and (arrival.batch <= noticed.batch
+        or (receipt.sent < noticed.read_at + campus.clock_error_hours * 3600
+          and noticed.read_at <= arrival.read_at))
+      and sign.sent < before
   }
 }
