@@ -176,12 +176,12 @@ pub fn is_clock_behind(asked: Span, sent: Second, campus: Campus) -> Bool {
   sent + campus.overlap() < asked.end
 }
 
-// In this `batch`, at `read_at`, we learned that the campus's clock had been back at `clock`. It may have stamped
-// records into ranges that were complete by then.
+// In this `batch`, at `read_at`, we learned that the campus's clock had been back at `clock`. It
+// may have stamped records into ranges that were complete by then.
 data Setback { batch: Size, read_at: Second, clock: Second }
 
-// A reply that's read later may still have been sent first. Its date tells, unless our own clock has
-// gone back since.
+// A reply that's read later may still have been sent first. Its date tells, unless our own clock
+// has gone back since.
 fn Setback.may_follow(self, receipt: Receipt, arrival: Arrival, campus: Campus) -> Bool {
   arrival.batch <= @batch or receipt.sent - campus.clock_error() < @read_at <= arrival.read_at
 }
@@ -189,15 +189,14 @@ fn Setback.may_follow(self, receipt: Receipt, arrival: Arrival, campus: Campus) 
 fn Ledger.setbacks(self, campus: Campus) -> List<Setback> {
   claim every receipt, arrival in @receipts {
     if is_clock_behind(receipt.asked, receipt.sent, campus) {
-      any setback in result {
-        is_shown_by(setback, receipt, arrival)
-      }
+      any setback in result { is_shown_by(setback, receipt, arrival) }
     }
   }
 
   claim every setback in result {
     any receipt, arrival in @receipts {
-      is_clock_behind(receipt.asked, receipt.sent, campus) and is_shown_by(setback, receipt, arrival)
+      is_clock_behind(receipt.asked, receipt.sent, campus)
+        and is_shown_by(setback, receipt, arrival)
     }
   }
 
@@ -212,15 +211,26 @@ fn Ledger.setbacks(self, campus: Campus) -> List<Setback> {
 }
 
 spec fn is_shown_by(setback: Setback, sign: Receipt, noticed: Arrival) -> Bool {
-  setback.batch == noticed.batch and setback.read_at == noticed.read_at and setback.clock == sign.sent
+  setback.batch == noticed.batch
+    and setback.read_at == noticed.read_at
+    and setback.clock == sign.sent
 }
 
 // The earliest that either side's clock is known to have shown, from this reply onward.
-fn earliest_clock(receipt: Receipt, arrival: Arrival, setbacks: [Setback], campus: Campus) -> Second {
+fn earliest_clock(
+  receipt: Receipt,
+  arrival: Arrival,
+  setbacks: [Setback],
+  campus: Campus,
+) -> Second {
   claim result <= receipt.sent and result <= arrival.read_at
-  claim every setback in setbacks { not setback.may_follow(receipt, arrival, campus) or result <= setback.clock }
-  claim result == min(receipt.sent, arrival.read_at)
-    or any setback in setbacks { setback.may_follow(receipt, arrival, campus) and result == setback.clock }
+  claim every setback in setbacks {
+    not setback.may_follow(receipt, arrival, campus) or result <= setback.clock
+  }
+
+  claim result == min(receipt.sent, arrival.read_at) or any setback in setbacks {
+    setback.may_follow(receipt, arrival, campus) and result == setback.clock
+  }
 
   var earliest: Second = min(receipt.sent, arrival.read_at)
   for setback in setbacks {
@@ -285,7 +295,13 @@ spec fn settled_at(second: Second, campus: Campus) -> Int {
 }
 
 // There's a sign that the campus's clock may have been earlier than `before`, after this reply.
-spec fn Ledger.fell_back(self, receipt: Receipt, arrival: Arrival, campus: Campus, before: Int) -> Bool {
+spec fn Ledger.fell_back(
+  self,
+  receipt: Receipt,
+  arrival: Arrival,
+  campus: Campus,
+  before: Int,
+) -> Bool {
   any sign, noticed in @receipts {
     sign.sent + campus.overlap() < sign.asked.end
       and (arrival.batch <= noticed.batch

@@ -112,3 +112,19 @@ test "a late reply from before the clock fell doesn't close the dates that were 
   _ = ledger.enter(january_reply(1), Arrival { read_at: at("2026-02-21"), cap: 3, batch: 1 })
   expect ledger.findings(jimma).complete.is_empty()
 }
+
+test "a clock may have been behind ever since it was last seen to be right" {
+  (last_seen, last_complete) = each(("2026-02-10", "2026-01-11"), ("2026-02-19", "2026-01-20"))
+  var ledger = ledger_of(january_reply(1))
+  timely = Reply { ..january_reply(0, sent: last_seen), ending: :broken }
+  _ = ledger.enter(timely, Arrival { read_at: at(last_seen), cap: 3, batch: 1 })
+
+  // It's four weeks behind.
+  fell_back = Reply {
+    ..january_reply(0, sent: "2026-01-23"),
+    asked: range("2026-02-01", "2026-02-19"),
+  }
+
+  _ = ledger.enter(fell_back, Arrival { read_at: at("2026-02-20"), cap: 3, batch: 2 })
+  expect ledger.findings(jimma).complete == [range("2026-01-01", last_complete)]
+}
