@@ -136,10 +136,12 @@ test "no record is ever missed, and the harvest ends" (
 }
 
 type DaysBack = Int where 3 <= it <= 50
+type DaysUnseen = Int where 0 <= it <= 10
 
 test "no record is missed once a reply has shown that the clock fell back" (
   before: [Fate; 3],
   days_back: DaysBack,
+  days_unseen: DaysUnseen,
   is_sign_late: Bool,
   after: [Fate; 3],
   is_reversed: Bool,
@@ -152,6 +154,11 @@ test "no record is missed once a reply has shown that the clock fell back" (
 
   world.clock_offset = -days_back * day
   world.change(0, false)
+  for number in 1..=days_unseen {
+    world.now += day
+    world.change(number, false)
+  }
+
   sign: Fate = if is_sign_late { :late } else { :arrives }
   world.play(:fetch(sign, sign, sign))
 
