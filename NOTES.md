@@ -44,7 +44,8 @@
   last to nothing.
 - The overlap is the clock error, rounded up to whole days unless the catalog takes seconds.
 - A reply dated more than the overlap before the end of its range shows that the campus's clock
-  fell back. The dates after it are opened again, and are completed only by replies that are sent at
+  fell back. It may have been that far behind ever since the two clocks last agreed, so every date
+  that it could have stamped is opened again. Those are completed only by replies that are sent at
   least the clock error after that run.
 - An unusable or misplaced file, or one that gives no range, is reported on every run until it's
   removed, and so is a fault in a later page. Other faults in a reply are reported once, and a cap or

@@ -44,7 +44,8 @@ Concern is Shown {
       :range_ignored => "it has records from far outside its range, so splitting may not help"
       :malformed(line) => "its XML is damaged at line {line}, so it completes nothing"
       :flawed(flaw) => "{flaw}, so it completes nothing"
-      :clock_behind => "the campus's clock is far behind, so the dates after it are open again"
+      :clock_behind =>
+        "the campus's clock is far behind, so the dates that it may have stamped are open again"
       :clock_ahead => "the campus's clock is far ahead of ours"
       :stamp_went_back(identifier) =>
         "the datestamp of {identifier} went back, so the campus should save it again"

@@ -177,8 +177,14 @@ pub fn is_clock_behind(asked: Span, sent: Second, campus: Campus) -> Bool {
 }
 
 // In this `batch`, at `read_at`, we learned that the campus's clock had been back at `clock`. It
-// may have stamped records into ranges that were complete by then.
-data Setback { batch: Size, read_at: Second, clock: Second }
+// may have stamped records into ranges that were complete by then, at any time after `right_at`.
+data Setback { batch: Size, read_at: Second, clock: Second, right_at: Second? }
+
+// The clock has ticked on since it fell, so this winds it back to when it was last seen.
+fn Setback.lowest_after(self, answered: Second) -> Int {
+  last_seen = max(answered, @right_at else answered)
+  @clock - max(@read_at - last_seen, 0)
+}
 
 // A reply that's read later may still have been sent first. Its date tells, unless our own clock
 // has gone back since.
@@ -189,59 +195,90 @@ fn Setback.may_follow(self, receipt: Receipt, arrival: Arrival, campus: Campus) 
 fn Ledger.setbacks(self, campus: Campus) -> List<Setback> {
   claim every receipt, arrival in @receipts {
     if is_clock_behind(receipt.asked, receipt.sent, campus) {
-      any setback in result { is_shown_by(setback, receipt, arrival) }
+      any setback in result { @shows(setback, receipt, arrival, campus) }
     }
   }
 
   claim every setback in result {
     any receipt, arrival in @receipts {
       is_clock_behind(receipt.asked, receipt.sent, campus)
-        and is_shown_by(setback, receipt, arrival)
+        and @shows(setback, receipt, arrival, campus)
     }
   }
 
   var setbacks = List<Setback>()
   for receipt, arrival in @receipts {
     if is_clock_behind(receipt.asked, receipt.sent, campus) {
-      setbacks.push(Setback { batch: arrival.batch, read_at: arrival.read_at, clock: receipt.sent })
+      setbacks.push(Setback {
+        batch: arrival.batch,
+        read_at: arrival.read_at,
+        clock: receipt.sent,
+        right_at: @last_right(receipt, arrival, campus),
+      })
     }
   }
 
   setbacks
 }
 
-spec fn is_shown_by(setback: Setback, sign: Receipt, noticed: Arrival) -> Bool {
+spec fn Ledger.shows(
+  self,
+  setback: Setback,
+  sign: Receipt,
+  noticed: Arrival,
+  campus: Campus,
+) -> Bool {
   setback.batch == noticed.batch
     and setback.read_at == noticed.read_at
     and setback.clock == sign.sent
+    and setback.right_at == @last_right(sign, noticed, campus)
 }
 
-// The earliest that either side's clock is known to have shown, from this reply onward.
-fn earliest_clock(
-  receipt: Receipt,
-  arrival: Arrival,
-  setbacks: [Setback],
-  campus: Campus,
-) -> Second {
+// When the two clocks last agreed, before the sign of a setback can have been asked for.
+fn Ledger.last_right(self, sign: Receipt, noticed: Arrival, campus: Campus) -> Second? {
+  claim every moment: Int {
+    (result is some(last) and moment <= last) == @was_right(sign, noticed, campus, since: moment)
+  }
+
+  planned = sign.asked.end - campus.overlap() + campus.clock_error()
+  var last: Second? = none
+  for receipt, arrival in @receipts {
+    if arrival.batch < noticed.batch
+        and arrival.read_at <= min(planned, receipt.sent + campus.clock_error()) {
+      answered = min(receipt.sent, arrival.read_at)
+      last = max(answered, last else answered)
+    }
+  }
+
+  last
+}
+
+// The earliest that either side's clock may have shown, from this reply onward.
+fn earliest_clock(receipt: Receipt, arrival: Arrival, setbacks: [Setback], campus: Campus) -> Int {
   claim result <= receipt.sent and result <= arrival.read_at
   claim every setback in setbacks {
-    not setback.may_follow(receipt, arrival, campus) or result <= setback.clock
+    not setback.may_follow(receipt, arrival, campus)
+      or result <= setback.lowest_after(min(receipt.sent, arrival.read_at))
   }
 
   claim result == min(receipt.sent, arrival.read_at) or any setback in setbacks {
-    setback.may_follow(receipt, arrival, campus) and result == setback.clock
+    setback.may_follow(receipt, arrival, campus)
+      and result == setback.lowest_after(min(receipt.sent, arrival.read_at))
   }
 
-  var earliest: Second = min(receipt.sent, arrival.read_at)
+  answered = min(receipt.sent, arrival.read_at)
+  var earliest: Int = answered
   for setback in setbacks {
-    if setback.may_follow(receipt, arrival, campus) { earliest = min(earliest, setback.clock) }
+    if setback.may_follow(receipt, arrival, campus) {
+      earliest = min(earliest, setback.lowest_after(answered))
+    }
   }
 
   earliest
 }
 
 // The whole days or seconds of `asked` that no new record could be stamped with after `answered`.
-fn settled_part(asked: Span, answered: Second, campus: Campus) -> Span? {
+fn settled_part(asked: Span, answered: Int, campus: Campus) -> Span? {
   claim every second: Second {
     (result is some(part) and part.has(second))
       == (holds_step(asked, second, campus) and settled_at(second, campus) <= answered)
@@ -303,10 +340,30 @@ spec fn Ledger.fell_back(
   before: Int,
 ) -> Bool {
   any sign, noticed in @receipts {
+    lag = noticed.read_at - sign.sent
     sign.sent + campus.overlap() < sign.asked.end
       and (arrival.batch <= noticed.batch
         or (receipt.sent < noticed.read_at + campus.clock_error_hours * 3600
           and noticed.read_at <= arrival.read_at))
-      and sign.sent < before
+      and (sign.sent < before
+        or (min(receipt.sent, arrival.read_at) < before + lag
+          and not @was_right(sign, noticed, campus, since: before + lag)))
+  }
+}
+
+// A reply that came before the sign's request shows that the two clocks agreed, at `since` or
+// later.
+spec fn Ledger.was_right(
+  self,
+  sign: Receipt,
+  noticed: Arrival,
+  campus: Campus,
+  since: Int,
+) -> Bool {
+  any receipt, arrival in @receipts {
+    arrival.batch < noticed.batch
+      and arrival.read_at <= sign.asked.end - campus.overlap() + campus.clock_error_hours * 3600
+      and arrival.read_at <= receipt.sent + campus.clock_error_hours * 3600
+      and since <= min(receipt.sent, arrival.read_at)
   }
 }

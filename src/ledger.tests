@@ -84,7 +84,7 @@ test "a clock that falls far back reopens the dates after it, until they're fetc
   }
 
   _ = ledger.enter(fell_back, Arrival { read_at: at("2026-02-20"), cap: 3, batch: 1 })
-  expect ledger.findings(jimma).complete == [range("2026-01-01", "2026-01-10")]
+  expect ledger.findings(jimma).complete.is_empty()  // It went unseen for eleven days.
 
   _ = ledger.enter(january_reply(2, sent: "2026-02-21"), Arrival {
     read_at: at("2026-02-21"),
