@@ -281,6 +281,28 @@ test "what needs a person is reported" with scenarios {
   })
 }
 
+// This withdrawal can't be applied, and one warning is all that says so.
+fn leave_backdated_withdrawal() {
+  write_file("etd/replies/jimma/a.xml", first_half)
+  expect run_command(command).exit_code == 0
+  withdrawal = withdrawal_xml("oai:1", "2026-01-04")
+  write_file(
+    "etd/replies/jimma/a.xml",
+    list_xml("2026-01-01", "2026-01-09", withdrawal, sent: "2026-02-01T13:00:00Z"),
+  )
+}
+
+test "a warning isn't lost when a report can't be written" with scenarios {
+  with_tool(() => {
+    leave_backdated_withdrawal()
+    remove_file("etd/catalog.csv")
+    write_file("etd/catalog.csv/in-the-way", "")
+    outcome = run_command(command)
+    expect outcome.exit_code == 2
+    expect outcome.stderr.contains("the datestamp of oai:1 went back")
+  })
+}
+
 test "a memory that has lost its records isn't taken for an empty catalog" with scenarios {
   ledger = `{"receipts":[],"caps":[3]}`
   with_tool(() => {
