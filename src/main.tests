@@ -303,6 +303,15 @@ test "a warning isn't lost when a report can't be written" with scenarios {
   })
 }
 
+test "whatever fails, this run or the next gives a reply's warning" with scenarios {
+  with_tool(() => {
+    leave_backdated_withdrawal()
+    first = simulate(() => run_command(command))
+    second = run_command(command)
+    expect (first.stderr + second.stderr).contains("the datestamp of oai:1 went back")
+  })
+}
+
 test "a memory that has lost its records isn't taken for an empty catalog" with scenarios {
   ledger = `{"receipts":[],"caps":[3]}`
   with_tool(() => {
