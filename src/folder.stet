@@ -21,9 +21,8 @@ InvalidFile is Shown {
   fn text(self) -> Text { "{@path}: {@reason}" }
 }
 
-pub data Outcome { summary: Text, warnings: List<Text> }
-
-pub fn run(path: Path, now: Second) -> Outcome {
+// Returns the summary.
+pub fn run(path: Path, now: Second, warn: fn(Str)) -> Text {
   // A report never gets ahead of the memory, so a range that's no longer asked for is on disk.
   claim before Folder.save(_, name, _) {
     name == "memory.json" or Folder.save(_, "memory.json", _) returned _
@@ -75,8 +74,10 @@ pub fn run(path: Path, now: Second) -> Outcome {
   _lock = folder.lock()
   campuses = load_campuses(folder)
   var memory = load_memory(folder)
-  var warnings = read_campuses(folder, campuses, now, edit memory)
-  warnings += strays(folder, memory)
+  warnings = read_campuses(folder, campuses, now, edit memory)
+
+  // Once the memory holds a reply, its faults aren't reported again, so they go out first.
+  for warning in warnings + strays(folder, memory) { warn(warning) }
 
   // The reports follow from the memory, so once it's saved, any later run can write them.
   save_memory(folder, memory)
@@ -89,8 +90,8 @@ pub fn run(path: Path, now: Second) -> Outcome {
   folder.save("catalog.csv", reports.catalog_csv(standings))
   folder.save("coverage.svg", chart.svg(standings, now))
   folder.save("requests.tsv", reports.requests_tsv(standings))
-  for standing in standings { warnings += standing.warnings() }
-  Outcome { summary: reports.summary(standings), warnings }
+  for warning in standings.flat_map(standing => standing.warnings()) { warn(warning) }
+  reports.summary(standings)
 }
 
 fn load_campuses(folder: Folder) -> List<Campus> {

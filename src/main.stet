@@ -20,12 +20,15 @@ fn complain(message: Str) { Log.line("harvest: {system.unquoted_line(message)}")
 fn main() -> u8 {
   options = cli.read<Options>("harvest") catch e { return cli.report(e) }
   now = options.now?.moment() else Clock.now()
-  outcome = folder.run(options.folder.path(), now.seconds()) catch e {
+  var has_warned = false
+  summary = folder.run(options.folder.path(), now.seconds(), warning => {
+    complain(warning)
+    has_warned = true
+  }) catch e {
     complain("{e}")
     return 2
   }
 
-  for warning in outcome.warnings { complain(warning) }
-  Console.print(outcome.summary.trim_end())
-  if outcome.warnings.is_empty() { 0 } else { 1 }
+  Console.print(summary.trim_end())
+  if has_warned { 1 } else { 0 }
 }
