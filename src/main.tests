@@ -158,6 +158,16 @@ test "a right clock isn't reported, though the clock error is under a day" with 
   })
 }
 
+test "a record that broke off with an error doesn't replace a good copy" with scenarios {
+  damaged = everything.replace("<dc:title>Teff</dc:title>", "<error>timeout</error>")
+  with_tool(() => {
+    write_file("etd/replies/jimma/a.xml", everything)
+    write_file("etd/replies/jimma/b.xml", damaged.replace("T12:", "T13:"))
+    expect run_command(command).stdout.contains("100.0%")
+    expect read_file("etd/catalog.csv") == heading + "jimma,oai:1,2026-01-05,Teff,,,,,,\n"
+  })
+}
+
 test "a title can't run as a spreadsheet formula" with scenarios {
   with_tool(() => {
     write_file("etd/replies/jimma/a.xml", first_half.replace("Coffee", "=1+1"))
