@@ -234,6 +234,13 @@ fn read_record(record: Element, sent: Second) -> Record? {
     record.name == "record" and is_read_from(copied, record, sent)
   }
 
+  // Even in a damaged reply, a copy only comes from parts that nothing has broken into.
+  claim if result is some(copied) {
+    (record.child("header") is some(header) and is_plain(header))
+      and (copied.version.thesis is none
+        or (record.child("metadata") is some(fields) and is_plain(fields)))
+  }
+
   if record.name != "record" or not record.is_closed { return none }
 
   // Two records that have run together would be read as one, or as a mix of both.
