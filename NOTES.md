@@ -32,7 +32,8 @@
 - A reply is capped if any resumption token, in its list or beside it, promises more.
 - Sound XML still counts as damaged if it has an error, an unreadable record, a second list, stray text
   or an unknown element outside its records, or a record, token or error inside a record. Only the first
-  list's own records are used, and not one with two headers, identifiers, datestamps or sets of metadata.
+  list's own records are used, and not one with two headers, identifiers, datestamps or sets of metadata,
+  or with a record, token or error in its header or its thesis's metadata.
   An error with a code other than `noRecordsMatch` makes the whole file unusable.
 - A reply with exactly as many records as the cap counts as capped. So does one that's just as long as
   an earlier cap, unless it was sent at least the clock error after a run read a reply under a higher

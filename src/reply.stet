@@ -245,7 +245,7 @@ fn read_record(record: Element, sent: Second) -> Record? {
 
   // Two records that have run together would be read as one, or as a mix of both.
   if record.has_several("header") or record.has_several("metadata") { return none }
-  header = try record.child("header")
+  header = try intact_part(record, "header")
   if header.has_several("identifier") or header.has_several("datestamp") { return none }
 
   identifier = (try header.child("identifier")).text.trim()
@@ -256,8 +256,15 @@ fn read_record(record: Element, sent: Second) -> Record? {
     return Record { identifier, version: Version { stamp, sent, thesis: none } }
   }
 
-  thesis = read_thesis(try (try record.child("metadata")).child("dc"))
+  thesis = read_thesis(try (try intact_part(record, "metadata")).child("dc"))
   Record { identifier, version: Version { stamp, sent, thesis } }
+}
+
+fn intact_part(record: Element, name: Str) -> read Element? {
+  from record
+
+  part = try record.child(name)
+  if buried_in(part) is none { part } else { none }
 }
 
 fn read_thesis(dublin_core: Element) -> Thesis {

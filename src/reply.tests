@@ -106,7 +106,8 @@ test "sound XML that may be missing records is broken, and says why" {
   reply = parse(january(teff).replace(tag, inserted + tag))
   expect reply.ending == :broken
   expect reply.flaw == flaw
-  expect reply.records.map(record => record.identifier) == ["oai:1"]
+  kept: List<Text> = if tag == "</dc:title>" { [] } else { ["oai:1"] }
+  expect reply.records.map(record => record.identifier) == kept
 }
 
 test "an error beside noRecordsMatch breaks the reply" {
