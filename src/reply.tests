@@ -23,6 +23,12 @@ test "repeated and wrapped fields are joined" {
   expect reply.records[0].version.thesis?.authors == "Hanna Tesfaye; Abel"
 }
 
+test "a title keeps its words in italics, and its subscripts" {
+  title = "Yield of <i>Eragrostis tef</i> under CO<sub>2</sub>"
+  reply = parse(january(thesis_xml("oai:1", "2026-01-05", title)))
+  expect reply.records[0].version.thesis?.title == "Yield of Eragrostis tef under CO2"
+}
+
 test "noRecordsMatch is a whole reply, but no body at all is a broken one" {
   expect parse(january("")).ending == :whole
   attributes = range_attributes("2026-01-01", "2026-01-31")
