@@ -29,6 +29,28 @@ test "a title keeps its words in italics, and its subscripts" {
   expect reply.records[0].version.thesis?.title == "Yield of Eragrostis tef under CO2"
 }
 
+type Depth = Int where 0 <= it <= 2
+
+test "markup in a field or an identifier never shortens it in silence" (
+  depths: [Depth; 4],
+  is_in_identifier: Bool,
+) {
+  var marked = ""
+  for at, piece in ["ጤፍ", " &amp; ", "CO", "2"] {
+    marked.add("{"<i>".repeat(depths[at])}{piece}{"</i>".repeat(depths[at])}")
+  }
+
+  identifier: Text = if is_in_identifier { marked } else { "ጤፍ &amp; CO2" }
+  reply = parse(january(thesis_xml(identifier, "2026-01-05", marked)))
+  if identifier.contains("<") {
+    expect reply.flaw == :unreadable_record
+  } else {
+    expect reply.ending == :whole
+    expect reply.records[0].identifier == "ጤፍ & CO2"
+    expect reply.records[0].version.thesis?.title == "ጤፍ & CO2"
+  }
+}
+
 test "noRecordsMatch is a whole reply, but no body at all is a broken one" {
   expect parse(january("")).ending == :whole
   attributes = range_attributes("2026-01-01", "2026-01-31")
