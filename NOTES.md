@@ -28,6 +28,7 @@
 - A record is known by its campus and its identifier, so a thesis held at two campuses has two rows.
 - The catalog is in the order of campuses.json, and then by identifier. It leaves out abstracts, joins
   repeated fields with "; ", and puts a ' before a cell that a spreadsheet would run as a formula.
+- Tags inside a field are dropped, and their text is kept. One in an identifier makes it unreadable.
 - Every finished record of a capped or interrupted reply is used. Malformed XML is read up to the fault.
 - A reply is capped if any resumption token, in its list or beside it, promises more.
 - Sound XML still counts as damaged if it has an error, an unreadable record, a second list, stray text

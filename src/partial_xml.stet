@@ -6,7 +6,8 @@ import scan { Scanner }
 pub data Element {
   name: Text,
   attributes: Map<Text, Text> = Map(),
-  text: Text = "",  // The text directly inside it, without that of its children.
+  text: Text = "",   // The text directly inside it, without that of its children.
+  offset: Size = 0,  // Where it stands in its parent's text.
   children: List<Element> = [],
   is_closed: Bool = false,  // Whether all of it was read, up to its end tag.
 }
@@ -19,6 +20,18 @@ pub fn Element.child(self, name: Str) -> read Element? {
 
 pub fn Element.has_several(self, name: Str) -> Bool {
   @children.count(child => child.name == name) > 1
+}
+
+// Its text, with that of its children in place.
+pub fn Element.full_text(self) -> Text {
+  var text = "", copied = 0
+  for child in @children {
+    text.add(@text[copied..child.offset])
+    text.add(child.full_text())
+    copied = child.offset
+  }
+
+  text + @text[copied..]
 }
 
 // `broken_at` is the line where reading stopped, unless the whole file was read.
@@ -80,7 +93,7 @@ fn read_element(edit input: Scanner, edit parent: Element) {
 
   consume(edit input, "<")
   name = read_name(edit input)
-  parent.children.push(Element { name: without_prefix(name) })
+  parent.children.push(Element { name: without_prefix(name), offset: parent.text.size })
   edit element = parent.children[parent.children.size - 1]
   read_attributes(edit input, edit element.attributes)
   if not input.eat("/>") {

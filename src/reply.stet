@@ -248,8 +248,9 @@ fn read_record(record: Element, sent: Second) -> Record? {
   header = try intact_part(record, "header")
   if header.has_several("identifier") or header.has_several("datestamp") { return none }
 
-  identifier = (try header.child("identifier")).text.trim()
-  if identifier.is_empty() { return none }
+  element = try header.child("identifier")
+  identifier = element.text.trim()
+  if identifier.is_empty() or not element.children.is_empty() { return none }
 
   stamp = try stamp_in(header, "datestamp")
   if header.attributes.get("status") == "deleted" {
@@ -279,13 +280,13 @@ fn read_thesis(dublin_core: Element) -> Thesis {
   }
 }
 
-// Any Dublin Core field may repeat, and may be wrapped over several lines.
+// Any Dublin Core field may repeat, be wrapped over several lines, or have markup such as italics.
 fn joined(dublin_core: Element, name: Str) -> Text {
   var values = List<Text>()
   for field in dublin_core.children {
-    if field.name == name and not field.text.is_blank() {
-      values.push(field.text.words().list().join(" "))
-    }
+    if field.name != name { continue }
+    text = field.full_text()
+    if not text.is_blank() { values.push(text.words().list().join(" ")) }
   }
 
   values.join("; ")
