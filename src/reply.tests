@@ -73,6 +73,11 @@ test "a reply that's cut at any byte is never whole, and gives just its finished
   }
 }
 
+test "damage isn't taken for a cut when the root has a prefix" {
+  text = january(thesis_xml("oai:1", "2026-01-05", "pH < 7")).replace("OAI-PMH", "oai:OAI-PMH")
+  expect parse(text).malformed_at == 3
+}
+
 test "a resumption token makes a reply partial, unless it shows that this is the whole list" {
   token = each(
     "<resumptionToken>next</resumptionToken>",
