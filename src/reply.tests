@@ -78,6 +78,17 @@ test "damage isn't taken for a cut when the root has a prefix" {
   expect parse(text).malformed_at == 3
 }
 
+test "damage is told from a cut, however the closing tag is written" {
+  text = january(teff)
+    .replace("OAI-PMH>", "OAI-PMH{each("", " ", "\r\n\t")}>")
+    .replace("OAI-PMH", "{each("", "o:", "ጤፍ:")}OAI-PMH")
+  expect parse(text).ending == :whole
+  expect parse(text.replace("ምርት", each("<", "\0", "</b>"))).malformed_at == 3
+  for lost in 1..=30 {
+    expect parse(text.bytes[..text.size - lost]).malformed_at is none
+  }
+}
+
 test "a resumption token makes a reply partial, unless it shows that this is the whole list" {
   token = each(
     "<resumptionToken>next</resumptionToken>",
