@@ -69,6 +69,15 @@ pub fn parse(bytes: [u8]) -> Document {
   }
 }
 
+// Whether there's an end tag for this name anywhere, even past a fault.
+pub fn reaches_end_of(bytes: [u8], name: Str) -> Bool {
+  bytes.split('<').any(
+    tag => tag.strip_prefix("/") is some(rest)
+      and rest.cut('>') is (written, some(_))
+      and without_prefix(written.trim_end().utf8_lossy()) == name
+  )
+}
+
 // Stops at the first byte that isn't UTF-8, or is a zero, as a hole in a download is.
 fn intact_text(bytes: [u8]) -> Str {
   claim result.bytes.is_prefix_of(bytes) and not result.bytes.has(0)

@@ -90,6 +90,7 @@ pub fn parse(bytes: [u8]) -> Reply {
     :whole
   }
 
+  is_cut = document.broken_at is not none and not partial_xml.reaches_end_of(bytes, "OAI-PMH")
   is_resumed = request.attributes.has("resumptionToken")
   Reply {
     url: request.text.trim(),
@@ -99,7 +100,7 @@ pub fn parse(bytes: [u8]) -> Reply {
     sent,
     records,
     ending,
-    malformed_at: if bytes.contains("</OAI-PMH>") { document.broken_at } else { none },
+    malformed_at: if is_cut { none } else { document.broken_at },
     flaw,
   }
 }
