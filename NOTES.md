@@ -7,12 +7,25 @@
   the withdrawal. One that's withdrawn and restored under one datestamp stays withdrawn.
 - **Which copy is newer, if the campus's clock went back between two edits?** Here the datestamp
   decides, since trusting the later reply would let a restored backup revive withdrawn theses. The
-  run warns when it sees the two orders disagree.
+  run warns, once, when it sees the two orders disagree. A copy that's stamped far in the future
+  outlasts every edit and withdrawal until then.
 - **What if a catalog drops a thesis without reporting the deletion, or backdates a new record?**
-  Neither is noticed, since a complete range isn't asked for again.
-- **Is any memory.json from the first version in use?** That version took a reply with a misplaced
-  token or error as whole, and such a range stays complete. Setting a campus's `"receipts"` to `[]`
-  has all of its dates asked for again, and keeps its records.
+  Neither is noticed, since a complete range isn't asked for again. Nor is a clock that falls far back
+  and is mended between two replies, and what a fast clock stamps waits until that date falls due.
+  Asking for everything again now and then would find the backdated records, at a cost in traffic.
+- **Should a raised `cap` be taken on trust?** Here it isn't, in case the campus changed nothing. So a
+  day with exactly the old cap's number of records stays stuck until the catalog sends a longer reply.
+  Fetching a wider range by hand closes it.
+- **May a file's name say which range it answers?** Here only its `<request>` does. So a catalog that
+  leaves the dates out of `noRecordsMatch` never completes an empty range, and a range that always
+  times out before its heading is never split. Both warn. One that repeats `until` as that day's
+  first second never completes a request's last day, and doesn't warn.
+- **Should splitting stop for a catalog that ignores dates?** Here the run warns and goes on, so that
+  campus's requests double in each round.
+- **Is any memory.json from an earlier version in use?** A range that one completed by a reply with a
+  misplaced token or error, under a `cap` that was then lowered and raised, or from a `url` that was
+  then corrected, stays complete. To have all of a campus's dates asked for again, delete its old reply
+  files and set its `"receipts"` to `[]`. That keeps its records, and mends any that lost words.
 
 ## Rules that must always hold
 1. A range is never marked complete on the strength of a capped, interrupted or damaged reply.

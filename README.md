@@ -46,10 +46,11 @@ is empty or all `stuck`, and after that once a day. Keep the files that are cut 
 | `granularity` | `day` (the default) or `second`, if the catalog takes times. |
 | `clock_error_hours` | How far its clock may be off, or be set back: 0 to 8760, and 24 by default. Requests overlap by this much. |
 | `set` | The OAI set that holds the theses, if any. |
-| `reported_url` | The address that its replies give, if that isn't `url`. Other catalogs' replies are refused. |
+| `reported_url` | The address that its replies give, if that isn't `url`. Other catalogs' replies are refused, unless they give the same address. |
 
 A capped range is halved, and so is one that's interrupted twice. A single day (or second) that
-fills a reply is `stuck`. It stays open until the campus raises its cap, and you raise `cap`.
+fills a reply is `stuck`. It stays open until the campus raises its cap, and you raise `cap`. If it's
+still stuck two days later, it may hold just as many records as the old cap: fetch a wider range by hand.
 
 The exit code is 0 if all is well, 1 if the files were written but there are warnings on standard
 error, and 2 if the run couldn't finish.
@@ -64,13 +65,14 @@ reader, the reading of dates, ranges and theses' fields, and that a good reply *
 are only tested.
 
 **Complete dates.** A date is complete only if a reply for it was read as whole, was under the cap,
-and was both sent and first read at least the clock error after it, with no sign since then that the
-campus's clock fell back. Such a reply is also enough, unless it's for another set or address, or
-may have stopped at an earlier cap. What a run leaves open stays open until a new reply comes,
-whatever `cap` is changed to. Each reply that's taken and gives a range is noted with the time, the
-cap and the `url` of the run that first read it, and runs stay in order whatever our clock says.
-Telling whose a reply is, finding its file, and telling that a catalog has outgrown an earlier cap,
-are only tested.
+and was both sent and first read at least the clock error after it, and no reply shows that the
+campus's clock may have fallen back to that date since. Such a reply is also enough, unless it's for
+another set or address, or may have stopped at an earlier cap. Once a run has begun under one `cap`,
+no other completes more from the replies that were read before it. Each reply that's taken and gives
+a range is noted with the time, the cap and the `url` of the run that first read it, and runs stay in
+order whatever our clock says. No request makes a clock that's within its error look as if it fell
+back. Telling whose a reply is, finding its file, telling that a catalog has outgrown an earlier cap,
+and that the dates which a fallen clock reopens are enough, are only tested.
 
 **No gaps.** Each day from `since` falls due once the clock error has passed after it. Every date
 that's due and isn't complete is in just one gap, and each gap is inside its request. A campus's
@@ -99,8 +101,9 @@ memory that leaves it so isn't noticed.
 
 - Where ranges are split, and that a harvest ends with nothing missed. These run against simulated
   campuses with edits, wrong clocks, and capped, cut, lost and late replies.
-- Noticing a cut at any byte, and keeping the records before it.
+- Noticing a cut at any byte, telling it from other damage, and keeping the records before it.
 - Writing out the catalog, the chart, the requests' URLs, the summary and the warnings.
-- That a kill, a power cut, a failing disk or two runs at once lose nothing.
+- That a kill, a power cut, a failing disk or two runs at once lose nothing, and that a run which
+  fails loses no warning.
 
 It hasn't been tried against a live catalog.
