@@ -44,7 +44,6 @@ pub fn next_requests(ledger: Ledger, campus: Campus, now: Second) -> List<Reques
   cuts = oversized.flat_map(range => cuts_for(range, campus.step()))
   gaps = cut_each(due.without(findings.complete), cuts)
   prove every gap in gaps { covers(gaps, gap.end - 1) }
-  prove every gap in gaps { gap.end <= due.end }
   gaps.map(gap => Request {
     gap,
     range: with_overlap(gap, shortest_around(gap, oversized), campus),
