@@ -413,3 +413,41 @@ test "replies that are spread over runs give the plain model's catalog" (deliver
     }
   })
 }
+
+// By this time, the first request is for 2025-12-31 to 2027-01-07.
+const next_year = "etd --now 2027-01-08T09:00:00Z"
+const year_file = "etd/replies/jimma/2025-12-31_2027-01-07.xml"
+
+const headless_replies: List<Text> = [
+  "",
+  "<html><body>504 Gateway Time-out</body></html>",
+  "<OAI-PMH><responseDate>2027-01",
+]
+
+data Listed { file: Text, url: Text, reason: Text }
+
+fn listed_requests() -> List<Listed> {
+  text = read_file("etd/requests.tsv") else panic("a run has written it")
+  text.lines().map(line => {
+    [file, url, reason] = line.split('\t').list() else panic("a request has three cells")
+    Listed { file: "etd/{file}", url, reason }
+  })
+}
+
+fn reasons() -> List<Text> { listed_requests().map(request => request.reason) }
+
+test "a request that timed out is halved just once, and stays so without its file" with scenarios {
+  contents = each(headless_replies)
+  with_tool(() => {
+    write_file(year_file, contents)
+    first = run_command(next_year)
+    expect first.exit_code == 1
+    expect first.stderr.starts_with("harvest: skipped {year_file}: ")
+    expect first.stdout.ends_with("jimma        0          0      0.0%         2\n")
+    expect run_command(next_year) == first
+
+    remove_file(year_file)
+    expect run_command(next_year) == CommandResult { stdout: first.stdout }
+    expect reasons() == ["interrupted", "interrupted"]
+  })
+}
