@@ -1,7 +1,10 @@
 // These tests run the real main on a simulated machine.
 import sim
 import server/scenarios { CommandResult, read_file, remove_file, run_command, write_file }
+import ./datestamp { Granularity }
+import ./fake_catalog { FakeCatalog }
 import ./samples { list_xml, thesis_xml, withdrawal_xml }
+import ./span { Second }
 
 const command = "etd --now 2026-02-01T12:00:00Z"
 
@@ -449,5 +452,54 @@ test "a request that timed out is halved just once, and stays so without its fil
     remove_file(year_file)
     expect run_command(next_year) == CommandResult { stdout: first.stdout }
     expect reasons() == ["interrupted", "interrupted"]
+  })
+}
+
+fn add_setting(name: Str, value: Str) {
+  write_file("etd/campuses.json", settings.replace(`"cap"`, "\"{name}\":\"{value}\",\"cap\""))
+}
+
+type DayOfYear = Int where 0 <= it < 365
+
+// No two theses share a day, so no day fills a reply.
+fn noons(days: [DayOfYear]) -> List<Second> {
+  Set.of(days).keys().map(day => Second(samples.at("2026-01-01T12:00:00Z") + day * datestamp.day))
+}
+
+// Fetches every request, as README.md's loop does, and runs the tool.
+fn fetch_round(
+  catalog: FakeCatalog,
+  now: Str = "2027-01-08T09:00:00Z",
+  deletes_files: Bool = false,
+) -> CommandResult {
+  requests = listed_requests()
+  for request in requests { write_file(request.file, catalog.answer(request.url, now)) }
+  outcome = run_command("etd --now {now}")
+  if deletes_files {
+    for request in requests { remove_file(request.file) }
+  }
+
+  outcome
+}
+
+type DaysInTime = Int where 90 <= it <= 400
+
+test "a catalog that can answer 90 days in time is harvested, however it fails on more" (
+  days: [DayOfYear; 4],
+  max_days: DaysInTime,
+  failure: Few,
+  granularity: Granularity,
+  deletes_files: Bool,
+) with scenarios {
+  catalog = FakeCatalog { stamps: noons(days), max_days, error_page: headless_replies[failure - 1] }
+  with_tool(() => {
+    add_setting("granularity", granularity.name)
+    var outcome = run_command(next_year)
+    for _ in 0..20 {
+      if listed_requests().is_empty() { break }
+      outcome = fetch_round(catalog, deletes_files: deletes_files)
+    }
+
+    expect outcome.stdout.ends_with(" {catalog.stamps.size}          0    100.0%         0\n")
   })
 }

@@ -1,0 +1,32 @@
+// A catalog that answers the URLs in requests.tsv, with the habits that a test gives it.
+import ./datestamp { day }
+import ./samples { jimma, list_xml, thesis_xml }
+import ./span { Second }
+
+// It has a thesis for each stamp, and stops at its cap without saying so.
+pub data FakeCatalog {
+  stamps: List<Second>,
+  max_days: Int? = none,  // A longer range gets `error_page`.
+  error_page: Text = "",
+}
+
+pub fn FakeCatalog.answer(self, url: Str, sent: Str) -> Text {
+  first = argument(url, "from")
+  last = argument(url, "until")
+  asked = samples.range(first, last)
+  if @max_days is some(days) and asked.length() > days * day { return @error_page }
+
+  var records = List<Text>()
+  for number, stamp in @stamps {
+    if asked.has(stamp) and records.size < jimma.cap {
+      records.push(thesis_xml("oai:{number}", datestamp.format(stamp, :second), "Teff"))
+    }
+  }
+
+  list_xml(first, last, records.join(""), sent)
+}
+
+fn argument(url: Str, name: Str) -> Text {
+  rest = url.cut_text("&{name}=").1 else panic("a request has both of its dates")
+  rest.cut('&').0
+}
