@@ -16,10 +16,9 @@
 - **Should a raised `cap` be taken on trust?** Here it isn't, in case the campus changed nothing. So a
   day with exactly the old cap's number of records stays stuck until the catalog sends a longer reply.
   Fetching a wider range by hand closes it.
-- **May a file's name say which range it answers?** Here only its `<request>` does. So a catalog that
-  leaves the dates out of `noRecordsMatch` never completes an empty range, and a range that always
-  times out before its heading is never split. Both warn. One that repeats `until` as that day's
-  first second never completes a request's last day, and doesn't warn.
+- **May a file's name say which range it answers?** Here only a timeout's does. So a catalog that
+  leaves the dates out of `noRecordsMatch` never completes an empty range, and warns. One that repeats
+  `until` as that day's first second never completes a request's last day, and doesn't warn.
 - **Should splitting stop for a catalog that ignores dates?** Here the run warns and goes on, so that
   campus's requests double in each round.
 - **Is any memory.json from an earlier version in use?** A range that one completed by a reply with a
@@ -55,6 +54,10 @@
   was already read.
 - A reply answers only the range that its own `<request>` gives. Resumption tokens aren't followed. A
   later page that someone fetches by hand adds its records, but completes nothing.
+- A file's name only gives a range if it's exactly as requests.tsv writes one, in days or in seconds.
+- A range that's halved for a timeout stays so once the file is deleted, and its halves are
+  `interrupted`. That holds for each `set` and `url` that the file was read under. The file completes
+  nothing, reopens nothing and says nothing about the clock. One for 90 days or fewer only warns.
 - Inside a range that's being split, the overlap shrinks to about an eighth of that range, and at
   last to nothing.
 - The overlap is the clock error, rounded up to whole days unless the catalog takes seconds.

@@ -33,9 +33,9 @@ Gondar's was cut off in its second record. Hawassa hasn't answered. In real use,
 | `requests.tsv` | A line for each request: the file to save, the URL, and `unanswered`, `interrupted`, `capped` or `stuck`. |
 
 To fetch the requests, run this in the folder, and then run `harvest` again. Repeat until the list
-is empty or all `stuck`, and after that once a day. Keep the files that are cut short.
+is empty or all `stuck`, and after that once a day. Keep the files that are empty or cut short.
 
-    while read -r file url reason; do curl -sSL -m 600 -o "$file" "$url"; done < requests.tsv
+    while read -r file url reason; do curl -sSL -m 600 "$url" > "$file"; done < requests.tsv
 
 | Setting | |
 |-|-|
@@ -48,9 +48,13 @@ is empty or all `stuck`, and after that once a day. Keep the files that are cut 
 | `set` | The OAI set that holds the theses, if any. |
 | `reported_url` | The address that its replies give, if that isn't `url`. Other catalogs' replies are refused, unless they give the same address. |
 
-A capped range is halved, and so is one that's interrupted twice. A single day (or second) that
-fills a reply is `stuck`. It stays open until the campus raises its cap, and you raise `cap`. If it's
-still stuck two days later, it may hold just as many records as the old cap: fetch a wider range by hand.
+A capped range is halved, and so is one that's interrupted twice. A range of over 90 days is halved
+at once if it times out: the file that `requests.tsv` names is empty, isn't an OAI-PMH reply, or has
+no readable heading.
+
+A single day (or second) that fills a reply is `stuck`. It stays open until the campus raises its
+cap, and you raise `cap`. If it's still stuck two days later, it may hold just as many records as the
+old cap: fetch a wider range by hand.
 
 The exit code is 0 if all is well, 1 if the files were written but there are warnings on standard
 error, and 2 if the run couldn't finish.

@@ -4,6 +4,7 @@ import json { Json }
 import ./campus { Campus, have_own_names }
 import ./catalog { Catalog, is_settled }
 import ./chart
+import ./file_name
 import ./harvest { Harvest }
 import ./history
 import ./reply { Reply }
@@ -225,7 +226,12 @@ fn read_replies(folder: Folder, campus: Campus, now: Second, edit harvest: Harve
       continue
     }
 
+    named_range = file_name.parse(name)
     concerns = harvest.absorb(campus, reply.parse(bytes), arrival) catch e {
+      if e is reply.Unusable(:not_a_reply | :no_heading) and named_range is some(asked) {
+        harvest.note_timeout(campus, asked)
+      }
+
       warnings.push("skipped {folder.name_of(file)}: {e}")
       continue
     }

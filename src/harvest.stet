@@ -4,7 +4,7 @@ import ./campus { Campus, Cap }
 import ./catalog { Catalog }
 import ./ledger { Arrival, Ledger }
 import ./reply { Flaw, Reply }
-import ./span { Second }
+import ./span { Second, Span }
 
 // A receipt only enters the ledger along with its reply's records.
 pub type Harvest { pub readonly catalog: Catalog, pub readonly ledger: Ledger }
@@ -75,6 +75,17 @@ pub fn Harvest.begin_run(edit self, campus: Campus, now: Second) -> Arrival {
   }
 
   @ledger.begin_run(campus, now)
+}
+
+pub fn Harvest.note_timeout(edit self, campus: Campus, asked: Span) {
+  claim identical(@catalog, old @catalog) and identical(@ledger.receipts, old @ledger.receipts)
+
+  // It completes nothing and reopens nothing.
+  claim every second: Second {
+    @ledger.vouches_for(campus, second) == (old @ledger).vouches_for(campus, second)
+  }
+
+  @ledger.note_timeout(campus, asked)
 }
 
 // Takes every finished record, even from a truncated reply.

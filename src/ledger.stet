@@ -3,6 +3,7 @@
 // that was trusted by mistake.
 import json { Json }
 import ./campus { Campus, Cap }
+import ./datestamp { day }
 import ./reply { Ending, Reply }
 import ./span { Second, Span, covers }
 
@@ -18,9 +19,16 @@ pub data Arrival {
 
 fn Arrival.is_from(self, campus: Campus) -> Bool { campus.has_address(@url else campus.url) }
 
+// A request that left a file with no heading. `set` and `url` are the campus's when it was read.
+pub data Timeout { asked: Span, set: Text?, url: Text }
+
+// A campus that's down times out on every range, so halving has to stop somewhere.
+const longest_unsplit_timeout = 90 * day
+
 pub type Ledger {
   pub readonly receipts: Map<Receipt, Arrival>,
   pub readonly caps: List<Cap>,  // Every cap that the campus has been given.
+  pub readonly timeouts: List<Timeout> = [],
 }
   // So the number of receipts is a batch that no run has used.
   claim every _, arrival in @receipts { arrival.batch < @receipts.size }
@@ -64,11 +72,21 @@ pub fn Ledger.enter(edit self, reply: Reply, arrival: Arrival) -> Bool {
   true
 }
 
-// No receipt or cap is forgotten, and an arrival only changes as `under` says.
+pub fn Ledger.note_timeout(edit self, campus: Campus, asked: Span) {
+  claim identical(self, Ledger { ..old self, timeouts: @timeouts })
+
+  if asked.length() > longest_unsplit_timeout {
+    @timeouts.push_unique(Timeout { asked, set: campus.set, url: campus.url })
+  }
+}
+
+// No receipt, cap or timeout is forgotten, and an arrival only changes as `under` says.
 pub spec fn Ledger.keeps(self, earlier: Ledger) -> Bool {
   (every receipt, first in earlier.receipts {
     @receipts.get(receipt) is some(kept) and kept == first.under(kept)
-  }) and every cap in earlier.caps { @caps.has(cap) }
+  })
+    and (every cap in earlier.caps { @caps.has(cap) })
+    and every timeout in earlier.timeouts { @timeouts.has(timeout) }
 }
 
 spec fn Arrival.under(self, run: Arrival) -> Arrival {
@@ -143,6 +161,12 @@ pub fn Ledger.findings(self, campus: Campus) -> Findings {
   }
 
   findings
+}
+
+pub fn Ledger.timed_out(self, campus: Campus) -> List<Span> {
+  @timeouts
+    .filter(timeout => timeout.set == campus.set and campus.has_address(timeout.url))
+    .map(timeout => timeout.asked)
 }
 
 // Many catalogs stop at their cap without saying so, so a full reply always counts as capped. One

@@ -503,3 +503,54 @@ test "a catalog that can answer 90 days in time is harvested, however it fails o
     expect outcome.stdout.ends_with(" {catalog.stamps.size}          0    100.0%         0\n")
   })
 }
+
+test "only a file with no heading, that's named for over 90 days, is halved at once"
+    with scenarios {
+  refusal = samples.envelope_xml("", "<error code='badArgument'/>")
+  (name, contents, expected) = each<(Text, Text, List<Text>)>(
+    ("2026-10-09_2027-01-07.xml", "", ["interrupted", "interrupted"]),
+    ("2026-10-09T235959Z_2027-01-07T235959Z.xml", "", ["interrupted", "interrupted"]),
+    ("2026-10-10_2027-01-07.xml", "", ["unanswered"]),
+    ("reply.xml", "", ["unanswered"]),
+    ("2026-10-09_2027-01-07.xml", refusal, ["unanswered"]),
+    ("2026-10-09_2027-01-07.xml", everything.replace("'oai_dc'", "'marc'"), ["unanswered"]),
+    ("2026-10-09_2027-01-07.xml", everything.replace("etd.", "other."), ["unanswered"]),
+  )
+
+  with_tool(() => {
+    write_file("etd/campuses.json", settings.replace("2026-01-01", "2026-10-11"))
+    write_file("etd/replies/jimma/{name}", contents)
+    expect run_command(next_year).exit_code == 1
+    expect reasons() == expected
+  })
+}
+
+test "a timeout reopens nothing, though its name reaches far past the clock" with scenarios {
+  file = "etd/replies/jimma/2025-12-31_2099-01-01.xml"
+  with_tool(() => {
+    write_file("etd/replies/jimma/a.xml", everything)
+    before = run_command(command)
+    write_file(file, "")
+    expect run_command(command) == CommandResult {
+      exit_code: 1,
+      stdout: before.stdout,
+      stderr: "harvest: skipped {file}: it isn't an OAI-PMH reply\n",
+    }
+  })
+}
+
+test "a timeout says nothing about another address or set" with scenarios {
+  changed = each(settings.replace("etd.", "new."), settings.replace(`"cap"`, `"set":"msc","cap"`))
+  with_tool(() => {
+    write_file(year_file, "")
+    _ = run_command(next_year)
+    remove_file(year_file)
+    write_file("etd/campuses.json", changed)
+    _ = run_command(next_year)
+    expect reasons() == ["unanswered"]
+
+    write_file(year_file, "")
+    _ = run_command(next_year)
+    expect reasons() == ["interrupted", "interrupted"]
+  })
+}

@@ -1,6 +1,6 @@
 // Plans a campus's next requests: one for each piece of what's due and isn't complete.
 import ./campus { Campus }
-import ./ledger { Findings, Ledger, is_clock_behind }
+import ./ledger { Ledger, is_clock_behind }
 import ./span { Second, Span, covers }
 
 // Why a gap is still open.
@@ -37,7 +37,9 @@ pub fn next_requests(ledger: Ledger, campus: Campus, now: Second) -> List<Reques
 
   due = campus.due(now) else return []
   findings = ledger.findings(campus)
-  oversized = findings.capped + interrupted_again(findings.interrupted)
+  timed_out = ledger.timed_out(campus)
+  oversized = findings.capped + timed_out + interrupted_again(findings.interrupted)
+  interrupted = findings.interrupted + timed_out
 
   // The cuts come from the failed replies and not from the gaps, so they stay where they are as
   // more days fall due, and no run undoes an earlier one's splitting.
@@ -47,7 +49,7 @@ pub fn next_requests(ledger: Ledger, campus: Campus, now: Second) -> List<Reques
   gaps.map(gap => Request {
     gap,
     range: with_overlap(gap, shortest_around(gap, oversized), campus),
-    reason: reason_for(gap, findings, campus),
+    reason: reason_for(gap, findings.capped, interrupted, campus),
   })
 }
 
@@ -100,10 +102,10 @@ fn with_overlap(gap: Span, failed_length: Size?, campus: Campus) -> Span {
 }
 
 // The shortest failed reply is the latest word on the gap.
-fn reason_for(gap: Span, findings: Findings, campus: Campus) -> Reason {
-  match (shortest_around(gap, findings.capped), shortest_around(gap, findings.interrupted)) {
-    (some(capped), _) if capped == campus.step() => :stuck
-    (some(capped), some(interrupted)) if interrupted < capped => :interrupted
+fn reason_for(gap: Span, capped: [Span], interrupted: [Span], campus: Campus) -> Reason {
+  match (shortest_around(gap, capped), shortest_around(gap, interrupted)) {
+    (some(full), _) if full == campus.step() => :stuck
+    (some(full), some(cut)) if cut < full => :interrupted
     (some(_), _) => :capped
     (none, some(_)) => :interrupted
     (none, none) => :unanswered

@@ -3,6 +3,7 @@ import csv
 import unicode
 import ./campus { Campus }
 import ./datestamp
+import ./file_name
 import ./harvest { Harvest }
 import ./plan { Request }
 import ./span { Second, Span }
@@ -107,8 +108,7 @@ pub fn requests_tsv(standings: [Standing]) -> Text {
   for standing in standings {
     campus = standing.campus
     for request in standing.requests {
-      (first, last) = datestamp.bounds(request.range, campus.granularity)
-      file = "replies/{campus.name}/{first}_{last}.xml".replace(":", "")  // FAT has no colons.
+      file = "replies/{campus.name}/{file_name.format(request.range, campus.granularity)}"
       text.add("{file}\t{campus.request_url(request.range)}\t{request.reason.name}\n")
     }
   }

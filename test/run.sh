@@ -22,3 +22,11 @@ hawassa       0          0      0.0%         1
 END
 grep -q 'Shade trees and coffee yield' demo/catalog.csv
 grep -q 'Interrupted: 2026-01-01 to 2027-01-06' demo/coverage.svg
+
+# README.md's fetch loop leaves an empty file when no byte comes, even over an earlier try's.
+curl() { return 28; }
+fetch_loop=$(grep 'while read' "$(dirname "$0")/../README.md")
+(cd demo && eval "$fetch_loop") || test $? = 28
+"$PROGRAM" demo --now 2027-01-08T09:00:00Z > summary 2> warnings || test $? = 1
+grep -q '^gondar .* 2$' summary
+grep -q '^hawassa .* 2$' summary
