@@ -3,7 +3,7 @@ import sim
 import server/scenarios { CommandResult, read_file, remove_file, run_command, write_file }
 import ./datestamp { Granularity }
 import ./fake_catalog { FakeCatalog }
-import ./samples { list_xml, thesis_xml, withdrawal_xml }
+import ./samples { list_xml, thesis_xml, undated_empty_xml, withdrawal_xml }
 import ./span { Second }
 
 const command = "etd --now 2026-02-01T12:00:00Z"
@@ -552,5 +552,17 @@ test "a timeout says nothing about another address or set" with scenarios {
     write_file(year_file, "")
     _ = run_command(next_year)
     expect reasons() == ["interrupted", "interrupted"]
+  })
+}
+
+test "noRecordsMatch without dates completes the range in its file's name" with scenarios {
+  (setting, value) = each(("granularity", "day"), ("granularity", "second"), ("set", "theses"))
+  with_tool(() => {
+    add_setting(setting, value)
+    _ = run_command(next_year)
+    write_file(listed_requests()[0].file, undated_empty_xml())
+    outcome = run_command(next_year)
+    expect outcome.stdout.ends_with("jimma        0          0    100.0%         0\n")
+    expect outcome.exit_code == 0
   })
 }

@@ -51,3 +51,7 @@ pub fn list_xml(first: Str, last: Str, records: Str, sent: Str = "2026-02-01T12:
 
   envelope_xml(range_attributes(first, last), body, sent)
 }
+
+pub fn undated_empty_xml(attributes: Str = "", sent: Str = "2027-01-08T06:00:00Z") -> Text {
+  envelope_xml(attributes, "<error code='noRecordsMatch'>No records</error>", sent)
+}
