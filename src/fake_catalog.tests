@@ -1,6 +1,6 @@
 // A catalog that answers the URLs in requests.tsv, with the habits that a test gives it.
 import ./datestamp { day }
-import ./samples { jimma, list_xml, thesis_xml }
+import ./samples { jimma, list_xml, thesis_xml, undated_empty_xml }
 import ./span { Second }
 
 // It has a thesis for each stamp, and stops at its cap without saying so.
@@ -8,6 +8,8 @@ pub data FakeCatalog {
   stamps: List<Second>,
   max_days: Int? = none,  // A longer range gets `error_page`.
   error_page: Text = "",
+  // The attributes of noRecordsMatch's request, if they aren't the usual.
+  empty_echo: Text? = none,
 }
 
 pub fn FakeCatalog.answer(self, url: Str, sent: Str) -> Text {
@@ -23,7 +25,10 @@ pub fn FakeCatalog.answer(self, url: Str, sent: Str) -> Text {
     }
   }
 
-  list_xml(first, last, records.join(""), sent)
+  if records.is_empty() and @empty_echo is some(echo) { return undated_empty_xml(echo, sent) }
+  text = list_xml(first, last, records.join(""), sent)
+  set = url.cut_text("&set=").1 else return text
+  text.replace("<request", "<request set='{set}'")
 }
 
 fn argument(url: Str, name: Str) -> Text {

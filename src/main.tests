@@ -566,3 +566,26 @@ test "noRecordsMatch without dates completes the range in its file's name" with 
     expect outcome.exit_code == 0
   })
 }
+
+test "a harvest ends with no warning, however little noRecordsMatch repeats" (
+  days: [DayOfYear; 4],
+  has_set: Bool,
+  repeats_verb: Bool,
+  repeats_set: Bool,
+) with scenarios {
+  var empty_echo = ""
+  if repeats_verb { empty_echo.add("verb='ListRecords' metadataPrefix='oai_dc'") }
+  if has_set and repeats_set { empty_echo.add(" set='theses'") }
+  catalog = FakeCatalog { stamps: noons(days), empty_echo }
+  with_tool(() => {
+    if has_set { add_setting("set", "theses") }
+    var outcome = run_command(next_year)
+    for _ in 0..20 {
+      if listed_requests().is_empty() { break }
+      outcome = fetch_round(catalog)
+      expect outcome.stderr == ""
+    }
+
+    expect outcome.stdout.ends_with(" {catalog.stamps.size}          0    100.0%         0\n")
+  })
+}
