@@ -16,9 +16,8 @@
 - **Should a raised `cap` be taken on trust?** Here it isn't, in case the campus changed nothing. So a
   day with exactly the old cap's number of records stays stuck until the catalog sends a longer reply.
   Fetching a wider range by hand closes it.
-- **May a file's name say which range it answers?** Here only a timeout's does. So a catalog that
-  leaves the dates out of `noRecordsMatch` never completes an empty range, and warns. One that repeats
-  `until` as that day's first second never completes a request's last day, and doesn't warn.
+- **What if a catalog repeats `until` as that day's first second?** It never completes a request's
+  last day, and doesn't warn.
 - **Should splitting stop for a catalog that ignores dates?** Here the run warns and goes on, so that
   campus's requests double in each round.
 - **Is any memory.json from an earlier version in use?** A range that one completed by a reply with a
@@ -27,11 +26,12 @@
   files and set its `"receipts"` to `[]`. That keeps its records, and mends any that lost words.
 
 ## Rules that must always hold
-1. A range is never marked complete on the strength of a capped, interrupted or damaged reply.
+1. A range is never marked complete on the strength of a capped, interrupted or damaged reply, or
+   an empty file, whatever its name.
 2. There are no gaps: every date that's due is either complete or in the next list of requests.
 3. A date isn't complete while a wrong clock could still stamp a record with it.
 4. An older copy of a record never overwrites a newer one or revives a withdrawn thesis.
-5. The same replies give the same catalog in any order, however often each is read.
+5. The same replies give the same catalog in any order, under any names, however often each is read.
 6. A crash, a power cut or a second run at the same time never loses what was collected.
 
 ## Other rules
@@ -52,8 +52,12 @@
   an earlier cap, unless it was sent at least the clock error after a run read a reply under a higher
   cap, and an earlier run read a longer reply. Raising the cap never completes a range by a reply that
   was already read.
-- A reply answers only the range that its own `<request>` gives. Resumption tokens aren't followed. A
-  later page that someone fetches by hand adds its records, but completes nothing.
+- A whole `noRecordsMatch` whose `<request>` has no `from`, `until` or resumption token answers the
+  range in its file's name, with no warning. If it names no set, it counts only for the set (or lack of
+  one) that the campus had when it was first read, even if its address was refused then. Under another
+  set it completes nothing, and gives no warning.
+- Any other reply answers only the range that its own `<request>` gives. Resumption tokens aren't
+  followed. A later page that someone fetches by hand adds its records, but completes nothing.
 - A file's name only gives a range if it's exactly as requests.tsv writes one, in days or in seconds.
 - A range that's halved for a timeout stays so once the file is deleted, and its halves are
   `interrupted`. That holds for each `set` and `url` that the file was read under. The file completes

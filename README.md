@@ -26,7 +26,7 @@ Gondar's was cut off in its second record. Hawassa hasn't answered. In real use,
 | File | |
 |-|-|
 | `campuses.json` | You write this, as in [the example](example/campuses.json). |
-| `replies/NAME/` | Put each campus's replies here, under any names. After a run has read them, they can be deleted. |
+| `replies/NAME/` | Put each campus's replies here, under the names that `requests.tsv` gives. After a run has read them, they can be deleted. |
 | `memory.json` | All that has been collected. Back it up. |
 | `catalog.csv` | The union catalog, without the withdrawn theses. |
 | `coverage.svg` | A bar for each campus. In a browser, point at a part of it to see its dates. |
@@ -36,6 +36,11 @@ To fetch the requests, run this in the folder, and then run `harvest` again. Rep
 is empty or all `stuck`, and after that once a day. Keep the files that are empty or cut short.
 
     while read -r file url reason; do curl -sSL -m 600 "$url" > "$file"; done < requests.tsv
+
+**Don't rename these files, or deliver them after the campus's `set` has changed.** A `noRecordsMatch`
+reply that repeats no dates answers the range in its file's name. If it names no set either, it
+counts for the one that the campus has when the file is first read. So under another name or set,
+it would complete dates that it says nothing about.
 
 | Setting | |
 |-|-|

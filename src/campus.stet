@@ -100,7 +100,8 @@ pub fn Campus.request_url(self, range: Span) -> Text {
 
 // A reply that's filed under the wrong campus would otherwise complete that campus's ranges.
 pub fn Campus.is_source_of(self, reply: Reply) -> Bool {
-  @has_address(reply.url) and (reply.set == @set or (reply.is_resumed and reply.set is none))
+  @has_address(reply.url)
+    and (reply.set == @set or reply.is_set_unknown() or (reply.is_resumed and reply.set is none))
 }
 
 pub fn Campus.has_address(self, url: Str) -> Bool {

@@ -188,8 +188,8 @@ fn read_replies(folder: Folder, campus: Campus, now: Second, edit harvest: Harve
   }
 
   // Every file that's read is parsed, and every reply is offered, whatever is held already.
-  claim after Folder.read(_, _) returned contents { reply.parse(contents) called }
-  claim after reply.parse(_) returned parsed { Harvest.absorb(_, _, parsed, _) called }
+  claim after Folder.read(_, _) returned contents { reply.parse(contents, _) called }
+  claim after reply.parse(_, _) returned parsed { Harvest.absorb(_, _, parsed, _) called }
 
   // Each reply is entered as it was parsed, with this run's time and cap, after all earlier runs.
   claim before Harvest.absorb(_, source, arrived, stamp) {
@@ -227,7 +227,7 @@ fn read_replies(folder: Folder, campus: Campus, now: Second, edit harvest: Harve
     }
 
     named_range = file_name.parse(name)
-    concerns = harvest.absorb(campus, reply.parse(bytes), arrival) catch e {
+    concerns = harvest.absorb(campus, reply.parse(bytes, named_range), arrival) catch e {
       if e is reply.Unusable(:not_a_reply | :no_heading) and named_range is some(asked) {
         harvest.note_timeout(campus, asked)
       }
@@ -302,7 +302,7 @@ spec fn Memory.completes_fairly(self, earlier: Memory, campus: Campus, now: Seco
 }
 
 spec fn was_answered(campus: Campus, now: Second, second: Second) -> Bool {
-  any reply.parse(_) returned parsed { harvest.can_complete(parsed, campus, now, second) }
+  any reply.parse(_, _) returned parsed { harvest.can_complete(parsed, campus, now, second) }
 }
 
 spec fn shows_memory(standings: [Standing], now: Second) -> Bool {

@@ -92,7 +92,10 @@ pub fn Harvest.note_timeout(edit self, campus: Campus, asked: Span) {
 pub fn Harvest.absorb(edit self, campus: Campus, reply: Reply, arrival: Arrival) -> List<Concern> {
   proved require @ledger.is_latest(arrival) and arrival.url == campus.url
   claim succeeds == campus.is_source_of(reply)
-  claim if fails { identical(self, old self) }
+  claim if fails {
+    identical(@catalog, old @catalog) and @ledger.only_assumed_sets(old @ledger)
+  }
+
   claim if succeeds {
     identical(@catalog, (old @catalog).with_records(reply.records))
   }
@@ -111,11 +114,16 @@ pub fn Harvest.absorb(edit self, campus: Campus, reply: Reply, arrival: Arrival)
   claim every other: Campus {
     every second: Second {
       if @ledger.vouches_for(other, second) and not (old @ledger).vouches_for(other, second) {
-        other.has_address(campus.url) and other.set == reply.set
+        other.has_address(campus.url) and other.set == @ledger.set_of(reply)
       }
     }
   }
 
+  // This holds for a refused reply too, since its address may be accepted after `set` has changed.
+  claim @ledger.set_of(reply) == (old @ledger).rightful_set(reply, campus)
+  claim every later: Campus { @ledger.rightful_set(reply, later) == @ledger.set_of(reply) }
+
+  @ledger.assume_set(campus, reply)
   if not campus.is_source_of(reply) { fail WrongSource { url: reply.url, set: reply.set } }
   concerns = @concerns_about(reply, campus, arrival.read_at)
   @catalog = replace(edit @catalog, Catalog.new()).with_records(reply.records)

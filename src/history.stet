@@ -1,8 +1,10 @@
 // Why the same replies give the same catalog, however they're spread over runs. None of this is
 // run. `folder.run` claims `is_update` of what it loads and saves, and `folder.load_memory` claims
 // that what one run saves is what the next one loads.
+import ./campus { Campus }
 import ./catalog { Catalog, is_settled }
 import ./reply { Reply }
+import ./span { Span }
 
 // Each version in `saved` came from `loaded` or a reply, and none of those supersedes it.
 pub spec fn is_update(saved: Catalog, loaded: Catalog, replies: [Reply]) -> Bool {
@@ -43,6 +45,15 @@ pub proof fn runs_are_ignored(start: Catalog, first: [Run], second: [Run]) {
 
   acts_as_one_run(start, first)
   acts_as_one_run(start, second)
+}
+
+// A file's name changes neither its records nor whether they're taken.
+pub proof fn names_are_ignored(bytes: [u8], first: Span?, second: Span?, campus: Campus) {
+  claim if reply.parse(bytes, first) returns one {
+    reply.parse(bytes, second) returns other
+      and one.records == other.records
+      and (one.records.is_empty() or campus.is_source_of(one) == campus.is_source_of(other))
+  }
 }
 
 // Once any run has taken a copy, no older one is held, and a withdrawal yields only to a later one.

@@ -25,10 +25,18 @@ pub data Timeout { asked: Span, set: Text?, url: Text }
 // A campus that's down times out on every range, so halving has to stop somewhere.
 const longest_unsplit_timeout = 90 * day
 
+// All that tells one reply from another, if it has no records and its set is unknown.
+pub data EmptyReply { url: Text, asked: Span?, sent: Second }
+
+fn EmptyReply.new(reply: Reply) -> EmptyReply {
+  EmptyReply { url: reply.url, asked: reply.asked, sent: reply.sent }
+}
+
 pub type Ledger {
   pub readonly receipts: Map<Receipt, Arrival>,
   pub readonly caps: List<Cap>,  // Every cap that the campus has been given.
   pub readonly timeouts: List<Timeout> = [],
+  pub readonly assumed_sets: Map<EmptyReply, Text?> = Map(),
 }
   // So the number of receipts is a batch that no run has used.
   claim every _, arrival in @receipts { arrival.batch < @receipts.size }
@@ -52,6 +60,20 @@ pub fn Ledger.begin_run(edit self, campus: Campus, now: Second) -> Arrival {
   Arrival { read_at: now, cap: campus.cap, batch: @receipts.size, url: campus.url }
 }
 
+// A reply whose set is unknown counts for the one that the campus had when it was first read.
+pub fn Ledger.assume_set(edit self, campus: Campus, reply: Reply) {
+  claim @only_assumed_sets(old self)
+
+  if reply.is_set_unknown() and not @assumed_sets.has(EmptyReply(reply)) {
+    @assumed_sets[EmptyReply(reply)] = campus.set
+  }
+}
+
+pub fn Ledger.set_of(self, reply: Reply) -> Text? {
+  if reply.is_set_unknown() and @assumed_sets.get(EmptyReply(reply)) is some(set) { return set }
+  reply.set
+}
+
 // Returns whether the reply gave a new receipt. Reading a file again mustn't make it look fresher.
 pub fn Ledger.enter(edit self, reply: Reply, arrival: Arrival) -> Bool {
   proved require @is_latest(arrival)
@@ -61,7 +83,7 @@ pub fn Ledger.enter(edit self, reply: Reply, arrival: Arrival) -> Bool {
   asked = reply.asked else return false
   receipt = Receipt {
     asked,
-    set: reply.set,
+    set: @set_of(reply),
     sent: reply.sent,
     records: reply.records.size,
     ending: reply.ending,
@@ -80,13 +102,27 @@ pub fn Ledger.note_timeout(edit self, campus: Campus, asked: Span) {
   }
 }
 
-// No receipt, cap or timeout is forgotten, and an arrival only changes as `under` says.
+// Nothing is forgotten, and an arrival only changes as `under` says.
 pub spec fn Ledger.keeps(self, earlier: Ledger) -> Bool {
   (every receipt, first in earlier.receipts {
     @receipts.get(receipt) is some(kept) and kept == first.under(kept)
   })
     and (every cap in earlier.caps { @caps.has(cap) })
-    and every timeout in earlier.timeouts { @timeouts.has(timeout) }
+    and (every timeout in earlier.timeouts { @timeouts.has(timeout) })
+    and every reply, set in earlier.assumed_sets { @assumed_sets.get(reply) == some(set) }
+}
+
+pub spec fn Ledger.only_assumed_sets(self, earlier: Ledger) -> Bool {
+  identical(self, Ledger { ..earlier, assumed_sets: @assumed_sets })
+}
+
+// The set that this reply should count for, if it's read now.
+pub spec fn Ledger.rightful_set(self, reply: Reply, campus: Campus) -> Text? {
+  if reply.is_set_unknown() {
+    if @assumed_sets.get(EmptyReply(reply)) is some(first) { first } else { campus.set }
+  } else {
+    reply.set
+  }
 }
 
 spec fn Arrival.under(self, run: Arrival) -> Arrival {
@@ -111,15 +147,15 @@ pub spec fn Ledger.has_entered(self, earlier: Ledger, reply: Reply, arrival: Arr
   @keeps(earlier)
     and @caps == earlier.caps
     and @receipts.size >= earlier.receipts.size
-    and (reply.asked is none or any receipt, _ in @receipts { describes(receipt, reply) })
+    and (reply.asked is none or any receipt, _ in @receipts { @describes(receipt, reply) })
     and every receipt, entered in @receipts {
-      earlier.receipts.has(receipt) or (describes(receipt, reply) and entered == arrival)
+      earlier.receipts.has(receipt) or (@describes(receipt, reply) and entered == arrival)
     }
 }
 
-spec fn describes(receipt: Receipt, reply: Reply) -> Bool {
+spec fn Ledger.describes(self, receipt: Receipt, reply: Reply) -> Bool {
   reply.asked == receipt.asked
-    and reply.set == receipt.set
+    and @set_of(reply) == receipt.set
     and reply.sent == receipt.sent
     and reply.records.size == receipt.records
     and reply.ending == receipt.ending

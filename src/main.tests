@@ -455,7 +455,7 @@ test "a request that timed out is halved just once, and stays so without its fil
   })
 }
 
-fn add_setting(name: Str, value: Str) {
+fn write_settings_with(name: Str, value: Str) {
   write_file("etd/campuses.json", settings.replace(`"cap"`, "\"{name}\":\"{value}\",\"cap\""))
 }
 
@@ -493,7 +493,7 @@ test "a catalog that can answer 90 days in time is harvested, however it fails o
 ) with scenarios {
   catalog = FakeCatalog { stamps: noons(days), max_days, error_page: headless_replies[failure - 1] }
   with_tool(() => {
-    add_setting("granularity", granularity.name)
+    write_settings_with("granularity", granularity.name)
     var outcome = run_command(next_year)
     for _ in 0..20 {
       if listed_requests().is_empty() { break }
@@ -558,7 +558,7 @@ test "a timeout says nothing about another address or set" with scenarios {
 test "noRecordsMatch without dates completes the range in its file's name" with scenarios {
   (setting, value) = each(("granularity", "day"), ("granularity", "second"), ("set", "theses"))
   with_tool(() => {
-    add_setting(setting, value)
+    write_settings_with(setting, value)
     _ = run_command(next_year)
     write_file(listed_requests()[0].file, undated_empty_xml())
     outcome = run_command(next_year)
@@ -578,7 +578,7 @@ test "a harvest ends with no warning, however little noRecordsMatch repeats" (
   if has_set and repeats_set { empty_echo.add(" set='theses'") }
   catalog = FakeCatalog { stamps: noons(days), empty_echo }
   with_tool(() => {
-    if has_set { add_setting("set", "theses") }
+    if has_set { write_settings_with("set", "theses") }
     var outcome = run_command(next_year)
     for _ in 0..20 {
       if listed_requests().is_empty() { break }
@@ -587,5 +587,53 @@ test "a harvest ends with no warning, however little noRecordsMatch repeats" (
     }
 
     expect outcome.stdout.ends_with(" {catalog.stamps.size}          0    100.0%         0\n")
+  })
+}
+
+test "noRecordsMatch with no set counts only for the one that it was first read under"
+    with scenarios {
+  with_set = settings.replace(`"cap"`, `"set":"thessis","cap"`)
+  (first, second) = each<(Text, Text)>(
+    (with_set, with_set.replace("thessis", "theses")),
+    (with_set, settings),
+    (settings, with_set),
+  )
+
+  with_tool(() => {
+    write_file(year_file, undated_empty_xml())
+    for (current, share) in [(first, " 100.0%"), (second, " 0.0%"), (first, " 100.0%")] {
+      write_file("etd/campuses.json", current)
+      outcome = run_command(next_year)
+      expect outcome.stdout.contains(share) and outcome.exit_code == 0
+    }
+
+    write_file("etd/campuses.json", second)
+    write_file(year_file, undated_empty_xml(sent: "2027-01-08T07:00:00Z"))
+    expect run_command(next_year).stdout.contains(" 100.0%")
+  })
+}
+
+test "noRecordsMatch keeps its first set, though its address was refused then" with scenarios {
+  with_tool(() => {
+    write_settings_with("set", "thessis")
+    write_file(year_file, undated_empty_xml().replace(samples.url, "http://localhost/oai"))
+    expect run_command(next_year).stderr.contains("it's from http://localhost/oai")
+
+    write_settings_with("reported_url", "http://localhost/oai")
+    outcome = run_command(next_year)
+    expect outcome.stdout.contains(" 0.0%") and outcome.exit_code == 0
+  })
+}
+
+test "a range from a name is under the usual rules for sets and clocks" with scenarios {
+  (text, warning) = each(
+    (undated_empty_xml("set='maps'"), "with the set maps"),
+    (undated_empty_xml(sent: "2000-01-01"), "clock is far behind"),
+  )
+
+  with_tool(() => {
+    write_file(year_file, text)
+    outcome = run_command(next_year)
+    expect outcome.stdout.contains(" 0.0%") and outcome.stderr.contains(warning)
   })
 }

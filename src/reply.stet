@@ -14,13 +14,17 @@ pub data Reply {
   url: Text,
   set: Text?,
   is_resumed: Bool,  // It's a later page of a list, so it needn't say its range or its set.
-  asked: Span?,      // The range that it answers, if it says.
+  asked: Span?,      // The range that it answers, if that's known.
   sent: Second,
   records: List<Record>,
   ending: Ending,
   malformed_at: Int? = none,  // The line of a fault in the XML, unless it's just cut short.
   flaw: Flaw? = none,
+  is_range_from_name: Bool = false,
 }
+
+// A noRecordsMatch that leaves out its dates may have left out its set too.
+pub fn Reply.is_set_unknown(self) -> Bool { @is_range_from_name and @set is none }
 
 // A sign that records may be missing from a reply whose XML is sound.
 pub type Flaw = error | no_list | unreadable_record | stray_text | misplaced(name: Text)
@@ -51,7 +55,8 @@ Unusable is Shown {
   }
 }
 
-pub fn parse(bytes: [u8]) -> Reply {
+// `named_range` is the range that the file's name gives.
+pub fn parse(bytes: [u8], named_range: Span? = none) -> Reply {
   claim if succeeds and result.ending is :whole {
     partial_xml.parse(bytes).broken_at is none and partial_xml.has_end_tag(bytes, "OAI-PMH")
   }
@@ -70,6 +75,23 @@ pub fn parse(bytes: [u8]) -> Reply {
       some(list) => are_read_from(result.records, list, result.sent)
       none => result.records.is_empty()
     }
+  }
+
+  // Only a whole noRecordsMatch that repeats no dates takes its range from its name.
+  claim if succeeds and partial_xml.parse(bytes).root is some(root) {
+    root.child("request") is some(request)
+      and if result.is_range_from_name {
+        result.asked == named_range
+          and result.ending is :whole
+          and result.records.is_empty()
+          and (root.child("error") is some(error)
+            and error.attributes.get("code") == "noRecordsMatch")
+          and every name, _ in request.attributes {
+            name is not "from" | "until" | "resumptionToken"
+          }
+      } else {
+        result.asked is none or result.asked == asked_range(request)
+      }
   }
 
   document = partial_xml.parse(bytes)
@@ -92,16 +114,30 @@ pub fn parse(bytes: [u8]) -> Reply {
 
   is_cut = document.broken_at is not none and not partial_xml.reaches_end_of(bytes, "OAI-PMH")
   is_resumed = request.attributes.has("resumptionToken")
+
+  // A whole reply has no error but noRecordsMatch.
+  is_range_from_name = named_range is not none
+    and ending is :whole
+    and root.child("error") is not none
+    and not (is_resumed or request.attributes.has("from") or request.attributes.has("until"))
+
   Reply {
     url: request.text.trim(),
     set: request.attributes.get("set"),
     is_resumed,
-    asked: if is_resumed { none } else { asked_range(request) },
+    asked: if is_range_from_name {
+      named_range
+    } else if is_resumed {
+      none
+    } else {
+      asked_range(request)
+    },
     sent,
     records,
     ending,
     malformed_at: if is_cut { none } else { document.broken_at },
     flaw,
+    is_range_from_name,
   }
 }
 

@@ -1,4 +1,6 @@
-import ./samples { envelope_xml, list_xml, range_attributes, thesis_xml, withdrawal_xml }
+import ./samples {
+  envelope_xml, list_xml, range_attributes, thesis_xml, undated_empty_xml, withdrawal_xml,
+}
 
 const teff = thesis_xml("oai:1", "2026-01-05", "የጤፍ ምርት")
 const withdrawal = withdrawal_xml("oai:2", "2026-01-06")
@@ -203,4 +205,32 @@ test "other files are unusable" {
   expect parse(envelope_xml("", "<error code='badArgument'/>")) fails :catalog_error("badArgument")
   expect parse(january("").replace("oai_dc", "marc")) fails :other_request
   expect parse(january("").replace("ListRecords", "ListSets")) fails :other_request
+}
+
+const named_range = samples.range("2026-03-01", "2026-03-31")
+
+test "only noRecordsMatch with no dates or token takes the range in its name" {
+  expect parse(undated_empty_xml(), named_range).asked == named_range
+  other = each(
+    january(""),
+    undated_empty_xml("from='2026-01-01'"),
+    undated_empty_xml("until=''"),
+    undated_empty_xml("resumptionToken='2'"),
+    undated_empty_xml().replace("</error>", "</error><resumptionToken>2</resumptionToken>"),
+    undated_empty_xml().replace("</error>", "</error><ListRecords>{teff}</ListRecords>"),
+    undated_empty_xml().replace("</error>", "</error>Fatal error"),
+    undated_empty_xml().replace(" code='noRecordsMatch'", ""),
+    envelope_xml("", "<ListRecords/>"),
+    envelope_xml("", "<ListRecords>{teff}</ListRecords>"),
+  )
+
+  expect parse(other, named_range) == parse(other)
+}
+
+test "noRecordsMatch takes no range from its name if it's cut at any byte" {
+  text = undated_empty_xml()
+  for size in 0..text.size {
+    reply = parse(text.bytes[..size], named_range) catch :not_a_reply | :no_heading { continue }
+    expect reply.asked is none
+  }
 }
