@@ -637,3 +637,17 @@ test "a range from a name is under the usual rules for sets and clocks" with sce
     expect outcome.stdout.contains(" 0.0%") and outcome.stderr.contains(warning)
   })
 }
+
+test "an until that's repeated as midnight leaves its day open, and warns once" with scenarios {
+  text = list_xml("2025-12-31T00:00:00Z", "2026-06-30T00:00:00Z", "", sent: "2027-01-08")
+  with_tool(() => {
+    write_file("etd/replies/jimma/2025-12-31_2026-06-30.xml", text)
+    outcome = run_command(next_year)
+    expect outcome.stdout.ends_with(" 48.5%         1\n")
+    expect outcome.exit_code == 1
+    expect outcome.stderr
+      == "harvest: etd/replies/jimma/2025-12-31_2026-06-30.xml: "
+        + "its range stops before the end of its last day, so set granularity to second\n"
+    expect run_command(next_year) == CommandResult { stdout: outcome.stdout }
+  })
+}
