@@ -8,13 +8,18 @@ pub data FakeCatalog {
   stamps: List<Second>,
   max_days: Int? = none,  // A longer range gets `error_page`.
   error_page: Text = "",
+  day_ends_at: Int? = none,  // The second of its day that it takes a date in `until` to mean.
   // The attributes of noRecordsMatch's request, if they aren't the usual.
   empty_echo: Text? = none,
 }
 
 pub fn FakeCatalog.answer(self, url: Str, sent: Str) -> Text {
   first = argument(url, "from")
-  last = argument(url, "until")
+  var last = argument(url, "until")
+  if @day_ends_at is some(second) and not last.contains("T") {
+    last = datestamp.format(samples.at(last) + second, :second)
+  }
+
   asked = samples.range(first, last)
   if @max_days is some(days) and asked.length() > days * day { return @error_page }
 

@@ -651,3 +651,27 @@ test "an until that's repeated as midnight leaves its day open, and warns once" 
     expect run_command(next_year) == CommandResult { stdout: outcome.stdout }
   })
 }
+
+type SecondOfDay = Int where 0 <= it < 86_400
+
+test "a catalog that ends a day early gets advice, which ends its harvest" (
+  days: [DayOfYear; 2],
+  day_ends_at: SecondOfDay,
+) with scenarios {
+  catalog = FakeCatalog { stamps: noons(days), day_ends_at }
+
+  // No overlap hides the last day.
+  exact = settings.replace(`"cap"`, `"clock_error_hours":0,"cap"`)
+  with_tool(() => {
+    write_file("etd/campuses.json", exact)
+    _ = run_command(next_year)
+    is_advised = fetch_round(catalog).stderr.contains("set granularity to second")
+    expect is_advised == not listed_requests().is_empty()
+
+    write_file("etd/campuses.json", exact.replace(`"cap"`, `"granularity":"second","cap"`))
+    _ = run_command(next_year)
+    outcome = fetch_round(catalog)
+    expect outcome.stdout.ends_with(" {catalog.stamps.size}          0    100.0%         0\n")
+    expect outcome.stderr == ""
+  })
+}
