@@ -16,8 +16,6 @@
 - **Should a raised `cap` be taken on trust?** Here it isn't, in case the campus changed nothing. So a
   day with exactly the old cap's number of records stays stuck until the catalog sends a longer reply.
   Fetching a wider range by hand closes it.
-- **What if a catalog repeats `until` as that day's first second?** It never completes a request's
-  last day, and doesn't warn.
 - **Should splitting stop for a catalog that ignores dates?** Here the run warns and goes on, so that
   campus's requests double in each round.
 - **Is any memory.json from an earlier version in use?** A range that one completed by a reply with a
@@ -58,6 +56,8 @@
   set it completes nothing, and gives no warning.
 - Any other reply answers only the range that its own `<request>` gives. Resumption tokens aren't
   followed. A later page that someone fetches by hand adds its records, but completes nothing.
+- If a campus takes days, and a reply's `until` stops before its day's last second, that day stays
+  open. Each such reply warns once, advising that `granularity` be set to `second`.
 - A file's name only gives a range if it's exactly as requests.tsv writes one, in days or in seconds.
 - A range that's halved for a timeout stays so once the file is deleted, and its halves are
   `interrupted`. That holds for each `set` and `url` that the file was read under. The file completes

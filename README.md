@@ -48,7 +48,7 @@ it would complete dates that it says nothing about.
 | `url` | The catalog's OAI-PMH base address. |
 | `since` | The earliest datestamp to collect. |
 | `cap` | The most records in one reply, at least 2. **If unsure, guess low:** a catalog that silently stops below this number looks complete. Lowering it later reopens those ranges. |
-| `granularity` | `day` (the default) or `second`, if the catalog takes times. |
+| `granularity` | `day` (the default) or `second`, if the catalog takes times. A run advises `second` if the catalog ends a request's last day early. |
 | `clock_error_hours` | How far its clock may be off, or be set back: 0 to 8760, and 24 by default. Requests overlap by this much. |
 | `set` | The OAI set that holds the theses, if any. |
 | `reported_url` | The address that its replies give, if that isn't `url`. Other catalogs' replies are refused, unless they give the same address. |

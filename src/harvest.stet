@@ -31,6 +31,7 @@ WrongSource is Shown {
 pub type Concern =
   | no_range
   | range_ignored
+  | day_ends_early
   | malformed(line: Int)
   | flawed(Flaw)
   | clock_behind
@@ -42,6 +43,8 @@ Concern is Shown {
     match self {
       :no_range => "it doesn't say which dates it answers, so it completes none"
       :range_ignored => "it has records from far outside its range, so splitting may not help"
+      :day_ends_early =>
+        "its range stops before the end of its last day, so set granularity to second"
       :malformed(line) => "its XML is damaged at line {line}, so it completes nothing"
       :flawed(flaw) => "{flaw}, so it completes nothing"
       :clock_behind =>
@@ -147,6 +150,7 @@ pub spec fn can_complete(reply: Reply, campus: Campus, now: Second, second: Seco
 fn Harvest.concerns_about(self, reply: Reply, campus: Campus, now: Second) -> List<Concern> {
   var concerns = List<Concern>()
   if ignores_range(reply, campus) { concerns.push(:range_ignored) }
+  if ends_day_early(reply, campus) { concerns.push(:day_ends_early) }
   if reply.malformed_at is some(line) { concerns.push(:malformed(line)) }
   if reply.flaw is some(flaw) { concerns.push(:flawed(flaw)) }
   if reply.sent > now + campus.clock_error() { concerns.push(:clock_ahead) }
@@ -165,4 +169,10 @@ fn ignores_range(reply: Reply, campus: Campus) -> Bool {
   asked = reply.asked else return false
   error = campus.clock_error()
   not reply.records.all(record => asked.start - error <= record.version.stamp < asked.end + error)
+}
+
+// A range from a file's name is our own, so it says nothing about how the catalog reads `until`.
+fn ends_day_early(reply: Reply, campus: Campus) -> Bool {
+  asked = reply.asked else return false
+  not reply.is_range_from_name and asked.end % campus.step() != 0
 }

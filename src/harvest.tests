@@ -273,3 +273,17 @@ test "a later page is only reported if it has a fault, and then on every run" {
     expect harvest.run_with(jimma, page, at("2026-02-10")) == expected
   }
 }
+
+test "only an until that stops inside a day, at a campus that takes days, is reported" {
+  noon = "2026-01-31T12:00:00Z"
+  (text, granularity, expected) = each<(Text, Granularity, List<Concern>)>(
+    (list_xml("2026-01-01", "2026-01-31T23:59:58Z", ""), :day, [:day_ends_early]),
+    (list_xml("2026-01-01T12:00:00Z", "2026-01-31T23:59:59Z", ""), :day, []),
+    (list_xml("2026-01-01", noon, ""), :second, []),
+    (samples.undated_empty_xml(sent: "2026-02-09"), :day, []),
+  )
+
+  var harvest = Harvest.new()
+  arrived = reply.parse(text, samples.range("2026-01-01", noon))
+  expect harvest.run_with(Campus { ..jimma, granularity }, arrived, at("2026-02-10")) == expected
+}
