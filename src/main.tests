@@ -675,3 +675,22 @@ test "a catalog that ends a day early gets advice, which ends its harvest" (
     expect outcome.stderr == ""
   })
 }
+
+fn year_xml(stamps: [Text]) -> Text {
+  records = stamps.map(stamp => thesis_xml("oai:{stamp}", stamp, "Teff"))
+  list_xml("2025-12-31", "2027-01-07", records.join(""), sent: "2027-01-08T06:00:00Z")
+}
+
+test "a capped reply that's mostly outside its range is stuck, and each run warns" with scenarios {
+  with_tool(() => {
+    write_file(year_file, year_xml(["2019-07-15", "2019-07-16", "2026-03-01"]))
+    for now in ["2027-01-08", "2027-01-08", "2027-03-01"] {
+      outcome = run_command("etd --now {now}T09:00:00Z")
+      expect outcome.stdout.ends_with("jimma        3          0      0.0%         1\n")
+      expect outcome.exit_code == 1
+      expect outcome.stderr.contains("the catalog sends records from outside the range")
+      expect reasons() == ["stuck"]
+      remove_file(year_file)
+    }
+  })
+}
