@@ -8,6 +8,7 @@ pub data FakeCatalog {
   stamps: List<Second>,
   max_days: Int? = none,  // A longer range gets `error_page`.
   error_page: Text = "",
+  ignores_dates: Bool = false,
   day_ends_at: Int? = none,  // The second of its day that it takes a date in `until` to mean.
   // The attributes of noRecordsMatch's request, if they aren't the usual.
   empty_echo: Text? = none,
@@ -25,7 +26,7 @@ pub fn FakeCatalog.answer(self, url: Str, sent: Str) -> Text {
 
   var records = List<Text>()
   for number, stamp in @stamps {
-    if asked.has(stamp) and records.size < jimma.cap {
+    if (@ignores_dates or asked.has(stamp)) and records.size < jimma.cap {
       records.push(thesis_xml("oai:{number}", datestamp.format(stamp, :second), "Teff"))
     }
   }

@@ -694,3 +694,25 @@ test "a capped reply that's mostly outside its range is stuck, and each run warn
     }
   })
 }
+
+type DaysFromNewYear = Int where -100 <= it < 365
+
+test "a catalog that ignores dates isn't flooded, wherever its records lie" (
+  days: [DaysFromNewYear; 3],
+) with scenarios {
+  stamps = days.map(day => Second(samples.at("2026-01-01") + day * datestamp.day))
+  with_tool(() => {
+    _ = run_command(next_year)
+    for _ in 0..15 {
+      before = listed_requests().size
+      outcome = fetch_round(FakeCatalog { stamps, ignores_dates: true })
+
+      // Only a gap within two days of the middle record has most of the records near its request.
+      expect listed_requests().size <= before + 5
+      expect outcome.stdout.contains("jimma        3          0      0.0%")
+      if reasons().all(reason => reason == "stuck") { break }
+    }
+
+    expect reasons().all(reason => reason == "stuck")
+  })
+}
