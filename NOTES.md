@@ -16,8 +16,6 @@
 - **Should a raised `cap` be taken on trust?** Here it isn't, in case the campus changed nothing. So a
   day with exactly the old cap's number of records stays stuck until the catalog sends a longer reply.
   Fetching a wider range by hand closes it.
-- **Should splitting stop for a catalog that ignores dates?** Here the run warns and goes on, so that
-  campus's requests double in each round.
 - **Is any memory.json from an earlier version in use?** A range that one completed by a reply with a
   misplaced token or error, under a `cap` that was then lowered and raised, or from a `url` that was
   then corrected, stays complete. To have all of a campus's dates asked for again, delete its old reply
@@ -62,6 +60,9 @@
 - A range that's halved for a timeout stays so once the file is deleted, and its halves are
   `interrupted`. That holds for each `set` and `url` that the file was read under. The file completes
   nothing, reopens nothing and says nothing about the clock. One for 90 days or fewer only warns.
+- A capped reply causes no split if more than half of its records lie outside its range by more than
+  the clock error. Its open dates are `stuck`, and each run warns, until a later reply for them heeds
+  its dates. Days that fall due meanwhile join the last stuck request.
 - Inside a range that's being split, the overlap shrinks to about an eighth of that range, and at
   last to nothing.
 - The overlap is the clock error, rounded up to whole days unless the catalog takes seconds.

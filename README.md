@@ -59,7 +59,8 @@ no readable heading.
 
 A single day (or second) that fills a reply is `stuck`. It stays open until the campus raises its
 cap, and you raise `cap`. If it's still stuck two days later, it may hold just as many records as the
-old cap: fetch a wider range by hand.
+old cap: fetch a wider range by hand. A range is also `stuck`, and isn't halved, if most of its capped
+reply's records are from outside it. It stays open until the campus mends its catalog.
 
 The exit code is 0 if all is well, 1 if the files were written but there are warnings on standard
 error, and 2 if the run couldn't finish.

@@ -16,19 +16,21 @@ const bar_height = 22
 const min_gap_width = 3.0
 
 // These colors stay apart for color-blind readers.
-table Shade   | color: Str | label: Str {
-  complete    | "#0072b2"  | "Complete"
-  unanswered  | "#d4d4d4"  | "No reply yet"
-  interrupted | "#cc79a7"  | "Interrupted"
-  capped      | "#f0b429"  | "Capped, being split"
-  stuck       | "#a31515"  | "Capped, too short to split"
+table Shade     | color: Str | label: Str {
+  complete      | "#0072b2"  | "Complete"
+  unanswered    | "#d4d4d4"  | "No reply yet"
+  interrupted   | "#cc79a7"  | "Interrupted"
+  capped        | "#f0b429"  | "Capped, being split"
+  stuck         | "#a31515"  | "Capped, too short to split"
+  dates_ignored | "#000000"  | "Capped, dates ignored"
 }
 
 table shade_of(reason: Reason) -> Shade {
-  :unanswered  => :unanswered
-  :interrupted => :interrupted
-  :capped      => :capped
-  :stuck       => :stuck
+  :unanswered    => :unanswered
+  :interrupted   => :interrupted
+  :capped        => :capped
+  :stuck         => :stuck
+  :dates_ignored => :dates_ignored
 }
 
 pub fn svg(standings: [Standing], now: Second) -> Text {
@@ -52,7 +54,7 @@ pub fn svg(standings: [Standing], now: Second) -> Text {
       viewBox="0 0 {width} {height}" font-family="sans-serif" font-size="13" fill="#222">
     <rect width="{width}" height="{height}" fill="#fff"/>
     <text x="{plot_left}" y="40" font-size="20">Thesis harvest coverage on {datestamp.date_of(now)}</text>
-    {legend()}
+    {legend(standings)}
     {rows}
     <line x1="{plot_left}" x2="{plot_left + plot_width}" y1="{bottom}" y2="{bottom}" stroke="#888"/>
     {ticks(axis).map(((second, label)) => tick(x_of(second, axis), bottom, label))}
@@ -65,9 +67,13 @@ fn x_of(second: Second, axis: Span) -> F64 {
   F64(plot_left) + F64(plot_width) * F64(second - axis.start) / F64(axis.length())
 }
 
-fn legend() -> List<Html> {
+// Few catalogs ignore dates, so that shade is only explained where it's used.
+fn legend(standings: [Standing]) -> List<Html> {
+  has_ignored =
+    standings.any(standing => standing.requests.any(request => request.reason is :dates_ignored))
   var items = List<Html>(), x = plot_left
   for shade in Shade.all {
+    if shade is :dates_ignored and not has_ignored { continue }
     items.push("<rect x='{x}' y='62' width='14' height='14' fill='{shade.color}'/>")
     items.push("<text x='{x + 20}' y='74'>{shade.label}</text>\n")
     x += 48 + 7 * shade.label.size

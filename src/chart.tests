@@ -73,3 +73,16 @@ test "the axis marks months or years" {
   expect ticks(range("2023-01-01", "2026-03-10")).map(mark => mark.1)
     == ["2023", "2024", "2025", "2026"]
 }
+
+test "a range whose dates were ignored has its own shade, which is then in the legend" {
+  now = at("2026-01-11")
+  var harvest = Harvest.new()
+  expect not svg([Standing(jimma, harvest, now)], now).contains("dates ignored")
+
+  arrival = harvest.begin_run(jimma, now)
+  records = samples.thesis_xml("oai:1", "2019-07-15", "Teff").repeat(3)
+  _ = harvest.absorb(jimma, reply.parse(list_xml("2025-12-31", "2026-01-10", records)), arrival)
+  image = svg([Standing(jimma, harvest, now)], now)
+  expect image.contains("<title>Capped, dates ignored: 2026-01-01 to 2026-01-09</title>")
+  expect image.contains(">Capped, dates ignored</text>")
+}

@@ -167,8 +167,7 @@ fn Harvest.concerns_about(self, reply: Reply, campus: Campus, now: Second) -> Li
 
 fn ignores_range(reply: Reply, campus: Campus) -> Bool {
   asked = reply.asked else return false
-  error = campus.clock_error()
-  not reply.records.all(record => asked.start - error <= record.version.stamp < asked.end + error)
+  reply.records.any(record => asked.distance_to(record.version.stamp) > campus.clock_error())
 }
 
 // A range from a file's name is our own, so it says nothing about how the catalog reads `until`.

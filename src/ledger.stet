@@ -19,6 +19,10 @@ pub data Arrival {
 
 fn Arrival.is_from(self, campus: Campus) -> Bool { campus.has_address(@url else campus.url) }
 
+fn counts_for(receipt: Receipt, arrival: Arrival, campus: Campus) -> Bool {
+  receipt.set == campus.set and arrival.is_from(campus)
+}
+
 // A request that left a file with no heading. `set` and `url` are the campus's when it was read.
 pub data Timeout { asked: Span, set: Text?, url: Text }
 
@@ -37,6 +41,8 @@ pub type Ledger {
   pub readonly caps: List<Cap>,  // Every cap that the campus has been given.
   pub readonly timeouts: List<Timeout> = [],
   pub readonly assumed_sets: Map<EmptyReply, Text?> = Map(),
+  // Each reply's `drift`. An older memory has none, and gains those whose files are read again.
+  pub readonly drifts: Map<Receipt, Size> = Map(),
 }
   // So the number of receipts is a batch that no run has used.
   claim every _, arrival in @receipts { arrival.batch < @receipts.size }
@@ -89,9 +95,16 @@ pub fn Ledger.enter(edit self, reply: Reply, arrival: Arrival) -> Bool {
     ending: reply.ending,
   }
 
+  @drifts[receipt] = drift(reply, asked)
   if @receipts.has(receipt) { return false }
   @receipts[receipt] = arrival
   true
+}
+
+// More than half of the reply's records lie at least this far outside the range.
+fn drift(reply: Reply, asked: Span) -> Size {
+  distances = reply.records.map(record => asked.distance_to(record.version.stamp)).sorted()
+  if distances.is_empty() { 0 } else { distances[(distances.size - 1) / 2] }
 }
 
 pub fn Ledger.note_timeout(edit self, campus: Campus, asked: Span) {
@@ -164,7 +177,7 @@ spec fn Ledger.describes(self, receipt: Receipt, reply: Reply) -> Bool {
 // Each list has a range for each reply of its kind, so the ranges may overlap or repeat.
 pub data Findings {
   complete: List<Span> = [],
-  capped: List<Span> = [],
+  capped: List<Span> = [],  // This leaves out those that ignored their dates.
   interrupted: List<Span> = [],
 }
 
@@ -182,10 +195,10 @@ pub fn Ledger.findings(self, campus: Campus) -> Findings {
       }
     }
 
-    if receipt.set != campus.set or not arrival.is_from(campus) { continue }
+    if not counts_for(receipt, arrival, campus) { continue }
 
     if @is_capped(receipt, arrival, campus) {
-      findings.capped.push(receipt.asked)
+      if not @ignored_dates(receipt, arrival, campus) { findings.capped.push(receipt.asked) }
     } else if receipt.ending is :broken {
       findings.interrupted.push(receipt.asked)
     } else {
@@ -211,6 +224,44 @@ fn Ledger.is_capped(self, receipt: Receipt, arrival: Arrival, campus: Campus) ->
   receipt.ending is :partial
     or receipt.records >= min(campus.cap, arrival.cap)
     or (@caps.any(cap => cap == receipt.records) and not @had_room(receipt, arrival, campus))
+}
+
+// Splitting such a reply's range would only bring the same records twice.
+fn Ledger.ignored_dates(self, receipt: Receipt, arrival: Arrival, campus: Campus) -> Bool {
+  @drifts.get(receipt) is some(distance)
+    and distance > campus.clock_error()
+    and @is_capped(receipt, arrival, campus)
+}
+
+// Whether a reply ignored this gap's dates, and none has heeded them since.
+pub fn Ledger.is_ignored(self, gap: Span, campus: Campus) -> Bool {
+  @receipts.any(
+    (receipt, arrival) => part_asked_for(gap, receipt.asked, campus) is some(part)
+      and @ignored_dates(receipt, arrival, campus)
+      and counts_for(receipt, arrival, campus)
+      and not @was_heeded(part, recency(receipt, arrival), campus)
+  )
+}
+
+// The gap may have grown, as more days fell due. A neighbor's overlap doesn't count.
+fn part_asked_for(gap: Span, asked: Span, campus: Campus) -> Span? {
+  part = try gap.intersection(asked)
+  if part == gap or part.length() > min(campus.overlap(), asked.length() / 2) { part } else { none }
+}
+
+fn Ledger.was_heeded(self, dates: Span, since: (Int, Int), campus: Campus) -> Bool {
+  @receipts.any(
+    (receipt, arrival) => receipt.asked.contains(dates)
+      and recency(receipt, arrival) > since
+      and receipt.ending is not :broken
+      and not @ignored_dates(receipt, arrival, campus)
+      and counts_for(receipt, arrival, campus)
+  )
+}
+
+// Of two replies with one date, the shorter is taken as the later, since it comes from a split.
+fn recency(receipt: Receipt, arrival: Arrival) -> (Int, Int) {
+  (min(receipt.sent, arrival.read_at), -receipt.asked.length())
 }
 
 // Whether earlier runs show that the catalog could have sent more. The setting alone doesn't: the

@@ -128,3 +128,73 @@ test "a clock may have been behind ever since it was last seen to be right" {
   _ = ledger.enter(fell_back, Arrival { read_at: at("2026-02-20"), cap: 3, batch: 2 })
   expect ledger.findings(jimma).complete == [range("2026-01-01", last_complete)]
 }
+
+type Place = Int where 0 <= it < 6
+
+test "a capped range is split unless over half of its records are outside by over the clock error" (
+  places: List<Place>,
+) {
+  near = ["2025-12-31T00:00:00Z", "2026-01-15T00:00:00Z", "2026-02-01T23:59:59Z"]
+  far = ["2025-12-30T23:59:59Z", "2019-07-15T00:00:00Z", "2026-02-02T00:00:00Z"]
+  records = places.map(
+    place => thesis_xml("oai:1", if place < 3 { near[place] } else { far[place - 3] }, "Teff")
+  )
+  body = records.join("") + "<resumptionToken>2</resumptionToken>"
+  ledger = ledger_of(reply.parse(list_xml("2026-01-01", "2026-01-31", body)))
+  is_mostly_far = 2 * places.count(place => place >= 3) > places.size
+  expect ledger.is_ignored(january, jimma) == is_mostly_far
+  expect ledger.findings(jimma) == Findings { capped: if is_mostly_far { [] } else { [january] } }
+}
+
+fn stray_reply(records: Int, sent: Str = "2026-02-05") -> Reply {
+  body = thesis_xml("oai:1", "2025-12-01", "Teff").repeat(records)
+  reply.parse(list_xml("2026-01-01", "2026-01-31", body, sent))
+}
+
+test "a reply under the cap completes its range, wherever its records lie" {
+  expect ledger_of(stray_reply(2)).findings(jimma) == Findings { complete: [january] }
+  expect not ledger_of(stray_reply(2)).is_ignored(january, jimma)
+}
+
+test "whether dates were ignored goes by today's settings" {
+  campus = each(
+    Campus { ..jimma, clock_error_hours: 31 * 24 },
+    Campus { ..jimma, set: "theses" },
+    Campus { ..jimma, url: "https://other.example/oai" },
+  )
+
+  ledger = ledger_of(stray_reply(3), Arrival { ..in_february, url: jimma.url })
+  expect ledger.is_ignored(january, jimma) and not ledger.is_ignored(january, campus)
+}
+
+test "an ignored gap stays so as it shrinks or grows, and its neighbor isn't" {
+  (gap, is_ignored) = each(
+    (range("2026-01-31", "2026-01-31"), true),
+    (range("2026-01-30", "2027-01-01"), true),
+    (range("2026-01-31", "2026-02-28"), false),
+    (range("2026-03-01", "2026-03-31"), false),
+  )
+
+  expect ledger_of(stray_reply(3)).is_ignored(gap, jimma) == is_ignored
+}
+
+test "dates are ignored until a later reply heeds them all, and isn't cut short" {
+  (other, is_ignored) = each(
+    (january_reply(3, sent: "2026-02-06"), false),
+    (
+      Reply { ..january_reply(3, sent: "2026-02-06"), asked: range("2026-01-01", "2026-02-05") },
+      false,
+    ),
+    (january_reply(3, sent: "2026-02-04"), true),
+    (Reply { ..january_reply(3), asked: range("2026-01-01", "2026-01-15") }, true),
+    (
+      Reply { ..january_reply(3, sent: "2026-02-05"), asked: range("2025-12-01", "2026-01-31") },
+      true,
+    ),
+    (Reply { ..january_reply(0, sent: "2026-02-06"), ending: :broken }, true),
+  )
+
+  var ledger = ledger_of(stray_reply(3))
+  _ = ledger.enter(other, in_february)
+  expect ledger.is_ignored(january, jimma) == is_ignored
+}

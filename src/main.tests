@@ -716,3 +716,37 @@ test "a catalog that ignores dates isn't flooded, wherever its records lie" (
     expect reasons().all(reason => reason == "stuck")
   })
 }
+
+test "a harvest ends once its catalog stops ignoring dates" with scenarios {
+  catalog = FakeCatalog { stamps: List.filled(3, samples.at("2019-07-15")) + noons([1, 2, 300]) }
+  with_tool(() => {
+    _ = run_command(next_year)
+    expect fetch_round(FakeCatalog { ..catalog, ignores_dates: true }).exit_code == 1
+    expect run_command("etd --now 2027-01-20T09:00:00Z").exit_code == 1
+
+    expect fetch_round(catalog, "2027-01-20T10:00:00Z").stderr == ""
+    expect reasons() == ["capped", "capped"]
+    expect fetch_round(catalog, "2027-01-20T11:00:00Z").stdout.contains(" 100.0%")
+  })
+}
+
+test "a memory from before drifts were kept opens, and a file that's left undoes its split"
+    with scenarios {
+  arrival = `{"read_at":1799398800,"cap":3,"batch":0,"url":"https://etd.example.edu.et/oai"}`
+  saved = `{"campuses":{"jimma":{"catalog":{"versions":{"oai:1":{"stamp":1563148800,`
+    + `"sent":1799388000}}},"ledger":{"receipts":[[{"asked":{"start":1767139200,"end":1799366400},`
+    + `"sent":1799388000,"records":3,"ending":"whole"},ARRIVAL],[{"asked":{"start":1767139200,`
+    + `"end":1769904000},"sent":1799384400,"records":0,"ending":"whole"},ARRIVAL]],"caps":[3]}}}}`
+  records = withdrawal_xml("oai:1", "2019-07-15").repeat(3)
+  with_tool(() => {
+    write_file("etd/memory.json", saved.replace("ARRIVAL", arrival))
+    expect run_command(next_year).stdout
+      .ends_with("jimma        0          1      8.3%         2\n")
+
+    write_file(year_file, list_xml("2025-12-31", "2027-01-07", records, "2027-01-08T06:00:00Z"))
+    expect run_command(next_year).stderr
+      == "harvest: jimma: 2026-02-01 to 2027-01-06 is stuck: "
+        + "the catalog sends records from outside the range\n"
+    expect reasons() == ["stuck"]
+  })
+}

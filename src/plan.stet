@@ -4,11 +4,13 @@ import ./ledger { Ledger, is_clock_behind }
 import ./span { Second, Span, covers }
 
 // Why a gap is still open.
-pub type Reason =
-  | unanswered
-  | capped
-  | interrupted
-  | stuck  // It's capped, and too short to split.
+pub table Reason | listed_as: Str {
+  unanswered     | "unanswered"
+  capped         | "capped"
+  interrupted    | "interrupted"
+  stuck          | "stuck"  // It's capped, and too short to split.
+  dates_ignored  | "stuck"  // It's capped, mostly by records from outside its range.
+}
 
 // `range` is what to ask for: the gap, and an overlap at each edge.
 pub data Request { gap: Span, range: Span, reason: Reason }
@@ -49,7 +51,11 @@ pub fn next_requests(ledger: Ledger, campus: Campus, now: Second) -> List<Reques
   gaps.map(gap => Request {
     gap,
     range: with_overlap(gap, shortest_around(gap, oversized), campus),
-    reason: reason_for(gap, findings.capped, interrupted, campus),
+    reason: if ledger.is_ignored(gap, campus) {
+      :dates_ignored
+    } else {
+      reason_for(gap, findings.capped, interrupted, campus)
+    },
   })
 }
 

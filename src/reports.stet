@@ -65,6 +65,9 @@ pub fn Standing.warnings(self) -> List<Text> {
     place = "{@campus.name}: {datestamp.format(request.gap.start, @campus.granularity)}"
     if request.reason is :stuck {
       warnings.push("{place} alone fills a reply, so it stays open until the campus raises its cap")
+    } else if request.reason is :dates_ignored {
+      last = datestamp.bounds(request.gap, @campus.granularity).1
+      warnings.push("{place} to {last} is stuck: the catalog sends records from outside the range")
     } else if request.reason is :interrupted and request.range.length() == @campus.step() {
       warnings.push("{place} can't be split further, and its replies are cut short or damaged")
     }
@@ -109,7 +112,7 @@ pub fn requests_tsv(standings: [Standing]) -> Text {
     campus = standing.campus
     for request in standing.requests {
       file = "replies/{campus.name}/{file_name.format(request.range, campus.granularity)}"
-      text.add("{file}\t{campus.request_url(request.range)}\t{request.reason.name}\n")
+      text.add("{file}\t{campus.request_url(request.range)}\t{request.reason.listed_as}\n")
     }
   }
 

@@ -12,6 +12,17 @@ pub fn Span.contains(self, other: Span) -> Bool { @start <= other.start and othe
 
 pub fn Span.length(self) -> Size { @end - @start }
 
+// This is 0 for a second that's inside the span.
+pub fn Span.distance_to(self, second: Second) -> Size {
+  max(max(@start - second, second - (@end - 1)), 0)
+}
+
+pub fn Span.intersection(self, other: Span) -> Span? {
+  start = max(@start, other.start)
+  end = min(@end, other.end)
+  if start < end { Span { start, end } } else { none }
+}
+
 pub spec fn covers(spans: [Span], second: Second) -> Bool {
   any span in spans { span.start <= second < span.end }
 }
