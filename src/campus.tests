@@ -57,3 +57,16 @@ test "another catalog on the same host, or a later page of another set, isn't th
   expect not theses_only.is_source_of(reply.parse(text.replace("/oai<", "/journals/oai<")))
   expect not theses_only.is_source_of(reply.parse(text.replace("theses", "maps")))
 }
+
+test "an address isn't the campus's just because one of them starts with the other" {
+  longer = samples.url + each("/journals", "/journals/", "2", "-journals", ".php")
+  (ours, theirs) = each<(Text, Text)>((samples.url, longer), (longer, samples.url))
+  campus = each(
+    Campus { ..jimma, url: ours },
+    Campus { ..jimma, url: "https://proxy.example/oai", reported_url: ours },
+  )
+
+  plain = reply.parse(envelope_xml("", ""))
+  expect campus.is_source_of(Reply { ..plain, url: ours })
+  expect not campus.is_source_of(Reply { ..plain, url: theirs })
+}

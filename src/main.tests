@@ -750,3 +750,13 @@ test "a memory from before drifts were kept opens, and a file that's left undoes
     expect reasons() == ["stuck"]
   })
 }
+
+test "a reply from a catalog below the campus's address is refused" with scenarios {
+  text = each(year_xml([]), undated_empty_xml()).replace("/oai<", "/oai/journals<")
+  with_tool(() => {
+    write_file(year_file, text)
+    outcome = run_command(next_year)
+    expect outcome.stdout.ends_with("jimma        0          0      0.0%         1\n")
+    expect outcome.exit_code == 1 and outcome.stderr.contains("it's from {samples.url}/journals")
+  })
+}
