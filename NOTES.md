@@ -1,25 +1,10 @@
 # Notes
 
 ## Open questions
-- **What do the catalogs speak?** The spec doesn't say. This takes OAI-PMH 2.0 with Dublin Core, as
-  DSpace, EPrints and Koha serve it. The program plans requests, and something else fetches them.
-- **Can a withdrawn thesis come back?** Here it can, but only by a copy with a later datestamp than
-  the withdrawal. One that's withdrawn and restored under one datestamp stays withdrawn.
-- **Which copy is newer, if the campus's clock went back between two edits?** Here the datestamp
-  decides, since trusting the later reply would let a restored backup revive withdrawn theses. The
-  run warns, once, when it sees the two orders disagree. A copy that's stamped far in the future
-  outlasts every edit and withdrawal until then.
-- **What if a catalog drops a thesis without reporting the deletion, or backdates a new record?**
-  Neither is noticed, since a complete range isn't asked for again. Nor is a clock that falls far back
-  and is mended between two replies, and what a fast clock stamps waits until that date falls due.
-  Asking for everything again now and then would find the backdated records, at a cost in traffic.
-- **Should a raised `cap` be taken on trust?** Here it isn't, in case the campus changed nothing. So a
-  day with exactly the old cap's number of records stays stuck until the catalog sends a longer reply.
-  Fetching a wider range by hand closes it.
-- **Is any memory.json from an earlier version in use?** A range that one completed by a reply with a
-  misplaced token or error, under a `cap` that was then lowered and raised, or from a `url` that was
-  then corrected, stays complete. To have all of a campus's dates asked for again, delete its old reply
-  files and set its `"receipts"` to `[]`. That keeps its records, and mends any that lost words.
+- **What if one catalog both takes `until` as midnight and repeats no dates in `noRecordsMatch`?**
+  While its campus takes days, such a reply completes its range's last day, though the catalog only
+  looked at that day's first second. The next range's overlap usually collects that day, but it can
+  shrink to nothing, and setting `granularity` to `second` doesn't reopen it. Should it?
 
 ## Rules that must always hold
 1. A range is never marked complete on the strength of a capped, interrupted or damaged reply, or
@@ -32,6 +17,9 @@
 
 ## Other rules
 - A day falls due, in UTC, once the campus's clock error has passed since its end.
+- The datestamp decides which copy is newer, and only a later one restores a withdrawn thesis. The run
+  warns, once, if two copies were sent in the opposite order. A copy that's stamped far in the future
+  outlasts every edit and withdrawal until then.
 - Among copies with one datestamp, a withdrawal wins, then the reply sent later, then the greater text.
 - A record is known by its campus and its identifier, so a thesis held at two campuses has two rows.
 - The catalog is in the order of campuses.json, and then by identifier. It leaves out abstracts, joins
@@ -46,8 +34,8 @@
   An error with a code other than `noRecordsMatch` makes the whole file unusable.
 - A reply with exactly as many records as the cap counts as capped. So does one that's just as long as
   an earlier cap, unless it was sent at least the clock error after a run read a reply under a higher
-  cap, and an earlier run read a longer reply. Raising the cap never completes a range by a reply that
-  was already read.
+  cap, and an earlier run read a longer reply. So a raised cap isn't taken on trust, and never completes
+  a range by a reply that was already read.
 - A whole `noRecordsMatch` whose `<request>` has no `from`, `until` or resumption token answers the
   range in its file's name, with no warning. If it names no set, it counts only for the set (or lack of
   one) that the campus had when it was first read, even if its address was refused then. Under another
@@ -78,3 +66,4 @@
 - A campus that's taken out of campuses.json leaves the reports, but stays in the memory. Its replies
   aren't read or reported meanwhile.
 - A damaged memory.json stops the run, and is never overwritten.
+- A memory.json from any version since the review (saved/0003) still opens. No earlier one is in use.

@@ -2,8 +2,9 @@
 
 `harvest` builds one catalog of theses from campuses whose connections drop and whose catalogs cap
 their replies. Each run reads the reply files that have arrived, remembers which date ranges are
-complete, and plans the next requests. The catalogs speak OAI-PMH (`ListRecords`, `oai_dc`). It uses
-no network itself, so replies can come by curl, by mail or on a flash drive, in any order.
+complete, and plans the next requests. The catalogs speak OAI-PMH with Dublin Core (`ListRecords`,
+`oai_dc`). It uses no network itself, so replies can come by curl, by mail or on a flash drive, in any
+order.
 
 ## Try it
 
@@ -65,6 +66,12 @@ reply's records are from outside it. It stays open until the campus mends its ca
 The exit code is 0 if all is well, 1 if the files were written but there are warnings on standard
 error, and 2 if the run couldn't finish.
 
+## Limits
+
+A complete range isn't asked for again. So a thesis that's dropped with no report of its deletion
+isn't noticed, and nor is a backdated record, or a clock that falls far back and is mended between two
+replies. What a fast clock stamps waits until that date falls due.
+
 ## What's proved
 
 **Whole replies.** A file is only read as whole if the XML reader found no fault, its bytes hold the
@@ -83,6 +90,11 @@ a range is noted with the time, the cap and the `url` of the run that first read
 order whatever our clock says. No request makes a clock that's within its error look as if it fell
 back. Telling whose a reply is, finding its file, telling that a catalog has outgrown an earlier cap,
 and that the dates which a fallen clock reopens are enough, are only tested.
+
+**Names.** Only a whole `noRecordsMatch` with no dates and no token takes its range from its file's
+name. If it names no set, it counts only for the one that the campus had when it was first read. A
+name never changes a file's records, or whether they're taken. A timeout completes and reopens nothing.
+Reading the range in a name, and that such a reply *does* take it, are only tested.
 
 **No gaps.** Each day from `since` falls due once the clock error has passed after it. Every date
 that's due and isn't complete is in just one gap, and each gap is inside its request. A campus's
@@ -109,8 +121,9 @@ memory that leaves it so isn't noticed.
 
 ## What else is only tested
 
-- Where ranges are split, and that a harvest ends with nothing missed. These run against simulated
-  campuses with edits, wrong clocks, and capped, cut, lost and late replies.
+- Where ranges are split, which are `stuck`, and that a harvest ends with nothing missed. These run
+  against simulated campuses with edits, wrong clocks, and capped, cut, lost and late replies, and
+  against catalogs that time out, repeat no dates, end a day early or ignore dates.
 - Noticing a cut at any byte, telling it from other damage, and keeping the records before it.
 - Writing out the catalog, the chart, the requests' URLs, the summary and the warnings.
 - That a kill, a power cut, a failing disk or two runs at once lose nothing, and that a run which

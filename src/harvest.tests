@@ -27,7 +27,7 @@ data World {
 fn World.change(edit self, number: Int, is_withdrawal: Bool) {
   var stamp: Second = (@now + @clock_offset) / @campus.step() * @campus.step()
   if @rows.get("oai:{number}") is some(row) {
-    // These two cases are open questions in NOTES.md, and catalog.tests has their answers.
+    // The datestamp decides, so these two changes would be missed. catalog.tests has both cases.
     stamp = max(stamp, row.stamp)
     if row.title is none and stamp == row.stamp { return }
   }
