@@ -1,15 +1,16 @@
 # Notes
 
 ## Open questions
-- **What if one catalog both takes `until` as midnight and repeats no dates in `noRecordsMatch`?**
-  While its campus takes days, such a reply completes its range's last day, though the catalog only
-  looked at that day's first second. The next range's overlap usually collects that day, but it can
-  shrink to nothing, and setting `granularity` to `second` doesn't reopen it. Should it?
+- **If the list that began last fails, should an earlier list for the same dates be taken up again?**
+  It isn't: those dates are halved, or `stuck`. The earlier list still completes them if its pages come.
+- **Should a list fail on a page that belongs to an earlier list for the same range?** They share
+  their files' names, so it does, as "doesn't repeat the token". Its own page still outranks that.
 
 ## Rules that must always hold
 1. A range is never marked complete on the strength of a capped, interrupted or damaged reply, or
-   an empty file, whatever its name.
-2. There are no gaps: every date that's due is either complete or in the next list of requests.
+   an empty file, whatever its name. Pages complete a date only if every page of one list, from first
+   to last, was read in full.
+2. There are no gaps: every date that's due is either complete or covered by the next list of requests.
 3. A date isn't complete while a wrong clock could still stamp a record with it.
 4. An older copy of a record never overwrites a newer one or revives a withdrawn thesis.
 5. The same replies give the same catalog in any order, under any names, however often each is read.
@@ -40,8 +41,10 @@
   range in its file's name, with no warning. If it names no set, it counts only for the set (or lack of
   one) that the campus had when it was first read, even if its address was refused then. Under another
   set it completes nothing, and gives no warning.
-- Any other reply answers only the range that its own `<request>` gives. Resumption tokens aren't
-  followed. A later page that someone fetches by hand adds its records, but completes nothing.
+- While a campus takes seconds, a reply whose range came from a name in days doesn't complete that
+  range's last day. One that's in a memory from before this rule stands.
+- Any other reply answers only the range that its own `<request>` gives. A later page adds its records,
+  but only completes dates as part of a list. A page's name never gives a range to complete or halve.
 - If a campus takes days, and a reply's `until` stops before its day's last second, that day stays
   open. Each such reply warns once, advising that `granularity` be set to `second`.
 - A file's name only gives a range if it's exactly as requests.tsv writes one, in days or in seconds.
@@ -59,11 +62,33 @@
   that it could have stamped is opened again. Those are completed only by replies that are sent at
   least the clock error after that run.
 - An unusable or misplaced file, or one that gives no range, is reported on every run until it's
-  removed, and so is a fault in a later page. Other faults in a reply are reported once, and a cap or
-  a mere cut only shows in the reports. Names that start with a dot are ignored.
+  removed, and so is a fault in a later page, unless the file answers a list's token. Other faults in a
+  reply are reported once, and a cap or a mere cut only shows in the reports. Names that start with a
+  dot are ignored.
 - Changing a campus's `set` or `url` opens all of its dates, and keeps its records. If the catalog has
   only moved, giving its old address as `reported_url` keeps them complete.
 - A campus that's taken out of campuses.json leaves the reports, but stays in the memory. Its replies
   aren't read or reported meanwhile.
 - A damaged memory.json stops the run, and is never overwritten.
 - A memory.json from any version since the review (saved/0003) still opens. No earlier one is in use.
+
+### Paging
+README.md gives the main rules, which hold while a campus's `follow_tokens` is true.
+- Pages are remembered while it's false too, so turning it on follows, or completes, what was read.
+  Until then, each `stuck` warning suggests it.
+- A token is read without the spaces around it. If a reply has several, the first that isn't empty is
+  followed. A `completeListSize` that isn't a whole number is ignored.
+- A page's name may be in days or in seconds. The page counts for each `set` that it was read under,
+  and not at all if it names another.
+- A last page with no token is capped by the same rules as any reply. So raising `cap` doesn't finish
+  a list that failed for that, and lowering it may reopen one.
+- A file with no heading, such as an empty one, isn't one of a page's three cut replies, and nor is
+  the same reply read again. The seven days end such a wait. They run from the last run that read a
+  new page of the list.
+- A list began at its page 1's date, or at the clock error after the run that read it, if that's
+  earlier. Of two that began together, the one with the shorter range is the later.
+- A list isn't followed if it could complete no open date. Then it can't fail by waiting. Nor does it
+  fail by a reply that was sent once a later list for the same range had begun.
+- The "later day" is one after the day when the failed list began. Until then, another page 1 for its
+  stuck dates counts as capped. A list for a wider range is still followed for its other dates.
+- A list that a good page revives, and that's followed again, warns again if it fails again.
