@@ -2,21 +2,24 @@
 import ./datestamp { Granularity }
 import ./span { Span }
 
-pub fn format(range: Span, granularity: Granularity) -> Text {
-  (first, last) = datestamp.bounds(range, granularity)
+pub data FileName { range: Span, granularity: Granularity }
+
+pub fn FileName.text(self) -> Text {
+  (first, last) = datestamp.bounds(@range, @granularity)
   "{first}_{last}.xml".replace(":", "")  // FAT has no colons.
 }
 
-// Only a name that `format` could have written gives a range. Either granularity will do, since the
+// Only a name that `text` could have written gives a range. Either granularity will do, since the
 // campus's may have changed while the reply was on its way.
-pub fn parse(name: Str) -> Span? {
+pub fn parse(name: Str) -> FileName? {
   (first, last) = name.trim_suffix(".xml").cut('_')
   start = (try parse_stamp(first)).start
   end = (try parse_stamp(try last)).end
   if start >= end { return none }
 
   range = Span { start, end }
-  if Granularity.all.any(granularity => format(range, granularity) == name) { range } else { none }
+  file = FileName { range, granularity: if first.has('T') { :second } else { :day } }
+  if file.text() == name { file } else { none }
 }
 
 fn parse_stamp(text: Str) -> Span? {

@@ -1,7 +1,8 @@
 test "every request's name reads back as its range" (range: Span, granularity: Granularity) {
   step = granularity.seconds
   asked = Span { start: range.start.floor_div(step) * step, end: range.end.ceil_div(step) * step }
-  expect parse(format(asked, granularity)) == asked
+  name = FileName { range: asked, granularity }
+  expect parse(name.text()) == name
 }
 
 test "a name that's nearly right gives no range" {

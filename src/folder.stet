@@ -226,9 +226,9 @@ fn read_replies(folder: Folder, campus: Campus, now: Second, edit harvest: Harve
       continue
     }
 
-    named_range = file_name.parse(name)
-    concerns = harvest.absorb(campus, reply.parse(bytes, named_range), arrival) catch e {
-      if e is reply.Unusable(:not_a_reply | :no_heading) and named_range is some(asked) {
+    saved_as = file_name.parse(name)
+    concerns = harvest.absorb(campus, reply.parse(bytes, saved_as), arrival) catch e {
+      if e is reply.Unusable(:not_a_reply | :no_heading) and saved_as?.range is some(asked) {
         harvest.note_timeout(campus, asked)
       }
 

@@ -144,6 +144,9 @@ pub spec fn can_complete(reply: Reply, campus: Campus, now: Second, second: Seco
     and reply.records.size < campus.cap
     and reply.asked is some(asked)
     and asked.start <= second < asked.end
+    and not (reply.is_named_in_days
+      and campus.granularity is :second
+      and second >= asked.end - 86_400)
     and second + campus.clock_error_hours * 3600 < min(reply.sent, now)
 }
 

@@ -1,5 +1,6 @@
 // Harvests a simulated campus, whose records change while replies are capped, cut, lost and late.
 import ./datestamp { Granularity, day, hour }
+import ./file_name
 import ./plan { Request }
 import ./reply
 import ./samples { at, jimma, list_xml, thesis_xml, withdrawal_xml }
@@ -284,6 +285,6 @@ test "only an until that stops inside a day, at a campus that takes days, is rep
   )
 
   var harvest = Harvest.new()
-  arrived = reply.parse(text, samples.range("2026-01-01", noon))
+  arrived = reply.parse(text, file_name.parse("2026-01-01T000000Z_2026-01-31T120000Z.xml"))
   expect harvest.run_with(Campus { ..jimma, granularity }, arrived, at("2026-02-10")) == expected
 }

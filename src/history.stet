@@ -3,8 +3,8 @@
 // that what one run saves is what the next one loads.
 import ./campus { Campus }
 import ./catalog { Catalog, is_settled }
+import ./file_name { FileName }
 import ./reply { Reply }
-import ./span { Span }
 
 // Each version in `saved` came from `loaded` or a reply, and none of those supersedes it.
 pub spec fn is_update(saved: Catalog, loaded: Catalog, replies: [Reply]) -> Bool {
@@ -48,7 +48,7 @@ pub proof fn runs_are_ignored(start: Catalog, first: [Run], second: [Run]) {
 }
 
 // A file's name changes neither its records nor whether they're taken.
-pub proof fn names_are_ignored(bytes: [u8], first: Span?, second: Span?, campus: Campus) {
+pub proof fn names_are_ignored(bytes: [u8], first: FileName?, second: FileName?, campus: Campus) {
   claim if reply.parse(bytes, first) returns one {
     reply.parse(bytes, second) returns other
       and one.records == other.records

@@ -7,7 +7,14 @@ import ./datestamp { day }
 import ./reply { Ending, Reply }
 import ./span { Second, Span, covers }
 
-pub data Receipt { asked: Span, set: Text?, sent: Second, records: Size, ending: Ending }
+pub data Receipt {
+  asked: Span,
+  set: Text?,
+  sent: Second,
+  records: Size,
+  ending: Ending,
+  is_named_in_days: Bool = false,  // An older memory never says so.
+}
 
 // The run that first read a reply.
 pub data Arrival {
@@ -93,6 +100,12 @@ pub fn Ledger.enter(edit self, reply: Reply, arrival: Arrival) -> Bool {
     sent: reply.sent,
     records: reply.records.size,
     ending: reply.ending,
+    is_named_in_days: reply.is_named_in_days,
+  }
+
+  // An older memory may hold this reply, without saying how it was named.
+  if receipt.is_named_in_days and @receipts.has(Receipt { ..receipt, is_named_in_days: false }) {
+    return false
   }
 
   @drifts[receipt] = drift(reply, asked)
@@ -162,7 +175,10 @@ pub spec fn Ledger.has_entered(self, earlier: Ledger, reply: Reply, arrival: Arr
     and @receipts.size >= earlier.receipts.size
     and (reply.asked is none or any receipt, _ in @receipts { @describes(receipt, reply) })
     and every receipt, entered in @receipts {
-      earlier.receipts.has(receipt) or (@describes(receipt, reply) and entered == arrival)
+      earlier.receipts.has(receipt)
+        or (@describes(receipt, reply)
+          and receipt.is_named_in_days == reply.is_named_in_days
+          and entered == arrival)
     }
 }
 
@@ -203,9 +219,7 @@ pub fn Ledger.findings(self, campus: Campus) -> Findings {
       findings.interrupted.push(receipt.asked)
     } else {
       answered = earliest_clock(receipt, arrival, setbacks, campus)
-      if settled_part(receipt.asked, answered, campus) is some(part) {
-        findings.complete.push(part)
-      }
+      if settled_part(receipt, answered, campus) is some(part) { findings.complete.push(part) }
     }
   }
 
@@ -388,16 +402,20 @@ fn earliest_clock(receipt: Receipt, arrival: Arrival, setbacks: [Setback], campu
   earliest
 }
 
-// The whole days or seconds of `asked` that no new record could be stamped with after `answered`.
-fn settled_part(asked: Span, answered: Int, campus: Campus) -> Span? {
+// The whole days or seconds that were searched, and that no new record could be stamped with after
+// `answered`.
+fn settled_part(receipt: Receipt, answered: Int, campus: Campus) -> Span? {
   claim every second: Second {
     (result is some(part) and part.has(second))
-      == (holds_step(asked, second, campus) and settled_at(second, campus) <= answered)
+      == (holds_step(receipt, second, campus) and settled_at(second, campus) <= answered)
   }
 
+  // A catalog that takes seconds may have read a date in `until` as that day's first second.
+  skips_last_day = receipt.is_named_in_days and campus.granularity is :second
+  searched_to = receipt.asked.end - if skips_last_day { day } else { 0 }
   step = campus.step()
-  start = asked.start.ceil_div(step) * step
-  end = min(asked.end, answered - campus.clock_error()).floor_div(step) * step
+  start = receipt.asked.start.ceil_div(step) * step
+  end = min(searched_to, answered - campus.clock_error()).floor_div(step) * step
   if start < end { Span { start, end } } else { none }
 }
 
@@ -419,7 +437,7 @@ spec fn Ledger.is_evidence(
     and ((every cap in @caps { receipt.records != cap }) or @had_room(receipt, arrival, campus))
     and receipt.set == campus.set
     and arrival.is_from(campus)
-    and holds_step(receipt.asked, second, campus)
+    and holds_step(receipt, second, campus)
     and settled_at(second, campus) <= receipt.sent
     and settled_at(second, campus) <= arrival.read_at
     and not @fell_back(receipt, arrival, campus, before: settled_at(second, campus))
@@ -434,8 +452,12 @@ spec fn step_end(second: Second, campus: Campus) -> Int {
   step_start(second, campus) + if campus.granularity is :day { 86_400 } else { 1 }
 }
 
-spec fn holds_step(asked: Span, second: Second, campus: Campus) -> Bool {
-  asked.start <= step_start(second, campus) and step_end(second, campus) <= asked.end
+spec fn holds_step(receipt: Receipt, second: Second, campus: Campus) -> Bool {
+  receipt.asked.start <= step_start(second, campus)
+    and step_end(second, campus) <= receipt.asked.end
+    and (campus.granularity is :day
+      or not receipt.is_named_in_days
+      or second < receipt.asked.end - 86_400)
 }
 
 spec fn settled_at(second: Second, campus: Campus) -> Int {

@@ -198,3 +198,9 @@ test "dates are ignored until a later reply heeds them all, and isn't cut short"
   _ = ledger.enter(other, in_february)
   expect ledger.is_ignored(january, jimma) == is_ignored
 }
+
+test "a name in days doesn't make a reply in an older memory look fresher" {
+  var ledger = ledger_of(january_reply(0), Arrival { ..in_february, read_at: at("2026-01-12") })
+  expect not ledger.enter(Reply { ..january_reply(0), is_named_in_days: true }, in_february)
+  expect ledger.findings(jimma).complete == [range("2026-01-01", "2026-01-10")]
+}

@@ -676,6 +676,44 @@ test "a catalog that ends a day early gets advice, which ends its harvest" (
   })
 }
 
+test "while a campus takes seconds, a name in days leaves its last day open" with scenarios {
+  in_days = "etd/replies/jimma/2025-12-31_2026-06-30.xml"
+  with_tool(() => {
+    write_file(in_days, undated_empty_xml())
+    for (granularity, share) in [("day", " 48.7%"), ("second", " 48.5%"), ("day", " 48.7%")] {
+      write_settings_with("granularity", granularity)
+      outcome = run_command(next_year)
+      expect outcome.stdout.contains(share) and outcome.exit_code == 0
+      remove_file(in_days)
+    }
+
+    write_settings_with("granularity", "second")
+    write_file("etd/replies/jimma/2025-12-31T000000Z_2026-06-30T235959Z.xml", undated_empty_xml())
+    expect run_command(next_year).stdout.contains(" 48.7%")
+  })
+}
+
+test "a catalog that ends a day early and repeats no dates loses nothing, once it takes seconds" (
+  day_ends_at: SecondOfDay,
+) with scenarios {
+  catalog = FakeCatalog {
+    stamps: [samples.at("2027-01-07T23:59:59Z")],
+    day_ends_at,
+    empty_echo: "",
+  }
+
+  exact = settings.replace(`"cap"`, `"clock_error_hours":0,"cap"`)
+  with_tool(() => {
+    for current in [exact, exact.replace(`"cap"`, `"granularity":"second","cap"`)] {
+      write_file("etd/campuses.json", current)
+      _ = run_command(next_year)
+      _ = fetch_round(catalog)
+    }
+
+    expect run_command(next_year).stdout.ends_with(" 1          0    100.0%         0\n")
+  })
+}
+
 fn year_xml(stamps: [Text]) -> Text {
   records = stamps.map(stamp => thesis_xml("oai:{stamp}", stamp, "Teff"))
   list_xml("2025-12-31", "2027-01-07", records.join(""), sent: "2027-01-08T06:00:00Z")

@@ -1,6 +1,7 @@
 // Reads a catalog's reply to an OAI-PMH ListRecords request.
 import ./catalog { Record, Thesis, Version }
 import ./datestamp
+import ./file_name { FileName }
 import ./partial_xml { Element }
 import ./span { Second, Span }
 
@@ -21,6 +22,7 @@ pub data Reply {
   malformed_at: Int? = none,  // The line of a fault in the XML, unless it's just cut short.
   flaw: Flaw? = none,
   is_range_from_name: Bool = false,
+  is_named_in_days: Bool = false,  // Its range is from a name, and that's in days.
 }
 
 // A noRecordsMatch that leaves out its dates may have left out its set too.
@@ -55,8 +57,8 @@ Unusable is Shown {
   }
 }
 
-// `named_range` is the range that the file's name gives.
-pub fn parse(bytes: [u8], named_range: Span? = none) -> Reply {
+// `file` is the name that it was saved under, if requests.tsv could have given that.
+pub fn parse(bytes: [u8], file: FileName? = none) -> Reply {
   claim if succeeds and result.ending is :whole {
     partial_xml.parse(bytes).broken_at is none and partial_xml.has_end_tag(bytes, "OAI-PMH")
   }
@@ -81,7 +83,7 @@ pub fn parse(bytes: [u8], named_range: Span? = none) -> Reply {
   claim if succeeds and partial_xml.parse(bytes).root is some(root) {
     root.child("request") is some(request)
       and if result.is_range_from_name {
-        result.asked == named_range
+        result.asked == file?.range
           and result.ending is :whole
           and result.records.is_empty()
           and (root.child("error") is some(error)
@@ -92,6 +94,10 @@ pub fn parse(bytes: [u8], named_range: Span? = none) -> Reply {
       } else {
         result.asked is none or result.asked == asked_range(request)
       }
+  }
+
+  claim if succeeds {
+    result.is_named_in_days == (result.is_range_from_name and file?.granularity == :day)
   }
 
   document = partial_xml.parse(bytes)
@@ -116,7 +122,7 @@ pub fn parse(bytes: [u8], named_range: Span? = none) -> Reply {
   is_resumed = request.attributes.has("resumptionToken")
 
   // A whole reply has no error but noRecordsMatch.
-  is_range_from_name = named_range is not none
+  is_range_from_name = file is not none
     and ending is :whole
     and root.child("error") is not none
     and not (is_resumed or request.attributes.has("from") or request.attributes.has("until"))
@@ -126,7 +132,7 @@ pub fn parse(bytes: [u8], named_range: Span? = none) -> Reply {
     set: request.attributes.get("set"),
     is_resumed,
     asked: if is_range_from_name {
-      named_range
+      file?.range
     } else if is_resumed {
       none
     } else {
@@ -138,6 +144,7 @@ pub fn parse(bytes: [u8], named_range: Span? = none) -> Reply {
     malformed_at: if is_cut { none } else { document.broken_at },
     flaw,
     is_range_from_name,
+    is_named_in_days: is_range_from_name and file?.granularity == :day,
   }
 }
 

@@ -207,10 +207,10 @@ test "other files are unusable" {
   expect parse(january("").replace("ListRecords", "ListSets")) fails :other_request
 }
 
-const named_range = samples.range("2026-03-01", "2026-03-31")
+const march = FileName { range: samples.range("2026-03-01", "2026-03-31"), granularity: :day }
 
 test "only noRecordsMatch with no dates or token takes the range in its name" {
-  expect parse(undated_empty_xml(), named_range).asked == named_range
+  expect parse(undated_empty_xml(), march).asked == march.range
   other = each(
     january(""),
     undated_empty_xml("from='2026-01-01'"),
@@ -224,13 +224,13 @@ test "only noRecordsMatch with no dates or token takes the range in its name" {
     envelope_xml("", "<ListRecords>{teff}</ListRecords>"),
   )
 
-  expect parse(other, named_range) == parse(other)
+  expect parse(other, march) == parse(other)
 }
 
 test "noRecordsMatch takes no range from its name if it's cut at any byte" {
   text = undated_empty_xml()
   for size in 0..text.size {
-    reply = parse(text.bytes[..size], named_range) catch :not_a_reply | :no_heading { continue }
+    reply = parse(text.bytes[..size], march) catch :not_a_reply | :no_heading { continue }
     expect reply.asked is none
   }
 }

@@ -3,7 +3,7 @@ import csv
 import unicode
 import ./campus { Campus }
 import ./datestamp
-import ./file_name
+import ./file_name { FileName }
 import ./harvest { Harvest }
 import ./plan { Request }
 import ./span { Second, Span }
@@ -111,7 +111,8 @@ pub fn requests_tsv(standings: [Standing]) -> Text {
   for standing in standings {
     campus = standing.campus
     for request in standing.requests {
-      file = "replies/{campus.name}/{file_name.format(request.range, campus.granularity)}"
+      name = FileName { range: request.range, granularity: campus.granularity }
+      file = "replies/{campus.name}/{name.text()}"
       text.add("{file}\t{campus.request_url(request.range)}\t{request.reason.listed_as}\n")
     }
   }
