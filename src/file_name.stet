@@ -1,24 +1,35 @@
-// The name that a request's reply is saved under, such as 2026-01-01_2026-06-30.xml.
+// The name that a request's reply is saved under, such as 2026-01-01_2026-06-30.xml, or
+// 2026-01-01_2026-06-30_page2.xml for a later page.
 import ./datestamp { Granularity }
 import ./span { Span }
 
-pub data FileName { range: Span, granularity: Granularity }
+pub type PageNumber = Int where it >= 1
+
+pub data FileName { range: Span, granularity: Granularity, page: PageNumber = 1 }
 
 pub fn FileName.text(self) -> Text {
   (first, last) = datestamp.bounds(@range, @granularity)
-  "{first}_{last}.xml".replace(":", "")  // FAT has no colons.
+  suffix: Text = if @page == 1 { "" } else { "_page{@page}" }
+  "{first}_{last}{suffix}.xml".replace(":", "")  // FAT has no colons.
+}
+
+// A later page holds only a part of its range, so its name says nothing about those dates.
+pub fn FileName.asked(self) -> Span? {
+  if @page == 1 { @range } else { none }
 }
 
 // Only a name that `text` could have written gives a range. Either granularity will do, since the
 // campus's may have changed while the reply was on its way.
 pub fn parse(name: Str) -> FileName? {
-  (first, last) = name.trim_suffix(".xml").cut('_')
+  (dates, number) = name.trim_suffix(".xml").cut_text("_page")
+  page = try PageNumber.of(try (number else "1").to_int())
+  (first, last) = dates.cut('_')
   start = (try parse_stamp(first)).start
   end = (try parse_stamp(try last)).end
   if start >= end { return none }
 
   range = Span { start, end }
-  file = FileName { range, granularity: if first.has('T') { :second } else { :day } }
+  file = FileName { range, granularity: if first.has('T') { :second } else { :day }, page }
   if file.text() == name { file } else { none }
 }
 

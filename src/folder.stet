@@ -228,7 +228,7 @@ fn read_replies(folder: Folder, campus: Campus, now: Second, edit harvest: Harve
 
     saved_as = file_name.parse(name)
     concerns = harvest.absorb(campus, reply.parse(bytes, saved_as), arrival) catch e {
-      if e is reply.Unusable(:not_a_reply | :no_heading) and saved_as?.range is some(asked) {
+      if e is reply.Unusable(:not_a_reply | :no_heading) and saved_as?.asked() is some(asked) {
         harvest.note_timeout(campus, asked)
       }
 

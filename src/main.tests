@@ -512,6 +512,8 @@ test "only a file with no heading, that's named for over 90 days, is halved at o
     ("2026-10-09T235959Z_2027-01-07T235959Z.xml", "", ["interrupted", "interrupted"]),
     ("2026-10-10_2027-01-07.xml", "", ["unanswered"]),
     ("reply.xml", "", ["unanswered"]),
+    ("2026-10-09_2027-01-07_page2.xml", "", ["unanswered"]),
+    ("2026-10-09_2027-01-07_page2.xml", undated_empty_xml(), ["unanswered"]),
     ("2026-10-09_2027-01-07.xml", refusal, ["unanswered"]),
     ("2026-10-09_2027-01-07.xml", everything.replace("'oai_dc'", "'marc'"), ["unanswered"]),
     ("2026-10-09_2027-01-07.xml", everything.replace("etd.", "other."), ["unanswered"]),

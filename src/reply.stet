@@ -23,6 +23,11 @@ pub data Reply {
   flaw: Flaw? = none,
   is_range_from_name: Bool = false,
   is_named_in_days: Bool = false,  // Its range is from a name, and that's in days.
+  page_file: FileName? = none,     // Its name, if that's a later page's.
+  repeats: Text? = none,           // The token in its request.
+  offers: Text? = none,            // The token for the next page. An empty one ends the list.
+  list_size: Int? = none,          // Its completeListSize.
+  error: Text? = none,             // The code of its error.
 }
 
 // A noRecordsMatch that leaves out its dates may have left out its set too.
@@ -84,6 +89,7 @@ pub fn parse(bytes: [u8], file: FileName? = none) -> Reply {
     root.child("request") is some(request)
       and if result.is_range_from_name {
         result.asked == file?.range
+          and file?.page == 1
           and result.ending is :whole
           and result.records.is_empty()
           and (root.child("error") is some(error)
@@ -122,17 +128,19 @@ pub fn parse(bytes: [u8], file: FileName? = none) -> Reply {
   is_resumed = request.attributes.has("resumptionToken")
 
   // A whole reply has no error but noRecordsMatch.
-  is_range_from_name = file is not none
+  named_range = file?.asked()
+  is_range_from_name = named_range is not none
     and ending is :whole
     and root.child("error") is not none
     and not (is_resumed or request.attributes.has("from") or request.attributes.has("until"))
 
+  tokens = tokens_in(root)
   Reply {
     url: request.text.trim(),
     set: request.attributes.get("set"),
     is_resumed,
     asked: if is_range_from_name {
-      file?.range
+      named_range
     } else if is_resumed {
       none
     } else {
@@ -145,6 +153,13 @@ pub fn parse(bytes: [u8], file: FileName? = none) -> Reply {
     flaw,
     is_range_from_name,
     is_named_in_days: is_range_from_name and file?.granularity == :day,
+    page_file: if named_range is none { file } else { none },
+    repeats: request.attributes.get("resumptionToken")?.trim(),
+    offers: offered_token(tokens),
+    list_size: tokens
+      .filter_map(token => token.attributes.get("completeListSize")?.trim().to_int())
+      .max(),
+    error: root.child("error")?.attributes.get("code"),
   }
 }
 
@@ -263,6 +278,25 @@ fn has_open_token(root: Element, received: Int) -> Bool {
     section => promises_more(section, received)
       or section.children.any(item => promises_more(item, received))
   )
+}
+
+fn tokens_in(root: Element) -> List<Element> {
+  var tokens = List<Element>()
+  for section in root.children {
+    if section.name == "resumptionToken" { tokens.push(section) }
+    tokens += section.children.filter(item => item.name == "resumptionToken")
+  }
+
+  tokens
+}
+
+// An empty token doesn't end the list while another offers more.
+fn offered_token(tokens: [Element]) -> Text? {
+  for token in tokens {
+    if not token.text.is_blank() { return token.text.trim() }
+  }
+
+  if tokens.is_empty() { none } else { "" }
 }
 
 // An empty token ends a list, but its attributes may show that this reply isn't all of that list.

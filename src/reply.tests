@@ -234,3 +234,30 @@ test "noRecordsMatch takes no range from its name if it's cut at any byte" {
     expect reply.asked is none
   }
 }
+
+test "a reply gives the token that it offers, and the size of its list" {
+  (tokens, offers, list_size) = each<(Text, Text?, Int?)>(
+    ("", none, none),
+    ("<resumptionToken completeListSize='many'/>", "", none),
+    ("<resumptionToken completeListSize=' 9 '>\n  a&amp;b c\n</resumptionToken>", "a&b c", 9),
+    (
+      "<resumptionToken completeListSize='9'> </resumptionToken>"
+        + "<resumptionToken completeListSize='7'>b</resumptionToken>",
+      "b",
+      9,
+    ),
+  )
+
+  tag = each("</ListRecords>", "</OAI-PMH>")
+  reply = parse(january(teff).replace(tag, tokens + tag))
+  expect reply.offers == offers and reply.list_size == list_size
+}
+
+test "a later page gives the token that it repeats, and takes no range from its name" {
+  page2 = FileName { ..march, page: 2 }
+  reply = parse(envelope_xml("resumptionToken='t/2'", "<ListRecords>{teff}</ListRecords>"), page2)
+  expect reply.repeats == "t/2" and reply.page_file == page2 and reply.error is none
+
+  empty = parse(undated_empty_xml(), page2)
+  expect empty.asked is none and empty.error == "noRecordsMatch"
+}
