@@ -31,6 +31,7 @@ pub data Campus {
   clock_error_hours: Hours = 24,
   set: Text? = none,
   reported_url: Text? = none,  // The address in its replies, if that isn't `url`.
+  follow_tokens: Bool = false,
 }
 
 pub Campus is Json

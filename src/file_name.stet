@@ -7,6 +7,15 @@ pub type PageNumber = Int where it >= 1
 
 pub data FileName { range: Span, granularity: Granularity, page: PageNumber = 1 }
 
+// A catalog may repeat a range that stops inside a day, which a name in days can't show.
+pub fn FileName.new(range: Span, granularity: Granularity, page: PageNumber) -> FileName {
+  step = granularity.seconds
+  start = range.start.floor_div(step) * step
+  FileName { range: Span { start, end: range.end.ceil_div(step) * step }, granularity, page }
+}
+
+pub fn FileName.in_days(self) -> FileName { FileName(@range, :day, @page) }
+
 pub fn FileName.text(self) -> Text {
   (first, last) = datestamp.bounds(@range, @granularity)
   suffix: Text = if @page == 1 { "" } else { "_page{@page}" }

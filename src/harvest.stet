@@ -131,6 +131,7 @@ pub fn Harvest.absorb(edit self, campus: Campus, reply: Reply, arrival: Arrival)
   concerns = @concerns_about(reply, campus, arrival.read_at)
   @catalog = replace(edit @catalog, Catalog.new()).with_records(reply.records)
   is_new = @ledger.enter(reply, arrival)
+  @ledger.enter_page(campus, reply, arrival)
   if reply.asked is none and not reply.is_resumed { return [:no_range] }
 
   // Files stay in the folder, so a fault that's long mended would otherwise be reported for ever.

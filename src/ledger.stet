@@ -1,9 +1,13 @@
 // Keeps a receipt for each of a campus's replies, and decides from them which ranges are complete.
 // It keeps the evidence and not the verdict, so correcting a campus's settings reopens any range
 // that was trusted by mistake.
+part paging
+
 import json { Json }
 import ./campus { Campus, Cap }
 import ./datestamp { day }
+import ./file_name { FileName, PageNumber }
+import ./page { Cause, Page }
 import ./reply { Ending, Reply }
 import ./span { Second, Span, covers }
 
@@ -50,6 +54,8 @@ pub type Ledger {
   pub readonly assumed_sets: Map<EmptyReply, Text?> = Map(),
   // Each reply's `drift`. An older memory has none, and gains those whose files are read again.
   pub readonly drifts: Map<Receipt, Size> = Map(),
+  // Each page is shelved under its file's name in days, whether or not tokens are being followed.
+  pub readonly pages: Map<FileName, Map<Page, Arrival>> = Map(),
 }
   // So the number of receipts is a batch that no run has used.
   claim every _, arrival in @receipts { arrival.batch < @receipts.size }
@@ -65,12 +71,17 @@ pub fn Ledger.begin_run(edit self, campus: Campus, now: Second) -> Arrival {
   claim result.read_at == now and result.cap == campus.cap and result.url == campus.url
 
   if not @caps.has(campus.cap) { @caps.push(campus.cap) }
-  for _, edit arrival in @receipts {
+  renew(edit @receipts, campus)
+  for _, edit shelf in @pages { renew(edit shelf, campus) }
+
+  Arrival { read_at: now, cap: campus.cap, batch: @receipts.size, url: campus.url }
+}
+
+fn renew<K: Key>(edit arrivals: Map<K, Arrival>, campus: Campus) {
+  for _, edit arrival in arrivals {
     arrival.cap = min(arrival.cap, campus.cap)
     if arrival.url is none { arrival.url = campus.url }
   }
-
-  Arrival { read_at: now, cap: campus.cap, batch: @receipts.size, url: campus.url }
 }
 
 // A reply whose set is unknown counts for the one that the campus had when it was first read.
@@ -213,7 +224,7 @@ pub fn Ledger.findings(self, campus: Campus) -> Findings {
 
     if not counts_for(receipt, arrival, campus) { continue }
 
-    if @is_capped(receipt, arrival, campus) {
+    if @is_capped(receipt, arrival, campus) and not @starts_finished_list(receipt, campus) {
       if not @ignored_dates(receipt, arrival, campus) { findings.capped.push(receipt.asked) }
     } else if receipt.ending is :broken {
       findings.interrupted.push(receipt.asked)

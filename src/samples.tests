@@ -55,3 +55,26 @@ pub fn list_xml(first: Str, last: Str, records: Str, sent: Str = "2026-02-01T12:
 pub fn undated_empty_xml(attributes: Str = "", sent: Str = "2027-01-08T06:00:00Z") -> Text {
   envelope_xml(attributes, "<error code='noRecordsMatch'>No records</error>", sent)
 }
+
+// A reply to the request for 2025-12-31 to 2027-01-07, or to the token that it `repeats`.
+pub data PageXml {
+  theses: List<Int>,
+  repeats: Text? = none,
+  offers: Text? = none,
+  list_size: Int? = none,
+  sent: Text = "2027-01-08T06:00:00Z",
+  range: (Text, Text) = ("2025-12-31", "2027-01-07"),
+  stamp: Text = "2026-03-01",
+}
+
+pub fn PageXml.text(self) -> Text {
+  var body = @theses.map(number => thesis_xml("oai:{number}", @stamp, "Teff")).join("")
+  size: Text = if @list_size is some(count) { " completeListSize='{count}'" } else { "" }
+  if @offers is some(token) { body.add("<resumptionToken{size}>{token}</resumptionToken>") }
+  attributes: Text = match @repeats {
+    some(token) => "verb='ListRecords' resumptionToken='{token}'"
+    none => range_attributes(@range.0, @range.1)
+  }
+
+  envelope_xml(attributes, "<ListRecords>{body}</ListRecords>", @sent)
+}

@@ -1,0 +1,89 @@
+// The pages of a list that a catalog sends in parts, and the rules that they have to meet.
+import ./campus { Campus }
+import ./file_name { FileName }
+import ./reply { Reply }
+import ./span { Second, Span }
+
+// What's remembered of a sound reply, so that its list can be judged once the file is deleted.
+pub data Page {
+  sent: Second,
+  file: FileName,  // Page 1 may be in any file, so it has the name of its range in seconds.
+  set: Text?,      // The campus's, when it was read. A later page needn't name its own.
+  repeats: Text?,
+  offers: Text?,
+  list_size: Int?,
+  identifiers: List<Text>,
+}
+
+pub fn Page.of(reply: Reply, campus: Campus) -> Page? {
+  if reply.ending is :broken { return none }
+  file = match reply.asked {
+    some(range) if token_in(reply.offers) is not none => FileName { range, granularity: :second }
+    none if reply.is_resumed and reply.error is none => try reply.page_file
+    else => return none
+  }
+
+  Page {
+    sent: reply.sent,
+    file,
+    set: campus.set,
+    repeats: reply.repeats,
+    offers: reply.offers,
+    list_size: reply.list_size,
+    identifiers: reply.records.map(record => record.identifier),
+  }
+}
+
+fn token_in(offers: Text?) -> Text? {
+  if offers == "" { none } else { offers }
+}
+
+// This is none if the page ends its list.
+pub fn Page.next_token(self) -> Text? { token_in(@offers) }
+
+// Whether this could be the page after `previous`, in the list for `range`.
+pub fn Page.may_follow(self, previous: Page, range: Span) -> Bool {
+  @file == FileName(range, @file.granularity, previous.file.page + 1)
+    and @sent >= previous.sent
+    and @repeats is not none
+    and @repeats == previous.next_token()
+}
+
+// Of two pages that may follow another, the lower rank counts. The other fields settle a tie in
+// `sent`, so that it doesn't matter which was read first.
+pub fn Page.rank(self) -> (Second, List<Text>, List<Int>, List<Text>, Int) {
+  (
+    @sent,
+    if @offers is some(token) { [token] } else { [] },
+    if @list_size is some(size) { [size] } else { [] },
+    @identifiers,
+    Int(@file.granularity),
+  )
+}
+
+// Why a list failed.
+pub type Cause = repeated_token | repeated_identifier(Text) | too_few | full_last_page
+
+// A sign that these pages, from the first on, have gone in a circle or lost records.
+pub fn flaw_in(pages: [Page]) -> Cause? {
+  if first_repeat(pages.filter_map(page => page.next_token())) is not none {
+    return :repeated_token
+  }
+
+  identifiers = pages.flat_map(page => page.identifiers)
+  if first_repeat(identifiers) is some(identifier) { return :repeated_identifier(identifier) }
+
+  has_ended = pages.last() is some(last) and last.next_token() is none
+  is_short = pages.any(page => page.list_size is some(size) and identifiers.size < size)
+  if has_ended and is_short { :too_few } else { none }
+}
+
+fn first_repeat(texts: [Text]) -> Text? {
+  var seen = Set<Text>()
+  for text in texts {
+    if seen.has(text) { return text }
+    seen.add(text)
+  }
+
+  none
+}
