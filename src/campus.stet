@@ -99,6 +99,10 @@ pub fn Campus.request_url(self, range: Span) -> Text {
   url
 }
 
+pub fn Campus.page_url(self, token: Str) -> Text {
+  "{@url}?verb=ListRecords&resumptionToken={token.percent_encode()}"
+}
+
 // A reply that's filed under the wrong campus would otherwise complete that campus's ranges.
 pub fn Campus.is_source_of(self, reply: Reply) -> Bool {
   @has_address(reply.url)

@@ -19,6 +19,7 @@ const min_gap_width = 3.0
 table Shade     | color: Str | label: Str {
   complete      | "#0072b2"  | "Complete"
   unanswered    | "#d4d4d4"  | "No reply yet"
+  paging        | "#56b4e9"  | "Paging"
   interrupted   | "#cc79a7"  | "Interrupted"
   capped        | "#f0b429"  | "Capped, being split"
   stuck         | "#a31515"  | "Capped, too short to split"
@@ -27,6 +28,7 @@ table Shade     | color: Str | label: Str {
 
 table shade_of(reason: Reason) -> Shade {
   :unanswered    => :unanswered
+  :paging        => :paging
   :interrupted   => :interrupted
   :capped        => :capped
   :stuck         => :stuck
@@ -67,16 +69,21 @@ fn x_of(second: Second, axis: Span) -> F64 {
   F64(plot_left) + F64(plot_width) * F64(second - axis.start) / F64(axis.length())
 }
 
-// Few catalogs ignore dates, so that shade is only explained where it's used.
+// Few catalogs are paged or ignore dates, so those shades are only explained where they're used.
 fn legend(standings: [Standing]) -> List<Html> {
-  has_ignored =
-    standings.any(standing => standing.requests.any(request => request.reason is :dates_ignored))
-  var items = List<Html>(), x = plot_left
+  used = standings.flat_map(standing => standing.requests.map(request => shade_of(request.reason)))
+  var items = List<Html>(), x = plot_left, y = 62
   for shade in Shade.all {
-    if shade is :dates_ignored and not has_ignored { continue }
-    items.push("<rect x='{x}' y='62' width='14' height='14' fill='{shade.color}'/>")
-    items.push("<text x='{x + 20}' y='74'>{shade.label}</text>\n")
-    x += 48 + 7 * shade.label.size
+    if shade is :paging | :dates_ignored and not used.has(shade) { continue }
+    item_width = 48 + 7 * shade.label.size
+    if x + item_width > width {
+      x = plot_left
+      y += 20
+    }
+
+    items.push("<rect x='{x}' y='{y}' width='14' height='14' fill='{shade.color}'/>")
+    items.push("<text x='{x + 20}' y='{y + 12}'>{shade.label}</text>\n")
+    x += item_width
   }
 
   items

@@ -86,3 +86,21 @@ test "a range whose dates were ignored has its own shade, which is then in the l
   expect image.contains("<title>Capped, dates ignored: 2026-01-01 to 2026-01-09</title>")
   expect image.contains(">Capped, dates ignored</text>")
 }
+
+test "a list that's being followed has its own shade, and a full legend takes two lines" {
+  now = at("2026-01-11")
+  follower = Campus { ..jimma, follow_tokens: true }
+  var harvest = Harvest.new()
+  expect not svg([Standing(follower, harvest, now)], now).contains("Paging")
+
+  arrival = harvest.begin_run(follower, now)
+  records =
+    samples.thesis_xml("oai:1", "2019-07-15", "Teff") + "<resumptionToken>2</resumptionToken>"
+  _ = harvest.absorb(follower, reply.parse(list_xml("2025-12-31", "2026-01-10", records)), arrival)
+  expect svg([Standing(jimma, harvest, now)], now).contains("y='74'>Capped, dates ignored<")
+
+  image = svg([Standing(follower, harvest, now), Standing(jimma, harvest, now)], now)
+  expect image.contains(`fill="#56b4e9"><title>Paging: 2026-01-01 to 2026-01-09</title>`)
+  expect image.contains("y='74'>Paging<")
+  expect image.contains("<text x='50' y='94'>Capped, dates ignored<")
+}

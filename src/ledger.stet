@@ -204,11 +204,11 @@ spec fn Ledger.describes(self, receipt: Receipt, reply: Reply) -> Bool {
 // Each list has a range for each reply of its kind, so the ranges may overlap or repeat.
 pub data Findings {
   complete: List<Span> = [],
-  capped: List<Span> = [],  // This leaves out those that ignored their dates.
+  capped: List<Span> = [],  // This leaves out those that ignored their dates, or are paged.
   interrupted: List<Span> = [],
 }
 
-pub fn Ledger.findings(self, campus: Campus) -> Findings {
+pub fn Ledger.findings(self, campus: Campus, paging: Paging = Paging {}) -> Findings {
   claim every second: Second {
     covers(result.complete, second) == @vouches_for(campus, second)
   }
@@ -225,7 +225,9 @@ pub fn Ledger.findings(self, campus: Campus) -> Findings {
     if not counts_for(receipt, arrival, campus) { continue }
 
     if @is_capped(receipt, arrival, campus) and not @starts_finished_list(receipt, campus) {
-      if not @ignored_dates(receipt, arrival, campus) { findings.capped.push(receipt.asked) }
+      if not (paging.uncapped.has(receipt) or @ignored_dates(receipt, arrival, campus)) {
+        findings.capped.push(receipt.asked)
+      }
     } else if receipt.ending is :broken {
       findings.interrupted.push(receipt.asked)
     } else {
@@ -259,10 +261,11 @@ fn Ledger.ignored_dates(self, receipt: Receipt, arrival: Arrival, campus: Campus
 }
 
 // Whether a reply ignored this gap's dates, and none has heeded them since.
-pub fn Ledger.is_ignored(self, gap: Span, campus: Campus) -> Bool {
+pub fn Ledger.is_ignored(self, gap: Span, campus: Campus, paging: Paging = Paging {}) -> Bool {
   @receipts.any(
     (receipt, arrival) => part_asked_for(gap, receipt.asked, campus) is some(part)
       and @ignored_dates(receipt, arrival, campus)
+      and not paging.uncapped.has(receipt)
       and counts_for(receipt, arrival, campus)
       and not @was_heeded(part, recency(receipt, arrival), campus)
   )

@@ -2,6 +2,7 @@
 import ./file_name
 import ./harvest { Harvest }
 import ./reply
+import ./reports { Standing }
 import ./samples { PageXml, at, jimma }
 
 const follower = Campus { ..jimma, follow_tokens: true }
@@ -140,4 +141,85 @@ test "a list that repeats itself or falls short completes nothing" {
 
   expect harvest_of(pages).complete().is_empty()
   expect harvest_of([PageXml { ..one, list_size: each(8, 9) }, two, three]).complete() == [settled]
+}
+
+fn Harvest.requests_tsv(self, campus: Campus = follower, when: Second = now) -> Text {
+  reports.requests_tsv([Standing(campus, self, when)])
+}
+
+// Each request's file and reason.
+fn Harvest.asks(self, campus: Campus = follower, when: Second = now) -> List<Text> {
+  @requests_tsv(campus, when).lines().map(line => {
+    [file, _, reason] = line.split('\t').list() else panic("a request has three cells")
+    "{file.trim_prefix("replies/jimma/")} {reason}"
+  })
+}
+
+test "the next page is asked for by its token, with no dates and no set" {
+  campus = Campus { ..follower, set: "theses" }
+  var harvest = Harvest.new()
+  first =
+    PageXml { ..one, offers: "a b/ጤ&amp;=+" }.text().replace("<request", "<request set='theses'")
+  harvest.read("any.xml", first, campus)
+  expect harvest.requests_tsv(campus)
+    == "replies/jimma/2025-12-31_2027-01-07_page2.xml\t{samples.url}?verb=ListRecords"
+      + "&resumptionToken=a%20b%2F%E1%8C%A4%26%3D%2B\tpaging\n"
+
+  harvest.read(name_of(2), PageXml { ..two, repeats: "a b/ጤ&amp;=+" }.text(), campus)
+  expect harvest.asks(campus) == ["{name_of(3)} paging"]
+}
+
+const halves: List<Text> = ["2025-12-31_2026-07-05.xml capped", "2026-07-04_2027-01-07.xml capped"]
+
+test "a range is halved as before, unless a sound reply offers a token that's followed" {
+  expect harvest_of([one]).asks(jimma) == halves
+  expect harvest_of([PageXml { ..one, offers: each<Text?>(none, ""), list_size: 9 }]).asks()
+    == halves
+
+  var harvest = Harvest.new()
+  harvest.read(name_of(1), PageXml { ..one, theses: [1] }.text().replace("</OAI-PMH>", ""))
+  expect harvest.asks() == ["{name_of(1)} interrupted"]
+}
+
+test "one request stands for all of a list's open dates, and other dates get their own" {
+  var harvest = harvest_of([PageXml { ..one, stamp: each("2026-03-01", "2019-07-15") }])
+  harvest.read("a.xml", samples.list_xml("2026-05-01", "2026-05-31", "", one.sent))
+  expect harvest.asks(when: now + 86_400)
+    == ["{name_of(2)} paging", "2027-01-06_2027-01-08.xml unanswered"]
+}
+
+test "a list that could complete no open date isn't followed" {
+  var harvest = harvest_of([one])
+  harvest.read("a.xml", samples.list_xml("2025-12-31", "2027-01-07", "", one.sent))
+  expect harvest.asks().is_empty()
+}
+
+test "each date follows the list that began last, in either order" {
+  later = PageXml { ..one, offers: "u/2", sent: "2027-01-08T07:00:00Z" }
+  (range, expected) = each<((Text, Text), List<Text>)>(
+    (one.range, ["u%2F2"]),
+    (("2026-05-01", "2026-05-31"), ["t%2F2", "u%2F2"]),
+  )
+
+  var harvest = Harvest.new()
+  pages = [one, PageXml { ..later, range }]
+  for at in each([0, 1], [1, 0]) { harvest.read("a.xml", pages[at].text()) }
+  expect harvest.requests_tsv().lines().map(line => Text(line.split('=').list()[2].cut('\t').0))
+    == expected
+}
+
+test "a page 1 that's dated years ahead doesn't outrank the lists that come after it" {
+  var harvest = harvest_of([PageXml { ..one, sent: "2099-01-01" }])
+  when = at("2027-01-10")
+  harvest.read("a.xml", PageXml { ..one, offers: "u", sent: "2027-01-10" }.text(), when: when)
+  expect harvest.requests_tsv().contains("resumptionToken=u\t")
+}
+
+test "a range that stops inside a day is followed under its name in days, or in seconds" {
+  var harvest = harvest_of([PageXml { ..one, range: ("2025-12-31", "2027-01-07T00:00:00Z") }])
+  expect harvest.asks() == ["{name_of(2)} paging"]
+
+  by_second = Campus { ..follower, granularity: :second }
+  harvest.read(name_of(2), two.text())
+  expect harvest.asks(by_second) == ["2025-12-31T000000Z_2027-01-07T000000Z_page3.xml paging"]
 }

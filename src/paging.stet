@@ -69,3 +69,74 @@ fn Ledger.starts_finished_list(self, receipt: Receipt, campus: Campus) -> Bool {
   @first_pages(receipt, campus)
     .any(first => @progress(receipt, @trail(first, campus), campus) is :finished)
 }
+
+// What tells one list from another: its page 1's receipt, and the token that this offered.
+pub data ListId { receipt: Receipt, token: Text }
+
+pub data NextPage { list: ListId, number: PageNumber, token: Text }
+
+data PagedList {
+  id: ListId,
+  began: Int,
+  dates: Span?,  // Those that it could complete.
+  pages: Size,
+  progress: Progress,
+}
+
+// The campus's lists, starting with the one that began last.
+fn Ledger.lists(self, campus: Campus) -> List<PagedList> {
+  if not campus.follow_tokens { return [] }
+  setbacks = @setbacks(campus)
+  var lists = List<PagedList>()
+  for receipt, arrival in @receipts {
+    if not counts_for(receipt, arrival, campus) { continue }
+    for first in @first_pages(receipt, campus) {
+      trail = @trail(first, campus)
+      lists.push(PagedList {
+        id: ListId { receipt, token: first.offers else panic("page 1 offers a token") },
+        // Or a reply that's dated years ahead would stay the last until then.
+        began: min(receipt.sent, arrival.read_at + campus.clock_error()),
+        dates: settled_part(receipt, earliest_clock(receipt, arrival, setbacks, campus), campus),
+        pages: trail.size,
+        progress: @progress(receipt, trail, campus),
+      })
+    }
+  }
+
+  lists.sort_by(list => {
+    (asked, sent) = (list.id.receipt.asked, list.id.receipt.sent)
+    (-list.began, -sent, asked.length(), -asked.start, list.id.token)
+  })
+
+  lists
+}
+
+pub data Followed { dates: Span, next: NextPage }
+
+pub data Paging {
+  followed: List<Followed> = [],   // No date is in two of these.
+  uncapped: Set<Receipt> = Set(),  // Each page 1 that doesn't count as a capped reply.
+}
+
+pub fn Paging.page_for(self, gap: Span) -> NextPage? {
+  @followed.first_where(list => list.dates.contains(gap))?.next
+}
+
+pub fn Ledger.paging(self, campus: Campus) -> Paging {
+  lists = @lists(campus)
+  var followed = List<Followed>(), taken = List<Span>(), capped = Set<Receipt>()
+  for list in lists {
+    if list.progress is :failed(_) { capped.add(list.id.receipt) }
+    dates = list.dates else continue
+    if list.progress is :waiting(token) {
+      next = NextPage { list: list.id, number: list.pages + 1, token }
+      for left in dates.without(taken.filter_map(other => other.intersection(dates))) {
+        followed.push(Followed { dates: left, next })
+      }
+    }
+
+    taken.push(dates)
+  }
+
+  Paging { followed, uncapped: Set.of(lists.map(list => list.id.receipt)).difference(capped) }
+}

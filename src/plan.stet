@@ -1,19 +1,21 @@
 // Plans a campus's next requests: one for each piece of what's due and isn't complete.
 import ./campus { Campus }
-import ./ledger { Ledger, is_clock_behind }
+import ./ledger { Ledger, NextPage, is_clock_behind }
 import ./span { Second, Span, covers }
 
 // Why a gap is still open.
 pub table Reason | listed_as: Str {
   unanswered     | "unanswered"
+  paging         | "paging"
   capped         | "capped"
   interrupted    | "interrupted"
   stuck          | "stuck"  // It's capped, and too short to split.
   dates_ignored  | "stuck"  // It's capped, mostly by records from outside its range.
 }
 
-// `range` is what to ask for: the gap, and an overlap at each edge.
-pub data Request { gap: Span, range: Span, reason: Reason }
+// `range` is what to ask for: the gap, and an overlap at each edge. If the gap's list is being
+// followed, `page` is asked for instead, and several gaps may share it.
+pub data Request { gap: Span, range: Span, reason: Reason, page: NextPage? = none }
 
 pub fn next_requests(ledger: Ledger, campus: Campus, now: Second) -> List<Request> {
   claim every second: Second {
@@ -38,7 +40,8 @@ pub fn next_requests(ledger: Ledger, campus: Campus, now: Second) -> List<Reques
   }
 
   due = campus.due(now) else return []
-  findings = ledger.findings(campus)
+  paging = ledger.paging(campus)
+  findings = ledger.findings(campus, paging)
   timed_out = ledger.timed_out(campus)
   oversized = findings.capped + timed_out + interrupted_again(findings.interrupted)
   interrupted = findings.interrupted + timed_out
@@ -46,16 +49,23 @@ pub fn next_requests(ledger: Ledger, campus: Campus, now: Second) -> List<Reques
   // The cuts come from the failed replies and not from the gaps, so they stay where they are as
   // more days fall due, and no run undoes an earlier one's splitting.
   cuts = oversized.flat_map(range => cuts_for(range, campus.step()))
+    + paging.followed.flat_map(list => [Int(list.dates.start), list.dates.end])
   gaps = cut_each(due.without(findings.complete), cuts)
   prove every gap in gaps { covers(gaps, gap.end - 1) }
-  gaps.map(gap => Request {
-    gap,
-    range: with_overlap(gap, shortest_around(gap, oversized), campus),
-    reason: if ledger.is_ignored(gap, campus) {
-      :dates_ignored
-    } else {
-      reason_for(gap, findings.capped, interrupted, campus)
-    },
+  gaps.map(gap => {
+    page = paging.page_for(gap)
+    Request {
+      gap,
+      range: with_overlap(gap, shortest_around(gap, oversized), campus),
+      reason: if page is not none {
+        :paging
+      } else if ledger.is_ignored(gap, campus, paging) {
+        :dates_ignored
+      } else {
+        reason_for(gap, findings.capped, interrupted, campus)
+      },
+      page,
+    }
   })
 }
 

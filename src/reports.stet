@@ -32,6 +32,18 @@ pub fn Standing.new(campus: read Campus, harvest: read Harvest, now: Second) -> 
   Standing { campus, harvest, due: campus.due(now), requests }
 }
 
+// A list's next page is asked for once, however many gaps it stands for.
+fn Standing.listed_requests(self) -> List<Request> {
+  var listed = List<Request>()
+  for request in @requests {
+    if request.page is none or not listed.any(other => other.page == request.page) {
+      listed.push(request)
+    }
+  }
+
+  listed
+}
+
 // This rounds down, so that 100% means no gap at all.
 pub fn Standing.share_complete(self) -> Text {
   claim (result == "100.0%")
@@ -110,10 +122,16 @@ pub fn requests_tsv(standings: [Standing]) -> Text {
   var text = ""
   for standing in standings {
     campus = standing.campus
-    for request in standing.requests {
-      name = FileName { range: request.range, granularity: campus.granularity }
-      file = "replies/{campus.name}/{name.text()}"
-      text.add("{file}\t{campus.request_url(request.range)}\t{request.reason.listed_as}\n")
+    for request in standing.listed_requests() {
+      (name, url) = match request.page {
+        none => (FileName(request.range, campus.granularity, 1), campus.request_url(request.range))
+        some(next) => (
+          FileName(next.list.receipt.asked, campus.granularity, next.number),
+          campus.page_url(next.token),
+        )
+      }
+
+      text.add("replies/{campus.name}/{name.text()}\t{url}\t{request.reason.listed_as}\n")
     }
   }
 
@@ -129,7 +147,7 @@ pub fn summary(standings: [Standing]) -> Text {
       "{theses}",
       "{standing.harvest.catalog.versions.size - theses}",
       standing.share_complete(),
-      "{standing.requests.size}",
+      "{standing.listed_requests().size}",
     ])
   }
 
