@@ -14,6 +14,10 @@ pub fn FileName.new(range: Span, granularity: Granularity, page: PageNumber) -> 
   FileName { range: Span { start, end: range.end.ceil_div(step) * step }, granularity, page }
 }
 
+pub fn FileName.is_for(self, range: Span, page: PageNumber) -> Bool {
+  self == FileName(range, @granularity, page)
+}
+
 pub fn FileName.in_days(self) -> FileName { FileName(@range, :day, @page) }
 
 pub fn FileName.text(self) -> Text {

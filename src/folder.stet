@@ -4,6 +4,7 @@ import json { Json }
 import ./campus { Campus, have_own_names }
 import ./catalog { Catalog, is_settled }
 import ./chart
+import ./datestamp
 import ./file_name
 import ./harvest { Harvest }
 import ./history
@@ -227,16 +228,32 @@ fn read_replies(folder: Folder, campus: Campus, now: Second, edit harvest: Harve
     }
 
     saved_as = file_name.parse(name)
-    concerns = harvest.absorb(campus, reply.parse(bytes, saved_as), arrival) catch e {
-      if e is reply.Unusable(:not_a_reply | :no_heading) and saved_as?.asked() is some(asked) {
+    parsed = reply.parse(bytes, saved_as) catch e {
+      if e is :not_a_reply | :no_heading and saved_as?.asked() is some(asked) {
         harvest.note_timeout(campus, asked)
+      } else if e is :catalog_error(_, heading) {
+        harvest.note_error(campus, heading)
+        if harvest.ledger.is_answer(heading, campus) { continue }
       }
 
       warnings.push("skipped {folder.name_of(file)}: {e}")
       continue
     }
 
+    concerns = harvest.absorb(campus, parsed, arrival) catch e {
+      if not harvest.ledger.is_answer(parsed, campus) {
+        warnings.push("skipped {folder.name_of(file)}: {e}")
+      }
+
+      continue
+    }
+
     for concern in concerns { warnings.push("{folder.name_of(file)}: {concern}") }
+  }
+
+  for failure in harvest.review_lists(campus, now) {
+    (first, last) = datestamp.bounds(failure.range, campus.granularity)
+    warnings.push("{campus.name}: the list for {first} to {last} has failed: {failure.cause}")
   }
 
   warnings

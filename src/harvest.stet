@@ -2,7 +2,8 @@
 import json { Json }
 import ./campus { Campus, Cap }
 import ./catalog { Catalog }
-import ./ledger { Arrival, Ledger }
+import ./ledger { Arrival, Failure, Ledger }
+import ./plan
 import ./reply { Flaw, Reply }
 import ./span { Second, Span }
 
@@ -91,6 +92,17 @@ pub fn Harvest.note_timeout(edit self, campus: Campus, asked: Span) {
   @ledger.note_timeout(campus, asked)
 }
 
+pub fn Harvest.note_error(edit self, campus: Campus, heading: Reply) {
+  _ = @ledger.note_fault(campus, heading)
+}
+
+// Call this once a run has read all of its files. It returns the lists that have newly failed.
+pub fn Harvest.review_lists(edit self, campus: Campus, now: Second) -> List<Failure> {
+  if not campus.follow_tokens { return [] }
+  followed = plan.next_requests(@ledger, campus, now).filter_map(request => request.page)
+  @ledger.review_lists(campus, followed)
+}
+
 // Takes every finished record, even from a truncated reply.
 pub fn Harvest.absorb(edit self, campus: Campus, reply: Reply, arrival: Arrival) -> List<Concern> {
   proved require @ledger.is_latest(arrival) and arrival.url == campus.url
@@ -127,15 +139,20 @@ pub fn Harvest.absorb(edit self, campus: Campus, reply: Reply, arrival: Arrival)
   claim every later: Campus { @ledger.rightful_set(reply, later) == @ledger.set_of(reply) }
 
   @ledger.assume_set(campus, reply)
+  is_new_fault = @ledger.note_fault(campus, reply)
   if not campus.is_source_of(reply) { fail WrongSource { url: reply.url, set: reply.set } }
   concerns = @concerns_about(reply, campus, arrival.read_at)
   @catalog = replace(edit @catalog, Catalog.new()).with_records(reply.records)
   is_new = @ledger.enter(reply, arrival)
-  @ledger.enter_page(campus, reply, arrival)
+  is_new_page = @ledger.enter_page(campus, reply, arrival)
+  if @ledger.is_answer(reply, campus) {
+    return if is_new_page or is_new_fault { concerns } else { [] }
+  }
+
   if reply.asked is none and not reply.is_resumed { return [:no_range] }
 
   // Files stay in the folder, so a fault that's long mended would otherwise be reported for ever.
-  // A later page leaves no receipt, so there's no telling whether it has been reported.
+  // A page that no list asked for is reported for as long as it's there.
   if is_new or reply.is_resumed { concerns } else { [] }
 }
 

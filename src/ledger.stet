@@ -7,7 +7,7 @@ import json { Json }
 import ./campus { Campus, Cap }
 import ./datestamp { day }
 import ./file_name { FileName, PageNumber }
-import ./page { Cause, Page }
+import ./page { Cause, Fault, FaultKind, Page }
 import ./reply { Ending, Reply }
 import ./span { Second, Span, covers }
 
@@ -56,6 +56,8 @@ pub type Ledger {
   pub readonly drifts: Map<Receipt, Size> = Map(),
   // Each page is shelved under its file's name in days, whether or not tokens are being followed.
   pub readonly pages: Map<FileName, Map<Page, Arrival>> = Map(),
+  pub readonly faults: Set<Fault> = Set(),
+  pub readonly reported: Set<ListId> = Set(),  // The lists whose failure has been warned of.
 }
   // So the number of receipts is a batch that no run has used.
   claim every _, arrival in @receipts { arrival.batch < @receipts.size }

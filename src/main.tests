@@ -3,7 +3,7 @@ import sim
 import server/scenarios { CommandResult, read_file, remove_file, run_command, write_file }
 import ./datestamp { Granularity }
 import ./fake_catalog { FakeCatalog }
-import ./samples { list_xml, thesis_xml, undated_empty_xml, withdrawal_xml }
+import ./samples { PageXml, list_xml, thesis_xml, undated_empty_xml, withdrawal_xml }
 import ./span { Second }
 
 const command = "etd --now 2026-02-01T12:00:00Z"
@@ -798,5 +798,146 @@ test "a reply from a catalog below the campus's address is refused" with scenari
     outcome = run_command(next_year)
     expect outcome.stdout.ends_with("jimma        0          0      0.0%         1\n")
     expect outcome.exit_code == 1 and outcome.stderr.contains("it's from {samples.url}/journals")
+  })
+}
+
+const following = settings.replace(`"cap"`, `"follow_tokens":true,"cap"`)
+const page2_file = "etd/replies/jimma/2025-12-31_2027-01-07_page2.xml"
+
+const page1 = PageXml { theses: [1, 2, 3], offers: "t/2" }
+const page2 = PageXml { theses: [4], repeats: "t/2", offers: "", sent: "2027-01-08T06:02:00Z" }
+
+fn error_xml(code: Str, sent: Str = page2.sent) -> Text {
+  samples.envelope_xml("", "<error code='{code}'>No</error>", sent)
+}
+
+fn failure_of(cause: Str) -> Text {
+  "harvest: jimma: the list for 2025-12-31 to 2027-01-07 has failed: {cause}\n"
+}
+
+test "a list that fails warns once, keeps its records, and has its range halved" with scenarios {
+  ignored = "the answer to its token doesn't repeat that token"
+  (text, theses, cause) = each<(Text, Int, Text)>(
+    (
+      error_xml("badResumptionToken"),
+      3,
+      "the catalog answered its token with the error badResumptionToken",
+    ),
+    (
+      error_xml("noRecordsMatch"),
+      3,
+      "the catalog answered its token with the error noRecordsMatch",
+    ),
+    (PageXml { ..page2, repeats: "u/2" }.text(), 4, ignored),
+    (page2.text().replace(" resumptionToken='t/2'", ""), 4, ignored),
+    (PageXml { ..page2, offers: "t/2" }.text(), 4, "it offers the same token twice"),
+    (PageXml { ..page2, theses: [3, 4] }.text(), 4, "it has oai:3 twice"),
+    (PageXml { ..page2, list_size: 5 }.text(), 4, "it has fewer records than its completeListSize"),
+    (
+      PageXml { ..page2, theses: [4, 5, 6], offers: none }.text(),
+      6,
+      "its last page fills a reply, and has no token to say that it's the last",
+    ),
+  )
+
+  with_tool(() => {
+    write_file("etd/campuses.json", following)
+    write_file(year_file, page1.text())
+    write_file(page2_file, text)
+    outcome = run_command(next_year)
+    expect outcome.exit_code == 1 and outcome.stderr == failure_of(cause)
+    expect outcome.stdout.ends_with(" {theses}          0      0.0%         2\n")
+    expect run_command(next_year) == CommandResult { stdout: outcome.stdout }
+
+    for file in [year_file, page2_file] { remove_file(file) }
+    expect run_command(next_year) == CommandResult { stdout: outcome.stdout }
+    expect reasons() == ["capped", "capped"]
+  })
+}
+
+test "an answer that names no set still fails a list that has one" with scenarios {
+  with_tool(() => {
+    write_file("etd/campuses.json", following.replace(`"cap"`, `"set":"msc","cap"`))
+    write_file(year_file, page1.text().replace("<request", "<request set='msc'"))
+    write_file(page2_file, error_xml(each("noRecordsMatch", "badResumptionToken")))
+    expect run_command(next_year).stderr.starts_with("harvest: jimma: the list for")
+    expect reasons() == ["capped", "capped"]
+  })
+}
+
+test "an error that doesn't answer the token is skipped, and the page is still asked for"
+    with scenarios {
+  error = error_xml("badResumptionToken")
+  (file, text) = each<(Text, Text)>(
+    (page2_file, error_xml("badResumptionToken", "2027-01-08T05:59:59Z")),
+    (page2_file, error.replace("etd.", "other.")),
+    (page2_file, ""),
+    (page2_file.replace("page2", "page3"), error),
+    (page2_file.replace("12-31", "12-30"), error),
+  )
+
+  with_tool(() => {
+    write_file("etd/campuses.json", following)
+    write_file(year_file, page1.text())
+    write_file(file, text)
+    for _ in 0..3 {
+      expect run_command(next_year).stderr.starts_with("harvest: skipped {file}: ")
+      expect reasons() == ["paging"]
+    }
+  })
+}
+
+test "a page is asked for until three replies for it are cut short or damaged" with scenarios {
+  with_tool(() => {
+    write_file("etd/campuses.json", following)
+    write_file(year_file, page1.text())
+    for (minute, tag, warning) in [(1, "</OAI-PMH>", ""), (2, "</ListRecords>", "is damaged")] {
+      text = PageXml { ..page2, sent: "2027-01-08T06:0{minute}:00Z" }.text()
+      write_file(page2_file, text.replace(tag, ""))
+      expect run_command(next_year).stderr.contains(warning)
+      expect run_command(next_year).stderr == ""
+      expect reasons() == ["paging"]
+    }
+
+    write_file(
+      page2_file,
+      PageXml { ..page2, sent: "2027-01-08T06:03:00Z" }.text().trim_suffix(">"),
+    )
+    expect run_command(next_year).stderr
+      == failure_of("three replies for one page were cut short or damaged")
+    expect reasons() == ["capped", "capped"]
+
+    write_file(page2_file, PageXml { ..page2, sent: "2027-01-08T06:04:00Z" }.text())
+    expect run_command(next_year).stdout.ends_with(" 100.0%         0\n")
+  })
+}
+
+test "a good page outranks an error, whichever is sent or read first" with scenarios {
+  error = error_xml("badResumptionToken", each("2027-01-08T06:01:00Z", "2027-01-08T06:03:00Z"))
+  texts = each([error, page2.text()], [page2.text(), error])
+  with_tool(() => {
+    write_file("etd/campuses.json", following)
+    write_file(year_file, page1.text())
+    for text in texts {
+      write_file(page2_file, text)
+      _ = run_command(next_year)
+    }
+
+    outcome = run_command(next_year)
+    expect outcome.stdout.ends_with(" 100.0%         0\n") and outcome.exit_code == 0
+  })
+}
+
+test "a list isn't failed by the pages of a later one for the same range" with scenarios {
+  with_tool(() => {
+    write_file("etd/campuses.json", following)
+    write_file(
+      "etd/replies/jimma/a.xml",
+      PageXml { ..page1, offers: "s/2", sent: "2027-01-08" }.text(),
+    )
+    write_file(year_file, page1.text())
+    write_file(page2_file, PageXml { ..page2, offers: "t/3" }.text())
+    expect run_command(next_year).stderr == ""
+    expect listed_requests().map(request => request.file) == [page2_file.replace("page2", "page3")]
   })
 }

@@ -43,7 +43,7 @@ pub fn Page.next_token(self) -> Text? { token_in(@offers) }
 
 // Whether this could be the page after `previous`, in the list for `range`.
 pub fn Page.may_follow(self, previous: Page, range: Span) -> Bool {
-  @file == FileName(range, @file.granularity, previous.file.page + 1)
+  @file.is_for(range, previous.file.page + 1)
     and @sent >= previous.sent
     and @repeats is not none
     and @repeats == previous.next_token()
@@ -62,7 +62,62 @@ pub fn Page.rank(self) -> (Second, List<Text>, List<Int>, List<Text>, Int) {
 }
 
 // Why a list failed.
-pub type Cause = repeated_token | repeated_identifier(Text) | too_few | full_last_page
+pub type Cause =
+  | error(code: Text)
+  | token_ignored
+  | cut_too_often
+  | repeated_token
+  | repeated_identifier(Text)
+  | too_few
+  | full_last_page
+
+Cause is Shown {
+  fn text(self) -> Text {
+    match self {
+      :error(code) => "the catalog answered its token with the error {code}"
+      :token_ignored => "the answer to its token doesn't repeat that token"
+      :cut_too_often => "three replies for one page were cut short or damaged"
+      :repeated_token => "it offers the same token twice"
+      :repeated_identifier(identifier) => "it has {identifier} twice"
+      :too_few => "it has fewer records than its completeListSize"
+      :full_last_page => "its last page fills a reply, and has no token to say that it's the last"
+    }
+  }
+}
+
+// A reply that's in a later page's file, and isn't a page.
+pub data Fault { file: FileName, set: Text?, url: Text, sent: Second, kind: FaultKind }
+
+// The count tells apart two cut replies with one date.
+pub type FaultKind = error(code: Text) | no_token | cut(records: Size)
+
+pub fn Fault.of(reply: Reply, campus: Campus) -> Fault? {
+  file = try page_file_of(reply, campus)
+  kind: FaultKind = match reply.error {
+    some(code) if code != "noRecordsMatch" or reply.ending is not :broken => :error(code)
+    _ if reply.ending is :broken => :cut(reply.records.size)
+    _ if not reply.is_resumed => :no_token
+    else => return none
+  }
+
+  Fault { file, set: campus.set, url: reply.url, sent: reply.sent, kind }
+}
+
+// The answer to a token needn't name a set, even if it leaves out the token.
+pub fn page_file_of(reply: Reply, campus: Campus) -> FileName? {
+  is_ours = campus.has_address(reply.url) and (reply.set is none or reply.set == campus.set)
+  if is_ours { reply.page_file } else { none }
+}
+
+// Whether these faults in the answers to one token fail its list.
+pub fn cause_among(faults: [FaultKind]) -> Cause? {
+  for fault in faults {
+    if fault is :error(code) { return :error(code) }
+  }
+
+  if faults.has(:no_token) { return :token_ignored }
+  if faults.size >= 3 { :cut_too_often } else { none }
+}
 
 // A sign that these pages, from the first on, have gone in a circle or lost records.
 pub fn flaw_in(pages: [Page]) -> Cause? {

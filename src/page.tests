@@ -223,3 +223,17 @@ test "a range that stops inside a day is followed under its name in days, or in 
   harvest.read(name_of(2), two.text())
   expect harvest.asks(by_second) == ["2025-12-31T000000Z_2027-01-07T000000Z_page3.xml paging"]
 }
+
+test "an earlier list isn't followed for the dates of a later one that has failed" {
+  var harvest = harvest_of([one])
+  range = ("2026-05-01", "2026-05-31")
+  harvest.read(
+    "a.xml",
+    PageXml { ..one, theses: [1, 1], range, stamp: range.0, sent: two.sent }.text(),
+  )
+  expect harvest.asks() == [
+    "{name_of(2)} paging",
+    "2026-04-30_2026-05-16.xml capped",
+    "2026-05-15_2026-06-01.xml capped",
+  ]
+}

@@ -1,11 +1,30 @@
 // Joins the pages that have been read into lists, and decides how far each list has come.
 part of ledger
 
-// Reading a page again mustn't make it look fresher.
-pub fn Ledger.enter_page(edit self, campus: Campus, reply: Reply, arrival: Arrival) {
-  page = Page.of(reply, campus) else return
+// Returns whether the reply gave a new page. Reading it again mustn't make it look fresher.
+pub fn Ledger.enter_page(edit self, campus: Campus, reply: Reply, arrival: Arrival) -> Bool {
+  page = Page.of(reply, campus) else return false
   edit shelf = @pages.get_or_insert(page.file.in_days(), Map())
-  if not shelf.has(page) { shelf[page] = arrival }
+  if shelf.has(page) { return false }
+  shelf[page] = arrival
+  true
+}
+
+// Returns whether the reply gave a new fault.
+pub fn Ledger.note_fault(edit self, campus: Campus, reply: Reply) -> Bool {
+  fault = Fault.of(reply, campus) else return false
+  if @faults.has(fault) { return false }
+  @faults.add(fault)
+  true
+}
+
+// Whether the reply answers a token. If that fails its list, the list's warning says so.
+pub fn Ledger.is_answer(self, reply: Reply, campus: Campus) -> Bool {
+  file = page.page_file_of(reply, campus) else return false
+  previous = PageNumber.of(file.page - 1) else return false
+  campus.follow_tokens
+    and @pages_near(file.range, previous, campus)
+      .any(page => page.next_token() is not none and page.sent <= reply.sent)
 }
 
 // The campus's pages with this number, for any range in the same days.
@@ -54,7 +73,10 @@ type Progress = finished | waiting(token: Text) | failed(Cause)
 fn Ledger.progress(self, receipt: Receipt, trail: [Page], campus: Campus) -> Progress {
   if page.flaw_in(trail) is some(cause) { return :failed(cause) }
   last = trail[trail.size - 1]
-  if last.next_token() is some(token) { return :waiting(token) }
+  if last.next_token() is some(token) {
+    cause = page.cause_among(@faults_after(last, receipt, campus)) else return :waiting(token)
+    return :failed(cause)
+  }
 
   // With no token at all, the last page may have stopped at a cap in silence, as any reply may.
   as_reply = Receipt { ..receipt, sent: last.sent, records: last.identifiers.size, ending: :whole }
@@ -63,6 +85,35 @@ fn Ledger.progress(self, receipt: Receipt, trail: [Page], campus: Campus) -> Pro
   }
 
   :finished
+}
+
+// What has come in place of the page after `last`, which is missing.
+fn Ledger.faults_after(self, last: Page, receipt: Receipt, campus: Campus) -> List<FaultKind> {
+  (range, number) = (receipt.asked, last.file.page + 1)
+  var answers = List<(Second, FaultKind)>()
+  for fault in @faults {
+    if fault.file.is_for(range, number)
+        and fault.set == campus.set
+        and campus.has_address(fault.url) {
+      answers.push((fault.sent, fault.kind))
+    }
+  }
+
+  for page in @pages_near(range, number, campus) {
+    if page.file.is_for(range, number) { answers.push((page.sent, :no_token)) }
+  }
+
+  // A later list for the same range takes over these files.
+  replaced_at = @pages_near(range, 1, campus)
+    .filter(first => first.file.range == range and first.sent > receipt.sent)
+    .map(first => first.sent)
+    .min()
+  answers.retain(
+    ((sent, _)) => sent >= last.sent and not (replaced_at is some(end) and sent >= end)
+  )
+
+  // One reply may have been saved under both of a page's names.
+  Set.of(answers).keys().map(answer => answer.1)
 }
 
 fn Ledger.starts_finished_list(self, receipt: Receipt, campus: Campus) -> Bool {
@@ -139,4 +190,22 @@ pub fn Ledger.paging(self, campus: Campus) -> Paging {
   }
 
   Paging { followed, uncapped: Set.of(lists.map(list => list.id.receipt)).difference(capped) }
+}
+
+pub data Failure { range: Span, cause: Cause }
+
+// Returns the failures that haven't been reported yet.
+pub fn Ledger.review_lists(edit self, campus: Campus, followed: [NextPage]) -> List<Failure> {
+  // A good page may have revived a list.
+  for next in followed { _ = @reported.swap_remove(next.list) }
+
+  var news = List<Failure>()
+  for list in @lists(campus) {
+    if list.progress is :failed(cause) and not @reported.has(list.id) {
+      @reported.add(list.id)
+      news.push(Failure { range: list.id.receipt.asked, cause })
+    }
+  }
+
+  news
 }

@@ -48,8 +48,12 @@ Flaw is Shown {
   }
 }
 
-// The reasons why nothing can be learned from a file.
-pub type Unusable = not_a_reply | no_heading | other_request | catalog_error(code: Text)
+// The reasons why nothing can be learned from a file, except that an error may end a list.
+pub type Unusable =
+  | not_a_reply
+  | no_heading
+  | other_request
+  | catalog_error(code: Text, heading: Reply)
 
 Unusable is Shown {
   fn text(self) -> Text {
@@ -57,7 +61,7 @@ Unusable is Shown {
       :not_a_reply => "it isn't an OAI-PMH reply"
       :no_heading => "its date or its request is missing or cut short"
       :other_request => "it doesn't answer a ListRecords request for oai_dc"
-      :catalog_error(code) => "the catalog answered with the error {code}"
+      :catalog_error(code, _) => "the catalog answered with the error {code}"
     }
   }
 }
@@ -112,7 +116,21 @@ pub fn parse(bytes: [u8], file: FileName? = none) -> Reply {
   sent = stamp_in(root, "responseDate") else fail Unusable.no_heading
   request = root.child("request") else fail Unusable.no_heading
   if not request.is_closed { fail Unusable.no_heading }
-  check_answers_our_request(root, request)
+
+  named_range = file?.asked()
+  is_resumed = request.attributes.has("resumptionToken")
+  heading = Reply {
+    url: request.text.trim(),
+    set: request.attributes.get("set"),
+    is_resumed,
+    asked: none,
+    sent,
+    records: [],
+    ending: :broken,
+    page_file: if named_range is none { file } else { none },
+  }
+
+  check_answers_our_request(root, request, heading)
 
   records = read_records(root, sent)
   flaw = if document.broken_at is none { flaw_in_reply(root, records.size) } else { none }
@@ -125,10 +143,8 @@ pub fn parse(bytes: [u8], file: FileName? = none) -> Reply {
   }
 
   is_cut = document.broken_at is not none and not partial_xml.reaches_end_of(bytes, "OAI-PMH")
-  is_resumed = request.attributes.has("resumptionToken")
 
   // A whole reply has no error but noRecordsMatch.
-  named_range = file?.asked()
   is_range_from_name = named_range is not none
     and ending is :whole
     and root.child("error") is not none
@@ -136,9 +152,7 @@ pub fn parse(bytes: [u8], file: FileName? = none) -> Reply {
 
   tokens = tokens_in(root)
   Reply {
-    url: request.text.trim(),
-    set: request.attributes.get("set"),
-    is_resumed,
+    ..heading,
     asked: if is_range_from_name {
       named_range
     } else if is_resumed {
@@ -146,14 +160,12 @@ pub fn parse(bytes: [u8], file: FileName? = none) -> Reply {
     } else {
       asked_range(request)
     },
-    sent,
     records,
     ending,
     malformed_at: if is_cut { none } else { document.broken_at },
     flaw,
     is_range_from_name,
     is_named_in_days: is_range_from_name and file?.granularity == :day,
-    page_file: if named_range is none { file } else { none },
     repeats: request.attributes.get("resumptionToken")?.trim(),
     offers: offered_token(tokens),
     list_size: tokens
@@ -163,11 +175,13 @@ pub fn parse(bytes: [u8], file: FileName? = none) -> Reply {
   }
 }
 
-fn check_answers_our_request(root: Element, request: Element) {
+fn check_answers_our_request(root: Element, request: Element, heading: Reply) {
   for child in root.children {
     // noRecordsMatch is how a catalog says that a range is empty.
     if child.name == "error" and child.attributes.get("code") is some(code) {
-      if code != "noRecordsMatch" { fail Unusable.catalog_error(code) }
+      if code != "noRecordsMatch" {
+        fail Unusable.catalog_error(code, Reply { ..heading, error: code })
+      }
     }
   }
 

@@ -202,7 +202,10 @@ test "a later page, or a reply without both ends in order, answers no range" {
 
 test "other files are unusable" {
   expect parse(each("", "<html>Sign in</html>", "<!DOCTYPE html>")) fails :not_a_reply
-  expect parse(envelope_xml("", "<error code='badArgument'/>")) fails :catalog_error("badArgument")
+  expect parse(envelope_xml("", "<error code='badArgument'/>")) fails :catalog_error(
+    "badArgument",
+    _,
+  )
   expect parse(january("").replace("oai_dc", "marc")) fails :other_request
   expect parse(january("").replace("ListRecords", "ListSets")) fails :other_request
 }
