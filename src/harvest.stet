@@ -100,7 +100,7 @@ pub fn Harvest.note_error(edit self, campus: Campus, heading: Reply) {
 pub fn Harvest.review_lists(edit self, campus: Campus, now: Second) -> List<Failure> {
   if not campus.follow_tokens { return [] }
   followed = plan.next_requests(@ledger, campus, now).filter_map(request => request.page)
-  @ledger.review_lists(campus, followed)
+  @ledger.review_lists(campus, followed, now)
 }
 
 // Takes every finished record, even from a truncated reply.

@@ -57,6 +57,7 @@ pub type Ledger {
   // Each page is shelved under its file's name in days, whether or not tokens are being followed.
   pub readonly pages: Map<FileName, Map<Page, Arrival>> = Map(),
   pub readonly faults: Set<Fault> = Set(),
+  pub readonly overdue: Set<NextPage> = Set(),
   pub readonly reported: Set<ListId> = Set(),  // The lists whose failure has been warned of.
 }
   // So the number of receipts is a batch that no run has used.

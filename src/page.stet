@@ -70,6 +70,7 @@ pub type Cause =
   | repeated_identifier(Text)
   | too_few
   | full_last_page
+  | overdue
 
 Cause is Shown {
   fn text(self) -> Text {
@@ -81,6 +82,7 @@ Cause is Shown {
       :repeated_identifier(identifier) => "it has {identifier} twice"
       :too_few => "it has fewer records than its completeListSize"
       :full_last_page => "its last page fills a reply, and has no token to say that it's the last"
+      :overdue => "its next page hasn't come in seven days"
     }
   }
 }

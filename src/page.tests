@@ -237,3 +237,46 @@ test "an earlier list isn't followed for the dates of a later one that has faile
     "2026-05-15_2026-06-01.xml capped",
   ]
 }
+
+const week = 7 * 86_400
+
+fn Harvest.causes(edit self, when: Second, campus: Campus = follower) -> List<Cause> {
+  @review_lists(campus, when).map(failure => failure.cause)
+}
+
+test "a list fails seven days after the run that read its latest page, until that page comes" {
+  var harvest = harvest_of([one])
+  harvest.read(name_of(1), one.text(), when: now + week - 1)
+  expect harvest.causes(now + week - 1).is_empty()
+  expect harvest.causes(now + week, jimma).is_empty()
+  expect harvest.causes(now + week) == [:overdue]
+  expect harvest.causes(now + week).is_empty()
+  expect harvest.asks() == halves
+
+  harvest.read(name_of(2), two.text(), when: now + 2 * week)
+  expect harvest.causes(now + 3 * week - 1).is_empty()
+  expect harvest.asks() == ["{name_of(3)} paging"]
+  expect harvest.causes(now + 3 * week) == [:overdue]
+
+  harvest.read(name_of(3), three.text(), when: now + 4 * week)
+  expect harvest.complete() == [settled]
+}
+
+test "a page that fills a hole in a list starts its seven days again" {
+  var harvest = harvest_of([one])
+  harvest.read(name_of(3), PageXml { ..three, offers: "t/4" }.text())
+  harvest.read(name_of(2), two.text(), when: now + week)
+  expect harvest.causes(now + week).is_empty()
+  expect harvest.asks() == ["{name_of(4)} paging"]
+}
+
+test "a list that's no longer followed doesn't fail by waiting" {
+  other = each(
+    samples.list_xml("2025-12-31", "2027-01-07", "", one.sent),
+    PageXml { ..one, offers: "u/2", sent: "2027-01-15" }.text(),
+  )
+
+  var harvest = harvest_of([one])
+  harvest.read("a.xml", other, when: now + week)
+  expect harvest.causes(now + week).is_empty()
+}

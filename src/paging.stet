@@ -67,15 +67,19 @@ fn Ledger.trail(self, first: Page, campus: Campus) -> List<Page> {
   }
 }
 
-type Progress = finished | waiting(token: Text) | failed(Cause)
+type Progress = finished | waiting(NextPage) | failed(Cause)
 
 // How far these pages take their list.
 fn Ledger.progress(self, receipt: Receipt, trail: [Page], campus: Campus) -> Progress {
   if page.flaw_in(trail) is some(cause) { return :failed(cause) }
   last = trail[trail.size - 1]
   if last.next_token() is some(token) {
-    cause = page.cause_among(@faults_after(last, receipt, campus)) else return :waiting(token)
-    return :failed(cause)
+    if page.cause_among(@faults_after(last, receipt, campus)) is some(cause) {
+      return :failed(cause)
+    }
+
+    next = NextPage { list: ListId(receipt, trail[0]), number: last.file.page + 1, token }
+    return if @overdue.has(next) { :failed(:overdue) } else { :waiting(next) }
   }
 
   // With no token at all, the last page may have stopped at a cap in silence, as any reply may.
@@ -124,13 +128,17 @@ fn Ledger.starts_finished_list(self, receipt: Receipt, campus: Campus) -> Bool {
 // What tells one list from another: its page 1's receipt, and the token that this offered.
 pub data ListId { receipt: Receipt, token: Text }
 
+fn ListId.new(receipt: Receipt, first: Page) -> ListId {
+  ListId { receipt, token: first.offers else panic("page 1 offers a token") }
+}
+
 pub data NextPage { list: ListId, number: PageNumber, token: Text }
 
 data PagedList {
   id: ListId,
   began: Int,
-  dates: Span?,  // Those that it could complete.
-  pages: Size,
+  dates: Span?,     // Those that it could complete.
+  read_at: Second,  // When a run last read a new page of it.
   progress: Progress,
 }
 
@@ -144,11 +152,11 @@ fn Ledger.lists(self, campus: Campus) -> List<PagedList> {
     for first in @first_pages(receipt, campus) {
       trail = @trail(first, campus)
       lists.push(PagedList {
-        id: ListId { receipt, token: first.offers else panic("page 1 offers a token") },
+        id: ListId(receipt, first),
         // Or a reply that's dated years ahead would stay the last until then.
         began: min(receipt.sent, arrival.read_at + campus.clock_error()),
         dates: settled_part(receipt, earliest_clock(receipt, arrival, setbacks, campus), campus),
-        pages: trail.size,
+        read_at: trail.map(page => @arrival_of(page).read_at).max() else panic("it has page 1"),
         progress: @progress(receipt, trail, campus),
       })
     }
@@ -179,8 +187,7 @@ pub fn Ledger.paging(self, campus: Campus) -> Paging {
   for list in lists {
     if list.progress is :failed(_) { capped.add(list.id.receipt) }
     dates = list.dates else continue
-    if list.progress is :waiting(token) {
-      next = NextPage { list: list.id, number: list.pages + 1, token }
+    if list.progress is :waiting(next) {
       for left in dates.without(taken.filter_map(other => other.intersection(dates))) {
         followed.push(Followed { dates: left, next })
       }
@@ -194,10 +201,21 @@ pub fn Ledger.paging(self, campus: Campus) -> Paging {
 
 pub data Failure { range: Span, cause: Cause }
 
-// Returns the failures that haven't been reported yet.
-pub fn Ledger.review_lists(edit self, campus: Campus, followed: [NextPage]) -> List<Failure> {
-  // A good page may have revived a list.
-  for next in followed { _ = @reported.swap_remove(next.list) }
+const longest_wait = 7 * day
+
+// Gives up on the `followed` pages that are overdue, and returns the failures that are news.
+pub fn Ledger.review_lists(
+  edit self,
+  campus: Campus,
+  followed: [NextPage],
+  now: Second,
+) -> List<Failure> {
+  for list in @lists(campus) {
+    if list.progress is :waiting(next) and followed.has(next) {
+      _ = @reported.swap_remove(list.id)  // A good page may have revived it.
+      if now - list.read_at >= longest_wait { @overdue.add(next) }
+    }
+  }
 
   var news = List<Failure>()
   for list in @lists(campus) {
