@@ -288,7 +288,8 @@ test "what needs a person is reported" with scenarios {
       "harvest: etd/replies/jimma/2026-01-20: its XML is damaged at line 3, so it completes nothing",
       "harvest: etd/replies/jimma/2026-01-21: its XML is damaged at line 3, so it completes nothing",
       "harvest: etd/replies/jimma/b.xml: it doesn't say which dates it answers, so it completes none",
-      "harvest: jimma: 2026-01-05 alone fills a reply, so it stays open until the campus raises its cap",
+      "harvest: jimma: 2026-01-05 alone fills a reply, so it stays open until the campus raises its cap"
+        + "; try setting follow_tokens to true",
       "harvest: jimma: 2026-01-09 can't be split further, and its replies are cut short or damaged",
     ]
   })
@@ -786,7 +787,7 @@ test "a memory from before drifts were kept opens, and a file that's left undoes
     write_file(year_file, list_xml("2025-12-31", "2027-01-07", records, "2027-01-08T06:00:00Z"))
     expect run_command(next_year).stderr
       == "harvest: jimma: 2026-02-01 to 2027-01-06 is stuck: "
-        + "the catalog sends records from outside the range\n"
+        + "the catalog sends records from outside the range; try setting follow_tokens to true\n"
     expect reasons() == ["stuck"]
   })
 }

@@ -1,4 +1,5 @@
 // Lists of pages, as a campus's harvest sees them from run to run.
+import ./datestamp
 import ./file_name
 import ./harvest { Harvest }
 import ./reply
@@ -279,4 +280,60 @@ test "a list that's no longer followed doesn't fail by waiting" {
   var harvest = harvest_of([one])
   harvest.read("a.xml", other, when: now + week)
   expect harvest.causes(now + week).is_empty()
+}
+
+const one_day = Campus { ..follower, since: datestamp.date_of(at("2027-01-06")) }
+const crowded = PageXml { ..one, range: ("2027-01-06", "2027-01-06"), stamp: "2027-01-06" }
+
+// Page 1 has been answered with an error, two minutes later.
+fn failed_harvest(first: PageXml, campus: Campus) -> Harvest {
+  var harvest = harvest_of([first], campus)
+  file = "{first.range.0}_{first.range.1}_page2.xml"
+  harvest.read(file, samples.undated_empty_xml(sent: two.sent), campus)
+  harvest
+}
+
+test "a failed list's stuck dates are only followed again from a page 1 on a later day" {
+  (first, campus) = each((crowded, one_day), (PageXml { ..one, stamp: "2019-07-15" }, follower))
+  var harvest = failed_harvest(first, campus)
+  for (sent, reason) in [("2027-01-08T23:59:59Z", " stuck"), ("2027-01-09T00:00:00Z", " paging")] {
+    harvest.read("a.xml", PageXml { ..first, offers: "u/2", sent }.text(), campus, at(sent))
+    expect harvest.asks(campus) is [request] and request.ends_with(reason)
+  }
+}
+
+test "a stuck request that has grown by a day is still the same day's retry" {
+  first = PageXml { ..one, stamp: "2019-07-15" }
+  var harvest = failed_harvest(first, follower)
+  retry = PageXml { ..first, range: ("2025-12-31", "2027-01-08"), sent: "2027-01-08T07:00:00Z" }
+  harvest.read("a.xml", retry.text())
+  expect harvest.asks() == ["{name_of(1)} stuck"]
+}
+
+test "a list that overlaps a stuck day is followed for its other dates, and may complete that day" {
+  campus = Campus { ..follower, since: datestamp.date_of(at("2027-01-04")) }
+  var harvest = failed_harvest(crowded, campus)
+  wider = PageXml { ..crowded, range: ("2027-01-03", "2027-01-06"), sent: two.sent }
+  harvest.read("a.xml", wider.text(), campus)
+  expect harvest.asks(campus)
+    == ["2027-01-03_2027-01-06_page2.xml paging", "2027-01-06_2027-01-06.xml stuck"]
+
+  harvest.read("2027-01-03_2027-01-06_page2.xml", PageXml { ..two, offers: "" }.text(), campus)
+  expect harvest.asks(campus).is_empty()
+}
+
+test "the halves of a failed list are followed on the same day" {
+  var harvest = failed_harvest(one, follower)
+  harvest.read(
+    "a.xml",
+    PageXml { ..one, range: ("2025-12-31", "2026-07-05"), sent: three.sent }.text(),
+  )
+  expect harvest.asks()[0] == "2025-12-31_2026-07-05_page2.xml paging"
+}
+
+test "a stuck day's warning suggests following tokens, unless they're followed already" {
+  campus = each(one_day, Campus { ..one_day, follow_tokens: false })
+  harvest = failed_harvest(crowded, campus)
+  expect Standing(campus, harvest, now).warnings() is [warning]
+    and warning.contains("follow_tokens") != campus.follow_tokens
 }

@@ -140,6 +140,23 @@ data PagedList {
   dates: Span?,     // Those that it could complete.
   read_at: Second,  // When a run last read a new page of it.
   progress: Progress,
+  is_unsplittable: Bool,  // Its range is too short to halve, or its page 1 ignored that range.
+}
+
+// Whether this list left its dates stuck, on the day that `other` began or a later one.
+fn PagedList.holds_back(self, other: PagedList) -> Bool {
+  @progress is :failed(_)
+    and @is_unsplittable
+    and other.began.floor_div(day) <= @began.floor_div(day)
+}
+
+// A stuck request that's longer than a step has an overlap, and grows as more days fall due.
+fn PagedList.is_retry_of(self, stuck: Span, campus: Campus) -> Bool {
+  asked = @id.receipt.asked
+  margin = if stuck.length() == campus.step() { 0 } else { campus.overlap() }
+  stuck.intersection(asked) is not none
+    and stuck.start - margin <= asked.start
+    and asked.end <= stuck.end + margin
 }
 
 // The campus's lists, starting with the one that began last.
@@ -158,6 +175,8 @@ fn Ledger.lists(self, campus: Campus) -> List<PagedList> {
         dates: settled_part(receipt, earliest_clock(receipt, arrival, setbacks, campus), campus),
         read_at: trail.map(page => @arrival_of(page).read_at).max() else panic("it has page 1"),
         progress: @progress(receipt, trail, campus),
+        is_unsplittable: receipt.asked.length() == campus.step()
+          or @ignored_dates(receipt, arrival, campus),
       })
     }
   }
@@ -186,14 +205,19 @@ pub fn Ledger.paging(self, campus: Campus) -> Paging {
   var followed = List<Followed>(), taken = List<Span>(), capped = Set<Receipt>()
   for list in lists {
     if list.progress is :failed(_) { capped.add(list.id.receipt) }
-    dates = list.dates else continue
     if list.progress is :waiting(next) {
-      for left in dates.without(taken.filter_map(other => other.intersection(dates))) {
-        followed.push(Followed { dates: left, next })
+      stuck = lists.filter(other => other.holds_back(list)).map(other => other.id.receipt.asked)
+      if stuck.any(range => list.is_retry_of(range, campus)) {
+        capped.add(list.id.receipt)
+        continue
       }
+
+      dates = list.dates else continue
+      excluded = taken.filter_map(other => other.intersection(dates)) + stuck
+      for left in dates.without(excluded) { followed.push(Followed { dates: left, next }) }
     }
 
-    taken.push(dates)
+    if list.dates is some(dates) { taken.push(dates) }
   }
 
   Paging { followed, uncapped: Set.of(lists.map(list => list.id.receipt)).difference(capped) }

@@ -72,14 +72,19 @@ pub fn Standing.thesis_count(self) -> Int {
 
 // The gaps that splitting can't close.
 pub fn Standing.warnings(self) -> List<Text> {
+  advice = if @campus.follow_tokens { "" } else { "; try setting follow_tokens to true" }
   var warnings = List<Text>()
   for request in @requests {
     place = "{@campus.name}: {datestamp.format(request.gap.start, @campus.granularity)}"
     if request.reason is :stuck {
-      warnings.push("{place} alone fills a reply, so it stays open until the campus raises its cap")
+      warnings.push(
+        "{place} alone fills a reply, so it stays open until the campus raises its cap{advice}"
+      )
     } else if request.reason is :dates_ignored {
       last = datestamp.bounds(request.gap, @campus.granularity).1
-      warnings.push("{place} to {last} is stuck: the catalog sends records from outside the range")
+      warnings.push(
+        "{place} to {last} is stuck: the catalog sends records from outside the range{advice}"
+      )
     } else if request.reason is :interrupted and request.range.length() == @campus.step() {
       warnings.push("{place} can't be split further, and its replies are cut short or damaged")
     }
