@@ -78,6 +78,7 @@ README.md gives the main rules, which hold while a campus's `follow_tokens` is t
   Until then, each `stuck` warning suggests it.
 - A token is read without the spaces around it. If a reply has several, the first that isn't empty is
   followed. A `completeListSize` that isn't a whole number is ignored.
+- An earlier copy of a page that comes late replaces the later one, and may reopen a finished list.
 - A page's name may be in days or in seconds. The page counts for each `set` that it was read under,
   and not at all if it names another.
 - A last page with no token is capped by the same rules as any reply. So raising `cap` doesn't finish

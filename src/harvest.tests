@@ -1,6 +1,6 @@
 // Harvests a simulated campus, whose records change while replies are capped, cut, lost and late.
 import ./datestamp { Granularity, day, hour }
-import ./file_name
+import ./file_name { FileName }
 import ./plan { Request }
 import ./reply
 import ./samples { at, jimma, list_xml, thesis_xml, withdrawal_xml }
@@ -21,7 +21,7 @@ data World {
   edits: Int = 0,
   now: Second = at("2026-01-03"),
   clock_offset: Int = 0,
-  late_replies: List<Text> = [],
+  late_replies: List<(FileName?, Text)> = [],
   harvest: Harvest = Harvest.new(),
 }
 
@@ -37,8 +37,11 @@ fn World.change(edit self, number: Int, is_withdrawal: Bool) {
   @rows["oai:{number}"] = Row { stamp, title: if is_withdrawal { none } else { "ጤፍ {-@edits}" } }
 }
 
-fn World.answer(self, range: Span) -> Text {
-  matches = @rows.entry_list().filter(entry => range.start <= entry.value.stamp < range.end)
+// A token is the position of the next page's first row, so edits make a list skip nothing.
+fn World.answer(self, range: Span, token: Text? = none) -> Text {
+  start = (token else "0").to_int() else panic("a token is a number")
+  matches =
+    @rows.entry_list()[start..].filter(entry => range.start <= entry.value.stamp < range.end)
   var body = ""
   for entry in matches.first_items(@true_cap) {
     stamp = datestamp.format(entry.value.stamp, @campus.granularity)
@@ -48,25 +51,42 @@ fn World.answer(self, range: Span) -> Text {
     })
   }
 
-  if @sends_tokens and matches.size > @true_cap { body.add("<resumptionToken>2</resumptionToken>") }
+  if @sends_tokens and matches.get(@true_cap) is some(next) {
+    position = @rows.keys().find(next.key) else panic("it's a row")
+    body.add("<resumptionToken>{position}</resumptionToken>")
+  }
+
+  if token is some(repeated) {
+    list = "<ListRecords>{body}{if matches.size > @true_cap { "" } else { "<resumptionToken/>" }}</ListRecords>"
+    return samples.envelope_xml("resumptionToken='{repeated}'", list, @clock())
+  }
 
   (first, last) = datestamp.bounds(range, @campus.granularity)
-  list_xml(first, last, body, sent: datestamp.format(@now + @clock_offset, :second))
+  list_xml(first, last, body, @clock())
+}
+
+fn World.clock(self) -> Text { datestamp.format(@now + @clock_offset, :second) }
+
+// Only a later page needs its file's name.
+fn World.fetch(self, request: Request) -> (FileName?, Text) {
+  next = request.page else return (none, @answer(request.range))
+  range = next.list.receipt.asked
+  (FileName(range, @campus.granularity, next.number), @answer(range, next.token))
 }
 
 fn World.requests(self) -> List<Request> { plan.next_requests(@harvest.ledger, @campus, @now) }
 
-fn World.deliver(edit self, bytes: [u8]) {
-  arrived = reply.parse(bytes) catch :not_a_reply | :no_heading { return }
+fn World.deliver(edit self, file: FileName?, bytes: [u8]) {
+  arrived = reply.parse(bytes, file) catch :not_a_reply | :no_heading { return }
   _ = @harvest.run_with(@campus, arrived, @now)
+  _ = @harvest.review_lists(@campus, @now)
 }
 
 // Answers every request until only stuck ones are left, and returns how many rounds that took.
 fn World.finish(edit self) -> Int {
   for round in 0..50 {
     @now += hour  // A day isn't settled until the campus's clock, which may be slow, says so too.
-    requests = @requests()
-    for request in requests { @deliver(@answer(request.range)) }
+    for (file, text) in @requests().map(request => @fetch(request)) { @deliver(file, text) }
     if @requests().all(request => request.reason is :stuck) { return round + 1 }
   }
 
@@ -104,12 +124,13 @@ fn World.play(edit self, event: Event) {
     :wait_hours(hours) => @now += Int(hours) * hour
     :set_clock(hours) => @clock_offset = hours * hour
     :fetch(first, second, third) => for index, request in @requests() {
-      text = @answer(request.range)
+      (file, text) = @fetch(request)
       match [first, second, third][index % 3] {
-        :arrives => @deliver(text)
+        :arrives => @deliver(file, text)
         :lost => {}
-        :late => @late_replies.push(text)
-        :cut(lost_bytes) => @deliver(text.bytes[..text.size - 1 - Int(lost_bytes) % text.size])
+        :late => @late_replies.push((file, text))
+        :cut(lost_bytes) =>
+          @deliver(file, text.bytes[..text.size - 1 - Int(lost_bytes) % text.size])
       }
     }
   }
@@ -128,12 +149,94 @@ test "no record is ever missed, and the harvest ends" (
 
   world.now += 4 * day
   _ = world.finish()
-  for text in world.late_replies.reversed() { world.deliver(text) }
+  for (file, text) in world.late_replies.reversed() { world.deliver(file, text) }
   expect world.has_no_gaps()
   for request in world.requests() {
     expect request.gap.length() == granularity.seconds
     expect world.rows.count((_, row) => request.gap.has(row.stamp)) >= jimma.cap
   }
+}
+
+// Each page that's being asked for is answered with an error.
+fn World.refuse_tokens(edit self) {
+  for request in @requests() {
+    if @fetch(request).0 is some(file) { @deliver(file, samples.undated_empty_xml(sent: @clock())) }
+  }
+}
+
+type Mishap = none_today | tokens_refused | setting_flipped
+
+test "paging misses no record, and collects a crowded day once the tokens work" (
+  events: [(Event, Mishap); 30],
+  granularity: Granularity,
+) {
+  var world = World {
+    campus: Campus { ..jimma, granularity, follow_tokens: true },
+    sends_tokens: true,
+  }
+
+  for number in 0..12 { world.change(number, false) }
+  world.now += 2 * day
+  for (event, mishap) in events {
+    world.play(event)
+    match mishap {
+      :none_today => {}
+      :tokens_refused => world.refuse_tokens()
+      :setting_flipped => world.campus.follow_tokens = not world.campus.follow_tokens
+    }
+
+    expect world.has_no_gaps()
+  }
+
+  // The first day may end with a list that an earlier mishap had doomed.
+  world.campus.follow_tokens = true
+  for days in [4, 1] {
+    world.now += days * day
+    _ = world.finish()
+  }
+
+  for (file, text) in world.late_replies.reversed() { world.deliver(file, text) }
+  expect world.has_no_gaps()
+
+  // A late page may have replaced one that was sent after it, and so reopened its list.
+  for _ in 0..2 {
+    world.now += day
+    _ = world.finish()
+  }
+
+  expect world.has_no_gaps()
+
+  // A reply that's exactly full offers no token, and may have been capped in silence.
+  for request in world.requests() {
+    expect request.gap.length() == granularity.seconds
+    expect world.rows.count((_, row) => request.gap.has(row.stamp)) == jimma.cap
+  }
+}
+
+test "a harvest comes to rest each day, though every token is refused" (
+  events: [Event; 10],
+  granularity: Granularity,
+) {
+  var world = World {
+    campus: Campus { ..jimma, granularity, follow_tokens: true },
+    sends_tokens: true,
+  }
+
+  for number in 0..12 { world.change(number, false) }
+  for event in events { world.play(event) }
+  world.now = (world.now / day + 4) * day + 12 * hour
+  world.clock_offset = 0
+  for _ in 0..100 {
+    if world.requests().all(request => request.reason is :stuck) { break }
+    world.now += 1
+    world.refuse_tokens()
+    for request in world.requests() {
+      if request.page is none { world.deliver(none, world.answer(request.range)) }
+    }
+  }
+
+  expect world.requests().all(request => request.reason is :stuck)
+  expect world.has_no_gaps()
 }
 
 type DaysBack = Int where 3 <= it <= 50
@@ -170,7 +273,7 @@ test "no record is missed once a reply has shown that the clock fell back" (
   }
 
   if is_reversed { world.late_replies.reverse() }
-  for text in copy world.late_replies { world.deliver(text) }
+  for (file, text) in copy world.late_replies { world.deliver(file, text) }
   _ = world.finish()
   expect world.requests().is_empty()
   expect world.has_no_gaps()

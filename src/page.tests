@@ -114,6 +114,12 @@ test "of two pages the earlier counts, and a tie doesn't depend on which is read
   expect harvest.complete().has(settled) == is_complete
 }
 
+test "an earlier page that comes late reopens its list, if it leads elsewhere" {
+  var harvest = harvest_of([one, PageXml { ..two, offers: "" }])
+  harvest.read(name_of(2), PageXml { ..two, sent: one.sent }.text())
+  expect harvest.complete().is_empty()
+}
+
 test "a last page with no token is capped as any reply would be" {
   (theses, caps, is_complete) = each<(List<Int>, List<Int>, Bool)>(
     ([4, 5], [3], true),
