@@ -942,3 +942,158 @@ test "a list isn't failed by the pages of a later one for the same range" with s
     expect listed_requests().map(request => request.file) == [page2_file.replace("page2", "page3")]
   })
 }
+
+// The paging ticket's cases, each with several campuses at once.
+
+fn campus_json(name: Str, extra: Str = `,"follow_tokens":true`, since: Str = "2026-01-01") -> Text {
+  "\{\"name\":\"{name}\",\"url\":\"https://{name}.example.edu.et/oai\",\"since\":\"{since}\",\"cap\":3{extra}}"
+}
+
+fn write_campuses(entries: [Text]) { write_file("etd/campuses.json", "[{entries.join(",")}]") }
+
+fn write_reply(name: Str, file: Str, text: Str) {
+  write_file("etd/replies/{name}/{file}.xml", text.replace("//etd.", "//{name}."))
+}
+
+// Runs the tool, and checks each campus's line of the summary. Returns the warnings.
+fn expect_rows(now: Str, rows: [Str]) -> Text {
+  outcome = run_command("etd --now {now}")
+  expect outcome.stdout.lines()[1..].map(line => line.words().list().join(" "))
+    == rows.map(row => Text(row))
+  expect outcome.exit_code == if outcome.stderr.is_empty() { 0 } else { 1 }
+  outcome.stderr
+}
+
+const year = "2025-12-31_2027-01-07"
+const middle_page = PageXml { ..page2, theses: [4, 5, 6], offers: "t/3" }
+
+test "a list is followed over several runs, and turning the setting off reopens it" with scenarios {
+  others = [campus_json("gondar", ""), campus_json("hawassa")]
+  with_tool(() => {
+    write_campuses([campus_json("jimma")] + others + [campus_json("dilla", "")])
+    write_reply("jimma", year, PageXml { ..page1, list_size: 9 }.text())
+    write_reply("gondar", year, page1.text())
+    write_reply("hawassa", year, PageXml { ..page1, offers: none }.text())
+    write_reply("dilla", "2025-12-31_2026-06-30", undated_empty_xml())
+    expect expect_rows("2027-01-08T09:00:00Z", [
+      "jimma 3 0 0.0% 1", "gondar 3 0 0.0% 2", "hawassa 3 0 0.0% 2", "dilla 0 0 48.7% 1",
+    ]) == ""
+
+    second = PageXml { ..middle_page, list_size: 9, sent: "2027-01-09T06:00:00Z" }
+    write_reply("jimma", "{year}_page2", second.text())
+    write_reply("gondar", "{year}_page2", page2.text())
+    rest = ["gondar 4 0 0.0% 2", "hawassa 3 0 0.0% 2", "dilla 0 0 48.6% 1"]
+    expect expect_rows("2027-01-09T09:00:00Z", ["jimma 6 0 0.0% 2"] + rest) == ""
+
+    third = PageXml {
+      theses: [7, 8],
+      repeats: "t/3",
+      offers: "",
+      list_size: 9,
+      sent: "2027-01-09T09:30:00Z",
+    }
+
+    withdrawal = withdrawal_xml("oai:9", "2026-03-01")
+    write_reply(
+      "jimma",
+      "{year}_page3",
+      third.text().replace("<ListRecords>", "<ListRecords>{withdrawal}"),
+    )
+    expect expect_rows("2027-01-09T10:00:00Z", ["jimma 8 1 99.7% 1"] + rest) == ""
+
+    write_campuses(
+      [campus_json("jimma", `,"follow_tokens":false`)]
+        + others
+        + [campus_json("dilla", `,"granularity":"second"`)]
+    )
+    expect expect_rows("2027-01-09T11:00:00Z", [
+      "jimma 8 1 0.0% 2",
+      rest[0],
+      rest[1],
+      "dilla 0 0 48.3% 1",
+    ]) == ""
+  })
+}
+
+test "lists wait seven days for a page that's missing, cut, too early or misnamed" with scenarios {
+  names = ["jimma", "gondar", "hawassa", "mekelle", "dilla"]
+  with_tool(() => {
+    write_campuses(names.map(name => campus_json(name)))
+    for name in names { write_reply(name, year, page1.text()) }
+    third = PageXml { ..page2, theses: [7], repeats: "t/3", sent: "2027-01-08T06:03:00Z" }
+    write_reply("jimma", "{year}_page3", third.text())
+    write_reply("gondar", "{year}_page2", page2.text().trim_suffix(">"))
+    write_reply("hawassa", "{year}_page2", PageXml { ..page2, sent: "2027-01-08T05:59:59Z" }.text())
+    write_reply("mekelle", "{year}_page2", "")
+    write_reply("dilla", "more", page2.text())
+    waiting = [
+      "jimma 4 0 0.0% 1", "gondar 4 0 0.0% 1", "hawassa 4 0 0.0% 1", "mekelle 3 0 0.0% 1",
+      "dilla 4 0 0.0% 1",
+    ]
+    expect expect_rows("2027-01-08T09:00:00Z", waiting).contains("mekelle")
+
+    write_reply("jimma", "{year}_page2", middle_page.text())
+    failed = [
+      "jimma 7 0 98.1% 1", "gondar 4 0 0.0% 2", "hawassa 4 0 0.0% 2", "mekelle 3 0 0.0% 2",
+      "dilla 4 0 0.0% 2",
+    ]
+    warnings = expect_rows("2027-01-15T09:00:00Z", failed)
+    expect warnings.contains("hawassa") and warnings.count("hasn't come in seven days") == 4
+  })
+}
+
+test "each campus's list fails for its own cause" with scenarios {
+  answers: List<(Text, Text)> = [
+    ("jimma", error_xml("badResumptionToken")),
+    ("gondar", error_xml("noRecordsMatch")),
+    ("hawassa", PageXml { ..page2, theses: [5, 6], list_size: 5 }.text()),
+    ("mekelle", PageXml { ..page2, theses: [3, 4] }.text()),
+    ("dilla", PageXml { ..middle_page, offers: none }.text()),
+    ("arsi", PageXml { ..middle_page, offers: "t/2" }.text()),
+  ]
+
+  with_tool(() => {
+    write_campuses(answers.map(((name, _)) => campus_json(name)))
+    for (name, text) in answers {
+      write_reply(
+        name,
+        year,
+        PageXml { ..page1, list_size: if name == "hawassa" { 6 } else { none } }.text(),
+      )
+      write_reply(name, "{year}_page2", text)
+    }
+
+    rows = [
+      "jimma 3 0 0.0% 2", "gondar 3 0 0.0% 2", "hawassa 5 0 0.0% 2", "mekelle 4 0 0.0% 2",
+      "dilla 6 0 0.0% 2", "arsi 6 0 0.0% 2",
+    ]
+    warnings = expect_rows("2027-01-08T09:00:00Z", rows)
+    expect warnings.lines().map(line => Text(line.split(':').list()[1].trim()))
+      == answers.map(answer => answer.0)
+  })
+}
+
+test "pages complete a crowded day, unless they fail or began before it was settled"
+    with scenarios {
+  day = "2027-01-06"
+  first = PageXml { ..page1, range: (day, day), stamp: day }
+  last = PageXml { ..page2, stamp: day }
+  lists: List<(Text, PageXml, Text)> = [
+    ("jimma", first, PageXml { ..last, theses: [4, 5], offers: none }.text()),
+    ("gondar", first, error_xml("badResumptionToken")),
+    ("hawassa", PageXml { ..first, stamp: "2019-07-15" }, last.text()),
+    ("mekelle", PageXml { ..first, sent: "2027-01-07T23:59:59Z" }, last.text()),
+  ]
+
+  with_tool(() => {
+    write_campuses(lists.map(list => campus_json(list.0, since: day)))
+    for (name, opening, answer) in lists {
+      write_reply(name, "{day}_{day}", opening.text())
+      write_reply(name, "{day}_{day}_page2", answer)
+    }
+
+    rows = ["jimma 5 0 100.0% 0", "gondar 3 0 0.0% 1", "hawassa 4 0 100.0% 0", "mekelle 4 0 0.0% 1"]
+    expect expect_rows("2027-01-08T09:00:00Z", rows).contains("gondar")
+    expect reasons() == ["stuck", "unanswered"]
+  })
+}
