@@ -8,6 +8,7 @@ import json
 import os
 import random
 import subprocess
+from collections import Counter
 from datetime import date, datetime, timedelta
 from pathlib import Path
 from urllib.parse import parse_qsl
@@ -17,6 +18,7 @@ SCALE = int(os.environ.get("SCALE", 1))
 CAP = 100
 rng = random.Random(1)
 clock = datetime(2027, 1, 8, 1)
+cuts = Counter()
 
 
 def make_stamps(spread, bulk):
@@ -50,7 +52,8 @@ def answer(name, url):
 
 
 def harvest(following):
-    """Follows README.md's loop, cutting one reply in ten, and deleting each once it's been read."""
+    """Follows README.md's loop, deleting each reply once it's been read. One in ten is cut, but
+    never a third for the same file, since that rightly fails its list."""
     global clock
     settings = [
         dict(name=name, url=f"https://{name}.example/oai", since="2012-01-01", cap=CAP)
@@ -72,7 +75,9 @@ def harvest(following):
             return summary, done.stderr, [file for file, _, _ in requests]
         for file, url, _ in requests:
             reply = answer(Path(file).parent.name, url)
-            Path(file).write_text(reply[:-5] if rng.random() < 0.1 else reply)
+            is_cut = rng.random() < 0.1 and cuts[file] < 2
+            cuts[file] += is_cut
+            Path(file).write_text(reply[:-5] if is_cut else reply)
     raise AssertionError(f"the harvest doesn't end: {requests}")
 
 
