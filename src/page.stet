@@ -18,7 +18,10 @@ pub data Page {
 pub fn Page.of(reply: Reply, campus: Campus) -> Page? {
   if reply.ending is :broken { return none }
   file = match reply.asked {
-    some(range) if token_in(reply.offers) is not none => FileName { range, granularity: :second }
+    some(range) if reply.offers is some(token) and not token.is_empty() => FileName {
+      range,
+      granularity: :second,
+    }
     none if reply.is_resumed and reply.error is none => try reply.page_file
     else => return none
   }
@@ -34,26 +37,27 @@ pub fn Page.of(reply: Reply, campus: Campus) -> Page? {
   }
 }
 
-fn token_in(offers: Text?) -> Text? {
-  if offers == "" { none } else { offers }
-}
-
 // This is none if the page ends its list.
-pub fn Page.next_token(self) -> Text? { token_in(@offers) }
+pub fn Page.next_token(self) -> Text? {
+  if @offers == "" { none } else { @offers }
+}
 
 // Whether this could be the page after `previous`, in the list for `range`.
 pub fn Page.may_follow(self, previous: Page, range: Span) -> Bool {
-  @file.is_for(range, previous.file.page + 1)
-    and @sent >= previous.sent
-    and @repeats is not none
-    and @repeats == previous.next_token()
+  @sent >= previous.sent
+    and @repeats == previous.offers
+    and previous.next_token() is not none
+    and @file.is_for(range, previous.file.page + 1)
 }
 
-// Of two pages that may follow another, the lower rank counts. The other fields settle a tie in
-// `sent`, so that it doesn't matter which was read first.
-pub fn Page.rank(self) -> (Second, List<Text>, List<Int>, List<Text>, Int) {
+// Of two pages that may follow another, the earlier counts.
+pub fn Page.is_before(self, other: Page) -> Bool {
+  if @sent != other.sent { @sent < other.sent } else { @tie_break() < other.tie_break() }
+}
+
+// So that it never matters which of two pages was read first.
+fn Page.tie_break(self) -> (List<Text>, List<Int>, List<Text>, Int) {
   (
-    @sent,
     if @offers is some(token) { [token] } else { [] },
     if @list_size is some(size) { [size] } else { [] },
     @identifiers,

@@ -28,9 +28,11 @@ pub fn Ledger.is_answer(self, reply: Reply, campus: Campus) -> Bool {
 }
 
 // The campus's pages with this number, for any range in the same days.
-fn Ledger.pages_near(self, range: Span, number: PageNumber, campus: Campus) -> List<Page> {
+fn Ledger.pages_near(self, range: Span, number: PageNumber, campus: Campus) -> List<read Page> {
+  from self
+
   shelf = @pages.get(FileName(range, :day, number)) else return []
-  var pages = List<Page>()
+  var pages = List<read Page>()
   for page, arrival in shelf {
     if page.set == campus.set and arrival.is_from(campus) { pages.push(page) }
   }
@@ -49,22 +51,34 @@ fn is_first_for(page: Page, receipt: Receipt) -> Bool {
 }
 
 // A reply starts one list at most, but two replies may have the same receipt.
-fn Ledger.first_pages(self, receipt: Receipt, campus: Campus) -> List<Page> {
+fn Ledger.first_pages(self, receipt: Receipt, campus: Campus) -> List<read Page> {
+  from self
+
   if not campus.follow_tokens { return [] }
   @pages_near(receipt.asked, 1, campus).filter(page => is_first_for(page, receipt))
 }
 
 // The list's pages in order, up to its end or the first one that's missing.
 fn Ledger.trail(self, first: Page, campus: Campus) -> List<Page> {
-  range = first.file.range
   var pages: List<Page> = [first]
   loop {
-    last = pages[pages.size - 1]
-    candidates =
-      @pages_near(range, last.file.page + 1, campus).filter(page => page.may_follow(last, range))
-    next = candidates.min_by(page => page.rank()) else return pages
+    next = @page_after(pages[pages.size - 1], first.file.range, campus) else return pages
     pages.push(next)
   }
+}
+
+// A day that's stuck for a year leaves 365 of each page, so the quick tests come first.
+fn Ledger.page_after(self, last: Page, range: Span, campus: Campus) -> Page? {
+  shelf = try @pages.get(FileName(range, :day, last.file.page + 1))
+  var earliest: read Page? = none
+  for page, arrival in shelf {
+    if earliest is some(best) and not page.is_before(best) { continue }
+    if page.may_follow(last, range) and page.set == campus.set and arrival.is_from(campus) {
+      earliest = page
+    }
+  }
+
+  earliest
 }
 
 type Progress = finished | waiting(NextPage) | failed(Cause)
@@ -245,7 +259,7 @@ pub fn Ledger.review_lists(
   for list in @lists(campus) {
     if list.progress is :failed(cause) and not @reported.has(list.id) {
       @reported.add(list.id)
-      news.push(Failure { range: list.id.receipt.asked, cause })
+      news.push_unique(Failure { range: list.id.receipt.asked, cause })
     }
   }
 
