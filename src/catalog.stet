@@ -109,7 +109,7 @@ pub fn Catalog.with_records(take self, records: [Record]) -> Catalog {
 }
 
 // Each version in `merged` came from `before` or a record, and none of those supersedes it.
-spec fn is_merge(merged: Catalog, before: Catalog, records: [Record]) -> Bool {
+pub spec fn is_merge(merged: Catalog, before: Catalog, records: [Record]) -> Bool {
   (every identifier, kept in merged.versions {
     before.versions.get(identifier) == kept
       or any record in records { record.identifier == identifier and record.version == kept }

@@ -8,6 +8,7 @@ import ./datestamp
 import ./file_name
 import ./harvest { Harvest }
 import ./history
+import ./ledger { Arrival, Ledger }
 import ./reply { Reply }
 import ./reports { Standing }
 import ./span { Second }
@@ -50,7 +51,8 @@ pub fn run(path: Path, now: Second, warn: fn(Str)) -> Text {
     }
   }
 
-  // A run completes no date except by a reply that it read as whole, and that's under the cap.
+  // A run completes no date except by a reply that it read as whole, and that's under the cap,
+  // or by a sound page of a list.
   claim before save_memory(_, saved) {
     last load_memory returned loaded
       and last load_campuses returned settings
@@ -134,9 +136,21 @@ fn load_memory(folder: Folder) -> Memory {
     return Memory { campuses: Map() }
   }
 
-  json.decode_strict<Memory>(text) catch e {
+  memory = json.decode_strict<Memory>(text) catch e {
     fail InvalidFile { path: folder.name_of("memory.json"), reason: "{e}" }
   }
+
+  prove every saved: Memory {
+    if json.spells(text, saved) { json.is_copy(memory, saved) }
+  }
+
+  prove every saved: Memory {
+    if json.is_copy(memory, saved) { identical(memory, saved) }
+  } by {
+    copies_are_identical(memory, saved)
+  }
+
+  memory
 }
 
 fn read_campuses(
@@ -227,28 +241,7 @@ fn read_replies(folder: Folder, campus: Campus, now: Second, edit harvest: Harve
       continue
     }
 
-    saved_as = file_name.parse(name)
-    parsed = reply.parse(bytes, saved_as) catch e {
-      if e is :not_a_reply | :no_heading and saved_as?.asked() is some(asked) {
-        harvest.note_timeout(campus, asked)
-      } else if e is :catalog_error(_, heading) {
-        harvest.note_error(campus, heading)
-        if harvest.ledger.is_answer(heading, campus) { continue }
-      }
-
-      warnings.push("skipped {folder.name_of(file)}: {e}")
-      continue
-    }
-
-    concerns = harvest.absorb(campus, parsed, arrival) catch e {
-      if not harvest.ledger.is_answer(parsed, campus) {
-        warnings.push("skipped {folder.name_of(file)}: {e}")
-      }
-
-      continue
-    }
-
-    for concern in concerns { warnings.push("{folder.name_of(file)}: {concern}") }
+    warnings += take_file(bytes, name, folder.name_of(file), campus, arrival, edit harvest)
   }
 
   for failure in harvest.review_lists(campus, now) {
@@ -257,6 +250,48 @@ fn read_replies(folder: Folder, campus: Campus, now: Second, edit harvest: Harve
   }
 
   warnings
+}
+
+// Returns the file's warnings, which name it by its `path`.
+fn take_file(
+  bytes: [u8],
+  name: Str,
+  path: Str,
+  campus: Campus,
+  arrival: Arrival,
+  edit harvest: Harvest,
+) -> List<Text> {
+  proved require harvest.ledger.is_latest(arrival) and arrival.url == campus.url
+  claim harvest.ledger.is_latest(arrival) and harvest.keeps(old harvest)
+  claim has_taken(harvest.catalog, old harvest.catalog, campus.name)
+  claim every second: Second {
+    if harvest.ledger.vouches_for(campus, second) {
+      (old harvest).ledger.vouches_for(campus, second)
+        or was_answered(campus, arrival.read_at, second)
+    }
+  }
+
+  claim every Harvest.absorb(_, source, _, _) returned _ { source.name == campus.name }
+  claim reply.parse(bytes, _) called
+  claim after reply.parse(_, _) returned parsed { Harvest.absorb(_, _, parsed, _) called }
+
+  saved_as = file_name.parse(name)
+  parsed = reply.parse(bytes, saved_as) catch e {
+    if e is :not_a_reply | :no_heading and saved_as?.asked() is some(asked) {
+      harvest.note_timeout(campus, asked)
+    } else if e is :catalog_error(_, heading) {
+      harvest.note_error(campus, heading)
+      if harvest.ledger.is_answer(heading, campus) { return [] }
+    }
+
+    return ["skipped {path}: {e}"]
+  }
+
+  concerns = harvest.absorb(campus, parsed, arrival) catch e {
+    return if harvest.ledger.is_answer(parsed, campus) { [] } else { ["skipped {path}: {e}"] }
+  }
+
+  concerns.map(concern => "{path}: {concern}")
 }
 
 // A reply in the wrong place would otherwise go unread, with nothing to say why.
@@ -319,7 +354,9 @@ spec fn Memory.completes_fairly(self, earlier: Memory, campus: Campus, now: Seco
 }
 
 spec fn was_answered(campus: Campus, now: Second, second: Second) -> Bool {
-  any reply.parse(_, _) returned parsed { harvest.can_complete(parsed, campus, now, second) }
+  any reply.parse(_, _) returned parsed {
+    harvest.can_complete(parsed, campus, now, second) or harvest.can_finish_list(parsed, campus)
+  }
 }
 
 spec fn shows_memory(standings: [Standing], now: Second) -> Bool {
@@ -332,4 +369,22 @@ spec fn shows_memory(standings: [Standing], now: Second) -> Bool {
         and saved.campuses.get(settings[at].name) is some(harvest)
         and identical(standing.harvest, harvest)
     }
+}
+
+// A memory is too large to compare at once, so this goes a level at a time.
+proof fn copies_are_identical(read_back: Memory, saved: Memory) {
+  claim if json.is_copy(read_back, saved) { identical(read_back, saved) }
+
+  maps_go_by_entries()
+  prove every one: Ledger {
+    every other: Ledger {
+      if json.is_copy(one, other) { identical(one, other) }
+    }
+  }
+
+  prove every one: Harvest {
+    every other: Harvest {
+      if json.is_copy(one, other) { identical(one, other) }
+    }
+  }
 }

@@ -3,6 +3,7 @@ import json { Json }
 import ./campus { Campus, Cap }
 import ./catalog { Catalog }
 import ./ledger { Arrival, Failure, Ledger }
+import ./page
 import ./plan
 import ./reply { Flaw, Reply }
 import ./span { Second, Span }
@@ -78,50 +79,70 @@ pub fn Harvest.begin_run(edit self, campus: Campus, now: Second) -> Arrival {
     }
   }
 
-  @ledger.begin_run(campus, now)
+  run = @ledger.begin_run(campus, now)
+  proof ledger.runs_finish_nothing(@ledger, old @ledger, run, campus)
+  proof ledger.evidence_is_old(@ledger, old @ledger, campus)
+  run
 }
 
 pub fn Harvest.note_timeout(edit self, campus: Campus, asked: Span) {
-  claim identical(@catalog, old @catalog) and identical(@ledger.receipts, old @ledger.receipts)
-
-  // It completes nothing and reopens nothing.
-  claim every second: Second {
-    @ledger.vouches_for(campus, second) == (old @ledger).vouches_for(campus, second)
-  }
+  claim @only_changed_requests(old self, campus)
 
   @ledger.note_timeout(campus, asked)
+  proof ledger.notes_complete_nothing(@ledger, old @ledger, campus)
 }
 
 pub fn Harvest.note_error(edit self, campus: Campus, heading: Reply) {
+  claim @only_changed_requests(old self, campus)
+
   _ = @ledger.note_fault(campus, heading)
+  proof ledger.notes_complete_nothing(@ledger, old @ledger, campus)
 }
 
 // Call this once a run has read all of its files. It returns the lists that have newly failed.
 pub fn Harvest.review_lists(edit self, campus: Campus, now: Second) -> List<Failure> {
+  claim @only_changed_requests(old self, campus)
+
   if not campus.follow_tokens { return [] }
   followed = plan.next_requests(@ledger, campus, now).filter_map(request => request.page)
-  @ledger.review_lists(campus, followed, now)
+  failures = @ledger.review_lists(campus, followed, now)
+  proof ledger.notes_complete_nothing(@ledger, old @ledger, campus)
+  failures
+}
+
+// No record, receipt or page has changed, and nothing was completed or reopened.
+pub spec fn Harvest.only_changed_requests(self, earlier: Harvest, campus: Campus) -> Bool {
+  identical(@catalog, earlier.catalog)
+    and identical(@ledger.receipts, earlier.ledger.receipts)
+    and identical(@ledger.pages, earlier.ledger.pages)
+    and every second: Second {
+      @ledger.vouches_for(campus, second) == earlier.ledger.vouches_for(campus, second)
+    }
 }
 
 // Takes every finished record, even from a truncated reply.
 pub fn Harvest.absorb(edit self, campus: Campus, reply: Reply, arrival: Arrival) -> List<Concern> {
   proved require @ledger.is_latest(arrival) and arrival.url == campus.url
+  claim @ledger.is_latest(arrival)
   claim succeeds == campus.is_source_of(reply)
   claim if fails {
-    identical(@catalog, old @catalog) and @ledger.only_assumed_sets(old @ledger)
+    identical(@catalog, old @catalog) and @ledger.only_took_notes(old @ledger)
   }
 
   claim if succeeds {
     identical(@catalog, (old @catalog).with_records(reply.records))
+      and catalog.is_merge(@catalog, old @catalog, reply.records)
   }
 
   claim if succeeds { @ledger.has_entered(old @ledger, reply, arrival) }
+  claim @ledger.has_entered_page(old @ledger, reply, campus, arrival)
 
   // A truncated reply completes nothing, and nor does one that a wrong clock could still add to.
   claim every second: Second {
     if @ledger.vouches_for(campus, second) {
       (old @ledger).vouches_for(campus, second)
         or can_complete(reply, campus, arrival.read_at, second)
+        or can_finish_list(reply, campus)
     }
   }
 
@@ -129,7 +150,9 @@ pub fn Harvest.absorb(edit self, campus: Campus, reply: Reply, arrival: Arrival)
   claim every other: Campus {
     every second: Second {
       if @ledger.vouches_for(other, second) and not (old @ledger).vouches_for(other, second) {
-        other.has_address(campus.url) and other.set == @ledger.set_of(reply)
+        other.has_address(campus.url)
+          and (other.set == @ledger.set_of(reply)
+            or (page.may_be_page(reply) and other.set == campus.set))
       }
     }
   }
@@ -140,11 +163,34 @@ pub fn Harvest.absorb(edit self, campus: Campus, reply: Reply, arrival: Arrival)
 
   @ledger.assume_set(campus, reply)
   is_new_fault = @ledger.note_fault(campus, reply)
-  if not campus.is_source_of(reply) { fail WrongSource { url: reply.url, set: reply.set } }
+  if not campus.is_source_of(reply) {
+    prove every other: Campus {
+      every second: Second {
+        @ledger.vouches_for(other, second) == (old @ledger).vouches_for(other, second)
+      }
+    } by {
+      ledger.notes_complete_nothing(@ledger, old @ledger, other)
+    }
+
+    fail WrongSource { url: reply.url, set: reply.set }
+  }
+
   concerns = @concerns_about(reply, campus, arrival.read_at)
   @catalog = replace(edit @catalog, Catalog.new()).with_records(reply.records)
   is_new = @ledger.enter(reply, arrival)
   is_new_page = @ledger.enter_page(campus, reply, arrival)
+  prove @ledger.has_entered(old @ledger, reply, arrival)
+  prove @ledger.has_entered_page(old @ledger, reply, campus, arrival)
+  prove every other: Campus {
+    every second: Second {
+      if @ledger.vouches_for(other, second) and not (old @ledger).vouches_for(other, second) {
+        adds(@ledger, reply, campus, arrival, other, second)
+      }
+    }
+  } by {
+    only_replies_complete(@ledger, old @ledger, reply, campus, arrival, other)
+  }
+
   if @ledger.is_answer(reply, campus) {
     return if is_new_page or is_new_fault { concerns } else { [] }
   }
@@ -166,6 +212,51 @@ pub spec fn can_complete(reply: Reply, campus: Campus, now: Second, second: Seco
       and campus.granularity is :second
       and second >= asked.end - 86_400)
     and second + campus.clock_error_hours * 3600 < min(reply.sent, now)
+}
+
+// It may be the last page that its list was missing.
+pub spec fn can_finish_list(reply: Reply, campus: Campus) -> Bool {
+  campus.follow_tokens
+    and campus.is_source_of(reply)
+    and (reply.ending is :partial or page.may_be_page(reply))
+}
+
+// What has to be so, if taking this reply from `campus` completes a second for `other`.
+spec fn adds(
+  ledger: Ledger,
+  reply: Reply,
+  campus: Campus,
+  arrival: Arrival,
+  other: Campus,
+  second: Second,
+) -> Bool {
+  other.has_address(campus.url)
+    and (other.set == ledger.set_of(reply) or (page.may_be_page(reply) and other.set == campus.set))
+    and (other != campus
+      or can_complete(reply, campus, arrival.read_at, second)
+      or can_finish_list(reply, campus))
+}
+
+proof fn only_replies_complete(
+  later: Ledger,
+  earlier: Ledger,
+  reply: Reply,
+  campus: Campus,
+  arrival: Arrival,
+  other: Campus,
+) {
+  require earlier.is_latest(arrival), arrival.url == campus.url, campus.is_source_of(reply)
+  require later.has_entered(earlier, reply, arrival)
+  require later.has_entered_page(earlier, reply, campus, arrival)
+
+  claim every second: Second {
+    if later.vouches_for(other, second) and not earlier.vouches_for(other, second) {
+      adds(later, reply, campus, arrival, other, second)
+    }
+  }
+
+  ledger.only_pages_finish(later, earlier, reply, campus, arrival, other)
+  ledger.evidence_is_old(later, earlier, other)
 }
 
 fn Harvest.concerns_about(self, reply: Reply, campus: Campus, now: Second) -> List<Concern> {

@@ -1,13 +1,13 @@
 // Keeps a receipt for each of a campus's replies, and decides from them which ranges are complete.
 // It keeps the evidence and not the verdict, so correcting a campus's settings reopens any range
 // that was trusted by mistake.
-part paging
+part paging, paging_proofs
 
 import json { Json }
 import ./campus { Campus, Cap }
 import ./datestamp { day }
 import ./file_name { FileName, PageNumber }
-import ./page { Cause, Fault, FaultKind, Page }
+import ./page { Cause, Fault, FaultKind, Page, order_holds }
 import ./reply { Ending, Reply }
 import ./span { Second, Span, covers }
 
@@ -62,6 +62,9 @@ pub type Ledger {
 }
   // So the number of receipts is a batch that no run has used.
   claim every _, arrival in @receipts { arrival.batch < @receipts.size }
+  claim every _, shelf in @pages {
+    every _, arrival in shelf { arrival.batch <= @receipts.size }
+  }
   claim every method { @keeps(old self) }
 
 pub Ledger is Json
@@ -74,22 +77,37 @@ pub fn Ledger.begin_run(edit self, campus: Campus, now: Second) -> Arrival {
   claim result.read_at == now and result.cap == campus.cap and result.url == campus.url
 
   if not @caps.has(campus.cap) { @caps.push(campus.cap) }
-  renew(edit @receipts, campus)
-  for _, edit shelf in @pages { renew(edit shelf, campus) }
-
-  Arrival { read_at: now, cap: campus.cap, batch: @receipts.size, url: campus.url }
+  run = Arrival { read_at: now, cap: campus.cap, batch: @receipts.size, url: campus.url }
+  renew(edit @receipts, run)
+  renew_shelves(edit @pages, run)
+  run
 }
 
-fn renew<K: Key>(edit arrivals: Map<K, Arrival>, campus: Campus) {
+fn renew<K: Key>(edit arrivals: Map<K, Arrival>, run: Arrival) {
+  claim arrivals.size == old arrivals.size
+  claim every key, _ in arrivals { (old arrivals).has(key) }
+  claim every key, first in old arrivals { arrivals.get(key) == first.under(run) }
+
   for _, edit arrival in arrivals {
-    arrival.cap = min(arrival.cap, campus.cap)
-    if arrival.url is none { arrival.url = campus.url }
+    arrival.cap = min(arrival.cap, run.cap)
+    if arrival.url is none { arrival.url = run.url }
   }
+}
+
+fn renew_shelves(edit shelves: Map<FileName, Map<Page, Arrival>>, run: Arrival) {
+  claim every name, _ in shelves { (old shelves).has(name) }
+  claim every name, was in old shelves {
+    shelves.get(name) is some(shelf)
+      and (every page, _ in shelf { was.has(page) })
+      and every page, first in was { shelf.get(page) == first.under(run) }
+  }
+
+  for _, edit shelf in shelves { renew(edit shelf, run) }
 }
 
 // A reply whose set is unknown counts for the one that the campus had when it was first read.
 pub fn Ledger.assume_set(edit self, campus: Campus, reply: Reply) {
-  claim @only_assumed_sets(old self)
+  claim identical(self, Ledger { ..old self, assumed_sets: @assumed_sets })
 
   if reply.is_set_unknown() and not @assumed_sets.has(EmptyReply(reply)) {
     @assumed_sets[EmptyReply(reply)] = campus.set
@@ -104,7 +122,7 @@ pub fn Ledger.set_of(self, reply: Reply) -> Text? {
 // Returns whether the reply gave a new receipt. Reading a file again mustn't make it look fresher.
 pub fn Ledger.enter(edit self, reply: Reply, arrival: Arrival) -> Bool {
   proved require @is_latest(arrival)
-  claim @has_entered(old self, reply, arrival)
+  claim @has_entered(old self, reply, arrival) and identical(@pages, old @pages)
   claim result == (@receipts.size > old @receipts.size)
 
   asked = reply.asked else return false
@@ -147,13 +165,19 @@ pub spec fn Ledger.keeps(self, earlier: Ledger) -> Bool {
   (every receipt, first in earlier.receipts {
     @receipts.get(receipt) is some(kept) and kept == first.under(kept)
   })
+    and (every page: Page {
+      if earlier.page_arrival(page) is some(first) {
+        @page_arrival(page) is some(kept) and kept == first.under(kept)
+      }
+    })
+    and (every fault in earlier.faults { @faults.has(fault) })
     and (every cap in earlier.caps { @caps.has(cap) })
     and (every timeout in earlier.timeouts { @timeouts.has(timeout) })
     and every reply, set in earlier.assumed_sets { @assumed_sets.get(reply) == some(set) }
 }
 
-pub spec fn Ledger.only_assumed_sets(self, earlier: Ledger) -> Bool {
-  identical(self, Ledger { ..earlier, assumed_sets: @assumed_sets })
+pub spec fn Ledger.only_took_notes(self, earlier: Ledger) -> Bool {
+  identical(self, Ledger { ..earlier, assumed_sets: @assumed_sets, faults: @faults })
 }
 
 // The set that this reply should count for, if it's read now.
@@ -170,13 +194,24 @@ spec fn Arrival.under(self, run: Arrival) -> Arrival {
 }
 
 pub spec fn Ledger.is_latest(self, run: Arrival) -> Bool {
-  run.batch <= @receipts.size and every _, arrival in @receipts { arrival.batch <= run.batch }
+  run.batch <= @receipts.size
+    and (every _, arrival in @receipts { arrival.batch <= run.batch })
+    and every page: Page {
+      if @page_arrival(page) is some(arrival) { arrival.batch <= run.batch }
+    }
 }
 
 // The run's batch is later than all the others, and its settings are the only news.
 pub spec fn Ledger.has_begun(self, earlier: Ledger, run: Arrival) -> Bool {
   (every receipt, _ in @receipts { earlier.receipts.has(receipt) })
     and (every receipt, first in earlier.receipts { @receipts.get(receipt) == first.under(run) })
+    and (every page: Page {
+      if earlier.page_arrival(page) is some(first) {
+        @page_arrival(page) == first.under(run) and first.batch <= run.batch
+      } else {
+        @page_arrival(page) is none
+      }
+    })
     and (every cap: Cap { @caps.has(cap) == (earlier.caps.has(cap) or cap == run.cap) })
     and (every _, arrival in @receipts { arrival.batch < run.batch })
     and run.batch <= @receipts.size
@@ -248,12 +283,15 @@ pub fn Ledger.timed_out(self, campus: Campus) -> List<Span> {
     .map(timeout => timeout.asked)
 }
 
+fn Ledger.is_capped(self, receipt: Receipt, arrival: Arrival, campus: Campus) -> Bool {
+  receipt.ending is :partial or @is_full(receipt.records, receipt.sent, arrival, campus)
+}
+
 // Many catalogs stop at their cap without saying so, so a full reply always counts as capped. One
 // that's exactly as long as an earlier cap may have stopped at that.
-fn Ledger.is_capped(self, receipt: Receipt, arrival: Arrival, campus: Campus) -> Bool {
-  receipt.ending is :partial
-    or receipt.records >= min(campus.cap, arrival.cap)
-    or (@caps.any(cap => cap == receipt.records) and not @had_room(receipt, arrival, campus))
+fn Ledger.is_full(self, records: Size, sent: Second, arrival: Arrival, campus: Campus) -> Bool {
+  records >= min(campus.cap, arrival.cap)
+    or (@caps.any(cap => cap == records) and not @had_room(records, sent, arrival, campus))
 }
 
 // Splitting such a reply's range would only bring the same records twice.
@@ -297,18 +335,16 @@ fn recency(receipt: Receipt, arrival: Arrival) -> (Int, Int) {
 
 // Whether earlier runs show that the catalog could have sent more. The setting alone doesn't: the
 // reply may have been on its way when that was raised, or the campus may have changed nothing.
-fn Ledger.had_room(self, receipt: Receipt, arrival: Arrival, campus: Campus) -> Bool {
+fn Ledger.had_room(self, records: Size, sent: Second, arrival: Arrival, campus: Campus) -> Bool {
   was_raised = @receipts.any(
     (_, run) => run.batch < arrival.batch
-      and run.cap > receipt.records
-      and run.read_at + campus.clock_error() <= receipt.sent
+      and run.cap > records
+      and run.read_at + campus.clock_error() <= sent
   )
 
   was_raised
     and @receipts.any(
-      (other, run) => run.batch < arrival.batch
-        and other.records > receipt.records
-        and run.is_from(campus)
+      (other, run) => run.batch < arrival.batch and other.records > records and run.is_from(campus)
     )
 }
 
@@ -448,16 +484,26 @@ spec fn Ledger.is_evidence(
   campus: Campus,
   second: Second,
 ) -> Bool {
-  receipt.ending is :whole
-    and receipt.records < campus.cap
-    and receipt.records < arrival.cap
-    and ((every cap in @caps { receipt.records != cap }) or @had_room(receipt, arrival, campus))
+  ((receipt.ending is :whole and @is_under_cap(receipt.records, receipt.sent, arrival, campus))
+      or @was_paged(receipt, campus))
     and receipt.set == campus.set
     and arrival.is_from(campus)
     and holds_step(receipt, second, campus)
     and settled_at(second, campus) <= receipt.sent
     and settled_at(second, campus) <= arrival.read_at
     and not @fell_back(receipt, arrival, campus, before: settled_at(second, campus))
+}
+
+spec fn Ledger.is_under_cap(
+  self,
+  records: Size,
+  sent: Second,
+  arrival: Arrival,
+  campus: Campus,
+) -> Bool {
+  records < campus.cap
+    and records < arrival.cap
+    and ((every cap in @caps { records != cap }) or @had_room(records, sent, arrival, campus))
 }
 
 // A step is a day, or a second if the catalog takes seconds.

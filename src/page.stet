@@ -16,6 +16,8 @@ pub data Page {
 }
 
 pub fn Page.of(reply: Reply, campus: Campus) -> Page? {
+  claim if result is some(page) { page.describes(reply, campus) }
+
   if reply.ending is :broken { return none }
   file = match reply.asked {
     some(range) if reply.offers is some(token) and not token.is_empty() => FileName {
@@ -37,6 +39,26 @@ pub fn Page.of(reply: Reply, campus: Campus) -> Page? {
   }
 }
 
+pub spec fn may_be_page(reply: Reply) -> Bool {
+  reply.ending is not :broken and (reply.is_resumed or reply.offers is not none)
+}
+
+// The reply is sound, and this is what it says.
+pub spec fn Page.describes(self, reply: Reply, campus: Campus) -> Bool {
+  reply.ending is not :broken
+    and (if reply.asked is some(range) {
+      @file.range == range and @file.page == 1 and reply.offers is some(token) and token != ""
+    } else {
+      reply.page_file == @file and reply.is_resumed and reply.error is none
+    })
+    and @sent == reply.sent
+    and @set == campus.set
+    and @repeats == reply.repeats
+    and @offers == reply.offers
+    and @list_size == reply.list_size
+    and @identifiers == reply.records.map(record => record.identifier)
+}
+
 // This is none if the page ends its list.
 pub fn Page.next_token(self) -> Text? {
   if @offers == "" { none } else { @offers }
@@ -44,14 +66,27 @@ pub fn Page.next_token(self) -> Text? {
 
 // Whether this could be the page after `previous`, in the list for `range`.
 pub fn Page.may_follow(self, previous: Page, range: Span) -> Bool {
+  claim result == @continues(previous, range)
+
   @sent >= previous.sent
     and @repeats == previous.offers
     and previous.next_token() is not none
     and @file.is_for(range, previous.file.page + 1)
 }
 
+pub spec fn Page.continues(self, previous: Page, range: Span) -> Bool {
+  @file.page == previous.file.page + 1
+    and @file.is_for(range, @file.page)
+    and previous.sent <= @sent
+    and previous.offers is some(token)
+    and token != ""
+    and @repeats == token
+}
+
 // Of two pages that may follow another, the earlier counts.
 pub fn Page.is_before(self, other: Page) -> Bool {
+  claim if @sent != other.sent { result == (@sent < other.sent) }
+
   if @sent != other.sent { @sent < other.sent } else { @tie_break() < other.tie_break() }
 }
 
@@ -127,6 +162,8 @@ pub fn cause_among(faults: [FaultKind]) -> Cause? {
 
 // A sign that these pages, from the first on, have gone in a circle or lost records.
 pub fn flaw_in(pages: [Page]) -> Cause? {
+  claim if has_ended(pages) { (result is none) == is_intact(pages) }
+
   if first_repeat(pages.filter_map(page => page.next_token())) is not none {
     return :repeated_token
   }
@@ -134,17 +171,47 @@ pub fn flaw_in(pages: [Page]) -> Cause? {
   identifiers = pages.flat_map(page => page.identifiers)
   if first_repeat(identifiers) is some(identifier) { return :repeated_identifier(identifier) }
 
-  has_ended = pages.last() is some(last) and last.next_token() is none
+  is_over = pages.last() is some(last) and last.next_token() is none
   is_short = pages.any(page => page.list_size is some(size) and identifiers.size < size)
-  if has_ended and is_short { :too_few } else { none }
+  if is_over and is_short { :too_few } else { none }
 }
 
 fn first_repeat(texts: [Text]) -> Text? {
+  claim (result is none) == texts.all_distinct(text => text)
+
   var seen = Set<Text>()
-  for text in texts {
+  for at, text in texts {
+    invariant texts[..at].all_distinct(each => each)
+    invariant every each: Text { seen.has(each) == texts[..at].has(each) }
+
     if seen.has(text) { return text }
     seen.add(text)
   }
 
   none
+}
+
+pub spec fn has_ended(pages: [Page]) -> Bool {
+  pages.last() is some(last) and (last.offers is none or last.offers == "")
+}
+
+// No token or identifier comes twice, and no page promised more records than there are.
+pub spec fn is_intact(pages: [Page]) -> Bool {
+  identifiers = pages.flat_map(page => page.identifiers)
+  pages.filter_map(page => page.next_token()).all_distinct(token => token)
+    and identifiers.all_distinct(identifier => identifier)
+    and every page in pages {
+      if page.list_size is some(size) { size <= identifiers.size }
+    }
+}
+
+// Of two different pages that continue the same one, exactly one is before the other.
+pub proof fn one_is_before(one: Page, other: Page, previous: Page, range: Span) {
+  require one.continues(previous, range), other.continues(previous, range), one.set == other.set
+  claim one == other or one.is_before(other) or other.is_before(one)
+}
+
+pub proof fn order_holds(first: Page, second: Page, third: Page) {
+  claim not first.is_before(first)
+  claim if first.is_before(second) and second.is_before(third) { first.is_before(third) }
 }

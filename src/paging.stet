@@ -3,6 +3,11 @@ part of ledger
 
 // Returns whether the reply gave a new page. Reading it again mustn't make it look fresher.
 pub fn Ledger.enter_page(edit self, campus: Campus, reply: Reply, arrival: Arrival) -> Bool {
+  proved require @is_latest(arrival)
+  claim identical(self, Ledger { ..old self, pages: @pages })
+  claim @has_entered_page(old self, reply, campus, arrival)
+  claim @is_latest(arrival)
+
   page = Page.of(reply, campus) else return false
   edit shelf = @pages.get_or_insert(page.file.in_days(), Map())
   if shelf.has(page) { return false }
@@ -12,6 +17,8 @@ pub fn Ledger.enter_page(edit self, campus: Campus, reply: Reply, arrival: Arriv
 
 // Returns whether the reply gave a new fault.
 pub fn Ledger.note_fault(edit self, campus: Campus, reply: Reply) -> Bool {
+  claim identical(self, Ledger { ..old self, faults: @faults })
+
   fault = Fault.of(reply, campus) else return false
   if @faults.has(fault) { return false }
   @faults.add(fault)
@@ -30,6 +37,11 @@ pub fn Ledger.is_answer(self, reply: Reply, campus: Campus) -> Bool {
 // The campus's pages with this number, for any range in the same days.
 fn Ledger.pages_near(self, range: Span, number: PageNumber, campus: Campus) -> List<read Page> {
   from self
+  claim every page: Page {
+    if page.file.in_days() == FileName(range, :day, number) {
+      result.has(page) == @holds(page, campus)
+    }
+  }
 
   shelf = @pages.get(FileName(range, :day, number)) else return []
   var pages = List<read Page>()
@@ -40,7 +52,11 @@ fn Ledger.pages_near(self, range: Span, number: PageNumber, campus: Campus) -> L
   pages
 }
 
-fn Ledger.arrival_of(self, page: Page) -> Arrival { @pages[page.file.in_days()][page] }
+fn Ledger.arrival_of(self, page: Page) -> Arrival {
+  claim if @page_arrival(page) is some(arrival) { result == arrival }
+
+  @pages[page.file.in_days()][page]
+}
 
 fn is_first_for(page: Page, receipt: Receipt) -> Bool {
   receipt.ending is :partial
@@ -53,6 +69,10 @@ fn is_first_for(page: Page, receipt: Receipt) -> Bool {
 // A reply starts one list at most, but two replies may have the same receipt.
 fn Ledger.first_pages(self, receipt: Receipt, campus: Campus) -> List<read Page> {
   from self
+  claim every page: Page {
+    result.has(page)
+      == (campus.follow_tokens and is_first_for(page, receipt) and @holds(page, campus))
+  }
 
   if not campus.follow_tokens { return [] }
   @pages_near(receipt.asked, 1, campus).filter(page => is_first_for(page, receipt))
@@ -60,8 +80,15 @@ fn Ledger.first_pages(self, receipt: Receipt, campus: Campus) -> List<read Page>
 
 // The list's pages in order, up to its end or the first one that's missing.
 fn Ledger.trail(self, first: Page, campus: Campus) -> List<Page> {
+  claim result.first() == first and @is_trail(result, campus)
+  claim every next: Page {
+    not @is_next(next, result[result.size - 1], first.file.range, campus)
+  }
+
   var pages: List<Page> = [first]
   loop {
+    invariant pages.first() == first and @is_trail(pages, campus)
+
     next = @page_after(pages[pages.size - 1], first.file.range, campus) else return pages
     pages.push(next)
   }
@@ -69,11 +96,35 @@ fn Ledger.trail(self, first: Page, campus: Campus) -> List<Page> {
 
 // A day that's stuck for a year leaves 365 of each page, so the quick tests come first.
 fn Ledger.page_after(self, last: Page, range: Span, campus: Campus) -> Page? {
+  claim match result {
+    some(page) => @is_next(page, last, range, campus)
+    none => every page: Page { not (@holds(page, campus) and page.continues(last, range)) }
+  }
+
+  prove every page: Page {
+    if page.continues(last, range) {
+      page.file.in_days() == FileName(range, :day, last.file.page + 1)
+    }
+  }
+
   shelf = try @pages.get(FileName(range, :day, last.file.page + 1))
   var earliest: read Page? = none
   for page, arrival in shelf {
+    invariant if earliest is some(best) { @holds(best, campus) and best.continues(last, range) }
+    invariant every done, _ in shelf {
+      if not _rest.has(done) and @holds(done, campus) and done.continues(last, range) {
+        earliest is some(best) and not done.is_before(best)
+      }
+    }
+
     if earliest is some(best) and not page.is_before(best) { continue }
     if page.may_follow(last, range) and page.set == campus.set and arrival.is_from(campus) {
+      prove every done: Page {
+        if earliest is some(best) and done.is_before(page) { done.is_before(best) }
+      } by {
+        if earliest is some(best) { order_holds(done, page, best) }
+      }
+
       earliest = page
     }
   }
@@ -85,6 +136,11 @@ type Progress = finished | waiting(NextPage) | failed(Cause)
 
 // How far these pages take their list.
 fn Ledger.progress(self, receipt: Receipt, trail: [Page], campus: Campus) -> Progress {
+  claim if result is :waiting(next) { next.list.receipt == receipt }
+  claim if trail.last() is some(last) and @holds(last, campus) {
+    (result is :finished) == @is_whole(trail, campus)
+  }
+
   if page.flaw_in(trail) is some(cause) { return :failed(cause) }
   last = trail[trail.size - 1]
   if last.next_token() is some(token) {
@@ -97,8 +153,7 @@ fn Ledger.progress(self, receipt: Receipt, trail: [Page], campus: Campus) -> Pro
   }
 
   // With no token at all, the last page may have stopped at a cap in silence, as any reply may.
-  as_reply = Receipt { ..receipt, sent: last.sent, records: last.identifiers.size, ending: :whole }
-  if last.offers is none and @is_capped(as_reply, @arrival_of(last), campus) {
+  if last.offers is none and @is_full(last.identifiers.size, last.sent, @arrival_of(last), campus) {
     return :failed(:full_last_page)
   }
 
@@ -135,8 +190,23 @@ fn Ledger.faults_after(self, last: Page, receipt: Receipt, campus: Campus) -> Li
 }
 
 fn Ledger.starts_finished_list(self, receipt: Receipt, campus: Campus) -> Bool {
-  @first_pages(receipt, campus)
-    .any(first => @progress(receipt, @trail(first, campus), campus) is :finished)
+  claim result == @was_paged(receipt, campus)
+
+  for first in @first_pages(receipt, campus) {
+    trail = @trail(first, campus)
+    if @progress(receipt, trail, campus) is :finished {
+      prove @is_list_for(receipt, trail, campus)
+      return true
+    }
+
+    prove every other: List<Page> {
+      not (other.first() == first and @is_list_for(receipt, other, campus))
+    } by {
+      trails_agree(self, trail, other, campus)
+    }
+  }
+
+  false
 }
 
 // What tells one list from another: its page 1's receipt, and the token that this offered.
@@ -175,6 +245,12 @@ fn PagedList.is_retry_of(self, stuck: Span, campus: Campus) -> Bool {
 
 // The campus's lists, starting with the one that began last.
 fn Ledger.lists(self, campus: Campus) -> List<PagedList> {
+  claim every list in result {
+    campus.follow_tokens
+      and (if list.dates is some(dates) { list.id.receipt.asked.contains(dates) })
+      and if list.progress is :waiting(next) { next.list.receipt == list.id.receipt }
+  }
+
   if not campus.follow_tokens { return [] }
   setbacks = @setbacks(campus)
   var lists = List<PagedList>()
@@ -215,6 +291,10 @@ pub fn Paging.page_for(self, gap: Span) -> NextPage? {
 }
 
 pub fn Ledger.paging(self, campus: Campus) -> Paging {
+  claim every list in result.followed {
+    campus.follow_tokens and list.next.list.receipt.asked.contains(list.dates)
+  }
+
   lists = @lists(campus)
   var followed = List<Followed>(), taken = List<Span>(), capped = Set<Receipt>()
   for list in lists {
@@ -248,6 +328,8 @@ pub fn Ledger.review_lists(
   followed: [NextPage],
   now: Second,
 ) -> List<Failure> {
+  claim identical(self, Ledger { ..old self, overdue: @overdue, reported: @reported })
+
   for list in @lists(campus) {
     if list.progress is :waiting(next) and followed.has(next) {
       _ = @reported.swap_remove(list.id)  // A good page may have revived it.

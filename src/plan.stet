@@ -27,6 +27,14 @@ pub fn next_requests(ledger: Ledger, campus: Campus, now: Second) -> List<Reques
 
   claim every request in result { request.range.contains(request.gap) }
 
+  // A page only stands for dates in its list's range, and only while tokens are followed.
+  claim every request in result {
+    (request.reason is :paging) == (request.page is not none)
+      and if request.page is some(next) {
+        campus.follow_tokens and next.list.receipt.asked.contains(request.gap)
+      }
+  }
+
   // No date is in two gaps, so none is counted or drawn twice.
   claim span.are_apart(result.map(request => request.gap))
 

@@ -68,7 +68,7 @@ Unusable is Shown {
 
 // `file` is the name that it was saved under, if requests.tsv could have given that.
 pub fn parse(bytes: [u8], file: FileName? = none) -> Reply {
-  claim if succeeds and result.ending is :whole {
+  claim if succeeds and result.ending is not :broken {
     partial_xml.parse(bytes).broken_at is none and partial_xml.has_end_tag(bytes, "OAI-PMH")
   }
 
@@ -80,8 +80,21 @@ pub fn parse(bytes: [u8], file: FileName? = none) -> Reply {
       and record_count(root) == result.records.size
   }
 
+  // A page loses no record either, and only ends its list if no token in or beside it offers more.
+  claim if succeeds and result.ending is not :broken {
+    partial_xml.parse(bytes).root is some(root)
+      and record_count(root) == result.records.size
+      and if result.offers is none or result.offers == "" {
+        every section in root.children {
+          not offers_more(section) and every item in section.children { not offers_more(item) }
+        }
+      }
+  }
+
   // Its records are those of its list, in order.
-  claim if succeeds and result.ending is :whole and partial_xml.parse(bytes).root is some(root) {
+  claim if succeeds
+      and result.ending is not :broken
+      and partial_xml.parse(bytes).root is some(root) {
     match root.child("ListRecords") {
       some(list) => are_read_from(result.records, list, result.sent)
       none => result.records.is_empty()
@@ -295,6 +308,11 @@ fn has_open_token(root: Element, received: Int) -> Bool {
 }
 
 fn tokens_in(root: Element) -> List<Element> {
+  claim every section in root.children {
+    (section.name != "resumptionToken" or result.has(section))
+      and every item in section.children { item.name != "resumptionToken" or result.has(item) }
+  }
+
   var tokens = List<Element>()
   for section in root.children {
     if section.name == "resumptionToken" { tokens.push(section) }
@@ -306,8 +324,13 @@ fn tokens_in(root: Element) -> List<Element> {
 
 // An empty token doesn't end the list while another offers more.
 fn offered_token(tokens: [Element]) -> Text? {
+  claim if result is none or result == "" {
+    every token in tokens { token.text.trim() == "" }
+  }
+
   for token in tokens {
-    if not token.text.is_blank() { return token.text.trim() }
+    text = token.text.trim()
+    if not text.is_empty() { return text }
   }
 
   if tokens.is_empty() { none } else { "" }
@@ -401,6 +424,10 @@ spec fn ends_list(token: Element, received: Int) -> Bool {
     (name != "cursor" or value.to_int() == 0)
       and (name != "completeListSize" or value.to_int() is some(size) and size == received)
   }
+}
+
+spec fn offers_more(element: Element) -> Bool {
+  element.name == "resumptionToken" and element.text.trim() != ""
 }
 
 spec fn record_count(element: Element) -> Int {

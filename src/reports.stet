@@ -34,6 +34,12 @@ pub fn Standing.new(campus: read Campus, harvest: read Harvest, now: Second) -> 
 
 // A list's next page is asked for once, however many gaps it stands for.
 fn Standing.listed_requests(self) -> List<Request> {
+  claim every request in @requests {
+    any line in result {
+      line == request or (line.page is not none and line.page == request.page)
+    }
+  }
+
   var listed = List<Request>()
   for request in @requests {
     if request.page is none or not listed.any(other => other.page == request.page) {
