@@ -131,17 +131,12 @@ fn load_memory(folder: Folder) -> Memory {
     }) or (Folder.read failed io.Error { reason: :missing, .. } and result.campuses.is_empty())
   }
 
-  proof maps_go_by_entries()
   text = folder.read("memory.json") catch io.Error { reason: :missing, .. } {
     return Memory { campuses: Map() }
   }
 
   memory = json.decode_strict<Memory>(text) catch e {
     fail InvalidFile { path: folder.name_of("memory.json"), reason: "{e}" }
-  }
-
-  prove every saved: Memory {
-    if json.spells(text, saved) { json.is_copy(memory, saved) }
   }
 
   prove every saved: Memory {

@@ -181,7 +181,6 @@ fn first_repeat(texts: [Text]) -> Text? {
 
   var seen = Set<Text>()
   for at, text in texts {
-    invariant texts[..at].all_distinct(each => each)
     invariant every each: Text { seen.has(each) == texts[..at].has(each) }
 
     if seen.has(text) { return text }

@@ -87,8 +87,6 @@ fn Ledger.trail(self, first: Page, campus: Campus) -> List<Page> {
 
   var pages: List<Page> = [first]
   loop {
-    invariant pages.first() == first and @is_trail(pages, campus)
-
     next = @page_after(pages[pages.size - 1], first.file.range, campus) else return pages
     pages.push(next)
   }

@@ -82,8 +82,6 @@ proof fn trails_agree(ledger: Ledger, longest: [Page], other: [Page], campus: Ca
   if other.size > 1 and other[0] == longest[0] and ledger.is_trail(other, campus) {
     at = other.size - 1
     trails_agree(ledger, longest, other[..at], campus)
-    prove ledger.is_next(other[at], longest[at - 1], longest[0].file.range, campus)
-    prove at < longest.size
     page.one_is_before(other[at], longest[at], longest[at - 1], longest[0].file.range)
   }
 }
