@@ -31,7 +31,7 @@ Gondar's was cut off in its second record. Hawassa hasn't answered. In real use,
 | `memory.json` | All that has been collected. Back it up. |
 | `catalog.csv` | The union catalog, without the withdrawn theses. |
 | `coverage.svg` | A bar for each campus. In a browser, point at a part of it to see its dates. |
-| `requests.tsv` | A line for each request: the file to save, the URL, and `unanswered`, `interrupted`, `capped` or `stuck`. |
+| `requests.tsv` | A line for each request: the file to save, the URL, and `unanswered`, `paging`, `interrupted`, `capped` or `stuck`. |
 
 To fetch the requests, run this in the folder, and then run `harvest` again. Repeat until the list
 is empty or all `stuck`, and after that once a day. Keep the files that are empty or cut short.
@@ -41,7 +41,8 @@ is empty or all `stuck`, and after that once a day. Keep the files that are empt
 **Don't rename these files, or deliver them after the campus's `set` has changed.** A `noRecordsMatch`
 reply that repeats no dates answers the range in its file's name. If it names no set either, it
 counts for the one that the campus has when the file is first read. So under another name or set,
-it would complete dates that it says nothing about.
+it would complete dates that it says nothing about. While the campus takes seconds, a name in days
+leaves its last day open, since the catalog may have searched only that day's first second.
 
 | Setting | |
 |-|-|
@@ -53,24 +54,59 @@ it would complete dates that it says nothing about.
 | `clock_error_hours` | How far its clock may be off, or be set back: 0 to 8760, and 24 by default. Requests overlap by this much. |
 | `set` | The OAI set that holds the theses, if any. |
 | `reported_url` | The address that its replies give, if that isn't `url`. Other catalogs' replies are refused, unless they give the same address. |
+| `follow_tokens` | `true` to follow its resumption tokens, as [Paging](#paging) says. It's `false` by default. |
 
 A capped range is halved, and so is one that's interrupted twice. A range of over 90 days is halved
 at once if it times out: the file that `requests.tsv` names is empty, isn't an OAI-PMH reply, or has
 no readable heading.
 
-A single day (or second) that fills a reply is `stuck`. It stays open until the campus raises its
-cap, and you raise `cap`. If it's still stuck two days later, it may hold just as many records as the
-old cap: fetch a wider range by hand. A range is also `stuck`, and isn't halved, if most of its capped
-reply's records are from outside it. It stays open until the campus mends its catalog.
+A single day (or second) that fills a reply is `stuck`. It stays open until the campus raises its cap,
+and you raise `cap`. If it's still stuck two days later, it may hold just as many records as the old
+cap: fetch a wider range by hand. A range is also `stuck`, and isn't halved, if most of its capped
+reply's records are from outside it. It stays open until the campus mends its catalog. If the catalog
+offers resumption tokens, `follow_tokens` can collect both kinds.
 
 The exit code is 0 if all is well, 1 if the files were written but there are warnings on standard
 error, and 2 if the run couldn't finish.
+
+## Paging
+
+While `follow_tokens` is true, a sound reply that gives a range and offers a token is page 1 of a list,
+even if it ignores dates. Its range isn't halved. Instead, `requests.tsv` asks for the next page, in a
+file such as `2019-07-15_2019-07-15_page2.xml`, with the reason `paging`. Each round of fetching brings
+one page, and tokens expire, so repeat the rounds promptly.
+
+That one request stands for the open dates that the list could complete, and other dates get their
+own. For each date, only the list that began last is followed.
+
+A reply is the next page if it's in that file, is from the campus's address, was sent no earlier than
+the page before, is sound, and repeats the token. Of two, the earlier counts. Pages may be read in any
+order, over several runs, and then deleted. A page with an empty token, or none, ends the list. Its
+range is then complete, as if everything had come with page 1. Turning the setting off reopens it.
+
+A list fails, with one warning, if:
+
+- the answer to its token is an error, even `noRecordsMatch`, or is sound but doesn't repeat the token;
+- three replies for one page are cut short or damaged;
+- a token is offered twice in it, or an identifier comes twice;
+- it ends with fewer records, counting withdrawn ones, than any page's `completeListSize`;
+- its last page has `cap` records or more, and not even an empty token; or
+- it's still being followed seven days after the run that read its latest page.
+
+Its records are kept, and page 1 then counts as a capped reply. If that leaves its dates `stuck`, they're
+only followed again from a page 1 that's dated on a later day, in UTC. A good page always outranks an
+error, a cut or a wait for that page.
 
 ## Limits
 
 A complete range isn't asked for again. So a thesis that's dropped with no report of its deletion
 isn't noticed, and nor is a backdated record, or a clock that falls far back and is mended between two
 replies. What a fast clock stamps waits until that date falls due.
+
+Without `completeListSize`, a record that the catalog skips between pages isn't noticed.
+
+The memory keeps the identifiers on every page. So a list that's fetched again each day, because it
+fails or its catalog ignores dates, makes it grow: by about 50 MB a year, for 3,000 records.
 
 ## What's proved
 
@@ -81,23 +117,37 @@ withdrawn. Apart from the closing tag, this starts from the elements that the XM
 reader, the reading of dates, ranges and theses' fields, and that a good reply *is* read as whole,
 are only tested.
 
-**Complete dates.** A date is complete only if a reply for it was read as whole, was under the cap,
-and was both sent and first read at least the clock error after it, and no reply shows that the
-campus's clock may have fallen back to that date since. Such a reply is also enough, unless it's for
-another set or address, or may have stopped at an earlier cap. Once a run has begun under one `cap`,
-no other completes more from the replies that were read before it. Each reply that's taken and gives
-a range is noted with the time, the cap and the `url` of the run that first read it, and runs stay in
-order whatever our clock says. No request makes a clock that's within its error look as if it fell
-back. Telling whose a reply is, finding its file, telling that a catalog has outgrown an earlier cap,
-and that the dates which a fallen clock reopens are enough, are only tested.
+**Complete dates.** A date is complete only if a reply for it was read as whole and was under the cap,
+or is page 1 of a finished list, and that reply was both sent and first read at least the clock error
+after it, and no reply shows that the campus's clock may have fallen back to that date since. Such a
+reply is also enough, unless it's for another set or address, may have stopped at an earlier cap, or
+leaves its last day open. Once a run has begun under one `cap`, no other completes more from the
+replies that were read before it. Each reply that's taken and gives a range is noted with the time,
+the cap and the `url` of the run that first read it, and runs stay in order whatever our clock says.
+No request makes a clock that's within its error look as if it fell back. Telling whose a reply is,
+finding its file, telling that a catalog has outgrown an earlier cap, and that the dates which a
+fallen clock reopens are enough, are only tested.
+
+**Pages.** A list is finished exactly when `follow_tokens` is true and the memory holds each of its
+pages, from page 1 to one that offers no more. Each is in the right file, was read for the campus's
+set and address, was sent no earlier than the page before, repeats its token, and is the earliest that
+does. No token or identifier comes twice, no `completeListSize` is over the total, and a last page
+with no token is under the cap. A page is only remembered from a reply that was read as sound, along
+with its records. Such a reply has its closing tag, every `<record>` in it was read, and it only ends
+its list if no token in or beside that list offers more. No error, cut or wait adds or removes a page.
+Reading and matching a page's name, reading the text of its tokens and its `completeListSize`, and
+that a good page *is* remembered, are only tested.
 
 **Names.** Only a whole `noRecordsMatch` with no dates and no token takes its range from its file's
-name. If it names no set, it counts only for the one that the campus had when it was first read. A
-name never changes a file's records, or whether they're taken. A timeout completes and reopens nothing.
-Reading the range in a name, and that such a reply *does* take it, are only tested.
+name, and never from a later page's. If it names no set, it counts only for the one that the campus
+had when it was first read. While the campus takes seconds, one that's noted as named in days doesn't
+complete its last day. A name never changes a file's records, or whether they're taken. A timeout
+completes and reopens nothing. Reading the range in a name, and that such a reply *does* take it, are
+only tested.
 
 **No gaps.** Each day from `since` falls due once the clock error has passed after it. Every date
-that's due and isn't complete is in just one gap, and each gap is inside its request. A campus's
+that's due and isn't complete is in just one gap, and each gap is inside its request, or inside the
+range of the list whose next page is asked for. Asking once for each page drops no gap. A campus's
 share is 100.0% exactly when something is due and there's no gap. Other percentages are only tested.
 
 **Edits and withdrawals.** A copy of a record never replaces one with a later datestamp, and a
@@ -111,8 +161,8 @@ and what any series of such runs gives (src/history.stet). It assumes that nothi
 `memory.json`.
 
 **The memory.** A run takes the folder's lock before it loads the memory, and only replaces it with
-one that forgets no record and no reply. It never replaces one that it can't read, and removes no
-file. The reports are made from the memory that was saved, and only written after it.
+one that forgets no record, no reply and no page. It never replaces one that it can't read, and
+removes no file. The reports are made from the memory that was saved, and only written after it.
 
 ## What's checked on every run
 
@@ -123,7 +173,8 @@ memory that leaves it so isn't noticed.
 
 - Where ranges are split, which are `stuck`, and that a harvest ends with nothing missed. These run
   against simulated campuses with edits, wrong clocks, and capped, cut, lost and late replies, and
-  against catalogs that time out, repeat no dates, end a day early or ignore dates.
+  against catalogs that time out, repeat no dates, end a day early, ignore dates or refuse tokens.
+- Which list is followed, when a list that's waiting for a page fails, and when its dates are tried again.
 - Noticing a cut at any byte, telling it from other damage, and keeping the records before it.
 - Writing out the catalog, the chart, the requests' URLs, the summary and the warnings.
 - That a kill, a power cut, a failing disk or two runs at once lose nothing, and that a run which

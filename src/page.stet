@@ -61,6 +61,10 @@ pub spec fn Page.describes(self, reply: Reply, campus: Campus) -> Bool {
 
 // This is none if the page ends its list.
 pub fn Page.next_token(self) -> Text? {
+  claim every token: Text {
+    (result == token) == (@offers == token and not token.is_empty())
+  }
+
   if @offers == "" { none } else { @offers }
 }
 
