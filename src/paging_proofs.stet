@@ -172,6 +172,13 @@ pub proof fn only_pages_finish(
 
   if not (other.has_address(campus.url) and other.set == campus.set and page.may_be_page(reply)) {
     prove every page: Page { later.holds(page, other) == earlier.holds(page, other) }
+    prove every page: Page {
+      if earlier.page_arrival(page) is some(first)
+          and later.had_room(page.identifiers.size, page.sent, first, other) {
+        earlier.had_room(page.identifiers.size, page.sent, first, other)
+      }
+    }
+
     prove every trail: List<Page> {
       if later.is_trail(trail, other) { earlier.is_trail(trail, other) }
     }
