@@ -1,10 +1,9 @@
 # Notes
 
 ## Open questions
-- **If the list that began last fails, should an earlier list for the same dates be taken up again?**
-  It isn't: those dates are halved, or `stuck`. The earlier list still completes them if its pages come.
-- **Should a list fail on a page that belongs to an earlier list for the same range?** They share
-  their files' names, so it does, as "doesn't repeat the token". Its own page still outranks that.
+- **If a catalog that moves reports its old identifiers as deleted, are those theses withdrawn?** With
+  `renamed` they are, unless the new identifier has a later datestamp, since both name one thesis and
+  rule 4 holds. Taking the setting out lists them again, under their new identifiers.
 
 ## Rules that must always hold
 1. A range is never marked complete on the strength of a capped, interrupted or damaged reply, or
@@ -15,6 +14,9 @@
 4. An older copy of a record never overwrites a newer one or revives a withdrawn thesis.
 5. The same replies give the same catalog in any order, under any names, however often each is read.
 6. A crash, a power cut or a second run at the same time never loses what was collected.
+7. No two of a campus's rows have the same identifier, and none starts with its `renamed.from`.
+8. `renamed` changes only its own campus's rows and counts, and leaves no trace once it's corrected
+   or taken out.
 
 ## Other rules
 - A day falls due, in UTC, once the campus's clock error has passed since its end.
@@ -23,6 +25,10 @@
   outlasts every edit and withdrawal until then.
 - Among copies with one datestamp, a withdrawal wins, then the reply sent later, then the greater text.
 - A record is known by its campus and its identifier, so a thesis held at two campuses has two rows.
+- Under `renamed`, a thesis has one row, under its new identifier, and is counted once. Its copies under
+  both identifiers are ranked by the rules above, and neither identifier is preferred.
+- Warnings and lists of pages go by the identifiers that the catalog sent. So a list that has a thesis
+  under both doesn't fail, and nothing warns if its datestamp went back from one to the other.
 - The catalog is in the order of campuses.json, and then by identifier. It leaves out abstracts, joins
   repeated fields with "; ", and puts a ' before a cell that a spreadsheet would run as a formula.
 - Tags inside a field are dropped, and their text is kept. One in an identifier makes it unreadable.
@@ -88,6 +94,10 @@ README.md gives the main rules, which hold while a campus's `follow_tokens` is t
   new page of the list.
 - A list began at its page 1's date, or at the clock error after the run that read it, if that's
   earlier. Of two that began together, the one with the shorter range is the later.
+- If the list that began last fails, an earlier list for the same dates isn't taken up again: those
+  dates are halved, or `stuck`. The earlier list still completes them if its pages come.
+- Lists for the same range share their files' names. So a late page of an earlier one fails the current
+  one, as "doesn't repeat the token". Its own page still outranks that.
 - A list isn't followed if it could complete no open date. Then it can't fail by waiting. Nor does it
   fail by a reply that was sent once a later list for the same range had begun.
 - The "later day" is one after the day when the failed list began. Until then, another page 1 for its
