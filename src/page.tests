@@ -245,6 +245,27 @@ test "an earlier list isn't followed for the dates of a later one that has faile
   ]
 }
 
+test "an earlier list still completes the dates of a later one that has failed" {
+  var harvest = harvest_of([one])
+  harvest.read("a.xml", PageXml { ..one, theses: [1, 1], offers: "u/2", sent: three.sent }.text())
+  expect harvest.asks() == halves
+
+  harvest.read(name_of(2), PageXml { ..two, offers: "" }.text())
+  expect harvest.complete() == [settled]
+}
+
+test "a late page of an earlier list fails the current one, until its own page comes" {
+  var harvest = harvest_of([one])
+  harvest.read(name_of(1), PageXml { ..one, offers: "u/2", sent: "2027-01-08T06:01:00Z" }.text())
+  harvest.read(name_of(2), two.text())
+  expect harvest.causes(now).map(cause => "{cause}")
+    == ["the answer to its token doesn't repeat that token"]
+  expect harvest.asks() == halves
+
+  harvest.read(name_of(2), PageXml { ..two, repeats: "u/2", offers: "u/3" }.text())
+  expect harvest.requests_tsv().contains("resumptionToken=u%2F3\t")
+}
+
 const week = 7 * 86_400
 
 fn Harvest.causes(edit self, when: Second, campus: Campus = follower) -> List<Cause> {
