@@ -2,6 +2,7 @@
 import json { Json }
 import time
 import ./datestamp { Granularity, day, hour }
+import ./renaming { Renaming }
 import ./reply { Reply }
 import ./span { Second, Span }
 
@@ -32,6 +33,7 @@ pub data Campus {
   set: Text? = none,
   reported_url: Text? = none,  // The address in its replies, if that isn't `url`.
   follow_tokens: Bool = false,
+  renamed: Renaming? = none,
 }
 
 pub Campus is Json

@@ -19,6 +19,12 @@ test "a wrong or misspelled setting is refused" {
   expect parse_all("[{entry.replace(right, wrong)}]") fails json.Error { .. }
 }
 
+test "renamed is read letter for letter" {
+  text = entry.replace(`"cap"`, `"renamed":{"from":"OAI:a ","to":"oai:a"},"cap"`)
+  expect parse_all("[{text}]")
+    == [Campus { ..jimma, renamed: Renaming { from: "OAI:a ", to: "oai:a" } }]
+}
+
 test "two campuses can't share a name" {
   expect parse_all("[{entry},{entry}]") fails RepeatedName { name: "jimma" }
 }

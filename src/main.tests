@@ -1097,3 +1097,29 @@ test "pages complete a crowded day, unless they fail or began before it was sett
     expect reasons() == ["stuck", "unanswered"]
   })
 }
+
+test "a bad renamed stops the run, is named, and nothing is written" with scenarios {
+  value = each(
+    `{"from":"oai:etd","to":"oai:etd.example.edu.et:"}`,
+    `{"from":"oai:etd.example.edu.et:","to":"oai:etd"}`,
+    `{"from":"oai:etd","to":"oai:etd"}`,
+    `{"from":"oai:192.0.2.7:","to":""}`,
+    `{"from":"","to":"oai:etd"}`,
+    `{"from":"a"}`,
+    `{"to":"b"}`,
+    `{"from":"a","to":null}`,
+    `{"from":"a","to":"b","too":"c"}`,
+    `{"from":"a","to":"b","to":"c"}`,
+    `[{"from":"a","to":"b"}]`,
+    `"a"`,
+  )
+
+  with_tool(() => {
+    write_campuses([campus_json("jimma", ",\"renamed\":{value}")])
+    outcome = run_command(next_year)
+    expect outcome.exit_code == 2 and outcome.stdout == ""
+    expect outcome.stderr.starts_with("harvest: etd/campuses.json: ")
+    expect outcome.stderr.contains("renamed")
+    expect read_file("etd/memory.json") is none and read_file("etd/catalog.csv") is none
+  })
+}

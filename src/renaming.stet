@@ -1,0 +1,9 @@
+// How a catalog's identifiers changed when it moved to another address.
+import json { Json }
+
+// Every text starts with an empty one, so this rules those out too.
+pub data Renaming { from: Text, to: Text }
+  where not from.starts_with(to) and not to.starts_with(from),
+    "neither from nor to may be empty, or start with the other"
+
+pub Renaming is Json
