@@ -1,5 +1,6 @@
 // One campus's theses. It keeps the newest copy of each record, and remembers withdrawals for good.
 import json { Json }
+import ./renaming { Renaming }
 import ./span { Second }
 
 pub data Thesis {
@@ -120,6 +121,16 @@ pub spec fn is_merge(merged: Catalog, before: Catalog, records: [Record]) -> Boo
 
 pub spec fn is_settled(catalog: Catalog, identifier: Text, seen: Version) -> Bool {
   catalog.versions.get(identifier) is some(kept) and not seen.supersedes(kept)
+}
+
+// Each thesis under its new identifier, with the newest of its copies under either one.
+pub fn Catalog.renamed(self, renaming: Renaming) -> Catalog {
+  var renamed = Catalog.new()
+  for identifier, version in @versions {
+    renamed.apply(Record { identifier: renaming.new_identifier(identifier), version })
+  }
+
+  renamed
 }
 
 // The same records give the same catalog in any order, however often each of them comes.

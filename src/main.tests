@@ -1123,3 +1123,91 @@ test "a bad renamed stops the run, is named, and nothing is written" with scenar
     expect read_file("etd/memory.json") is none and read_file("etd/catalog.csv") is none
   })
 }
+
+// The cases of the ticket for `renamed`.
+
+const old_prefix = "oai:192.0.2.7:"
+const new_prefix = "oai:etd.example.edu.et:"
+
+fn renamed_to(to: Str) -> Text { ",\"renamed\":\{\"from\":\"{old_prefix}\",\"to\":\"{to}\"}" }
+
+fn roomy_campus_json(name: Str, extra: Str = "") -> Text {
+  campus_json(name, extra).replace(`"cap":3`, `"cap":10`)
+}
+
+fn theses_xml(identifiers: [Str]) -> Text {
+  identifiers.map(identifier => thesis_xml(identifier, "2026-03-01", "Teff")).join("")
+}
+
+fn morning_xml(records: Str, time: Str, last: Str = "2027-01-07") -> Text {
+  list_xml("2025-12-31", last, records, sent: "2027-01-08T{time}:00Z")
+}
+
+// The identifiers in a campus's rows of catalog.csv.
+fn listed_identifiers(name: Str) -> List<Text> {
+  text = read_file("etd/catalog.csv") else panic("a run has written it")
+  text.lines()
+    .filter_map(line => (try line.strip_prefix("{name},")).cut(',').0)
+    .map(identifier => Text(identifier))
+}
+
+// Runs the tool for a campus that has moved, with this setting, and checks its line of the summary.
+fn expect_moved_row(renamed: Str, row: Str) {
+  write_campuses([roomy_campus_json("jimma", `,"reported_url":"http://192.0.2.7/oai"` + renamed)])
+  expect expect_rows("2027-01-08T09:00:00Z", [row]) == ""
+}
+
+fn write_old_reply(text: Str) {
+  write_reply("jimma", "before", text.replace(samples.url, "http://192.0.2.7/oai"))
+}
+
+test "renamed gives each thesis one row, with its files gone, and a typo leaves no trace"
+    with scenarios {
+  with_tool(() => {
+    write_old_reply(morning_xml(theses_xml(["{old_prefix}1", "{old_prefix}2"]), "06:00"))
+    moved = theses_xml(["{new_prefix}1", "{new_prefix}2", "{new_prefix}3"])
+    write_reply("jimma", "after", morning_xml(moved, "07:00"))
+    expect_moved_row("", "jimma 5 0 100.0% 0")
+
+    for file in ["before", "after"] { remove_file("etd/replies/jimma/{file}.xml") }
+    expect_moved_row(renamed_to(new_prefix), "jimma 3 0 100.0% 0")
+    expect scenarios.holds(read_file("etd/coverage.svg"), ">3 theses, 100.0% complete")
+
+    late = theses_xml(["{old_prefix}4"]) + withdrawal_xml("{old_prefix}5", "2026-03-01")
+    write_old_reply(morning_xml(late, "06:30"))
+    write_reply(
+      "jimma",
+      "after",
+      morning_xml(withdrawal_xml("{new_prefix}5", "2026-03-01"), "07:30"),
+    )
+    expect_moved_row(renamed_to(new_prefix), "jimma 4 1 100.0% 0")
+    expect listed_identifiers("jimma") == [1, 2, 3, 4].map(number => "{new_prefix}{number}")
+    corrected = read_file("etd/catalog.csv")
+
+    expect_moved_row(renamed_to("oai:edt.example.edu.et:"), "jimma 6 2 100.0% 0")
+    expect_moved_row("", "jimma 6 2 100.0% 0")
+    expect listed_identifiers("jimma")
+      == [1, 2, 4].map(number => "{old_prefix}{number}")
+        + [1, 2, 3].map(number => "{new_prefix}{number}")
+
+    expect_moved_row(renamed_to(new_prefix), "jimma 4 1 100.0% 0")
+    expect read_file("etd/catalog.csv") == corrected
+  })
+}
+
+test "renamed goes by the exact start of an identifier, and only for its own campus"
+    with scenarios {
+  both: List<Text> = ["{old_prefix}1", "{new_prefix}1"]
+  others: List<Text> = ["OAI:192.0.2.7:1", "x:{old_prefix}1", "x:{new_prefix}1"]
+  with_tool(() => {
+    write_campuses([
+      roomy_campus_json("jimma", renamed_to(new_prefix)),
+      roomy_campus_json("gondar"),
+    ])
+    write_reply("jimma", "a", morning_xml(theses_xml(both + others), "06:00", "2026-06-30"))
+    write_reply("gondar", "a", morning_xml(theses_xml(both), "06:00"))
+    expect expect_rows("2027-01-08T09:00:00Z", ["jimma 4 0 48.7% 1", "gondar 2 0 100.0% 0"]) == ""
+    expect listed_identifiers("jimma") == [others[0], both[1], others[1], others[2]]
+    expect listed_identifiers("gondar") == both
+  })
+}

@@ -7,3 +7,8 @@ pub data Renaming { from: Text, to: Text }
     "neither from nor to may be empty, or start with the other"
 
 pub Renaming is Json
+
+pub fn Renaming.new_identifier(self, identifier: Str) -> Text {
+  rest = identifier.strip_prefix(@from) else return identifier
+  @to + rest
+}

@@ -2,6 +2,7 @@
 import csv
 import unicode
 import ./campus { Campus }
+import ./catalog { Catalog }
 import ./datestamp
 import ./file_name { FileName }
 import ./harvest { Harvest }
@@ -14,6 +15,8 @@ pub type Standing {
   pub readonly harvest: read Harvest,
   pub readonly due: Span?,
   pub readonly requests: List<Request>,
+  // The memory keeps identifiers as they were sent, so a mistyped `renamed` leaves no trace.
+  renamed_catalog: Catalog?,
 }
   // Every report starts from gaps that hold each date that's due and isn't complete, just once.
   claim span.are_apart(@requests.map(request => request.gap))
@@ -29,8 +32,12 @@ pub fn Standing.new(campus: read Campus, harvest: read Harvest, now: Second) -> 
     and result.due == campus.due(now)
 
   requests = plan.next_requests(harvest.ledger, campus, now)
-  Standing { campus, harvest, due: campus.due(now), requests }
+  renamed_catalog = campus.renamed.map(renaming => harvest.catalog.renamed(renaming))
+  Standing { campus, harvest, due: campus.due(now), requests, renamed_catalog }
 }
+
+// The theses as the reports list and count them.
+fn Standing.catalog(self) -> read Catalog { @renamed_catalog else @harvest.catalog }
 
 // A list's next page is asked for once, however many gaps it stands for.
 fn Standing.listed_requests(self) -> List<Request> {
@@ -73,7 +80,7 @@ fn percentage(part: Int, whole: Int) -> Text {
 }
 
 pub fn Standing.thesis_count(self) -> Int {
-  @harvest.catalog.versions.count((_, version) => version.thesis is not none)
+  @catalog().versions.count((_, version) => version.thesis is not none)
 }
 
 // The gaps that splitting can't close.
@@ -105,7 +112,7 @@ const catalog_columns =
 pub fn catalog_csv(standings: [Standing]) -> Text {
   var sheet = csv.Writer.for_people(',', line_ending: :lf)
   for standing in standings {
-    catalog = standing.harvest.catalog
+    catalog = standing.catalog()
     for identifier in catalog.listed() {
       version = catalog.versions[identifier]
       thesis = version.thesis else panic("a withdrawn thesis isn't listed")
@@ -156,7 +163,7 @@ pub fn summary(standings: [Standing]) -> Text {
     rows.push([
       standing.campus.name,
       "{theses}",
-      "{standing.harvest.catalog.versions.size - theses}",
+      "{standing.catalog().versions.size - theses}",
       standing.share_complete(),
       "{standing.listed_requests().size}",
     ])
