@@ -29,3 +29,23 @@ test "of two edits with one datestamp, the one that was sent later wins" {
 test "a full tie is broken by the text" {
   expect wins_either_way(listed("B", stamp: 1, sent: 2), listed("A", stamp: 1, sent: 2))
 }
+
+test "a renamed thesis keeps its newest copy, whichever identifier that has" {
+  (winner, loser) = each(
+    (listed("A", stamp: 2, sent: 2), listed("B", stamp: 1, sent: 9)),
+    (withdrawn(stamp: 2, sent: 2), listed("A", stamp: 1, sent: 9)),
+    (withdrawn(stamp: 2, sent: 2), listed("A", stamp: 2, sent: 9)),
+    (listed("A", stamp: 3, sent: 3), withdrawn(stamp: 2, sent: 9)),
+    (listed("A", stamp: 1, sent: 3), listed("B", stamp: 1, sent: 2)),
+    (listed("B", stamp: 1, sent: 2), listed("A", stamp: 1, sent: 2)),
+  )
+
+  (winning, losing) = each(("old:1", "new:1"), ("new:1", "old:1"))
+  records: List<Record> = [
+    Record { identifier: winning, version: winner },
+    Record { identifier: losing, version: loser },
+  ]
+  catalog = Catalog.new().with_records(each(records, records.reversed()))
+  expect catalog.renamed(Renaming { from: "old:", to: "new:" }).versions
+    == Map.of_pairs([("new:1", winner)])
+}

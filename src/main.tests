@@ -1211,3 +1211,79 @@ test "renamed goes by the exact start of an identifier, and only for its own cam
     expect listed_identifiers("gondar") == both
   })
 }
+
+// The first prefix is the catalog's own now, and the last is a typo for it.
+table Prefix | text: Str {
+  current    | "oai:"
+  former     | "ip:"
+  mistyped   | "oia:"
+}
+
+data MovedDelivery { delivery: Delivery, prefix: Prefix }
+
+// The replies that come to share a prefix are ranked as if they'd always had it.
+fn plain_renamed_catalog(seen: [MovedDelivery], to: Prefix) -> Text {
+  var text: Text = heading
+  for prefix in Prefix.all.sorted_by(prefix => prefix.text) {
+    sharing =
+      seen.filter(moved => prefix == if moved.prefix is :former { to } else { moved.prefix })
+    rows = plain_catalog(sharing.map(moved => moved.delivery))
+    text.add(rows.trim_prefix(heading).replace(",oai:", ",{prefix.text}"))
+  }
+
+  text
+}
+
+// A target of :former leaves the setting out.
+test "each run gives the plain model's catalog, whatever renamed was in the runs before" (
+  deliveries: [MovedDelivery; 5],
+  targets: [Prefix; 3],
+) with scenarios {
+  with_tool(() => {
+    var seen = List<MovedDelivery>()
+    for index, to in targets {
+      renamed = `"renamed":{"from":"ip:","to":"TO"},"cap"`.replace("TO", to.text)
+      write_file(
+        "etd/campuses.json",
+        settings.replace(`"cap"`, if to is :former { `"cap"` } else { renamed }),
+      )
+      arrived = deliveries.filter(moved => moved.delivery.runs.any(run => run == index + 1))
+      for at, moved in arrived {
+        text = moved.delivery.xml().replace(">oai:", ">{moved.prefix.text}")
+        write_file("etd/replies/jimma/{at}.xml", text)
+      }
+
+      _ = run_command(command)
+      for at in 0..arrived.size { remove_file("etd/replies/jimma/{at}.xml") }
+      seen += arrived
+      expect read_file("etd/catalog.csv") == plain_renamed_catalog(seen, to)
+    }
+  })
+}
+
+test "renamed changes no warning, list of pages or request, and nothing in the memory"
+    with scenarios {
+  // The list has thesis 1 under both identifiers, and its datestamp goes back between them.
+  first = page1.text().replace(">oai:", ">{old_prefix}")
+  second =
+    PageXml { ..page2, theses: [1], stamp: "2026-02-01" }.text().replace(">oai:", ">{new_prefix}")
+  backdated = morning_xml(thesis_xml("{old_prefix}2", "2026-02-01", "Teff"), "07:00", "2026-02-28")
+  with_tool(() => {
+    write_reply("jimma", year, first)
+    write_reply("jimma", "{year}_page2", second)
+    write_reply("jimma", "backdated", backdated)
+    var memories = List<Text?>()
+    for (renamed, theses) in [(Text(""), 4), (renamed_to(new_prefix), 3)] {
+      write_campuses([campus_json("jimma", `,"follow_tokens":true` + renamed)])
+      expect expect_rows("2027-01-09T09:00:00Z", ["jimma {theses} 0 99.7% 1"])
+        == "harvest: etd/replies/jimma/backdated.xml: the datestamp of {old_prefix}2 went back,"
+          + " so the campus should save it again\n"
+      expect listed_requests().map(request => request.file)
+        == ["etd/replies/jimma/2027-01-06_2027-01-08.xml"]
+      memories.push(read_file("etd/memory.json"))
+      remove_file("etd/memory.json")
+    }
+
+    expect memories[0] == memories[1]
+  })
+}
