@@ -1,0 +1,77 @@
+#!/usr/bin/env python3
+"""Collects a campus's theses before and after its catalog moved, deletes the replies, and then sets
+`renamed`, mistypes it and takes it out. A second campus has the same identifiers and no setting.
+
+It runs in an empty folder. THESES sets how many theses each campus has.
+"""
+import csv
+import json
+import os
+import shutil
+import subprocess
+from pathlib import Path
+
+THESES = int(os.environ.get("THESES", 11000))
+OLD, NEW = "oai:192.0.2.7:", "oai:etd.example.edu.et:"
+NAMES = ["jimma", "gondar"]
+
+
+def record_xml(identifier, stamp, is_withdrawn):
+    header = f"<identifier>{identifier}</identifier><datestamp>{stamp}</datestamp></header>"
+    if is_withdrawn:
+        return f'<record><header status="deleted">{header}</record>'
+    return f"<record><header>{header}<metadata><dc><title>Teff</title></dc></metadata></record>"
+
+
+def deliver(file, sent, records):
+    for name in NAMES:
+        Path("replies", name).mkdir(parents=True, exist_ok=True)
+        Path("replies", name, file).write_text(
+            f"<OAI-PMH><responseDate>{sent}</responseDate>"
+            '<request verb="ListRecords" metadataPrefix="oai_dc" from="2025-12-31" until="2027-01-07">'
+            f"https://{name}.example/oai</request><ListRecords>{''.join(records)}</ListRecords></OAI-PMH>"
+        )
+
+
+def run(to=None):
+    """Returns the summary, the catalog and the chart."""
+    settings = [
+        dict(name=name, url=f"https://{name}.example/oai", since="2026-01-01", cap=THESES + 1)
+        for name in NAMES
+    ]
+    if to:
+        settings[0]["renamed"] = {"from": OLD, "to": to}
+    Path("campuses.json").write_text(json.dumps(settings))
+    command = [os.environ["PROGRAM"], ".", "--now", "2027-01-08T09:00:00Z"]
+    done = subprocess.run(command, capture_output=True, text=True)
+    assert (done.returncode, done.stderr) == (0, ""), done.stderr
+    assert Path("requests.tsv").read_text() == ""
+    return done.stdout, Path("catalog.csv").read_text("utf-8"), Path("coverage.svg").read_text()
+
+
+def rows_of(name, catalog):
+    return [(row[1], row[2]) for row in csv.reader(catalog.splitlines()) if row[0] == name]
+
+
+# Every seventh thesis is only seen before the move, and every fiftieth is withdrawn after it.
+numbers = range(THESES)
+before = [record_xml(f"{OLD}{n}", "2026-03-01", False) for n in numbers]
+after = [record_xml(f"{NEW}{n}", "2026-09-01", n % 50 == 0) for n in numbers if n % 7]
+deliver("before.xml", "2027-01-08T06:00:00Z", before)
+deliver("after.xml", "2027-01-08T07:00:00Z", after)
+doubled = run()
+shutil.rmtree("replies")
+
+summary, catalog, chart = merged = run(to=NEW)
+expected = sorted(
+    (f"{NEW}{n}", "2026-09-01" if n % 7 else "2026-03-01") for n in numbers if n % 50 or n % 7 == 0
+)
+assert rows_of("jimma", catalog) == expected
+assert summary.splitlines()[1].split()[1:3] == [str(len(expected)), str(THESES - len(expected))]
+assert f">{len(expected)} theses" in chart.replace(",", "")
+assert rows_of("gondar", catalog) == rows_of("gondar", doubled[1])
+
+assert run(to="oai:edt.example.edu.et:") not in (merged, doubled)
+assert run(to=NEW) == merged
+assert run() == doubled
+print(summary)
