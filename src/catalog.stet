@@ -125,12 +125,33 @@ pub spec fn is_settled(catalog: Catalog, identifier: Text, seen: Version) -> Boo
 
 // Each thesis under its new identifier, with the newest of its copies under either one.
 pub fn Catalog.renamed(self, renaming: Renaming) -> Catalog {
+  claim is_renamed(result, self, renaming)
+
+  // No thesis is lost, and neither identifier's copy undoes the other's later edit or withdrawal.
+  claim every identifier, held in @versions {
+    result.versions.get(renaming.new_identifier(identifier)) is some(kept)
+      and kept.stamp >= held.stamp
+      and respects_withdrawal(kept, held)
+  }
+
   var renamed = Catalog.new()
   for identifier, version in @versions {
     renamed.apply(Record { identifier: renaming.new_identifier(identifier), version })
   }
 
   renamed
+}
+
+// Each version in `renamed` is a copy of that thesis in `source`, and no such copy supersedes it.
+pub spec fn is_renamed(renamed: Catalog, source: Catalog, renaming: Renaming) -> Bool {
+  (every identifier, kept in renamed.versions {
+    any former, held in source.versions {
+      renaming.new_identifier(former) == identifier and held == kept
+    }
+  })
+    and every former, held in source.versions {
+      is_settled(renamed, renaming.new_identifier(former), held)
+    }
 }
 
 // The same records give the same catalog in any order, however often each of them comes.
@@ -153,4 +174,16 @@ pub proof fn same_entries_are_listed_alike(first: Catalog, second: Catalog) {
   claim first.listed() == second.listed()
 
   same_members_sorted(first.listed(), second.listed(), (one, other) => one < other)
+}
+
+// Nor does that order show once the catalog is renamed.
+pub proof fn same_entries_are_renamed_alike(first: Catalog, second: Catalog, renaming: Renaming) {
+  require every identifier: Text {
+    first.versions.get(identifier) == second.versions.get(identifier)
+  }
+
+  claim every identifier: Text {
+    first.renamed(renaming).versions.get(identifier)
+      == second.renamed(renaming).versions.get(identifier)
+  }
 }

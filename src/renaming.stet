@@ -9,6 +9,14 @@ pub data Renaming { from: Text, to: Text }
 pub Renaming is Json
 
 pub fn Renaming.new_identifier(self, identifier: Str) -> Text {
+  claim if identifier.starts_with(@from) {
+    result.bytes == @to.bytes + identifier.bytes[@from.size..]
+  } else {
+    result == identifier
+  }
+
+  claim not result.starts_with(@from)
+
   rest = identifier.strip_prefix(@from) else return identifier
   @to + rest
 }

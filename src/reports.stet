@@ -22,6 +22,12 @@ pub type Standing {
   claim span.are_apart(@requests.map(request => request.gap))
   claim every second: Second { plan.is_open(@requests, second) == @is_missing(second) }
 
+  claim match @campus.renamed {
+    none => @renamed_catalog is none
+    some(renaming) =>
+      @renamed_catalog is some(renamed) and catalog.is_renamed(renamed, @harvest.catalog, renaming)
+  }
+
 spec fn Standing.is_missing(self, second: Second) -> Bool {
   @due is some(due) and due.has(second) and not @harvest.ledger.vouches_for(@campus, second)
 }
@@ -37,7 +43,15 @@ pub fn Standing.new(campus: read Campus, harvest: read Harvest, now: Second) -> 
 }
 
 // The theses as the reports list and count them.
-fn Standing.catalog(self) -> read Catalog { @renamed_catalog else @harvest.catalog }
+fn Standing.catalog(self) -> read Catalog {
+  claim match @campus.renamed {
+    none => identical(result, @harvest.catalog)
+    some(renaming) => catalog.is_renamed(result, @harvest.catalog, renaming)
+      and every identifier, _ in result.versions { not identifier.starts_with(renaming.from) }
+  }
+
+  @renamed_catalog else @harvest.catalog
+}
 
 // A list's next page is asked for once, however many gaps it stands for.
 fn Standing.listed_requests(self) -> List<Request> {
@@ -80,6 +94,8 @@ fn percentage(part: Int, whole: Int) -> Text {
 }
 
 pub fn Standing.thesis_count(self) -> Int {
+  claim result == @catalog().listed().size
+
   @catalog().versions.count((_, version) => version.thesis is not none)
 }
 
