@@ -55,6 +55,7 @@ leaves its last day open, since the catalog may have searched only that day's fi
 | `set` | The OAI set that holds the theses, if any. |
 | `reported_url` | The address that its replies give, if that isn't `url`. Other catalogs' replies are refused, unless they give the same address. |
 | `follow_tokens` | `true` to follow its resumption tokens, as [Paging](#paging) says. It's `false` by default. |
+| `renamed` | How its identifiers changed when it moved, such as `{"from": "oai:192.0.2.7:", "to": "oai:etd.example.edu.et:"}`. Both are required, and neither may be empty or start with the other. See [When a catalog moves](#when-a-catalog-moves). |
 
 A capped range is halved, and so is one that's interrupted twice. A range of over 90 days is halved
 at once if it times out: the file that `requests.tsv` names is empty, isn't an OAI-PMH reply, or has
@@ -96,6 +97,19 @@ A list fails, with one warning, if:
 Its records are kept, and page 1 then counts as a capped reply. If that leaves its dates `stuck`, they're
 only followed again from a page 1 that's dated on a later day, in UTC. A good page always outranks an
 error, a cut or a wait for that page.
+
+## When a catalog moves
+
+Identifiers usually hold their catalog's address, so after a move each thesis is listed twice. With
+`renamed`, an identifier that starts with `from`, letter for letter, names the same thesis as the one
+that has `to` in its place. That thesis is counted once, and has one row, under its new identifier, even
+if only the old one has been seen. Its newest copy is used, and a withdrawal under either identifier
+withdraws it, unless the other has a later datestamp.
+
+The setting takes effect at the next run, also for what was collected before, with nothing to fetch
+again. The memory keeps the identifiers as they were sent, so a mistake leaves no trace once it's
+corrected or taken out. If you change `url` too, give the old one as `reported_url` to keep the dates
+complete.
 
 ## Limits
 
@@ -159,6 +173,13 @@ in order without the withdrawn ones, however the replies are ordered, repeated o
 This joins three proofs: what one run does to the memory, that a saved memory reads back as it was,
 and what any series of such runs gives (src/history.stet). It assumes that nothing else changes
 `memory.json`.
+
+**Renaming.** The reports start from the catalog in the memory, unchanged if the campus has no
+`renamed`. If it has, each thesis is there once, under its new identifier, with a copy that none under
+either identifier outranks. No thesis is lost or made up, and no identifier starts with `from`. So while
+the setting stays the same, the two rules above hold across both identifiers. The count of theses is
+the number that are listed. That the setting changes no date, list of pages, request or warning, and
+the count of withdrawn theses, are only tested.
 
 **The memory.** A run takes the folder's lock before it loads the memory, and only replaces it with
 one that forgets no record, no reply and no page. It never replaces one that it can't read, and
