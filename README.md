@@ -174,12 +174,12 @@ This joins three proofs: what one run does to the memory, that a saved memory re
 and what any series of such runs gives (src/history.stet). It assumes that nothing else changes
 `memory.json`.
 
-**Renaming.** The reports start from the catalog in the memory, unchanged if the campus has no
-`renamed`. If it has, each thesis is there once, under its new identifier, with a copy that none under
-either identifier outranks. No thesis is lost or made up, and no identifier starts with `from`. So while
-the setting stays the same, the two rules above hold across both identifiers. The count of theses is
-the number that are listed. That the setting changes no date, list of pages, request or warning, and
-the count of withdrawn theses, are only tested.
+**Renaming.** A campus's theses are just those in the memory if it has no `renamed`. If it has, each is
+there once, under its new identifier, with a copy that none under either identifier outranks. No thesis
+is lost or made up, and no identifier starts with `from`. So while the setting stays the same, the two
+rules above hold across both identifiers. The count of theses is the number that are listed. Writing
+these into the reports, counting the withdrawn ones, and that the setting changes no date, list of
+pages, request or warning, are only tested.
 
 **The memory.** A run takes the folder's lock before it loads the memory, and only replaces it with
 one that forgets no record, no reply and no page. It never replaces one that it can't read, and
