@@ -124,66 +124,74 @@ fails or its catalog ignores dates, makes it grow: by about 50 MB a year, for 3,
 
 ## What's proved
 
-**Whole replies.** A file is only read as whole if the XML reader found no fault, its bytes hold the
-closing `OAI-PMH` tag, no resumption token in it promises more, and it has no error but an empty
-range's `noRecordsMatch`. Then every `<record>` in it was read, with its identifier and whether it's
-withdrawn. Apart from the closing tag, this starts from the elements that the XML reader found. That
-reader, the reading of dates, ranges and theses' fields, and that a good reply *is* read as whole,
-are only tested.
+These rules start from what was read out of each file, and stop short of the reports' text. Finding the
+files, reading their XML, dates, names, tokens and fields, telling whose a reply is, and writing the
+reports are only tested. So is the fact that a good reply or page *is* accepted.
 
-**Complete dates.** A date is complete only if a reply for it was read as whole and was under the cap,
-or is page 1 of a finished list, and that reply was both sent and first read at least the clock error
-after it, and no reply shows that the campus's clock may have fallen back to that date since. Such a
-reply is also enough, unless it's for another set or address, may have stopped at an earlier cap, or
-leaves its last day open. Once a run has begun under one `cap`, no other completes more from the
-replies that were read before it. Each reply that's taken and gives a range is noted with the time,
-the cap and the `url` of the run that first read it, and runs stay in order whatever our clock says.
-No request makes a clock that's within its error look as if it fell back. Telling whose a reply is,
-finding its file, telling that a catalog has outgrown an earlier cap, and that the dates which a
-fallen clock reopens are enough, are only tested.
+**Whole replies.** A file is only read as whole if:
 
-**Pages.** A list is finished exactly when `follow_tokens` is true and the memory holds each of its
-pages, from page 1 to one that offers no more. Each is in the right file, was read for the campus's
-set and address, was sent no earlier than the page before, repeats its token, and is the earliest that
-does. No token or identifier comes twice, no `completeListSize` is over the total, and a last page
-with no token is under the cap. A page is only remembered from a reply that was read as sound, along
-with its records. Such a reply has its closing tag, every `<record>` in it was read, and it only ends
-its list if no token in or beside that list offers more. No error, cut or wait adds or removes a page.
-Reading and matching a page's name, reading the text of its tokens and its `completeListSize`, and
-that a good page *is* remembered, are only tested.
+- no fault was found in its XML, and it has the closing `OAI-PMH` tag;
+- no resumption token in it promises more;
+- it has no error, except an empty range's `noRecordsMatch`; and
+- every `<record>` in it was read, with its identifier and whether it's withdrawn.
+
+**Complete dates.** A date is only complete if there's a reply for it that:
+
+- is whole and has fewer than `cap` records, or is page 1 of a finished list;
+- was both sent and first read at least the clock error after that date; and
+- isn't put in doubt by a reply whose date and range show that the campus's clock fell back.
+
+Such a reply is also enough, unless it's for another set or address, may have stopped at an earlier cap,
+or leaves its last day open (see Names). Raising `cap` completes nothing from the replies that were
+already read. Runs stay in order whatever our own clock says. While the settings stay the same, a clock
+that's within its error never looks as if it fell back.
+
+It's only tested that a fallen clock reopens enough dates, and that a catalog is seen to have outgrown an
+earlier cap. **A later page doesn't show a fallen clock,** whatever its date (REVIEWS.md, bug 2).
+
+**Pages.** A list is finished exactly when `follow_tokens` is true, and:
+
+- the memory holds every page, from page 1 to one that offers no more;
+- each was read for the campus's set and address;
+- each after the first is the earliest that's in the right file, repeats the token, and was sent no
+  earlier than the page before;
+- no token or identifier comes twice, and no `completeListSize` is over the total; and
+- a last page with no token is under the cap.
+
+A page is only remembered if no fault was found in it, it has its closing tag, and all of its records
+were read and taken. It doesn't end its list if a token in or beside that list offers more. No error,
+cut or wait adds or removes a page.
+
+It isn't proved that a failed list leaves its dates open. **A later page that repeats the list's dates,
+and not its token, can pass for a whole reply and complete them alone** (REVIEWS.md, bug 1).
 
 **Names.** Only a whole `noRecordsMatch` with no dates and no token takes its range from its file's
-name, and never from a later page's. If it names no set, it counts only for the one that the campus
-had when it was first read. While the campus takes seconds, one that's noted as named in days doesn't
-complete its last day. A name never changes a file's records, or whether they're taken. A timeout
-completes and reopens nothing. Reading the range in a name, and that such a reply *does* take it, are
-only tested.
+name, and never from a later page's name. If it names no set, it counts only for the one that the campus
+had when it was first read. While the campus takes seconds, a name in days leaves its last day open,
+unless it was read by a version from before that rule. A name never changes which records are taken
+from a file. A timeout completes and reopens nothing.
 
-**No gaps.** Each day from `since` falls due once the clock error has passed after it. Every date
-that's due and isn't complete is in just one gap, and each gap is inside its request, or inside the
-range of the list whose next page is asked for. Asking once for each page drops no gap. A campus's
-share is 100.0% exactly when something is due and there's no gap. Other percentages are only tested.
+**No gaps.** Each day from `since` falls due once the clock error has passed after it. Every date that's
+due is either complete or covered by a request, for its range or for its list's next page. A campus's
+share is 100.0% exactly when something is due and all of it is complete. Other percentages are only tested.
 
-**Edits and withdrawals.** A copy of a record never replaces one with a later datestamp, and a
-withdrawn thesis is only revived by a copy with a later datestamp than the withdrawal, in that run
-or any later one.
+**Edits and withdrawals.** A copy of a record never replaces one with a later datestamp. A withdrawn
+thesis is only revived by a copy with a later datestamp than the withdrawal, in that run or any later
+one. Of two edits with one datestamp, as on the same day, it's only tested that the one sent later wins.
 
-**Any order.** The same replies, once taken as a campus's, give it the same catalog entries, listed
-in order without the withdrawn ones, however the replies are ordered, repeated or spread over runs.
-This joins three proofs: what one run does to the memory, that a saved memory reads back as it was,
-and what any series of such runs gives (src/history.stet). It assumes that nothing else changes
+**Any order.** The same replies give a campus the same theses, sorted and without the withdrawn ones,
+however the replies are ordered, repeated or spread over runs. This assumes that nothing else changes
 `memory.json`.
 
-**Renaming.** A campus's theses are just those in the memory if it has no `renamed`. If it has, each is
-there once, under its new identifier, with a copy that none under either identifier outranks. No thesis
-is lost or made up, and no identifier starts with `from`. So while the setting stays the same, the two
-rules above hold across both identifiers. The count of theses is the number that are listed. Writing
-these into the reports, counting the withdrawn ones, and that the setting changes no date, list of
-pages, request or warning, are only tested.
+**Renaming.** Without `renamed`, a campus's theses are just those in the memory. With it, each is there
+once, under its new identifier, with its newest copy under either one. No thesis is lost or made up, and
+no identifier starts with `from`. So while the setting stays the same, the two rules above hold across
+both identifiers. The count of theses is the number that are listed. The count of withdrawn ones is only
+tested, and so is the fact that the setting changes no date, list of pages, request or warning.
 
-**The memory.** A run takes the folder's lock before it loads the memory, and only replaces it with
-one that forgets no record, no reply and no page. It never replaces one that it can't read, and
-removes no file. The reports are made from the memory that was saved, and only written after it.
+**The memory.** A run takes the folder's lock before it loads the memory, and a saved memory reads back
+as it was. A run never makes it forget a record, a reply's range or a page, never replaces one that it
+can't read, and removes no file. The reports are made from the saved memory, and only written after it.
 
 ## What's checked on every run
 
