@@ -93,3 +93,79 @@ A harvest that doesn't finish:
 - A range also stays `unanswered`, with no warning, if the catalog repeats a later `from` than was asked
   for, or adds `resumptionToken=""` to its `<request>`.
 - A day with exactly `cap` records and no token stays `stuck`, even with `follow_tokens`.
+
+## 2027-01-08, second review, at 89aaa42
+
+### What I tried
+I looked where the review above didn't, on the built program. Its four bugs are still open.
+
+- A kill, a full disk and a disk error at each of a run's file operations: 525 runs. No file was torn, and
+  the next run always wrote the same files. I saw each save synced, but didn't cut the power.
+- 800 random harvests in which `cap`, `granularity`, `clock_error_hours` and `follow_tokens` change midway,
+  the campus's clock falls by up to 150 days, and our own is up to 300 days off. About half began under an
+  older version (saved/0003 or 0004). I set aside 32 whose last fall no reply had shown. The other 768 had
+  exactly their campus's theses, and only stayed `stuck` where a request held exactly `cap` records.
+- Awkward catalogs under `second`, a clock that's reset to 2000 and stays there for 200 rounds (5 s a run by
+  then), and a catalog that ignores dates for a year and is then mended.
+- Settings that are mistaken and then corrected, links in place of the folder's own files, a stray file of
+  2 GB, UTF-16, a DOCTYPE, and a file name that isn't UTF-8.
+
+Nothing panicked, and no collected record was lost.
+
+### Bugs, worst first
+They're numbered on from those above. The campus is this one, with the changes that each bug gives:
+
+    {"name": "j", "url": "https://j.example/oai", "since": "2026-01-01", "cap": 3}
+
+**5. If a clock falls to before `since`, what it stamps is never asked for, though the warning says that
+those dates are open again.** A server whose clock is reset by a power cut usually falls that far.
+
+- Input: complete the campus at `--now 2027-01-08T09:00:00Z`, with one thesis, `a`, stamped 2026-03-01. The
+  clock is reset to 2000-01-01, and under that datestamp the campus adds `b` and withdraws `a`. At
+  `--now 2027-01-09T09:00:00Z`, answer `2027-01-06_2027-01-08.xml` with a `noRecordsMatch` that repeats those
+  dates, and whose `responseDate` is `2000-01-01T05:00:00Z`. Mend the clock, and follow README.md's loop
+  on 2027-01-11.
+- Right: 2000-01-01 is asked for, or else the run says that it won't be, and that `since` has to be lowered.
+  NOTES.md says that "every date that it could have stamped is opened again", and the reply shows that date.
+- Got: "the dates that it may have stamped are open again", but the only request starts at 2025-12-31.
+  Then **100.0% and exit code 0, with `b` missing and the withdrawn `a` still listed**.
+- With `since` set to 1999-01-01, `b` is collected, and the run warns that the datestamp of `a` went back.
+  Nothing tells the user to do that.
+
+**6. Under `second`, a catalog that ignores dates is still flooded.** Unlike in bug 3, every reply is sound.
+Both cases have `since` 2012-01-01, `cap` 100 and `granularity` `second`, and follow README.md's loop from
+`--now 2027-01-08T09:00:00Z`. Each reply repeats the dates that were asked for.
+
+- Input A: 200 theses were loaded in one batch, a second apart from 2019-07-15T10:00:00Z. The catalog
+  answers every request with the first 100. Got: **97,926 requests after round 28, whose run took 143 s**,
+  and they were still doubling. All but 46 were `capped`, and the 98,441 replies so far had the same records.
+- Input B: 150 theses are stamped 2019-07-15. The catalog takes times, but searches by whole days. Trying
+  `second` is a natural thing to do when that day is `stuck`. Got: 27 rounds with exit code 0 and no
+  warning. After round 28 there were 63,321 requests, and the run took 59 s.
+- Right: a few `stuck` requests and a warning, as under `day`, where A ends with 18 and B with 1. The owner
+  had this flood mended at 512 requests. Each step follows NOTES.md, since the records lie within the clock
+  error of each range. Going back to `day` ended A's flood.
+
+### For the owner to decide
+These follow the written rules, but could hurt. I saw each of them.
+
+A wrong catalog, with no warning:
+- If `set` is forgotten at first and then added, the articles that were collected meanwhile stay in
+  catalog.csv as theses. No setting takes them out.
+- `renamed` holds one move. After a second one, a thesis that was seen under all three identifiers has two rows.
+
+A wrong catalog, with a warning that doesn't say so:
+- If `reported_url` lets in another campus's misfiled reply, correcting it reopens nothing. That file is then
+  skipped as another catalog's, but its dates stay complete, and its records stay listed.
+- If a catalog whose clock has fallen answers `badArgument`, since the dates are in its future, the fall
+  isn't noticed, though the error's `responseDate` shows it. A thesis that's saved meanwhile is missed at 100.0%.
+
+A harvest that doesn't finish:
+- For the clock error after a fall is seen, README.md's loop can't end, even once the clock is mended. For
+  8,000 theses, it fetched all 127 ranges in every round for 24 hours, at 0.0%, with no warning after the first.
+- If our own clock says 2037 in the run that reads page 1, the seven days' wait for page 2 runs from then.
+  That page was still being asked for 400 days after our clock was mended.
+- If one campus's `replies/NAME` is a link, say to a flash drive, the run stops for every campus. It says why.
+
+A false alarm:
+- A range that's fetched by hand, with an `until` months ahead, warns that the campus's clock is far behind.
