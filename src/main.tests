@@ -1287,3 +1287,20 @@ test "renamed changes no warning, list of pages or request, and nothing in the m
     expect memories[0] == memories[1]
   })
 }
+
+// The cases of the ticket for five faults.
+
+test "a later page that repeats its list's dates, and not its token, completes nothing"
+    with scenarios {
+  alone = PageXml { theses: [4], sent: "2027-01-08T06:30:00Z" }
+  with_tool(() => {
+    write_campuses([campus_json("jimma"), campus_json("gondar"), campus_json("hawassa", "")])
+    for name in ["jimma", "gondar"] { write_reply(name, year, page1.text()) }
+    write_reply("jimma", "{year}_page2", alone.text())
+    write_reply("gondar", "{year}_page2", morning_xml("", "06:30"))
+    write_reply("hawassa", "{year}_page3", alone.text())
+    rows = ["jimma 4 0 0.0% 2", "gondar 3 0 0.0% 2", "hawassa 1 0 0.0% 1"]
+    expect expect_rows("2027-01-08T09:00:00Z", rows).count("has failed") == 2
+    expect reasons() == ["capped", "capped", "capped", "capped", "unanswered"]
+  })
+}
