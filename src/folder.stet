@@ -266,6 +266,11 @@ fn take_file(
     }
   }
 
+  // Whatever is in a later page's file, it only completes dates as part of a finished list.
+  claim if file_name.parse(name) is some(file) and file.page > 1 {
+    harvest.ledger.only_lists_added(old harvest.ledger, campus)
+  }
+
   claim every Harvest.absorb(_, source, _, _) returned _ { source.name == campus.name }
   claim reply.parse(bytes, _) called
   claim after reply.parse(_, _) returned parsed { Harvest.absorb(_, _, parsed, _) called }

@@ -146,6 +146,8 @@ pub fn Harvest.absorb(edit self, campus: Campus, reply: Reply, arrival: Arrival)
     }
   }
 
+  claim if reply.asked is none { @ledger.only_lists_added(old @ledger, campus) }
+
   // Nor does it complete anything for another catalog, if the campus is later pointed at one.
   claim every other: Campus {
     every second: Second {
@@ -189,6 +191,10 @@ pub fn Harvest.absorb(edit self, campus: Campus, reply: Reply, arrival: Arrival)
     }
   } by {
     only_replies_complete(@ledger, old @ledger, reply, campus, arrival, other)
+  }
+
+  prove if reply.asked is none { @ledger.only_lists_added(old @ledger, campus) } by {
+    ledger.evidence_is_old(@ledger, old @ledger, campus)
   }
 
   if @ledger.is_answer(reply, campus) {

@@ -9,6 +9,15 @@ spec fn Ledger.was_paged(self, receipt: Receipt, campus: Campus) -> Bool {
   campus.follow_tokens and any trail: List<Page> { @is_list_for(receipt, trail, campus) }
 }
 
+// Each date that has become complete is in the range of a finished list.
+pub spec fn Ledger.only_lists_added(self, earlier: Ledger, campus: Campus) -> Bool {
+  every second: Second {
+    if @vouches_for(campus, second) and not earlier.vouches_for(campus, second) {
+      any receipt, _ in @receipts { receipt.asked.has(second) and @was_paged(receipt, campus) }
+    }
+  }
+}
+
 spec fn Ledger.is_list_for(self, receipt: Receipt, trail: [Page], campus: Campus) -> Bool {
   trail.first() is some(first)
     and is_first_for(first, receipt)
