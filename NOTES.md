@@ -7,8 +7,8 @@
 
 ## Rules that must always hold
 1. A range is never marked complete on the strength of a capped, interrupted or damaged reply, or
-   an empty file, whatever its name. Pages complete a date only if every page of one list, from first
-   to last, was read in full.
+   an empty file, whatever its name. A later page only completes dates as part of a finished list,
+   whose every page, from first to last, was read in full.
 2. There are no gaps: every date that's due is either complete or covered by the next list of requests.
 3. A date isn't complete while a wrong clock could still stamp a record with it.
 4. An older copy of a record never overwrites a newer one or revives a withdrawn thesis.
@@ -49,8 +49,9 @@
   set it completes nothing, and gives no warning.
 - While a campus takes seconds, a reply whose range came from a name in days doesn't complete that
   range's last day. One that's in a memory from before this rule stands.
-- Any other reply answers only the range that its own `<request>` gives. A later page adds its records,
-  but only completes dates as part of a list. A page's name never gives a range to complete or halve.
+- Any other reply answers only the range that its own `<request>` gives. One under a later page's name
+  is treated as if it repeated no dates, whatever `follow_tokens` is, and its records are kept. A page's
+  name never gives a range to complete or halve.
 - If a campus takes days, and a reply's `until` stops before its day's last second, that day stays
   open. Each such reply warns once, advising that `granularity` be set to `second`.
 - A file's name only gives a range if it's exactly as requests.tsv writes one, in days or in seconds.

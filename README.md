@@ -162,8 +162,8 @@ A page is only remembered if no fault was found in it, it has its closing tag, a
 were read and taken. It doesn't end its list if a token in or beside that list offers more. No error,
 cut or wait adds or removes a page.
 
-It isn't proved that a failed list leaves its dates open. **A later page that repeats the list's dates,
-and not its token, can pass for a whole reply and complete them alone** (REVIEWS.md, bug 1).
+Whatever is in a file with a later page's name, reading it only completes dates that are in the range
+of a finished list.
 
 **Names.** Only a whole `noRecordsMatch` with no dates and no token takes its range from its file's
 name, and never from a later page's name. If it names no set, it counts only for the one that the campus

@@ -119,6 +119,9 @@ pub fn parse(bytes: [u8], file: FileName? = none) -> Reply {
       }
   }
 
+  // A later page holds only a part of its range, whichever dates it repeats.
+  claim if succeeds and file is some(name) and name.page > 1 { result.asked is none }
+
   claim if succeeds {
     result.is_named_in_days == (result.is_range_from_name and file?.granularity == :day)
   }
@@ -168,7 +171,7 @@ pub fn parse(bytes: [u8], file: FileName? = none) -> Reply {
     ..heading,
     asked: if is_range_from_name {
       named_range
-    } else if is_resumed {
+    } else if is_resumed or heading.page_file is not none {
       none
     } else {
       asked_range(request)
