@@ -78,6 +78,7 @@
   aren't read or reported meanwhile.
 - A damaged memory.json stops the run, and is never overwritten.
 - A memory.json from any version since the review (saved/0003) still opens. No earlier one is in use.
+  If a later page completed its list's range alone in one, those dates are opened again.
 
 ### Paging
 README.md gives the main rules, which hold while a campus's `follow_tokens` is true.

@@ -30,10 +30,6 @@ pub data Arrival {
 
 fn Arrival.is_from(self, campus: Campus) -> Bool { campus.has_address(@url else campus.url) }
 
-fn counts_for(receipt: Receipt, arrival: Arrival, campus: Campus) -> Bool {
-  receipt.set == campus.set and arrival.is_from(campus)
-}
-
 // A request that left a file with no heading. `set` and `url` are the campus's when it was read.
 pub data Timeout { asked: Span, set: Text?, url: Text }
 
@@ -59,6 +55,9 @@ pub type Ledger {
   pub readonly faults: Set<Fault> = Set(),
   pub readonly overdue: Set<NextPage> = Set(),
   pub readonly reported: Set<ListId> = Set(),  // The lists whose failure has been warned of.
+  // These receipts answer no range, and only show what the campus's clock said.
+  pub readonly asides: Set<Receipt> = Set(),
+  may_hold_later_pages: Bool = true,  // Among its receipts. Only an older memory may.
 }
   // So the number of receipts is a batch that no run has used.
   claim every _, arrival in @receipts { arrival.batch < @receipts.size }
@@ -69,13 +68,20 @@ pub type Ledger {
 
 pub Ledger is Json
 
-pub fn Ledger.new() -> Ledger { Ledger { receipts: Map(), caps: [] } }
+pub fn Ledger.new() -> Ledger {
+  Ledger { receipts: Map(), caps: [], may_hold_later_pages: false }
+}
+
+fn Ledger.counts_for(self, receipt: Receipt, arrival: Arrival, campus: Campus) -> Bool {
+  receipt.set == campus.set and arrival.is_from(campus) and not @asides.has(receipt)
+}
 
 // Returns the arrival that all of this run's replies share.
 pub fn Ledger.begin_run(edit self, campus: Campus, now: Second) -> Arrival {
   claim @has_begun(old self, result)
   claim result.read_at == now and result.cap == campus.cap and result.url == campus.url
 
+  if @may_hold_later_pages { @set_aside_later_pages() }
   if not @caps.has(campus.cap) { @caps.push(campus.cap) }
   run = Arrival { read_at: now, cap: campus.cap, batch: @receipts.size, url: campus.url }
   renew(edit @receipts, run)
@@ -171,6 +177,7 @@ pub spec fn Ledger.keeps(self, earlier: Ledger) -> Bool {
       }
     })
     and (every fault in earlier.faults { @faults.has(fault) })
+    and (every receipt in earlier.asides { @asides.has(receipt) })
     and (every cap in earlier.caps { @caps.has(cap) })
     and (every timeout in earlier.timeouts { @timeouts.has(timeout) })
     and every reply, set in earlier.assumed_sets { @assumed_sets.get(reply) == some(set) }
@@ -260,7 +267,7 @@ pub fn Ledger.findings(self, campus: Campus, paging: Paging = Paging {}) -> Find
       }
     }
 
-    if not counts_for(receipt, arrival, campus) { continue }
+    if not @counts_for(receipt, arrival, campus) { continue }
 
     if @is_capped(receipt, arrival, campus) and not @starts_finished_list(receipt, campus) {
       if not (paging.uncapped.has(receipt) or @ignored_dates(receipt, arrival, campus)) {
@@ -307,7 +314,7 @@ pub fn Ledger.is_ignored(self, gap: Span, campus: Campus, paging: Paging = Pagin
     (receipt, arrival) => part_asked_for(gap, receipt.asked, campus) is some(part)
       and @ignored_dates(receipt, arrival, campus)
       and not paging.uncapped.has(receipt)
-      and counts_for(receipt, arrival, campus)
+      and @counts_for(receipt, arrival, campus)
       and not @was_heeded(part, recency(receipt, arrival), campus)
   )
 }
@@ -324,7 +331,7 @@ fn Ledger.was_heeded(self, dates: Span, since: (Int, Int), campus: Campus) -> Bo
       and recency(receipt, arrival) > since
       and receipt.ending is not :broken
       and not @ignored_dates(receipt, arrival, campus)
-      and counts_for(receipt, arrival, campus)
+      and @counts_for(receipt, arrival, campus)
   )
 }
 
@@ -488,6 +495,7 @@ spec fn Ledger.is_evidence(
       or @was_paged(receipt, campus))
     and receipt.set == campus.set
     and arrival.is_from(campus)
+    and not @asides.has(receipt)
     and holds_step(receipt, second, campus)
     and settled_at(second, campus) <= receipt.sent
     and settled_at(second, campus) <= arrival.read_at

@@ -1304,3 +1304,27 @@ test "a later page that repeats its list's dates, and not its token, completes n
     expect reasons() == ["capped", "capped", "capped", "capped", "unanswered"]
   })
 }
+
+test "dates that a later page completed in an older memory are open again" with scenarios {
+  range = `{"start":1767139200,"end":1799366400}`
+  address = `"url":"https://etd.example.edu.et/oai"`
+  saved = `{"campuses":{"jimma":{"catalog":{"versions":{}},"ledger":{"receipts":[[{"asked":RANGE,`
+    + `"sent":1799389800,"records":0,"ending":"whole"},{"read_at":1799398800,"cap":3,"batch":0,`
+    + `URL}]],"caps":[3],"faults":[{"file":{"range":RANGE,"granularity":"day","page":2},URL,`
+    + `"sent":SENT,"kind":"no_token"}]}}}}`
+  (fault_sent, row) = each(("1799389800", "jimma 0 0 0.0% 1"), ("1799389801", "jimma 0 0 100.0% 0"))
+  with_tool(() => {
+    write_file(
+      "etd/memory.json",
+      saved.replace("RANGE", range).replace("URL", address).replace("SENT", fault_sent),
+    )
+
+    for _ in 0..2 { expect expect_rows("2027-01-08T09:00:00Z", [row]) == "" }
+
+    // From now on, a whole reply counts though a later page has the same date.
+    for file in [year_file, page2_file] { write_file(file, morning_xml("", "07:00")) }
+    for _ in 0..2 {
+      _ = expect_rows("2027-01-08T09:00:00Z", ["jimma 0 0 100.0% 0"])
+    }
+  })
+}

@@ -95,10 +95,10 @@ proof fn trails_agree(ledger: Ledger, longest: [Page], other: [Page], campus: Ca
   }
 }
 
-// Nothing but the receipts, the caps and the pages decides what's complete.
+// Nothing but the receipts, those set aside, the caps and the pages decides what's complete.
 pub proof fn notes_complete_nothing(one: Ledger, other: Ledger, campus: Campus) {
   require identical(one.receipts, other.receipts), one.caps == other.caps
-  require identical(one.pages, other.pages)
+  require identical(one.pages, other.pages), identical(one.asides, other.asides)
 
   claim every second: Second {
     one.vouches_for(campus, second) == other.vouches_for(campus, second)
