@@ -1328,3 +1328,33 @@ test "dates that a later page completed in an older memory are open again" with 
     }
   })
 }
+
+const next_days = "2027-01-06_2027-01-08"
+const next_attributes = samples.range_attributes("2027-01-06", "2027-01-08")
+const bad_argument = "<error code='badArgument'/>"
+
+fn complete_campuses(names: [Str], extra: Str = "") {
+  write_campuses(names.map(name => campus_json(name, extra)))
+  for name in names {
+    write_reply(name, year, morning_xml(theses_xml(["oai:1"]), "06:00"))
+  }
+
+  outcome = run_command(next_year)
+  expect outcome.exit_code == 0 and outcome.stdout.count(" 100.0%") == names.size
+}
+
+test "a later page or an error shows a fallen clock, by its dates or its name" with scenarios {
+  sent = "2026-06-01T12:00:00Z"
+  with_tool(() => {
+    complete_campuses(["jimma", "gondar", "hawassa", "mekelle"], `,"follow_tokens":true`)
+    write_reply("jimma", "{next_days}_page2", PageXml { ..page2, sent }.text())
+    write_reply("gondar", next_days, samples.envelope_xml(next_attributes, bad_argument, sent))
+    write_reply("hawassa", next_days, error_xml("badArgument", sent))
+    write_reply("mekelle", next_days, error_xml("badArgument", "2027-01-09T06:00:00Z"))
+    rows = ["jimma 2 0 40.0% 1", "gondar 1 0 40.0% 1", "hawassa 1 0 40.0% 1", "mekelle 1 0 99.7% 1"]
+    for warnings in [3, 0] {
+      expect expect_rows("2027-01-09T09:00:00Z", rows).count("clock is far behind") == warnings
+      expect reasons().all(reason => reason == "unanswered")
+    }
+  })
+}
