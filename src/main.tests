@@ -1358,3 +1358,83 @@ test "a later page or an error shows a fallen clock, by its dates or its name" w
     }
   })
 }
+
+// What a reply may say of its request, and what may follow that.
+table Echo     | attributes: Str {
+  nothing      | ""
+  dates        | "from='2027-01-06' until='2027-01-08'"
+  one_date     | "from='2027-01-06'"
+  token        | "resumptionToken='t'"
+  other_set    | "from='2027-01-06' until='2027-01-08' set='maps'"
+  other_format | "metadataPrefix='marc'"
+}
+
+table Body   | xml: Str {
+  refusal    | "<error code='badArgument'/>"
+  no_match   | "<error code='noRecordsMatch'/>"
+  empty_list | "<ListRecords/>"
+  token      | "<ListRecords><resumptionToken>u</resumptionToken></ListRecords>"
+  damaged    | "<ListRecords><record>"
+}
+
+type HoursBehind = Int where 1 <= it <= 400 * 24
+
+// Gondar gets an ordinary reply with the same date and range, which is cut short.
+test "every kind of reply reports a fallen clock once, and reopens the same dates" (
+  echo: Echo,
+  body: Body,
+  page: Few,
+  hours: HoursBehind,
+) with scenarios {
+  sent = datestamp.format(samples.at("2027-01-08") - hours * datestamp.hour, :second)
+  suffix: Text = if page == 1 { "" } else { "_page{page}" }
+  with_tool(() => {
+    complete_campuses(["jimma", "gondar"])
+    write_reply("jimma", next_days + suffix, samples.envelope_xml(echo.attributes, body.xml, sent))
+    write_reply("gondar", next_days, samples.envelope_xml(next_attributes, "<ListRecords>", sent))
+    for warnings in [2, 0] {
+      outcome = run_command("etd --now 2027-01-09T09:00:00Z")
+      expect outcome.stderr.count("clock is far behind") == warnings
+      expect outcome.stdout.lines() is [_, jimma, gondar]
+        and jimma.words().get(3) == gondar.words().get(3)
+    }
+
+    // The next run's reply completes them again.
+    mended = list_xml("2025-12-31", "2027-01-09", "", sent: "2027-01-10T09:00:00Z")
+    for name in ["jimma", "gondar"] { write_reply(name, "mended", mended) }
+    expect run_command("etd --now 2027-01-10T09:00:00Z").stdout.count(" 100.0%") == 2
+  })
+}
+
+test "a reply's own dates come before its name, and another catalog's clock isn't the campus's"
+    with scenarios {
+  january = samples.range_attributes("2026-01-01", "2026-01-31")
+  old_error = samples.envelope_xml(january, bad_argument, "2026-06-01")
+  (file, text, is_sign) = each<(Text, Text, Bool)>(
+    (next_days, old_error, false),
+    ("{next_days}_page2", old_error, true),
+    ("any", samples.envelope_xml(next_attributes, bad_argument, "2026-06-01"), true),
+    ("any", samples.envelope_xml(next_attributes + " resumptionToken='t'", "", "2026-06-01"), true),
+    ("any", error_xml("badArgument", "2026-06-01"), false),
+    (next_days, error_xml("badArgument", "2027-01-08T00:00:00Z"), false),
+    (next_days, error_xml("badArgument", "2026-06-01").replace("etd.", "other."), false),
+  )
+
+  with_tool(() => {
+    complete_campuses(["jimma"])
+    write_reply("jimma", file, text)
+    outcome = run_command("etd --now 2027-01-09T09:00:00Z")
+    expect outcome.stderr.contains("clock is far behind") == is_sign
+    expect outcome.stdout.contains(" 99.7%") != is_sign
+  })
+}
+
+test "errors that show a fallen clock never halve their range" with scenarios {
+  with_tool(() => {
+    for minute in 1..=3 {
+      write_file(year_file, error_xml("badArgument", "2026-06-01T06:0{minute}:00Z"))
+      expect run_command(next_year).stderr.contains("clock is far behind")
+      expect reasons() == ["unanswered"]
+    }
+  })
+}
