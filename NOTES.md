@@ -17,6 +17,7 @@
 7. No two of a campus's rows have the same identifier, and none starts with its `renamed.from`.
 8. `renamed` changes only its own campus's rows and counts, and leaves no trace once it's corrected
    or taken out.
+9. If any kind of reply shows that a campus's clock fell, the run warns of it.
 
 ## Other rules
 - A day falls due, in UTC, once the campus's clock error has passed since its end.
@@ -68,6 +69,9 @@
   fell back. It may have been that far behind ever since the two clocks last agreed, so every date
   that it could have stamped is opened again. Those are completed only by replies that are sent at
   least the clock error after that run.
+- That goes for any reply from the campus's address whose date and `<request>` can be read: a later
+  page, an error, or one with no dates or for another set. If it repeats no dates, it's judged by the
+  range in its name. That range is neither completed nor halved. Each such reply warns of the clock once.
 - An unusable or misplaced file, or one that gives no range, is reported on every run until it's
   removed, and so is a fault in a later page, unless the file answers a list's token. Other faults in a
   reply are reported once, and a cap or a mere cut only shows in the reports. Names that start with a

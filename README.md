@@ -146,8 +146,8 @@ or leaves its last day open (see Names). Raising `cap` completes nothing from th
 already read. Runs stay in order whatever our own clock says. While the settings stay the same, a clock
 that's within its error never looks as if it fell back.
 
-It's only tested that a fallen clock reopens enough dates, and that a catalog is seen to have outgrown an
-earlier cap. **A later page doesn't show a fallen clock,** whatever its date (REVIEWS.md, bug 2).
+It's only tested that every kind of reply shows a fallen clock, later pages and errors included, that this
+reopens enough dates, and that a catalog is seen to have outgrown an earlier cap.
 
 **Pages.** A list is finished exactly when `follow_tokens` is true, and:
 

@@ -6,7 +6,7 @@ import ./catalog { Catalog, is_settled }
 import ./chart
 import ./datestamp
 import ./file_name
-import ./harvest { Harvest }
+import ./harvest { Concern, Harvest }
 import ./history
 import ./ledger { Arrival, Ledger }
 import ./reply { Reply }
@@ -277,20 +277,30 @@ fn take_file(
 
   saved_as = file_name.parse(name)
   parsed = reply.parse(bytes, saved_as) catch e {
-    if e is :not_a_reply | :no_heading and saved_as?.asked() is some(asked) {
-      harvest.note_timeout(campus, asked)
-    } else if e is :catalog_error(_, heading) {
-      harvest.note_error(campus, heading)
-      if harvest.ledger.is_answer(heading, campus) { return [] }
+    (:catalog_error(_, heading) | :other_request(heading)) = e else {
+      if saved_as?.asked() is some(asked) { harvest.note_timeout(campus, asked) }
+      return ["skipped {path}: {e}"]
     }
 
-    return ["skipped {path}: {e}"]
+    warnings = warnings_for(harvest.check_clock(campus, heading, saved_as?.range, arrival), path)
+    if e is :catalog_error(_, _) {
+      harvest.note_error(campus, heading)
+      if harvest.ledger.is_answer(heading, campus) { return warnings }
+    }
+
+    return warnings + ["skipped {path}: {e}"]
   }
 
+  warnings = warnings_for(harvest.check_clock(campus, parsed, saved_as?.range, arrival), path)
   concerns = harvest.absorb(campus, parsed, arrival) catch e {
-    return if harvest.ledger.is_answer(parsed, campus) { [] } else { ["skipped {path}: {e}"] }
+    if harvest.ledger.is_answer(parsed, campus) { return warnings }
+    return warnings + ["skipped {path}: {e}"]
   }
 
+  warnings + warnings_for(concerns, path)
+}
+
+fn warnings_for(concerns: [Concern], path: Str) -> List<Text> {
   concerns.map(concern => "{path}: {concern}")
 }
 

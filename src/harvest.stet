@@ -99,6 +99,28 @@ pub fn Harvest.note_error(edit self, campus: Campus, heading: Reply) {
   proof ledger.notes_complete_nothing(@ledger, old @ledger, campus)
 }
 
+// Judges the campus's clock by a reply that `absorb` gives no receipt. `named` is its name's range.
+pub fn Harvest.check_clock(
+  edit self,
+  campus: Campus,
+  reply: Reply,
+  named: Span?,
+  arrival: Arrival,
+) -> List<Concern> {
+  proved require @ledger.is_latest(arrival)
+  claim @ledger.is_latest(arrival) and identical(@catalog, old @catalog)
+  claim every second: Second {
+    if @ledger.vouches_for(campus, second) { (old @ledger).vouches_for(campus, second) }
+  }
+
+  gets_receipt = reply.asked is not none and campus.is_source_of(reply)
+  if gets_receipt or not campus.has_address(reply.url) { return [] }
+  asked = (reply.dates else named) else return []
+  is_behind = @ledger.enter_aside(campus, asked, reply.sent, arrival)
+  proof ledger.asides_complete_nothing(@ledger, old @ledger, arrival, campus)
+  if is_behind { [:clock_behind] } else { [] }
+}
+
 // Call this once a run has read all of its files. It returns the lists that have newly failed.
 pub fn Harvest.review_lists(edit self, campus: Campus, now: Second) -> List<Failure> {
   claim @only_changed_requests(old self, campus)

@@ -152,6 +152,28 @@ pub fn Ledger.enter(edit self, reply: Reply, arrival: Arrival) -> Bool {
   true
 }
 
+// Keeps the date of a reply that answers no range. Returns whether it newly shows a fallen clock.
+pub fn Ledger.enter_aside(
+  edit self,
+  campus: Campus,
+  asked: Span,
+  sent: Second,
+  arrival: Arrival,
+) -> Bool {
+  proved require @is_latest(arrival)
+  claim @is_latest(arrival) and @has_set_aside(old self, arrival)
+  claim if is_clock_behind(asked, sent, campus) {
+    any receipt, _ in @receipts { receipt.asked == asked and receipt.sent == sent }
+  }
+
+  // A later date shows no fall, whatever the clock error is changed to.
+  receipt = Receipt { asked, set: none, sent, records: 0, ending: :broken }
+  if sent >= asked.end or @receipts.has(receipt) { return false }
+  @receipts[receipt] = arrival
+  @asides.add(receipt)
+  is_clock_behind(asked, sent, campus)
+}
+
 // More than half of the reply's records lie at least this far outside the range.
 fn drift(reply: Reply, asked: Span) -> Size {
   distances = reply.records.map(record => asked.distance_to(record.version.stamp)).sorted()
@@ -235,6 +257,16 @@ pub spec fn Ledger.has_entered(self, earlier: Ledger, reply: Reply, arrival: Arr
         or (@describes(receipt, reply)
           and receipt.is_named_in_days == reply.is_named_in_days
           and entered == arrival)
+    }
+}
+
+// Nothing was added but receipts that answer no range.
+pub spec fn Ledger.has_set_aside(self, earlier: Ledger, arrival: Arrival) -> Bool {
+  @keeps(earlier)
+    and identical(self, Ledger { ..earlier, receipts: @receipts, asides: @asides })
+    and every receipt, entered in @receipts {
+      earlier.receipts.get(receipt) == entered
+        or (not earlier.receipts.has(receipt) and @asides.has(receipt) and entered == arrival)
     }
 }
 

@@ -115,6 +115,39 @@ pub proof fn notes_complete_nothing(one: Ledger, other: Ledger, campus: Campus) 
   }
 }
 
+// A receipt that's set aside may reopen dates, but it completes none.
+pub proof fn asides_complete_nothing(
+  later: Ledger,
+  earlier: Ledger,
+  arrival: Arrival,
+  campus: Campus,
+) {
+  require earlier.is_latest(arrival), later.has_set_aside(earlier, arrival)
+
+  claim every second: Second {
+    if later.vouches_for(campus, second) { earlier.vouches_for(campus, second) }
+  }
+
+  prove every page: Page {
+    if earlier.page_arrival(page) is some(first)
+        and later.had_room(page.identifiers.size, page.sent, first, campus) {
+      earlier.had_room(page.identifiers.size, page.sent, first, campus)
+    }
+  }
+
+  prove every receipt: Receipt {
+    every trail: List<Page> {
+      if later.is_list_for(receipt, trail, campus) { earlier.is_list_for(receipt, trail, campus) }
+    }
+  }
+
+  prove every receipt: Receipt {
+    if later.was_paged(receipt, campus) { earlier.was_paged(receipt, campus) }
+  }
+
+  evidence_is_old(later, earlier, campus)
+}
+
 // A run's start finishes no list, and no other cap would finish more than this run's.
 pub proof fn runs_finish_nothing(later: Ledger, earlier: Ledger, run: Arrival, campus: Campus) {
   require later.has_begun(earlier, run), run.cap == campus.cap, run.url == campus.url

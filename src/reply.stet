@@ -23,6 +23,7 @@ pub data Reply {
   flaw: Flaw? = none,
   is_range_from_name: Bool = false,
   is_named_in_days: Bool = false,  // Its range is from a name, and that's in days.
+  dates: Span? = none,             // Those in its request, unless it has a later page's name.
   page_file: FileName? = none,     // Its name, if that's a later page's.
   repeats: Text? = none,           // The token in its request.
   offers: Text? = none,            // The token for the next page. An empty one ends the list.
@@ -48,11 +49,12 @@ Flaw is Shown {
   }
 }
 
-// The reasons why nothing can be learned from a file, except that an error may end a list.
+// The reasons why a file gives no records or range. Its heading may still show a fallen clock, and
+// an error may end a list.
 pub type Unusable =
   | not_a_reply
   | no_heading
-  | other_request
+  | other_request(heading: Reply)
   | catalog_error(code: Text, heading: Reply)
 
 Unusable is Shown {
@@ -60,7 +62,7 @@ Unusable is Shown {
     match self {
       :not_a_reply => "it isn't an OAI-PMH reply"
       :no_heading => "its date or its request is missing or cut short"
-      :other_request => "it doesn't answer a ListRecords request for oai_dc"
+      :other_request(_) => "it doesn't answer a ListRecords request for oai_dc"
       :catalog_error(code, _) => "the catalog answered with the error {code}"
     }
   }
@@ -135,6 +137,7 @@ pub fn parse(bytes: [u8], file: FileName? = none) -> Reply {
 
   named_range = file?.asked()
   is_resumed = request.attributes.has("resumptionToken")
+  page_file = if named_range is none { file } else { none }
   heading = Reply {
     url: request.text.trim(),
     set: request.attributes.get("set"),
@@ -143,7 +146,8 @@ pub fn parse(bytes: [u8], file: FileName? = none) -> Reply {
     sent,
     records: [],
     ending: :broken,
-    page_file: if named_range is none { file } else { none },
+    dates: if page_file is none { asked_range(request) } else { none },
+    page_file,
   }
 
   check_answers_our_request(root, request, heading)
@@ -169,13 +173,7 @@ pub fn parse(bytes: [u8], file: FileName? = none) -> Reply {
   tokens = tokens_in(root)
   Reply {
     ..heading,
-    asked: if is_range_from_name {
-      named_range
-    } else if is_resumed or heading.page_file is not none {
-      none
-    } else {
-      asked_range(request)
-    },
+    asked: if is_range_from_name { named_range } else if is_resumed { none } else { heading.dates },
     records,
     ending,
     malformed_at: if is_cut { none } else { document.broken_at },
@@ -203,7 +201,7 @@ fn check_answers_our_request(root: Element, request: Element, heading: Reply) {
 
   for (name, expected) in [("verb", "ListRecords"), ("metadataPrefix", "oai_dc")] {
     if request.attributes.get(name) is some(value) and value != expected {
-      fail Unusable.other_request
+      fail Unusable.other_request(heading)
     }
   }
 }

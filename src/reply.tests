@@ -206,8 +206,8 @@ test "other files are unusable" {
     "badArgument",
     _,
   )
-  expect parse(january("").replace("oai_dc", "marc")) fails :other_request
-  expect parse(january("").replace("ListRecords", "ListSets")) fails :other_request
+  expect parse(january("").replace("oai_dc", "marc")) fails :other_request(_)
+  expect parse(january("").replace("ListRecords", "ListSets")) fails :other_request(_)
 }
 
 const march = FileName { range: samples.range("2026-03-01", "2026-03-31"), granularity: :day }
