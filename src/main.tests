@@ -1438,3 +1438,24 @@ test "errors that show a fallen clock never halve their range" with scenarios {
     }
   })
 }
+
+test "a clock that fell to before since warns on every run, until since is lowered" with scenarios {
+  advice = "harvest: jimma: its clock fell to 2000-02-03, and what it stamped then isn't asked for,"
+    + " so lower since to 2000-01-01\n"
+  with_tool(() => {
+    write_file(year_file, list_xml("2025-12-31", "2027-01-07", "", sent: "2000-02-03T05:00:00Z"))
+    expect expect_rows("2027-01-08T09:00:00Z", ["jimma 0 0 0.0% 1"]).ends_with(advice)
+
+    mended = list_xml("2025-12-31", "2027-01-10", theses_xml(["oai:1"]), "2027-01-11T06:00:00Z")
+    write_file(year_file, mended)
+    expect expect_rows("2027-01-11T09:00:00Z", ["jimma 1 0 100.0% 0"]) == advice
+
+    for (since, warnings) in [("2000-02-04", advice), ("2000-02-03", "")] {
+      write_file("etd/campuses.json", settings.replace("2026-01-01", since))
+      expect expect_rows("2027-01-11T10:00:00Z", ["jimma 1 0 3.8% 1"]) == warnings
+    }
+
+    write_file("etd/campuses.json", settings.replace("2026-01-01", "2000-01-01"))
+    expect expect_rows("2027-01-11T10:00:00Z", ["jimma 1 0 3.7% 1"]) == ""
+  })
+}
