@@ -1459,3 +1459,38 @@ test "a clock that fell to before since warns on every run, until since is lower
     expect expect_rows("2027-01-11T10:00:00Z", ["jimma 1 0 3.7% 1"]) == ""
   })
 }
+
+type DaysBeforeNewYear = Int where -300 <= it <= 10_000
+
+// A thesis is saved each time that the clock has fallen, just as a reply is sent.
+test "what a fallen clock stamped is collected, or each run gives advice that collects it" (
+  falls: [(DaysBeforeNewYear, SecondOfDay); 2],
+  is_error: Bool,
+) with scenarios {
+  stamps =
+    falls.map(((days, second)) => Second(samples.at("2026-01-01") - days * datestamp.day + second))
+
+  catalog = FakeCatalog { stamps }
+  with_tool(() => {
+    for stamp in stamps {
+      sent = datestamp.format(stamp, :second)
+      write_file(
+        year_file,
+        if is_error { error_xml("badArgument", sent) } else { undated_empty_xml(sent: sent) },
+      )
+      _ = run_command(next_year)
+    }
+
+    remove_file(year_file)
+    _ = run_command("etd --now 2027-01-11T09:00:00Z")
+    var outcome = fetch_round(catalog, "2027-01-11T09:00:00Z")
+    expect (outcome.exit_code == 0) == stamps.all(stamp => stamp >= samples.at("2026-01-01"))
+    if outcome.stderr.cut_text("lower since to ").1 is some(since) {
+      write_file("etd/campuses.json", settings.replace("2026-01-01", since.trim()))
+      _ = run_command("etd --now 2027-01-11T10:00:00Z")
+      outcome = fetch_round(catalog, "2027-01-11T10:00:00Z")
+    }
+
+    expect outcome.stdout.ends_with(" 2          0    100.0%         0\n") and outcome.stderr == ""
+  })
+}
