@@ -72,6 +72,8 @@
 - That goes for any reply from the campus's address whose date and `<request>` can be read: a later
   page, an error, or one with no dates or for another set. If it repeats no dates, it's judged by the
   range in its name. That range is neither completed nor halved. Each such reply warns of the clock once.
+- While `since` is later than the date of a reply that showed a fall, every run warns, and advises the
+  start of that reply's year. There's one such warning for a campus, about its earliest reply.
 - An unusable or misplaced file, or one that gives no range, is reported on every run until it's
   removed, and so is a fault in a later page, unless the file answers a list's token. Other faults in a
   reply are reported once, and a cap or a mere cut only shows in the reports. Names that start with a

@@ -67,6 +67,10 @@ cap: fetch a wider range by hand. A range is also `stuck`, and isn't halved, if 
 reply's records are from outside it. It stays open until the campus mends its catalog. If the catalog
 offers resumption tokens, `follow_tokens` can collect both kinds.
 
+If any reply shows that a campus's clock fell back, the run warns, and the dates that it may have
+stamped are open again. Those before `since` aren't asked for. So if the reply is dated before `since`,
+as after a reset to 2000, every run warns until you lower `since` to reach it.
+
 The exit code is 0 if all is well, 1 if the files were written but there are warnings on standard
 error, and 2 if the run couldn't finish.
 

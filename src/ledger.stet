@@ -438,6 +438,17 @@ fn Ledger.setbacks(self, campus: Campus) -> List<Setback> {
   setbacks
 }
 
+// The earliest date of a reply that showed a fallen clock.
+pub fn Ledger.lowest_clock(self, campus: Campus) -> Second? {
+  @receipts
+    .filter_map((receipt, _) => if is_clock_behind(receipt.asked, receipt.sent, campus) {
+      receipt.sent
+    } else {
+      none
+    })
+    .min()
+}
+
 spec fn Ledger.shows(
   self,
   setback: Setback,

@@ -99,10 +99,19 @@ pub fn Standing.thesis_count(self) -> Int {
   @catalog().versions.count((_, version) => version.thesis is not none)
 }
 
-// The gaps that splitting can't close.
+// The dates that aren't asked for though they should be, and the gaps that splitting can't close.
 pub fn Standing.warnings(self) -> List<Text> {
-  advice = if @campus.follow_tokens { "" } else { "; try setting follow_tokens to true" }
   var warnings = List<Text>()
+  if @harvest.ledger.lowest_clock(@campus) is some(clock)
+      and clock < datestamp.start_of(@campus.since) {
+    date = datestamp.date_of(clock)
+    warnings.push(
+      "{@campus.name}: its clock fell to {date}, and what it stamped then isn't asked for,"
+        + " so lower since to {date.year.zero_pad(4)}-01-01"
+    )
+  }
+
+  advice = if @campus.follow_tokens { "" } else { "; try setting follow_tokens to true" }
   for request in @requests {
     place = "{@campus.name}: {datestamp.format(request.gap.start, @campus.granularity)}"
     if request.reason is :stuck {
