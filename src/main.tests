@@ -1494,3 +1494,59 @@ test "what a fallen clock stamped is collected, or each run gives advice that co
     expect outcome.stdout.ends_with(" 2          0    100.0%         0\n") and outcome.stderr == ""
   })
 }
+
+const php_warning = "\n<b>Warning</b>: Cannot modify header information"
+
+fn records_xml(numbers: [Int], stamp: Str) -> Text {
+  numbers.map(number => thesis_xml("oai:{number}", stamp, "Teff")).join("")
+}
+
+fn cut_short(text: Str) -> Text { text.replace("</ListRecords></OAI-PMH>", "<record><hea") }
+
+test "a range that's interrupted twice is stuck, if halving can't help" with scenarios {
+  names = ["jimma", "gondar", "hawassa", "mekelle"]
+  with_tool(() => {
+    write_campuses(names.map(name => campus_json(name, "")))
+    for (file, time) in [("first", "06:00"), (year, "07:00")] {
+      two = morning_xml(records_xml([1, 2], "2026-03-01"), time)
+      write_reply("jimma", file, cut_short(two.replace("2026-03-01", "2019-07-15")))
+      write_reply("gondar", file, two + php_warning)
+      write_reply("hawassa", file, cut_short(two))
+      write_reply(
+        "mekelle",
+        file,
+        morning_xml(records_xml([1, 2, 3], "2026-03-01"), time) + php_warning,
+      )
+    }
+
+    rows = ["jimma 2 0 0.0% 1", "gondar 2 0 0.0% 1", "hawassa 2 0 0.0% 2", "mekelle 3 0 0.0% 2"]
+    warnings = "harvest: jimma: 2026-01-01 to 2027-01-06 is stuck: "
+      + "the catalog sends records from outside the range; try setting follow_tokens to true\n"
+      + "harvest: gondar: 2026-01-01 to 2027-01-06 is stuck: "
+      + "the catalog prints something after each reply's closing tag\n"
+    expect expect_rows("2027-01-08T09:00:00Z", rows).ends_with(warnings)
+
+    for name in names {
+      for file in ["first", year] { remove_file("etd/replies/{name}/{file}.xml") }
+    }
+
+    expect expect_rows("2027-01-08T09:00:00Z", rows) == warnings
+    expect reasons() == ["stuck", "stuck", "interrupted", "interrupted", "capped", "capped"]
+  })
+}
+
+test "a day with a Latin-1 byte is stuck once it's been interrupted twice" with scenarios {
+  day = "2027-01-06"
+  with_tool(() => {
+    write_file("etd/campuses.json", settings.replace("2026-01-01", day))
+    for (hour, reason) in [(6, "interrupted"), (7, "stuck")] {
+      text = list_xml(day, day, records_xml([1], day), sent: "2027-01-08T0{hour}:00:00Z")
+      write_file("etd/replies/jimma/{day}_{day}.xml", text.bytes.replace("Teff", [0xe9]))
+      warnings = expect_rows("2027-01-08T09:00:00Z", ["jimma 0 0 0.0% 1"])
+      expect warnings.ends_with(
+        "can't be split further, and its replies are cut short or damaged, so it's stuck\n"
+      ) == (reason == "stuck")
+      expect reasons() == [reason]
+    }
+  })
+}
