@@ -12,6 +12,9 @@ pub data FakeCatalog {
   day_ends_at: Int? = none,  // The second of its day that it takes a date in `until` to mean.
   // The attributes of noRecordsMatch's request, if they aren't the usual.
   empty_echo: Text? = none,
+  cut_after: Int? = none,   // The connection drops once this many records have come, if more follow.
+  bad_record: Int? = none,  // Its XML is malformed.
+  trailer: Text = "",       // This is printed after every reply.
 }
 
 pub fn FakeCatalog.answer(self, url: Str, sent: Str) -> Text {
@@ -27,12 +30,14 @@ pub fn FakeCatalog.answer(self, url: Str, sent: Str) -> Text {
   var records = List<Text>()
   for number, stamp in @stamps {
     if (@ignores_dates or asked.has(stamp)) and records.size < jimma.cap {
-      records.push(thesis_xml("oai:{number}", datestamp.format(stamp, :second), "Teff"))
+      title = if number == @bad_record { "pH < 7" } else { "Teff" }
+      records.push(thesis_xml("oai:{number}", datestamp.format(stamp, :second), title))
     }
   }
 
   if records.is_empty() and @empty_echo is some(echo) { return undated_empty_xml(echo, sent) }
-  text = list_xml(first, last, records.join(""), sent)
+  var text = list_xml(first, last, records.join(""), sent) + @trailer
+  if @cut_after is some(count) and records.size > count { text = copy text.cut_text(records[count]).0 }
   set = url.cut_text("&set=").1 else return text
   text.replace("<request", "<request set='{set}'")
 }
