@@ -18,6 +18,7 @@
 8. `renamed` changes only its own campus's rows and counts, and leaves no trace once it's corrected
    or taken out.
 9. If any kind of reply shows that a campus's clock fell, the run warns of it.
+10. A `stuck` range is never complete, and never drops out of the requests.
 
 ## Other rules
 - A day falls due, in UTC, once the campus's clock error has passed since its end.
@@ -62,6 +63,9 @@
 - A capped reply causes no split if more than half of its records lie outside its range by more than
   the clock error. Its open dates are `stuck`, and each run warns, until a later reply for them heeds
   its dates. Days that fall due meanwhile join the last stuck request.
+- A range that's `stuck` for its interrupted replies goes by the same measure of "outside", and grows or
+  shrinks in the same way. A reply with text after its closing tag counts as capped if it's full, or if
+  a token promises more. A timeout still halves such a range, if it's over 90 days.
 - Inside a range that's being split, the overlap shrinks to about an eighth of that range, and at
   last to nothing.
 - The overlap is the clock error, rounded up to whole days unless the catalog takes seconds.
@@ -89,7 +93,7 @@
 ### Paging
 README.md gives the main rules, which hold while a campus's `follow_tokens` is true.
 - Pages are remembered while it's false too, so turning it on follows, or completes, what was read.
-  Until then, each `stuck` warning suggests it.
+  Until then, each `stuck` warning suggests it, unless it's about damage, which paging can't get past.
 - A token is read without the spaces around it. If a reply has several, the first that isn't empty is
   followed. A `completeListSize` that isn't a whole number is ignored.
 - An earlier copy of a page that comes late replaces the later one, and may reopen a finished list.

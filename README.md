@@ -67,6 +67,15 @@ cap: fetch a wider range by hand. A range is also `stuck`, and isn't halved, if 
 reply's records are from outside it. It stays open until the campus mends its catalog. If the catalog
 offers resumption tokens, `follow_tokens` can collect both kinds.
 
+A range that's interrupted twice is `stuck` too, and isn't halved, if:
+
+- most of its latest reply's records are from outside it;
+- that reply isn't capped, and its only fault is what follows its closing tag, such as a PHP warning; or
+- it's a single day (or second).
+
+A `stuck` range stays open and is still asked for, and each run says why it's stuck. Once a later reply
+for it doesn't have that trouble, the ordinary rules apply again.
+
 If any reply shows that a campus's clock fell back, the run warns, and the dates that it may have
 stamped are open again. Those before `since` aren't asked for. So if the reply is dated before `since`,
 as after a reset to 2000, every run warns until you lower `since` to reach it.

@@ -24,6 +24,7 @@ table Shade     | color: Str | label: Str {
   capped        | "#f0b429"  | "Capped, being split"
   stuck         | "#a31515"  | "Capped, too short to split"
   dates_ignored | "#000000"  | "Capped, dates ignored"
+  damaged       | "#5e3c99"  | "Interrupted, stuck"
 }
 
 table shade_of(reason: Reason) -> Shade {
@@ -33,6 +34,8 @@ table shade_of(reason: Reason) -> Shade {
   :capped        => :capped
   :stuck         => :stuck
   :dates_ignored => :dates_ignored
+  :trailing_text => :damaged
+  :unsplittable  => :damaged
 }
 
 pub fn svg(standings: [Standing], now: Second) -> Text {
@@ -69,12 +72,12 @@ fn x_of(second: Second, axis: Span) -> F64 {
   F64(plot_left) + F64(plot_width) * F64(second - axis.start) / F64(axis.length())
 }
 
-// Few catalogs are paged or ignore dates, so those shades are only explained where they're used.
+// Few catalogs are paged, ignore dates or stay damaged, so those shades are only explained if used.
 fn legend(standings: [Standing]) -> List<Html> {
   used = standings.flat_map(standing => standing.requests.map(request => shade_of(request.reason)))
   var items = List<Html>(), x = plot_left, y = 62
   for shade in Shade.all {
-    if shade is :paging | :dates_ignored and not used.has(shade) { continue }
+    if shade is :paging | :dates_ignored | :damaged and not used.has(shade) { continue }
     item_width = 48 + 7 * shade.label.size
     if x + item_width > width {
       x = plot_left

@@ -12,9 +12,9 @@ pub data FakeCatalog {
   day_ends_at: Int? = none,  // The second of its day that it takes a date in `until` to mean.
   // The attributes of noRecordsMatch's request, if they aren't the usual.
   empty_echo: Text? = none,
-  cut_after: Int? = none,   // The connection drops once this many records have come, if more follow.
+  cut_after: Int? = none,  // The connection drops once this many records have come, if more follow.
   bad_record: Int? = none,  // Its XML is malformed.
-  trailer: Text = "",       // This is printed after every reply.
+  trailer: Text = "",  // This is printed after every reply.
 }
 
 pub fn FakeCatalog.answer(self, url: Str, sent: Str) -> Text {
@@ -37,7 +37,10 @@ pub fn FakeCatalog.answer(self, url: Str, sent: Str) -> Text {
 
   if records.is_empty() and @empty_echo is some(echo) { return undated_empty_xml(echo, sent) }
   var text = list_xml(first, last, records.join(""), sent) + @trailer
-  if @cut_after is some(count) and records.size > count { text = copy text.cut_text(records[count]).0 }
+  if @cut_after is some(count) and records.size > count {
+    text = copy text.cut_text(records[count]).0
+  }
+
   set = url.cut_text("&set=").1 else return text
   text.replace("<request", "<request set='{set}'")
 }

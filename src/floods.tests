@@ -1,12 +1,14 @@
 // Follows README.md's loop against catalogs whose faults come back in every reply.
 import ./campus { Campus }
+import ./chart
 import ./datestamp { Granularity, day }
 import ./fake_catalog { FakeCatalog }
 import ./harvest { Harvest }
+import ./plan { Reason }
 import ./reply
 import ./reports { Standing }
 import ./samples { at, jimma }
-import ./span { Second }
+import ./span { Second, Span }
 
 data Fetcher {
   campus: Campus,
@@ -102,5 +104,108 @@ test "halving still collects all that it can from a catalog that heeds dates" (
       and request.range.length() == granularity.seconds
   } else {
     expect (stuck == 0) == (damage is not :trailer)
+  }
+}
+
+const year = samples.range("2025-12-31", "2027-01-07")
+
+// Reads one reply, in a run of its own. It has a thesis for each stamp, and is sent a minute on.
+fn Fetcher.read(edit self, range: Span, stamps: [Str], ending: Str) {
+  @now += 60
+  (first, last) = datestamp.bounds(range, :second)
+  records = stamps.map(stamp => samples.thesis_xml("oai:{stamp}", stamp, "Teff")).join("")
+  text = samples.list_xml(first, last, " {records}", datestamp.format(@now, :second))
+  arrival = @harvest.begin_run(@campus, @now)
+  _ = @harvest.absorb(@campus, reply.parse(text.replace(whole, ending)), arrival)
+}
+
+const whole = "</ListRecords></OAI-PMH>"
+const cut = "<record>"
+const trailed = "</ListRecords></OAI-PMH>Warning"
+
+fn Fetcher.reasons(self) -> List<Reason> { @standing().requests.map(request => request.reason) }
+
+const halved: List<Reason> = [:interrupted, :interrupted]
+
+test "only a reply that would be whole without its trailer is stuck for it" {
+  (ending, expected) = each<(Text, List<Reason>)>(
+    (trailed, [:trailing_text]),
+    ("{whole}\0", [:trailing_text]),
+    ("{whole}<!-- It's cut here", [:trailing_text]),
+    ("<resumptionToken/>{trailed}", [:trailing_text]),
+    ("<resumptionToken>t</resumptionToken>{trailed}", halved),
+    ("<resumptionToken completeListSize='9'/>{trailed}", halved),
+    ("<record/>{trailed}", halved),
+    ("</ListRecords>Warning</OAI-PMH>", halved),
+    ("</ListRecords></OAI-PMH", halved),
+  )
+
+  var fetcher = Fetcher { campus: jimma }
+  fetcher.read(year, ["2026-03-01"], ending)
+  expect fetcher.reasons() == [:interrupted]
+  fetcher.read(year, ["2026-03-01"], ending)
+  expect fetcher.reasons() == expected
+}
+
+test "the latest reply decides, and the ordinary rules apply once it has no such trouble" {
+  (stamp, ending, reason) =
+    each(("2019-07-15", cut, Reason.dates_ignored), ("2026-03-01", trailed, Reason.trailing_text))
+  (stamps, later, expected) = each<(List<Str>, Text, List<Reason>)>(
+    (["2026-03-01"], whole, []),
+    (["2026-03-01"], cut, halved),
+    (["2026-03-01", "2026-03-02", "2026-03-03"], whole, [:capped, :capped]),
+  )
+
+  var fetcher = Fetcher { campus: jimma }
+  fetcher.read(year, ["2026-03-01"], cut)
+  fetcher.read(year, [stamp], ending)
+  expect fetcher.reasons() == [reason]
+  fetcher.read(year, stamps, later)
+  expect fetcher.reasons() == expected
+}
+
+test "a stuck request grows as days fall due, and is halved just once when its trouble passes" {
+  var fetcher = Fetcher { campus: jimma }
+  for _ in 0..2 { fetcher.read(year, [], trailed) }
+  for _ in 0..10 {
+    fetcher.now += day
+    expect fetcher.reasons() == [:trailing_text]
+    fetcher.read(fetcher.standing().requests[0].range, [], trailed)
+    expect fetcher.reasons() == [:trailing_text]
+  }
+
+  fetcher.read(fetcher.standing().requests[0].range, [], cut)
+  expect fetcher.reasons() == halved
+}
+
+test "what's left of a stuck range stays so, until its own reply has no such trouble" {
+  var fetcher = Fetcher { campus: jimma }
+  for _ in 0..2 { fetcher.read(year, [], trailed) }
+  fetcher.read(samples.range("2025-12-31", "2026-05-31"), [], whole)
+  for (ending, reason) in [(trailed, Reason.trailing_text), (cut, Reason.interrupted)] {
+    expect fetcher.reasons() == [:trailing_text]
+    fetcher.read(fetcher.standing().requests[0].range, [], ending)
+    expect fetcher.reasons().all(each => each == reason)
+  }
+}
+
+test "a stuck range is still halved for a timeout, and says nothing of another set" {
+  var fetcher = Fetcher { campus: jimma }
+  for _ in 0..2 { fetcher.read(year, [], trailed) }
+  fetcher.campus.set = "maps"
+  expect fetcher.reasons() == [:unanswered]
+
+  fetcher.campus = jimma
+  fetcher.harvest.note_timeout(jimma, year)
+  expect fetcher.reasons() == halved
+}
+
+test "a range that's stuck for its damage has its own shade" {
+  var fetcher = Fetcher { campus: jimma }
+  for is_stuck in [false, true] {
+    fetcher.read(year, [], trailed)
+    image = chart.svg([fetcher.standing()], fetcher.now)
+    expect image.contains("<title>Interrupted, stuck: 2026-01-01 to 2027-01-06<") == is_stuck
+    expect image.contains(">Interrupted, stuck</text>") == is_stuck
   }
 }

@@ -1,7 +1,7 @@
 // Keeps a receipt for each of a campus's replies, and decides from them which ranges are complete.
 // It keeps the evidence and not the verdict, so correcting a campus's settings reopens any range
 // that was trusted by mistake.
-part paging, paging_proofs
+part paging, paging_proofs, stalls
 
 import json { Json }
 import ./campus { Campus, Cap }
@@ -50,6 +50,8 @@ pub type Ledger {
   pub readonly assumed_sets: Map<EmptyReply, Text?> = Map(),
   // Each reply's `drift`. An older memory has none, and gains those whose files are read again.
   pub readonly drifts: Map<Receipt, Size> = Map(),
+  // The replies that would be whole, but for what follows their closing tags.
+  pub readonly trailed: Set<Receipt> = Set(),
   // Each page is shelved under its file's name in days, whether or not tokens are being followed.
   pub readonly pages: Map<FileName, Map<Page, Arrival>> = Map(),
   pub readonly faults: Set<Fault> = Set(),
@@ -147,6 +149,7 @@ pub fn Ledger.enter(edit self, reply: Reply, arrival: Arrival) -> Bool {
   }
 
   @drifts[receipt] = drift(reply, asked)
+  if reply.is_only_trailed { @trailed.add(receipt) }
   if @receipts.has(receipt) { return false }
   @receipts[receipt] = arrival
   true
@@ -335,9 +338,11 @@ fn Ledger.is_full(self, records: Size, sent: Second, arrival: Arrival, campus: C
 
 // Splitting such a reply's range would only bring the same records twice.
 fn Ledger.ignored_dates(self, receipt: Receipt, arrival: Arrival, campus: Campus) -> Bool {
-  @drifts.get(receipt) is some(distance)
-    and distance > campus.clock_error()
-    and @is_capped(receipt, arrival, campus)
+  @is_mostly_outside(receipt, campus) and @is_capped(receipt, arrival, campus)
+}
+
+fn Ledger.is_mostly_outside(self, receipt: Receipt, campus: Campus) -> Bool {
+  @drifts.get(receipt) is some(distance) and distance > campus.clock_error()
 }
 
 // Whether a reply ignored this gap's dates, and none has heeded them since.

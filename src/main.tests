@@ -290,7 +290,8 @@ test "what needs a person is reported" with scenarios {
       "harvest: etd/replies/jimma/b.xml: it doesn't say which dates it answers, so it completes none",
       "harvest: jimma: 2026-01-05 alone fills a reply, so it stays open until the campus raises its cap"
         + "; try setting follow_tokens to true",
-      "harvest: jimma: 2026-01-09 can't be split further, and its replies are cut short or damaged",
+      "harvest: jimma: 2026-01-09 can't be split further, and its replies are cut short or damaged"
+        + ", so it's stuck",
     ]
   })
 }

@@ -1,6 +1,6 @@
 // Plans a campus's next requests: one for each piece of what's due and isn't complete.
 import ./campus { Campus }
-import ./ledger { Ledger, NextPage, is_clock_behind }
+import ./ledger { Ledger, NextPage, Trouble, is_clock_behind }
 import ./span { Second, Span, covers }
 
 // Why a gap is still open.
@@ -10,7 +10,15 @@ pub table Reason | listed_as: Str {
   capped         | "capped"
   interrupted    | "interrupted"
   stuck          | "stuck"  // It's capped, and too short to split.
-  dates_ignored  | "stuck"  // It's capped, mostly by records from outside its range.
+  dates_ignored  | "stuck"  // Its reply is mostly of records from outside its range.
+  trailing_text  | "stuck"  // Its replies have something after their closing tags.
+  unsplittable   | "stuck"  // It's been interrupted twice, and is too short to split.
+}
+
+table reason_of(trouble: Trouble) -> Reason {
+  :strays        => :dates_ignored
+  :trailing_text => :trailing_text
+  :unsplittable  => :unsplittable
 }
 
 // `range` is what to ask for: the gap, and an overlap at each edge. If the gap's list is being
@@ -51,7 +59,10 @@ pub fn next_requests(ledger: Ledger, campus: Campus, now: Second) -> List<Reques
   paging = ledger.paging(campus)
   findings = ledger.findings(campus, paging)
   timed_out = ledger.timed_out(campus)
-  oversized = findings.capped + timed_out + interrupted_again(findings.interrupted)
+  repeated = interrupted_again(findings.interrupted)
+  stalls = ledger.stalls(repeated, campus)
+  capped = findings.capped.filter(range => not stalls.spares(range))
+  oversized = capped + timed_out + repeated.filter(range => not stalls.spares(range))
   interrupted = findings.interrupted + timed_out
 
   // The cuts come from the failed replies and not from the gaps, so they stay where they are as
@@ -67,10 +78,12 @@ pub fn next_requests(ledger: Ledger, campus: Campus, now: Second) -> List<Reques
       range: with_overlap(gap, shortest_around(gap, oversized), campus),
       reason: if page is not none {
         :paging
+      } else if ledger.trouble_with(gap, stalls, campus) is some(trouble) {
+        reason_of(trouble)
       } else if ledger.is_ignored(gap, campus, paging) {
         :dates_ignored
       } else {
-        reason_for(gap, findings.capped, interrupted, campus)
+        reason_for(gap, capped, interrupted, campus)
       },
       page,
     }

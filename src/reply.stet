@@ -21,6 +21,7 @@ pub data Reply {
   ending: Ending,
   malformed_at: Int? = none,  // The line of a fault in the XML, unless it's just cut short.
   flaw: Flaw? = none,
+  is_only_trailed: Bool = false,  // It would be whole, but for what follows its closing tag.
   is_range_from_name: Bool = false,
   is_named_in_days: Bool = false,  // Its range is from a name, and that's in days.
   dates: Span? = none,             // Those in its request, unless it has a later page's name.
@@ -178,6 +179,7 @@ pub fn parse(bytes: [u8], file: FileName? = none) -> Reply {
     ending,
     malformed_at: if is_cut { none } else { document.broken_at },
     flaw,
+    is_only_trailed: document.broken_at is not none and is_whole(root, records.size),
     is_range_from_name,
     is_named_in_days: is_range_from_name and file?.granularity == :day,
     repeats: request.attributes.get("resumptionToken")?.trim(),
@@ -222,6 +224,10 @@ fn read_records(root: Element, sent: Second) -> List<Record> {
 
   list = root.child("ListRecords") else return []
   list.children.filter_map(child => read_record(child, sent))
+}
+
+fn is_whole(root: Element, received: Size) -> Bool {
+  root.is_closed and flaw_in_reply(root, received) is none and not has_open_token(root, received)
 }
 
 // A catalog that fails halfway may still close its tags, so anything unexpected counts as a flaw.

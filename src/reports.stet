@@ -114,18 +114,18 @@ pub fn Standing.warnings(self) -> List<Text> {
   advice = if @campus.follow_tokens { "" } else { "; try setting follow_tokens to true" }
   for request in @requests {
     place = "{@campus.name}: {datestamp.format(request.gap.start, @campus.granularity)}"
-    if request.reason is :stuck {
-      warnings.push(
+    dates = "{place} to {datestamp.bounds(request.gap, @campus.granularity).1}"
+    damaged = "{place} can't be split further, and its replies are cut short or damaged"
+    warnings.push(match request.reason {
+      :stuck =>
         "{place} alone fills a reply, so it stays open until the campus raises its cap{advice}"
-      )
-    } else if request.reason is :dates_ignored {
-      last = datestamp.bounds(request.gap, @campus.granularity).1
-      warnings.push(
-        "{place} to {last} is stuck: the catalog sends records from outside the range{advice}"
-      )
-    } else if request.reason is :interrupted and request.range.length() == @campus.step() {
-      warnings.push("{place} can't be split further, and its replies are cut short or damaged")
-    }
+      :dates_ignored => "{dates} is stuck: the catalog sends records from outside the range{advice}"
+      :trailing_text =>
+        "{dates} is stuck: the catalog prints something after each reply's closing tag"
+      :unsplittable => "{damaged}, so it's stuck"
+      :interrupted if request.range.length() == @campus.step() => damaged
+      :unanswered | :paging | :capped | :interrupted => continue
+    })
   }
 
   warnings
