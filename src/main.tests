@@ -1551,3 +1551,34 @@ test "a day with a Latin-1 byte is stuck once it's been interrupted twice" with 
     }
   })
 }
+
+test "under second, a short range with another range's records is stuck" with scenarios {
+  halves: List<(Text, Text)> = [
+    ("00:00:00", "23:59:59"),
+    ("00:00:00", "11:59:59"),
+    ("12:00:00", "23:59:59"),
+  ]
+  names = ["jimma", "gondar"]
+  with_tool(() => {
+    write_campuses(names.map(name => campus_json(name, `,"granularity":"second"`, "2027-01-06")))
+    for (start, end) in halves {
+      range: (Text, Text) = ("2027-01-06T{start}Z", "2027-01-06T{end}Z")
+      file = "{range.0}_{range.1}".replace(":", "")
+      morning = PageXml { ..page1, range, stamp: "2027-01-06T10:00:00Z" }
+      afternoon = PageXml { ..morning, theses: [4, 5, 6], stamp: "2027-01-06T14:00:00Z" }
+      write_reply("jimma", file, morning.text())
+      write_reply("gondar", file, (if start == "12:00:00" { afternoon } else { morning }).text())
+    }
+
+    for _ in 0..2 {
+      warnings = expect_rows("2027-01-08T09:00:00Z", ["jimma 3 0 0.0% 2", "gondar 6 0 0.0% 4"])
+      expect warnings.lines().size == 2
+        and warnings.starts_with(
+          "harvest: jimma: 2027-01-06T00:00:00Z to 2027-01-06T11:59:59Z is stuck: "
+            + "the catalog sends the same records for another range; try setting follow_tokens to true\n"
+        )
+
+      expect reasons() == ["stuck", "stuck", "capped", "capped", "capped", "capped"]
+    }
+  })
+}
