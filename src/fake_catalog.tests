@@ -9,6 +9,7 @@ pub data FakeCatalog {
   max_days: Int? = none,  // A longer range gets `error_page`.
   error_page: Text = "",
   ignores_dates: Bool = false,
+  searches_whole_days: Bool = false,
   day_ends_at: Int? = none,  // The second of its day that it takes a date in `until` to mean.
   // The attributes of noRecordsMatch's request, if they aren't the usual.
   empty_echo: Text? = none,
@@ -27,9 +28,10 @@ pub fn FakeCatalog.answer(self, url: Str, sent: Str) -> Text {
   asked = samples.range(first, last)
   if @max_days is some(days) and asked.length() > days * day { return @error_page }
 
+  searched = if @searches_whole_days { samples.range(first[..10], last[..10]) } else { asked }
   var records = List<Text>()
   for number, stamp in @stamps {
-    if (@ignores_dates or asked.has(stamp)) and records.size < jimma.cap {
+    if (@ignores_dates or searched.has(stamp)) and records.size < jimma.cap {
       title = if number == @bad_record { "pH < 7" } else { "Teff" }
       records.push(thesis_xml("oai:{number}", datestamp.format(stamp, :second), title))
     }

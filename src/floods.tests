@@ -107,6 +107,38 @@ test "halving still collects all that it can from a catalog that heeds dates" (
   }
 }
 
+type SecondOfDay = Int where 0 <= it < 86_400
+type BatchSize = Int where 3 <= it <= 6
+type Spacing = Int where 1 <= it <= 3600
+type Search = by_second | by_day | not_at_all
+
+const by_second = Campus { ..jimma, granularity: :second }
+
+test "under second, a batch of theses never floods a catalog, and a mended one is harvested" (
+  start: SecondOfDay,
+  size: BatchSize,
+  spacing: Spacing,
+  search: Search,
+  cut_after_two: Bool,
+) {
+  stamps = List.filled_by(size, number => Second(at("2026-07-15") + start + number * spacing))
+  sound = FakeCatalog { stamps }
+  catalog = FakeCatalog {
+    stamps,
+    ignores_dates: search is :not_at_all,
+    searches_whole_days: search is :by_day,
+    cut_after: if cut_after_two { 2 } else { none },
+  }
+
+  var fetcher = Fetcher { campus: by_second }
+  stuck = fetcher.finish(catalog)
+  if search is :by_second { expect stuck == 0 }
+  for _ in 0..3 { expect fetcher.finish(catalog) == stuck }
+
+  expect fetcher.finish(sound) == 0
+  expect fetcher.harvest.catalog.versions.size == size
+}
+
 const year = samples.range("2025-12-31", "2027-01-07")
 
 // Reads one reply, in a run of its own. It has a thesis for each stamp, and is sent a minute on.
