@@ -1,9 +1,13 @@
 # Notes
 
 ## Open questions
-- **If a catalog that moves reports its old identifiers as deleted, are those theses withdrawn?** With
-  `renamed` they are, unless the new identifier has a later datestamp, since both name one thesis and
-  rule 4 holds. Taking the setting out lists them again, under their new identifiers.
+- **Which comes first, the rules for `stuck`, or "one that halving finishes today still finishes"?** They
+  clash for a few catalogs, and the program settles it this way:
+  - A range is halved, and isn't stuck for the same records, if its reply broke off after just the records
+    that a whole reply under the cap has had. More may follow the cut, and halving reaches them.
+  - Otherwise `stuck` comes first. So halving no longer finishes a catalog that prints a warning only after
+    its longer replies. Nor may it finish one that searches by whole days under `second`, if its replies
+    are cut and its clock error is under 24 hours, or if it offers tokens below `cap` that aren't followed.
 
 ## Rules that must always hold
 1. A range is never marked complete on the strength of a capped, interrupted or damaged reply, or
@@ -66,6 +70,11 @@
 - A range that's `stuck` for its interrupted replies goes by the same measure of "outside", and grows or
   shrinks in the same way. A reply with text after its closing tag counts as capped if it's full, or if
   a token promises more. A timeout still halves such a range, if it's over 90 days.
+- Under `second`, the same records may come in any order, and the other range may be of any length.
+  Its reply is out of date once a later run reads a sound one with other records for some of its dates.
+  It then keeps no range stuck whose own reply is read in that run or after.
+- A range that's stuck for the same records isn't halved for one cut reply, but asked for again as
+  `interrupted`. If it's page 1 of a list that failed, that's only followed again on a later day.
 - Inside a range that's being split, the overlap shrinks to about an eighth of that range, and at
   last to nothing.
 - The overlap is the clock error, rounded up to whole days unless the catalog takes seconds.

@@ -73,6 +73,10 @@ A range that's interrupted twice is `stuck` too, and isn't halved, if:
 - that reply isn't capped, and its only fault is what follows its closing tag, such as a PHP warning; or
 - it's a single day (or second).
 
+Under `second`, a range of a day or less that would be halved is `stuck` instead, if its reply has the
+same records as the reply for a range that doesn't overlap it. That means at least one record, and the
+same identifiers and datestamps. Such a catalog ignores dates, or searches by whole days.
+
 A `stuck` range stays open and is still asked for, and each run says why it's stuck. Once a later reply
 for it doesn't have that trouble, the ordinary rules apply again.
 

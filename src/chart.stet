@@ -35,6 +35,7 @@ table shade_of(reason: Reason) -> Shade {
   :stuck         => :stuck
   :dates_ignored => :dates_ignored
   :trailing_text => :damaged
+  :same_records  => :dates_ignored
   :unsplittable  => :damaged
 }
 

@@ -241,3 +241,89 @@ test "a range that's stuck for its damage has its own shade" {
     expect image.contains(">Interrupted, stuck</text>") == is_stuck
   }
 }
+
+const morning = samples.range("2026-07-15T00:00:00Z", "2026-07-15T11:59:59Z")
+const afternoon = samples.range("2026-07-15T12:00:00Z", "2026-07-15T23:59:59Z")
+const batch: List<Str> = ["2026-07-15T10:00:00Z", "2026-07-15T10:00:01Z"]
+const capped = "<resumptionToken>t</resumptionToken></ListRecords></OAI-PMH>"
+
+fn Fetcher.reason_at(self, second: Second) -> Reason? {
+  @standing().requests.first_where(request => request.gap.has(second))?.reason
+}
+
+test "only a day or less, under second, is stuck for the records of a range apart from it" {
+  one_day = Span { start: afternoon.start, end: afternoon.start + day }
+  (range, campus, is_stuck) = each(
+    (afternoon, by_second, true),
+    (one_day, by_second, true),
+    (Span { ..one_day, end: one_day.end + 1 }, by_second, false),
+    (Span { ..afternoon, start: afternoon.start - 1 }, by_second, false),
+    (samples.range("2026-07-16", "2026-07-16"), jimma, false),
+  )
+
+  var fetcher = Fetcher { campus }
+  fetcher.read(morning, batch, each(whole, capped, cut))
+  fetcher.read(range, batch, capped)
+  expect (fetcher.reason_at(range.end - 1) == :same_records) == is_stuck
+}
+
+test "the same records are at least one, with the same identifiers and datestamps, in any order" {
+  (first, second, is_stuck) = each<(List<Str>, List<Str>, Bool)>(
+    (batch, batch.reversed(), true),
+    (batch, [batch[0]], false),
+    ([], [], false),
+  )
+
+  var fetcher = Fetcher { campus: by_second }
+  fetcher.read(morning, first, capped)
+  fetcher.read(afternoon, second, capped)
+  expect fetcher.reasons().has(:same_records) == is_stuck
+}
+
+test "a record with another identifier or datestamp isn't the same" {
+  (identifier, stamp) = each(("oai:1", batch[0]), ("oai:1", batch[1]), ("oai:2", batch[0]))
+  var fetcher = Fetcher { campus: by_second }
+  fetcher.read(morning, [], samples.thesis_xml("oai:1", batch[0], "Teff") + capped)
+  fetcher.read(afternoon, [], samples.withdrawal_xml(identifier, stamp) + capped)
+  expect fetcher.reasons().has(:same_records) == (identifier == "oai:1" and stamp == batch[0])
+}
+
+// Only one day is due, and both of its halves were answered with the batch.
+fn stuck_halves() -> Fetcher {
+  var fetcher = Fetcher {
+    campus: Campus { ..by_second, since: datestamp.date_of(morning.start) },
+    now: at("2026-07-17T09:00:00Z"),
+  }
+
+  for range in [Span { ..morning, end: afternoon.end }, morning, afternoon] {
+    fetcher.read(range, batch, capped)
+  }
+
+  expect fetcher.reasons() == [:same_records, :same_records]
+  fetcher
+}
+
+test "each range stays stuck for the same records until its own reply is free of that trouble" {
+  var fetcher = stuck_halves()
+  fetcher.read(afternoon, ["2026-07-15T14:00:00Z"], capped)
+  expect fetcher.reasons() == [:same_records, :capped, :capped]
+
+  // The afternoon's first reply is out of date by now.
+  fetcher.read(morning, batch, capped)
+  expect fetcher.reasons() == [:capped, :capped, :capped, :capped]
+}
+
+test "a range that was stuck for the same records is only halved by a second cut" {
+  var fetcher = stuck_halves()
+  fetcher.read(afternoon, [batch[0]], cut)
+  expect fetcher.reasons() == [:same_records, :interrupted]
+  fetcher.read(afternoon, [batch[0]], cut)
+  expect fetcher.reasons() == [:same_records, :capped, :capped]
+}
+
+test "a reply that's cut just after all that another range holds is still halved" {
+  first = at("2026-07-15T10:00:00Z") + each(0..5) * day
+  stamps: List<Second> = [first, first + day]
+  var fetcher = Fetcher { campus: by_second }
+  expect fetcher.finish(FakeCatalog { stamps, searches_whole_days: true, cut_after: 1 }) == 0
+}

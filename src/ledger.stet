@@ -3,7 +3,9 @@
 // that was trusted by mistake.
 part paging, paging_proofs, stalls
 
+import codec
 import json { Json }
+import sha256
 import ./campus { Campus, Cap }
 import ./datestamp { day }
 import ./file_name { FileName, PageNumber }
@@ -48,10 +50,10 @@ pub type Ledger {
   pub readonly caps: List<Cap>,  // Every cap that the campus has been given.
   pub readonly timeouts: List<Timeout> = [],
   pub readonly assumed_sets: Map<EmptyReply, Text?> = Map(),
-  // Each reply's `drift`. An older memory has none, and gains those whose files are read again.
-  pub readonly drifts: Map<Receipt, Size> = Map(),
-  // The replies that would be whole, but for what follows their closing tags.
-  pub readonly trailed: Set<Receipt> = Set(),
+  // An older memory lacks these three, and gains the entries whose files are read again.
+  pub readonly drifts: Map<Receipt, Size> = Map(),   // Each reply's `drift`.
+  pub readonly digests: Map<Receipt, Text> = Map(),  // Each reply's `digest`.
+  pub readonly trailed: Set<Receipt> = Set(),        // The replies that are `is_only_trailed`.
   // Each page is shelved under its file's name in days, whether or not tokens are being followed.
   pub readonly pages: Map<FileName, Map<Page, Arrival>> = Map(),
   pub readonly faults: Set<Fault> = Set(),
@@ -149,6 +151,7 @@ pub fn Ledger.enter(edit self, reply: Reply, arrival: Arrival) -> Bool {
   }
 
   @drifts[receipt] = drift(reply, asked)
+  @digests[receipt] = digest(reply)
   if reply.is_only_trailed { @trailed.add(receipt) }
   if @receipts.has(receipt) { return false }
   @receipts[receipt] = arrival
@@ -181,6 +184,15 @@ pub fn Ledger.enter_aside(
 fn drift(reply: Reply, asked: Span) -> Size {
   distances = reply.records.map(record => asked.distance_to(record.version.stamp)).sorted()
   if distances.is_empty() { 0 } else { distances[(distances.size - 1) / 2] }
+}
+
+// Replies share this if they have the same identifiers and datestamps, in any order.
+fn digest(reply: Reply) -> Text {
+  var copies = reply.records.map(record => (record.identifier[..], record.version.stamp)).sorted()
+  copies.dedup()
+  var hash = sha256.Sha256.new()
+  for (identifier, stamp) in copies { hash.add("{stamp} {identifier.size} {identifier}") }
+  codec.hex(hash.digest())
 }
 
 pub fn Ledger.note_timeout(edit self, campus: Campus, asked: Span) {

@@ -237,7 +237,7 @@ data PagedList {
   dates: Span?,     // Those that it could complete.
   read_at: Second,  // When a run last read a new page of it.
   progress: Progress,
-  is_unsplittable: Bool,  // Its range is too short to halve, or its page 1 ignored that range.
+  is_unsplittable: Bool,  // Its range is too short to halve, or halving it wouldn't help.
 }
 
 // Whether this list left its dates stuck, on the day that `other` began or a later one.
@@ -266,6 +266,7 @@ fn Ledger.lists(self, campus: Campus) -> List<PagedList> {
 
   if not campus.follow_tokens { return [] }
   setbacks = @setbacks(campus)
+  sightings = @sightings(campus)
   var lists = List<PagedList>()
   for receipt, arrival in @receipts {
     if not @counts_for(receipt, arrival, campus) { continue }
@@ -279,7 +280,8 @@ fn Ledger.lists(self, campus: Campus) -> List<PagedList> {
         read_at: trail.map(page => @arrival_of(page).read_at).max() else panic("it has page 1"),
         progress: @progress(receipt, trail, campus),
         is_unsplittable: receipt.asked.length() == campus.step()
-          or @ignored_dates(receipt, arrival, campus),
+          or @ignored_dates(receipt, arrival, campus)
+          or @has_twin(receipt, arrival, sightings, campus),
       })
     }
   }

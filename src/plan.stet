@@ -12,12 +12,14 @@ pub table Reason | listed_as: Str {
   stuck          | "stuck"  // It's capped, and too short to split.
   dates_ignored  | "stuck"  // Its reply is mostly of records from outside its range.
   trailing_text  | "stuck"  // Its replies have something after their closing tags.
+  same_records   | "stuck"  // Its reply has the same records as that for another range.
   unsplittable   | "stuck"  // It's been interrupted twice, and is too short to split.
 }
 
 table reason_of(trouble: Trouble) -> Reason {
   :strays        => :dates_ignored
   :trailing_text => :trailing_text
+  :same_records  => :same_records
   :unsplittable  => :unsplittable
 }
 
@@ -60,7 +62,7 @@ pub fn next_requests(ledger: Ledger, campus: Campus, now: Second) -> List<Reques
   findings = ledger.findings(campus, paging)
   timed_out = ledger.timed_out(campus)
   repeated = interrupted_again(findings.interrupted)
-  stalls = ledger.stalls(repeated, campus)
+  stalls = ledger.stalls(findings.capped, repeated, campus)
   capped = findings.capped.filter(range => not stalls.spares(range))
   oversized = capped + timed_out + repeated.filter(range => not stalls.spares(range))
   interrupted = findings.interrupted + timed_out

@@ -122,6 +122,8 @@ pub fn Standing.warnings(self) -> List<Text> {
       :dates_ignored => "{dates} is stuck: the catalog sends records from outside the range{advice}"
       :trailing_text =>
         "{dates} is stuck: the catalog prints something after each reply's closing tag"
+      :same_records =>
+        "{dates} is stuck: the catalog sends the same records for another range{advice}"
       :unsplittable => "{damaged}, so it's stuck"
       :interrupted if request.range.length() == @campus.step() => damaged
       :unanswered | :paging | :capped | :interrupted => continue

@@ -5,6 +5,7 @@ part of ledger
 pub type Trouble =
   | strays         // Most of its records are from outside it.
   | trailing_text  // It would be complete, but for what follows the closing tag.
+  | same_records   // A range that doesn't overlap it was answered with the same records.
   | unsplittable
 
 // A range's latest reply has this trouble.
@@ -17,33 +18,45 @@ fn lateness(receipt: Receipt, arrival: Arrival) -> Lateness {
   (recency(receipt, arrival), arrival.batch, receipt.sent, receipt.records)
 }
 
-pub type Stalls { by_range: Map<Span, Stall> }
+pub type Stalls { by_range: Map<Span, Stall>, sightings: Sightings }
 
 // A range that's too short to halve is still cut off from its neighbors, so that they can finish.
 pub fn Stalls.spares(self, range: Span) -> Bool {
   @by_range.get(range) is some(stall) and stall.trouble is not :unsplittable
 }
 
-// `repeated` has the ranges that were interrupted twice.
-pub fn Ledger.stalls(self, repeated: [Span], campus: Campus) -> Stalls {
-  // A range that's halved for a timeout stays so.
-  ranges = Set.of(repeated).difference(Set.of(@timed_out(campus)))
+// `capped` and `repeated` are the ranges that would be halved, the latter for being interrupted
+// twice.
+pub fn Ledger.stalls(self, capped: [Span], repeated: [Span], campus: Campus) -> Stalls {
+  (were_capped, were_repeated) = (Set.of(capped), Set.of(repeated))
   var latest = Map<Span, (Receipt, Arrival)>()
   for receipt, arrival in @receipts {
-    if not (ranges.has(receipt.asked) and @counts_for(receipt, arrival, campus)) { continue }
+    // One interruption is bad luck, and doesn't undo what a capped reply showed.
+    has_say = were_repeated.has(receipt.asked)
+      or (were_capped.has(receipt.asked) and not @is_interrupted(receipt, arrival, campus))
+    if not (has_say and @counts_for(receipt, arrival, campus)) { continue }
     edit held = latest.get_or_insert(receipt.asked, (receipt, arrival))
     if lateness(receipt, arrival) > lateness(held.0, held.1) { held = (receipt, arrival) }
   }
 
+  timed_out = @timed_out(campus)
+  sightings = @sightings(campus)
   var by_range = Map<Span, Stall>()
   for asked, (receipt, arrival) in latest {
-    if Trouble.all.first_where(each => @has_trouble(each, receipt, arrival, campus))
-        is some(trouble) {
-      by_range[asked] = Stall { asked, trouble, lateness: lateness(receipt, arrival) }
-    }
+    if timed_out.has(asked) { continue }  // A range that's halved for a timeout stays so.
+    trouble = Trouble.all.first_where(
+      each => (each is :same_records or were_repeated.has(asked))
+        and @has_trouble(each, receipt, arrival, sightings, campus)
+    ) else continue
+
+    by_range[asked] = Stall { asked, trouble, lateness: lateness(receipt, arrival) }
   }
 
-  Stalls { by_range }
+  Stalls { by_range, sightings }
+}
+
+fn Ledger.is_interrupted(self, receipt: Receipt, arrival: Arrival, campus: Campus) -> Bool {
+  receipt.ending is :broken and not @is_capped(receipt, arrival, campus)
 }
 
 fn Ledger.has_trouble(
@@ -51,13 +64,15 @@ fn Ledger.has_trouble(
   trouble: Trouble,
   receipt: Receipt,
   arrival: Arrival,
+  sightings: Sightings,
   campus: Campus,
 ) -> Bool {
-  is_capped = @is_capped(receipt, arrival, campus)
-  is_interrupted = receipt.ending is :broken and not is_capped
+  is_interrupted = @is_interrupted(receipt, arrival, campus)
+  is_unfinished = is_interrupted or @is_capped(receipt, arrival, campus)
   match trouble {
-    :strays => (is_capped or is_interrupted) and @is_mostly_outside(receipt, campus)
+    :strays => is_unfinished and @is_mostly_outside(receipt, campus)
     :trailing_text => is_interrupted and @trailed.has(receipt)
+    :same_records => is_unfinished and @has_twin(receipt, arrival, sightings, campus)
     :unsplittable => is_interrupted and receipt.asked.length() == campus.step()
   }
 }
@@ -68,13 +83,19 @@ pub fn Ledger.trouble_with(self, gap: Span, stalls: Stalls, campus: Campus) -> T
   for _, stall in stalls.by_range {
     dates = part_asked_for(gap, stall.asked, campus) else continue
     if found is some(later) and later.lateness > stall.lateness { continue }
-    if not @has_passed(stall, dates, campus) { found = stall }
+    if not @has_passed(stall, dates, stalls.sightings, campus) { found = stall }
   }
 
   found?.trouble
 }
 
-fn Ledger.has_passed(self, stall: Stall, dates: Span, campus: Campus) -> Bool {
+fn Ledger.has_passed(
+  self,
+  stall: Stall,
+  dates: Span,
+  sightings: Sightings,
+  campus: Campus,
+) -> Bool {
   // Any other reply is for a wider range, and says nothing about this one by itself.
   if stall.trouble is :unsplittable { return false }
 
@@ -82,6 +103,67 @@ fn Ledger.has_passed(self, stall: Stall, dates: Span, campus: Campus) -> Bool {
     (receipt, arrival) => receipt.asked.contains(dates)
       and lateness(receipt, arrival) > stall.lateness
       and @counts_for(receipt, arrival, campus)
-      and not @has_trouble(stall.trouble, receipt, arrival, campus)
+      and not @has_trouble(stall.trouble, receipt, arrival, sightings, campus)
+  )
+}
+
+data Sighting {
+  asked: Span,
+  batch: Size,
+  is_sound: Bool,
+  has_all: Bool,  // These are all of its range's records.
+}
+
+// The campus's replies by their digests. There are none unless it takes seconds.
+data Sightings { by_digest: Map<Text, List<Sighting>> = Map() }
+
+fn Ledger.sightings(self, campus: Campus) -> Sightings {
+  var sightings = Sightings {}
+  if campus.granularity is :day { return sightings }
+  for receipt, arrival in @receipts {
+    if @digests.get(receipt) is some(digest) and @counts_for(receipt, arrival, campus) {
+      sightings.by_digest.get_or_insert(digest, []).push(Sighting {
+        asked: receipt.asked,
+        batch: arrival.batch,
+        is_sound: receipt.ending is not :broken,
+        has_all: receipt.ending is :whole and not @is_capped(receipt, arrival, campus),
+      })
+    }
+  }
+
+  sightings
+}
+
+// Whether this reply is for a day or less, and one for a range apart from it has the same records.
+fn Ledger.has_twin(
+  self,
+  receipt: Receipt,
+  arrival: Arrival,
+  sightings: Sightings,
+  campus: Campus,
+) -> Bool {
+  if receipt.records == 0 or receipt.asked.length() > day { return false }
+  digest = @digests.get(receipt) else return false
+  alike = sightings.by_digest.get(digest) else return false
+
+  // If a reply breaks off just after all that another range holds, halving can reach the rest.
+  if @is_interrupted(receipt, arrival, campus) and alike.any(twin => twin.has_all) { return false }
+
+  alike.any(
+    twin => twin.asked.intersection(receipt.asked) is none
+      and not sightings.was_outdated(twin, digest, by_batch: arrival.batch)
+  )
+}
+
+// Whether a later run had read other records for some of the twin's dates. Its range may never be
+// asked for again, so it would otherwise keep a range stuck after the catalog was mended.
+fn Sightings.was_outdated(self, twin: Sighting, digest: Str, by_batch: Size) -> Bool {
+  @by_digest.any(
+    (other, sightings) => other != digest
+      and sightings.any(
+        later => twin.batch < later.batch <= by_batch
+          and later.is_sound
+          and later.asked.intersection(twin.asked) is not none
+      )
   )
 }
