@@ -33,6 +33,8 @@
 - A record is known by its campus and its identifier, so a thesis held at two campuses has two rows.
 - Under `renamed`, a thesis has one row, under its new identifier, and is counted once. Its copies under
   both identifiers are ranked by the rules above, and neither identifier is preferred.
+- If a catalog reports its old identifiers as deleted, `renamed` withdraws those theses, unless the new
+  identifier has a later datestamp. Taking the setting out lists them again.
 - Warnings and lists of pages go by the identifiers that the catalog sent. So a list that has a thesis
   under both doesn't fail, and nothing warns if its datestamp went back from one to the other.
 - The catalog is in the order of campuses.json, and then by identifier. It leaves out abstracts, joins
@@ -97,7 +99,8 @@
   aren't read or reported meanwhile.
 - A damaged memory.json stops the run, and is never overwritten.
 - A memory.json from any version since the review (saved/0003) still opens. No earlier one is in use.
-  If a later page completed its list's range alone in one, those dates are opened again.
+  If a later page completed its list's range alone in one, those dates are opened again. A fall that an
+  older version overlooked is only noticed if that reply's file is still there.
 
 ### Paging
 README.md gives the main rules, which hold while a campus's `follow_tokens` is true.

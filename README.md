@@ -128,11 +128,30 @@ again. The memory keeps the identifiers as they were sent, so a mistake leaves n
 corrected or taken out. If you change `url` too, give the old one as `reported_url` to keep the dates
 complete.
 
+**Leave `renamed` out if the catalog reports its old identifiers as deleted.** With it, those reports
+would withdraw the theses, unless their new identifiers have later datestamps.
+
 ## Limits
 
 A complete range isn't asked for again. So a thesis that's dropped with no report of its deletion
 isn't noticed, and nor is a backdated record, or a clock that falls far back and is mended between two
 replies. What a fast clock stamps waits until that date falls due.
+
+A clock that fell may have stamped dates a little before that of the reply which showed it. If only those
+are before `since`, nothing advises lowering it.
+
+These catalogs can still be flooded with requests, since their ranges go on being halved:
+
+- One whose replies break off before their first record ends, if it also ignores dates or searches by
+  whole days. That only stops at a request for each day (or second) that gets such a reply.
+- One whose every reply is damaged in another way than those above, as by stray text inside it.
+- One that's `stuck` for a trailing warning or for the same records, over a line that also drops. A cut
+  reply may not show that trouble, and then its range is halved for good. This grows with each round.
+- One that ignores dates, but whose replies differ, as when it shuffles a batch under `second`.
+- One that's down, or prints a warning before its XML. That stops at ranges of 90 days.
+
+A flood that an older version began subsides if its reply files are still in the folder. Otherwise it
+may last until the campus mends its catalog.
 
 Without `completeListSize`, a record that the catalog skips between pages isn't noticed.
 
@@ -159,12 +178,12 @@ reports are only tested. So is the fact that a good reply or page *is* accepted.
 - isn't put in doubt by a reply whose date and range show that the campus's clock fell back.
 
 Such a reply is also enough, unless it's for another set or address, may have stopped at an earlier cap,
-or leaves its last day open (see Names). Raising `cap` completes nothing from the replies that were
-already read. Runs stay in order whatever our own clock says. While the settings stay the same, a clock
-that's within its error never looks as if it fell back.
+leaves its last day open (see Names), or was set aside as a later page. Raising `cap` completes nothing
+from the replies that were already read. Runs stay in order whatever our own clock says. While the
+settings stay the same, a clock that's within its error never looks as if it fell back.
 
 It's only tested that every kind of reply shows a fallen clock, later pages and errors included, that this
-reopens enough dates, and that a catalog is seen to have outgrown an earlier cap.
+reopens enough dates and is warned of, and that a catalog is seen to have outgrown an earlier cap.
 
 **Pages.** A list is finished exactly when `follow_tokens` is true, and:
 
@@ -180,7 +199,7 @@ were read and taken. It doesn't end its list if a token in or beside that list o
 cut or wait adds or removes a page.
 
 Whatever is in a file with a later page's name, reading it only completes dates that are in the range
-of a finished list.
+of a finished list. It's only tested that an older memory's later pages are set aside.
 
 **Names.** Only a whole `noRecordsMatch` with no dates and no token takes its range from its file's
 name, and never from a later page's name. If it names no set, it counts only for the one that the campus
@@ -189,8 +208,9 @@ unless it was read by a version from before that rule. A name never changes whic
 from a file. A timeout completes and reopens nothing.
 
 **No gaps.** Each day from `since` falls due once the clock error has passed after it. Every date that's
-due is either complete or covered by a request, for its range or for its list's next page. A campus's
-share is 100.0% exactly when something is due and all of it is complete. Other percentages are only tested.
+due is either complete or covered by a request, for its range or for its list's next page. That
+includes `stuck` dates, which are never complete. A campus's share is 100.0% exactly when something is
+due and all of it is complete. Other percentages are only tested.
 
 **Edits and withdrawals.** A copy of a record never replaces one with a later datestamp. A withdrawn
 thesis is only revived by a copy with a later datestamp than the withdrawal, in that run or any later
@@ -219,7 +239,9 @@ memory that leaves it so isn't noticed.
 
 - Where ranges are split, which are `stuck`, and that a harvest ends with nothing missed. These run
   against simulated campuses with edits, wrong clocks, and capped, cut, lost and late replies, and
-  against catalogs that time out, repeat no dates, end a day early, ignore dates or refuse tokens.
+  against catalogs that time out, repeat no dates, end a day early, ignore dates, search by whole days,
+  damage every reply or refuse tokens.
+- That the catalogs which are `stuck` for damage or for the same records aren't flooded.
 - Which list is followed, when a list that's waiting for a page fails, and when its dates are tried again.
 - Noticing a cut at any byte, telling it from other damage, and keeping the records before it.
 - Writing out the catalog, the chart, the requests' URLs, the summary and the warnings.

@@ -169,3 +169,6 @@ A harvest that doesn't finish:
 
 A false alarm:
 - A range that's fetched by hand, with an `until` months ahead, warns that the campus's clock is far behind.
+
+## Since then
+Bugs 1, 2, 3, 5 and 6 are mended, and so is the `badArgument` from a fallen clock. Bug 4 is still open.
