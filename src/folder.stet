@@ -168,6 +168,8 @@ fn read_campuses(
   var warnings = List<Text>()
   for campus in campuses {
     invariant memory.keeps(old memory)
+
+    // With a name of its own, each campus's harvest is only changed under its own settings.
     invariant if have_own_names(campuses) {
       every each in campuses { memory.completes_fairly(old memory, each, now) }
     }

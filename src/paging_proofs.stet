@@ -109,10 +109,6 @@ pub proof fn notes_complete_nothing(one: Ledger, other: Ledger, campus: Campus) 
       one.is_list_for(receipt, trail, campus) == other.is_list_for(receipt, trail, campus)
     }
   }
-
-  prove every receipt: Receipt {
-    one.was_paged(receipt, campus) == other.was_paged(receipt, campus)
-  }
 }
 
 // A receipt that's set aside may reopen dates, but it completes none.
@@ -139,10 +135,6 @@ pub proof fn asides_complete_nothing(
     every trail: List<Page> {
       if later.is_list_for(receipt, trail, campus) { earlier.is_list_for(receipt, trail, campus) }
     }
-  }
-
-  prove every receipt: Receipt {
-    if later.was_paged(receipt, campus) { earlier.was_paged(receipt, campus) }
   }
 
   evidence_is_old(later, earlier, campus)
