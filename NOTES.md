@@ -1,14 +1,5 @@
 # Notes
 
-## Open questions
-- **Which comes first, the rules for `stuck`, or "one that halving finishes today still finishes"?** They
-  clash for a few catalogs, and the program settles it this way:
-  - A range is halved, and isn't stuck for the same records, if its reply broke off after just the records
-    that a whole reply under the cap has had. More may follow the cut, and halving reaches them.
-  - Otherwise `stuck` comes first. So halving no longer finishes a catalog that prints a warning only after
-    its longer replies. Nor may it finish one that searches by whole days under `second`, if its replies
-    are cut and its clock error is under 24 hours, or if it offers tokens below `cap` that aren't followed.
-
 ## Rules that must always hold
 1. A range is never marked complete on the strength of a capped, interrupted or damaged reply, or
    an empty file, whatever its name. A later page only completes dates as part of a finished list,
@@ -75,6 +66,9 @@
 - Under `second`, the same records may come in any order, and the other range may be of any length.
   Its reply is out of date once a later run reads a sound one with other records for some of its dates.
   It then keeps no range stuck whose own reply is read in that run or after.
+- A range isn't stuck for the same records, and is halved, if its reply broke off after just the records
+  that a whole reply under the cap has had. More may follow the cut, and halving reaches them. In every
+  other case the rules for `stuck` come first, even where halving would have finished the harvest.
 - A range that's stuck for the same records isn't halved for one cut reply, but asked for again as
   `interrupted`. If it's page 1 of a list that failed, that's only followed again on a later day.
 - Inside a range that's being split, the overlap shrinks to about an eighth of that range, and at
@@ -107,7 +101,9 @@ README.md gives the main rules, which hold while a campus's `follow_tokens` is t
 - Pages are remembered while it's false too, so turning it on follows, or completes, what was read.
   Until then, each `stuck` warning suggests it, unless it's about damage, which paging can't get past.
 - A token is read without the spaces around it. If a reply has several, the first that isn't empty is
-  followed. A `completeListSize` that isn't a whole number is ignored.
+  followed.
+- A `completeListSize` that isn't a whole number is ignored in a list that's followed. Outside one, its
+  reply counts as capped.
 - An earlier copy of a page that comes late replaces the later one, and may reopen a finished list.
 - A page's name may be in days or in seconds. The page counts for each `set` that it was read under,
   and not at all if it names another.

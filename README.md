@@ -150,6 +150,12 @@ These catalogs can still be flooded with requests, since their ranges go on bein
 - One that ignores dates, but whose replies differ, as when it shuffles a batch under `second`.
 - One that's down, or prints a warning before its XML. That stops at ranges of 90 days.
 
+These catalogs stay `stuck`, though halving might have finished them:
+
+- One that prints a warning only after its longer replies.
+- One that searches by whole days under `second`, if its replies are cut and its clock error is under
+  24 hours, or if it offers tokens below `cap` that aren't followed.
+
 A flood that an older version began subsides if its reply files are still in the folder. Otherwise it
 may last until the campus mends its catalog.
 
