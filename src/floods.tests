@@ -7,7 +7,7 @@ import ./harvest { Harvest }
 import ./plan { Reason }
 import ./reply
 import ./reports { Standing }
-import ./samples { at, jimma }
+import ./samples { DayOfYear, SecondOfDay, at, jimma, noons }
 import ./span { Second, Span }
 
 data Fetcher {
@@ -47,13 +47,7 @@ fn Fetcher.finish(edit self, catalog: FakeCatalog) -> Int {
   panic("the loop doesn't end")
 }
 
-type DayOfYear = Int where 0 <= it < 365
 type Position = Int where 0 <= it <= 2
-
-// No two theses share a day, so a catalog with no faults can be harvested.
-fn noons(days: [DayOfYear]) -> List<Second> {
-  Set.of(days).keys().map(number => Second(at("2026-01-01T12:00:00Z") + number * day))
-}
 
 type Damage = cut_after_one | cut_after_two | bad_record(Position) | trailer
 
@@ -107,7 +101,6 @@ test "halving still collects all that it can from a catalog that heeds dates" (
   }
 }
 
-type SecondOfDay = Int where 0 <= it < 86_400
 type BatchSize = Int where 3 <= it <= 6
 type Spacing = Int where 1 <= it <= 3600
 type Search = by_second | by_day | not_at_all

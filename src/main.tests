@@ -3,7 +3,10 @@ import sim
 import server/scenarios { CommandResult, read_file, remove_file, run_command, write_file }
 import ./datestamp { Granularity }
 import ./fake_catalog { FakeCatalog }
-import ./samples { PageXml, list_xml, thesis_xml, undated_empty_xml, withdrawal_xml }
+import ./samples {
+  DayOfYear, PageXml, SecondOfDay, list_xml, noons, theses_xml, thesis_xml, undated_empty_xml,
+  withdrawal_xml, year_xml,
+}
 import ./span { Second }
 
 const command = "etd --now 2026-02-01T12:00:00Z"
@@ -461,13 +464,6 @@ fn write_settings_with(name: Str, value: Str) {
   write_file("etd/campuses.json", settings.replace(`"cap"`, "\"{name}\":\"{value}\",\"cap\""))
 }
 
-type DayOfYear = Int where 0 <= it < 365
-
-// No two theses share a day, so no day fills a reply.
-fn noons(days: [DayOfYear]) -> List<Second> {
-  Set.of(days).keys().map(day => Second(samples.at("2026-01-01T12:00:00Z") + day * datestamp.day))
-}
-
 // Fetches every request, as README.md's loop does, and runs the tool.
 fn fetch_round(
   catalog: FakeCatalog,
@@ -656,8 +652,6 @@ test "an until that's repeated as midnight leaves its day open, and warns once" 
   })
 }
 
-type SecondOfDay = Int where 0 <= it < 86_400
-
 test "a catalog that ends a day early gets advice, which ends its harvest" (
   days: [DayOfYear; 2],
   day_ends_at: SecondOfDay,
@@ -718,14 +712,11 @@ test "a catalog that ends a day early and repeats no dates loses nothing, once i
   })
 }
 
-fn year_xml(stamps: [Text]) -> Text {
-  records = stamps.map(stamp => thesis_xml("oai:{stamp}", stamp, "Teff"))
-  list_xml("2025-12-31", "2027-01-07", records.join(""), sent: "2027-01-08T06:00:00Z")
-}
-
 test "a capped reply that's mostly outside its range is stuck, and each run warns" with scenarios {
+  stamps = ["2019-07-15", "2019-07-16", "2026-03-01"]
+  records = stamps.map(stamp => thesis_xml("oai:{stamp}", stamp, "Teff")).join("")
   with_tool(() => {
-    write_file(year_file, year_xml(["2019-07-15", "2019-07-16", "2026-03-01"]))
+    write_file(year_file, year_xml(records))
     for now in ["2027-01-08", "2027-01-08", "2027-03-01"] {
       outcome = run_command("etd --now {now}T09:00:00Z")
       expect outcome.stdout.ends_with("jimma        3          0      0.0%         1\n")
@@ -785,7 +776,7 @@ test "a memory from before drifts were kept opens, and a file that's left undoes
     expect run_command(next_year).stdout
       .ends_with("jimma        0          1      8.3%         2\n")
 
-    write_file(year_file, list_xml("2025-12-31", "2027-01-07", records, "2027-01-08T06:00:00Z"))
+    write_file(year_file, year_xml(records))
     expect run_command(next_year).stderr
       == "harvest: jimma: 2026-02-01 to 2027-01-06 is stuck: "
         + "the catalog sends records from outside the range; try setting follow_tokens to true\n"
@@ -794,7 +785,7 @@ test "a memory from before drifts were kept opens, and a file that's left undoes
 }
 
 test "a reply from a catalog below the campus's address is refused" with scenarios {
-  text = each(year_xml([]), undated_empty_xml()).replace("/oai<", "/oai/journals<")
+  text = each(year_xml(""), undated_empty_xml()).replace("/oai<", "/oai/journals<")
   with_tool(() => {
     write_file(year_file, text)
     outcome = run_command(next_year)
@@ -1136,14 +1127,6 @@ fn roomy_campus_json(name: Str, extra: Str = "") -> Text {
   campus_json(name, extra).replace(`"cap":3`, `"cap":10`)
 }
 
-fn theses_xml(identifiers: [Str]) -> Text {
-  identifiers.map(identifier => thesis_xml(identifier, "2026-03-01", "Teff")).join("")
-}
-
-fn morning_xml(records: Str, time: Str, last: Str = "2027-01-07") -> Text {
-  list_xml("2025-12-31", last, records, sent: "2027-01-08T{time}:00Z")
-}
-
 // The identifiers in a campus's rows of catalog.csv.
 fn listed_identifiers(name: Str) -> List<Text> {
   text = read_file("etd/catalog.csv") else panic("a run has written it")
@@ -1165,9 +1148,9 @@ fn write_old_reply(text: Str) {
 test "renamed gives each thesis one row, with its files gone, and a typo leaves no trace"
     with scenarios {
   with_tool(() => {
-    write_old_reply(morning_xml(theses_xml(["{old_prefix}1", "{old_prefix}2"]), "06:00"))
+    write_old_reply(year_xml(theses_xml(["{old_prefix}1", "{old_prefix}2"]), "06:00"))
     moved = theses_xml(["{new_prefix}1", "{new_prefix}2", "{new_prefix}3"])
-    write_reply("jimma", "after", morning_xml(moved, "07:00"))
+    write_reply("jimma", "after", year_xml(moved, "07:00"))
     expect_moved_row("", "jimma 5 0 100.0% 0")
 
     for file in ["before", "after"] { remove_file("etd/replies/jimma/{file}.xml") }
@@ -1175,12 +1158,8 @@ test "renamed gives each thesis one row, with its files gone, and a typo leaves 
     expect scenarios.holds(read_file("etd/coverage.svg"), ">3 theses, 100.0% complete")
 
     late = theses_xml(["{old_prefix}4"]) + withdrawal_xml("{old_prefix}5", "2026-03-01")
-    write_old_reply(morning_xml(late, "06:30"))
-    write_reply(
-      "jimma",
-      "after",
-      morning_xml(withdrawal_xml("{new_prefix}5", "2026-03-01"), "07:30"),
-    )
+    write_old_reply(year_xml(late, "06:30"))
+    write_reply("jimma", "after", year_xml(withdrawal_xml("{new_prefix}5", "2026-03-01"), "07:30"))
     expect_moved_row(renamed_to(new_prefix), "jimma 4 1 100.0% 0")
     expect listed_identifiers("jimma") == [1, 2, 3, 4].map(number => "{new_prefix}{number}")
     corrected = read_file("etd/catalog.csv")
@@ -1205,8 +1184,8 @@ test "renamed goes by the exact start of an identifier, and only for its own cam
       roomy_campus_json("jimma", renamed_to(new_prefix)),
       roomy_campus_json("gondar"),
     ])
-    write_reply("jimma", "a", morning_xml(theses_xml(both + others), "06:00", "2026-06-30"))
-    write_reply("gondar", "a", morning_xml(theses_xml(both), "06:00"))
+    write_reply("jimma", "a", year_xml(theses_xml(both + others), "06:00", "2026-06-30"))
+    write_reply("gondar", "a", year_xml(theses_xml(both), "06:00"))
     expect expect_rows("2027-01-08T09:00:00Z", ["jimma 4 0 48.7% 1", "gondar 2 0 100.0% 0"]) == ""
     expect listed_identifiers("jimma") == [others[0], both[1], others[1], others[2]]
     expect listed_identifiers("gondar") == both
@@ -1268,7 +1247,7 @@ test "renamed changes no warning, list of pages or request, and nothing in the m
   first = page1.text().replace(">oai:", ">{old_prefix}")
   second =
     PageXml { ..page2, theses: [1], stamp: "2026-02-01" }.text().replace(">oai:", ">{new_prefix}")
-  backdated = morning_xml(thesis_xml("{old_prefix}2", "2026-02-01", "Teff"), "07:00", "2026-02-28")
+  backdated = year_xml(thesis_xml("{old_prefix}2", "2026-02-01", "Teff"), "07:00", "2026-02-28")
   with_tool(() => {
     write_reply("jimma", year, first)
     write_reply("jimma", "{year}_page2", second)
@@ -1298,7 +1277,7 @@ test "a later page that repeats its list's dates, and not its token, completes n
     write_campuses([campus_json("jimma"), campus_json("gondar"), campus_json("hawassa", "")])
     for name in ["jimma", "gondar"] { write_reply(name, year, page1.text()) }
     write_reply("jimma", "{year}_page2", alone.text())
-    write_reply("gondar", "{year}_page2", morning_xml("", "06:30"))
+    write_reply("gondar", "{year}_page2", year_xml("", "06:30"))
     write_reply("hawassa", "{year}_page3", alone.text())
     rows = ["jimma 4 0 0.0% 2", "gondar 3 0 0.0% 2", "hawassa 1 0 0.0% 1"]
     expect expect_rows("2027-01-08T09:00:00Z", rows).count("has failed") == 2
@@ -1323,7 +1302,7 @@ test "dates that a later page completed in an older memory are open again" with 
     for _ in 0..2 { expect expect_rows("2027-01-08T09:00:00Z", [row]) == "" }
 
     // From now on, a whole reply counts though a later page has the same date.
-    for file in [year_file, page2_file] { write_file(file, morning_xml("", "07:00")) }
+    for file in [year_file, page2_file] { write_file(file, year_xml("", "07:00")) }
     for _ in 0..2 {
       _ = expect_rows("2027-01-08T09:00:00Z", ["jimma 0 0 100.0% 0"])
     }
@@ -1337,7 +1316,7 @@ const bad_argument = "<error code='badArgument'/>"
 fn complete_campuses(names: [Str], extra: Str = "") {
   write_campuses(names.map(name => campus_json(name, extra)))
   for name in names {
-    write_reply(name, year, morning_xml(theses_xml(["oai:1"]), "06:00"))
+    write_reply(name, year, year_xml(theses_xml(["oai:1"]), "06:00"))
   }
 
   outcome = run_command(next_year)
@@ -1498,10 +1477,6 @@ test "what a fallen clock stamped is collected, or each run gives advice that co
 
 const php_warning = "\n<b>Warning</b>: Cannot modify header information"
 
-fn records_xml(numbers: [Int], stamp: Str) -> Text {
-  numbers.map(number => thesis_xml("oai:{number}", stamp, "Teff")).join("")
-}
-
 fn cut_short(text: Str) -> Text { text.replace("</ListRecords></OAI-PMH>", "<record><hea") }
 
 test "a range that's interrupted twice is stuck, if halving can't help" with scenarios {
@@ -1509,14 +1484,14 @@ test "a range that's interrupted twice is stuck, if halving can't help" with sce
   with_tool(() => {
     write_campuses(names.map(name => campus_json(name, "")))
     for (file, time) in [("first", "06:00"), (year, "07:00")] {
-      two = morning_xml(records_xml([1, 2], "2026-03-01"), time)
+      two = year_xml(theses_xml(["oai:1", "oai:2"]), time)
       write_reply("jimma", file, cut_short(two.replace("2026-03-01", "2019-07-15")))
       write_reply("gondar", file, two + php_warning)
       write_reply("hawassa", file, cut_short(two))
       write_reply(
         "mekelle",
         file,
-        morning_xml(records_xml([1, 2, 3], "2026-03-01"), time) + php_warning,
+        year_xml(theses_xml(["oai:1", "oai:2", "oai:3"]), time) + php_warning,
       )
     }
 
@@ -1541,7 +1516,7 @@ test "a day with a Latin-1 byte is stuck once it's been interrupted twice" with 
   with_tool(() => {
     write_file("etd/campuses.json", settings.replace("2026-01-01", day))
     for (hour, reason) in [(6, "interrupted"), (7, "stuck")] {
-      text = list_xml(day, day, records_xml([1], day), sent: "2027-01-08T0{hour}:00:00Z")
+      text = list_xml(day, day, theses_xml(["oai:1"], day), sent: "2027-01-08T0{hour}:00:00Z")
       write_file("etd/replies/jimma/{day}_{day}.xml", text.bytes.replace("Teff", [0xe9]))
       warnings = expect_rows("2027-01-08T09:00:00Z", ["jimma 0 0 0.0% 1"])
       expect warnings.ends_with(

@@ -23,9 +23,21 @@ pub fn range(first: Str, last: Str) -> Span {
   }
 }
 
+pub type DayOfYear = Int where 0 <= it < 365
+pub type SecondOfDay = Int where 0 <= it < 86_400
+
+// Datestamps in 2026. No two share a day, so no day fills a reply.
+pub fn noons(days: [DayOfYear]) -> List<Second> {
+  Set.of(days).keys().map(day => Second(at("2026-01-01T12:00:00Z") + day * datestamp.day))
+}
+
 pub fn thesis_xml(identifier: Str, stamp: Str, title: Str) -> Text {
   "<record><header><identifier>{identifier}</identifier><datestamp>{stamp}</datestamp></header>"
     + "<metadata><oai_dc:dc><dc:title>{title}</dc:title></oai_dc:dc></metadata></record>\n"
+}
+
+pub fn theses_xml(identifiers: [Str], stamp: Str = "2026-03-01") -> Text {
+  identifiers.map(identifier => thesis_xml(identifier, stamp, "Teff")).join("")
 }
 
 pub fn withdrawal_xml(identifier: Str, stamp: Str) -> Text {
@@ -50,6 +62,11 @@ pub fn list_xml(first: Str, last: Str, records: Str, sent: Str = "2026-02-01T12:
   }
 
   envelope_xml(range_attributes(first, last), body, sent)
+}
+
+// A reply to the first request of 2027-01-08, which is sent at `time` on that day.
+pub fn year_xml(records: Str, time: Str = "06:00", last: Str = "2027-01-07") -> Text {
+  list_xml("2025-12-31", last, records, sent: "2027-01-08T{time}:00Z")
 }
 
 pub fn undated_empty_xml(attributes: Str = "", sent: Str = "2027-01-08T06:00:00Z") -> Text {
