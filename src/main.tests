@@ -1,4 +1,5 @@
 // These tests run the real main on a simulated machine.
+import json { Json }
 import sim
 import server/scenarios { CommandResult, read_file, remove_file, run_command, write_file }
 import ./datestamp { Granularity }
@@ -11,8 +12,38 @@ import ./span { Second }
 
 const command = "etd --now 2026-02-01T12:00:00Z"
 
-const settings =
-  `[{"name":"jimma","url":"https://etd.example.edu.et/oai","since":"2026-01-01","cap":3}]`
+// A campus's entry in campuses.json. What's none is left out, so that the program's default
+// applies.
+data Settings {
+  name: Text = "jimma",
+  url: Text = samples.url,
+  since: Text = "2026-01-01",
+  cap: Int = 3,
+  granularity: Text? = none,
+  clock_error_hours: Int? = none,
+  set: Text? = none,
+  reported_url: Text? = none,
+  follow_tokens: Bool? = none,
+  renamed: Move? = none,
+}
+
+data Move { from: Text, to: Text }
+
+Settings is Json
+
+const jimma = Settings {}
+const following = Settings { follow_tokens: true }
+
+// The same settings, for a campus with another name and its own address.
+fn Settings.named(self, name: Str) -> Settings { Settings { ..self, name, url: url_of(name) } }
+
+fn url_of(name: Str) -> Text {
+  if name == jimma.name { jimma.url } else { "https://{name}.example.edu.et/oai" }
+}
+
+fn write_campuses(campuses: List<Settings>) {
+  write_file("etd/campuses.json", json.encode(campuses))
+}
 
 const heading =
   "\u{feff}campus,identifier,updated,title,authors,contributors,date,subjects,language,links\n"
@@ -34,7 +65,7 @@ const everything = list_xml("2025-12-31", "2026-01-31", thesis_xml("oai:1", "202
 const final_catalog = heading + "jimma,oai:1,2026-01-20,\"ጤፍ, revised\",,,,,,\n"
 
 fn with_tool(scene: fn()) {
-  scenarios.run(main, autostart: false, files: [("etd/campuses.json", settings)], scene)
+  scenarios.run(main, autostart: false, files: [("etd/campuses.json", json.encode([jimma]))], scene)
 }
 
 test "the first run asks for everything" with scenarios {
@@ -110,16 +141,12 @@ test "a reply that says it's unfinished completes nothing, and its records are k
   })
 }
 
-fn set_cap(cap: Int) {
-  write_file("etd/campuses.json", settings.replace(":3", ":{cap}"))
-}
-
 test "a range that a lower cap reopened stays open when the cap is raised" with scenarios {
   records = [1, 2, 3, 4].map(number => thesis_xml("oai:{number}", "2026-01-05", "Teff"))
   with_tool(() => {
     write_file("etd/replies/jimma/a.xml", list_xml("2025-12-31", "2026-01-31", records.join("")))
     for (cap, share) in [(5, " 100.0%"), (3, " 0.0%"), (9, " 0.0%")] {
-      set_cap(cap)
+      write_campuses([Settings { cap }])
       expect run_command(command).stdout.contains(share)
     }
   })
@@ -127,11 +154,11 @@ test "a range that a lower cap reopened stays open when the cap is raised" with 
 
 test "correcting a campus's url opens its dates, and keeps its records" with scenarios {
   with_tool(() => {
-    write_file("etd/campuses.json", settings.replace("/oai", "/journals/oai"))
+    write_campuses([Settings { url: "https://etd.example.edu.et/journals/oai" }])
     write_file("etd/replies/jimma/a.xml", everything.replace("/oai<", "/journals/oai<"))
     expect run_command(command).stdout.ends_with("jimma        1          0    100.0%         0\n")
 
-    write_file("etd/campuses.json", settings)
+    write_campuses([jimma])
     remove_file("etd/replies/jimma/a.xml")
     expect run_command(command).stdout.ends_with("jimma        1          0      0.0%         1\n")
   })
@@ -144,7 +171,7 @@ test "a day that's just as long as a low guess completes once the cap is raised"
     write_file("etd/replies/jimma/a.xml", list_xml("2026-01-05", "2026-01-06", teff + coffee))
     for (cap, day, is_stuck) in [(3, 1, true), (9, 2, true), (9, 3, false)] {
       now = "2026-02-0{day}T12:00:00Z"
-      set_cap(cap)
+      write_campuses([Settings { cap }])
       write_file("etd/replies/jimma/b.xml", list_xml("2026-01-05", "2026-01-05", teff, sent: now))
       expect run_command("etd --now {now}").stderr.contains("alone fills a reply") == is_stuck
     }
@@ -155,7 +182,7 @@ test "a day that's just as long as a low guess completes once the cap is raised"
 
 test "a right clock isn't reported, though the clock error is under a day" with scenarios {
   with_tool(() => {
-    write_file("etd/campuses.json", settings.replace(`"cap"`, `"clock_error_hours":6,"cap"`))
+    write_campuses([Settings { clock_error_hours: 6 }])
     expect run_command(command).exit_code == 0
     expect scenarios.holds(read_file("etd/requests.tsv"), "from=2025-12-31&until=2026-02-01")
 
@@ -265,11 +292,11 @@ test "a campus's withdrawals are its own, and still hold after it has been away"
     write_file("etd/replies/jimma/a.xml", second_half)
     expect run_command(command).exit_code == 0
 
-    write_file("etd/campuses.json", settings.replace("jimma", "gondar"))
+    write_campuses([Settings { name: "gondar" }])
     write_file("etd/replies/gondar/a.xml", first_half)
     expect run_command(command).stdout.ends_with("gondar       2          0     50.0%         1\n")
 
-    write_file("etd/campuses.json", settings)
+    write_campuses([jimma])
     write_file("etd/replies/jimma/a.xml", first_half)
     expect run_command(command).exit_code == 0
     expect read_file("etd/catalog.csv") == final_catalog
@@ -360,13 +387,13 @@ test "a memory that has no addresses stays complete, until the campus's changes"
     expect older != saved
     write_file("etd/memory.json", older)
 
-    moved = settings.replace("etd.example", "new.example")
+    moved = Settings { url: "https://new.example.edu.et/oai" }
     for (changed, share) in [
-      (settings.replace("https", "http"), " 100.0%"),
+      (Settings { url: "http://etd.example.edu.et/oai" }, " 100.0%"),
       (moved, " 0.0%"),
-      (moved.replace(`"cap"`, "\"reported_url\":\"{samples.url}\",\"cap\""), " 100.0%"),
+      (Settings { ..moved, reported_url: samples.url }, " 100.0%"),
     ] {
-      write_file("etd/campuses.json", changed)
+      write_campuses([changed])
       expect run_command(command).stdout.contains(share)
     }
   })
@@ -460,10 +487,6 @@ test "a request that timed out is halved just once, and stays so without its fil
   })
 }
 
-fn write_settings_with(name: Str, value: Str) {
-  write_file("etd/campuses.json", settings.replace(`"cap"`, "\"{name}\":\"{value}\",\"cap\""))
-}
-
 // Fetches every request, as README.md's loop does, and runs the tool.
 fn fetch_round(
   catalog: FakeCatalog,
@@ -491,7 +514,7 @@ test "a catalog that can answer 90 days in time is harvested, however it fails o
 ) with scenarios {
   catalog = FakeCatalog { stamps: noons(days), max_days, error_page: headless_replies[failure - 1] }
   with_tool(() => {
-    write_settings_with("granularity", granularity.name)
+    write_campuses([Settings { granularity: granularity.name }])
     var outcome = run_command(next_year)
     for _ in 0..20 {
       if listed_requests().is_empty() { break }
@@ -518,7 +541,7 @@ test "only a file with no heading, that's named for over 90 days, is halved at o
   )
 
   with_tool(() => {
-    write_file("etd/campuses.json", settings.replace("2026-01-01", "2026-10-11"))
+    write_campuses([Settings { since: "2026-10-11" }])
     write_file("etd/replies/jimma/{name}", contents)
     expect run_command(next_year).exit_code == 1
     expect reasons() == expected
@@ -540,12 +563,12 @@ test "a timeout reopens nothing, though its name reaches far past the clock" wit
 }
 
 test "a timeout says nothing about another address or set" with scenarios {
-  changed = each(settings.replace("etd.", "new."), settings.replace(`"cap"`, `"set":"msc","cap"`))
+  changed = each(Settings { url: "https://new.example.edu.et/oai" }, Settings { set: "msc" })
   with_tool(() => {
     write_file(year_file, "")
     _ = run_command(next_year)
     remove_file(year_file)
-    write_file("etd/campuses.json", changed)
+    write_campuses([changed])
     _ = run_command(next_year)
     expect reasons() == ["unanswered"]
 
@@ -556,9 +579,14 @@ test "a timeout says nothing about another address or set" with scenarios {
 }
 
 test "noRecordsMatch without dates completes the range in its file's name" with scenarios {
-  (setting, value) = each(("granularity", "day"), ("granularity", "second"), ("set", "theses"))
+  settings = each(
+    Settings { granularity: "day" },
+    Settings { granularity: "second" },
+    Settings { set: "theses" },
+  )
+
   with_tool(() => {
-    write_settings_with(setting, value)
+    write_campuses([settings])
     _ = run_command(next_year)
     write_file(listed_requests()[0].file, undated_empty_xml())
     outcome = run_command(next_year)
@@ -578,7 +606,7 @@ test "a harvest ends with no warning, however little noRecordsMatch repeats" (
   if has_set and repeats_set { empty_echo.add(" set='theses'") }
   catalog = FakeCatalog { stamps: noons(days), empty_echo }
   with_tool(() => {
-    if has_set { write_settings_with("set", "theses") }
+    if has_set { write_campuses([Settings { set: "theses" }]) }
     var outcome = run_command(next_year)
     for _ in 0..20 {
       if listed_requests().is_empty() { break }
@@ -592,22 +620,19 @@ test "a harvest ends with no warning, however little noRecordsMatch repeats" (
 
 test "noRecordsMatch with no set counts only for the one that it was first read under"
     with scenarios {
-  with_set = settings.replace(`"cap"`, `"set":"thessis","cap"`)
-  (first, second) = each<(Text, Text)>(
-    (with_set, with_set.replace("thessis", "theses")),
-    (with_set, settings),
-    (settings, with_set),
-  )
+  with_set = Settings { set: "thessis" }
+  (first, second) =
+    each((with_set, Settings { set: "theses" }), (with_set, jimma), (jimma, with_set))
 
   with_tool(() => {
     write_file(year_file, undated_empty_xml())
     for (current, share) in [(first, " 100.0%"), (second, " 0.0%"), (first, " 100.0%")] {
-      write_file("etd/campuses.json", current)
+      write_campuses([current])
       outcome = run_command(next_year)
       expect outcome.stdout.contains(share) and outcome.exit_code == 0
     }
 
-    write_file("etd/campuses.json", second)
+    write_campuses([second])
     write_file(year_file, undated_empty_xml(sent: "2027-01-08T07:00:00Z"))
     expect run_command(next_year).stdout.contains(" 100.0%")
   })
@@ -615,11 +640,11 @@ test "noRecordsMatch with no set counts only for the one that it was first read 
 
 test "noRecordsMatch keeps its first set, though its address was refused then" with scenarios {
   with_tool(() => {
-    write_settings_with("set", "thessis")
+    write_campuses([Settings { set: "thessis" }])
     write_file(year_file, undated_empty_xml().replace(samples.url, "http://localhost/oai"))
     expect run_command(next_year).stderr.contains("it's from http://localhost/oai")
 
-    write_settings_with("reported_url", "http://localhost/oai")
+    write_campuses([Settings { reported_url: "http://localhost/oai" }])
     outcome = run_command(next_year)
     expect outcome.stdout.contains(" 0.0%") and outcome.exit_code == 0
   })
@@ -659,14 +684,14 @@ test "a catalog that ends a day early gets advice, which ends its harvest" (
   catalog = FakeCatalog { stamps: noons(days), day_ends_at }
 
   // No overlap hides the last day.
-  exact = settings.replace(`"cap"`, `"clock_error_hours":0,"cap"`)
+  exact = Settings { clock_error_hours: 0 }
   with_tool(() => {
-    write_file("etd/campuses.json", exact)
+    write_campuses([exact])
     _ = run_command(next_year)
     is_advised = fetch_round(catalog).stderr.contains("set granularity to second")
     expect is_advised == not listed_requests().is_empty()
 
-    write_file("etd/campuses.json", exact.replace(`"cap"`, `"granularity":"second","cap"`))
+    write_campuses([Settings { ..exact, granularity: "second" }])
     _ = run_command(next_year)
     outcome = fetch_round(catalog)
     expect outcome.stdout.ends_with(" {catalog.stamps.size}          0    100.0%         0\n")
@@ -679,13 +704,13 @@ test "while a campus takes seconds, a name in days leaves its last day open" wit
   with_tool(() => {
     write_file(in_days, undated_empty_xml())
     for (granularity, share) in [("day", " 48.7%"), ("second", " 48.5%"), ("day", " 48.7%")] {
-      write_settings_with("granularity", granularity)
+      write_campuses([Settings { granularity }])
       outcome = run_command(next_year)
       expect outcome.stdout.contains(share) and outcome.exit_code == 0
       remove_file(in_days)
     }
 
-    write_settings_with("granularity", "second")
+    write_campuses([Settings { granularity: "second" }])
     write_file("etd/replies/jimma/2025-12-31T000000Z_2026-06-30T235959Z.xml", undated_empty_xml())
     expect run_command(next_year).stdout.contains(" 48.7%")
   })
@@ -700,10 +725,10 @@ test "a catalog that ends a day early and repeats no dates loses nothing, once i
     empty_echo: "",
   }
 
-  exact = settings.replace(`"cap"`, `"clock_error_hours":0,"cap"`)
+  exact = Settings { clock_error_hours: 0 }
   with_tool(() => {
-    for current in [exact, exact.replace(`"cap"`, `"granularity":"second","cap"`)] {
-      write_file("etd/campuses.json", current)
+    for current in [exact, Settings { ..exact, granularity: "second" }] {
+      write_campuses([current])
       _ = run_command(next_year)
       _ = fetch_round(catalog)
     }
@@ -794,7 +819,6 @@ test "a reply from a catalog below the campus's address is refused" with scenari
   })
 }
 
-const following = settings.replace(`"cap"`, `"follow_tokens":true,"cap"`)
 const page2_file = "etd/replies/jimma/2025-12-31_2027-01-07_page2.xml"
 
 const page1 = PageXml { theses: [1, 2, 3], offers: "t/2" }
@@ -834,7 +858,7 @@ test "a list that fails warns once, keeps its records, and has its range halved"
   )
 
   with_tool(() => {
-    write_file("etd/campuses.json", following)
+    write_campuses([following])
     write_file(year_file, page1.text())
     write_file(page2_file, text)
     outcome = run_command(next_year)
@@ -850,7 +874,7 @@ test "a list that fails warns once, keeps its records, and has its range halved"
 
 test "an answer that names no set still fails a list that has one" with scenarios {
   with_tool(() => {
-    write_file("etd/campuses.json", following.replace(`"cap"`, `"set":"msc","cap"`))
+    write_campuses([Settings { ..following, set: "msc" }])
     write_file(year_file, page1.text().replace("<request", "<request set='msc'"))
     write_file(page2_file, error_xml(each("noRecordsMatch", "badResumptionToken")))
     expect run_command(next_year).stderr.starts_with("harvest: jimma: the list for")
@@ -870,7 +894,7 @@ test "an error that doesn't answer the token is skipped, and the page is still a
   )
 
   with_tool(() => {
-    write_file("etd/campuses.json", following)
+    write_campuses([following])
     write_file(year_file, page1.text())
     write_file(file, text)
     for _ in 0..3 {
@@ -882,7 +906,7 @@ test "an error that doesn't answer the token is skipped, and the page is still a
 
 test "a page is asked for until three replies for it are cut short or damaged" with scenarios {
   with_tool(() => {
-    write_file("etd/campuses.json", following)
+    write_campuses([following])
     write_file(year_file, page1.text())
     for (minute, tag, warning) in [(1, "</OAI-PMH>", ""), (2, "</ListRecords>", "is damaged")] {
       text = PageXml { ..page2, sent: "2027-01-08T06:0{minute}:00Z" }.text()
@@ -909,7 +933,7 @@ test "a good page outranks an error, whichever is sent or read first" with scena
   error = error_xml("badResumptionToken", each("2027-01-08T06:01:00Z", "2027-01-08T06:03:00Z"))
   texts = each([error, page2.text()], [page2.text(), error])
   with_tool(() => {
-    write_file("etd/campuses.json", following)
+    write_campuses([following])
     write_file(year_file, page1.text())
     for text in texts {
       write_file(page2_file, text)
@@ -923,7 +947,7 @@ test "a good page outranks an error, whichever is sent or read first" with scena
 
 test "a list isn't failed by the pages of a later one for the same range" with scenarios {
   with_tool(() => {
-    write_file("etd/campuses.json", following)
+    write_campuses([following])
     write_file(
       "etd/replies/jimma/a.xml",
       PageXml { ..page1, offers: "s/2", sent: "2027-01-08" }.text(),
@@ -937,14 +961,8 @@ test "a list isn't failed by the pages of a later one for the same range" with s
 
 // The paging ticket's cases, each with several campuses at once.
 
-fn campus_json(name: Str, extra: Str = `,"follow_tokens":true`, since: Str = "2026-01-01") -> Text {
-  "\{\"name\":\"{name}\",\"url\":\"https://{name}.example.edu.et/oai\",\"since\":\"{since}\",\"cap\":3{extra}}"
-}
-
-fn write_campuses(entries: [Text]) { write_file("etd/campuses.json", "[{entries.join(",")}]") }
-
 fn write_reply(name: Str, file: Str, text: Str) {
-  write_file("etd/replies/{name}/{file}.xml", text.replace("//etd.", "//{name}."))
+  write_file("etd/replies/{name}/{file}.xml", text.replace(samples.url, url_of(name)))
 }
 
 // Runs the tool, and checks each campus's line of the summary. Returns the warnings.
@@ -960,9 +978,9 @@ const year = "2025-12-31_2027-01-07"
 const middle_page = PageXml { ..page2, theses: [4, 5, 6], offers: "t/3" }
 
 test "a list is followed over several runs, and turning the setting off reopens it" with scenarios {
-  others = [campus_json("gondar", ""), campus_json("hawassa")]
+  others = [jimma.named("gondar"), following.named("hawassa")]
   with_tool(() => {
-    write_campuses([campus_json("jimma")] + others + [campus_json("dilla", "")])
+    write_campuses([following] + others + [jimma.named("dilla")])
     write_reply("jimma", year, PageXml { ..page1, list_size: 9 }.text())
     write_reply("gondar", year, page1.text())
     write_reply("hawassa", year, PageXml { ..page1, offers: none }.text())
@@ -994,9 +1012,9 @@ test "a list is followed over several runs, and turning the setting off reopens 
     expect expect_rows("2027-01-09T10:00:00Z", ["jimma 8 1 99.7% 1"] + rest) == ""
 
     write_campuses(
-      [campus_json("jimma", `,"follow_tokens":false`)]
+      [Settings { follow_tokens: false }]
         + others
-        + [campus_json("dilla", `,"granularity":"second"`)]
+        + [Settings { ..jimma.named("dilla"), granularity: "second" }]
     )
     expect expect_rows("2027-01-09T11:00:00Z", [
       "jimma 8 1 0.0% 2",
@@ -1010,7 +1028,7 @@ test "a list is followed over several runs, and turning the setting off reopens 
 test "lists wait seven days for a page that's missing, cut, too early or misnamed" with scenarios {
   names = ["jimma", "gondar", "hawassa", "mekelle", "dilla"]
   with_tool(() => {
-    write_campuses(names.map(name => campus_json(name)))
+    write_campuses(names.map(name => following.named(name)))
     for name in names { write_reply(name, year, page1.text()) }
     third = PageXml { ..page2, theses: [7], repeats: "t/3", sent: "2027-01-08T06:03:00Z" }
     write_reply("jimma", "{year}_page3", third.text())
@@ -1045,7 +1063,7 @@ test "each campus's list fails for its own cause" with scenarios {
   ]
 
   with_tool(() => {
-    write_campuses(answers.map(((name, _)) => campus_json(name)))
+    write_campuses(answers.map(((name, _)) => following.named(name)))
     for (name, text) in answers {
       write_reply(
         name,
@@ -1078,7 +1096,7 @@ test "pages complete a crowded day, unless they fail or began before it was sett
   ]
 
   with_tool(() => {
-    write_campuses(lists.map(list => campus_json(list.0, since: day)))
+    write_campuses(lists.map(list => Settings { ..following.named(list.0), since: day }))
     for (name, opening, answer) in lists {
       write_reply(name, "{day}_{day}", opening.text())
       write_reply(name, "{day}_{day}_page2", answer)
@@ -1107,7 +1125,7 @@ test "a bad renamed stops the run, is named, and nothing is written" with scenar
   )
 
   with_tool(() => {
-    write_campuses([campus_json("jimma", ",\"renamed\":{value}")])
+    write_file("etd/campuses.json", json.encode([jimma]).replace("}", ",\"renamed\":{value}}"))
     outcome = run_command(next_year)
     expect outcome.exit_code == 2 and outcome.stdout == ""
     expect outcome.stderr.starts_with("harvest: etd/campuses.json: ")
@@ -1121,11 +1139,7 @@ test "a bad renamed stops the run, is named, and nothing is written" with scenar
 const old_prefix = "oai:192.0.2.7:"
 const new_prefix = "oai:etd.example.edu.et:"
 
-fn renamed_to(to: Str) -> Text { ",\"renamed\":\{\"from\":\"{old_prefix}\",\"to\":\"{to}\"}" }
-
-fn roomy_campus_json(name: Str, extra: Str = "") -> Text {
-  campus_json(name, extra).replace(`"cap":3`, `"cap":10`)
-}
+fn renamed_to(to: Str) -> Move? { Move { from: old_prefix, to } }
 
 // The identifiers in a campus's rows of catalog.csv.
 fn listed_identifiers(name: Str) -> List<Text> {
@@ -1136,8 +1150,8 @@ fn listed_identifiers(name: Str) -> List<Text> {
 }
 
 // Runs the tool for a campus that has moved, with this setting, and checks its line of the summary.
-fn expect_moved_row(renamed: Str, row: Str) {
-  write_campuses([roomy_campus_json("jimma", `,"reported_url":"http://192.0.2.7/oai"` + renamed)])
+fn expect_moved_row(renamed: Move?, row: Str) {
+  write_campuses([Settings { cap: 10, reported_url: "http://192.0.2.7/oai", renamed }])
   expect expect_rows("2027-01-08T09:00:00Z", [row]) == ""
 }
 
@@ -1151,7 +1165,7 @@ test "renamed gives each thesis one row, with its files gone, and a typo leaves 
     write_old_reply(year_xml(theses_xml(["{old_prefix}1", "{old_prefix}2"]), "06:00"))
     moved = theses_xml(["{new_prefix}1", "{new_prefix}2", "{new_prefix}3"])
     write_reply("jimma", "after", year_xml(moved, "07:00"))
-    expect_moved_row("", "jimma 5 0 100.0% 0")
+    expect_moved_row(none, "jimma 5 0 100.0% 0")
 
     for file in ["before", "after"] { remove_file("etd/replies/jimma/{file}.xml") }
     expect_moved_row(renamed_to(new_prefix), "jimma 3 0 100.0% 0")
@@ -1165,7 +1179,7 @@ test "renamed gives each thesis one row, with its files gone, and a typo leaves 
     corrected = read_file("etd/catalog.csv")
 
     expect_moved_row(renamed_to("oai:edt.example.edu.et:"), "jimma 6 2 100.0% 0")
-    expect_moved_row("", "jimma 6 2 100.0% 0")
+    expect_moved_row(none, "jimma 6 2 100.0% 0")
     expect listed_identifiers("jimma")
       == [1, 2, 4].map(number => "{old_prefix}{number}")
         + [1, 2, 3].map(number => "{new_prefix}{number}")
@@ -1181,8 +1195,8 @@ test "renamed goes by the exact start of an identifier, and only for its own cam
   others: List<Text> = ["OAI:192.0.2.7:1", "x:{old_prefix}1", "x:{new_prefix}1"]
   with_tool(() => {
     write_campuses([
-      roomy_campus_json("jimma", renamed_to(new_prefix)),
-      roomy_campus_json("gondar"),
+      Settings { cap: 10, renamed: renamed_to(new_prefix) },
+      Settings { ..jimma.named("gondar"), cap: 10 },
     ])
     write_reply("jimma", "a", year_xml(theses_xml(both + others), "06:00", "2026-06-30"))
     write_reply("gondar", "a", year_xml(theses_xml(both), "06:00"))
@@ -1222,11 +1236,8 @@ test "each run gives the plain model's catalog, whatever renamed was in the runs
   with_tool(() => {
     var seen = List<MovedDelivery>()
     for index, to in targets {
-      renamed = `"renamed":{"from":"ip:","to":"TO"},"cap"`.replace("TO", to.text)
-      write_file(
-        "etd/campuses.json",
-        settings.replace(`"cap"`, if to is :former { `"cap"` } else { renamed }),
-      )
+      renamed = if to is :former { none } else { Move { from: "ip:", to: to.text } }
+      write_campuses([Settings { renamed }])
       arrived = deliveries.filter(moved => moved.delivery.runs.any(run => run == index + 1))
       for at, moved in arrived {
         text = moved.delivery.xml().replace(">oai:", ">{moved.prefix.text}")
@@ -1253,8 +1264,8 @@ test "renamed changes no warning, list of pages or request, and nothing in the m
     write_reply("jimma", "{year}_page2", second)
     write_reply("jimma", "backdated", backdated)
     var memories = List<Text?>()
-    for (renamed, theses) in [(Text(""), 4), (renamed_to(new_prefix), 3)] {
-      write_campuses([campus_json("jimma", `,"follow_tokens":true` + renamed)])
+    for (renamed, theses) in [(renamed_to(new_prefix), 3), (none, 4)] {
+      write_campuses([Settings { ..following, renamed }])
       expect expect_rows("2027-01-09T09:00:00Z", ["jimma {theses} 0 99.7% 1"])
         == "harvest: etd/replies/jimma/backdated.xml: the datestamp of {old_prefix}2 went back,"
           + " so the campus should save it again\n"
@@ -1274,7 +1285,7 @@ test "a later page that repeats its list's dates, and not its token, completes n
     with scenarios {
   alone = PageXml { theses: [4], sent: "2027-01-08T06:30:00Z" }
   with_tool(() => {
-    write_campuses([campus_json("jimma"), campus_json("gondar"), campus_json("hawassa", "")])
+    write_campuses([following, following.named("gondar"), jimma.named("hawassa")])
     for name in ["jimma", "gondar"] { write_reply(name, year, page1.text()) }
     write_reply("jimma", "{year}_page2", alone.text())
     write_reply("gondar", "{year}_page2", year_xml("", "06:30"))
@@ -1313,8 +1324,8 @@ const next_days = "2027-01-06_2027-01-08"
 const next_attributes = samples.range_attributes("2027-01-06", "2027-01-08")
 const bad_argument = "<error code='badArgument'/>"
 
-fn complete_campuses(names: [Str], extra: Str = "") {
-  write_campuses(names.map(name => campus_json(name, extra)))
+fn complete_campuses(names: [Str], settings: Settings = jimma) {
+  write_campuses(names.map(name => settings.named(name)))
   for name in names {
     write_reply(name, year, year_xml(theses_xml(["oai:1"]), "06:00"))
   }
@@ -1326,7 +1337,7 @@ fn complete_campuses(names: [Str], extra: Str = "") {
 test "a later page or an error shows a fallen clock, by its dates or its name" with scenarios {
   sent = "2026-06-01T12:00:00Z"
   with_tool(() => {
-    complete_campuses(["jimma", "gondar", "hawassa", "mekelle"], `,"follow_tokens":true`)
+    complete_campuses(["jimma", "gondar", "hawassa", "mekelle"], following)
     write_reply("jimma", "{next_days}_page2", PageXml { ..page2, sent }.text())
     write_reply("gondar", next_days, samples.envelope_xml(next_attributes, bad_argument, sent))
     write_reply("hawassa", next_days, error_xml("badArgument", sent))
@@ -1375,8 +1386,8 @@ test "every kind of reply reports a fallen clock once, and reopens the same date
     for warnings in [2, 0] {
       outcome = run_command("etd --now 2027-01-09T09:00:00Z")
       expect outcome.stderr.count("clock is far behind") == warnings
-      expect outcome.stdout.lines() is [_, jimma, gondar]
-        and jimma.words().get(3) == gondar.words().get(3)
+      expect outcome.stdout.lines() is [_, jimma_row, gondar_row]
+        and jimma_row.words().get(3) == gondar_row.words().get(3)
     }
 
     // The next run's reply completes them again.
@@ -1431,11 +1442,11 @@ test "a clock that fell to before since warns on every run, until since is lower
     expect expect_rows("2027-01-11T09:00:00Z", ["jimma 1 0 100.0% 0"]) == advice
 
     for (since, warnings) in [("2000-02-04", advice), ("2000-02-03", "")] {
-      write_file("etd/campuses.json", settings.replace("2026-01-01", since))
+      write_campuses([Settings { since }])
       expect expect_rows("2027-01-11T10:00:00Z", ["jimma 1 0 3.8% 1"]) == warnings
     }
 
-    write_file("etd/campuses.json", settings.replace("2026-01-01", "2000-01-01"))
+    write_campuses([Settings { since: "2000-01-01" }])
     expect expect_rows("2027-01-11T10:00:00Z", ["jimma 1 0 3.7% 1"]) == ""
   })
 }
@@ -1466,7 +1477,7 @@ test "what a fallen clock stamped is collected, or each run gives advice that co
     var outcome = fetch_round(catalog, "2027-01-11T09:00:00Z")
     expect (outcome.exit_code == 0) == stamps.all(stamp => stamp >= samples.at("2026-01-01"))
     if outcome.stderr.cut_text("lower since to ").1 is some(since) {
-      write_file("etd/campuses.json", settings.replace("2026-01-01", since.trim()))
+      write_campuses([Settings { since: since.trim() }])
       _ = run_command("etd --now 2027-01-11T10:00:00Z")
       outcome = fetch_round(catalog, "2027-01-11T10:00:00Z")
     }
@@ -1482,7 +1493,7 @@ fn cut_short(text: Str) -> Text { text.replace("</ListRecords></OAI-PMH>", "<rec
 test "a range that's interrupted twice is stuck, if halving can't help" with scenarios {
   names = ["jimma", "gondar", "hawassa", "mekelle"]
   with_tool(() => {
-    write_campuses(names.map(name => campus_json(name, "")))
+    write_campuses(names.map(name => jimma.named(name)))
     for (file, time) in [("first", "06:00"), (year, "07:00")] {
       two = year_xml(theses_xml(["oai:1", "oai:2"]), time)
       write_reply("jimma", file, cut_short(two.replace("2026-03-01", "2019-07-15")))
@@ -1514,7 +1525,7 @@ test "a range that's interrupted twice is stuck, if halving can't help" with sce
 test "a day with a Latin-1 byte is stuck once it's been interrupted twice" with scenarios {
   day = "2027-01-06"
   with_tool(() => {
-    write_file("etd/campuses.json", settings.replace("2026-01-01", day))
+    write_campuses([Settings { since: day }])
     for (hour, reason) in [(6, "interrupted"), (7, "stuck")] {
       text = list_xml(day, day, theses_xml(["oai:1"], day), sent: "2027-01-08T0{hour}:00:00Z")
       write_file("etd/replies/jimma/{day}_{day}.xml", text.bytes.replace("Teff", [0xe9]))
@@ -1534,8 +1545,9 @@ test "under second, a short range with another range's records is stuck" with sc
     ("12:00:00", "23:59:59"),
   ]
   names = ["jimma", "gondar"]
+  by_second = Settings { since: "2027-01-06", granularity: "second" }
   with_tool(() => {
-    write_campuses(names.map(name => campus_json(name, `,"granularity":"second"`, "2027-01-06")))
+    write_campuses(names.map(name => by_second.named(name)))
     for (start, end) in halves {
       range: (Text, Text) = ("2027-01-06T{start}Z", "2027-01-06T{end}Z")
       file = "{range.0}_{range.1}".replace(":", "")
