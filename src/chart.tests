@@ -1,17 +1,17 @@
 import ./campus { Campus }
 import ./harvest { Harvest }
 import ./partial_xml
-import ./reply
+import ./runs { deliver, deliver_all }
 import ./samples { at, jimma, list_xml, range }
 
 test "one missing day in twenty years can be seen" {
   campus = Campus { ..jimma, since: datestamp.date_of(at("2006-01-01")) }
   now = at("2026-02-01T12:00:00Z")
   var harvest = Harvest.new()
-  arrival = harvest.begin_run(campus, now)
-  for (first, last) in [("2006-01-01", "2016-03-04"), ("2016-03-06", "2026-01-31")] {
-    _ = harvest.absorb(campus, reply.parse(list_xml(first, last, "")), arrival)
-  }
+  deliver_all(edit harvest, campus, now, [
+    list_xml("2006-01-01", "2016-03-04", ""),
+    list_xml("2016-03-06", "2026-01-31", ""),
+  ])
 
   document = partial_xml.parse(svg([Standing(campus, harvest, now)], now))
   expect document.broken_at is none
@@ -28,16 +28,13 @@ test "every campus has a bar, and each gap is drawn in its place with its reason
   now = at("2026-01-11")  // The axis has ten days, so each is 94 wide.
   token = "<resumptionToken>2</resumptionToken>"
   var harvest = Harvest.new()
-  arrival = harvest.begin_run(jimma, now)
-  for text in [
+  deliver_all(edit harvest, jimma, now, [
     list_xml("2026-01-01", "2026-01-02", ""),
     list_xml("2026-01-03", "2026-01-03", token),
     list_xml("2026-01-04", "2026-01-05", token),
     list_xml("2026-01-06", "2026-01-06", ""),
     list_xml("2026-01-07", "2026-01-09", "<record>"),
-  ] {
-    _ = harvest.absorb(jimma, reply.parse(text), arrival)
-  }
+  ])
 
   silent = Harvest.new()
   gondar = Campus { ..jimma, name: "gondar" }
@@ -79,9 +76,8 @@ test "a range whose dates were ignored has its own shade, which is then in the l
   var harvest = Harvest.new()
   expect not svg([Standing(jimma, harvest, now)], now).contains("dates ignored")
 
-  arrival = harvest.begin_run(jimma, now)
   records = samples.thesis_xml("oai:1", "2019-07-15", "Teff").repeat(3)
-  _ = harvest.absorb(jimma, reply.parse(list_xml("2025-12-31", "2026-01-10", records)), arrival)
+  _ = deliver(edit harvest, jimma, now, list_xml("2025-12-31", "2026-01-10", records))
   image = svg([Standing(jimma, harvest, now)], now)
   expect image.contains("<title>Capped, dates ignored: 2026-01-01 to 2026-01-09</title>")
   expect image.contains(">Capped, dates ignored</text>")
@@ -93,10 +89,9 @@ test "a list that's being followed has its own shade, and a full legend takes tw
   var harvest = Harvest.new()
   expect not svg([Standing(follower, harvest, now)], now).contains("Paging")
 
-  arrival = harvest.begin_run(follower, now)
   records =
     samples.thesis_xml("oai:1", "2019-07-15", "Teff") + "<resumptionToken>2</resumptionToken>"
-  _ = harvest.absorb(follower, reply.parse(list_xml("2025-12-31", "2026-01-10", records)), arrival)
+  _ = deliver(edit harvest, follower, now, list_xml("2025-12-31", "2026-01-10", records))
   expect svg([Standing(jimma, harvest, now)], now).contains("y='74'>Capped, dates ignored<")
 
   image = svg([Standing(follower, harvest, now), Standing(jimma, harvest, now)], now)

@@ -5,8 +5,8 @@ import ./datestamp { Granularity, day }
 import ./fake_catalog { FakeCatalog }
 import ./harvest { Harvest }
 import ./plan { Reason }
-import ./reply
 import ./reports { Standing }
+import ./runs { deliver, deliver_all }
 import ./samples { DayOfYear, SecondOfDay, at, jimma, noons }
 import ./span { Second, Span }
 
@@ -26,11 +26,8 @@ fn Fetcher.fetch_round(edit self, catalog: FakeCatalog) {
   @now += 60
   urls = @standing().requests.map(request => @campus.request_url(request.range))
   expect urls.size < 100
-  arrival = @harvest.begin_run(@campus, @now)
-  for url in urls {
-    text = catalog.answer(url, datestamp.format(@now, :second))
-    _ = @harvest.absorb(@campus, reply.parse(text), arrival)
-  }
+  sent = datestamp.format(@now, :second)
+  deliver_all(edit @harvest, @campus, @now, urls.map(url => catalog.answer(url, sent)))
 }
 
 // Fetches until every request is stuck, and returns how many there are. Each has to be warned of.
@@ -140,8 +137,7 @@ fn Fetcher.read(edit self, range: Span, stamps: [Str], ending: Str) {
   (first, last) = datestamp.bounds(range, :second)
   records = stamps.map(stamp => samples.thesis_xml("oai:{stamp}", stamp, "Teff")).join("")
   text = samples.list_xml(first, last, " {records}", datestamp.format(@now, :second))
-  arrival = @harvest.begin_run(@campus, @now)
-  _ = @harvest.absorb(@campus, reply.parse(text.replace(whole, ending)), arrival)
+  _ = deliver(edit @harvest, @campus, @now, text.replace(whole, ending))
 }
 
 const whole = "</ListRecords></OAI-PMH>"

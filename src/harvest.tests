@@ -2,14 +2,9 @@
 import ./datestamp { Granularity, day, hour }
 import ./file_name { FileName }
 import ./plan { Request }
-import ./reply
+import ./runs { deliver }
 import ./samples { at, jimma, list_xml, thesis_xml, withdrawal_xml }
 import ./span { Span }
-
-fn Harvest.run_with(edit self, campus: Campus, arrived: Reply, now: Second) -> List<Concern> {
-  arrival = @begin_run(campus, now)
-  @absorb(campus, arrived, arrival)
-}
 
 data Row { stamp: Second, title: Text? }
 
@@ -21,7 +16,7 @@ data World {
   edits: Int = 0,
   now: Second = at("2026-01-03"),
   clock_offset: Int = 0,
-  late_replies: List<(FileName?, Text)> = [],
+  late_replies: List<(Text, Text)> = [],
   harvest: Harvest = Harvest.new(),
 }
 
@@ -67,18 +62,18 @@ fn World.answer(self, range: Span, token: Text? = none) -> Text {
 
 fn World.clock(self) -> Text { datestamp.format(@now + @clock_offset, :second) }
 
-// Only a later page needs its file's name.
-fn World.fetch(self, request: Request) -> (FileName?, Text) {
-  next = request.page else return (none, @answer(request.range))
+// Returns the file's name, which only a later page needs, and the reply.
+fn World.fetch(self, request: Request) -> (Text, Text) {
+  next = request.page else return ("any.xml", @answer(request.range))
   range = next.list.receipt.asked
-  (FileName(range, @campus.granularity, next.number), @answer(range, next.token))
+  (FileName(range, @campus.granularity, next.number).text(), @answer(range, next.token))
 }
 
 fn World.requests(self) -> List<Request> { plan.next_requests(@harvest.ledger, @campus, @now) }
 
-fn World.deliver(edit self, file: FileName?, bytes: [u8]) {
-  arrived = reply.parse(bytes, file) catch :not_a_reply | :no_heading { return }
-  _ = @harvest.run_with(@campus, arrived, @now)
+fn World.deliver(edit self, file: Str, bytes: [u8]) {
+  if not bytes.contains("</request>") { return }  // It's cut too short to be read.
+  _ = deliver(edit @harvest, @campus, @now, bytes, file)
   _ = @harvest.review_lists(@campus, @now)
 }
 
@@ -160,7 +155,8 @@ test "no record is ever missed, and the harvest ends" (
 // Each page that's being asked for is answered with an error.
 fn World.refuse_tokens(edit self) {
   for request in @requests() {
-    if @fetch(request).0 is some(file) { @deliver(file, samples.undated_empty_xml(sent: @clock())) }
+    if request.page is none { continue }
+    @deliver(@fetch(request).0, samples.undated_empty_xml(sent: @clock()))
   }
 }
 
@@ -231,7 +227,7 @@ test "a harvest comes to rest each day, though every token is refused" (
     world.now += 1
     world.refuse_tokens()
     for request in world.requests() {
-      if request.page is none { world.deliver(none, world.answer(request.range)) }
+      if request.page is none { world.deliver("any.xml", world.answer(request.range)) }
     }
   }
 
@@ -320,17 +316,17 @@ test "a bulk upload is collected, down to single seconds" {
 
 test "another catalog's reply is refused" {
   var harvest = Harvest.new()
-  stray = reply.parse(list_xml("2026-01-01", "2026-01-31", ""))
+  stray = list_xml("2026-01-01", "2026-01-31", "")
   mekelle = Campus { ..jimma, url: "https://mekelle.example.edu.et/oai" }
-  expect harvest.run_with(mekelle, stray, at("2026-02-10")) fails WrongSource { .. }
+  expect deliver(edit harvest, mekelle, at("2026-02-10"), stray) fails WrongSource { .. }
 }
 
 test "a wrong clock is reported once" {
   (sent, concern) = each(("2000-01-01", Concern.clock_behind), ("2030-01-01", Concern.clock_ahead))
   var harvest = Harvest.new()
-  arrived = reply.parse(list_xml("2026-01-01", "2026-01-31", "", sent))
-  expect harvest.run_with(jimma, arrived, at("2026-02-10")) == [concern]
-  expect harvest.run_with(jimma, arrived, at("2026-02-11")).is_empty()
+  arrived = list_xml("2026-01-01", "2026-01-31", "", sent)
+  expect deliver(edit harvest, jimma, at("2026-02-10"), arrived) == [concern]
+  expect deliver(edit harvest, jimma, at("2026-02-11"), arrived).is_empty()
 }
 
 test "a withdrawal that's stamped before the copy that it follows is reported, in either order" {
@@ -339,15 +335,14 @@ test "a withdrawal that's stamped before the copy that it follows is reported, i
   withdrawn = list_xml("2026-01-01", "2026-01-31", withdrawal_xml("oai:1", "2026-01-05"))
   (first, second) = each((listed, withdrawn), (withdrawn, listed))
   var harvest = Harvest.new()
-  expect harvest.run_with(jimma, reply.parse(first), at("2026-02-10")).is_empty()
-  expect harvest.run_with(jimma, reply.parse(second), at("2026-02-10"))
-    == [:stamp_went_back("oai:1")]
+  expect deliver(edit harvest, jimma, at("2026-02-10"), first).is_empty()
+  expect deliver(edit harvest, jimma, at("2026-02-10"), second) == [:stamp_went_back("oai:1")]
 }
 
 test "one run with our own clock years ahead doesn't hold up later runs" {
   var world = World { campus: jimma, sends_tokens: false }
-  too_far = reply.parse(world.answer(samples.range("2025-12-31", "2035-12-31")))
-  _ = world.harvest.run_with(jimma, too_far, at("2036-01-01"))
+  too_far = world.answer(samples.range("2025-12-31", "2035-12-31"))
+  _ = deliver(edit world.harvest, jimma, at("2036-01-01"), too_far)
   world.now += 30 * day
   expect world.finish() == 1
 }
@@ -361,20 +356,20 @@ test "a catalog that sends bad XML or ignores dates is reported, and a mere cut 
   )
 
   var harvest = Harvest.new()
-  expect harvest.run_with(jimma, reply.parse(arrived), at("2026-02-10")) == expected
+  expect deliver(edit harvest, jimma, at("2026-02-10"), arrived) == expected
 }
 
 test "a later page is only reported if it has a fault, and then on every run" {
   var harvest = Harvest.new()
   listed =
     list_xml("2026-01-01", "2026-01-06", thesis_xml("oai:1", "2026-01-06", "Teff"), "2026-01-07")
-  _ = harvest.run_with(jimma, reply.parse(listed), at("2026-02-10"))
+  _ = deliver(edit harvest, jimma, at("2026-02-10"), listed)
   (stamp, expected) =
     each<(Text, List<Concern>)>(("2026-01-08", []), ("2026-01-05", [:stamp_went_back("oai:1")]))
   list = "<ListRecords>{withdrawal_xml("oai:1", stamp)}</ListRecords>"
-  page = reply.parse(samples.envelope_xml("resumptionToken='2'", list))
+  page = samples.envelope_xml("resumptionToken='2'", list)
   for _ in 0..2 {
-    expect harvest.run_with(jimma, page, at("2026-02-10")) == expected
+    expect deliver(edit harvest, jimma, at("2026-02-10"), page) == expected
   }
 }
 
@@ -388,6 +383,7 @@ test "only an until that stops inside a day, at a campus that takes days, is rep
   )
 
   var harvest = Harvest.new()
-  arrived = reply.parse(text, file_name.parse("2026-01-01T000000Z_2026-01-31T120000Z.xml"))
-  expect harvest.run_with(Campus { ..jimma, granularity }, arrived, at("2026-02-10")) == expected
+  name = "2026-01-01T000000Z_2026-01-31T120000Z.xml"
+  campus = Campus { ..jimma, granularity }
+  expect deliver(edit harvest, campus, at("2026-02-10"), text, name) == expected
 }

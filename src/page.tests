@@ -1,9 +1,8 @@
 // Lists of pages, as a campus's harvest sees them from run to run.
 import ./datestamp
-import ./file_name
 import ./harvest { Harvest }
-import ./reply
 import ./reports { Standing }
+import ./runs { deliver }
 import ./samples { PageXml, at, jimma }
 
 const follower = Campus { ..jimma, follow_tokens: true }
@@ -29,10 +28,8 @@ fn name_of(number: Int) -> Text {
   if number == 1 { "2025-12-31_2027-01-07.xml" } else { "2025-12-31_2027-01-07_page{number}.xml" }
 }
 
-// Reads one file, in a run of its own.
 fn Harvest.read(edit self, name: Str, text: Str, campus: Campus = follower, when: Second = now) {
-  arrival = @begin_run(campus, when)
-  _ = @absorb(campus, reply.parse(text, file_name.parse(name)), arrival)
+  _ = deliver(edit self, campus, when, text, name)
 }
 
 fn harvest_of(pages: [PageXml], campus: Campus = follower) -> Harvest {

@@ -1,4 +1,4 @@
-import ./reply
+import ./runs { deliver }
 import ./samples { at, jimma, list_xml, thesis_xml }
 
 // The first 30 days of January are due.
@@ -8,8 +8,7 @@ const by_second = Campus { ..jimma, granularity: :second }
 
 fn harvest_until(last: Str) -> Harvest {
   var harvest = Harvest.new()
-  arrival = harvest.begin_run(by_second, now)
-  _ = harvest.absorb(by_second, reply.parse(list_xml("2026-01-01", last, "")), arrival)
+  _ = deliver(edit harvest, by_second, now, list_xml("2026-01-01", last, ""))
   harvest
 }
 
@@ -28,8 +27,7 @@ test "the share is rounded down, so one missing second keeps it under 100%" {
 
 test "every request has a line, with its overlap, under a name that a flash drive takes" {
   var harvest = harvest_until("2026-01-10")
-  arrival = harvest.begin_run(by_second, now)
-  _ = harvest.absorb(by_second, reply.parse(list_xml("2026-01-12", "2026-01-20", "")), arrival)
+  _ = deliver(edit harvest, by_second, now, list_xml("2026-01-12", "2026-01-20", ""))
   query = "{samples.url}?verb=ListRecords&metadataPrefix=oai_dc"
   expect requests_tsv([Standing(by_second, harvest, now)]).lines() == [
     "replies/jimma/2026-01-10T000000Z_2026-01-12T235959Z.xml"
@@ -46,8 +44,7 @@ test "each field of a reply reaches its own column" {
   record = thesis_xml("oai:1", "2026-01-05T09:30:00Z", "Teff&apos;s &quot;pH &gt; 7&quot;")
     .replace("</dc:title>", "</dc:title>{fields.join("")}")
   var harvest = Harvest.new()
-  arrival = harvest.begin_run(by_second, now)
-  _ = harvest.absorb(by_second, reply.parse(list_xml("2026-01-01", "2026-01-31", record)), arrival)
+  _ = deliver(edit harvest, by_second, now, list_xml("2026-01-01", "2026-01-31", record))
   expect catalog_csv([Standing(by_second, harvest, now)]).lines()[1]
     == `jimma,oai:1,2026-01-05T09:30:00Z,"Teff's ""pH > 7""",its creator,its contributor,`
       + "its date,its subject,its language,its identifier"
