@@ -1,4 +1,5 @@
-// These tests run the real main on a simulated machine.
+// Runs the real main on a simulated machine. end_to_end/ has a file of such tests for each rule,
+// and they share these helpers.
 import json { Json }
 import sim
 import server/scenarios { CommandResult, read_file, remove_file, run_command, write_file }
@@ -10,11 +11,11 @@ import ./samples {
 }
 import ./span { Second }
 
-const command = "etd --now 2026-02-01T12:00:00Z"
+pub const command = "etd --now 2026-02-01T12:00:00Z"
 
 // A campus's entry in campuses.json. What's none is left out, so that the program's default
 // applies.
-data Settings {
+pub data Settings {
   name: Text = "jimma",
   url: Text = samples.url,
   since: Text = "2026-01-01",
@@ -27,46 +28,179 @@ data Settings {
   renamed: Move? = none,
 }
 
-data Move { from: Text, to: Text }
+pub data Move { from: Text, to: Text }
 
 Settings is Json
 
-const jimma = Settings {}
-const following = Settings { follow_tokens: true }
+pub const jimma = Settings {}
+pub const following = Settings { follow_tokens: true }
 
 // The same settings, for a campus with another name and its own address.
-fn Settings.named(self, name: Str) -> Settings { Settings { ..self, name, url: url_of(name) } }
+pub fn Settings.named(self, name: Str) -> Settings { Settings { ..self, name, url: url_of(name) } }
 
 fn url_of(name: Str) -> Text {
   if name == jimma.name { jimma.url } else { "https://{name}.example.edu.et/oai" }
 }
 
-fn write_campuses(campuses: List<Settings>) {
+pub fn write_campuses(campuses: List<Settings>) {
   write_file("etd/campuses.json", json.encode(campuses))
 }
 
-const heading =
+pub const heading =
   "\u{feff}campus,identifier,updated,title,authors,contributors,date,subjects,language,links\n"
 
-const first_half = list_xml(
+pub const first_half = list_xml(
   "2025-12-31",
   "2026-01-15",
   thesis_xml("oai:2", "2026-01-06", "Coffee") + thesis_xml("oai:1", "2026-01-05", "Tef"),
 )
 
-const second_half = list_xml(
+pub const second_half = list_xml(
   "2026-01-15",
   "2026-01-31",
   thesis_xml("oai:1", "2026-01-20", "ጤፍ, revised") + withdrawal_xml("oai:2", "2026-01-21"),
 )
 
-const everything = list_xml("2025-12-31", "2026-01-31", thesis_xml("oai:1", "2026-01-05", "Teff"))
+pub const everything =
+  list_xml("2025-12-31", "2026-01-31", thesis_xml("oai:1", "2026-01-05", "Teff"))
 
-const final_catalog = heading + "jimma,oai:1,2026-01-20,\"ጤፍ, revised\",,,,,,\n"
+pub const final_catalog = heading + "jimma,oai:1,2026-01-20,\"ጤፍ, revised\",,,,,,\n"
 
-fn with_tool(scene: fn()) {
+pub fn with_tool(scene: fn()) {
   scenarios.run(main, autostart: false, files: [("etd/campuses.json", json.encode([jimma]))], scene)
 }
+
+// The first half is only in the memory, and the second is waiting to be read.
+fn leave_half_read() {
+  write_file("etd/replies/jimma/a.xml", first_half)
+  expect run_command(command).exit_code == 0
+  write_file("etd/replies/jimma/a.xml", second_half)
+}
+
+// This withdrawal can't be applied, and one warning is all that says so.
+fn leave_backdated_withdrawal() {
+  write_file("etd/replies/jimma/a.xml", first_half)
+  expect run_command(command).exit_code == 0
+  withdrawal = withdrawal_xml("oai:1", "2026-01-04")
+  write_file(
+    "etd/replies/jimma/a.xml",
+    list_xml("2026-01-01", "2026-01-09", withdrawal, sent: "2026-02-01T13:00:00Z"),
+  )
+}
+
+// With so few values, copies often tie. A title of none is a withdrawal.
+pub type Few = Int where 1 <= it <= 3
+
+// By this time, the first request is for 2025-12-31 to 2027-01-07.
+pub const next_year = "etd --now 2027-01-08T09:00:00Z"
+const year_file = "etd/replies/jimma/2025-12-31_2027-01-07.xml"
+
+const headless_replies: List<Text> = [
+  "",
+  "<html><body>504 Gateway Time-out</body></html>",
+  "<OAI-PMH><responseDate>2027-01",
+]
+
+pub data Listed { file: Text, url: Text, reason: Text }
+
+pub fn listed_requests() -> List<Listed> {
+  text = read_file("etd/requests.tsv") else panic("a run has written it")
+  text.lines().map(line => {
+    [file, url, reason] = line.split('\t').list() else panic("a request has three cells")
+    Listed { file: "etd/{file}", url, reason }
+  })
+}
+
+fn reasons() -> List<Text> { listed_requests().map(request => request.reason) }
+
+// Fetches every request, as README.md's loop does, and runs the tool.
+fn fetch_round(
+  catalog: FakeCatalog,
+  now: Str = "2027-01-08T09:00:00Z",
+  deletes_files: Bool = false,
+) -> CommandResult {
+  requests = listed_requests()
+  for request in requests { write_file(request.file, catalog.answer(request.url, now)) }
+  outcome = run_command("etd --now {now}")
+  if deletes_files {
+    for request in requests { remove_file(request.file) }
+  }
+
+  outcome
+}
+
+type DaysInTime = Int where 90 <= it <= 400
+
+type DaysFromNewYear = Int where -100 <= it < 365
+
+const page2_file = "etd/replies/jimma/2025-12-31_2027-01-07_page2.xml"
+
+pub const page1 = PageXml { theses: [1, 2, 3], offers: "t/2" }
+pub const page2 = PageXml { theses: [4], repeats: "t/2", offers: "", sent: "2027-01-08T06:02:00Z" }
+
+fn error_xml(code: Str, sent: Str = page2.sent) -> Text {
+  samples.envelope_xml("", "<error code='{code}'>No</error>", sent)
+}
+
+fn failure_of(cause: Str) -> Text {
+  "harvest: jimma: the list for 2025-12-31 to 2027-01-07 has failed: {cause}\n"
+}
+
+pub fn write_reply(name: Str, file: Str, text: Str) {
+  write_file("etd/replies/{name}/{file}.xml", text.replace(samples.url, url_of(name)))
+}
+
+// Runs the tool, and checks each campus's line of the summary. Returns the warnings.
+pub fn expect_rows(now: Str, rows: [Str]) -> Text {
+  outcome = run_command("etd --now {now}")
+  expect outcome.stdout.lines()[1..].map(line => line.words().list().join(" "))
+    == rows.map(row => Text(row))
+  expect outcome.exit_code == if outcome.stderr.is_empty() { 0 } else { 1 }
+  outcome.stderr
+}
+
+pub const year = "2025-12-31_2027-01-07"
+const middle_page = PageXml { ..page2, theses: [4, 5, 6], offers: "t/3" }
+
+const next_days = "2027-01-06_2027-01-08"
+const next_attributes = samples.range_attributes("2027-01-06", "2027-01-08")
+const bad_argument = "<error code='badArgument'/>"
+
+fn complete_campuses(names: [Str], settings: Settings = jimma) {
+  write_campuses(names.map(name => settings.named(name)))
+  for name in names {
+    write_reply(name, year, year_xml(theses_xml(["oai:1"]), "06:00"))
+  }
+
+  outcome = run_command(next_year)
+  expect outcome.exit_code == 0 and outcome.stdout.count(" 100.0%") == names.size
+}
+
+// What a reply may say of its request, and what may follow that.
+table Echo     | attributes: Str {
+  nothing      | ""
+  dates        | "from='2027-01-06' until='2027-01-08'"
+  one_date     | "from='2027-01-06'"
+  token        | "resumptionToken='t'"
+  other_set    | "from='2027-01-06' until='2027-01-08' set='maps'"
+  other_format | "metadataPrefix='marc'"
+}
+
+table Body   | xml: Str {
+  refusal    | "<error code='badArgument'/>"
+  no_match   | "<error code='noRecordsMatch'/>"
+  empty_list | "<ListRecords/>"
+  token      | "<ListRecords><resumptionToken>u</resumptionToken></ListRecords>"
+  damaged    | "<ListRecords><record>"
+}
+
+type HoursBehind = Int where 1 <= it <= 400 * 24
+
+type DaysBeforeNewYear = Int where -300 <= it <= 10_000
+
+const php_warning = "\n<b>Warning</b>: Cannot modify header information"
+
+fn cut_short(text: Str) -> Text { text.replace("</ListRecords></OAI-PMH>", "<record><hea") }
 
 test "the first run asks for everything" with scenarios {
   with_tool(() => {
@@ -79,22 +213,6 @@ test "the first run asks for everything" with scenarios {
     expect read_file("etd/requests.tsv")
       == "replies/jimma/2025-12-31_2026-01-31.xml\t{samples.url}?verb=ListRecords"
         + "&metadataPrefix=oai_dc&from=2025-12-31&until=2026-01-31\tunanswered\n"
-  })
-}
-
-test "edits and withdrawals hold in either order, after their files are gone" with scenarios {
-  replies = each([first_half, second_half, first_half], [second_half, first_half, first_half])
-  with_tool(() => {
-    for text in replies {
-      write_file("etd/replies/jimma/a.xml", text)
-      expect run_command(command).exit_code == 0
-    }
-
-    remove_file("etd/replies/jimma/a.xml")
-    expect run_command(command).stdout.ends_with("jimma        1          1    100.0%         0\n")
-    expect read_file("etd/catalog.csv") == final_catalog
-    expect read_file("etd/requests.tsv") == ""
-    expect scenarios.holds(read_file("etd/coverage.svg"), "1 thesis, 100.0% complete")
   })
 }
 
@@ -191,24 +309,6 @@ test "a right clock isn't reported, though the clock error is under a day" with 
   })
 }
 
-test "a record that broke off with an error doesn't replace a good copy" with scenarios {
-  damaged = everything.replace("<dc:title>Teff</dc:title>", "<error>timeout</error>")
-  with_tool(() => {
-    write_file("etd/replies/jimma/a.xml", everything)
-    write_file("etd/replies/jimma/b.xml", damaged.replace("T12:", "T13:"))
-    expect run_command(command).stdout.contains("100.0%")
-    expect read_file("etd/catalog.csv") == heading + "jimma,oai:1,2026-01-05,Teff,,,,,,\n"
-  })
-}
-
-test "a title can't run as a spreadsheet formula" with scenarios {
-  with_tool(() => {
-    write_file("etd/replies/jimma/a.xml", first_half.replace("Coffee", "=1+1"))
-    expect run_command(command).exit_code == 0
-    expect scenarios.holds(read_file("etd/catalog.csv"), "'=1+1")
-  })
-}
-
 test "damaged settings or memory stop the run, and nothing is written" with scenarios {
   file = each("etd/campuses.json", "etd/memory.json")
   with_tool(() => {
@@ -224,13 +324,6 @@ test "damaged settings or memory stop the run, and nothing is written" with scen
 test "a wrong command line exits with 2" with scenarios {
   arguments = each("", "missing", "etd --now yesterday", "etd --now 0000-01-01T00:00:00Z")
   with_tool(() => { expect run_command(arguments).exit_code == 2 })
-}
-
-// The first half is only in the memory, and the second is waiting to be read.
-fn leave_half_read() {
-  write_file("etd/replies/jimma/a.xml", first_half)
-  expect run_command(command).exit_code == 0
-  write_file("etd/replies/jimma/a.xml", second_half)
 }
 
 test "after a kill, a power cut or a disk fault, the next run has lost nothing" with scenarios {
@@ -287,22 +380,6 @@ test "once a run exits with 0, its replies can be deleted, whatever had failed" 
   })
 }
 
-test "a campus's withdrawals are its own, and still hold after it has been away" with scenarios {
-  with_tool(() => {
-    write_file("etd/replies/jimma/a.xml", second_half)
-    expect run_command(command).exit_code == 0
-
-    write_campuses([Settings { name: "gondar" }])
-    write_file("etd/replies/gondar/a.xml", first_half)
-    expect run_command(command).stdout.ends_with("gondar       2          0     50.0%         1\n")
-
-    write_campuses([jimma])
-    write_file("etd/replies/jimma/a.xml", first_half)
-    expect run_command(command).exit_code == 0
-    expect read_file("etd/catalog.csv") == final_catalog
-  })
-}
-
 test "what needs a person is reported" with scenarios {
   teff = thesis_xml("oai:1", "2026-01-05", "Teff")
   with_tool(() => {
@@ -324,17 +401,6 @@ test "what needs a person is reported" with scenarios {
         + ", so it's stuck",
     ]
   })
-}
-
-// This withdrawal can't be applied, and one warning is all that says so.
-fn leave_backdated_withdrawal() {
-  write_file("etd/replies/jimma/a.xml", first_half)
-  expect run_command(command).exit_code == 0
-  withdrawal = withdrawal_xml("oai:1", "2026-01-04")
-  write_file(
-    "etd/replies/jimma/a.xml",
-    list_xml("2026-01-01", "2026-01-09", withdrawal, sent: "2026-02-01T13:00:00Z"),
-  )
 }
 
 test "a warning isn't lost when a report can't be written" with scenarios {
@@ -399,78 +465,6 @@ test "a memory that has no addresses stays complete, until the campus's changes"
   })
 }
 
-// With so few values, copies often tie. A title of none is a withdrawal.
-type Few = Int where 1 <= it <= 3
-data Mention { number: Few, day: Few, title: Few? }
-data Delivery { mentions: [Mention; 2], sent_day: Few, is_cut: Bool, runs: [Few; 2] }
-
-fn Delivery.xml(self) -> Text {
-  records = @mentions.map(mention => match mention.title {
-    some(title) => thesis_xml("oai:{mention.number}", "2026-01-0{mention.day}", "ጤፍ {title}")
-    none => withdrawal_xml("oai:{mention.number}", "2026-01-0{mention.day}")
-  })
-
-  text = list_xml("2026-01-01", "2026-01-09", records.join(""), sent: "2026-01-2{@sent_day}")
-  if @is_cut { text.replace("</OAI-PMH>", "") } else { text }
-}
-
-// The rules of NOTES.md, applied to all of the replies at once.
-fn plain_catalog(deliveries: [Delivery]) -> Text {
-  var text: Text = heading
-  for number in 1..=3 {
-    ranks = deliveries.flat_map(
-      delivery => delivery.mentions
-        .filter(mention => mention.number == number)
-        .map(
-          mention => (mention.day, mention.title is none, delivery.sent_day, mention.title else 1)
-        )
-    )
-
-    if ranks.max() is some((day, false, _, title)) {
-      text.add("jimma,oai:{number},2026-01-0{day},ጤፍ {title},,,,,,\n")
-    }
-  }
-
-  text
-}
-
-test "replies that are spread over runs give the plain model's catalog" (deliveries: [Delivery; 4])
-    with scenarios {
-  with_tool(() => {
-    var seen = List<Delivery>()
-    for run in 1..=3 {
-      arrived = deliveries.filter(delivery => delivery.runs.any(its_run => its_run == run))
-      for at, delivery in arrived { write_file("etd/replies/jimma/{at}.xml", delivery.xml()) }
-      _ = run_command(command)
-      for at in 0..arrived.size { remove_file("etd/replies/jimma/{at}.xml") }
-      seen += arrived
-      expect read_file("etd/catalog.csv") == plain_catalog(seen)
-    }
-  })
-}
-
-// By this time, the first request is for 2025-12-31 to 2027-01-07.
-const next_year = "etd --now 2027-01-08T09:00:00Z"
-const year_file = "etd/replies/jimma/2025-12-31_2027-01-07.xml"
-
-const headless_replies: List<Text> = [
-  "",
-  "<html><body>504 Gateway Time-out</body></html>",
-  "<OAI-PMH><responseDate>2027-01",
-]
-
-data Listed { file: Text, url: Text, reason: Text }
-
-fn listed_requests() -> List<Listed> {
-  text = read_file("etd/requests.tsv") else panic("a run has written it")
-  text.lines().map(line => {
-    [file, url, reason] = line.split('\t').list() else panic("a request has three cells")
-    Listed { file: "etd/{file}", url, reason }
-  })
-}
-
-fn reasons() -> List<Text> { listed_requests().map(request => request.reason) }
-
 test "a request that timed out is halved just once, and stays so without its file" with scenarios {
   contents = each(headless_replies)
   with_tool(() => {
@@ -486,24 +480,6 @@ test "a request that timed out is halved just once, and stays so without its fil
     expect reasons() == ["interrupted", "interrupted"]
   })
 }
-
-// Fetches every request, as README.md's loop does, and runs the tool.
-fn fetch_round(
-  catalog: FakeCatalog,
-  now: Str = "2027-01-08T09:00:00Z",
-  deletes_files: Bool = false,
-) -> CommandResult {
-  requests = listed_requests()
-  for request in requests { write_file(request.file, catalog.answer(request.url, now)) }
-  outcome = run_command("etd --now {now}")
-  if deletes_files {
-    for request in requests { remove_file(request.file) }
-  }
-
-  outcome
-}
-
-type DaysInTime = Int where 90 <= it <= 400
 
 test "a catalog that can answer 90 days in time is harvested, however it fails on more" (
   days: [DayOfYear; 4],
@@ -753,8 +729,6 @@ test "a capped reply that's mostly outside its range is stuck, and each run warn
   })
 }
 
-type DaysFromNewYear = Int where -100 <= it < 365
-
 test "a catalog that ignores dates isn't flooded, wherever its records lie" (
   days: [DaysFromNewYear; 3],
 ) with scenarios {
@@ -817,19 +791,6 @@ test "a reply from a catalog below the campus's address is refused" with scenari
     expect outcome.stdout.ends_with("jimma        0          0      0.0%         1\n")
     expect outcome.exit_code == 1 and outcome.stderr.contains("it's from {samples.url}/journals")
   })
-}
-
-const page2_file = "etd/replies/jimma/2025-12-31_2027-01-07_page2.xml"
-
-const page1 = PageXml { theses: [1, 2, 3], offers: "t/2" }
-const page2 = PageXml { theses: [4], repeats: "t/2", offers: "", sent: "2027-01-08T06:02:00Z" }
-
-fn error_xml(code: Str, sent: Str = page2.sent) -> Text {
-  samples.envelope_xml("", "<error code='{code}'>No</error>", sent)
-}
-
-fn failure_of(cause: Str) -> Text {
-  "harvest: jimma: the list for 2025-12-31 to 2027-01-07 has failed: {cause}\n"
 }
 
 test "a list that fails warns once, keeps its records, and has its range halved" with scenarios {
@@ -958,24 +919,6 @@ test "a list isn't failed by the pages of a later one for the same range" with s
     expect listed_requests().map(request => request.file) == [page2_file.replace("page2", "page3")]
   })
 }
-
-// The paging ticket's cases, each with several campuses at once.
-
-fn write_reply(name: Str, file: Str, text: Str) {
-  write_file("etd/replies/{name}/{file}.xml", text.replace(samples.url, url_of(name)))
-}
-
-// Runs the tool, and checks each campus's line of the summary. Returns the warnings.
-fn expect_rows(now: Str, rows: [Str]) -> Text {
-  outcome = run_command("etd --now {now}")
-  expect outcome.stdout.lines()[1..].map(line => line.words().list().join(" "))
-    == rows.map(row => Text(row))
-  expect outcome.exit_code == if outcome.stderr.is_empty() { 0 } else { 1 }
-  outcome.stderr
-}
-
-const year = "2025-12-31_2027-01-07"
-const middle_page = PageXml { ..page2, theses: [4, 5, 6], offers: "t/3" }
 
 test "a list is followed over several runs, and turning the setting off reopens it" with scenarios {
   others = [jimma.named("gondar"), following.named("hawassa")]
@@ -1108,179 +1051,6 @@ test "pages complete a crowded day, unless they fail or began before it was sett
   })
 }
 
-test "a bad renamed stops the run, is named, and nothing is written" with scenarios {
-  value = each(
-    `{"from":"oai:etd","to":"oai:etd.example.edu.et:"}`,
-    `{"from":"oai:etd.example.edu.et:","to":"oai:etd"}`,
-    `{"from":"oai:etd","to":"oai:etd"}`,
-    `{"from":"oai:192.0.2.7:","to":""}`,
-    `{"from":"","to":"oai:etd"}`,
-    `{"from":"a"}`,
-    `{"to":"b"}`,
-    `{"from":"a","to":null}`,
-    `{"from":"a","to":"b","too":"c"}`,
-    `{"from":"a","to":"b","to":"c"}`,
-    `[{"from":"a","to":"b"}]`,
-    `"a"`,
-  )
-
-  with_tool(() => {
-    write_file("etd/campuses.json", json.encode([jimma]).replace("}", ",\"renamed\":{value}}"))
-    outcome = run_command(next_year)
-    expect outcome.exit_code == 2 and outcome.stdout == ""
-    expect outcome.stderr.starts_with("harvest: etd/campuses.json: ")
-    expect outcome.stderr.contains("renamed")
-    expect read_file("etd/memory.json") is none and read_file("etd/catalog.csv") is none
-  })
-}
-
-// The cases of the ticket for `renamed`.
-
-const old_prefix = "oai:192.0.2.7:"
-const new_prefix = "oai:etd.example.edu.et:"
-
-fn renamed_to(to: Str) -> Move? { Move { from: old_prefix, to } }
-
-// The identifiers in a campus's rows of catalog.csv.
-fn listed_identifiers(name: Str) -> List<Text> {
-  text = read_file("etd/catalog.csv") else panic("a run has written it")
-  text.lines()
-    .filter_map(line => (try line.strip_prefix("{name},")).cut(',').0)
-    .map(identifier => Text(identifier))
-}
-
-// Runs the tool for a campus that has moved, with this setting, and checks its line of the summary.
-fn expect_moved_row(renamed: Move?, row: Str) {
-  write_campuses([Settings { cap: 10, reported_url: "http://192.0.2.7/oai", renamed }])
-  expect expect_rows("2027-01-08T09:00:00Z", [row]) == ""
-}
-
-fn write_old_reply(text: Str) {
-  write_reply("jimma", "before", text.replace(samples.url, "http://192.0.2.7/oai"))
-}
-
-test "renamed gives each thesis one row, with its files gone, and a typo leaves no trace"
-    with scenarios {
-  with_tool(() => {
-    write_old_reply(year_xml(theses_xml(["{old_prefix}1", "{old_prefix}2"]), "06:00"))
-    moved = theses_xml(["{new_prefix}1", "{new_prefix}2", "{new_prefix}3"])
-    write_reply("jimma", "after", year_xml(moved, "07:00"))
-    expect_moved_row(none, "jimma 5 0 100.0% 0")
-
-    for file in ["before", "after"] { remove_file("etd/replies/jimma/{file}.xml") }
-    expect_moved_row(renamed_to(new_prefix), "jimma 3 0 100.0% 0")
-    expect scenarios.holds(read_file("etd/coverage.svg"), ">3 theses, 100.0% complete")
-
-    late = theses_xml(["{old_prefix}4"]) + withdrawal_xml("{old_prefix}5", "2026-03-01")
-    write_old_reply(year_xml(late, "06:30"))
-    write_reply("jimma", "after", year_xml(withdrawal_xml("{new_prefix}5", "2026-03-01"), "07:30"))
-    expect_moved_row(renamed_to(new_prefix), "jimma 4 1 100.0% 0")
-    expect listed_identifiers("jimma") == [1, 2, 3, 4].map(number => "{new_prefix}{number}")
-    corrected = read_file("etd/catalog.csv")
-
-    expect_moved_row(renamed_to("oai:edt.example.edu.et:"), "jimma 6 2 100.0% 0")
-    expect_moved_row(none, "jimma 6 2 100.0% 0")
-    expect listed_identifiers("jimma")
-      == [1, 2, 4].map(number => "{old_prefix}{number}")
-        + [1, 2, 3].map(number => "{new_prefix}{number}")
-
-    expect_moved_row(renamed_to(new_prefix), "jimma 4 1 100.0% 0")
-    expect read_file("etd/catalog.csv") == corrected
-  })
-}
-
-test "renamed goes by the exact start of an identifier, and only for its own campus"
-    with scenarios {
-  both: List<Text> = ["{old_prefix}1", "{new_prefix}1"]
-  others: List<Text> = ["OAI:192.0.2.7:1", "x:{old_prefix}1", "x:{new_prefix}1"]
-  with_tool(() => {
-    write_campuses([
-      Settings { cap: 10, renamed: renamed_to(new_prefix) },
-      Settings { ..jimma.named("gondar"), cap: 10 },
-    ])
-    write_reply("jimma", "a", year_xml(theses_xml(both + others), "06:00", "2026-06-30"))
-    write_reply("gondar", "a", year_xml(theses_xml(both), "06:00"))
-    expect expect_rows("2027-01-08T09:00:00Z", ["jimma 4 0 48.7% 1", "gondar 2 0 100.0% 0"]) == ""
-    expect listed_identifiers("jimma") == [others[0], both[1], others[1], others[2]]
-    expect listed_identifiers("gondar") == both
-  })
-}
-
-// The first prefix is the catalog's own now, and the last is a typo for it.
-table Prefix | text: Str {
-  current    | "oai:"
-  former     | "ip:"
-  mistyped   | "oia:"
-}
-
-data MovedDelivery { delivery: Delivery, prefix: Prefix }
-
-// The replies that come to share a prefix are ranked as if they'd always had it.
-fn plain_renamed_catalog(seen: [MovedDelivery], to: Prefix) -> Text {
-  var text: Text = heading
-  for prefix in Prefix.all.sorted_by(prefix => prefix.text) {
-    sharing =
-      seen.filter(moved => prefix == if moved.prefix is :former { to } else { moved.prefix })
-    rows = plain_catalog(sharing.map(moved => moved.delivery))
-    text.add(rows.trim_prefix(heading).replace(",oai:", ",{prefix.text}"))
-  }
-
-  text
-}
-
-// A target of :former leaves the setting out.
-test "each run gives the plain model's catalog, whatever renamed was in the runs before" (
-  deliveries: [MovedDelivery; 5],
-  targets: [Prefix; 3],
-) with scenarios {
-  with_tool(() => {
-    var seen = List<MovedDelivery>()
-    for index, to in targets {
-      renamed = if to is :former { none } else { Move { from: "ip:", to: to.text } }
-      write_campuses([Settings { renamed }])
-      arrived = deliveries.filter(moved => moved.delivery.runs.any(run => run == index + 1))
-      for at, moved in arrived {
-        text = moved.delivery.xml().replace(">oai:", ">{moved.prefix.text}")
-        write_file("etd/replies/jimma/{at}.xml", text)
-      }
-
-      _ = run_command(command)
-      for at in 0..arrived.size { remove_file("etd/replies/jimma/{at}.xml") }
-      seen += arrived
-      expect read_file("etd/catalog.csv") == plain_renamed_catalog(seen, to)
-    }
-  })
-}
-
-test "renamed changes no warning, list of pages or request, and nothing in the memory"
-    with scenarios {
-  // The list has thesis 1 under both identifiers, and its datestamp goes back between them.
-  first = page1.text().replace(">oai:", ">{old_prefix}")
-  second =
-    PageXml { ..page2, theses: [1], stamp: "2026-02-01" }.text().replace(">oai:", ">{new_prefix}")
-  backdated = year_xml(thesis_xml("{old_prefix}2", "2026-02-01", "Teff"), "07:00", "2026-02-28")
-  with_tool(() => {
-    write_reply("jimma", year, first)
-    write_reply("jimma", "{year}_page2", second)
-    write_reply("jimma", "backdated", backdated)
-    var memories = List<Text?>()
-    for (renamed, theses) in [(renamed_to(new_prefix), 3), (none, 4)] {
-      write_campuses([Settings { ..following, renamed }])
-      expect expect_rows("2027-01-09T09:00:00Z", ["jimma {theses} 0 99.7% 1"])
-        == "harvest: etd/replies/jimma/backdated.xml: the datestamp of {old_prefix}2 went back,"
-          + " so the campus should save it again\n"
-      expect listed_requests().map(request => request.file)
-        == ["etd/replies/jimma/2027-01-06_2027-01-08.xml"]
-      memories.push(read_file("etd/memory.json"))
-      remove_file("etd/memory.json")
-    }
-
-    expect memories[0] == memories[1]
-  })
-}
-
-// The cases of the ticket for five faults.
-
 test "a later page that repeats its list's dates, and not its token, completes nothing"
     with scenarios {
   alone = PageXml { theses: [4], sent: "2027-01-08T06:30:00Z" }
@@ -1320,20 +1090,6 @@ test "dates that a later page completed in an older memory are open again" with 
   })
 }
 
-const next_days = "2027-01-06_2027-01-08"
-const next_attributes = samples.range_attributes("2027-01-06", "2027-01-08")
-const bad_argument = "<error code='badArgument'/>"
-
-fn complete_campuses(names: [Str], settings: Settings = jimma) {
-  write_campuses(names.map(name => settings.named(name)))
-  for name in names {
-    write_reply(name, year, year_xml(theses_xml(["oai:1"]), "06:00"))
-  }
-
-  outcome = run_command(next_year)
-  expect outcome.exit_code == 0 and outcome.stdout.count(" 100.0%") == names.size
-}
-
 test "a later page or an error shows a fallen clock, by its dates or its name" with scenarios {
   sent = "2026-06-01T12:00:00Z"
   with_tool(() => {
@@ -1349,26 +1105,6 @@ test "a later page or an error shows a fallen clock, by its dates or its name" w
     }
   })
 }
-
-// What a reply may say of its request, and what may follow that.
-table Echo     | attributes: Str {
-  nothing      | ""
-  dates        | "from='2027-01-06' until='2027-01-08'"
-  one_date     | "from='2027-01-06'"
-  token        | "resumptionToken='t'"
-  other_set    | "from='2027-01-06' until='2027-01-08' set='maps'"
-  other_format | "metadataPrefix='marc'"
-}
-
-table Body   | xml: Str {
-  refusal    | "<error code='badArgument'/>"
-  no_match   | "<error code='noRecordsMatch'/>"
-  empty_list | "<ListRecords/>"
-  token      | "<ListRecords><resumptionToken>u</resumptionToken></ListRecords>"
-  damaged    | "<ListRecords><record>"
-}
-
-type HoursBehind = Int where 1 <= it <= 400 * 24
 
 // Gondar gets an ordinary reply with the same date and range, which is cut short.
 test "every kind of reply reports a fallen clock once, and reopens the same dates" (
@@ -1451,8 +1187,6 @@ test "a clock that fell to before since warns on every run, until since is lower
   })
 }
 
-type DaysBeforeNewYear = Int where -300 <= it <= 10_000
-
 // A thesis is saved each time that the clock has fallen, just as a reply is sent.
 test "what a fallen clock stamped is collected, or each run gives advice that collects it" (
   falls: [(DaysBeforeNewYear, SecondOfDay); 2],
@@ -1485,10 +1219,6 @@ test "what a fallen clock stamped is collected, or each run gives advice that co
     expect outcome.stdout.ends_with(" 2          0    100.0%         0\n") and outcome.stderr == ""
   })
 }
-
-const php_warning = "\n<b>Warning</b>: Cannot modify header information"
-
-fn cut_short(text: Str) -> Text { text.replace("</ListRecords></OAI-PMH>", "<record><hea") }
 
 test "a range that's interrupted twice is stuck, if halving can't help" with scenarios {
   names = ["jimma", "gondar", "hawassa", "mekelle"]
