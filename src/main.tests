@@ -1,7 +1,6 @@
 // Runs the real main on a simulated machine. end_to_end/ has a file of such tests for each rule,
 // and they share these helpers.
 import json { Json }
-import sim
 import server/scenarios { CommandResult, read_file, remove_file, run_command, write_file }
 import ./datestamp { Granularity }
 import ./fake_catalog { FakeCatalog }
@@ -70,30 +69,12 @@ pub fn with_tool(scene: fn()) {
   scenarios.run(main, autostart: false, files: [("etd/campuses.json", json.encode([jimma]))], scene)
 }
 
-// The first half is only in the memory, and the second is waiting to be read.
-fn leave_half_read() {
-  write_file("etd/replies/jimma/a.xml", first_half)
-  expect run_command(command).exit_code == 0
-  write_file("etd/replies/jimma/a.xml", second_half)
-}
-
-// This withdrawal can't be applied, and one warning is all that says so.
-fn leave_backdated_withdrawal() {
-  write_file("etd/replies/jimma/a.xml", first_half)
-  expect run_command(command).exit_code == 0
-  withdrawal = withdrawal_xml("oai:1", "2026-01-04")
-  write_file(
-    "etd/replies/jimma/a.xml",
-    list_xml("2026-01-01", "2026-01-09", withdrawal, sent: "2026-02-01T13:00:00Z"),
-  )
-}
-
 // With so few values, copies often tie. A title of none is a withdrawal.
 pub type Few = Int where 1 <= it <= 3
 
 // By this time, the first request is for 2025-12-31 to 2027-01-07.
 pub const next_year = "etd --now 2027-01-08T09:00:00Z"
-const year_file = "etd/replies/jimma/2025-12-31_2027-01-07.xml"
+pub const year_file = "etd/replies/jimma/2025-12-31_2027-01-07.xml"
 
 const headless_replies: List<Text> = [
   "",
@@ -111,7 +92,7 @@ pub fn listed_requests() -> List<Listed> {
   })
 }
 
-fn reasons() -> List<Text> { listed_requests().map(request => request.reason) }
+pub fn reasons() -> List<Text> { listed_requests().map(request => request.reason) }
 
 // Fetches every request, as README.md's loop does, and runs the tool.
 fn fetch_round(
@@ -133,7 +114,7 @@ type DaysInTime = Int where 90 <= it <= 400
 
 type DaysFromNewYear = Int where -100 <= it < 365
 
-const page2_file = "etd/replies/jimma/2025-12-31_2027-01-07_page2.xml"
+pub const page2_file = "etd/replies/jimma/2025-12-31_2027-01-07_page2.xml"
 
 pub const page1 = PageXml { theses: [1, 2, 3], offers: "t/2" }
 pub const page2 = PageXml { theses: [4], repeats: "t/2", offers: "", sent: "2027-01-08T06:02:00Z" }
@@ -216,88 +197,6 @@ test "the first run asks for everything" with scenarios {
   })
 }
 
-test "unusable files are named, and the rest are still read" with scenarios {
-  with_tool(() => {
-    write_file("etd/replies/jimma/.hidden", "")
-    write_file("etd/replies/jimma/a.xml", "<html>Sign in to the campus network</html>")
-    write_file("etd/replies/jimma/b.xml", first_half.replace("etd.example", "other.example"))
-    write_file("etd/replies/jimma/c/d.xml", first_half)
-    write_file("etd/replies/jimma/e.xml", second_half)
-    write_file("etd/replies/jima/f.xml", first_half)
-    outcome = run_command(command)
-    expect outcome.exit_code == 1
-    expect outcome.stderr.lines() == [
-      "harvest: skipped etd/replies/jimma/a.xml: it isn't an OAI-PMH reply",
-      "harvest: skipped etd/replies/jimma/b.xml: it's from https://other.example.edu.et/oai"
-        + " with no set, which isn't what campuses.json gives",
-      "harvest: skipped etd/replies/jimma/c: it's a folder",
-      "harvest: skipped etd/replies/jima: no campus has that name",
-    ]
-    expect outcome.stdout.ends_with("jimma        1          1     53.3%         1\n")
-  })
-}
-
-test "a reply that says it's unfinished completes nothing, and its records are kept"
-    with scenarios {
-  (ending, reason, stderr) = each(
-    ("</ListRecords><resumptionToken>x</resumptionToken>", "capped", ""),
-    ("<resumptionToken/><resumptionToken>x</resumptionToken></ListRecords>", "capped", ""),
-    (
-      "</ListRecords><error>timeout</error>",
-      "interrupted",
-      "harvest: etd/replies/jimma/a.xml: it reports an error, so it completes nothing\n",
-    ),
-  )
-
-  with_tool(() => {
-    write_file("etd/replies/jimma/a.xml", everything.replace("</ListRecords>", ending))
-    outcome = run_command(command)
-    expect outcome.stdout.contains("jimma        1          0      0.0%")
-    expect outcome.stderr == stderr
-    expect scenarios.holds(read_file("etd/requests.tsv"), "\t{reason}\n")
-    expect run_command(command) == CommandResult { stdout: outcome.stdout }
-  })
-}
-
-test "a range that a lower cap reopened stays open when the cap is raised" with scenarios {
-  records = [1, 2, 3, 4].map(number => thesis_xml("oai:{number}", "2026-01-05", "Teff"))
-  with_tool(() => {
-    write_file("etd/replies/jimma/a.xml", list_xml("2025-12-31", "2026-01-31", records.join("")))
-    for (cap, share) in [(5, " 100.0%"), (3, " 0.0%"), (9, " 0.0%")] {
-      write_campuses([Settings { cap }])
-      expect run_command(command).stdout.contains(share)
-    }
-  })
-}
-
-test "correcting a campus's url opens its dates, and keeps its records" with scenarios {
-  with_tool(() => {
-    write_campuses([Settings { url: "https://etd.example.edu.et/journals/oai" }])
-    write_file("etd/replies/jimma/a.xml", everything.replace("/oai<", "/journals/oai<"))
-    expect run_command(command).stdout.ends_with("jimma        1          0    100.0%         0\n")
-
-    write_campuses([jimma])
-    remove_file("etd/replies/jimma/a.xml")
-    expect run_command(command).stdout.ends_with("jimma        1          0      0.0%         1\n")
-  })
-}
-
-test "a day that's just as long as a low guess completes once the cap is raised" with scenarios {
-  teff = thesis_xml("oai:1", "2026-01-05", "Teff").repeat(3)
-  coffee = thesis_xml("oai:2", "2026-01-06", "Coffee")
-  with_tool(() => {
-    write_file("etd/replies/jimma/a.xml", list_xml("2026-01-05", "2026-01-06", teff + coffee))
-    for (cap, day, is_stuck) in [(3, 1, true), (9, 2, true), (9, 3, false)] {
-      now = "2026-02-0{day}T12:00:00Z"
-      write_campuses([Settings { cap }])
-      write_file("etd/replies/jimma/b.xml", list_xml("2026-01-05", "2026-01-05", teff, sent: now))
-      expect run_command("etd --now {now}").stderr.contains("alone fills a reply") == is_stuck
-    }
-
-    expect scenarios.holds(read_file("etd/coverage.svg"), "Complete: 2026-01-05 to 2026-01-05")
-  })
-}
-
 test "a right clock isn't reported, though the clock error is under a day" with scenarios {
   with_tool(() => {
     write_campuses([Settings { clock_error_hours: 6 }])
@@ -309,160 +208,9 @@ test "a right clock isn't reported, though the clock error is under a day" with 
   })
 }
 
-test "damaged settings or memory stop the run, and nothing is written" with scenarios {
-  file = each("etd/campuses.json", "etd/memory.json")
-  with_tool(() => {
-    write_file(file, `{}`)
-    outcome = run_command(command)
-    expect outcome.exit_code == 2
-    expect outcome.stderr.starts_with("harvest: {file}: ")
-    expect read_file(file) == `{}`
-    expect read_file("etd/catalog.csv") is none
-  })
-}
-
 test "a wrong command line exits with 2" with scenarios {
   arguments = each("", "missing", "etd --now yesterday", "etd --now 0000-01-01T00:00:00Z")
   with_tool(() => { expect run_command(arguments).exit_code == 2 })
-}
-
-test "after a kill, a power cut or a disk fault, the next run has lost nothing" with scenarios {
-  with_tool(() => {
-    leave_half_read()
-    scenarios.check_all_or_nothing(command, reads: [command])
-  })
-}
-
-test "two runs at once act as if one ran after the other" with scenarios {
-  with_tool(() => {
-    leave_half_read()
-    scenarios.check_concurrent(command, "etd --now 2026-03-01T12:00:00Z")
-  })
-}
-
-test "a paused run never overwrites what a second one collects meanwhile" with scenarios {
-  operation = each(1..=80)
-  with_tool(() => {
-    write_file("etd/replies/jimma/a.xml", first_half)
-    (first, second) = sim.pause_at_file_operation(
-      operation,
-      4s,  // A minute's pause would time the operation out, as a failing disk does.
-      () => run_command(command),
-      _ => {
-        write_file("etd/replies/jimma/b.xml", second_half)
-        run_command(command)
-      },
-    )
-
-    expect first.exit_code == 0
-    if operation == 80 { expect second is none }  // So no operation was left out.
-    if second is some(outcome) {
-      expect outcome.exit_code == 0
-      for name in ["a", "b"] { remove_file("etd/replies/jimma/{name}.xml") }
-      expect run_command(command).exit_code == 0
-      expect read_file("etd/catalog.csv") == final_catalog
-    }
-  })
-}
-
-test "once a run exits with 0, its replies can be deleted, whatever had failed" with scenarios {
-  with_tool(() => {
-    leave_half_read()
-    outcome = simulate(() => run_command(command))
-    remove_file("etd/replies/jimma/a.xml")
-    expect run_command(command).exit_code == 0
-    if read_file("etd/catalog.csv") != final_catalog {
-      expect outcome.exit_code != 0
-      expect read_file("etd/catalog.csv")
-        == heading + "jimma,oai:1,2026-01-05,Tef,,,,,,\njimma,oai:2,2026-01-06,Coffee,,,,,,\n"
-      expect scenarios.holds(read_file("etd/requests.tsv"), "from=2026-01-15&until=2026-01-31")
-    }
-  })
-}
-
-test "what needs a person is reported" with scenarios {
-  teff = thesis_xml("oai:1", "2026-01-05", "Teff")
-  with_tool(() => {
-    write_file("etd/replies/jimma/a.xml", list_xml("2026-01-05", "2026-01-05", teff.repeat(3)))
-    write_file("etd/replies/jimma/b.xml", list_xml("", "", teff))
-    for sent in ["2026-01-20", "2026-01-21"] {
-      write_file("etd/replies/jimma/{sent}", list_xml("2026-01-09", "2026-01-09", "<a>", sent))
-    }
-
-    outcome = run_command(command)
-    expect outcome.exit_code == 1
-    expect outcome.stderr.lines() == [
-      "harvest: etd/replies/jimma/2026-01-20: its XML is damaged at line 3, so it completes nothing",
-      "harvest: etd/replies/jimma/2026-01-21: its XML is damaged at line 3, so it completes nothing",
-      "harvest: etd/replies/jimma/b.xml: it doesn't say which dates it answers, so it completes none",
-      "harvest: jimma: 2026-01-05 alone fills a reply, so it stays open until the campus raises its cap"
-        + "; try setting follow_tokens to true",
-      "harvest: jimma: 2026-01-09 can't be split further, and its replies are cut short or damaged"
-        + ", so it's stuck",
-    ]
-  })
-}
-
-test "a warning isn't lost when a report can't be written" with scenarios {
-  with_tool(() => {
-    leave_backdated_withdrawal()
-    remove_file("etd/catalog.csv")
-    write_file("etd/catalog.csv/in-the-way", "")
-    outcome = run_command(command)
-    expect outcome.exit_code == 2
-    expect outcome.stderr.contains("the datestamp of oai:1 went back")
-  })
-}
-
-test "whatever fails, this run or the next gives a reply's warning" with scenarios {
-  with_tool(() => {
-    leave_backdated_withdrawal()
-    first = simulate(() => run_command(command))
-    second = run_command(command)
-    expect (first.stderr + second.stderr).contains("the datestamp of oai:1 went back")
-  })
-}
-
-test "a memory that has lost its records isn't taken for an empty catalog" with scenarios {
-  ledger = `{"receipts":[],"caps":[3]}`
-  with_tool(() => {
-    write_file("etd/memory.json", `{"campuses":{"jimma":{"catalog":{},"ledger":` + ledger + `}}}`)
-    expect run_command(command).exit_code == 2
-  })
-}
-
-test "a memory that has lost its earlier receipts is refused" with scenarios {
-  with_tool(() => {
-    leave_half_read()
-    saved = read_file("etd/memory.json") else panic("a run has saved it")
-    damaged = saved.replace(`"batch":0`, `"batch":1`)
-    write_file("etd/memory.json", damaged)
-    outcome = run_command(command)
-    expect outcome.exit_code == 2
-    expect outcome.stderr.starts_with("harvest: etd/memory.json: ")
-    expect read_file("etd/memory.json") == damaged
-  })
-}
-
-test "a memory that has no addresses stays complete, until the campus's changes" with scenarios {
-  with_tool(() => {
-    write_file("etd/replies/jimma/a.xml", everything)
-    expect run_command(command).exit_code == 0
-    saved = read_file("etd/memory.json") else panic("a run has saved it")
-    older = saved.replace(",\"url\":\"{samples.url}\"", "")
-    expect older != saved
-    write_file("etd/memory.json", older)
-
-    moved = Settings { url: "https://new.example.edu.et/oai" }
-    for (changed, share) in [
-      (Settings { url: "http://etd.example.edu.et/oai" }, " 100.0%"),
-      (moved, " 0.0%"),
-      (Settings { ..moved, reported_url: samples.url }, " 100.0%"),
-    ] {
-      write_campuses([changed])
-      expect run_command(command).stdout.contains(share)
-    }
-  })
 }
 
 test "a request that timed out is halved just once, and stays so without its file" with scenarios {
@@ -762,37 +510,6 @@ test "a harvest ends once its catalog stops ignoring dates" with scenarios {
   })
 }
 
-test "a memory from before drifts were kept opens, and a file that's left undoes its split"
-    with scenarios {
-  arrival = `{"read_at":1799398800,"cap":3,"batch":0,"url":"https://etd.example.edu.et/oai"}`
-  saved = `{"campuses":{"jimma":{"catalog":{"versions":{"oai:1":{"stamp":1563148800,`
-    + `"sent":1799388000}}},"ledger":{"receipts":[[{"asked":{"start":1767139200,"end":1799366400},`
-    + `"sent":1799388000,"records":3,"ending":"whole"},ARRIVAL],[{"asked":{"start":1767139200,`
-    + `"end":1769904000},"sent":1799384400,"records":0,"ending":"whole"},ARRIVAL]],"caps":[3]}}}}`
-  records = withdrawal_xml("oai:1", "2019-07-15").repeat(3)
-  with_tool(() => {
-    write_file("etd/memory.json", saved.replace("ARRIVAL", arrival))
-    expect run_command(next_year).stdout
-      .ends_with("jimma        0          1      8.3%         2\n")
-
-    write_file(year_file, year_xml(records))
-    expect run_command(next_year).stderr
-      == "harvest: jimma: 2026-02-01 to 2027-01-06 is stuck: "
-        + "the catalog sends records from outside the range; try setting follow_tokens to true\n"
-    expect reasons() == ["stuck"]
-  })
-}
-
-test "a reply from a catalog below the campus's address is refused" with scenarios {
-  text = each(year_xml(""), undated_empty_xml()).replace("/oai<", "/oai/journals<")
-  with_tool(() => {
-    write_file(year_file, text)
-    outcome = run_command(next_year)
-    expect outcome.stdout.ends_with("jimma        0          0      0.0%         1\n")
-    expect outcome.exit_code == 1 and outcome.stderr.contains("it's from {samples.url}/journals")
-  })
-}
-
 test "a list that fails warns once, keeps its records, and has its range halved" with scenarios {
   ignored = "the answer to its token doesn't repeat that token"
   (text, theses, cause) = each<(Text, Int, Text)>(
@@ -1063,30 +780,6 @@ test "a later page that repeats its list's dates, and not its token, completes n
     rows = ["jimma 4 0 0.0% 2", "gondar 3 0 0.0% 2", "hawassa 1 0 0.0% 1"]
     expect expect_rows("2027-01-08T09:00:00Z", rows).count("has failed") == 2
     expect reasons() == ["capped", "capped", "capped", "capped", "unanswered"]
-  })
-}
-
-test "dates that a later page completed in an older memory are open again" with scenarios {
-  range = `{"start":1767139200,"end":1799366400}`
-  address = `"url":"https://etd.example.edu.et/oai"`
-  saved = `{"campuses":{"jimma":{"catalog":{"versions":{}},"ledger":{"receipts":[[{"asked":RANGE,`
-    + `"sent":1799389800,"records":0,"ending":"whole"},{"read_at":1799398800,"cap":3,"batch":0,`
-    + `URL}]],"caps":[3],"faults":[{"file":{"range":RANGE,"granularity":"day","page":2},URL,`
-    + `"sent":SENT,"kind":"no_token"}]}}}}`
-  (fault_sent, row) = each(("1799389800", "jimma 0 0 0.0% 1"), ("1799389801", "jimma 0 0 100.0% 0"))
-  with_tool(() => {
-    write_file(
-      "etd/memory.json",
-      saved.replace("RANGE", range).replace("URL", address).replace("SENT", fault_sent),
-    )
-
-    for _ in 0..2 { expect expect_rows("2027-01-08T09:00:00Z", [row]) == "" }
-
-    // From now on, a whole reply counts though a later page has the same date.
-    for file in [year_file, page2_file] { write_file(file, year_xml("", "07:00")) }
-    for _ in 0..2 {
-      _ = expect_rows("2027-01-08T09:00:00Z", ["jimma 0 0 100.0% 0"])
-    }
   })
 }
 
