@@ -2,11 +2,11 @@
 // and they share these helpers.
 import json { Json }
 import server/scenarios { CommandResult, read_file, remove_file, run_command, write_file }
-import ./datestamp { Granularity }
+import ./datestamp
 import ./fake_catalog { FakeCatalog }
 import ./samples {
-  DayOfYear, PageXml, SecondOfDay, list_xml, noons, theses_xml, thesis_xml, undated_empty_xml,
-  withdrawal_xml, year_xml,
+  PageXml, SecondOfDay, list_xml, noons, theses_xml, thesis_xml, undated_empty_xml, withdrawal_xml,
+  year_xml,
 }
 import ./span { Second }
 
@@ -76,12 +76,6 @@ pub type Few = Int where 1 <= it <= 3
 pub const next_year = "etd --now 2027-01-08T09:00:00Z"
 pub const year_file = "etd/replies/jimma/2025-12-31_2027-01-07.xml"
 
-const headless_replies: List<Text> = [
-  "",
-  "<html><body>504 Gateway Time-out</body></html>",
-  "<OAI-PMH><responseDate>2027-01",
-]
-
 pub data Listed { file: Text, url: Text, reason: Text }
 
 pub fn listed_requests() -> List<Listed> {
@@ -95,7 +89,7 @@ pub fn listed_requests() -> List<Listed> {
 pub fn reasons() -> List<Text> { listed_requests().map(request => request.reason) }
 
 // Fetches every request, as README.md's loop does, and runs the tool.
-fn fetch_round(
+pub fn fetch_round(
   catalog: FakeCatalog,
   now: Str = "2027-01-08T09:00:00Z",
   deletes_files: Bool = false,
@@ -109,8 +103,6 @@ fn fetch_round(
 
   outcome
 }
-
-type DaysInTime = Int where 90 <= it <= 400
 
 type DaysFromNewYear = Int where -100 <= it < 365
 
@@ -211,254 +203,6 @@ test "a right clock isn't reported, though the clock error is under a day" with 
 test "a wrong command line exits with 2" with scenarios {
   arguments = each("", "missing", "etd --now yesterday", "etd --now 0000-01-01T00:00:00Z")
   with_tool(() => { expect run_command(arguments).exit_code == 2 })
-}
-
-test "a request that timed out is halved just once, and stays so without its file" with scenarios {
-  contents = each(headless_replies)
-  with_tool(() => {
-    write_file(year_file, contents)
-    first = run_command(next_year)
-    expect first.exit_code == 1
-    expect first.stderr.starts_with("harvest: skipped {year_file}: ")
-    expect first.stdout.ends_with("jimma        0          0      0.0%         2\n")
-    expect run_command(next_year) == first
-
-    remove_file(year_file)
-    expect run_command(next_year) == CommandResult { stdout: first.stdout }
-    expect reasons() == ["interrupted", "interrupted"]
-  })
-}
-
-test "a catalog that can answer 90 days in time is harvested, however it fails on more" (
-  days: [DayOfYear; 4],
-  max_days: DaysInTime,
-  failure: Few,
-  granularity: Granularity,
-  deletes_files: Bool,
-) with scenarios {
-  catalog = FakeCatalog { stamps: noons(days), max_days, error_page: headless_replies[failure - 1] }
-  with_tool(() => {
-    write_campuses([Settings { granularity: granularity.name }])
-    var outcome = run_command(next_year)
-    for _ in 0..20 {
-      if listed_requests().is_empty() { break }
-      outcome = fetch_round(catalog, deletes_files: deletes_files)
-    }
-
-    expect outcome.stdout.ends_with(" {catalog.stamps.size}          0    100.0%         0\n")
-  })
-}
-
-test "only a file with no heading, that's named for over 90 days, is halved at once"
-    with scenarios {
-  refusal = samples.envelope_xml("", "<error code='badArgument'/>")
-  (name, contents, expected) = each<(Text, Text, List<Text>)>(
-    ("2026-10-09_2027-01-07.xml", "", ["interrupted", "interrupted"]),
-    ("2026-10-09T235959Z_2027-01-07T235959Z.xml", "", ["interrupted", "interrupted"]),
-    ("2026-10-10_2027-01-07.xml", "", ["unanswered"]),
-    ("reply.xml", "", ["unanswered"]),
-    ("2026-10-09_2027-01-07_page2.xml", "", ["unanswered"]),
-    ("2026-10-09_2027-01-07_page2.xml", undated_empty_xml(), ["unanswered"]),
-    ("2026-10-09_2027-01-07.xml", refusal, ["unanswered"]),
-    ("2026-10-09_2027-01-07.xml", everything.replace("'oai_dc'", "'marc'"), ["unanswered"]),
-    ("2026-10-09_2027-01-07.xml", everything.replace("etd.", "other."), ["unanswered"]),
-  )
-
-  with_tool(() => {
-    write_campuses([Settings { since: "2026-10-11" }])
-    write_file("etd/replies/jimma/{name}", contents)
-    expect run_command(next_year).exit_code == 1
-    expect reasons() == expected
-  })
-}
-
-test "a timeout reopens nothing, though its name reaches far past the clock" with scenarios {
-  file = "etd/replies/jimma/2025-12-31_2099-01-01.xml"
-  with_tool(() => {
-    write_file("etd/replies/jimma/a.xml", everything)
-    before = run_command(command)
-    write_file(file, "")
-    expect run_command(command) == CommandResult {
-      exit_code: 1,
-      stdout: before.stdout,
-      stderr: "harvest: skipped {file}: it isn't an OAI-PMH reply\n",
-    }
-  })
-}
-
-test "a timeout says nothing about another address or set" with scenarios {
-  changed = each(Settings { url: "https://new.example.edu.et/oai" }, Settings { set: "msc" })
-  with_tool(() => {
-    write_file(year_file, "")
-    _ = run_command(next_year)
-    remove_file(year_file)
-    write_campuses([changed])
-    _ = run_command(next_year)
-    expect reasons() == ["unanswered"]
-
-    write_file(year_file, "")
-    _ = run_command(next_year)
-    expect reasons() == ["interrupted", "interrupted"]
-  })
-}
-
-test "noRecordsMatch without dates completes the range in its file's name" with scenarios {
-  settings = each(
-    Settings { granularity: "day" },
-    Settings { granularity: "second" },
-    Settings { set: "theses" },
-  )
-
-  with_tool(() => {
-    write_campuses([settings])
-    _ = run_command(next_year)
-    write_file(listed_requests()[0].file, undated_empty_xml())
-    outcome = run_command(next_year)
-    expect outcome.stdout.ends_with("jimma        0          0    100.0%         0\n")
-    expect outcome.exit_code == 0
-  })
-}
-
-test "a harvest ends with no warning, however little noRecordsMatch repeats" (
-  days: [DayOfYear; 4],
-  has_set: Bool,
-  repeats_verb: Bool,
-  repeats_set: Bool,
-) with scenarios {
-  var empty_echo = ""
-  if repeats_verb { empty_echo.add("verb='ListRecords' metadataPrefix='oai_dc'") }
-  if has_set and repeats_set { empty_echo.add(" set='theses'") }
-  catalog = FakeCatalog { stamps: noons(days), empty_echo }
-  with_tool(() => {
-    if has_set { write_campuses([Settings { set: "theses" }]) }
-    var outcome = run_command(next_year)
-    for _ in 0..20 {
-      if listed_requests().is_empty() { break }
-      outcome = fetch_round(catalog)
-      expect outcome.stderr == ""
-    }
-
-    expect outcome.stdout.ends_with(" {catalog.stamps.size}          0    100.0%         0\n")
-  })
-}
-
-test "noRecordsMatch with no set counts only for the one that it was first read under"
-    with scenarios {
-  with_set = Settings { set: "thessis" }
-  (first, second) =
-    each((with_set, Settings { set: "theses" }), (with_set, jimma), (jimma, with_set))
-
-  with_tool(() => {
-    write_file(year_file, undated_empty_xml())
-    for (current, share) in [(first, " 100.0%"), (second, " 0.0%"), (first, " 100.0%")] {
-      write_campuses([current])
-      outcome = run_command(next_year)
-      expect outcome.stdout.contains(share) and outcome.exit_code == 0
-    }
-
-    write_campuses([second])
-    write_file(year_file, undated_empty_xml(sent: "2027-01-08T07:00:00Z"))
-    expect run_command(next_year).stdout.contains(" 100.0%")
-  })
-}
-
-test "noRecordsMatch keeps its first set, though its address was refused then" with scenarios {
-  with_tool(() => {
-    write_campuses([Settings { set: "thessis" }])
-    write_file(year_file, undated_empty_xml().replace(samples.url, "http://localhost/oai"))
-    expect run_command(next_year).stderr.contains("it's from http://localhost/oai")
-
-    write_campuses([Settings { reported_url: "http://localhost/oai" }])
-    outcome = run_command(next_year)
-    expect outcome.stdout.contains(" 0.0%") and outcome.exit_code == 0
-  })
-}
-
-test "a range from a name is under the usual rules for sets and clocks" with scenarios {
-  (text, warning) = each(
-    (undated_empty_xml("set='maps'"), "with the set maps"),
-    (undated_empty_xml(sent: "2000-01-01"), "clock is far behind"),
-  )
-
-  with_tool(() => {
-    write_file(year_file, text)
-    outcome = run_command(next_year)
-    expect outcome.stdout.contains(" 0.0%") and outcome.stderr.contains(warning)
-  })
-}
-
-test "an until that's repeated as midnight leaves its day open, and warns once" with scenarios {
-  text = list_xml("2025-12-31T00:00:00Z", "2026-06-30T00:00:00Z", "", sent: "2027-01-08")
-  with_tool(() => {
-    write_file("etd/replies/jimma/2025-12-31_2026-06-30.xml", text)
-    outcome = run_command(next_year)
-    expect outcome.stdout.ends_with(" 48.5%         1\n")
-    expect outcome.exit_code == 1
-    expect outcome.stderr
-      == "harvest: etd/replies/jimma/2025-12-31_2026-06-30.xml: "
-        + "its range stops before the end of its last day, so set granularity to second\n"
-    expect run_command(next_year) == CommandResult { stdout: outcome.stdout }
-  })
-}
-
-test "a catalog that ends a day early gets advice, which ends its harvest" (
-  days: [DayOfYear; 2],
-  day_ends_at: SecondOfDay,
-) with scenarios {
-  catalog = FakeCatalog { stamps: noons(days), day_ends_at }
-
-  // No overlap hides the last day.
-  exact = Settings { clock_error_hours: 0 }
-  with_tool(() => {
-    write_campuses([exact])
-    _ = run_command(next_year)
-    is_advised = fetch_round(catalog).stderr.contains("set granularity to second")
-    expect is_advised == not listed_requests().is_empty()
-
-    write_campuses([Settings { ..exact, granularity: "second" }])
-    _ = run_command(next_year)
-    outcome = fetch_round(catalog)
-    expect outcome.stdout.ends_with(" {catalog.stamps.size}          0    100.0%         0\n")
-    expect outcome.stderr == ""
-  })
-}
-
-test "while a campus takes seconds, a name in days leaves its last day open" with scenarios {
-  in_days = "etd/replies/jimma/2025-12-31_2026-06-30.xml"
-  with_tool(() => {
-    write_file(in_days, undated_empty_xml())
-    for (granularity, share) in [("day", " 48.7%"), ("second", " 48.5%"), ("day", " 48.7%")] {
-      write_campuses([Settings { granularity }])
-      outcome = run_command(next_year)
-      expect outcome.stdout.contains(share) and outcome.exit_code == 0
-      remove_file(in_days)
-    }
-
-    write_campuses([Settings { granularity: "second" }])
-    write_file("etd/replies/jimma/2025-12-31T000000Z_2026-06-30T235959Z.xml", undated_empty_xml())
-    expect run_command(next_year).stdout.contains(" 48.7%")
-  })
-}
-
-test "a catalog that ends a day early and repeats no dates loses nothing, once it takes seconds" (
-  day_ends_at: SecondOfDay,
-) with scenarios {
-  catalog = FakeCatalog {
-    stamps: [samples.at("2027-01-07T23:59:59Z")],
-    day_ends_at,
-    empty_echo: "",
-  }
-
-  exact = Settings { clock_error_hours: 0 }
-  with_tool(() => {
-    for current in [exact, Settings { ..exact, granularity: "second" }] {
-      write_campuses([current])
-      _ = run_command(next_year)
-      _ = fetch_round(catalog)
-    }
-
-    expect run_command(next_year).stdout.ends_with(" 1          0    100.0%         0\n")
-  })
 }
 
 test "a capped reply that's mostly outside its range is stuck, and each run warns" with scenarios {
