@@ -5,8 +5,6 @@ import server/scenarios { CommandResult, read_file, remove_file, run_command, wr
 import ./fake_catalog { FakeCatalog }
 import ./samples { PageXml, list_xml, thesis_xml, withdrawal_xml }
 
-pub const command = "etd --now 2026-02-01T12:00:00Z"
-
 // A campus's entry in campuses.json. What's none is left out, so that the program's default
 // applies.
 pub data Settings {
@@ -40,36 +38,28 @@ pub fn write_campuses(campuses: List<Settings>) {
   write_file("etd/campuses.json", json.encode(campuses))
 }
 
-pub const heading =
-  "\u{feff}campus,identifier,updated,title,authors,contributors,date,subjects,language,links\n"
+// By this time, the first request is for 2025-12-31 to 2026-01-31.
+pub const command = "etd --now 2026-02-01T12:00:00Z"
 
-pub const first_half = list_xml(
-  "2025-12-31",
-  "2026-01-15",
-  thesis_xml("oai:2", "2026-01-06", "Coffee") + thesis_xml("oai:1", "2026-01-05", "Tef"),
-)
-
-pub const second_half = list_xml(
-  "2026-01-15",
-  "2026-01-31",
-  thesis_xml("oai:1", "2026-01-20", "ጤፍ, revised") + withdrawal_xml("oai:2", "2026-01-21"),
-)
-
-pub const everything =
-  list_xml("2025-12-31", "2026-01-31", thesis_xml("oai:1", "2026-01-05", "Teff"))
-
-pub const final_catalog = heading + "jimma,oai:1,2026-01-20,\"ጤፍ, revised\",,,,,,\n"
+// By this time, the first request is for 2025-12-31 to 2027-01-07.
+pub const next_year = "etd --now 2027-01-08T09:00:00Z"
 
 pub fn with_tool(scene: fn()) {
   scenarios.run(main, autostart: false, files: [("etd/campuses.json", json.encode([jimma]))], scene)
 }
 
-// With so few values, copies often tie. A title of none is a withdrawal.
-pub type Few = Int where 1 <= it <= 3
+pub fn write_reply(name: Str, file: Str, text: Str) {
+  write_file("etd/replies/{name}/{file}.xml", text.replace(samples.url, url_of(name)))
+}
 
-// By this time, the first request is for 2025-12-31 to 2027-01-07.
-pub const next_year = "etd --now 2027-01-08T09:00:00Z"
-pub const year_file = "etd/replies/jimma/2025-12-31_2027-01-07.xml"
+// Runs the tool, and checks each campus's line of the summary. Returns the warnings.
+pub fn expect_rows(now: Str, rows: [Str]) -> Text {
+  outcome = run_command("etd --now {now}")
+  expect outcome.stdout.lines()[1..].map(line => line.words().list().join(" "))
+    == rows.map(row => Text(row))
+  expect outcome.exit_code == if outcome.stderr.is_empty() { 0 } else { 1 }
+  outcome.stderr
+}
 
 pub data Listed { file: Text, url: Text, reason: Text }
 
@@ -99,6 +89,28 @@ pub fn fetch_round(
   outcome
 }
 
+pub const heading =
+  "\u{feff}campus,identifier,updated,title,authors,contributors,date,subjects,language,links\n"
+
+pub const first_half = list_xml(
+  "2025-12-31",
+  "2026-01-15",
+  thesis_xml("oai:2", "2026-01-06", "Coffee") + thesis_xml("oai:1", "2026-01-05", "Tef"),
+)
+
+pub const second_half = list_xml(
+  "2026-01-15",
+  "2026-01-31",
+  thesis_xml("oai:1", "2026-01-20", "ጤፍ, revised") + withdrawal_xml("oai:2", "2026-01-21"),
+)
+
+pub const everything =
+  list_xml("2025-12-31", "2026-01-31", thesis_xml("oai:1", "2026-01-05", "Teff"))
+
+pub const final_catalog = heading + "jimma,oai:1,2026-01-20,\"ጤፍ, revised\",,,,,,\n"
+
+pub const year = "2025-12-31_2027-01-07"
+pub const year_file = "etd/replies/jimma/2025-12-31_2027-01-07.xml"
 pub const page2_file = "etd/replies/jimma/2025-12-31_2027-01-07_page2.xml"
 
 pub const page1 = PageXml { theses: [1, 2, 3], offers: "t/2" }
@@ -108,20 +120,7 @@ pub fn error_xml(code: Str, sent: Str = page2.sent) -> Text {
   samples.envelope_xml("", "<error code='{code}'>No</error>", sent)
 }
 
-pub fn write_reply(name: Str, file: Str, text: Str) {
-  write_file("etd/replies/{name}/{file}.xml", text.replace(samples.url, url_of(name)))
-}
-
-// Runs the tool, and checks each campus's line of the summary. Returns the warnings.
-pub fn expect_rows(now: Str, rows: [Str]) -> Text {
-  outcome = run_command("etd --now {now}")
-  expect outcome.stdout.lines()[1..].map(line => line.words().list().join(" "))
-    == rows.map(row => Text(row))
-  expect outcome.exit_code == if outcome.stderr.is_empty() { 0 } else { 1 }
-  outcome.stderr
-}
-
-pub const year = "2025-12-31_2027-01-07"
+pub type Few = Int where 1 <= it <= 3
 
 test "the first run asks for everything" with scenarios {
   with_tool(() => {

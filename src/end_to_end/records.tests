@@ -56,6 +56,7 @@ test "a title can't run as a spreadsheet formula" with scenarios {
   })
 }
 
+// With so few values, copies often tie. A title of none is a withdrawal.
 pub data Mention { number: Few, day: Few, title: Few? }
 pub data Delivery { mentions: [Mention; 2], sent_day: Few, is_cut: Bool, runs: [Few; 2] }
 
