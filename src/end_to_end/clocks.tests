@@ -120,6 +120,25 @@ test "a reply's own dates come before its name, and another catalog's clock isn'
   })
 }
 
+test "a fallen clock is a file's first warning, unless the file answers a range" with scenarios {
+  behind = "the campus's clock is far behind, so the dates that it may have stamped are open again"
+  damaged = "it has stray text outside its records, so it completes nothing"
+  went_back = "the datestamp of oai:1 went back, so the campus should save it again"
+  (attributes, expected) = each<(Text, List<Str>)>(
+    (next_attributes, [damaged, behind, went_back]),
+    ("resumptionToken='t'", [behind, damaged, went_back]),
+    ("", [behind, "it doesn't say which dates it answers, so it completes none"]),
+  )
+
+  list = "<ListRecords>{theses_xml(["oai:1"], "2027-01-06")}stray</ListRecords>"
+  with_tool(() => {
+    complete_campuses(["jimma"])
+    write_reply("jimma", next_days, samples.envelope_xml(attributes, list, "2026-06-01"))
+    expect run_command("etd --now 2027-01-09T09:00:00Z").stderr
+      == expected.map(warning => "harvest: etd/replies/jimma/{next_days}.xml: {warning}\n").join("")
+  })
+}
+
 test "errors that show a fallen clock never halve their range" with scenarios {
   with_tool(() => {
     for minute in 1..=3 {

@@ -1,7 +1,10 @@
 // Files that can't be used, and replies that complete nothing.
 import server/scenarios { CommandResult, read_file, run_command, write_file }
-import ../main { command, everything, first_half, next_year, second_half, with_tool, year_file }
-import ../samples { list_xml, thesis_xml, undated_empty_xml, year_xml }
+import ../main {
+  command, everything, expect_rows, first_half, next_year, reasons, second_half, with_tool,
+  year_file,
+}
+import ../samples { list_xml, theses_xml, thesis_xml, undated_empty_xml, year_xml }
 
 test "unusable files are named, and the rest are still read" with scenarios {
   with_tool(() => {
@@ -43,6 +46,15 @@ test "a reply that says it's unfinished completes nothing, and its records are k
     expect outcome.stderr == stderr
     expect scenarios.holds(read_file("etd/requests.tsv"), "\t{reason}\n")
     expect run_command(command) == CommandResult { stdout: outcome.stdout }
+  })
+}
+
+test "outside a list, a completeListSize that isn't a number counts as capped" with scenarios {
+  token = "<resumptionToken completeListSize='unknown'></resumptionToken>"
+  with_tool(() => {
+    write_file(year_file, year_xml(theses_xml(["a"]) + token))
+    expect expect_rows("2027-01-08T09:00:00Z", ["jimma 1 0 0.0% 2"]) == ""
+    expect reasons() == ["capped", "capped"]
   })
 }
 

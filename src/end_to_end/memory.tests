@@ -6,12 +6,13 @@ import ../samples { list_xml, withdrawal_xml }
 
 test "damaged settings or memory stop the run, and nothing is written" with scenarios {
   file = each("etd/campuses.json", "etd/memory.json")
+  damaged = each(`{}`, `{"campuses":{"jimma":{"catalog":`)
   with_tool(() => {
-    write_file(file, `{}`)
+    write_file(file, damaged)
     outcome = run_command(command)
     expect outcome.exit_code == 2
     expect outcome.stderr.starts_with("harvest: {file}: ")
-    expect read_file(file) == `{}`
+    expect read_file(file) == damaged
     expect read_file("etd/catalog.csv") is none
   })
 }

@@ -1,10 +1,10 @@
 // Memories that earlier versions wrote.
 import server/scenarios { read_file, run_command, write_file }
 import ../main {
-  Settings, command, everything, expect_rows, next_year, page2_file, reasons, with_tool,
-  write_campuses, year_file,
+  Settings, command, everything, expect_rows, following, jimma, next_year, page2, page2_file,
+  reasons, with_tool, write_campuses, write_reply, year, year_file,
 }
-import ../samples { withdrawal_xml, year_xml }
+import ../samples { PageXml, withdrawal_xml, year_xml }
 
 test "a memory that has no addresses stays complete, until the campus's changes" with scenarios {
   with_tool(() => {
@@ -69,5 +69,34 @@ test "dates that a later page completed in an older memory are open again" with 
     for _ in 0..2 {
       _ = expect_rows("2027-01-08T09:00:00Z", ["jimma 0 0 100.0% 0"])
     }
+  })
+}
+
+// It holds trailed replies, a page 1, an error from a fallen clock, and digests under `second`.
+const sixth_layout: [u8] = embed "memories/0006.json"
+
+test "a memory in the layout of saved/0006 opens, and each campus goes on from it" with scenarios {
+  last_page = PageXml { ..page2, repeats: "t", sent: "2027-01-08T09:30:00Z" }
+  afternoon = samples.list_xml(
+    "2027-01-06T12:00:00Z",
+    "2027-01-06T23:59:59Z",
+    samples.theses_xml(["a"], "2027-01-06T10:00:00Z") + "<resumptionToken>t</resumptionToken>",
+    sent: "2027-01-08T09:00:00Z",
+  )
+
+  with_tool(() => {
+    write_campuses([
+      Settings { url: "https://jimma.example.edu.et/oai" },
+      following.named("gondar"),
+      jimma.named("hawassa"),
+      Settings { ..jimma.named("mekelle"), since: "2027-01-06", granularity: "second" },
+    ])
+
+    write_file("etd/memory.json", sixth_layout)
+    write_reply("gondar", "{year}_page2", last_page.text())
+    write_reply("mekelle", "afternoon", afternoon)
+    rows = ["jimma 2 0 0.0% 1", "gondar 4 0 100.0% 0", "hawassa 0 0 0.0% 1", "mekelle 3 0 50.0% 1"]
+    expect expect_rows("2027-01-08T10:00:00Z", rows).contains("lower since to 2000-01-01")
+    expect reasons() == ["stuck", "unanswered", "stuck"]
   })
 }

@@ -1,10 +1,10 @@
 // Edits and withdrawals, and the catalog that they give in any order.
 import server/scenarios { read_file, remove_file, run_command, write_file }
 import ../main {
-  Few, Settings, command, everything, final_catalog, first_half, heading, jimma, second_half,
-  with_tool, write_campuses,
+  Few, Settings, command, everything, expect_rows, final_catalog, first_half, heading, jimma,
+  second_half, with_tool, write_campuses, write_reply, year,
 }
-import ../samples { list_xml, thesis_xml, withdrawal_xml }
+import ../samples { list_xml, theses_xml, thesis_xml, withdrawal_xml, year_xml }
 
 test "edits and withdrawals hold in either order, after their files are gone" with scenarios {
   replies = each([first_half, second_half, first_half], [second_half, first_half, first_half])
@@ -35,6 +35,21 @@ test "a campus's withdrawals are its own, and still hold after it has been away"
     write_file("etd/replies/jimma/a.xml", first_half)
     expect run_command(command).exit_code == 0
     expect read_file("etd/catalog.csv") == final_catalog
+  })
+}
+
+test "a withdrawal wins a tie, but not over a later datestamp" with scenarios {
+  first = theses_xml(["a", "b", "c"]) + withdrawal_xml("d", "2026-03-01")
+  second = withdrawal_xml("a", "2026-03-01")
+    + withdrawal_xml("b", "2026-02-01")
+    + theses_xml(["d"], "2026-03-02")
+  with_tool(() => {
+    write_campuses([Settings { cap: 10 }])
+    write_reply("jimma", year, year_xml(first))
+    write_reply("jimma", "later", year_xml(second, "08:00"))
+    expect expect_rows("2027-01-08T09:00:00Z", ["jimma 3 1 100.0% 0"])
+      == "harvest: etd/replies/jimma/later.xml: the datestamp of b went back,"
+        + " so the campus should save it again\n"
   })
 }
 

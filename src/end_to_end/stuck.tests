@@ -96,6 +96,33 @@ test "a range that's interrupted twice is stuck, if halving can't help" with sce
   })
 }
 
+test "a later cut reply frees a range that's stuck for its cuts, but not for a capped reply"
+    with scenarios {
+  capped_strays = year_xml(theses_xml(["a", "b", "c"], "2019-07-15"))
+  cut_strays =
+    ["06:00", "07:00"].map(time => cut_short(year_xml(theses_xml(["a", "b"], "2019-07-15"), time)))
+
+  trailed = ["06:00", "07:00"].map(time => year_xml(theses_xml(["a", "b"]), time) + php_warning)
+  later_cut = cut_short(year_xml(theses_xml(["d"]), "08:00"))
+  campuses: List<(Text, List<Text>)> = [
+    ("jimma", [capped_strays, later_cut]),
+    ("gondar", cut_strays + [later_cut]),
+    ("hawassa", [capped_strays, year_xml(theses_xml(["d", "e", "f"]), "08:00")]),
+    ("mekelle", trailed + [year_xml(theses_xml(["a", "b"]), "08:00")]),
+  ]
+
+  with_tool(() => {
+    write_campuses(campuses.map(((name, _)) => jimma.named(name)))
+    for (name, replies) in campuses {
+      for at, text in replies { write_reply(name, "{at}", text) }
+    }
+
+    rows = ["jimma 4 0 0.0% 1", "gondar 3 0 0.0% 2", "hawassa 6 0 0.0% 2", "mekelle 2 0 100.0% 0"]
+    expect expect_rows("2027-01-08T09:00:00Z", rows).count("is stuck") == 1
+    expect reasons() == ["stuck", "interrupted", "interrupted", "capped", "capped"]
+  })
+}
+
 test "a day with a Latin-1 byte is stuck once it's been interrupted twice" with scenarios {
   day = "2027-01-06"
   with_tool(() => {
@@ -141,5 +168,34 @@ test "under second, a short range with another range's records is stuck" with sc
 
       expect reasons() == ["stuck", "stuck", "capped", "capped", "capped", "capped"]
     }
+  })
+}
+
+fn part_of_day_xml(start: Str, end: Str, records: Str, sent: Str) -> Text {
+  list_xml("2027-01-06T{start}Z", "2027-01-06T{end}Z", records, "2027-01-08T{sent}:00Z")
+}
+
+test "the records of a whole reply leave another range stuck, unless its reply is cut after them"
+    with scenarios {
+  names = ["jimma", "gondar"]
+  by_second = Settings { since: "2027-01-06", granularity: "second" }
+  token = "<resumptionToken>t</resumptionToken>"
+  one = theses_xml(["a"], "2027-01-06T10:00:00Z")
+  three = theses_xml(["a", "b", "c"], "2027-01-06T10:00:00Z")
+  with_tool(() => {
+    write_campuses(names.map(name => by_second.named(name)))
+    for name in names {
+      write_reply(name, "day", part_of_day_xml("00:00:00", "23:59:59", three + token, "06:00"))
+      write_reply(name, "morning", part_of_day_xml("00:00:00", "11:59:59", one, "06:00"))
+    }
+
+    for at, sent in ["07:00", "08:00"] {
+      write_reply("jimma", "{at}", cut_short(part_of_day_xml("12:00:00", "23:59:59", one, sent)))
+    }
+
+    write_reply("gondar", "0", part_of_day_xml("12:00:00", "23:59:59", one + token, "07:00"))
+    warnings = expect_rows("2027-01-08T09:00:00Z", ["jimma 3 0 50.0% 2", "gondar 3 0 50.0% 1"])
+    expect warnings.starts_with("harvest: gondar: ") and warnings.contains("the same records")
+    expect reasons() == ["interrupted", "interrupted", "stuck"]
   })
 }
