@@ -1,7 +1,7 @@
 // Keeps a receipt for each of a campus's replies, and decides from them which ranges are complete.
 // It keeps the evidence and not the verdict, so correcting a campus's settings reopens any range
 // that was trusted by mistake.
-part paging, paging_proofs, stalls
+part ledger/paging, ledger/paging_proofs, ledger/stalls
 
 import codec
 import json { Json }

@@ -1,4 +1,4 @@
-// Lists of pages, and why they fail. ../page.tests has the finer rules.
+// Lists of pages, and why they fail. ../ledger/paging.tests has the finer rules.
 import server/scenarios { CommandResult, remove_file, run_command, write_file }
 import ../main {
   Settings, error_xml, expect_rows, following, jimma, listed_requests, next_year, page1, page2,

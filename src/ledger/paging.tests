@@ -1,9 +1,9 @@
 // Lists of pages, as a campus's harvest sees them from run to run.
-import ./datestamp
-import ./harvest { Harvest }
-import ./reports { Standing }
-import ./runs { deliver }
-import ./samples { PageXml, at, jimma }
+import ../datestamp
+import ../harvest { Harvest }
+import ../reports { Standing }
+import ../runs { deliver }
+import ../samples { PageXml, at, jimma }
 
 const follower = Campus { ..jimma, follow_tokens: true }
 const now = at("2027-01-08T09:00:00Z")
