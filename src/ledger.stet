@@ -1,7 +1,8 @@
 // Keeps a receipt for each of a campus's replies, and decides from them which ranges are complete.
 // It keeps the evidence and not the verdict, so correcting a campus's settings reopens any range
-// that was trusted by mistake.
-part ledger/paging, ledger/paging_proofs, ledger/proofs, ledger/specs, ledger/stalls
+// that was trusted by mistake. This file says what's kept, and the parts draw the conclusions.
+part ledger/findings, ledger/caps, ledger/clocks, ledger/stalls, ledger/paging
+part ledger/specs, ledger/proofs, ledger/paging_proofs
 
 import codec
 import json { Json }
@@ -158,28 +159,6 @@ pub fn Ledger.enter(edit self, reply: Reply, arrival: Arrival) -> Bool {
   true
 }
 
-// Keeps the date of a reply that answers no range. Returns whether it newly shows a fallen clock.
-pub fn Ledger.enter_aside(
-  edit self,
-  campus: Campus,
-  asked: Span,
-  sent: Second,
-  arrival: Arrival,
-) -> Bool {
-  proved require @is_latest(arrival)
-  claim @is_latest(arrival) and @has_set_aside(old self, arrival)
-  claim if is_clock_behind(asked, sent, campus) {
-    any receipt, _ in @receipts { receipt.asked == asked and receipt.sent == sent }
-  }
-
-  // A later date shows no fall, whatever the clock error is changed to.
-  receipt = Receipt { asked, set: none, sent, records: 0, ending: :broken }
-  if sent >= asked.end or @receipts.has(receipt) { return false }
-  @receipts[receipt] = arrival
-  @asides.add(receipt)
-  is_clock_behind(asked, sent, campus)
-}
-
 // More than half of the reply's records lie at least this far outside the range.
 fn drift(reply: Reply, asked: Span) -> Size {
   distances = reply.records.map(record => asked.distance_to(record.version.stamp)).sorted()
@@ -203,59 +182,10 @@ pub fn Ledger.note_timeout(edit self, campus: Campus, asked: Span) {
   }
 }
 
-// Each list has a range for each reply of its kind, so the ranges may overlap or repeat.
-pub data Findings {
-  complete: List<Span> = [],
-  capped: List<Span> = [],  // This leaves out those that ignored their dates, or are paged.
-  interrupted: List<Span> = [],
-}
-
-pub fn Ledger.findings(self, campus: Campus, paging: Paging = Paging {}) -> Findings {
-  claim every second: Second {
-    covers(result.complete, second) == @vouches_for(campus, second)
-  }
-
-  setbacks = @setbacks(campus)
-  var findings = Findings {}
-  for receipt, arrival in @receipts {
-    invariant every second: Second {
-      covers(findings.complete, second) == any done, its_arrival in @receipts {
-        not _rest.has(done) and @is_evidence(done, its_arrival, campus, second)
-      }
-    }
-
-    if not @counts_for(receipt, arrival, campus) { continue }
-
-    if @is_capped(receipt, arrival, campus) and not @starts_finished_list(receipt, campus) {
-      if not (paging.uncapped.has(receipt) or @ignored_dates(receipt, arrival, campus)) {
-        findings.capped.push(receipt.asked)
-      }
-    } else if receipt.ending is :broken {
-      findings.interrupted.push(receipt.asked)
-    } else {
-      answered = earliest_clock(receipt, arrival, setbacks, campus)
-      if settled_part(receipt, answered, campus) is some(part) { findings.complete.push(part) }
-    }
-  }
-
-  findings
-}
-
 pub fn Ledger.timed_out(self, campus: Campus) -> List<Span> {
   @timeouts
     .filter(timeout => timeout.set == campus.set and campus.has_address(timeout.url))
     .map(timeout => timeout.asked)
-}
-
-fn Ledger.is_capped(self, receipt: Receipt, arrival: Arrival, campus: Campus) -> Bool {
-  receipt.ending is :partial or @is_full(receipt.records, receipt.sent, arrival, campus)
-}
-
-// Many catalogs stop at their cap without saying so, so a full reply always counts as capped. One
-// that's exactly as long as an earlier cap may have stopped at that.
-fn Ledger.is_full(self, records: Size, sent: Second, arrival: Arrival, campus: Campus) -> Bool {
-  records >= min(campus.cap, arrival.cap)
-    or (@caps.any(cap => cap == records) and not @had_room(records, sent, arrival, campus))
 }
 
 // Splitting such a reply's range would only bring the same records twice.
@@ -297,141 +227,4 @@ fn Ledger.was_heeded(self, dates: Span, since: (Int, Int), campus: Campus) -> Bo
 // Of two replies with one date, the shorter is taken as the later, since it comes from a split.
 fn recency(receipt: Receipt, arrival: Arrival) -> (Int, Int) {
   (min(receipt.sent, arrival.read_at), -receipt.asked.length())
-}
-
-// Whether earlier runs show that the catalog could have sent more. The setting alone doesn't: the
-// reply may have been on its way when that was raised, or the campus may have changed nothing.
-fn Ledger.had_room(self, records: Size, sent: Second, arrival: Arrival, campus: Campus) -> Bool {
-  was_raised = @receipts.any(
-    (_, run) => run.batch < arrival.batch
-      and run.cap > records
-      and run.read_at + campus.clock_error() <= sent
-  )
-
-  was_raised
-    and @receipts.any(
-      (other, run) => run.batch < arrival.batch and other.records > records and run.is_from(campus)
-    )
-}
-
-// A request only reaches past what's due by its overlap. So a reply that's dated earlier still
-// shows a clock that has fallen back by more than its error, as one may after a power cut.
-pub fn is_clock_behind(asked: Span, sent: Second, campus: Campus) -> Bool {
-  sent + campus.overlap() < asked.end
-}
-
-// In this `batch`, at `read_at`, we learned that the campus's clock had been back at `clock`. It
-// may have stamped records into ranges that were complete by then, at any time after `right_at`.
-data Setback { batch: Size, read_at: Second, clock: Second, right_at: Second? }
-
-// The clock has ticked on since it fell, so this winds it back to when it was last seen.
-fn Setback.lowest_after(self, answered: Second) -> Int {
-  last_seen = max(answered, @right_at else answered)
-  @clock - max(@read_at - last_seen, 0)
-}
-
-// A reply that's read later may still have been sent first. Its date tells, unless our own clock
-// has gone back since.
-fn Setback.may_follow(self, receipt: Receipt, arrival: Arrival, campus: Campus) -> Bool {
-  arrival.batch <= @batch or receipt.sent - campus.clock_error() < @read_at <= arrival.read_at
-}
-
-fn Ledger.setbacks(self, campus: Campus) -> List<Setback> {
-  claim every receipt, arrival in @receipts {
-    if is_clock_behind(receipt.asked, receipt.sent, campus) {
-      any setback in result { @shows(setback, receipt, arrival, campus) }
-    }
-  }
-
-  claim every setback in result {
-    any receipt, arrival in @receipts {
-      is_clock_behind(receipt.asked, receipt.sent, campus)
-        and @shows(setback, receipt, arrival, campus)
-    }
-  }
-
-  var setbacks = List<Setback>()
-  for receipt, arrival in @receipts {
-    if is_clock_behind(receipt.asked, receipt.sent, campus) {
-      setbacks.push(Setback {
-        batch: arrival.batch,
-        read_at: arrival.read_at,
-        clock: receipt.sent,
-        right_at: @last_right(receipt, arrival, campus),
-      })
-    }
-  }
-
-  setbacks
-}
-
-// The earliest date of a reply that showed a fallen clock.
-pub fn Ledger.lowest_clock(self, campus: Campus) -> Second? {
-  @receipts
-    .filter_map((receipt, _) => if is_clock_behind(receipt.asked, receipt.sent, campus) {
-      receipt.sent
-    } else {
-      none
-    })
-    .min()
-}
-
-// When the two clocks last agreed, before the sign of a setback can have been asked for.
-fn Ledger.last_right(self, sign: Receipt, noticed: Arrival, campus: Campus) -> Second? {
-  claim every moment: Int {
-    (result is some(last) and moment <= last) == @was_right(sign, noticed, campus, since: moment)
-  }
-
-  planned = sign.asked.end - campus.overlap() + campus.clock_error()
-  var last: Second? = none
-  for receipt, arrival in @receipts {
-    if arrival.batch < noticed.batch
-        and arrival.read_at <= min(planned, receipt.sent + campus.clock_error()) {
-      answered = min(receipt.sent, arrival.read_at)
-      last = max(answered, last else answered)
-    }
-  }
-
-  last
-}
-
-// The earliest that either side's clock may have shown, from this reply onward.
-fn earliest_clock(receipt: Receipt, arrival: Arrival, setbacks: [Setback], campus: Campus) -> Int {
-  claim result <= receipt.sent and result <= arrival.read_at
-  claim every setback in setbacks {
-    not setback.may_follow(receipt, arrival, campus)
-      or result <= setback.lowest_after(min(receipt.sent, arrival.read_at))
-  }
-
-  claim result == min(receipt.sent, arrival.read_at) or any setback in setbacks {
-    setback.may_follow(receipt, arrival, campus)
-      and result == setback.lowest_after(min(receipt.sent, arrival.read_at))
-  }
-
-  answered = min(receipt.sent, arrival.read_at)
-  var earliest: Int = answered
-  for setback in setbacks {
-    if setback.may_follow(receipt, arrival, campus) {
-      earliest = min(earliest, setback.lowest_after(answered))
-    }
-  }
-
-  earliest
-}
-
-// The whole days or seconds that were searched, and that no new record could be stamped with after
-// `answered`.
-fn settled_part(receipt: Receipt, answered: Int, campus: Campus) -> Span? {
-  claim every second: Second {
-    (result is some(part) and part.has(second))
-      == (holds_step(receipt, second, campus) and settled_at(second, campus) <= answered)
-  }
-
-  // A catalog that takes seconds may have read a date in `until` as that day's first second.
-  skips_last_day = receipt.is_named_in_days and campus.granularity is :second
-  searched_to = receipt.asked.end - if skips_last_day { day } else { 0 }
-  step = campus.step()
-  start = receipt.asked.start.ceil_div(step) * step
-  end = min(searched_to, answered - campus.clock_error()).floor_div(step) * step
-  if start < end { Span { start, end } } else { none }
 }
