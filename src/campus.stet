@@ -111,6 +111,9 @@ pub fn Campus.is_source_of(self, reply: Reply) -> Bool {
     and (reply.set == @set or reply.is_set_unknown() or (reply.is_resumed and reply.set is none))
 }
 
+// Whether what was read for this set and address counts for the campus, as its settings are now.
+pub fn Campus.has_source(self, set: Text?, url: Str) -> Bool { set == @set and @has_address(url) }
+
 pub fn Campus.has_address(self, url: Str) -> Bool {
   is_same_address(url, @url) or is_same_address(url, @reported_url else @url)
 }

@@ -33,6 +33,11 @@ pub data Arrival {
 
 fn Arrival.is_from(self, campus: Campus) -> Bool { campus.has_address(@url else campus.url) }
 
+// Whether what came in this run, for `set`, counts for the campus.
+fn Arrival.counts_for(self, set: Text?, campus: Campus) -> Bool {
+  campus.has_source(set, @url else campus.url)
+}
+
 // A request that left a file with no heading. `set` and `url` are the campus's when it was read.
 pub data Timeout { asked: Span, set: Text?, url: Text }
 
@@ -78,7 +83,7 @@ pub fn Ledger.new() -> Ledger {
 }
 
 fn Ledger.counts_for(self, receipt: Receipt, arrival: Arrival, campus: Campus) -> Bool {
-  receipt.set == campus.set and arrival.is_from(campus) and not @asides.has(receipt)
+  arrival.counts_for(receipt.set, campus) and not @asides.has(receipt)
 }
 
 // Returns the arrival that all of this run's replies share.
@@ -184,7 +189,7 @@ pub fn Ledger.note_timeout(edit self, campus: Campus, asked: Span) {
 
 pub fn Ledger.timed_out(self, campus: Campus) -> List<Span> {
   @timeouts
-    .filter(timeout => timeout.set == campus.set and campus.has_address(timeout.url))
+    .filter(timeout => campus.has_source(timeout.set, timeout.url))
     .map(timeout => timeout.asked)
 }
 

@@ -61,7 +61,7 @@ fn Ledger.pages_near(self, range: Span, number: PageNumber, campus: Campus) -> L
   shelf = @pages.get(FileName(range, :day, number)) else return []
   var pages = List<read Page>()
   for page, arrival in shelf {
-    if page.set == campus.set and arrival.is_from(campus) { pages.push(page) }
+    if arrival.counts_for(page.set, campus) { pages.push(page) }
   }
 
   pages
@@ -131,7 +131,7 @@ fn Ledger.page_after(self, last: Page, range: Span, campus: Campus) -> Page? {
     }
 
     if earliest is some(best) and not page.is_before(best) { continue }
-    if page.may_follow(last, range) and page.set == campus.set and arrival.is_from(campus) {
+    if page.may_follow(last, range) and arrival.counts_for(page.set, campus) {
       prove every done: Page {
         if earliest is some(best) and done.is_before(page) { done.is_before(best) }
       } by {
@@ -178,9 +178,7 @@ fn Ledger.faults_after(self, last: Page, receipt: Receipt, campus: Campus) -> Li
   (range, number) = (receipt.asked, last.file.page + 1)
   var answers = List<(Second, FaultKind)>()
   for fault in @faults {
-    if fault.file.is_for(range, number)
-        and fault.set == campus.set
-        and campus.has_address(fault.url) {
+    if fault.file.is_for(range, number) and campus.has_source(fault.set, fault.url) {
       answers.push((fault.sent, fault.kind))
     }
   }
