@@ -1,7 +1,12 @@
 // Keeps a receipt for each of a campus's replies, and decides from them which ranges are complete.
 // It keeps the evidence and not the verdict, so correcting a campus's settings reopens any range
 // that was trusted by mistake. This file says what's kept, and the parts draw the conclusions.
-part ledger/findings, ledger/caps, ledger/clocks, ledger/stalls, ledger/paging
+part ledger/findings
+part ledger/caps
+part ledger/clocks
+part ledger/stalls
+part ledger/paging
+part ledger/older_memories
 part ledger/specs, ledger/proofs, ledger/paging_proofs
 
 import codec
@@ -56,7 +61,7 @@ pub type Ledger {
   pub readonly caps: List<Cap>,  // Every cap that the campus has been given.
   pub readonly timeouts: List<Timeout> = [],
   pub readonly assumed_sets: Map<EmptyReply, Text?> = Map(),
-  // An older memory lacks these three, and gains the entries whose files are read again.
+  // These three may lack some receipts (see older_memories.stet).
   pub readonly drifts: Map<Receipt, Size> = Map(),   // Each reply's `drift`.
   pub readonly digests: Map<Receipt, Text> = Map(),  // Each reply's `digest`.
   pub readonly trailed: Set<Receipt> = Set(),        // The replies that are `is_only_trailed`.
@@ -65,7 +70,7 @@ pub type Ledger {
   pub readonly faults: Set<Fault> = Set(),
   pub readonly overdue: Set<NextPage> = Set(),
   pub readonly reported: Set<ListId> = Set(),  // The lists whose failure has been warned of.
-  // These receipts answer no range, and only show what the campus's clock said.
+  // These receipts answer no range, and only show what the campus's clock said (see clocks.stet).
   pub readonly asides: Set<Receipt> = Set(),
   may_hold_later_pages: Bool = true,  // Among its receipts. Only an older memory may.
 }
@@ -91,7 +96,7 @@ pub fn Ledger.begin_run(edit self, campus: Campus, now: Second) -> Arrival {
   claim @has_begun(old self, result)
   claim result.read_at == now and result.cap == campus.cap and result.url == campus.url
 
-  if @may_hold_later_pages { @set_aside_later_pages() }
+  @set_aside_later_pages()
   if not @caps.has(campus.cap) { @caps.push(campus.cap) }
   run = Arrival { read_at: now, cap: campus.cap, batch: @receipts.size, url: campus.url }
   renew(edit @receipts, run)
@@ -106,7 +111,7 @@ fn renew<K: Key>(edit arrivals: Map<K, Arrival>, run: Arrival) {
 
   for _, edit arrival in arrivals {
     arrival.cap = min(arrival.cap, run.cap)
-    if arrival.url is none { arrival.url = run.url }
+    arrival.fill_in_url(run)
   }
 }
 
@@ -151,11 +156,7 @@ pub fn Ledger.enter(edit self, reply: Reply, arrival: Arrival) -> Bool {
     is_named_in_days: reply.is_named_in_days,
   }
 
-  // An older memory may hold this reply, without saying how it was named.
-  if receipt.is_named_in_days and @receipts.has(Receipt { ..receipt, is_named_in_days: false }) {
-    return false
-  }
-
+  if @holds_older_form_of(receipt) { return false }
   @drifts[receipt] = drift(reply, asked)
   @digests[receipt] = digest(reply)
   if reply.is_only_trailed { @trailed.add(receipt) }

@@ -7,6 +7,14 @@ pub fn is_clock_behind(asked: Span, sent: Second, campus: Campus) -> Bool {
   sent + campus.overlap() < asked.end
 }
 
+// Stands for a reply that answers no range, such as an error or a later page. The rules for clocks
+// read only receipts, so such a reply needs one to show a fall. Just its range and date are real.
+// It's broken so that it could never complete a date, and it has no records so that `had_room`
+// never takes it for a long reply. Being among `asides` keeps it from counting as an interruption.
+fn Receipt.aside(asked: Span, sent: Second) -> Receipt {
+  Receipt { asked, set: none, sent, records: 0, ending: :broken }
+}
+
 // Keeps the date of a reply that answers no range. Returns whether it newly shows a fallen clock.
 pub fn Ledger.enter_aside(
   edit self,
@@ -22,8 +30,10 @@ pub fn Ledger.enter_aside(
   }
 
   // A later date shows no fall, whatever the clock error is changed to.
-  receipt = Receipt { asked, set: none, sent, records: 0, ending: :broken }
-  if sent >= asked.end or @receipts.has(receipt) { return false }
+  if sent >= asked.end { return false }
+
+  receipt = Receipt.aside(asked, sent)
+  if @receipts.has(receipt) { return false }
   @receipts[receipt] = arrival
   @asides.add(receipt)
   is_clock_behind(asked, sent, campus)

@@ -25,21 +25,6 @@ pub fn Ledger.note_fault(edit self, campus: Campus, reply: Reply) -> Bool {
   true
 }
 
-// A later page that passed for a whole reply also left a fault, with the same date.
-fn Ledger.set_aside_later_pages(edit self) {
-  claim identical(self, Ledger { ..old self, asides: @asides, may_hold_later_pages: false })
-  claim every receipt in old @asides { @asides.has(receipt) }
-
-  @may_hold_later_pages = false
-  for receipt, _ in @receipts {
-    is_later_page = @faults.any(
-      fault => fault.sent == receipt.sent and fault.file.is_for(receipt.asked, fault.file.page)
-    )
-
-    if is_later_page and receipt.ending is :whole { @asides.add(receipt) }
-  }
-}
-
 // Whether the reply answers a token. If that fails its list, the list's warning says so.
 pub fn Ledger.is_answer(self, reply: Reply, campus: Campus) -> Bool {
   file = page.page_file_of(reply, campus) else return false
