@@ -22,21 +22,19 @@ table Shade     | color: Str | label: Str {
   paging        | "#56b4e9"  | "Paging"
   interrupted   | "#cc79a7"  | "Interrupted"
   capped        | "#f0b429"  | "Capped, being split"
-  stuck         | "#a31515"  | "Capped, too short to split"
+  full_step     | "#a31515"  | "Capped, too short to split"
   dates_ignored | "#000000"  | "Capped, dates ignored"
   damaged       | "#5e3c99"  | "Interrupted, stuck"
 }
 
 table shade_of(reason: Reason) -> Shade {
-  :unanswered    => :unanswered
-  :paging        => :paging
-  :interrupted   => :interrupted
-  :capped        => :capped
-  :stuck         => :stuck
-  :dates_ignored => :dates_ignored
-  :trailing_text => :damaged
-  :same_records  => :dates_ignored
-  :unsplittable  => :damaged
+  :unanswered                            => :unanswered
+  :paging                                => :paging
+  :interrupted                           => :interrupted
+  :capped                                => :capped
+  :stuck(:full_step)                     => :full_step
+  :stuck(:dates_ignored | :same_records) => :dates_ignored
+  :stuck(:damaged_step | :trailing_text) => :damaged
 }
 
 pub fn svg(standings: [Standing], now: Second) -> Text {

@@ -35,7 +35,7 @@ fn Fetcher.finish(edit self, catalog: FakeCatalog) -> Int {
   for _ in 0..80 {
     @fetch_round(catalog)
     standing = @standing()
-    if standing.requests.all(request => request.reason.listed_as == "stuck") {
+    if standing.requests.all(request => request.reason.listed_as() == "stuck") {
       expect standing.warnings().size == standing.requests.size
       return standing.requests.size
     }
@@ -150,10 +150,10 @@ const halved: List<Reason> = [:interrupted, :interrupted]
 
 test "only a reply that would be whole without its trailer is stuck for it" {
   (ending, expected) = each<(Text, List<Reason>)>(
-    (trailed, [:trailing_text]),
-    ("{whole}\0", [:trailing_text]),
-    ("{whole}<!-- It's cut here", [:trailing_text]),
-    ("<resumptionToken/>{trailed}", [:trailing_text]),
+    (trailed, [:stuck(:trailing_text)]),
+    ("{whole}\0", [:stuck(:trailing_text)]),
+    ("{whole}<!-- It's cut here", [:stuck(:trailing_text)]),
+    ("<resumptionToken/>{trailed}", [:stuck(:trailing_text)]),
     ("<resumptionToken>t</resumptionToken>{trailed}", halved),
     ("<resumptionToken completeListSize='9'/>{trailed}", halved),
     ("<record/>{trailed}", halved),
@@ -169,8 +169,10 @@ test "only a reply that would be whole without its trailer is stuck for it" {
 }
 
 test "the latest reply decides, and the ordinary rules apply once it has no such trouble" {
-  (stamp, ending, reason) =
-    each(("2019-07-15", cut, Reason.dates_ignored), ("2026-03-01", trailed, Reason.trailing_text))
+  (stamp, ending, reason) = each(
+    ("2019-07-15", cut, Reason.stuck(:dates_ignored)),
+    ("2026-03-01", trailed, Reason.stuck(:trailing_text)),
+  )
   (stamps, later, expected) = each<(List<Str>, Text, List<Reason>)>(
     (["2026-03-01"], whole, []),
     (["2026-03-01"], cut, halved),
@@ -190,9 +192,9 @@ test "a stuck request grows as days fall due, and is halved just once when its t
   for _ in 0..2 { fetcher.read(year, [], trailed) }
   for _ in 0..10 {
     fetcher.now += day
-    expect fetcher.reasons() == [:trailing_text]
+    expect fetcher.reasons() == [:stuck(:trailing_text)]
     fetcher.read(fetcher.standing().requests[0].range, [], trailed)
-    expect fetcher.reasons() == [:trailing_text]
+    expect fetcher.reasons() == [:stuck(:trailing_text)]
   }
 
   fetcher.read(fetcher.standing().requests[0].range, [], cut)
@@ -203,8 +205,8 @@ test "what's left of a stuck range stays so, until its own reply has no such tro
   var fetcher = Fetcher { campus: jimma }
   for _ in 0..2 { fetcher.read(year, [], trailed) }
   fetcher.read(samples.range("2025-12-31", "2026-05-31"), [], whole)
-  for (ending, reason) in [(trailed, Reason.trailing_text), (cut, Reason.interrupted)] {
-    expect fetcher.reasons() == [:trailing_text]
+  for (ending, reason) in [(trailed, Reason.stuck(:trailing_text)), (cut, Reason.interrupted)] {
+    expect fetcher.reasons() == [:stuck(:trailing_text)]
     fetcher.read(fetcher.standing().requests[0].range, [], ending)
     expect fetcher.reasons().all(each => each == reason)
   }
@@ -253,7 +255,7 @@ test "only a day or less, under second, is stuck for the records of a range apar
   var fetcher = Fetcher { campus }
   fetcher.read(morning, batch, each(whole, capped, cut))
   fetcher.read(range, batch, capped)
-  expect (fetcher.reason_at(range.end - 1) == :same_records) == is_stuck
+  expect (fetcher.reason_at(range.end - 1) == :stuck(:same_records)) == is_stuck
 }
 
 test "the same records are at least one, with the same identifiers and datestamps, in any order" {
@@ -266,7 +268,7 @@ test "the same records are at least one, with the same identifiers and datestamp
   var fetcher = Fetcher { campus: by_second }
   fetcher.read(morning, first, capped)
   fetcher.read(afternoon, second, capped)
-  expect fetcher.reasons().has(:same_records) == is_stuck
+  expect fetcher.reasons().has(:stuck(:same_records)) == is_stuck
 }
 
 test "a record with another identifier or datestamp isn't the same" {
@@ -274,7 +276,8 @@ test "a record with another identifier or datestamp isn't the same" {
   var fetcher = Fetcher { campus: by_second }
   fetcher.read(morning, [], samples.thesis_xml("oai:1", batch[0], "Teff") + capped)
   fetcher.read(afternoon, [], samples.withdrawal_xml(identifier, stamp) + capped)
-  expect fetcher.reasons().has(:same_records) == (identifier == "oai:1" and stamp == batch[0])
+  expect fetcher.reasons().has(:stuck(:same_records))
+    == (identifier == "oai:1" and stamp == batch[0])
 }
 
 // Only one day is due, and both of its halves were answered with the batch.
@@ -288,14 +291,14 @@ fn stuck_halves() -> Fetcher {
     fetcher.read(range, batch, capped)
   }
 
-  expect fetcher.reasons() == [:same_records, :same_records]
+  expect fetcher.reasons() == [:stuck(:same_records), :stuck(:same_records)]
   fetcher
 }
 
 test "each range stays stuck for the same records until its own reply is free of that trouble" {
   var fetcher = stuck_halves()
   fetcher.read(afternoon, ["2026-07-15T14:00:00Z"], capped)
-  expect fetcher.reasons() == [:same_records, :capped, :capped]
+  expect fetcher.reasons() == [:stuck(:same_records), :capped, :capped]
 
   // The afternoon's first reply is out of date by now.
   fetcher.read(morning, batch, capped)
@@ -305,9 +308,9 @@ test "each range stays stuck for the same records until its own reply is free of
 test "a range that was stuck for the same records is only halved by a second cut" {
   var fetcher = stuck_halves()
   fetcher.read(afternoon, [batch[0]], cut)
-  expect fetcher.reasons() == [:same_records, :interrupted]
+  expect fetcher.reasons() == [:stuck(:same_records), :interrupted]
   fetcher.read(afternoon, [batch[0]], cut)
-  expect fetcher.reasons() == [:same_records, :capped, :capped]
+  expect fetcher.reasons() == [:stuck(:same_records), :capped, :capped]
 }
 
 test "a reply that's cut just after all that another range holds is still halved" {

@@ -82,7 +82,7 @@ fn World.finish(edit self) -> Int {
   for round in 0..50 {
     @now += hour  // A day isn't settled until the campus's clock, which may be slow, says so too.
     for (file, text) in @requests().map(request => @fetch(request)) { @deliver(file, text) }
-    if @requests().all(request => request.reason is :stuck) { return round + 1 }
+    if @requests().all(request => request.reason is :stuck(:full_step)) { return round + 1 }
   }
 
   panic("the harvest doesn't end")
@@ -223,7 +223,7 @@ test "a harvest comes to rest each day, though every token is refused" (
   world.now = (world.now / day + 4) * day + 12 * hour
   world.clock_offset = 0
   for _ in 0..100 {
-    if world.requests().all(request => request.reason is :stuck) { break }
+    if world.requests().all(request => request.reason is :stuck(:full_step)) { break }
     world.now += 1
     world.refuse_tokens()
     for request in world.requests() {
@@ -231,7 +231,7 @@ test "a harvest comes to rest each day, though every token is refused" (
     }
   }
 
-  expect world.requests().all(request => request.reason is :stuck)
+  expect world.requests().all(request => request.reason is :stuck(:full_step))
   expect world.has_no_gaps()
 }
 

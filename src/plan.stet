@@ -4,23 +4,17 @@ import ./ledger { Ledger, NextPage, Trouble, is_clock_behind }
 import ./span { Second, Span, covers }
 
 // Why a gap is still open.
-pub table Reason | listed_as: Str {
-  unanswered     | "unanswered"
-  paging         | "paging"
-  capped         | "capped"
-  interrupted    | "interrupted"
-  stuck          | "stuck"  // It's capped, and too short to split.
-  dates_ignored  | "stuck"  // Its reply is mostly of records from outside its range.
-  trailing_text  | "stuck"  // Its replies have something after their closing tags.
-  same_records   | "stuck"  // Its reply has the same records as that for another range.
-  unsplittable   | "stuck"  // It's been interrupted twice, and is too short to split.
-}
+pub type Reason = unanswered | paging | capped | interrupted | stuck(Trouble)
 
-table reason_of(trouble: Trouble) -> Reason {
-  :strays        => :dates_ignored
-  :trailing_text => :trailing_text
-  :same_records  => :same_records
-  :unsplittable  => :unsplittable
+// Its word in requests.tsv.
+pub fn Reason.listed_as(self) -> Str {
+  match self {
+    :unanswered => "unanswered"
+    :paging => "paging"
+    :capped => "capped"
+    :interrupted => "interrupted"
+    :stuck(_) => "stuck"
+  }
 }
 
 // `range` is what to ask for: the gap, and an overlap at each edge. If the gap's list is being
@@ -81,9 +75,9 @@ pub fn next_requests(ledger: Ledger, campus: Campus, now: Second) -> List<Reques
       reason: if page is not none {
         :paging
       } else if ledger.trouble_with(gap, stalls, campus) is some(trouble) {
-        reason_of(trouble)
+        :stuck(trouble)
       } else if ledger.is_ignored(gap, campus, paging) {
-        :dates_ignored
+        :stuck(:dates_ignored)
       } else {
         reason_for(gap, capped, interrupted, campus)
       },
@@ -143,7 +137,7 @@ fn with_overlap(gap: Span, failed_length: Size?, campus: Campus) -> Span {
 // The shortest failed reply is the latest word on the gap.
 fn reason_for(gap: Span, capped: [Span], interrupted: [Span], campus: Campus) -> Reason {
   match (shortest_around(gap, capped), shortest_around(gap, interrupted)) {
-    (some(full), _) if full == campus.step() => :stuck
+    (some(full), _) if full == campus.step() => :stuck(:full_step)
     (some(full), some(cut)) if cut < full => :interrupted
     (some(_), _) => :capped
     (none, some(_)) => :interrupted

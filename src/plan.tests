@@ -67,7 +67,7 @@ test "a crowded day loses its overlap, and then is stuck but still asked for" {
   expect plan_after(others + [(days(4, 6), :partial)])
     == [Request { gap: days(5, 5), range: days(5, 5), reason: :capped }]
   expect plan_after(others + [(days(5, 5), :partial)])
-    == [Request { gap: days(5, 5), range: days(5, 5), reason: :stuck }]
+    == [Request { gap: days(5, 5), range: days(5, 5), reason: :stuck(:full_step) }]
 }
 
 test "a catalog that takes seconds can have a day split" {

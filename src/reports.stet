@@ -117,14 +117,15 @@ pub fn Standing.warnings(self) -> List<Text> {
     dates = "{place} to {datestamp.bounds(request.gap, @campus.granularity).1}"
     damaged = "{place} can't be split further, and its replies are cut short or damaged"
     warnings.push(match request.reason {
-      :stuck =>
+      :stuck(:full_step) =>
         "{place} alone fills a reply, so it stays open until the campus raises its cap{advice}"
-      :dates_ignored => "{dates} is stuck: the catalog sends records from outside the range{advice}"
-      :trailing_text =>
+      :stuck(:dates_ignored) =>
+        "{dates} is stuck: the catalog sends records from outside the range{advice}"
+      :stuck(:trailing_text) =>
         "{dates} is stuck: the catalog prints something after each reply's closing tag"
-      :same_records =>
+      :stuck(:same_records) =>
         "{dates} is stuck: the catalog sends the same records for another range{advice}"
-      :unsplittable => "{damaged}, so it's stuck"
+      :stuck(:damaged_step) => "{damaged}, so it's stuck"
       :interrupted if request.range.length() == @campus.step() => damaged
       :unanswered | :paging | :capped | :interrupted => continue
     })
@@ -176,7 +177,7 @@ pub fn requests_tsv(standings: [Standing]) -> Text {
         )
       }
 
-      text.add("replies/{campus.name}/{name.text()}\t{url}\t{request.reason.listed_as}\n")
+      text.add("replies/{campus.name}/{name.text()}\t{url}\t{request.reason.listed_as()}\n")
     }
   }
 

@@ -220,14 +220,12 @@ data PagedList {
   dates: Span?,     // Those that it could complete.
   read_at: Second,  // When a run last read a new page of it.
   progress: Progress,
-  is_unsplittable: Bool,  // Its range is too short to halve, or halving it wouldn't help.
+  has_trouble: Bool,  // Its page 1 has one, so if it fails, its dates are stuck and not halved.
 }
 
 // Whether this list left its dates stuck, on the day that `other` began or a later one.
 fn PagedList.holds_back(self, other: PagedList) -> Bool {
-  @progress is :failed(_)
-    and @is_unsplittable
-    and other.began.floor_div(day) <= @began.floor_div(day)
+  @progress is :failed(_) and @has_trouble and other.began.floor_div(day) <= @began.floor_div(day)
 }
 
 // A stuck request that's longer than a step has an overlap, and grows as more days fall due.
@@ -262,9 +260,9 @@ fn Ledger.lists(self, campus: Campus) -> List<PagedList> {
         dates: settled_part(receipt, earliest_clock(receipt, arrival, setbacks, campus), campus),
         read_at: trail.map(page => @arrival_of(page).read_at).max() else panic("it has page 1"),
         progress: @progress(receipt, trail, campus),
-        is_unsplittable: receipt.asked.length() == campus.step()
-          or @ignored_dates(receipt, arrival, campus)
-          or @has_twin(receipt, arrival, sightings, campus),
+        has_trouble: Trouble.all.any(
+          trouble => @has_trouble(trouble, receipt, arrival, sightings, campus)
+        ),
       })
     }
   }

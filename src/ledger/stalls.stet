@@ -1,12 +1,13 @@
 // Finds the ranges that halving can't help, and the gaps that are stuck for that.
 part of ledger
 
-// Why a range's halves would fare no better than it has.
+// Why halving a range wouldn't help. A step is a day, or a second if the catalog takes seconds.
 pub type Trouble =
-  | strays         // Most of its records are from outside it.
+  | full_step      // It's capped, and it's only one step long.
+  | damaged_step   // It's interrupted, and it's only one step long.
+  | dates_ignored  // Most of its records are from outside it.
   | trailing_text  // It would be complete, but for what follows the closing tag.
   | same_records   // A range that doesn't overlap it was answered with the same records.
-  | unsplittable
 
 // A range's latest reply has this trouble.
 data Stall { asked: Span, trouble: Trouble, lateness: Lateness }
@@ -22,8 +23,18 @@ pub type Stalls { by_range: Map<Span, Stall>, sightings: Sightings }
 
 // A range that's too short to halve is still cut off from its neighbors, so that they can finish.
 pub fn Stalls.spares(self, range: Span) -> Bool {
-  @by_range.get(range) is some(stall) and stall.trouble is not :unsplittable
+  @by_range.get(range) is some(stall) and stall.trouble is not :damaged_step
 }
+
+// What's looked for in a range's latest reply. The first that's found is its trouble.
+const troubles_if_repeated: List<Trouble> = [
+  :dates_ignored,
+  :trailing_text,
+  :same_records,
+  :damaged_step,
+]
+
+const troubles_if_capped: List<Trouble> = [:same_records]
 
 // `capped` and `repeated` are the ranges that would be halved, the latter for being interrupted
 // twice.
@@ -44,10 +55,9 @@ pub fn Ledger.stalls(self, capped: [Span], repeated: [Span], campus: Campus) -> 
   var by_range = Map<Span, Stall>()
   for asked, (receipt, arrival) in latest {
     if timed_out.has(asked) { continue }  // A range that's halved for a timeout stays so.
-    trouble = Trouble.all.first_where(
-      each => (each is :same_records or were_repeated.has(asked))
-        and @has_trouble(each, receipt, arrival, sightings, campus)
-    ) else continue
+    suspects = if were_repeated.has(asked) { troubles_if_repeated } else { troubles_if_capped }
+    trouble = suspects.first_where(each => @has_trouble(each, receipt, arrival, sightings, campus))
+      else continue
 
     by_range[asked] = Stall { asked, trouble, lateness: lateness(receipt, arrival) }
   }
@@ -67,13 +77,16 @@ fn Ledger.has_trouble(
   sightings: Sightings,
   campus: Campus,
 ) -> Bool {
-  is_interrupted = @is_interrupted(receipt, arrival, campus)
-  is_unfinished = is_interrupted or @is_capped(receipt, arrival, campus)
+  is_capped = @is_capped(receipt, arrival, campus)
+  is_interrupted = receipt.ending is :broken and not is_capped
+  is_one_step = receipt.asked.length() == campus.step()
   match trouble {
-    :strays => is_unfinished and @is_mostly_outside(receipt, campus)
+    :full_step => is_capped and is_one_step
+    :damaged_step => is_interrupted and is_one_step
+    :dates_ignored => (is_capped or is_interrupted) and @is_mostly_outside(receipt, campus)
     :trailing_text => is_interrupted and @trailed.has(receipt)
-    :same_records => is_unfinished and @has_twin(receipt, arrival, sightings, campus)
-    :unsplittable => is_interrupted and receipt.asked.length() == campus.step()
+    :same_records =>
+      (is_capped or is_interrupted) and @has_twin(receipt, arrival, sightings, campus)
   }
 }
 
@@ -97,7 +110,7 @@ fn Ledger.has_passed(
   campus: Campus,
 ) -> Bool {
   // Any other reply is for a wider range, and says nothing about this one by itself.
-  if stall.trouble is :unsplittable { return false }
+  if stall.trouble is :damaged_step { return false }
 
   @receipts.any(
     (receipt, arrival) => receipt.asked.contains(dates)
