@@ -4,7 +4,7 @@
 part ledger/findings
 part ledger/caps
 part ledger/clocks
-part ledger/stalls
+part ledger/stalls, ledger/twins
 part ledger/paging
 part ledger/older_memories
 part ledger/specs, ledger/proofs, ledger/paging_proofs
@@ -165,21 +165,6 @@ pub fn Ledger.enter(edit self, reply: Reply, arrival: Arrival) -> Bool {
   true
 }
 
-// More than half of the reply's records lie at least this far outside the range.
-fn drift(reply: Reply, asked: Span) -> Size {
-  distances = reply.records.map(record => asked.distance_to(record.version.stamp)).sorted()
-  if distances.is_empty() { 0 } else { distances[(distances.size - 1) / 2] }
-}
-
-// Replies share this if they have the same identifiers and datestamps, in any order.
-fn digest(reply: Reply) -> Text {
-  var copies = reply.records.map(record => (record.identifier[..], record.version.stamp)).sorted()
-  copies.dedup()
-  var hash = sha256.Sha256.new()
-  for (identifier, stamp) in copies { hash.add("{stamp} {identifier.size} {identifier}") }
-  codec.hex(hash.digest())
-}
-
 pub fn Ledger.note_timeout(edit self, campus: Campus, asked: Span) {
   claim identical(self, Ledger { ..old self, timeouts: @timeouts })
 
@@ -192,45 +177,4 @@ pub fn Ledger.timed_out(self, campus: Campus) -> List<Span> {
   @timeouts
     .filter(timeout => campus.has_source(timeout.set, timeout.url))
     .map(timeout => timeout.asked)
-}
-
-// Splitting such a reply's range would only bring the same records twice.
-fn Ledger.ignored_dates(self, receipt: Receipt, arrival: Arrival, campus: Campus) -> Bool {
-  @is_mostly_outside(receipt, campus) and @is_capped(receipt, arrival, campus)
-}
-
-fn Ledger.is_mostly_outside(self, receipt: Receipt, campus: Campus) -> Bool {
-  @drifts.get(receipt) is some(distance) and distance > campus.clock_error()
-}
-
-// Whether a reply ignored this gap's dates, and none has heeded them since.
-pub fn Ledger.is_ignored(self, gap: Span, campus: Campus, paging: Paging = Paging {}) -> Bool {
-  @receipts.any(
-    (receipt, arrival) => part_asked_for(gap, receipt.asked, campus) is some(part)
-      and @ignored_dates(receipt, arrival, campus)
-      and not paging.uncapped.has(receipt)
-      and @counts_for(receipt, arrival, campus)
-      and not @was_heeded(part, recency(receipt, arrival), campus)
-  )
-}
-
-// The gap may have grown, as more days fell due. A neighbor's overlap doesn't count.
-fn part_asked_for(gap: Span, asked: Span, campus: Campus) -> Span? {
-  part = try gap.intersection(asked)
-  if part == gap or part.length() > min(campus.overlap(), asked.length() / 2) { part } else { none }
-}
-
-fn Ledger.was_heeded(self, dates: Span, since: (Int, Int), campus: Campus) -> Bool {
-  @receipts.any(
-    (receipt, arrival) => receipt.asked.contains(dates)
-      and recency(receipt, arrival) > since
-      and receipt.ending is not :broken
-      and not @ignored_dates(receipt, arrival, campus)
-      and @counts_for(receipt, arrival, campus)
-  )
-}
-
-// Of two replies with one date, the shorter is taken as the later, since it comes from a split.
-fn recency(receipt: Receipt, arrival: Arrival) -> (Int, Int) {
-  (min(receipt.sent, arrival.read_at), -receipt.asked.length())
 }

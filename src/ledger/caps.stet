@@ -5,6 +5,10 @@ fn Ledger.is_capped(self, receipt: Receipt, arrival: Arrival, campus: Campus) ->
   receipt.ending is :partial or @is_full(receipt.records, receipt.sent, arrival, campus)
 }
 
+fn Ledger.is_interrupted(self, receipt: Receipt, arrival: Arrival, campus: Campus) -> Bool {
+  receipt.ending is :broken and not @is_capped(receipt, arrival, campus)
+}
+
 // Many catalogs stop at their cap without saying so, so a full reply always counts as capped. One
 // that's exactly as long as an earlier cap may have stopped at that.
 fn Ledger.is_full(self, records: Size, sent: Second, arrival: Arrival, campus: Campus) -> Bool {

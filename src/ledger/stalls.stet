@@ -65,10 +65,6 @@ pub fn Ledger.stalls(self, capped: [Span], repeated: [Span], campus: Campus) -> 
   Stalls { by_range, sightings }
 }
 
-fn Ledger.is_interrupted(self, receipt: Receipt, arrival: Arrival, campus: Campus) -> Bool {
-  receipt.ending is :broken and not @is_capped(receipt, arrival, campus)
-}
-
 fn Ledger.has_trouble(
   self,
   trouble: Trouble,
@@ -120,63 +116,49 @@ fn Ledger.has_passed(
   )
 }
 
-data Sighting {
-  asked: Span,
-  batch: Size,
-  is_sound: Bool,
-  has_all: Bool,  // These are all of its range's records.
+// More than half of the reply's records lie at least this far outside the range.
+fn drift(reply: Reply, asked: Span) -> Size {
+  distances = reply.records.map(record => asked.distance_to(record.version.stamp)).sorted()
+  if distances.is_empty() { 0 } else { distances[(distances.size - 1) / 2] }
 }
 
-// The campus's replies by their digests. There are none unless it takes seconds.
-data Sightings { by_digest: Map<Text, List<Sighting>> = Map() }
-
-fn Ledger.sightings(self, campus: Campus) -> Sightings {
-  var sightings = Sightings {}
-  if campus.granularity is :day { return sightings }
-  for receipt, arrival in @receipts {
-    if @digests.get(receipt) is some(digest) and @counts_for(receipt, arrival, campus) {
-      sightings.by_digest.get_or_insert(digest, []).push(Sighting {
-        asked: receipt.asked,
-        batch: arrival.batch,
-        is_sound: receipt.ending is not :broken,
-        has_all: receipt.ending is :whole and not @is_capped(receipt, arrival, campus),
-      })
-    }
-  }
-
-  sightings
+fn Ledger.is_mostly_outside(self, receipt: Receipt, campus: Campus) -> Bool {
+  @drifts.get(receipt) is some(distance) and distance > campus.clock_error()
 }
 
-// Whether this reply is for a day or less, and one for a range apart from it has the same records.
-fn Ledger.has_twin(
-  self,
-  receipt: Receipt,
-  arrival: Arrival,
-  sightings: Sightings,
-  campus: Campus,
-) -> Bool {
-  if receipt.records == 0 or receipt.asked.length() > day { return false }
-  digest = @digests.get(receipt) else return false
-  alike = sightings.by_digest.get(digest) else return false
+// Splitting such a reply's range would only bring the same records twice.
+fn Ledger.ignored_dates(self, receipt: Receipt, arrival: Arrival, campus: Campus) -> Bool {
+  @is_mostly_outside(receipt, campus) and @is_capped(receipt, arrival, campus)
+}
 
-  // If a reply breaks off just after all that another range holds, halving can reach the rest.
-  if @is_interrupted(receipt, arrival, campus) and alike.any(twin => twin.has_all) { return false }
-
-  alike.any(
-    twin => twin.asked.intersection(receipt.asked) is none
-      and not sightings.was_outdated(twin, digest, by_batch: arrival.batch)
+// Whether a reply ignored this gap's dates, and none has heeded them since.
+pub fn Ledger.is_ignored(self, gap: Span, campus: Campus, paging: Paging = Paging {}) -> Bool {
+  @receipts.any(
+    (receipt, arrival) => part_asked_for(gap, receipt.asked, campus) is some(part)
+      and @ignored_dates(receipt, arrival, campus)
+      and not paging.uncapped.has(receipt)
+      and @counts_for(receipt, arrival, campus)
+      and not @was_heeded(part, recency(receipt, arrival), campus)
   )
 }
 
-// Whether a later run had read other records for some of the twin's dates. Its range may never be
-// asked for again, so it would otherwise keep a range stuck after the catalog was mended.
-fn Sightings.was_outdated(self, twin: Sighting, digest: Str, by_batch: Size) -> Bool {
-  @by_digest.any(
-    (other, sightings) => other != digest
-      and sightings.any(
-        later => twin.batch < later.batch <= by_batch
-          and later.is_sound
-          and later.asked.intersection(twin.asked) is not none
-      )
+// The gap may have grown, as more days fell due. A neighbor's overlap doesn't count.
+fn part_asked_for(gap: Span, asked: Span, campus: Campus) -> Span? {
+  part = try gap.intersection(asked)
+  if part == gap or part.length() > min(campus.overlap(), asked.length() / 2) { part } else { none }
+}
+
+fn Ledger.was_heeded(self, dates: Span, since: (Int, Int), campus: Campus) -> Bool {
+  @receipts.any(
+    (receipt, arrival) => receipt.asked.contains(dates)
+      and recency(receipt, arrival) > since
+      and receipt.ending is not :broken
+      and not @ignored_dates(receipt, arrival, campus)
+      and @counts_for(receipt, arrival, campus)
   )
+}
+
+// Of two replies with one date, the shorter is taken as the later, since it comes from a split.
+fn recency(receipt: Receipt, arrival: Arrival) -> (Int, Int) {
+  (min(receipt.sent, arrival.read_at), -receipt.asked.length())
 }
