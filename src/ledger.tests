@@ -129,6 +129,11 @@ test "a clock may have been behind ever since it was last seen to be right" {
   expect ledger.findings(jimma).complete == [range("2026-01-01", last_complete)]
 }
 
+// No range would be halved here, so only a firm stall can hold the gap.
+fn Ledger.is_ignored(self, gap: Span, campus: Campus) -> Bool {
+  @trouble_with(gap, @stalls([], [], Paging {}, campus), campus) == :dates_ignored
+}
+
 type Place = Int where 0 <= it < 6
 
 test "a capped range is split unless over half of its records are outside by over the clock error" (

@@ -56,7 +56,7 @@ pub fn next_requests(ledger: Ledger, campus: Campus, now: Second) -> List<Reques
   findings = ledger.findings(campus, paging)
   timed_out = ledger.timed_out(campus)
   repeated = interrupted_again(findings.interrupted)
-  stalls = ledger.stalls(findings.capped, repeated, campus)
+  stalls = ledger.stalls(findings.capped, repeated, paging, campus)
   capped = findings.capped.filter(range => not stalls.spares(range))
   oversized = capped + timed_out + repeated.filter(range => not stalls.spares(range))
   interrupted = findings.interrupted + timed_out
@@ -76,8 +76,6 @@ pub fn next_requests(ledger: Ledger, campus: Campus, now: Second) -> List<Reques
         :paging
       } else if ledger.trouble_with(gap, stalls, campus) is some(trouble) {
         :stuck(trouble)
-      } else if ledger.is_ignored(gap, campus, paging) {
-        :stuck(:dates_ignored)
       } else {
         reason_for(gap, capped, interrupted, campus)
       },

@@ -25,7 +25,7 @@ pub fn Ledger.findings(self, campus: Campus, paging: Paging = Paging {}) -> Find
     if not @counts_for(receipt, arrival, campus) { continue }
 
     if @is_capped(receipt, arrival, campus) and not @starts_finished_list(receipt, campus) {
-      if not (paging.uncapped.has(receipt) or @ignored_dates(receipt, arrival, campus)) {
+      if not (paging.uncapped.has(receipt) or @is_capped_by_strays(receipt, arrival, campus)) {
         findings.capped.push(receipt.asked)
       }
     } else if receipt.ending is :broken {

@@ -9,62 +9,6 @@ pub type Trouble =
   | trailing_text  // It would be complete, but for what follows the closing tag.
   | same_records   // A range that doesn't overlap it was answered with the same records.
 
-// A range's latest reply has this trouble.
-data Stall { asked: Span, trouble: Trouble, lateness: Lateness }
-
-// This is greater for a later reply. Its other parts only break ties in `recency`.
-type Lateness = ((Int, Int), Size, Second, Size)
-
-fn lateness(receipt: Receipt, arrival: Arrival) -> Lateness {
-  (recency(receipt, arrival), arrival.batch, receipt.sent, receipt.records)
-}
-
-pub type Stalls { by_range: Map<Span, Stall>, sightings: Sightings }
-
-// A range that's too short to halve is still cut off from its neighbors, so that they can finish.
-pub fn Stalls.spares(self, range: Span) -> Bool {
-  @by_range.get(range) is some(stall) and stall.trouble is not :damaged_step
-}
-
-// What's looked for in a range's latest reply. The first that's found is its trouble.
-const troubles_if_repeated: List<Trouble> = [
-  :dates_ignored,
-  :trailing_text,
-  :same_records,
-  :damaged_step,
-]
-
-const troubles_if_capped: List<Trouble> = [:same_records]
-
-// `capped` and `repeated` are the ranges that would be halved, the latter for being interrupted
-// twice.
-pub fn Ledger.stalls(self, capped: [Span], repeated: [Span], campus: Campus) -> Stalls {
-  (were_capped, were_repeated) = (Set.of(capped), Set.of(repeated))
-  var latest = Map<Span, (Receipt, Arrival)>()
-  for receipt, arrival in @receipts {
-    // One interruption is bad luck, and doesn't undo what a capped reply showed.
-    has_say = were_repeated.has(receipt.asked)
-      or (were_capped.has(receipt.asked) and not @is_interrupted(receipt, arrival, campus))
-    if not (has_say and @counts_for(receipt, arrival, campus)) { continue }
-    edit held = latest.get_or_insert(receipt.asked, (receipt, arrival))
-    if lateness(receipt, arrival) > lateness(held.0, held.1) { held = (receipt, arrival) }
-  }
-
-  timed_out = @timed_out(campus)
-  sightings = @sightings(campus)
-  var by_range = Map<Span, Stall>()
-  for asked, (receipt, arrival) in latest {
-    if timed_out.has(asked) { continue }  // A range that's halved for a timeout stays so.
-    suspects = if were_repeated.has(asked) { troubles_if_repeated } else { troubles_if_capped }
-    trouble = suspects.first_where(each => @has_trouble(each, receipt, arrival, sightings, campus))
-      else continue
-
-    by_range[asked] = Stall { asked, trouble, lateness: lateness(receipt, arrival) }
-  }
-
-  Stalls { by_range, sightings }
-}
-
 fn Ledger.has_trouble(
   self,
   trouble: Trouble,
@@ -86,36 +30,6 @@ fn Ledger.has_trouble(
   }
 }
 
-// The latest trouble with this gap's dates that no reply has been free of since.
-pub fn Ledger.trouble_with(self, gap: Span, stalls: Stalls, campus: Campus) -> Trouble? {
-  var found: Stall? = none
-  for _, stall in stalls.by_range {
-    dates = part_asked_for(gap, stall.asked, campus) else continue
-    if found is some(later) and later.lateness > stall.lateness { continue }
-    if not @has_passed(stall, dates, stalls.sightings, campus) { found = stall }
-  }
-
-  found?.trouble
-}
-
-fn Ledger.has_passed(
-  self,
-  stall: Stall,
-  dates: Span,
-  sightings: Sightings,
-  campus: Campus,
-) -> Bool {
-  // Any other reply is for a wider range, and says nothing about this one by itself.
-  if stall.trouble is :damaged_step { return false }
-
-  @receipts.any(
-    (receipt, arrival) => receipt.asked.contains(dates)
-      and lateness(receipt, arrival) > stall.lateness
-      and @counts_for(receipt, arrival, campus)
-      and not @has_trouble(stall.trouble, receipt, arrival, sightings, campus)
-  )
-}
-
 // More than half of the reply's records lie at least this far outside the range.
 fn drift(reply: Reply, asked: Span) -> Size {
   distances = reply.records.map(record => asked.distance_to(record.version.stamp)).sorted()
@@ -127,19 +41,140 @@ fn Ledger.is_mostly_outside(self, receipt: Receipt, campus: Campus) -> Bool {
 }
 
 // Splitting such a reply's range would only bring the same records twice.
-fn Ledger.ignored_dates(self, receipt: Receipt, arrival: Arrival, campus: Campus) -> Bool {
+fn Ledger.is_capped_by_strays(self, receipt: Receipt, arrival: Arrival, campus: Campus) -> Bool {
   @is_mostly_outside(receipt, campus) and @is_capped(receipt, arrival, campus)
 }
 
-// Whether a reply ignored this gap's dates, and none has heeded them since.
-pub fn Ledger.is_ignored(self, gap: Span, campus: Campus, paging: Paging = Paging {}) -> Bool {
-  @receipts.any(
-    (receipt, arrival) => part_asked_for(gap, receipt.asked, campus) is some(part)
-      and @ignored_dates(receipt, arrival, campus)
-      and not paging.uncapped.has(receipt)
-      and @counts_for(receipt, arrival, campus)
-      and not @was_heeded(part, recency(receipt, arrival), campus)
-  )
+// Puts replies in order, field by field. It's greater for a later reply.
+data Recency {
+  date: Second,    // Its own, unless that's after it was read.
+  shortness: Int,  // Of two with one date, the shorter is the later, since it comes from a split.
+  // The rest only break ties.
+  batch: Size,
+  sent: Second,
+  records: Size,
+}
+
+Recency is Ordered
+
+fn Recency.new(receipt: Receipt, arrival: Arrival) -> Recency {
+  Recency {
+    date: min(receipt.sent, arrival.read_at),
+    shortness: -receipt.asked.length(),
+    batch: arrival.batch,
+    sent: receipt.sent,
+    records: receipt.records,
+  }
+}
+
+// Whether it's later without the help of a tie-break.
+fn Recency.is_clearly_after(self, other: Recency) -> Bool {
+  (@date, @shortness) > (other.date, other.shortness)
+}
+
+// A reply whose trouble keeps its open dates stuck, until a later one for them is free of it.
+//
+// A firm stall is a capped reply that ignored its dates. One such reply is enough, and only a sound
+// reply that's clearly later can end it, so a cut doesn't start the halving again.
+//
+// Any other is the latest reply for a range that would be halved. Any later reply can end it, even
+// one that's cut short.
+data Stall { asked: Span, trouble: Trouble, recency: Recency, is_firm: Bool }
+
+pub type Stalls {
+  ranked: List<Stall>,  // Of those that hold for a gap, the last gives its trouble.
+  spared: Set<Span>,
+  sightings: Sightings,
+}
+
+// Whether a range that would be halved is left whole.
+pub fn Stalls.spares(self, range: Span) -> Bool { @spared.has(range) }
+
+// `capped` and `repeated` are the ranges that would be halved, the latter for being interrupted
+// twice. A firm stall's reply is never a reason to halve, so `findings` has left it out of those.
+pub fn Ledger.stalls(
+  self,
+  capped: [Span],
+  repeated: [Span],
+  paging: Paging,
+  campus: Campus,
+) -> Stalls {
+  sightings = @sightings(campus)
+  latest = @latest_stalls(Set.of(capped), Set.of(repeated), sightings, campus)
+
+  // A range that's too short to halve is still cut off from its neighbors, so that they can finish.
+  spared = latest.filter(stall => stall.trouble is not :damaged_step).map(stall => stall.asked)
+  Stalls {
+    ranked: @firm_stalls(paging, campus) + latest.sorted_by(stall => stall.recency),
+    spared: Set.of(spared),
+    sightings,
+  }
+}
+
+fn Ledger.firm_stalls(self, paging: Paging, campus: Campus) -> List<Stall> {
+  var stalls = List<Stall>()
+  for receipt, arrival in @receipts {
+    if @is_capped_by_strays(receipt, arrival, campus)
+        and not paging.uncapped.has(receipt)
+        and @counts_for(receipt, arrival, campus) {
+      recency = Recency(receipt, arrival)
+      stalls.push(Stall { asked: receipt.asked, trouble: :dates_ignored, recency, is_firm: true })
+    }
+  }
+
+  stalls
+}
+
+// What's looked for in a range's latest reply. The first that's found is its trouble. A full step
+// needs no stall: it's cut off as any capped range is, and `plan` then finds nothing left to halve.
+const troubles_if_capped: List<Trouble> = [:same_records]
+
+const troubles_if_repeated: List<Trouble> = [
+  :dates_ignored,
+  :trailing_text,
+  :same_records,
+  :damaged_step,
+]
+
+fn Ledger.latest_stalls(
+  self,
+  capped: Set<Span>,
+  repeated: Set<Span>,
+  sightings: Sightings,
+  campus: Campus,
+) -> List<Stall> {
+  var latest = Map<Span, (Receipt, Arrival)>()
+  for receipt, arrival in @receipts {
+    // One interruption is bad luck, and doesn't undo what a capped reply showed.
+    has_say = repeated.has(receipt.asked)
+      or (capped.has(receipt.asked) and not @is_interrupted(receipt, arrival, campus))
+    if not (has_say and @counts_for(receipt, arrival, campus)) { continue }
+    edit held = latest.get_or_insert(receipt.asked, (receipt, arrival))
+    if Recency(receipt, arrival) > Recency(held.0, held.1) { held = (receipt, arrival) }
+  }
+
+  timed_out = @timed_out(campus)
+  var stalls = List<Stall>()
+  for asked, (receipt, arrival) in latest {
+    if timed_out.has(asked) { continue }  // A range that's halved for a timeout stays so.
+    suspects = if repeated.has(asked) { troubles_if_repeated } else { troubles_if_capped }
+    trouble = suspects.first_where(each => @has_trouble(each, receipt, arrival, sightings, campus))
+      else continue
+
+    stalls.push(Stall { asked, trouble, recency: Recency(receipt, arrival), is_firm: false })
+  }
+
+  stalls
+}
+
+// The trouble that keeps this gap stuck, if a stall does.
+pub fn Ledger.trouble_with(self, gap: Span, stalls: Stalls, campus: Campus) -> Trouble? {
+  for stall in reverse stalls.ranked {
+    dates = part_asked_for(gap, stall.asked, campus) else continue
+    if not @has_ended(stall, dates, stalls.sightings, campus) { return stall.trouble }
+  }
+
+  none
 }
 
 // The gap may have grown, as more days fell due. A neighbor's overlap doesn't count.
@@ -148,17 +183,24 @@ fn part_asked_for(gap: Span, asked: Span, campus: Campus) -> Span? {
   if part == gap or part.length() > min(campus.overlap(), asked.length() / 2) { part } else { none }
 }
 
-fn Ledger.was_heeded(self, dates: Span, since: (Int, Int), campus: Campus) -> Bool {
+// Whether a later reply for all of these dates was free of the stall's trouble.
+fn Ledger.has_ended(self, stall: Stall, dates: Span, sightings: Sightings, campus: Campus) -> Bool {
+  // Any other reply is for a wider range, and says nothing about this one by itself.
+  if stall.trouble is :damaged_step { return false }
+
   @receipts.any(
     (receipt, arrival) => receipt.asked.contains(dates)
-      and recency(receipt, arrival) > since
-      and receipt.ending is not :broken
-      and not @ignored_dates(receipt, arrival, campus)
+      and stall.may_end_with(receipt, arrival)
       and @counts_for(receipt, arrival, campus)
+      and not @has_trouble(stall.trouble, receipt, arrival, sightings, campus)
   )
 }
 
-// Of two replies with one date, the shorter is taken as the later, since it comes from a split.
-fn recency(receipt: Receipt, arrival: Arrival) -> (Int, Int) {
-  (min(receipt.sent, arrival.read_at), -receipt.asked.length())
+fn Stall.may_end_with(self, receipt: Receipt, arrival: Arrival) -> Bool {
+  recency = Recency(receipt, arrival)
+  if @is_firm {
+    recency.is_clearly_after(@recency) and receipt.ending is not :broken
+  } else {
+    recency > @recency
+  }
 }
