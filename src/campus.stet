@@ -107,8 +107,9 @@ pub fn Campus.page_url(self, token: Str) -> Text {
 
 // A reply that's filed under the wrong campus would otherwise complete that campus's ranges.
 pub fn Campus.is_source_of(self, reply: Reply) -> Bool {
-  @has_address(reply.url)
-    and (reply.set == @set or reply.is_set_unknown() or (reply.is_resumed and reply.set is none))
+  heading = reply.heading
+  may_omit_set = reply.is_set_unknown() or heading.is_resumed()
+  @has_address(heading.url) and (heading.set == @set or (heading.set is none and may_omit_set))
 }
 
 // Whether what was read for this set and address counts for the campus, as its settings are now.

@@ -41,19 +41,23 @@ test "a request names its range and the campus's set" {
       + "&from=2026-01-01T00:00:00Z&until=2026-01-31T23:59:59Z&set=theses%3Amsc"
 }
 
-test "a reply belongs to the campus with its address and its set" {
-  plain = reply.parse(envelope_xml("", ""))
-  expect jimma.is_source_of(plain)
-  expect jimma.is_source_of(Reply { ..plain, url: "http://ETD.example.edu.et/oai/" })
-  expect not jimma.is_source_of(Reply { ..plain, set: "maps" })
+fn reply_from(url: Str, attributes: Str = "") -> Reply {
+  reply.parse(envelope_xml(attributes, "").replace(samples.url, url))
+}
 
-  local = Reply { ..plain, url: "http://localhost:8080/oai" }
+test "a reply belongs to the campus with its address and its set" {
+  plain = reply_from(samples.url)
+  expect jimma.is_source_of(plain)
+  expect jimma.is_source_of(reply_from("http://ETD.example.edu.et/oai/"))
+  expect not jimma.is_source_of(reply_from(samples.url, "set='maps'"))
+
+  local = reply_from("http://localhost:8080/oai")
   expect not jimma.is_source_of(local)
-  expect Campus { ..jimma, reported_url: local.url }.is_source_of(local)
+  expect Campus { ..jimma, reported_url: local.heading.url }.is_source_of(local)
 
   theses_only = Campus { ..jimma, set: "theses" }
   expect not theses_only.is_source_of(plain)
-  expect theses_only.is_source_of(Reply { ..plain, is_resumed: true })
+  expect theses_only.is_source_of(reply_from(samples.url, "resumptionToken='2'"))
 }
 
 test "another catalog on the same host, or a later page of another set, isn't the campus's" {
@@ -72,7 +76,6 @@ test "an address isn't the campus's just because one of them starts with the oth
     Campus { ..jimma, url: "https://proxy.example/oai", reported_url: ours },
   )
 
-  plain = reply.parse(envelope_xml("", ""))
-  expect campus.is_source_of(Reply { ..plain, url: ours })
-  expect not campus.is_source_of(Reply { ..plain, url: theirs })
+  expect campus.is_source_of(reply_from(ours))
+  expect not campus.is_source_of(reply_from(theirs))
 }

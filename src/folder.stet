@@ -284,18 +284,23 @@ fn take_file(
       return ["skipped {path}: {e}"]
     }
 
-    warnings = warnings_for(harvest.check_clock(campus, heading, saved_as?.range, arrival), path)
-    if e is :catalog_error(_, _) {
-      harvest.note_error(campus, heading)
+    warnings = warnings_for(harvest.check_clock(campus, heading, arrival), path)
+    if e is :catalog_error(code, _) {
+      harvest.note_error(campus, heading, code)
       if harvest.ledger.is_answer(heading, campus) { return warnings }
     }
 
     return warnings + ["skipped {path}: {e}"]
   }
 
-  warnings = warnings_for(harvest.check_clock(campus, parsed, saved_as?.range, arrival), path)
+  gets_receipt = parsed.asked() is not none and campus.is_source_of(parsed)
+  var warnings = List<Text>()
+  if not gets_receipt {
+    warnings = warnings_for(harvest.check_clock(campus, parsed.heading, arrival), path)
+  }
+
   concerns = harvest.absorb(campus, parsed, arrival) catch e {
-    if harvest.ledger.is_answer(parsed, campus) { return warnings }
+    if harvest.ledger.is_answer(parsed.heading, campus) { return warnings }
     return warnings + ["skipped {path}: {e}"]
   }
 

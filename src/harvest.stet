@@ -2,6 +2,7 @@
 import json { Json }
 import ./campus { Campus, Cap }
 import ./catalog { Catalog }
+import ./heading { Heading }
 import ./ledger { Arrival, Failure, Ledger }
 import ./page
 import ./plan
@@ -92,19 +93,18 @@ pub fn Harvest.note_timeout(edit self, campus: Campus, asked: Span) {
   proof ledger.notes_complete_nothing(@ledger, old @ledger, campus)
 }
 
-pub fn Harvest.note_error(edit self, campus: Campus, heading: Reply) {
+pub fn Harvest.note_error(edit self, campus: Campus, heading: Heading, code: Str) {
   claim @only_changed_requests(old self, campus)
 
-  _ = @ledger.note_fault(campus, heading)
+  _ = @ledger.note_fault(campus, heading, :error(code))
   proof ledger.notes_complete_nothing(@ledger, old @ledger, campus)
 }
 
-// Judges the campus's clock by a reply that `absorb` gives no receipt. `named` is its name's range.
+// Judges the campus's clock by a reply that `absorb` gives no receipt.
 pub fn Harvest.check_clock(
   edit self,
   campus: Campus,
-  reply: Reply,
-  named: Span?,
+  heading: Heading,
   arrival: Arrival,
 ) -> List<Concern> {
   proved require @ledger.is_latest(arrival)
@@ -113,10 +113,9 @@ pub fn Harvest.check_clock(
     if @ledger.vouches_for(campus, second) { (old @ledger).vouches_for(campus, second) }
   }
 
-  gets_receipt = reply.asked is not none and campus.is_source_of(reply)
-  if gets_receipt or not campus.has_address(reply.url) { return [] }
-  asked = (reply.dates else named) else return []
-  is_behind = @ledger.enter_aside(campus, asked, reply.sent, arrival)
+  if not campus.has_address(heading.url) { return [] }
+  asked = heading.requested() else return []
+  is_behind = @ledger.enter_aside(campus, asked, heading.sent, arrival)
   proof ledger.asides_complete_nothing(@ledger, old @ledger, arrival, campus)
   if is_behind { [:clock_behind] } else { [] }
 }
@@ -168,7 +167,7 @@ pub fn Harvest.absorb(edit self, campus: Campus, reply: Reply, arrival: Arrival)
     }
   }
 
-  claim if reply.asked is none { @ledger.only_lists_added(old @ledger, campus) }
+  claim if reply.asked() is none { @ledger.only_lists_added(old @ledger, campus) }
 
   // Nor does it complete anything for another catalog, if the campus is later pointed at one.
   claim every other: Campus {
@@ -186,7 +185,8 @@ pub fn Harvest.absorb(edit self, campus: Campus, reply: Reply, arrival: Arrival)
   claim every later: Campus { @ledger.rightful_set(reply, later) == @ledger.set_of(reply) }
 
   @ledger.assume_set(campus, reply)
-  is_new_fault = @ledger.note_fault(campus, reply)
+  is_new_fault =
+    page.fault_in(reply) is some(kind) and @ledger.note_fault(campus, reply.heading, kind)
   if not campus.is_source_of(reply) {
     prove every other: Campus {
       every second: Second {
@@ -196,7 +196,7 @@ pub fn Harvest.absorb(edit self, campus: Campus, reply: Reply, arrival: Arrival)
       ledger.notes_complete_nothing(@ledger, old @ledger, other)
     }
 
-    fail WrongSource { url: reply.url, set: reply.set }
+    fail WrongSource { url: reply.heading.url, set: reply.heading.set }
   }
 
   concerns = @concerns_about(reply, campus, arrival.read_at)
@@ -215,31 +215,31 @@ pub fn Harvest.absorb(edit self, campus: Campus, reply: Reply, arrival: Arrival)
     only_replies_complete(@ledger, old @ledger, reply, campus, arrival, other)
   }
 
-  prove if reply.asked is none { @ledger.only_lists_added(old @ledger, campus) } by {
+  prove if reply.asked() is none { @ledger.only_lists_added(old @ledger, campus) } by {
     ledger.evidence_is_old(@ledger, old @ledger, campus)
   }
 
-  if @ledger.is_answer(reply, campus) {
+  if @ledger.is_answer(reply.heading, campus) {
     return if is_new_page or is_new_fault { concerns } else { [] }
   }
 
-  if reply.asked is none and not reply.is_resumed { return [:no_range] }
+  if reply.asked() is none and not reply.heading.is_resumed() { return [:no_range] }
 
   // Files stay in the folder, so a fault that's long mended would otherwise be reported for ever.
   // A page that no list asked for is reported for as long as it's there.
-  if is_new or reply.is_resumed { concerns } else { [] }
+  if is_new or reply.heading.is_resumed() { concerns } else { [] }
 }
 
 pub spec fn can_complete(reply: Reply, campus: Campus, now: Second, second: Second) -> Bool {
   campus.is_source_of(reply)
     and reply.ending is :whole
     and reply.records.size < campus.cap
-    and reply.asked is some(asked)
+    and reply.asked() is some(asked)
     and asked.start <= second < asked.end
-    and not (reply.is_named_in_days
+    and not (reply.is_named_in_days()
       and campus.granularity is :second
       and second >= asked.end - 86_400)
-    and second + campus.clock_error_hours * 3600 < min(reply.sent, now)
+    and second + campus.clock_error_hours * 3600 < min(reply.heading.sent, now)
 }
 
 // It may be the last page that its list was missing.
@@ -293,8 +293,8 @@ fn Harvest.concerns_about(self, reply: Reply, campus: Campus, now: Second) -> Li
   if ends_day_early(reply, campus) { concerns.push(:day_ends_early) }
   if reply.malformed_at is some(line) { concerns.push(:malformed(line)) }
   if reply.flaw is some(flaw) { concerns.push(:flawed(flaw)) }
-  if reply.sent > now + campus.clock_error() { concerns.push(:clock_ahead) }
-  if reply.asked is some(asked) and ledger.is_clock_behind(asked, reply.sent, campus) {
+  if reply.heading.sent > now + campus.clock_error() { concerns.push(:clock_ahead) }
+  if reply.asked() is some(asked) and ledger.is_clock_behind(asked, reply.heading.sent, campus) {
     concerns.push(:clock_behind)
   }
 
@@ -306,12 +306,12 @@ fn Harvest.concerns_about(self, reply: Reply, campus: Campus, now: Second) -> Li
 }
 
 fn ignores_range(reply: Reply, campus: Campus) -> Bool {
-  asked = reply.asked else return false
+  asked = reply.asked() else return false
   reply.records.any(record => asked.distance_to(record.version.stamp) > campus.clock_error())
 }
 
 // A range from a file's name is our own, so it says nothing about how the catalog reads `until`.
 fn ends_day_early(reply: Reply, campus: Campus) -> Bool {
-  asked = reply.asked else return false
-  not reply.is_range_from_name and asked.end % campus.step() != 0
+  asked = reply.asked() else return false
+  not reply.is_range_from_name() and asked.end % campus.step() != 0
 }

@@ -15,6 +15,7 @@ import sha256
 import ./campus { Campus, Cap }
 import ./datestamp { day }
 import ./file_name { FileName, PageNumber }
+import ./heading { Heading }
 import ./page { Cause, Fault, FaultKind, Page, order_holds }
 import ./reply { Ending, Reply }
 import ./span { Second, Span, covers }
@@ -53,7 +54,7 @@ const longest_unsplit_timeout = 90 * day
 pub data EmptyReply { url: Text, asked: Span?, sent: Second }
 
 fn EmptyReply.new(reply: Reply) -> EmptyReply {
-  EmptyReply { url: reply.url, asked: reply.asked, sent: reply.sent }
+  EmptyReply { url: reply.heading.url, asked: reply.asked(), sent: reply.heading.sent }
 }
 
 pub type Ledger {
@@ -137,7 +138,7 @@ pub fn Ledger.assume_set(edit self, campus: Campus, reply: Reply) {
 
 pub fn Ledger.set_of(self, reply: Reply) -> Text? {
   if reply.is_set_unknown() and @assumed_sets.get(EmptyReply(reply)) is some(set) { return set }
-  reply.set
+  reply.heading.set
 }
 
 // Returns whether the reply gave a new receipt. Reading a file again mustn't make it look fresher.
@@ -146,14 +147,14 @@ pub fn Ledger.enter(edit self, reply: Reply, arrival: Arrival) -> Bool {
   claim @has_entered(old self, reply, arrival) and identical(@pages, old @pages)
   claim result == (@receipts.size > old @receipts.size)
 
-  asked = reply.asked else return false
+  asked = reply.asked() else return false
   receipt = Receipt {
     asked,
     set: @set_of(reply),
-    sent: reply.sent,
+    sent: reply.heading.sent,
     records: reply.records.size,
     ending: reply.ending,
-    is_named_in_days: reply.is_named_in_days,
+    is_named_in_days: reply.is_named_in_days(),
   }
 
   if @holds_older_form_of(receipt) { return false }

@@ -9,6 +9,10 @@ fn january_reply(records: Int, sent: Str = "2026-02-09") -> Reply {
   reply.parse(list_xml("2026-01-01", "2026-01-31", body, sent))
 }
 
+fn Reply.answering(self, first: Str, last: Str) -> Reply {
+  Reply { ..self, heading: Heading { ..@heading, dates: :given(range(first, last)) } }
+}
+
 fn ledger_of(reply: Reply, arrival: Arrival = in_february) -> Ledger {
   var ledger = Ledger.new()
   _ = ledger.enter(reply, arrival)
@@ -78,11 +82,7 @@ test "replies about one set say nothing about another" {
 
 test "a clock that falls far back reopens the dates after it, until they're fetched again" {
   var ledger = ledger_of(january_reply(1))
-  fell_back = Reply {
-    ..january_reply(0, sent: "2026-01-12"),
-    asked: range("2026-02-01", "2026-02-19"),
-  }
-
+  fell_back = january_reply(0, sent: "2026-01-12").answering("2026-02-01", "2026-02-19")
   _ = ledger.enter(fell_back, Arrival { read_at: at("2026-02-20"), cap: 3, batch: 1 })
   expect ledger.findings(jimma).complete.is_empty()  // It went unseen for eleven days.
 
@@ -97,17 +97,13 @@ test "a clock that falls far back reopens the dates after it, until they're fetc
 
 test "an old reply that's merely late reopens nothing" {
   var ledger = ledger_of(january_reply(1))
-  late = Reply { ..january_reply(0, sent: "2026-01-12"), asked: range("2026-01-01", "2026-01-11") }
+  late = january_reply(0, sent: "2026-01-12").answering("2026-01-01", "2026-01-11")
   _ = ledger.enter(late, Arrival { read_at: at("2026-02-20"), cap: 3, batch: 1 })
   expect ledger.findings(jimma).complete.has(january)
 }
 
 test "a late reply from before the clock fell doesn't close the dates that were reopened" {
-  fell_back = Reply {
-    ..january_reply(0, sent: "2026-01-01"),
-    asked: range("2026-02-01", "2026-02-19"),
-  }
-
+  fell_back = january_reply(0, sent: "2026-01-01").answering("2026-02-01", "2026-02-19")
   var ledger = ledger_of(fell_back, Arrival { read_at: at("2026-02-20"), cap: 3, batch: 0 })
   _ = ledger.enter(january_reply(1), Arrival { read_at: at("2026-02-21"), cap: 3, batch: 1 })
   expect ledger.findings(jimma).complete.is_empty()
@@ -120,11 +116,7 @@ test "a clock may have been behind ever since it was last seen to be right" {
   _ = ledger.enter(timely, Arrival { read_at: at(last_seen), cap: 3, batch: 1 })
 
   // It's four weeks behind.
-  fell_back = Reply {
-    ..january_reply(0, sent: "2026-01-23"),
-    asked: range("2026-02-01", "2026-02-19"),
-  }
-
+  fell_back = january_reply(0, sent: "2026-01-23").answering("2026-02-01", "2026-02-19")
   _ = ledger.enter(fell_back, Arrival { read_at: at("2026-02-20"), cap: 3, batch: 2 })
   expect ledger.findings(jimma).complete == [range("2026-01-01", last_complete)]
 }
@@ -186,16 +178,10 @@ test "an ignored gap stays so as it shrinks or grows, and its neighbor isn't" {
 test "dates are ignored until a later reply heeds them all, and isn't cut short" {
   (other, is_ignored) = each(
     (january_reply(3, sent: "2026-02-06"), false),
-    (
-      Reply { ..january_reply(3, sent: "2026-02-06"), asked: range("2026-01-01", "2026-02-05") },
-      false,
-    ),
+    (january_reply(3, sent: "2026-02-06").answering("2026-01-01", "2026-02-05"), false),
     (january_reply(3, sent: "2026-02-04"), true),
-    (Reply { ..january_reply(3), asked: range("2026-01-01", "2026-01-15") }, true),
-    (
-      Reply { ..january_reply(3, sent: "2026-02-05"), asked: range("2025-12-01", "2026-01-31") },
-      true,
-    ),
+    (january_reply(3).answering("2026-01-01", "2026-01-15"), true),
+    (january_reply(3, sent: "2026-02-05").answering("2025-12-01", "2026-01-31"), true),
     (Reply { ..january_reply(0, sent: "2026-02-06"), ending: :broken }, true),
   )
 
@@ -206,6 +192,8 @@ test "dates are ignored until a later reply heeds them all, and isn't cut short"
 
 test "a name in days doesn't make a reply in an older memory look fresher" {
   var ledger = ledger_of(january_reply(0), Arrival { ..in_february, read_at: at("2026-01-12") })
-  expect not ledger.enter(Reply { ..january_reply(0), is_named_in_days: true }, in_february)
+  name = FileName { range: january, granularity: :day }
+  named = reply.parse(samples.undated_empty_xml(sent: "2026-02-09"), name)
+  expect named.is_named_in_days() and not ledger.enter(named, in_february)
   expect ledger.findings(jimma).complete == [range("2026-01-01", "2026-01-10")]
 }

@@ -1,6 +1,7 @@
 // The pages of a list that a catalog sends in parts, and the rules that they have to meet.
 import ./campus { Campus }
 import ./file_name { FileName }
+import ./heading { Heading }
 import ./reply { Reply }
 import ./span { Second, Span }
 
@@ -19,20 +20,20 @@ pub fn Page.of(reply: Reply, campus: Campus) -> Page? {
   claim if result is some(page) { page.describes(reply, campus) }
 
   if reply.ending is :broken { return none }
-  file = match reply.asked {
+  file = match reply.asked() {
     some(range) if reply.offers is some(token) and not token.is_empty() => FileName {
       range,
       granularity: :second,
     }
-    none if reply.is_resumed and reply.error is none => try reply.page_file
+    none if reply.heading.is_resumed() and reply.error is none => try reply.heading.page_file()
     else => return none
   }
 
   Page {
-    sent: reply.sent,
+    sent: reply.heading.sent,
     file,
     set: campus.set,
-    repeats: reply.repeats,
+    repeats: reply.heading.repeats,
     offers: reply.offers,
     list_size: reply.list_size,
     identifiers: reply.records.map(record => record.identifier),
@@ -40,20 +41,20 @@ pub fn Page.of(reply: Reply, campus: Campus) -> Page? {
 }
 
 pub spec fn may_be_page(reply: Reply) -> Bool {
-  reply.ending is not :broken and (reply.is_resumed or reply.offers is not none)
+  reply.ending is not :broken and (reply.heading.is_resumed() or reply.offers is not none)
 }
 
 // The reply is sound, and this is what it says.
 pub spec fn Page.describes(self, reply: Reply, campus: Campus) -> Bool {
   reply.ending is not :broken
-    and (if reply.asked is some(range) {
+    and (if reply.asked() is some(range) {
       @file.range == range and @file.page == 1 and reply.offers is some(token) and token != ""
     } else {
-      reply.page_file == @file and reply.is_resumed and reply.error is none
+      reply.heading.page_file() == @file and reply.heading.is_resumed() and reply.error is none
     })
-    and @sent == reply.sent
+    and @sent == reply.heading.sent
     and @set == campus.set
-    and @repeats == reply.repeats
+    and @repeats == reply.heading.repeats
     and @offers == reply.offers
     and @list_size == reply.list_size
     and @identifiers == reply.records.map(record => record.identifier)
@@ -136,22 +137,27 @@ pub data Fault { file: FileName, set: Text?, url: Text, sent: Second, kind: Faul
 // The count tells apart two cut replies with one date.
 pub type FaultKind = error(code: Text) | no_token | cut(records: Size)
 
-pub fn Fault.of(reply: Reply, campus: Campus) -> Fault? {
-  file = try page_file_of(reply, campus)
-  kind: FaultKind = match reply.error {
+// This is none unless the heading is the campus's, and is in a later page's file.
+pub fn Fault.of(heading: Heading, kind: FaultKind, campus: Campus) -> Fault? {
+  file = try page_file_of(heading, campus)
+  Fault { file, set: campus.set, url: heading.url, sent: heading.sent, kind }
+}
+
+// What keeps this reply from being a later page.
+pub fn fault_in(reply: Reply) -> FaultKind? {
+  match reply.error {
     some(code) if code != "noRecordsMatch" or reply.ending is not :broken => :error(code)
     _ if reply.ending is :broken => :cut(reply.records.size)
-    _ if not reply.is_resumed => :no_token
-    else => return none
+    _ if not reply.heading.is_resumed() => :no_token
+    else => none
   }
-
-  Fault { file, set: campus.set, url: reply.url, sent: reply.sent, kind }
 }
 
 // The answer to a token needn't name a set, even if it leaves out the token.
-pub fn page_file_of(reply: Reply, campus: Campus) -> FileName? {
-  is_ours = campus.has_address(reply.url) and (reply.set is none or reply.set == campus.set)
-  if is_ours { reply.page_file } else { none }
+pub fn page_file_of(heading: Heading, campus: Campus) -> FileName? {
+  file = try heading.page_file()
+  is_ours = campus.has_address(heading.url) and (heading.set is none or heading.set == campus.set)
+  if is_ours { file } else { none }
 }
 
 // Whether these faults in the answers to one token fail its list.

@@ -1,3 +1,4 @@
+import ./heading { Heading }
 import ./ledger { Arrival }
 import ./reply { Ending, Reply }
 import ./samples { at, jimma, range }
@@ -17,16 +18,8 @@ fn plan_after(
 ) -> List<Request> {
   var ledger = Ledger.new()
   for index, (asked, ending) in replies {
-    reply = Reply {
-      url: campus.url,
-      set: none,
-      is_resumed: false,
-      asked,
-      sent: now - index,
-      records: [],
-      ending,
-    }
-
+    heading = Heading { url: campus.url, set: none, sent: now - index, dates: :given(asked) }
+    reply = Reply { heading, records: [], ending }
     _ = ledger.enter(reply, Arrival { read_at: now, cap: campus.cap, batch: 0 })
   }
 

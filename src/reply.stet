@@ -2,6 +2,7 @@
 import ./catalog { Record, Thesis, Version }
 import ./datestamp
 import ./file_name { FileName }
+import ./heading { Dates, Heading }
 import ./partial_xml { Element }
 import ./span { Second, Span }
 
@@ -12,28 +13,37 @@ pub type Ending =
   | broken   // It's cut short or damaged.
 
 pub data Reply {
-  url: Text,
-  set: Text?,
-  is_resumed: Bool,  // It's a later page of a list, so it needn't say its range or its set.
-  asked: Span?,      // The range that it answers, if that's known.
-  sent: Second,
+  heading: Heading,
   records: List<Record>,
   ending: Ending,
   malformed_at: Int? = none,  // The line of a fault in the XML, unless it's just cut short.
   flaw: Flaw? = none,
   is_only_trailed: Bool = false,  // It would be whole, but for what follows its closing tag.
-  is_range_from_name: Bool = false,
-  is_named_in_days: Bool = false,  // Its range is from a name, and that's in days.
-  dates: Span? = none,             // Those in its request, unless it has a later page's name.
-  page_file: FileName? = none,     // Its name, if that's a later page's.
-  repeats: Text? = none,           // The token in its request.
-  offers: Text? = none,            // The token for the next page. An empty one ends the list.
-  list_size: Int? = none,          // Its completeListSize.
-  error: Text? = none,             // The code of its error.
+  offers: Text? = none,           // The token for the next page. An empty one ends the list.
+  list_size: Int? = none,         // Its completeListSize.
+  error: Text? = none,            // The code of its error.
+}
+
+// The range that it answers, if that's known. A later page holds only a part of its range.
+pub fn Reply.asked(self) -> Span? {
+  if @heading.is_resumed() or @heading.page_file() is not none { return none }
+  match @heading.dates {
+    :given(range) => range
+    :left_out if @ending is :whole and @error == "noRecordsMatch" => @heading.file?.range
+    :left_out | :unclear => none
+  }
+}
+
+pub fn Reply.is_range_from_name(self) -> Bool {
+  @heading.dates is :left_out and @asked() is not none
+}
+
+pub fn Reply.is_named_in_days(self) -> Bool {
+  @is_range_from_name() and @heading.file?.granularity == :day
 }
 
 // A noRecordsMatch that leaves out its dates may have left out its set too.
-pub fn Reply.is_set_unknown(self) -> Bool { @is_range_from_name and @set is none }
+pub fn Reply.is_set_unknown(self) -> Bool { @is_range_from_name() and @heading.set is none }
 
 // A sign that records may be missing from a reply whose XML is sound.
 pub type Flaw = error | no_list | unreadable_record | stray_text | misplaced(name: Text)
@@ -55,8 +65,8 @@ Flaw is Shown {
 pub type Unusable =
   | not_a_reply
   | no_heading
-  | other_request(heading: Reply)
-  | catalog_error(code: Text, heading: Reply)
+  | other_request(Heading)
+  | catalog_error(code: Text, Heading)
 
 Unusable is Shown {
   fn text(self) -> Text {
@@ -99,7 +109,7 @@ pub fn parse(bytes: [u8], file: FileName? = none) -> Reply {
       and result.ending is not :broken
       and partial_xml.parse(bytes).root is some(root) {
     match root.child("ListRecords") {
-      some(list) => are_read_from(result.records, list, result.sent)
+      some(list) => are_read_from(result.records, list, result.heading.sent)
       none => result.records.is_empty()
     }
   }
@@ -107,8 +117,8 @@ pub fn parse(bytes: [u8], file: FileName? = none) -> Reply {
   // Only a whole noRecordsMatch that repeats no dates takes its range from its name.
   claim if succeeds and partial_xml.parse(bytes).root is some(root) {
     root.child("request") is some(request)
-      and if result.is_range_from_name {
-        result.asked == file?.range
+      and if result.is_range_from_name() {
+        result.asked() == file?.range
           and file?.page == 1
           and result.ending is :whole
           and result.records.is_empty()
@@ -118,15 +128,15 @@ pub fn parse(bytes: [u8], file: FileName? = none) -> Reply {
             name is not "from" | "until" | "resumptionToken"
           }
       } else {
-        result.asked is none or result.asked == asked_range(request)
+        result.asked() is none or result.asked() == asked_range(request)
       }
   }
 
   // A later page holds only a part of its range, whichever dates it repeats.
-  claim if succeeds and file is some(name) and name.page > 1 { result.asked is none }
+  claim if succeeds and file is some(name) and name.page > 1 { result.asked() is none }
 
   claim if succeeds {
-    result.is_named_in_days == (result.is_range_from_name and file?.granularity == :day)
+    result.is_named_in_days() == (result.is_range_from_name() and file?.granularity == :day)
   }
 
   document = partial_xml.parse(bytes)
@@ -136,19 +146,13 @@ pub fn parse(bytes: [u8], file: FileName? = none) -> Reply {
   request = root.child("request") else fail Unusable.no_heading
   if not request.is_closed { fail Unusable.no_heading }
 
-  named_range = file?.asked()
-  is_resumed = request.attributes.has("resumptionToken")
-  page_file = if named_range is none { file } else { none }
-  heading = Reply {
+  heading = Heading {
     url: request.text.trim(),
     set: request.attributes.get("set"),
-    is_resumed,
-    asked: none,
     sent,
-    records: [],
-    ending: :broken,
-    dates: if page_file is none { asked_range(request) } else { none },
-    page_file,
+    dates: dates_in(request),
+    repeats: request.attributes.get("resumptionToken")?.trim(),
+    file,
   }
 
   check_answers_our_request(root, request, heading)
@@ -164,25 +168,14 @@ pub fn parse(bytes: [u8], file: FileName? = none) -> Reply {
   }
 
   is_cut = document.broken_at is not none and not partial_xml.reaches_end_of(bytes, "OAI-PMH")
-
-  // A whole reply has no error but noRecordsMatch.
-  is_range_from_name = named_range is not none
-    and ending is :whole
-    and root.child("error") is not none
-    and not (is_resumed or request.attributes.has("from") or request.attributes.has("until"))
-
   tokens = tokens_in(root)
   Reply {
-    ..heading,
-    asked: if is_range_from_name { named_range } else if is_resumed { none } else { heading.dates },
+    heading,
     records,
     ending,
     malformed_at: if is_cut { none } else { document.broken_at },
     flaw,
     is_only_trailed: document.broken_at is not none and is_whole(root, records.size),
-    is_range_from_name,
-    is_named_in_days: is_range_from_name and file?.granularity == :day,
-    repeats: request.attributes.get("resumptionToken")?.trim(),
     offers: offered_token(tokens),
     list_size: tokens
       .filter_map(token => token.attributes.get("completeListSize")?.trim().to_int())
@@ -191,13 +184,11 @@ pub fn parse(bytes: [u8], file: FileName? = none) -> Reply {
   }
 }
 
-fn check_answers_our_request(root: Element, request: Element, heading: Reply) {
+fn check_answers_our_request(root: Element, request: Element, heading: Heading) {
   for child in root.children {
     // noRecordsMatch is how a catalog says that a range is empty.
     if child.name == "error" and child.attributes.get("code") is some(code) {
-      if code != "noRecordsMatch" {
-        fail Unusable.catalog_error(code, Reply { ..heading, error: code })
-      }
+      if code != "noRecordsMatch" { fail Unusable.catalog_error(code, heading) }
     }
   }
 
@@ -205,6 +196,15 @@ fn check_answers_our_request(root: Element, request: Element, heading: Reply) {
     if request.attributes.get(name) is some(value) and value != expected {
       fail Unusable.other_request(heading)
     }
+  }
+}
+
+fn dates_in(request: Element) -> Dates {
+  if asked_range(request) is some(range) { return :given(range) }
+  if request.attributes.has("from") or request.attributes.has("until") {
+    :unclear
+  } else {
+    :left_out
   }
 }
 

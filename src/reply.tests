@@ -10,8 +10,8 @@ fn january(records: Str) -> Text { list_xml("2026-01-01", "2026-01-31", records)
 test "a reply gives its range, its theses and its withdrawals" {
   reply = parse(january(teff + withdrawal))
   expect reply.ending == :whole
-  expect reply.url == samples.url
-  expect reply.asked.map(asked => datestamp.bounds(asked, :second))
+  expect reply.heading.url == samples.url
+  expect reply.asked().map(asked => datestamp.bounds(asked, :second))
     == ("2026-01-01T00:00:00Z", "2026-01-31T23:59:59Z")
   expect reply.records.map(record => record.identifier) == ["oai:1", "oai:2"]
   expect reply.records[0].version
@@ -196,7 +196,7 @@ test "a later page, or a reply without both ends in order, answers no range" {
   )
 
   reply = parse(envelope_xml(attributes, "<ListRecords>{teff}</ListRecords>"))
-  expect reply.asked is none
+  expect reply.asked() is none
   expect reply.records.size == 1
 }
 
@@ -213,7 +213,7 @@ test "other files are unusable" {
 const march = FileName { range: samples.range("2026-03-01", "2026-03-31"), granularity: :day }
 
 test "only noRecordsMatch with no dates or token takes the range in its name" {
-  expect parse(undated_empty_xml(), march).asked == march.range
+  expect parse(undated_empty_xml(), march).asked() == march.range
   other = each(
     january(""),
     undated_empty_xml("from='2026-01-01'"),
@@ -227,14 +227,17 @@ test "only noRecordsMatch with no dates or token takes the range in its name" {
     envelope_xml("", "<ListRecords>{teff}</ListRecords>"),
   )
 
-  expect parse(other, march) == parse(other)
+  unnamed = parse(other)
+  named = parse(other, march)
+  expect named.asked() == unnamed.asked() and not named.is_range_from_name()
+  expect named == Reply { ..unnamed, heading: Heading { ..unnamed.heading, file: march } }
 }
 
 test "noRecordsMatch takes no range from its name if it's cut at any byte" {
   text = undated_empty_xml()
   for size in 0..text.size {
     reply = parse(text.bytes[..size], march) catch :not_a_reply | :no_heading { continue }
-    expect reply.asked is none
+    expect reply.asked() is none
   }
 }
 
@@ -259,8 +262,10 @@ test "a reply gives the token that it offers, and the size of its list" {
 test "a later page gives the token that it repeats, and takes no range from its name" {
   page2 = FileName { ..march, page: 2 }
   reply = parse(envelope_xml("resumptionToken='t/2'", "<ListRecords>{teff}</ListRecords>"), page2)
-  expect reply.repeats == "t/2" and reply.page_file == page2 and reply.error is none
+  expect reply.heading.repeats == "t/2"
+    and reply.heading.page_file() == page2
+    and reply.error is none
 
   empty = parse(undated_empty_xml(), page2)
-  expect empty.asked is none and empty.error == "noRecordsMatch"
+  expect empty.asked() is none and empty.error == "noRecordsMatch"
 }

@@ -15,23 +15,23 @@ pub fn Ledger.enter_page(edit self, campus: Campus, reply: Reply, arrival: Arriv
   true
 }
 
-// Returns whether the reply gave a new fault.
-pub fn Ledger.note_fault(edit self, campus: Campus, reply: Reply) -> Bool {
+// Returns whether this is a new fault in a later page's file.
+pub fn Ledger.note_fault(edit self, campus: Campus, heading: Heading, kind: FaultKind) -> Bool {
   claim identical(self, Ledger { ..old self, faults: @faults })
 
-  fault = Fault.of(reply, campus) else return false
+  fault = Fault.of(heading, kind, campus) else return false
   if @faults.has(fault) { return false }
   @faults.add(fault)
   true
 }
 
 // Whether the reply answers a token. If that fails its list, the list's warning says so.
-pub fn Ledger.is_answer(self, reply: Reply, campus: Campus) -> Bool {
-  file = page.page_file_of(reply, campus) else return false
+pub fn Ledger.is_answer(self, heading: Heading, campus: Campus) -> Bool {
+  file = page.page_file_of(heading, campus) else return false
   previous = PageNumber.of(file.page - 1) else return false
   campus.follow_tokens
     and @pages_near(file.range, previous, campus)
-      .any(page => page.next_token() is not none and page.sent <= reply.sent)
+      .any(page => page.next_token() is not none and page.sent <= heading.sent)
 }
 
 // The campus's pages with this number, for any range in the same days.

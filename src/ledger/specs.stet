@@ -134,7 +134,7 @@ pub spec fn Ledger.rightful_set(self, reply: Reply, campus: Campus) -> Text? {
   if reply.is_set_unknown() {
     if @assumed_sets.get(EmptyReply(reply)) is some(first) { first } else { campus.set }
   } else {
-    reply.set
+    reply.heading.set
   }
 }
 
@@ -171,11 +171,11 @@ pub spec fn Ledger.has_entered(self, earlier: Ledger, reply: Reply, arrival: Arr
   @keeps(earlier)
     and @caps == earlier.caps
     and @receipts.size >= earlier.receipts.size
-    and (reply.asked is none or any receipt, _ in @receipts { @describes(receipt, reply) })
+    and (reply.asked() is none or any receipt, _ in @receipts { @describes(receipt, reply) })
     and every receipt, entered in @receipts {
       earlier.receipts.has(receipt)
         or (@describes(receipt, reply)
-          and receipt.is_named_in_days == reply.is_named_in_days
+          and receipt.is_named_in_days == reply.is_named_in_days()
           and entered == arrival)
     }
 }
@@ -191,9 +191,9 @@ pub spec fn Ledger.has_set_aside(self, earlier: Ledger, arrival: Arrival) -> Boo
 }
 
 spec fn Ledger.describes(self, receipt: Receipt, reply: Reply) -> Bool {
-  reply.asked == receipt.asked
+  reply.asked() == receipt.asked
     and @set_of(reply) == receipt.set
-    and reply.sent == receipt.sent
+    and reply.heading.sent == receipt.sent
     and reply.records.size == receipt.records
     and reply.ending == receipt.ending
 }
