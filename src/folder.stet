@@ -2,13 +2,13 @@
 import io { Folder }
 import json { Json }
 import ./campus { Campus, have_own_names }
-import ./catalog { Catalog, is_settled }
+import ./catalog { Catalog }
 import ./chart
 import ./datestamp
-import ./file_name
-import ./harvest { Concern, Harvest }
+import ./harvest { Harvest }
 import ./history
-import ./ledger { Arrival, Ledger }
+import ./intake { has_taken, was_answered }
+import ./ledger { Ledger }
 import ./reply { Reply }
 import ./reports { Standing }
 import ./span { Second }
@@ -238,7 +238,8 @@ fn read_replies(folder: Folder, campus: Campus, now: Second, edit harvest: Harve
       continue
     }
 
-    warnings += take_file(bytes, name, folder.name_of(file), campus, arrival, edit harvest)
+    concerns = intake.take_file(bytes, name, campus, arrival, edit harvest)
+    warnings += concerns.map(concern => concern.warning(folder.name_of(file)))
   }
 
   for failure in harvest.review_lists(campus, now) {
@@ -247,68 +248,6 @@ fn read_replies(folder: Folder, campus: Campus, now: Second, edit harvest: Harve
   }
 
   warnings
-}
-
-// Returns the file's warnings, which name it by its `path`.
-fn take_file(
-  bytes: [u8],
-  name: Str,
-  path: Str,
-  campus: Campus,
-  arrival: Arrival,
-  edit harvest: Harvest,
-) -> List<Text> {
-  proved require harvest.ledger.is_latest(arrival) and arrival.url == campus.url
-  claim harvest.ledger.is_latest(arrival) and harvest.keeps(old harvest)
-  claim has_taken(harvest.catalog, old harvest.catalog, campus.name)
-  claim every second: Second {
-    if harvest.ledger.vouches_for(campus, second) {
-      (old harvest).ledger.vouches_for(campus, second)
-        or was_answered(campus, arrival.read_at, second)
-    }
-  }
-
-  // Whatever is in a later page's file, it only completes dates as part of a finished list.
-  claim if file_name.parse(name) is some(file) and file.page > 1 {
-    harvest.ledger.only_lists_added(old harvest.ledger, campus)
-  }
-
-  claim every Harvest.absorb(_, source, _, _) returned _ { source.name == campus.name }
-  claim reply.parse(bytes, _) called
-  claim after reply.parse(_, _) returned parsed { Harvest.absorb(_, _, parsed, _) called }
-
-  saved_as = file_name.parse(name)
-  parsed = reply.parse(bytes, saved_as) catch e {
-    (:catalog_error(_, heading) | :other_request(heading)) = e else {
-      if saved_as?.asked() is some(asked) { harvest.note_timeout(campus, asked) }
-      return ["skipped {path}: {e}"]
-    }
-
-    warnings = warnings_for(harvest.check_clock(campus, heading, arrival), path)
-    if e is :catalog_error(code, _) {
-      harvest.note_error(campus, heading, code)
-      if harvest.ledger.is_answer(heading, campus) { return warnings }
-    }
-
-    return warnings + ["skipped {path}: {e}"]
-  }
-
-  gets_receipt = parsed.asked() is not none and campus.is_source_of(parsed)
-  var warnings = List<Text>()
-  if not gets_receipt {
-    warnings = warnings_for(harvest.check_clock(campus, parsed.heading, arrival), path)
-  }
-
-  concerns = harvest.absorb(campus, parsed, arrival) catch e {
-    if harvest.ledger.is_answer(parsed.heading, campus) { return warnings }
-    return warnings + ["skipped {path}: {e}"]
-  }
-
-  warnings + warnings_for(concerns, path)
-}
-
-fn warnings_for(concerns: [Concern], path: Str) -> List<Text> {
-  concerns.map(concern => "{path}: {concern}")
 }
 
 // A reply in the wrong place would otherwise go unread, with nothing to say why.
@@ -341,23 +280,6 @@ spec fn were_taken(replies: [Reply], name: Text) -> Bool {
     }
 }
 
-// This is `history.is_update`, for the replies that have been taken from this campus.
-spec fn has_taken(merged: Catalog, before: Catalog, name: Text) -> Bool {
-  (every identifier, kept in merged.versions {
-    before.versions.get(identifier) == kept
-      or any Harvest.absorb(_, source, taken, _) returned _ {
-        source.name == name and any record in taken.records {
-          record.identifier == identifier and record.version == kept
-        }
-      }
-  })
-    and (every identifier, held in before.versions { is_settled(merged, identifier, held) })
-    and every Harvest.absorb(_, source, taken, _) returned _ {
-      source.name != name
-        or every record in taken.records { is_settled(merged, record.identifier, record.version) }
-    }
-}
-
 spec fn Memory.is_complete(self, campus: Campus, second: Second) -> Bool {
   @campuses.get(campus.name) is some(harvest) and harvest.ledger.vouches_for(campus, second)
 }
@@ -367,12 +289,6 @@ spec fn Memory.completes_fairly(self, earlier: Memory, campus: Campus, now: Seco
     if @is_complete(campus, second) {
       earlier.is_complete(campus, second) or was_answered(campus, now, second)
     }
-  }
-}
-
-spec fn was_answered(campus: Campus, now: Second, second: Second) -> Bool {
-  any reply.parse(_, _) returned parsed {
-    harvest.can_complete(parsed, campus, now, second) or harvest.can_finish_list(parsed, campus)
   }
 }
 

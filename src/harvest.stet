@@ -6,7 +6,7 @@ import ./heading { Heading }
 import ./ledger { Arrival, Failure, Ledger }
 import ./page
 import ./plan
-import ./reply { Flaw, Reply }
+import ./reply { Reply }
 import ./span { Second, Span }
 
 // A receipt only enters the ledger along with its reply's records.
@@ -27,35 +27,6 @@ WrongSource is Shown {
   fn text(self) -> Text {
     set: Text = if @set is some(name) { "the set {name}" } else { "no set" }
     "it's from {@url} with {set}, which isn't what campuses.json gives"
-  }
-}
-
-// Something about a usable reply that a person should look into.
-pub type Concern =
-  | no_range
-  | range_ignored
-  | day_ends_early
-  | malformed(line: Int)
-  | flawed(Flaw)
-  | clock_behind
-  | clock_ahead
-  | stamp_went_back(identifier: Text)
-
-Concern is Shown {
-  fn text(self) -> Text {
-    match self {
-      :no_range => "it doesn't say which dates it answers, so it completes none"
-      :range_ignored => "it has records from far outside its range, so splitting may not help"
-      :day_ends_early =>
-        "its range stops before the end of its last day, so set granularity to second"
-      :malformed(line) => "its XML is damaged at line {line}, so it completes nothing"
-      :flawed(flaw) => "{flaw}, so it completes nothing"
-      :clock_behind =>
-        "the campus's clock is far behind, so the dates that it may have stamped are open again"
-      :clock_ahead => "the campus's clock is far ahead of ours"
-      :stamp_went_back(identifier) =>
-        "the datestamp of {identifier} went back, so the campus should save it again"
-    }
   }
 }
 
@@ -100,24 +71,23 @@ pub fn Harvest.note_error(edit self, campus: Campus, heading: Heading, code: Str
   proof ledger.notes_complete_nothing(@ledger, old @ledger, campus)
 }
 
-// Judges the campus's clock by a reply that `absorb` gives no receipt.
-pub fn Harvest.check_clock(
+// Keeps the date of a reply that `absorb` gives no receipt. Returns whether that's news.
+pub fn Harvest.note_date(
   edit self,
   campus: Campus,
-  heading: Heading,
+  asked: Span,
+  sent: Second,
   arrival: Arrival,
-) -> List<Concern> {
+) -> Bool {
   proved require @ledger.is_latest(arrival)
   claim @ledger.is_latest(arrival) and identical(@catalog, old @catalog)
   claim every second: Second {
     if @ledger.vouches_for(campus, second) { (old @ledger).vouches_for(campus, second) }
   }
 
-  if not campus.has_address(heading.url) { return [] }
-  asked = heading.requested() else return []
-  is_behind = @ledger.enter_aside(campus, asked, heading.sent, arrival)
+  is_new = @ledger.enter_aside(asked, sent, arrival)
   proof ledger.asides_complete_nothing(@ledger, old @ledger, arrival, campus)
-  if is_behind { [:clock_behind] } else { [] }
+  is_new
 }
 
 // Call this once a run has read all of its files. It returns the lists that have newly failed.
@@ -141,8 +111,9 @@ pub spec fn Harvest.only_changed_requests(self, earlier: Harvest, campus: Campus
     }
 }
 
-// Takes every finished record, even from a truncated reply.
-pub fn Harvest.absorb(edit self, campus: Campus, reply: Reply, arrival: Arrival) -> List<Concern> {
+// Takes every finished record, even from a truncated reply. Returns whether the reply is new to the
+// ledger, which knows it by its receipt if it answers a range, and else by its page or its fault.
+pub fn Harvest.absorb(edit self, campus: Campus, reply: Reply, arrival: Arrival) -> Bool {
   proved require @ledger.is_latest(arrival) and arrival.url == campus.url
   claim @ledger.is_latest(arrival)
   claim succeeds == campus.is_source_of(reply)
@@ -199,9 +170,8 @@ pub fn Harvest.absorb(edit self, campus: Campus, reply: Reply, arrival: Arrival)
     fail WrongSource { url: reply.heading.url, set: reply.heading.set }
   }
 
-  concerns = @concerns_about(reply, campus, arrival.read_at)
   @catalog = replace(edit @catalog, Catalog.new()).with_records(reply.records)
-  is_new = @ledger.enter(reply, arrival)
+  is_new_receipt = @ledger.enter(reply, arrival)
   is_new_page = @ledger.enter_page(campus, reply, arrival)
   prove @ledger.has_entered(old @ledger, reply, arrival)
   prove @ledger.has_entered_page(old @ledger, reply, campus, arrival)
@@ -219,15 +189,7 @@ pub fn Harvest.absorb(edit self, campus: Campus, reply: Reply, arrival: Arrival)
     ledger.evidence_is_old(@ledger, old @ledger, campus)
   }
 
-  if @ledger.is_answer(reply.heading, campus) {
-    return if is_new_page or is_new_fault { concerns } else { [] }
-  }
-
-  if reply.asked() is none and not reply.heading.is_resumed() { return [:no_range] }
-
-  // Files stay in the folder, so a fault that's long mended would otherwise be reported for ever.
-  // A page that no list asked for is reported for as long as it's there.
-  if is_new or reply.heading.is_resumed() { concerns } else { [] }
+  if reply.asked() is not none { is_new_receipt } else { is_new_page or is_new_fault }
 }
 
 pub spec fn can_complete(reply: Reply, campus: Campus, now: Second, second: Second) -> Bool {
@@ -285,33 +247,4 @@ proof fn only_replies_complete(
 
   ledger.only_pages_finish(later, earlier, reply, campus, arrival, other)
   ledger.evidence_is_old(later, earlier, other)
-}
-
-fn Harvest.concerns_about(self, reply: Reply, campus: Campus, now: Second) -> List<Concern> {
-  var concerns = List<Concern>()
-  if ignores_range(reply, campus) { concerns.push(:range_ignored) }
-  if ends_day_early(reply, campus) { concerns.push(:day_ends_early) }
-  if reply.malformed_at is some(line) { concerns.push(:malformed(line)) }
-  if reply.flaw is some(flaw) { concerns.push(:flawed(flaw)) }
-  if reply.heading.sent > now + campus.clock_error() { concerns.push(:clock_ahead) }
-  if reply.asked() is some(asked) and ledger.is_clock_behind(asked, reply.heading.sent, campus) {
-    concerns.push(:clock_behind)
-  }
-
-  for record in reply.records {
-    if @catalog.contradicts(record) { concerns.push(:stamp_went_back(record.identifier)) }
-  }
-
-  concerns
-}
-
-fn ignores_range(reply: Reply, campus: Campus) -> Bool {
-  asked = reply.asked() else return false
-  reply.records.any(record => asked.distance_to(record.version.stamp) > campus.clock_error())
-}
-
-// A range from a file's name is our own, so it says nothing about how the catalog reads `until`.
-fn ends_day_early(reply: Reply, campus: Campus) -> Bool {
-  asked = reply.asked() else return false
-  not reply.is_range_from_name() and asked.end % campus.step() != 0
 }

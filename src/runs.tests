@@ -1,9 +1,9 @@
 // Runs over one campus's harvest, for the tests that need no folder.
 import ./campus { Campus }
-import ./file_name
-import ./harvest { Concern, Harvest }
+import ./concern { Concern }
+import ./harvest { Harvest }
+import ./intake
 import ./ledger { Arrival }
-import ./reply
 import ./span { Second }
 
 // Reads one reply, in a run of its own. It's in a file with this `name`.
@@ -26,6 +26,9 @@ pub fn deliver_all(edit harvest: Harvest, campus: Campus, now: Second, replies: 
   }
 }
 
+pub data Skipped { reason: Text }
+
+// This fails if the file is skipped, so that a slip in a sample can't go unnoticed.
 fn take_reply(
   edit harvest: Harvest,
   campus: Campus,
@@ -33,5 +36,7 @@ fn take_reply(
   bytes: [u8],
   name: Str,
 ) -> List<Concern> {
-  harvest.absorb(campus, reply.parse(bytes, file_name.parse(name)), arrival)
+  concerns = intake.take_file(bytes, name, campus, arrival, edit harvest)
+  if concerns.last() is some(:skipped(reason)) { fail Skipped { reason } }
+  concerns
 }

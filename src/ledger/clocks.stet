@@ -15,18 +15,14 @@ fn Receipt.aside(asked: Span, sent: Second) -> Receipt {
   Receipt { asked, set: none, sent, records: 0, ending: :broken }
 }
 
-// Keeps the date of a reply that answers no range. Returns whether it newly shows a fallen clock.
-pub fn Ledger.enter_aside(
-  edit self,
-  campus: Campus,
-  asked: Span,
-  sent: Second,
-  arrival: Arrival,
-) -> Bool {
+// Keeps the date of a reply that answers no range. Returns whether it gave a new receipt.
+pub fn Ledger.enter_aside(edit self, asked: Span, sent: Second, arrival: Arrival) -> Bool {
   proved require @is_latest(arrival)
   claim @is_latest(arrival) and @has_set_aside(old self, arrival)
-  claim if is_clock_behind(asked, sent, campus) {
-    any receipt, _ in @receipts { receipt.asked == asked and receipt.sent == sent }
+  claim every campus: Campus {
+    if is_clock_behind(asked, sent, campus) {
+      any receipt, _ in @receipts { receipt.asked == asked and receipt.sent == sent }
+    }
   }
 
   // A later date shows no fall, whatever the clock error is changed to.
@@ -36,7 +32,7 @@ pub fn Ledger.enter_aside(
   if @receipts.has(receipt) { return false }
   @receipts[receipt] = arrival
   @asides.add(receipt)
-  is_clock_behind(asked, sent, campus)
+  true
 }
 
 // The earliest date of a reply that showed a fallen clock.
