@@ -85,6 +85,8 @@ pub fn Harvest.note_date(
     if @ledger.vouches_for(campus, second) { (old @ledger).vouches_for(campus, second) }
   }
 
+  claim @ledger.keeps_lists(old @ledger, campus)
+
   is_new = @ledger.enter_aside(asked, sent, arrival)
   proof ledger.asides_complete_nothing(@ledger, old @ledger, arrival, campus)
   is_new

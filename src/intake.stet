@@ -28,12 +28,7 @@ pub fn take_file(
   proved require harvest.ledger.is_latest(arrival) and arrival.url == campus.url
   claim harvest.ledger.is_latest(arrival) and harvest.keeps(old harvest)
   claim has_taken(harvest.catalog, old harvest.catalog, campus.name)
-  claim every second: Second {
-    if harvest.ledger.vouches_for(campus, second) {
-      (old harvest).ledger.vouches_for(campus, second)
-        or was_answered(campus, arrival.read_at, second)
-    }
-  }
+  claim only_answers_added(harvest.ledger, old harvest.ledger, campus, arrival.read_at)
 
   // Whatever is in a later page's file, it only completes dates as part of a finished list.
   claim if file_name.parse(name) is some(file) and file.page > 1 {
@@ -58,6 +53,12 @@ fn offer(
   edit harvest: Harvest,
 ) -> Outcome {
   proved require harvest.ledger.is_latest(arrival) and arrival.url == campus.url
+  claim harvest.ledger.is_latest(arrival) and harvest.keeps(old harvest)
+  claim has_taken(harvest.catalog, old harvest.catalog, campus.name)
+  claim only_answers_added(harvest.ledger, old harvest.ledger, campus, arrival.read_at)
+  claim if saved_as is some(file) and file.page > 1 {
+    harvest.ledger.only_lists_added(old harvest.ledger, campus)
+  }
 
   parsed = reply.parse(bytes, saved_as) catch e {
     match e {
@@ -123,6 +124,14 @@ fn to_report(
 // the campus's address can, so one that has no receipt of its own is kept as an aside.
 fn check_clock(outcome: Outcome, campus: Campus, arrival: Arrival, edit harvest: Harvest) -> Bool {
   proved require harvest.ledger.is_latest(arrival)
+  claim harvest.ledger.is_latest(arrival) and harvest.keeps(old harvest)
+  claim identical(harvest.catalog, old harvest.catalog)
+  claim harvest.ledger.keeps_lists(old harvest.ledger, campus)
+  claim every second: Second {
+    if harvest.ledger.vouches_for(campus, second) {
+      (old harvest).ledger.vouches_for(campus, second)
+    }
+  }
 
   heading = outcome.heading else return false
   requested = heading.requested() else return false
@@ -161,6 +170,15 @@ pub spec fn has_taken(merged: Catalog, before: Catalog, name: Text) -> Bool {
       source.name != name
         or every record in taken.records { is_settled(merged, record.identifier, record.version) }
     }
+}
+
+// Each date that has become complete was answered by a reply that has been parsed.
+spec fn only_answers_added(later: Ledger, earlier: Ledger, campus: Campus, now: Second) -> Bool {
+  every second: Second {
+    if later.vouches_for(campus, second) {
+      earlier.vouches_for(campus, second) or was_answered(campus, now, second)
+    }
+  }
 }
 
 pub spec fn was_answered(campus: Campus, now: Second, second: Second) -> Bool {

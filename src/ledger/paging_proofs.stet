@@ -18,6 +18,13 @@ pub spec fn Ledger.only_lists_added(self, earlier: Ledger, campus: Campus) -> Bo
   }
 }
 
+// Each list that had finished still has.
+pub spec fn Ledger.keeps_lists(self, earlier: Ledger, campus: Campus) -> Bool {
+  every receipt: Receipt {
+    if earlier.was_paged(receipt, campus) { @was_paged(receipt, campus) }
+  }
+}
+
 spec fn Ledger.is_list_for(self, receipt: Receipt, trail: [Page], campus: Campus) -> Bool {
   trail.first() is some(first)
     and is_first_for(first, receipt)

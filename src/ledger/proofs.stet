@@ -17,7 +17,7 @@ pub proof fn notes_complete_nothing(one: Ledger, other: Ledger, campus: Campus) 
   }
 }
 
-// A receipt that's set aside may reopen dates, but it completes none.
+// A receipt that's set aside may reopen dates, but it completes none, and undoes no list.
 pub proof fn asides_complete_nothing(
   later: Ledger,
   earlier: Ledger,
@@ -30,16 +30,18 @@ pub proof fn asides_complete_nothing(
     if later.vouches_for(campus, second) { earlier.vouches_for(campus, second) }
   }
 
+  claim later.keeps_lists(earlier, campus)
+
   prove every page: Page {
-    if earlier.page_arrival(page) is some(first)
-        and later.had_room(page.identifiers.size, page.sent, first, campus) {
-      earlier.had_room(page.identifiers.size, page.sent, first, campus)
+    if earlier.page_arrival(page) is some(first) {
+      later.had_room(page.identifiers.size, page.sent, first, campus)
+        == earlier.had_room(page.identifiers.size, page.sent, first, campus)
     }
   }
 
   prove every receipt: Receipt {
     every trail: List<Page> {
-      if later.is_list_for(receipt, trail, campus) { earlier.is_list_for(receipt, trail, campus) }
+      later.is_list_for(receipt, trail, campus) == earlier.is_list_for(receipt, trail, campus)
     }
   }
 
