@@ -2,50 +2,36 @@
 """Collects a campus's theses before and after its catalog moved, deletes the replies, and then sets
 `renamed`, mistypes it and takes it out. A second campus has the same identifiers and no setting.
 
-It runs in an empty folder. THESES sets how many theses each campus has.
+THESES sets how many theses each campus has.
 """
 import csv
-import json
 import os
 import shutil
-import subprocess
+from datetime import datetime
 from pathlib import Path
+
+from harness import Operator, list_xml, record_xml, reply_xml, write_campuses
 
 THESES = int(os.environ.get("THESES", 11000))
 OLD, NEW = "oai:192.0.2.7:", "oai:etd.example.edu.et:"
 NAMES = ["jimma", "gondar"]
-
-
-def record_xml(identifier, stamp, is_withdrawn):
-    header = f"<identifier>{identifier}</identifier><datestamp>{stamp}</datestamp></header>"
-    if is_withdrawn:
-        return f'<record><header status="deleted">{header}</record>'
-    return f"<record><header>{header}<metadata><dc><title>Teff</title></dc></metadata></record>"
+ASKED = {"from": "2025-12-31", "until": "2027-01-07"}
 
 
 def deliver(file, sent, records):
     for name in NAMES:
         Path("replies", name).mkdir(parents=True, exist_ok=True)
-        Path("replies", name, file).write_text(
-            f"<OAI-PMH><responseDate>{sent}</responseDate>"
-            '<request verb="ListRecords" metadataPrefix="oai_dc" from="2025-12-31" until="2027-01-07">'
-            f"https://{name}.example/oai</request><ListRecords>{''.join(records)}</ListRecords></OAI-PMH>"
-        )
+        Path("replies", name, file).write_bytes(reply_xml(name, ASKED, list_xml(records), sent))
 
 
 def run(to=None):
     """Returns the summary, the catalog and the chart."""
-    settings = [
-        dict(name=name, url=f"https://{name}.example/oai", since="2026-01-01", cap=THESES + 1)
-        for name in NAMES
-    ]
+    settings = {name: dict(since="2026-01-01", cap=THESES + 1) for name in NAMES}
     if to:
-        settings[0]["renamed"] = {"from": OLD, "to": to}
-    Path("campuses.json").write_text(json.dumps(settings))
-    command = [os.environ["PROGRAM"], ".", "--now", "2027-01-08T09:00:00Z"]
-    done = subprocess.run(command, capture_output=True, text=True)
-    assert (done.returncode, done.stderr) == (0, ""), done.stderr
-    assert Path("requests.tsv").read_text() == ""
+        settings["jimma"]["renamed"] = {"from": OLD, "to": to}
+    write_campuses(settings)
+    done = Operator().run()
+    assert done.stderr == "" and done.requests == [], done
     return done.stdout, Path("catalog.csv").read_text("utf-8"), Path("coverage.svg").read_text()
 
 
@@ -55,10 +41,10 @@ def rows_of(name, catalog):
 
 # Every seventh thesis is only seen before the move, and every fiftieth is withdrawn after it.
 numbers = range(THESES)
-before = [record_xml(f"{OLD}{n}", "2026-03-01", False) for n in numbers]
+before = [record_xml(f"{OLD}{n}", "2026-03-01") for n in numbers]
 after = [record_xml(f"{NEW}{n}", "2026-09-01", n % 50 == 0) for n in numbers if n % 7]
-deliver("before.xml", "2027-01-08T06:00:00Z", before)
-deliver("after.xml", "2027-01-08T07:00:00Z", after)
+deliver("before.xml", datetime(2027, 1, 8, 6), before)
+deliver("after.xml", datetime(2027, 1, 8, 7), after)
 doubled = run()
 shutil.rmtree("replies")
 
