@@ -133,12 +133,36 @@ would withdraw the theses, unless their new identifiers have later datestamps.
 
 ## Limits
 
-A complete range isn't asked for again. So a thesis that's dropped with no report of its deletion
-isn't noticed, and nor is a backdated record, or a clock that falls far back and is mended between two
-replies. What a fast clock stamps waits until that date falls due.
+### The catalog can be wrong
 
-A clock that fell may have stamped dates a little before that of the reply which showed it. If only those
-are before `since`, nothing advises lowering it.
+- A complete range isn't asked for again. So the program doesn't notice a thesis that's dropped with no
+  report of its deletion, a backdated record, or a clock that falls far back and is mended between two
+  replies. What a fast clock stamps waits until that date falls due.
+- A clock that fell may have stamped dates a little before that of the reply which showed it. If only
+  those are before `since`, nothing advises lowering it.
+- Records that came under a wrong `set` or `reported_url` stay listed after you correct the setting.
+- If campuses share a `reported_url`, such as `http://localhost:8080/oai`, a reply that's filed under
+  the wrong one is let in, and completes that campus's dates.
+- `renamed` holds one move. After a second, a thesis that was seen under all three identifiers has two rows.
+- A record that the catalog skips between pages is missed if there's no `completeListSize`. It's missed
+  even with one, if another record joins the list and makes up the count.
+
+### A range can stay stuck
+
+- A reply is only read as far as its first bad byte. So if the campus takes days, one such byte can cost
+  the rest of that day's records.
+- A day with exactly `cap` records and no token stays `stuck`, even with `follow_tokens`.
+- A catalog that prints a warning only after its longer replies stays `stuck`, though halving might have
+  finished it.
+- So may one that searches by whole days under `second`, if its replies are cut and its clock error is
+  under 24 hours, or if it offers tokens below `cap` that aren't followed.
+
+### The loop may not end
+
+- It doesn't end while a campus's slow clock has yet to reach the time when a day fell due. That day stays
+  `unanswered`, with no warning.
+- Nor does it end for the length of the clock error after a run has seen a clock fall, even if that clock
+  is mended. In both cases, stop and come back later.
 
 These catalogs can still be flooded with requests, since their ranges go on being halved:
 
@@ -150,16 +174,13 @@ These catalogs can still be flooded with requests, since their ranges go on bein
 - One that ignores dates, but whose replies differ, as when it shuffles a batch under `second`.
 - One that's down, or prints a warning before its XML. That stops at ranges of 90 days.
 
-These catalogs stay `stuck`, though halving might have finished them:
-
-- One that prints a warning only after its longer replies.
-- One that searches by whole days under `second`, if its replies are cut and its clock error is under
-  24 hours, or if it offers tokens below `cap` that aren't followed.
-
 A flood that an older version began subsides if its reply files are still in the folder. Otherwise it
 may last until the campus mends its catalog.
 
-Without `completeListSize`, a record that the catalog skips between pages isn't noticed.
+### Other limits
+
+If you make a request by hand with `until` far ahead, the run wrongly warns that the campus's clock is
+behind, and may open dates again.
 
 The memory keeps the identifiers on every page. So a list that's fetched again each day, because it
 fails or its catalog ignores dates, makes it grow: by about 50 MB a year, for 3,000 records.
