@@ -1,52 +1,84 @@
 # Thesis Harvest Without Gaps
 
-`harvest` builds one catalog of theses from campuses whose connections drop and whose catalogs cap
-their replies. Each run reads the reply files that have arrived, remembers which date ranges are
-complete, and plans the next requests. The catalogs speak OAI-PMH with Dublin Core (`ListRecords`,
-`oai_dc`). It uses no network itself, so replies can come by curl, by mail or on a flash drive, in any
-order.
+`harvest` is a command that builds one catalog of theses from several campuses. It's made for campuses
+whose connections drop, and whose catalogs cap the number of records in a reply. Those catalogs have to
+speak OAI-PMH with Dublin Core (`ListRecords`, `oai_dc`).
+
+The command uses no network itself. It writes a list of requests, and you bring the replies, by curl, by
+mail or on a flash drive, in any order. Each run reads the replies that have arrived, applies their edits
+and withdrawals, remembers which date ranges are complete, and asks for the rest.
 
 ## Try it
+
+Run these commands in this project's folder. The first one builds `harvest`, as the file `tmp/main`.
 
     stet build
     cp -r example tmp/demo
     tmp/main tmp/demo --now 2027-01-08T09:00:00Z
 
-This prints:
+The last one prints this summary:
 
     campus   theses  withdrawn  complete  requests
     jimma         2          1     50.1%         1
     gondar        1          0      0.0%         1
     hawassa       0          0      0.0%         1
 
-Jimma's first reply hit its cap, and one half has come since, with an edit and a withdrawal.
-Gondar's was cut off in its second record. Hawassa hasn't answered. In real use, leave out `--now`.
+Jimma's first reply hit its cap, so its range was halved. One half has come since, with an edit and a
+withdrawal. Gondar's reply was cut off in its second record, and Hawassa hasn't answered. You'll find the
+catalog, the chart and the next requests in `tmp/demo`. The option `--now` sets the time, so that the
+example always gives the same result. Leave it out in real use.
+
+## Run a harvest
+
+First copy `tmp/main` to a folder on your PATH, under the name `harvest`. Then make an empty folder for
+the harvest, and do these steps in it.
+
+1. Write `campuses.json`, with an entry for each campus, as in [the example](example/campuses.json).
+   Each entry needs `name`, `url`, `since` and `cap`, which [Settings](#settings) explains.
+
+2. Run the command. It writes `requests.tsv`, which at first asks each campus for all of its dates.
+
+       harvest .
+
+3. Fetch the requests. Keep the files that are empty or cut short, since the next run learns from them.
+
+       while read -r file url reason; do curl -sSL -m 600 "$url" > "$file"; done < requests.tsv
+
+4. Run `harvest .` again, and read any warnings. It takes in the replies, and replaces `requests.tsv` with
+   requests for what's still missing.
+
+5. Repeat steps 3 and 4 until `requests.tsv` is empty, or every line in it ends with `stuck`. The theses
+   are then in `catalog.csv`. [When a range is stuck](#when-a-range-is-stuck) says what to do about those
+   lines, and [Limits](#the-loop-may-not-end) says when this loop may not end.
+
+6. From then on, do steps 2 to 5 once a day, to collect new theses, edits and withdrawals. A day falls due
+   once the campus's clock error has passed since its end, in UTC.
+
+The exit code is 0 if all is well, 1 if the files were written but there are warnings on standard
+error, and 2 if the run couldn't finish.
 
 ## The folder
 
-| File | |
+| File | What it's for |
 |-|-|
-| `campuses.json` | You write this, as in [the example](example/campuses.json). |
-| `replies/NAME/` | Put each campus's replies here, under the names that `requests.tsv` gives. After a run has read them, they can be deleted. |
-| `memory.json` | All that has been collected. Back it up. |
-| `catalog.csv` | The union catalog, without the withdrawn theses. |
-| `coverage.svg` | A bar for each campus. In a browser, point at a part of it to see its dates. |
-| `requests.tsv` | A line for each request: the file to save, the URL, and `unanswered`, `paging`, `interrupted`, `capped` or `stuck`. |
+| `campuses.json` | You write the campuses' settings here. |
+| `replies/NAME/` | Each campus's replies go here, under the names that `requests.tsv` gives. You can delete them once a run has read them. |
+| `memory.json` | This holds all that has been collected, so back it up. |
+| `catalog.csv` | This is the union catalog, without the withdrawn theses. |
+| `coverage.svg` | This chart has a bar for each campus. In a browser, point at a part of a bar to see its dates. |
+| `requests.tsv` | Each line gives the file to save, the URL to fetch, and why it's asked for: `unanswered`, `paging`, `interrupted`, `capped` or `stuck`. |
 
-To fetch the requests, run this in the folder, and then run `harvest` again. Repeat until the list
-is empty or all `stuck`, and after that once a day. Keep the files that are empty or cut short.
-
-    while read -r file url reason; do curl -sSL -m 600 "$url" > "$file"; done < requests.tsv
-
-**Don't rename these files, or deliver them after the campus's `set` has changed.** A `noRecordsMatch`
+**Don't rename the replies, or deliver them after the campus's `set` has changed.** A `noRecordsMatch`
 reply that repeats no dates answers the range in its file's name. If it names no set either, it
 counts for the one that the campus has when the file is first read. So under another name or set,
 it would complete dates that it says nothing about. While the campus takes seconds, a name in days
 leaves its last day open, since the catalog may have searched only that day's first second.
 
-| Setting | |
+## Settings
+
+| Setting | What it gives |
 |-|-|
-| `name` | Lower-case letters, digits and hyphens. |
+| `name` | The campus's name, in lower-case letters, digits and hyphens. |
 | `url` | The catalog's OAI-PMH base address. |
 | `since` | The earliest datestamp to collect. |
 | `cap` | The most records in one reply, at least 2. **If unsure, guess low:** a catalog that silently stops below this number looks complete. Lowering it later reopens those ranges. |
@@ -57,15 +89,29 @@ leaves its last day open, since the catalog may have searched only that day's fi
 | `follow_tokens` | `true` to follow its resumption tokens, as [Paging](#paging) says. It's `false` by default. |
 | `renamed` | How its identifiers changed when it moved, such as `{"from": "oai:192.0.2.7:", "to": "oai:etd.example.edu.et:"}`. Both are required, and neither may be empty or start with the other. See [When a catalog moves](#when-a-catalog-moves). |
 
+Changing a campus's `set` or `url` opens all of its dates again, and keeps its records. If the catalog has
+only moved, give its old address as `reported_url` to keep the dates complete.
+
+## When a range is halved
+
+A reply is capped if it has `cap` records or more, or if a resumption token in it promises more. Otherwise
+it's interrupted if it's cut short or damaged. Its finished records are kept either way, but its dates stay open.
+
 A capped range is halved, and so is one that's interrupted twice. A range of over 90 days is halved
 at once if it times out: the file that `requests.tsv` names is empty, isn't an OAI-PMH reply, or has
 no readable heading.
 
+## When a range is stuck
+
+A range is `stuck` when halving it wouldn't help. It stays open and is still asked for, and each run says
+why it's stuck. Once a later reply for it doesn't have that trouble, the ordinary rules apply again.
+
 A single day (or second) that fills a reply is `stuck`. It stays open until the campus raises its cap,
 and you raise `cap`. If it's still stuck two days later, it may hold just as many records as the old
 cap: fetch a wider range by hand. A range is also `stuck`, and isn't halved, if most of its capped
-reply's records are from outside it. It stays open until the campus mends its catalog. If the catalog
-offers resumption tokens, `follow_tokens` can collect both kinds.
+reply's records are from outside it. It stays open until the campus mends its catalog, and a later reply
+that's cut short doesn't free it. If the catalog offers resumption tokens, `follow_tokens` can collect
+both kinds.
 
 A range that's interrupted twice is `stuck` too, and isn't halved, if:
 
@@ -77,15 +123,11 @@ Under `second`, a range of a day or less that would be halved is `stuck` instead
 same records as the reply for a range that doesn't overlap it. That means at least one record, and the
 same identifiers and datestamps. Such a catalog ignores dates, or searches by whole days.
 
-A `stuck` range stays open and is still asked for, and each run says why it's stuck. Once a later reply
-for it doesn't have that trouble, the ordinary rules apply again.
+## When a campus's clock falls back
 
 If any reply shows that a campus's clock fell back, the run warns, and the dates that it may have
 stamped are open again. Those before `since` aren't asked for. So if the reply is dated before `since`,
 as after a reset to 2000, every run warns until you lower `since` to reach it.
-
-The exit code is 0 if all is well, 1 if the files were written but there are warnings on standard
-error, and 2 if the run couldn't finish.
 
 ## Paging
 
@@ -125,8 +167,7 @@ withdraws it, unless the other has a later datestamp.
 
 The setting takes effect at the next run, also for what was collected before, with nothing to fetch
 again. The memory keeps the identifiers as they were sent, so a mistake leaves no trace once it's
-corrected or taken out. If you change `url` too, give the old one as `reported_url` to keep the dates
-complete.
+corrected or taken out.
 
 **Leave `renamed` out if the catalog reports its old identifiers as deleted.** With it, those reports
 would withdraw the theses, unless their new identifiers have later datestamps.
@@ -187,8 +228,11 @@ fails or its catalog ignores dates, makes it grow: by about 50 MB a year, for 3,
 
 ## What's proved
 
-These rules start from what was read out of each file, and stop short of the reports' text. Finding the
-files, reading their XML, dates, names, tokens and fields, telling whose a reply is, and writing the
+A rule that's proved holds for every input, and `stet prove` checks that it still does. A rule that's only
+tested has been tried on chosen and random cases, which `stet test --scripts` runs.
+
+The proved rules start from what was read out of each file, and stop short of the reports' text. Finding
+the files, reading their XML, dates, names, tokens and fields, telling whose a reply is, and writing the
 reports are only tested. So is the fact that a good reply or page *is* accepted.
 
 **Whole replies.** A file is only read as whole if:
@@ -205,7 +249,7 @@ reports are only tested. So is the fact that a good reply or page *is* accepted.
 - isn't put in doubt by a reply whose date and range show that the campus's clock fell back.
 
 Such a reply is also enough, unless it's for another set or address, may have stopped at an earlier cap,
-leaves its last day open (see Names), or was set aside as a later page. Raising `cap` completes nothing
+leaves its last day open (see Names, below), or was set aside as a later page. Raising `cap` completes nothing
 from the replies that were already read. Runs stay in order whatever our own clock says. While the
 settings stay the same, a clock that's within its error never looks as if it fell back.
 
@@ -264,15 +308,28 @@ memory that leaves it so isn't noticed.
 
 ## What else is only tested
 
-- Where ranges are split, which are `stuck`, and that a harvest ends with nothing missed. These run
-  against simulated campuses with edits, wrong clocks, and capped, cut, lost and late replies, and
+- Tests check where ranges are split, which are `stuck`, and that a harvest ends with nothing missed. They
+  run against simulated campuses with edits, wrong clocks, and capped, cut, lost and late replies, and
   against catalogs that time out, repeat no dates, end a day early, ignore dates, search by whole days,
   damage every reply or refuse tokens.
-- That the catalogs which are `stuck` for damage or for the same records aren't flooded.
-- Which list is followed, when a list that's waiting for a page fails, and when its dates are tried again.
-- Noticing a cut at any byte, telling it from other damage, and keeping the records before it.
-- Writing out the catalog, the chart, the requests' URLs, the summary and the warnings.
-- That a kill, a power cut, a failing disk or two runs at once lose nothing, and that a run which
-  fails loses no warning.
+- They check that the catalogs which are `stuck` for damage or for the same records aren't flooded.
+- They check which list is followed, when a list that's waiting for a page fails, and when its dates are
+  tried again.
+- They cut a reply at every byte, to check that the cut is noticed and told from other damage, and that
+  the records before it are kept.
+- They read back the catalog, the chart, the requests' URLs, the summary and the warnings.
+- They check that a kill, a power cut, a failing disk or two runs at once lose nothing, and that a run
+  which fails loses no warning.
 
-It hasn't been tried against a live catalog.
+The program hasn't been tried against a live catalog.
+
+## Finding your way in the code
+
+A run is in `src/folder.stet`. It passes each file to `intake.stet`, which reads it with `reply.stet` and
+gives it to the campus's `harvest.stet`. The records go to `catalog.stet`, and a receipt goes to
+`ledger.stet`, whose parts in `src/ledger/` decide what's complete or stuck. Then `plan.stet` chooses the
+next requests, and `reports.stet` and `chart.stet` write the results.
+
+Each module's tests are beside it. `src/end_to_end/` tests the whole command, with a file for each rule,
+and the scripts in `test/` try the built program on harvests of a real size. [NOTES.md](NOTES.md) has the
+rules that must always hold, and the finer ones that this page leaves out.

@@ -20,6 +20,7 @@ jimma         2          1     50.1%         1
 gondar        1          0      0.0%         1
 hawassa       0          0      0.0%         1
 END
+sed -n '/^    campus  /,/^$/s/^    //p' "$(dirname "$0")/../README.md" | diff - summary
 grep -q 'Shade trees and coffee yield' demo/catalog.csv
 grep -q 'Interrupted: 2026-01-01 to 2027-01-06' demo/coverage.svg
 
