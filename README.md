@@ -94,8 +94,9 @@ only moved, give its old address as `reported_url` to keep the dates complete.
 
 ## When a range is halved
 
-A reply is capped if it has `cap` records or more, or if a resumption token in it promises more. Otherwise
-it's interrupted if it's cut short or damaged. Its finished records are kept either way, but its dates stay open.
+A reply is capped if it has `cap` records or more, or if it's sound and a resumption token in it promises
+more. Otherwise it's interrupted if it's cut short or damaged. Either way its dates stay open, and its
+finished records are kept, up to the first fault in its XML.
 
 A capped range is halved, and so is one that's interrupted twice. A range of over 90 days is halved
 at once if it times out: the file that `requests.tsv` names is empty, isn't an OAI-PMH reply, or has

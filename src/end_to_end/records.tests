@@ -85,7 +85,7 @@ pub fn Delivery.xml(self) -> Text {
   if @is_cut { text.replace("</OAI-PMH>", "") } else { text }
 }
 
-// The rules of NOTES.md, applied to all of the replies at once.
+// The rules of README.md and NOTES.md, applied to all of the replies at once.
 pub fn plain_catalog(deliveries: [Delivery]) -> Text {
   var text: Text = heading
   for number in 1..=3 {
