@@ -16,6 +16,7 @@ data Outcome {
   entry: Entry = :no_receipt,
 }
 
+// Whether the file has a receipt for a range that it answers, and whether it had one before.
 type Entry = new_receipt | old_receipt | no_receipt
 
 pub fn take_file(
@@ -92,8 +93,7 @@ fn offer(
   }
 }
 
-// A file that answers a list's token isn't reported as skipped, since it fails that list, which
-// warns.
+// If the file answers a list's token, the list's own warning says what went wrong.
 fn refusal(heading: Heading, reason: Str, ledger: Ledger, campus: Campus) -> Outcome {
   Outcome {
     heading,
@@ -101,9 +101,9 @@ fn refusal(heading: Heading, reason: Str, ledger: Ledger, campus: Campus) -> Out
   }
 }
 
-// Files stay in the folder, so a fault that's long mended would be reported for ever, if that
-// weren't left to the run that first reads it. But a file that nothing asked for is reported until
-// it's gone.
+// Files stay in the folder, so only the run that first reads one reports its faults. Otherwise one
+// that's long mended would be reported for ever. A file that nothing asked for is reported until
+// it's removed.
 fn to_report(
   concerns: List<Concern>,
   taken: Reply,
@@ -145,7 +145,7 @@ fn check_clock(outcome: Outcome, campus: Campus, arrival: Arrival, edit harvest:
   is_new and is_clock_behind(requested, heading.sent, campus)
 }
 
-// A fall is a file's first concern. If the file answers a range, it only precedes those of records.
+// A fall is reported first. But if the file has a receipt, it comes after the reply's own faults.
 fn Outcome.concerns_with_fall(self) -> List<Concern> {
   var concerns = copy @concerns
   first_record = concerns.find_where(each => each is :stamp_went_back(_)) else concerns.size

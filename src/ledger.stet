@@ -4,7 +4,8 @@
 part ledger/findings
 part ledger/caps
 part ledger/clocks
-part ledger/stalls, ledger/twins
+part ledger/stalls
+part ledger/twins
 part ledger/paging
 part ledger/older_memories
 part ledger/specs, ledger/proofs, ledger/paging_proofs
